@@ -1,0 +1,32 @@
+import test_tabs { css }
+import server/scenarios
+import ./account { joined, signed_in }
+import ./main { play }
+
+test "a manager lists a stage, corrects it and closes it" with scenarios, test_tabs {
+  play(() => {
+    tab = signed_in("manager").open_tab("/stages")
+    expect tab.is_visible("No stages yet")
+    tab.click("Add a stage")
+    tab.type("Name", "Stage 1")
+    tab.type("Floor area, in sq ft", "1800")
+    tab.click("Add")
+    tab.click("Edit Stage 1")
+    tab.type("Floor area, in sq ft", "18000")
+    tab.type("Features", "Water tank")
+    tab.click("Save")
+    expect tab.texts(css("main li small")) == ["18,000 sq ft · Water tank"]
+    tab.click("Close Stage 1")
+    expect tab.is_visible("Closed to new holds")
+  })
+}
+
+test "two stages can't share a name, and a producer can't add one" with scenarios {
+  play(() => {
+    manager = signed_in("manager")
+    _ = manager.send(Server.stages.add(StageDetails { name: "Stage 1", area: 900, features: "" }))
+    again = Server.stages.add(StageDetails { name: " stage 1", area: 500, features: "" })
+    expect manager.send(again) fails e and e.message == "Another stage already has that name."
+    expect joined("ann").send(again) fails e and e.kind is :forbidden
+  })
+}
