@@ -1,0 +1,2 @@
+// Holds line up first, second and third.
+pub const max_rank = 3
