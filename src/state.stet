@@ -1,6 +1,7 @@
 // What the server saves, and the rules that it follows. Rows are held in memory, and each change is
 // synced to a log on disk before the reply is sent.
 import server/members
+import server/private_rows { Private }
 import server/saved_state
 import server/store
 import ./roles { Role }
@@ -18,10 +19,24 @@ pub type Features = Text where it.char_count() <= 200, "Keep this to 200 charact
 // A stage that's closed takes no new holds.
 pub data Stage { name: StageName, area: SquareFeet, features: Features, is_closed: Bool = false }
 
+pub type Title = Text
+  where not it.is_blank() and it.char_count() <= 80, "Enter a title of up to 80 characters."
+
+// A production is saved as a `Private`, whose owner is its producer.
+pub data Production { title: Title }
+
+pub data ProductionIndexes { producer: store.Index<Text> }
+
+pub ProductionIndexes is store.Indexes<Text, Private<Production>> {
+  fn add_keys(edit self, _id: Text, stored: Private<Production>) { @producer.add(stored.owner) }
+}
+
 pub type State {
-  // By user id. Show these to others, and not email addresses.
+  // People's names, by user id.
   pub names: store.Table<Text, UserName> = store.Table(),
   pub stages: store.Table<Text, Stage> = store.Table(),  // by id
+  pub productions: store.Table<Text, Private<Production>, store.InMemory, ProductionIndexes> =
+    store.Table(),
 }
 
 pub State is store.Tables
@@ -46,7 +61,7 @@ pub State is saved_state.Stored {
   // This runs after every change, whichever mutation or job made it. If a rule is broken, nothing
   // is saved.
   fn rules(before: State, after: State, edit tx: saved_state.Tx) {
-    State { names, stages } = after
+    State { names, stages, productions } = after
     is_manager = tx.role >= Role.manager.rank()
 
     only_own_name = names.all_changes(before.names, (member_id, _, _) => member_id == tx.user_id)
@@ -54,5 +69,11 @@ pub State is saved_state.Stored {
 
     same_stages = stages.all_changes(before.stages, (_, _, _) => false)
     tx.guard_rule("only a manager lists the stages", same_stages or is_manager)
+
+    only_own_productions = productions.all_old_rows(
+      before.productions,
+      it => it.owner == tx.user_id,
+    ) and productions.all_new_values(before.productions, it => it.owner, id => id == tx.user_id)
+    tx.guard_rule("only its producer changes a production", only_own_productions)
   }
 }

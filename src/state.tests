@@ -21,3 +21,15 @@ test "only a manager lists the stages" {
   expect broken_rule(State {}, user, db => db.stages.put("1", stage))
     == if user == "ann" { "only a manager lists the stages" } else { "" }
 }
+
+test "only its producer changes a production" {
+  var before = State {}
+  before.productions.put("1", Private("ann", Production { title: "Night Train" }))
+  renamed = Private("ann", Production { title: "Day Train" })
+  expect broken_rule(before, "ann", db => db.productions.put("1", renamed)) == ""
+  expect broken_rule(
+    before,
+    each("bo", "manager"),
+    db => db.productions.put(each("1", "2"), renamed),
+  ) == "only its producer changes a production"
+}

@@ -22,6 +22,10 @@ pub view Shell(children: view()) in Layout {
             <Icon name={icons.warehouse}/>"Studio"
           </a>
           <a href="/people" aria-current={current("people")}><Icon name={icons.users}/>"People"</a>
+        } else {
+          <a href="/holds" aria-current={current("holds")}>
+            <Icon name={icons.pencil_line}/>"My holds"
+          </a>
         }
       </nav>
       <div class="row">

@@ -1,0 +1,47 @@
+// Who may see and do what. Queries and mutations ask here, and don't test the user themselves.
+// What's only for managers takes `Staff` instead.
+import calls
+import server/backend { User }
+import server/private_rows
+import ./day { Holder }
+import ./roles { Role }
+import ./state { Production, State }
+
+pub fn is_manager(user: User) -> Bool { user.role >= Role.manager.rank() }
+
+// This is the only way to a production's title, as main.stet claims. It's none for a rival.
+pub fn production(db: State, user: User, id: Str) -> Production? {
+  claim (result is not none)
+    == (db.productions.row(id) is some(row)
+      and (row.owner == user.id or user.role >= Role.manager.rank()))
+
+  stored = try db.productions.get(id)
+  if stored.owner != user.id and not is_manager(user) { return none }
+  stored.read(private_rows.read_as(stored.owner))
+}
+
+pub fn own_production_ids(db: State, user: User) -> List<Text> {
+  db.productions.all_with_key(it => it.producer, user.id).keys()
+}
+
+// Lets a producer act for a production. A rival is told the same as if it didn't exist.
+pub fn own_holder(db: State, user_id: Str, production_id: Str) -> Holder {
+  claim succeeds == (db.productions.row(production_id) is some(row) and row.owner == user_id)
+  claim if succeeds {
+    result.production_id == production_id and result.producer_id == user_id
+  }
+
+  if db.productions.get(production_id) is some(stored) and stored.owner == user_id {
+    return Holder { production_id, producer_id: user_id }
+  }
+
+  fail not_yours()
+}
+
+pub fn not_yours() -> calls.CallError { calls.not_found("That isn't one of your productions.") }
+
+pub fn check_may_produce(user: User) {
+  if is_manager(user) {
+    fail calls.forbidden("Only a producer can add a production.")
+  }
+}
