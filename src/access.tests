@@ -1,9 +1,11 @@
+import calls { Edit }
 import server/access_test { Customer }
 import server/scenarios { anonymous }
 import server/two_worlds
 import ./account { joined, signed_in }
 import ./main { play }
 import ./people { invited }
+import ./productions
 
 // This fails if a producer can see or change what's another's, or use what's only for managers. It
 // finds each export by itself.
@@ -35,10 +37,12 @@ fn set_up_users(name: Str) -> Customer {
   (producer, signed_out, manager) = (joined(name), joined("old-{name}"), signed_in("manager"))
   expect signed_out.post("/_calls/sign_out", "").status() == 204
   (leaver, leaver_id) = invited("left-{name}", :manager)
+  film = producer.send(Server.productions.add("Untitled {name}"))
+  _ = producer.send(Server.productions.rename(film, Edit.of("Untitled {name}", "The {name}")))
   Customer {
     people: [producer],
     staff: [copy manager],
-    staff_only: ["/_calls/people/*", "/_calls/stages/*"],
+    staff_only: ["/_calls/people/*", "/_calls/stages/*", "/_calls/studio/*"],
     refused: [(signed_out, "/_calls/account/me")],
     leavers: [(leaver, manager.new_call(Server.people.set_disabled(leaver_id, true)))],
   }

@@ -31,7 +31,11 @@ pub ProductionIndexes is store.Indexes<Text, Private<Production>> {
   fn add_keys(edit self, _id: Text, stored: Private<Production>) { @producer.add(stored.owner) }
 }
 
+pub type AnswerHours = Int where 1 <= it <= 168, "Choose from 1 to 168 hours."
+pub data Settings { zone_name: Text = "UTC", answer_hours: AnswerHours = 48 }
+
 pub type State {
+  pub settings: Settings = Settings {},
   // People's names, by user id.
   pub names: store.Table<Text, UserName> = store.Table(),
   pub stages: store.Table<Text, Stage> = store.Table(),  // by id
@@ -61,7 +65,7 @@ pub State is saved_state.Stored {
   // This runs after every change, whichever mutation or job made it. If a rule is broken, nothing
   // is saved.
   fn rules(before: State, after: State, edit tx: saved_state.Tx) {
-    State { names, stages, productions } = after
+    State { settings, names, stages, productions } = after
     is_manager = tx.role >= Role.manager.rank()
 
     only_own_name = names.all_changes(before.names, (member_id, _, _) => member_id == tx.user_id)
@@ -69,6 +73,7 @@ pub State is saved_state.Stored {
 
     same_stages = stages.all_changes(before.stages, (_, _, _) => false)
     tx.guard_rule("only a manager lists the stages", same_stages or is_manager)
+    tx.guard_rule("only a manager sets the house rules", settings == before.settings or is_manager)
 
     only_own_productions = productions.all_old_rows(
       before.productions,

@@ -22,6 +22,12 @@ test "only a manager lists the stages" {
     == if user == "ann" { "only a manager lists the stages" } else { "" }
 }
 
+test "only a manager sets the house rules" {
+  user = each("ann", "manager")
+  expect broken_rule(State {}, user, db => { db.settings.answer_hours = 1 })
+    == if user == "ann" { "only a manager sets the house rules" } else { "" }
+}
+
 test "only its producer changes a production" {
   var before = State {}
   before.productions.put("1", Private("ann", Production { title: "Night Train" }))

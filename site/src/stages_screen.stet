@@ -3,30 +3,43 @@ import editing { Draft }
 import icons { Icon }
 import widgets/dialog
 import ../../src/stages { ListedStage, StageDetails }
+import ../../src/studio
 import ./layout { Empty, Field }
+import ./settings_form { SettingsForm }
 import ./shell { Shell }
 
 view StagesScreen() at "/stages" in Shell {
   live listed = await Server.stages.list()
+  live settings = await Server.studio.settings()
+  live zone_names = await Server.studio.zone_names()
   var is_adding = false
 
   <title>"Studio"</title>
   <header>
-    <hgroup><h1>"Studio"</h1><p>"The stages that producers can hold."</p></hgroup>
+    <hgroup>
+      <h1>"Studio"</h1><p>"The stages that producers can hold, and the rules that they play by."</p>
+    </hgroup>
     <button class="primary" on.click={@is_adding = true}>
       <Icon name={icons.plus}/>"Add a stage"
     </button>
   </header>
-  if @listed.is_empty() {
+  <div class="columns">
+    <div class="wide"><StageList listed={@listed}/></div>
+    <SettingsForm saved={@settings} zone_names={@zone_names}/>
+  </div>
+  if @is_adding { <NewStageDialog on.close={@is_adding = false}/> }
+}
+
+view StageList(listed: List<ListedStage>) {
+  if listed.is_empty() {
     <Empty title="No stages yet">
       <p>"Each stage that you add gets a row on the calendar."</p>
     </Empty>
   } else {
     <ul class="list">
-      for stage in @listed { <StageRow stage={stage}/> }
+      for stage in listed { <StageRow stage={stage}/> }
     </ul>
   }
-  if @is_adding { <NewStageDialog on.close={@is_adding = false}/> }
 }
 
 view StageRow(stage: ListedStage) {
