@@ -1,2 +1,5 @@
 // Holds line up first, second and third.
 pub const max_rank = 3
+
+// The calendar is open about three years ahead.
+pub const max_days_ahead = 1_096

@@ -5,7 +5,8 @@ import server/two_worlds
 import ./account { joined, signed_in }
 import ./main { play }
 import ./people { invited }
-import ./productions
+import ./productions { Title }
+import ./scenes { add_stage, producing }
 
 // This fails if a producer can see or change what's another's, or use what's only for managers. It
 // finds each export by itself.
@@ -14,6 +15,7 @@ test "each route keeps users apart" with scenarios {
   access_test.run(play, set_up_users, [
     :shared("/_calls/account/join"),
     :shared("/_calls/reset/*"),
+    :shared_input("/_calls/holds/*", "stage_id"),
   ])
 }
 
@@ -37,8 +39,12 @@ fn set_up_users(name: Str) -> Customer {
   (producer, signed_out, manager) = (joined(name), joined("old-{name}"), signed_in("manager"))
   expect signed_out.post("/_calls/sign_out", "").status() == 204
   (leaver, leaver_id) = invited("left-{name}", :manager)
-  film = producer.send(Server.productions.add("Untitled {name}"))
-  _ = producer.send(Server.productions.rename(film, Edit.of("Untitled {name}", "The {name}")))
+  film = producing(producer, "Untitled {name}", add_stage(manager, "Stage {name.size}"))
+  renaming = Edit<Title>.of("Untitled {name}", "The {name}")
+  _ = producer.send(Server.productions.rename(film.production_id, renaming))
+  film.hold(8, 12)
+  film.release(8, 8)
+  film.book(9, 9)
   Customer {
     people: [producer],
     staff: [copy manager],

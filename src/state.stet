@@ -1,9 +1,12 @@
 // What the server saves, and the rules that it follows. Rows are held in memory, and each change is
 // synced to a log on disk before the reply is sent.
+import time { Date }
 import server/members
 import server/private_rows { Private }
 import server/saved_state
 import server/store
+import ./day { Day, Holder }
+import ./day_rules { DayChange }
 import ./roles { Role }
 
 // A form shows the message that follows each `where`.
@@ -31,6 +34,17 @@ pub ProductionIndexes is store.Indexes<Text, Private<Production>> {
   fn add_keys(edit self, _id: Text, stored: Private<Production>) { @producer.add(stored.owner) }
 }
 
+// Some of a production's days on one stage. The dates are in order, and none comes twice.
+pub data Hold { holder: Holder, stage_id: Text, dates: List<Date> }
+
+pub data DayIndexes { production: store.Index<Text> }
+
+pub DayIndexes is store.Indexes<(Text, Date), Day> {
+  fn add_keys(edit self, _key: (Text, Date), saved: Day) {
+    for holder in saved.line { @production.add(holder.production_id) }
+  }
+}
+
 pub type AnswerHours = Int where 1 <= it <= 168, "Choose from 1 to 168 hours."
 pub data Settings { zone_name: Text = "UTC", answer_hours: AnswerHours = 48 }
 
@@ -41,9 +55,13 @@ pub type State {
   pub stages: store.Table<Text, Stage> = store.Table(),  // by id
   pub productions: store.Table<Text, Private<Production>, store.InMemory, ProductionIndexes> =
     store.Table(),
+  // By stage id and date. A day that nobody has held has no row.
+  pub days: store.Table<(Text, Date), Day, store.InMemory, DayIndexes> = store.Table(),
 }
 
 pub State is store.Tables
+
+pub fn State.day(self, stage_id: Str, date: Date) -> Day { @days.get((stage_id, date)) else Day {} }
 
 pub const database = saved_state.Database<State>.new()
 
@@ -65,7 +83,7 @@ pub State is saved_state.Stored {
   // This runs after every change, whichever mutation or job made it. If a rule is broken, nothing
   // is saved.
   fn rules(before: State, after: State, edit tx: saved_state.Tx) {
-    State { settings, names, stages, productions } = after
+    State { settings, names, stages, productions, days: _ } = after
     is_manager = tx.role >= Role.manager.rank()
 
     only_own_name = names.all_changes(before.names, (member_id, _, _) => member_id == tx.user_id)
@@ -80,5 +98,37 @@ pub State is saved_state.Stored {
       it => it.owner == tx.user_id,
     ) and productions.all_new_values(before.productions, it => it.owner, id => id == tx.user_id)
     tx.guard_rule("only its producer changes a production", only_own_productions)
+
+    check_day_rules(before, after, edit tx)
   }
+}
+
+fn check_day_rules(before: State, after: State, edit tx: saved_state.Tx) {
+  in_order = all_days(before, after, tx, it => it.keeps_order())
+  tx.guard_rule("nobody jumps the line", in_order)
+
+  only_own_holds = all_days(before, after, tx, it => it.adds_only_own_holds())
+  tx.guard_rule("only its producer puts a production in line", only_own_holds)
+
+  is_fair = all_days(before, after, tx, it => it.takes_no_place_unfairly())
+  tx.guard_rule("nobody loses their place unfairly", is_fair)
+
+  is_willing = all_days(before, after, tx, it => it.books_only_the_willing())
+  tx.guard_rule("nobody is booked unless they committed", is_willing)
+
+  is_firm = all_days(before, after, tx, it => it.keeps_bookings())
+  tx.guard_rule("only a manager cancels a booking", is_firm)
+}
+
+// Whether every day that has changed follows the rule.
+fn all_days(before: State, after: State, tx: saved_state.Tx, rule: fn(DayChange) -> Bool) -> Bool {
+  after.days.all_changes(before.days, (_, old_day, new_day) => {
+    rule(DayChange {
+      before: old_day else Day {},
+      after: new_day else Day {},
+      user_id: tx.user_id,
+      is_manager: tx.role >= Role.manager.rank(),
+      now: tx.now,
+    })
+  })
 }

@@ -1,5 +1,7 @@
 // These tests break each rule in `State.rules` on purpose. The mutations never do, so nothing else
 // would notice if a rule were weakened or removed.
+import ./day { booked_for, penciled }
+import ./scenes { march }
 
 // Returns the name of the rule that stops `user_id` from making this edit, or "" if none does.
 fn broken_rule(before: State, user_id: Str, make_edit: fn(edit State)) -> Text {
@@ -38,4 +40,41 @@ test "only its producer changes a production" {
     each("bo", "manager"),
     db => db.productions.put(each("1", "2"), renamed),
   ) == "only its producer changes a production"
+}
+
+// Returns the rule that stops `user_id` from changing a day in this way.
+fn day_rule(user_id: Str, old_day: Day, new_day: Day) -> Text {
+  var before = State {}
+  before.days.put(("1", march(8)), old_day)
+  broken_rule(before, user_id, db => db.days.put(("1", march(8)), new_day))
+}
+
+test "nobody jumps the line" {
+  expect day_rule("bo", penciled(["ann"]), penciled(["ann", "bo"])) == ""
+  line = each(penciled(["ann"]), penciled(["ann", "bo"]))
+  expect day_rule(each("bo", "manager"), line, penciled(["bo", "ann"])) == "nobody jumps the line"
+}
+
+test "only its producer puts a production in line" {
+  expect day_rule(each("bo", "manager"), Day {}, penciled(["ann"]))
+    == "only its producer puts a production in line"
+}
+
+test "nobody loses their place unfairly" {
+  line = penciled(["ann", "bo"])
+  expect day_rule(each("ann", "manager"), line, penciled(["bo"])) == ""
+  expect day_rule("ann", line, booked_for("ann")) == ""
+  expect day_rule("bo", line, each(penciled(["bo"]), booked_for("bo")))
+    == "nobody loses their place unfairly"
+}
+
+test "nobody is booked unless they committed" {
+  expect day_rule(each("bo", "manager"), penciled(["ann"]), booked_for("ann"))
+    == "nobody is booked unless they committed"
+}
+
+test "only a manager cancels a booking" {
+  expect day_rule("manager", booked_for("ann"), Day {}) == ""
+  expect day_rule("ann", booked_for("ann"), each(Day {}, penciled(["ann"])))
+    == "only a manager cancels a booking"
 }

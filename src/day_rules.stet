@@ -1,0 +1,41 @@
+// How one day may differ after a change, whichever mutation or job made it. `State.rules` tests
+// these on every day that changed. They don't use day.stet's methods, so that a mistake in one of
+// those can't be in its rule too.
+import ./day { Day, Holder }
+
+// What happened to a day, who did it, and when.
+pub data DayChange { before: Day, after: Day, user_id: Text, is_manager: Bool, now: Moment }
+
+fn is_ahead(day: Day, one: Holder, other: Holder) -> Bool {
+  any i in 0..day.line.size { day.line[i] == other and day.line[..i].has(one) }
+}
+
+// Whoever is ahead of a holder was ahead of them before.
+pub fn DayChange.keeps_order(self) -> Bool {
+  every i in 0..@after.line.size {
+    every j in 0..i {
+      not @before.line.has(@after.line[i]) or is_ahead(@before, @after.line[j], @after.line[i])
+    }
+  }
+}
+
+pub fn DayChange.adds_only_own_holds(self) -> Bool {
+  @after.line.all(holder => @before.line.has(holder) or holder.producer_id == @user_id)
+}
+
+pub fn DayChange.takes_no_place_unfairly(self) -> Bool {
+  @before.line.all(holder => {
+    @after.line.has(holder)
+      or holder.producer_id == @user_id
+      or (@is_manager and @before.status is not :challenged(_))
+      or (@after.status is :booked and is_ahead(@before, @after.line[0], holder))
+  })
+}
+
+pub fn DayChange.books_only_the_willing(self) -> Bool {
+  @after.status is not :booked or @after == @before or @after.line[0].producer_id == @user_id
+}
+
+pub fn DayChange.keeps_bookings(self) -> Bool {
+  @before.status is not :booked or @after == @before or @is_manager
+}

@@ -1,0 +1,55 @@
+// Placing, releasing and booking holds.
+import calls
+import time { Date }
+import server/backend { Tx }
+import ../share/limits { max_days_ahead }
+import ../share/wording
+import ./access
+import ./day { Holder }
+import ./schedule
+import ./stages
+import ./state { Hold, State }
+import ./studio
+
+pub type Dates = List<Date>
+  where 1 <= it.size <= max_days_ahead + 1, "Choose at least one day, and at most three years."
+
+// The days that someone has chosen on the page.
+pub data Choice { production_id: Text, stage_id: Text, dates: Dates }
+
+export mutation place(edit db: State, edit tx: Tx, choice: Choice) {
+  hold = own_hold(db, tx, choice)
+  stage = stages.find(db, hold.stage_id)
+  if stage.is_closed { fail calls.invalid("{stage.name} is closed to new holds.") }
+  schedule.place(edit db, hold, tx.now)
+}
+
+export mutation release(edit db: State, edit tx: Tx, choice: Choice) {
+  hold = own_hold(db, tx, choice)
+  schedule.release(edit db, hold, tx.now)
+}
+
+export mutation book(edit db: State, edit tx: Tx, choice: Choice) {
+  hold = own_hold(db, tx, choice)
+  schedule.book(edit db, hold, tx.now)
+}
+
+pub fn own_hold(db: State, tx: Tx, choice: Choice) -> Hold {
+  checked_hold(db, access.own_holder(db, tx.user_id, choice.production_id), choice, tx.now)
+}
+
+// Puts the dates in order, with each only once, and refuses any that can't be changed.
+fn checked_hold(db: State, holder: Holder, choice: Choice, now: Moment) -> Hold {
+  today = studio.today(db, now)
+  for date in choice.dates {
+    if date < today {
+      fail calls.invalid("{wording.full_date(date)} has already passed.")
+    }
+
+    if time.days_between(today, date) > max_days_ahead {
+      fail calls.invalid("The calendar is only open three years ahead.")
+    }
+  }
+
+  Hold { holder, stage_id: choice.stage_id, dates: Set.of(choice.dates).keys().sorted() }
+}

@@ -1,0 +1,56 @@
+// The studio that most scenes begin with. A scene starts on Monday, March 1, 2027, at 09:00 UTC.
+import time { Date }
+import server/scenarios { TestClient }
+import ./account { joined, signed_in }
+import ./holds { Choice }
+import ./productions { Title }
+import ./stages { StageDetails }
+import ./state { StageName }
+
+pub fn march(day: Int) -> Date { Date.of(2027, 3, day) else panic("March has no such day") }
+
+// A producer with one production, which wants days on one stage.
+pub data Producer { client: TestClient, production_id: Text, stage_id: Text }
+
+pub data Cast { manager: TestClient, ann: Producer, bo: Producer, cy: Producer }
+
+// Lists Stage 1, and invites three producers, who hold nothing yet.
+pub fn cast() -> Cast {
+  manager = signed_in("manager")
+  stage_id = add_stage(manager, "Stage 1")
+  Cast {
+    manager,
+    ann: producing(joined("ann"), "Night Train", stage_id),
+    bo: producing(joined("bo"), "Red Harvest", stage_id),
+    cy: producing(joined("cy"), "Moonfall", stage_id),
+  }
+}
+
+pub fn add_stage(manager: TestClient, name: StageName) -> Text {
+  manager.send(Server.stages.add(StageDetails { name, area: 18_000, features: "" }))
+}
+
+pub fn producing(client: TestClient, title: Title, stage_id: Str) -> Producer {
+  Producer { client, production_id: client.send(Server.productions.add(title)), stage_id }
+}
+
+// These take the first and the last of some days in March.
+pub fn Producer.days(self, first: Int, last: Int) -> Choice {
+  Choice {
+    production_id: @production_id,
+    stage_id: @stage_id,
+    dates: march(first).through(march(last)),
+  }
+}
+
+pub fn Producer.hold(self, first: Int, last: Int) {
+  @client.send(Server.holds.place(@days(first, last)))
+}
+
+pub fn Producer.release(self, first: Int, last: Int) {
+  @client.send(Server.holds.release(@days(first, last)))
+}
+
+pub fn Producer.book(self, first: Int, last: Int) {
+  @client.send(Server.holds.book(@days(first, last)))
+}
