@@ -16,3 +16,23 @@ h1 { letter-spacing: -0.02em }
 .short-form { max-width: 28rem }
 
 .signed-out { visibility: hidden }
+
+/* A mark shows a standing. What's only penciled in has a dashed edge, and what's firm is solid. */
+.mark {
+  --tint: light-dark(#7a7168, #a39a90);
+  border: 1px dashed color-mix(in srgb, var(--tint) 80%, transparent);
+  border-radius: 6px;
+  background: color-mix(in srgb, var(--tint) 20%, var(--card));
+  color: color-mix(in srgb, var(--tint) 35%, var(--foreground));
+  text-decoration: none;
+}
+
+.mark svg { flex: none; width: 0.8125rem; height: 0.8125rem }
+.mark.rank-1 { --tint: light-dark(#d9820b, #f2ad45) }
+.mark.rank-2 { --tint: light-dark(#1f7fc4, #6ab6ee) }
+.mark.rank-3 { --tint: light-dark(#8a5cd0, #b99af0) }
+.mark.is-challenging { border: 2px solid var(--tint) }
+.mark.is-challenged:not(.rival) { --tint: light-dark(#d92d20, #ff8a80); border: 2px solid var(--tint) }
+.mark.is-booked { border: 1px solid transparent; background: #1b6e4f; color: white }
+.mark.rival { background: color-mix(in srgb, var(--tint) 10%, var(--card)) }
+.mark.rival.is-booked { background: light-dark(#d8d2cb, #48423c); color: var(--foreground) }

@@ -6,7 +6,7 @@ import ./account { joined, signed_in }
 import ./main { play }
 import ./people { invited }
 import ./productions { Title }
-import ./scenes { add_stage, producing }
+import ./scenes { Cast, add_stage, cast, producing }
 
 // This fails if a producer can see or change what's another's, or use what's only for managers. It
 // finds each export by itself.
@@ -15,6 +15,7 @@ test "each route keeps users apart" with scenarios {
   access_test.run(play, set_up_users, [
     :shared("/_calls/account/join"),
     :shared("/_calls/reset/*"),
+    :shared_reply("/_calls/calendar/weeks"),
     :shared_input("/_calls/holds/*", "stage_id"),
   ])
 }
@@ -31,6 +32,27 @@ test "only a manager can tell what a producer's email address is" with scenarios
       () => manager.post_call(Server.people.invite("Ann", "ann@example.com", :producer)),
       () => manager.post_call(Server.people.invite("Ann", "amy@example.com", :producer)),
     )
+  })
+}
+
+test "a rival can't tell what a production is called" with scenarios {
+  set_time_limit(5m)
+  two_worlds.run(play, worlds => {
+    Cast { ann, bo, .. } = cast()
+    renaming_to_dune = Server.productions.rename(ann.production_id, Edit.of("Night Train", "Dune"))
+    renaming_to_rivals =
+      Server.productions.rename(ann.production_id, Edit.of("Night Train", "Red Harvest"))
+    _ = worlds.secretly_either(
+      owner: ann.client,
+      outsiders: [bo.client, anonymous()],
+      () => ann.client.post_call(renaming_to_dune),
+      () => ann.client.post_call(renaming_to_rivals),
+    )
+
+    ann.hold(8, 12)
+    bo.hold(8, 16)
+    ann.hold(15, 16)
+    ann.book(8, 8)
   })
 }
 

@@ -17,6 +17,7 @@ pub view Shell(children: view()) in Layout {
     <header class="dark">
       <a class="brand" href="/"><Icon name={icons.clapperboard}/>"Soundstage"</a>
       <nav>
+        <a href="/" aria-current={current("")}><Icon name={icons.calendar_range}/>"Calendar"</a>
         if @me.role is :manager {
           <a href="/stages" aria-current={current("stages")}>
             <Icon name={icons.warehouse}/>"Studio"

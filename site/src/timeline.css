@@ -1,0 +1,56 @@
+.timeline { overflow-x: auto; border: 1px solid var(--border); border-radius: 12px; background: var(--card) }
+.sheet { min-width: 68rem }
+.band { display: grid; grid-template-columns: 12rem 1fr }
+.band + .band { border-top: 1px solid var(--border) }
+.dates, .lanes { display: grid; grid-template-columns: repeat(28, minmax(0, 1fr)) }
+
+.stage-name {
+  position: sticky;
+  inset-inline-start: 0;
+  z-index: 2;
+  display: grid;
+  grid-template-columns: minmax(0, 1fr) auto;
+  align-items: center;
+  gap: 0.375rem;
+  padding-inline: 0.875rem 0.375rem;
+  border-inline-end: 1px solid var(--border);
+  background: var(--card);
+}
+
+.stage-name strong { display: block; line-height: 1.25; overflow-wrap: anywhere }
+.stage-name small { display: block; overflow: hidden; font-size: 0.75rem; text-overflow: ellipsis; white-space: nowrap }
+.stage-name small:not(.warning) { color: var(--muted-foreground) }
+.ranks { display: grid; grid-auto-rows: 1.75rem; align-items: center; font-size: 0.625rem; color: var(--muted-foreground) }
+
+.week { grid-column: span 7; padding: 0.5rem 0.5rem 0.25rem; font-size: 0.75rem; font-weight: 650; letter-spacing: 0.05em; text-transform: uppercase }
+.date { display: grid; justify-items: center; padding-block: 0.25rem }
+.date small { font-size: 0.625rem; color: var(--muted-foreground) }
+.date b { width: 1.5rem; border-radius: 50%; font-size: 0.8125rem; font-weight: 550; line-height: 1.5rem; text-align: center }
+.today b { background: var(--foreground); color: var(--background) }
+.weekend { background: color-mix(in srgb, var(--foreground) 4%, transparent) }
+
+.lanes { grid-template-rows: repeat(3, minmax(1.75rem, 1fr)); padding-block: 0.375rem; user-select: none }
+.slot { grid-row: 1 / -1; margin-block: -0.375rem; border-inline-end: 1px solid color-mix(in srgb, var(--border) 55%, transparent) }
+.slot.past { background: color-mix(in srgb, var(--foreground) 8%, transparent) }
+
+.bar { display: grid; min-width: 0; padding: 2px }
+.bar > .mark { display: flex; align-items: center; gap: 0.25rem; min-width: 0; padding-inline: 0.375rem; font-size: 0.75rem }
+.bar > .mark > span { overflow: hidden; text-overflow: ellipsis; white-space: nowrap }
+.bar > .is-booked { flex-direction: column; justify-content: center; font-weight: 600 }
+.bar > .is-booked > span { max-width: 100% }
+
+/* One day has room for an icon or a rank, and no more. */
+.one-day > .mark { padding-inline: 0.1875rem }
+.one-day > .mark > span { text-overflow: clip; word-spacing: 2rem }
+.one-day > .mark:not(.is-penciled, .is-behind_challenge) { justify-content: center }
+.one-day > .mark:not(.is-penciled, .is-behind_challenge) > span { display: none }
+
+.legend { display: flex; flex-wrap: wrap; gap: 0.5rem 1.25rem; margin: 0; padding: 0; font-size: 0.8125rem; color: var(--muted-foreground) }
+.legend li { display: flex; align-items: center; gap: 0.375rem; margin: 0 }
+.legend .mark { display: grid; place-items: center; width: 1.75rem; height: 1.25rem }
+
+@media (width < 45rem) {
+  .sheet { min-width: 64rem }
+  .band { grid-template-columns: 7.25rem 1fr }
+  .stage-name { padding-inline-start: 0.5rem }
+}

@@ -1,0 +1,124 @@
+// The calendar's grid. Each day is a column, and each stage has a lane for each rank.
+import locale
+import time { Date }
+import ../../share/limits { max_rank }
+import ../../share/wording
+import ../../src/calendar { Bar, StageRow, Weeks }
+import ./marks { FootingIcon }
+
+pub view Timeline(weeks: Weeks) {
+  live dates = weeks.shown.dates()
+
+  <div class="timeline" role="region" aria-label="Stages by day" tabindex="0">
+    <div class="sheet">
+      <DateHeadings dates={@dates} today={weeks.today}/>
+      for row in weeks.rows key row.stage.id {
+        <StageLanes row={row} dates={@dates} today={weeks.today}/>
+      }
+    </div>
+  </div>
+}
+
+view DateHeadings(dates: List<Date>, today: Date) {
+  <div class="band" aria-hidden="true">
+    <div class="stage-name"></div>
+    <div class="dates">
+      for date in dates if date.weekday() == 1 {
+        <span class="week">{wording.month_and_day(date)}</span>
+      }
+      for date in dates {
+        <span class="date" class.weekend={date.weekday() > 5} class.today={date == today}>
+          <small>{locale.date(date, :short_weekday)}</small>
+          <b>"{date.day}"</b>
+        </span>
+      }
+    </div>
+  </div>
+}
+
+view StageLanes(row: StageRow, dates: List<Date>, today: Date) {
+  live details = row.stage.details
+
+  <div class="band" role="group" aria-label={@details.name}>
+    <div class="stage-name">
+      <div>
+        <strong>{@details.name}</strong>
+        <small>"{@details.area.with_commas()} sq ft"</small>
+        if row.stage.is_closed {
+          <small class="warning">"Closed to new holds"</small>
+        } else {
+          <small class="wide-only" data-tip={@details.features}>{@details.features}</small>
+        }
+      </div>
+      <div class="ranks" aria-hidden="true">
+        for rank in 1..=max_rank { <span>{wording.ordinal(rank)}</span> }
+      </div>
+    </div>
+    <div class="lanes">
+      for i, date in dates key date {
+        <div
+          class="slot"
+          class.weekend={date.weekday() > 5}
+          class.past={date < today}
+          style.grid-column="{i + 1}"
+        ></div>
+      }
+      for bar in row.bars key (bar.run.first, bar.standing.rank) {
+        <HoldBar bar={bar} stage_id={row.stage.id} first_shown={dates[0]}/>
+      }
+    </div>
+  </div>
+}
+
+view HoldBar(bar: Bar, stage_id: Text, first_shown: Date) {
+  live title = bar.production?.title else "Another production"
+  live summary = "{@title}: {bar.standing.description()}, {wording.date_list(bar.run.dates())}"
+  live is_booked = bar.standing.footing is :booked
+
+  <div
+    class="bar"
+    class.one-day={bar.run.size() == 1}
+    style.grid-column="{time.days_between(first_shown, bar.run.first) + 1} / span {bar.run.size()}"
+    style.grid-row="{bar.standing.rank} / span {if @is_booked { max_rank } else { 1 }}"
+  >
+    if bar.production is some(production) {
+      <a
+        class="mark rank-{bar.standing.rank} is-{bar.standing.footing.name}"
+        href="/holds/{production.id}/{stage_id}"
+        aria-label={@summary}
+        data-tip={@summary}
+      >
+        <FootingIcon footing={bar.standing.footing}/>
+        <span>
+          if not @is_booked { <b>"{bar.standing.label()} "</b> } {@title}
+        </span>
+      </a>
+    } else {
+      <span class="mark rival is-{bar.standing.footing.name}" role="img" aria-label={@summary}>
+        <FootingIcon footing={bar.standing.footing}/>
+        <span>
+          if @is_booked { "Booked" } else { "Held" }
+        </span>
+      </span>
+    }
+  </div>
+}
+
+pub view Legend(has_rivals: Bool) {
+  <ul class="legend" aria-label="Key">
+    for rank in 1..=max_rank {
+      <li><span class="mark rank-{rank}"></span>"{wording.ordinal(rank)} hold"</li>
+    }
+    <li><span class="mark is-booked"><FootingIcon footing={:booked}/></span>"Firm booking"</li>
+    <li>
+      <span class="mark is-challenged"><FootingIcon footing={:challenged}/></span>"Has to answer"
+    </li>
+    <li>
+      <span class="mark rank-2 is-challenging"><FootingIcon footing={:challenging}/></span>
+      "Challenging"
+    </li>
+    if has_rivals {
+      <li><span class="mark rival"></span>"Another production"</li>
+    }
+  </ul>
+}

@@ -1,0 +1,70 @@
+import test_tabs { BrowserTab, css }
+import server/scenarios
+import ./main { play }
+import ./scenes { Cast, add_stage, cast, producing }
+
+// Gives a bar's first lane and column, and how many of each it covers.
+fn position(tab: BrowserTab, label: Str) -> Text {
+  tab.attribute(css(".bar:has([aria-label=\"{label}\"])"), "style") else ""
+}
+
+test "a producer sees their rank on each day, and only that rivals are there"
+    with scenarios, test_tabs {
+  play(() => {
+    Cast { ann, bo, cy, .. } = cast()
+    ann.hold(8, 10)
+    bo.hold(9, 12)
+    cy.hold(15, 16)
+    cy.book(15, 16)
+
+    tab = bo.client.open_tab("/")
+    expect tab.texts(css(".bar")) == ["Held", "2nd Red Harvest", "1st Red Harvest", "Booked"]
+    expect position(tab, "Red Harvest: 2nd hold, Mar 9–10, 2027")
+      == "grid-area: 2 / 9 / span 1 / span 2;"
+    expect position(tab, "Another production: Firm booking, Mar 15–16, 2027")
+      == "grid-area: 1 / 15 / span 3 / span 2;"
+    for secret in ["Night Train", "Moonfall", ann.production_id[..]] {
+      expect not tab.received_text().contains(secret)
+    }
+
+    ann.release(8, 10)
+    expect scenarios.becomes_true(5s, () => tab.texts(css(".bar")) == ["1st Red Harvest", "Booked"])
+  })
+}
+
+test "the manager sees every hold and booking by name, each on its own stage"
+    with scenarios, test_tabs {
+  play(() => {
+    Cast { manager, ann, bo, cy } = cast()
+    ann.hold(8, 9)
+    ann.hold(11, 11)
+    bo.hold(8, 9)
+    elsewhere = producing(cy.client, "Low Tide", add_stage(manager, "Stage 2"))
+    elsewhere.hold(8, 9)
+    elsewhere.book(8, 9)
+
+    tab = manager.open_tab("/")
+    expect tab.texts(css(`[aria-label="Stage 1"] .bar`))
+      == ["1st Night Train", "2nd Red Harvest", "1st Night Train"]
+    expect tab.texts(css(`[aria-label="Stage 2"] .bar`)) == ["Low Tide"]
+  })
+}
+
+test "a hold that runs off the edge goes on in later weeks" with scenarios, test_tabs {
+  play(() => {
+    Cast { ann, .. } = cast()
+    ann.hold(27, 31)
+    tab = ann.client.open_tab("/")
+    expect tab.is_visible("Night Train: 1st hold, Mar 27–28, 2027")
+    tab.click("Two weeks later")
+    expect tab.is_visible("Mar 15 – Apr 11, 2027")
+    expect position(tab, "Night Train: 1st hold, Mar 27–31, 2027")
+      == "grid-area: 1 / 13 / span 1 / span 5;"
+    tab.click("Go to…")
+    tab.type("Date", "2027-06-10")
+    tab.click("Go")
+    expect tab.is_visible("Jun 7 – Jul 4, 2027") and tab.count(css(".bar")) == 0
+    tab.visit("/?from=9999-12-31")
+    expect tab.is_visible("The calendar doesn't go that far.")
+  })
+}
