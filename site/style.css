@@ -36,3 +36,22 @@ h1 { letter-spacing: -0.02em }
 .mark.is-booked { border: 1px solid transparent; background: #1b6e4f; color: white }
 .mark.rival { background: color-mix(in srgb, var(--tint) 10%, var(--card)) }
 .mark.rival.is-booked { background: light-dark(#d8d2cb, #48423c); color: var(--foreground) }
+
+/* A tile is a mark for one day, with its date above its standing. */
+.tile {
+  display: grid;
+  place-content: center;
+  justify-items: center;
+  gap: 0;
+  min-height: 3rem;
+  padding: 0.25rem 0;
+  line-height: 1.3;
+}
+
+.tile small { color: inherit; font-size: 0.6875rem; font-weight: 400; white-space: nowrap }
+.tile b { display: flex; align-items: center; gap: 0.1875rem; font-size: 0.8125rem }
+
+@media (width < 45rem) {
+  .tile b { font-size: 0.6875rem }
+  .tile.is-booked svg { display: none }
+}

@@ -7,6 +7,7 @@ import ./main { play }
 import ./people { invited }
 import ./productions { Title }
 import ./scenes { Cast, add_stage, cast, producing }
+import ./offers
 
 // This fails if a producer can see or change what's another's, or use what's only for managers. It
 // finds each export by itself.
@@ -16,7 +17,7 @@ test "each route keeps users apart" with scenarios {
     :shared("/_calls/account/join"),
     :shared("/_calls/reset/*"),
     :shared_reply("/_calls/calendar/weeks"),
-    :shared_input("/_calls/holds/*", "stage_id"),
+    :shared_input("/_calls/holds/* /_calls/offers/*", "stage_id"),
   ])
 }
 
@@ -53,6 +54,8 @@ test "a rival can't tell what a production is called" with scenarios {
     bo.hold(8, 16)
     ann.hold(15, 16)
     ann.book(8, 8)
+    bo.release(9, 9)
+    _ = bo.client.send(Server.offers.for_days(bo.days(8, 17)))
   })
 }
 
@@ -64,6 +67,7 @@ fn set_up_users(name: Str) -> Customer {
   film = producing(producer, "Untitled {name}", add_stage(manager, "Stage {name.size}"))
   renaming = Edit<Title>.of("Untitled {name}", "The {name}")
   _ = producer.send(Server.productions.rename(film.production_id, renaming))
+  _ = producer.send(Server.offers.for_days(film.days(8, 12)))
   film.hold(8, 12)
   film.release(8, 8)
   film.book(9, 9)

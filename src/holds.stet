@@ -39,7 +39,7 @@ pub fn own_hold(db: State, tx: Tx, choice: Choice) -> Hold {
 }
 
 // Puts the dates in order, with each only once, and refuses any that can't be changed.
-fn checked_hold(db: State, holder: Holder, choice: Choice, now: Moment) -> Hold {
+pub fn checked_hold(db: State, holder: Holder, choice: Choice, now: Moment) -> Hold {
   today = studio.today(db, now)
   for date in choice.dates {
     if date < today {

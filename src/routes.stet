@@ -5,6 +5,7 @@ import ./account
 import ./account_mail
 import ./calendar
 import ./holds
+import ./offers
 import ./people
 import ./productions
 import ./reset
@@ -24,6 +25,7 @@ pub fn add(edit router: backend.Router) {
   account.add_routes(edit router)
   calendar.add_routes(edit router)
   holds.add_routes(edit router)
+  offers.add_routes(edit router)
   people.add_routes(edit router)
   productions.add_routes(edit router)
   reset.add_routes(edit router)

@@ -2,10 +2,12 @@
 import icons { Icon }
 import time { Date }
 import widgets/menus
-import ../../share/wording
+import ../../share/wording { Run }
 import ../../src/account
 import ../../src/calendar { Weeks }
+import ../../src/productions
 import ./layout { Empty, Field }
+import ./place_dialog { PlaceDialog, Sketch }
 import ./shell { Shell }
 import ./timeline { Legend, Timeline }
 
@@ -13,12 +15,29 @@ view CalendarScreen(edit from: Date? = none) at "/" in Shell {
   live me = await Server.account.me()
   live weeks = await Server.calendar.weeks(@from)
   live is_producer = @me.role is :producer
+  live mine = await Server.productions.mine()
+  live open_stages = @weeks.rows.map(row => row.stage).filter(stage => not stage.is_closed)
+  var sketch: Sketch? = none
+
+  fn start_hold() {
+    day = if @weeks.shown.first > @weeks.today { @weeks.shown.first } else { @weeks.today }
+    @sketch =
+      @open_stages.first().map(it => Sketch { stage_id: it.id, run: Run { first: day, last: day } })
+  }
 
   <title>"Stage calendar"</title>
   <header>
     <hgroup><h1>"Stage calendar"</h1><p>{wording.date_list(@weeks.shown.dates())}</p></hgroup>
     <WeekPicker weeks={@weeks} from={edit @from}/>
+    if @is_producer and not @open_stages.is_empty() {
+      <button class="primary" on.click={start_hold()}>
+        <Icon name={icons.pencil_line}/>"Place a hold"
+      </button>
+    }
   </header>
+  if @sketch is some(sketch) {
+    <PlaceDialog sketch={sketch} mine={@mine} open_stages={@open_stages} on.close={@sketch = none}/>
+  }
   if @weeks.rows.is_empty() {
     <Empty title="No stages yet">
       if @is_producer {
@@ -29,8 +48,13 @@ view CalendarScreen(edit from: Date? = none) at "/" in Shell {
     </Empty>
   } else {
     <div class="stack">
-      <Timeline key={@weeks.shown.first} weeks={@weeks}/>
-      <Legend has_rivals={@is_producer}/>
+      <Timeline
+        key={@weeks.shown.first}
+        weeks={@weeks}
+        may_hold={@is_producer}
+        on.sketch={@sketch = value}
+      />
+      <Legend is_producer={@is_producer}/>
     </div>
   }
 }

@@ -32,8 +32,14 @@
 .lanes { grid-template-rows: repeat(3, minmax(1.75rem, 1fr)); padding-block: 0.375rem; user-select: none }
 .slot { grid-row: 1 / -1; margin-block: -0.375rem; border-inline-end: 1px solid color-mix(in srgb, var(--border) 55%, transparent) }
 .slot.past { background: color-mix(in srgb, var(--foreground) 8%, transparent) }
+.slot.open { cursor: cell }
+.slot.open:hover { background: color-mix(in srgb, var(--primary-text) 10%, transparent) }
+.slot.open.dragged { background: color-mix(in srgb, var(--primary-text) 25%, transparent) }
 
-.bar { display: grid; min-width: 0; padding: 2px }
+/* A drag goes through the bars to the days under them. */
+.bar { display: grid; min-width: 0; padding: 2px; pointer-events: none }
+.lanes:not(.dragging) .bar > a { pointer-events: auto }
+.bar > a:hover { box-shadow: 0 1px 4px #0004 }
 .bar > .mark { display: flex; align-items: center; gap: 0.25rem; min-width: 0; padding-inline: 0.375rem; font-size: 0.75rem }
 .bar > .mark > span { overflow: hidden; text-overflow: ellipsis; white-space: nowrap }
 .bar > .is-booked { flex-direction: column; justify-content: center; font-weight: 600 }

@@ -2,18 +2,29 @@
 import locale
 import time { Date }
 import ../../share/limits { max_rank }
-import ../../share/wording
+import ../../share/wording { Run }
 import ../../src/calendar { Bar, StageRow, Weeks }
+import ../../src/stages { ListedStage }
 import ./marks { FootingIcon }
+import ./place_dialog { Sketch }
 
-pub view Timeline(weeks: Weeks) {
+pub view Timeline(weeks: Weeks, may_hold: Bool, on.sketch: Sketch) {
   live dates = weeks.shown.dates()
 
   <div class="timeline" role="region" aria-label="Stages by day" tabindex="0">
     <div class="sheet">
       <DateHeadings dates={@dates} today={weeks.today}/>
       for row in weeks.rows key row.stage.id {
-        <StageLanes row={row} dates={@dates} today={weeks.today}/>
+        <div class="band" role="group" aria-label={row.stage.details.name}>
+          <StageName stage={row.stage}/>
+          <Lanes
+            row={row}
+            dates={@dates}
+            today={weeks.today}
+            may_hold={may_hold and not row.stage.is_closed}
+            on.pick={on.sketch(Sketch { stage_id: row.stage.id, run: value })}
+          />
+        </div>
       }
     </div>
   </div>
@@ -36,37 +47,63 @@ view DateHeadings(dates: List<Date>, today: Date) {
   </div>
 }
 
-view StageLanes(row: StageRow, dates: List<Date>, today: Date) {
-  live details = row.stage.details
+view StageName(stage: ListedStage) {
+  <div class="stage-name">
+    <div>
+      <strong>{stage.details.name}</strong>
+      <small>"{stage.details.area.with_commas()} sq ft"</small>
+      if stage.is_closed {
+        <small class="warning">"Closed to new holds"</small>
+      } else {
+        <small class="wide-only" data-tip={stage.details.features}>{stage.details.features}</small>
+      }
+    </div>
+    <div class="ranks" aria-hidden="true">
+      for rank in 1..=max_rank { <span>{wording.ordinal(rank)}</span> }
+    </div>
+  </div>
+}
 
-  <div class="band" role="group" aria-label={@details.name}>
-    <div class="stage-name">
-      <div>
-        <strong>{@details.name}</strong>
-        <small>"{@details.area.with_commas()} sq ft"</small>
-        if row.stage.is_closed {
-          <small class="warning">"Closed to new holds"</small>
-        } else {
-          <small class="wide-only" data-tip={@details.features}>{@details.features}</small>
-        }
-      </div>
-      <div class="ranks" aria-hidden="true">
-        for rank in 1..=max_rank { <span>{wording.ordinal(rank)}</span> }
-      </div>
-    </div>
-    <div class="lanes">
-      for i, date in dates key date {
-        <div
-          class="slot"
-          class.weekend={date.weekday() > 5}
-          class.past={date < today}
-          style.grid-column="{i + 1}"
-        ></div>
-      }
-      for bar in row.bars key (bar.run.first, bar.standing.rank) {
-        <HoldBar bar={bar} stage_id={row.stage.id} first_shown={dates[0]}/>
-      }
-    </div>
+// Dragging is only a shortcut. The button "Place a hold" does the same from the keyboard.
+view Lanes(row: StageRow, dates: List<Date>, today: Date, may_hold: Bool, on.pick: Run) {
+  var pressed: Date? = none
+  var pointed = today
+
+  live dragged = @pressed.map(start => {
+    if start < @pointed {
+      Run { first: start, last: @pointed }
+    } else {
+      Run { first: @pointed, last: start }
+    }
+  })
+
+  fn finish_drag() {
+    if @dragged is some(run) { on.pick(run) }
+    @pressed = none
+  }
+
+  <div
+    class="lanes"
+    class.dragging={@pressed is not none}
+    on.pointerup={finish_drag()}
+    on.pointerleave={@pressed = none}
+  >
+    for i, date in dates key date {
+      is_open = may_hold and date >= today
+      <div
+        class="slot"
+        class.weekend={date.weekday() > 5}
+        class.past={date < today}
+        class.open={is_open}
+        class.dragged={@dragged is some(run) and run.first <= date <= run.last}
+        style.grid-column="{i + 1}"
+        on.pointerdown={if is_open and event.button == 0 { (@pressed, @pointed) = (date, date) }}
+        on.pointerenter={if is_open { @pointed = date }}
+      ></div>
+    }
+    for bar in row.bars key (bar.run.first, bar.standing.rank) {
+      <HoldBar bar={bar} stage_id={row.stage.id} first_shown={dates[0]}/>
+    }
   </div>
 }
 
@@ -104,7 +141,7 @@ view HoldBar(bar: Bar, stage_id: Text, first_shown: Date) {
   </div>
 }
 
-pub view Legend(has_rivals: Bool) {
+pub view Legend(is_producer: Bool) {
   <ul class="legend" aria-label="Key">
     for rank in 1..=max_rank {
       <li><span class="mark rank-{rank}"></span>"{wording.ordinal(rank)} hold"</li>
@@ -117,8 +154,10 @@ pub view Legend(has_rivals: Bool) {
       <span class="mark rank-2 is-challenging"><FootingIcon footing={:challenging}/></span>
       "Challenging"
     </li>
-    if has_rivals {
-      <li><span class="mark rival"></span>"Another production"</li>
+    if is_producer {
+      <li><span class="mark rival"></span>"Another production"</li> <li class="end wide-only">
+        "Drag across days to pencil them in."
+      </li>
     }
   </ul>
 }

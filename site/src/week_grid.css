@@ -1,0 +1,13 @@
+.week-grid { display: grid; gap: 0.25rem }
+.week { display: grid; grid-template-columns: repeat(7, minmax(0, 1fr)); gap: 0.25rem }
+.week > small { font-size: 0.75rem; color: var(--muted-foreground); text-align: center }
+
+.gap {
+  display: grid;
+  place-items: center;
+  border-radius: 6px;
+  background: color-mix(in srgb, var(--foreground) 3%, transparent);
+  color: color-mix(in srgb, var(--muted-foreground) 70%, transparent);
+  font-size: 0.6875rem;
+  white-space: nowrap;
+}
