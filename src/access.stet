@@ -20,6 +20,18 @@ pub fn production(db: State, user: User, id: Str) -> Production? {
   stored.read(private_rows.read_as(stored.owner))
 }
 
+pub fn title(db: State, user: User, holder: Holder) -> Text {
+  production(db, user, holder.production_id)?.title else fail not_yours()
+}
+
+pub fn is_own(user: User, holder: Holder) -> Bool { holder.producer_id == user.id }
+
+// Lets its producer or a manager look at a production's days.
+pub fn visible_holder(db: State, user: User, production_id: Str) -> Holder {
+  if not is_manager(user) { return own_holder(db, user.id, production_id) }
+  db.holder(production_id) else fail no_such_production()
+}
+
 pub fn own_production_ids(db: State, user: User) -> List<Text> {
   db.productions.all_with_key(it => it.producer, user.id).keys()
 }
@@ -39,6 +51,8 @@ pub fn own_holder(db: State, user_id: Str, production_id: Str) -> Holder {
 }
 
 pub fn not_yours() -> calls.CallError { calls.not_found("That isn't one of your productions.") }
+
+fn no_such_production() -> calls.CallError { calls.not_found("There's no such production.") }
 
 pub fn check_may_produce(user: User) {
   if is_manager(user) {

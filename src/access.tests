@@ -17,7 +17,7 @@ test "each route keeps users apart" with scenarios {
     :shared("/_calls/account/join"),
     :shared("/_calls/reset/*"),
     :shared_reply("/_calls/calendar/weeks"),
-    :shared_input("/_calls/holds/* /_calls/offers/*", "stage_id"),
+    :shared_input("/_calls/holds/* /_calls/holdings/* /_calls/offers/*", "stage_id"),
   ])
 }
 

@@ -1,7 +1,9 @@
 // The studio that most scenes begin with. A scene starts on Monday, March 1, 2027, at 09:00 UTC.
+import test_tabs { BrowserTab }
 import time { Date }
 import server/scenarios { TestClient }
 import ./account { joined, signed_in }
+import ./holdings
 import ./holds { Choice }
 import ./productions { Title }
 import ./stages { StageDetails }
@@ -54,3 +56,20 @@ pub fn Producer.release(self, first: Int, last: Int) {
 pub fn Producer.book(self, first: Int, last: Int) {
   @client.send(Server.holds.book(@days(first, last)))
 }
+
+// Gives a character for each day: the rank, B if it's booked, or - if they aren't in line.
+pub fn Producer.ranks(self, first: Int, last: Int) -> Text {
+  held = @client.send(Server.holdings.one(@production_id, @stage_id)).days
+  var text = ""
+  for date in march(first).through(march(last)) {
+    text += match held.first_where(day => day.date == date) {
+      some(day) if day.standing.footing is :booked => "B"
+      some(day) => "{day.standing.rank}"
+      none => "-"
+    }
+  }
+
+  text
+}
+
+pub fn Producer.open_hold(self) -> BrowserTab { @client.open_tab("/holds/{@production_id}/{@stage_id}") }

@@ -63,6 +63,10 @@ pub State is store.Tables
 
 pub fn State.day(self, stage_id: Str, date: Date) -> Day { @days.get((stage_id, date)) else Day {} }
 
+pub fn State.holder(self, production_id: Str) -> Holder? {
+  @productions.get(production_id).map(stored => Holder { production_id, producer_id: stored.owner })
+}
+
 pub const database = saved_state.Database<State>.new()
 
 // Users sign in with an email address that they've shown is theirs. Their session is in a cookie.

@@ -1,0 +1,53 @@
+// One production's days on one stage.
+import time { Date }
+import ../../share/wording
+import ../../src/holdings { HeldDay, Holding }
+import ../../src/holds { Choice, Dates }
+import ./day_picker { DayPicker }
+import ./hold_actions { ProducerActions }
+import ./layout { Empty }
+import ./shell { Shell }
+
+view HoldScreen(production_id: Text, stage_id: Text) at "/holds/{production_id}/{stage_id}" in Shell {
+  live holding = await Server.holdings.one(production_id, stage_id)
+
+  <title>"{@holding.title} on {@holding.stage}"</title>
+  <header>
+    <hgroup><h1>{@holding.title}</h1><p>"{@holding.stage} · produced by {@holding.producer}"</p></hgroup>
+    if @holding.days.first() is some(first) {
+      <a class="button" href="/?from={first.date}">"Show on the calendar"</a>
+    }
+  </header>
+  if @holding.days.is_empty() {
+    <Empty title="No days ahead on this stage"><a href="/">"Go to the calendar"</a></Empty>
+  } else {
+    <HeldDays holding={@holding}/>
+  }
+}
+
+view HeldDays(holding: Holding) {
+  var left_out: List<Date> = []
+  live pickable = holding.days.filter(day => is_pickable(holding, day))
+  live picked = @pickable.filter(day => not @left_out.has(day.date))
+
+  <div class="columns">
+    <DayPicker days={holding.days} pickable={@pickable} left_out={edit @left_out}/>
+    <aside class="card stack" aria-label="Selected days">
+      if Dates.of(@picked.map(day => day.date)) is some(dates) {
+        choice = Choice { production_id: holding.production_id, stage_id: holding.stage_id, dates }
+        <hgroup><h2>"{wording.day_count(dates.size)} selected"</h2><p>{wording.date_list(dates)}</p></hgroup>
+        <ProducerActions choice={choice} picked={@picked}/>
+      } else if @pickable.is_empty() {
+        <h2>"Nothing to decide"</h2>
+        <p class="muted">"These days are firmly booked, or waiting for a challenge to end."</p>
+      } else {
+        <h2>"No days selected"</h2>
+        <p class="muted">"Select the days that you want to act on."</p>
+      }
+    </aside>
+  </div>
+}
+
+fn is_pickable(holding: Holding, day: HeldDay) -> Bool {
+  holding.is_own and day.standing.footing is :penciled | :challenged | :behind_challenge
+}

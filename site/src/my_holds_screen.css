@@ -1,0 +1,8 @@
+.holding { display: grid; grid-template-columns: 13rem 1fr auto; align-items: center; gap: 1rem }
+.holding h3 { margin: 0 }
+.strip { display: grid; grid-template-columns: repeat(auto-fill, minmax(4.5rem, 1fr)); gap: 0.25rem }
+
+@media (width < 50rem) {
+  .holding { grid-template-columns: 1fr }
+  .strip { grid-template-columns: repeat(auto-fill, minmax(3.25rem, 1fr)) }
+}

@@ -1,0 +1,64 @@
+// What a production holds or has booked on each stage, from today on.
+import time { Date }
+import server/backend { Now, User }
+import ../share/standing { Standing }
+import ./access
+import ./account
+import ./day { Holder }
+import ./stages
+import ./state { State }
+import ./stretches
+import ./studio
+
+pub data HeldDay { key date: Date, standing: Standing }
+
+pub data Holding {
+  production_id: Text,
+  title: Text,
+  producer: Text,
+  stage_id: Text,
+  stage: Text,
+  is_own: Bool,
+  days: List<HeldDay>,
+}
+
+export query one(user: User, db: State, now: Now, production_id: Text, stage_id: Text) -> Holding {
+  holder = access.visible_holder(db, user, production_id)
+  holding(db, user, holder, stage_id, studio.today(db, now))
+}
+
+// Gives the soonest first.
+export query mine(user: User, db: State, now: Now) -> List<Holding> {
+  today = studio.today(db, now)
+  var found = List<Holding>()
+  for id in access.own_production_ids(db, user) {
+    holder = access.own_holder(db, user.id, id)
+    for stage_id in Set.of(upcoming_days(db, holder, today).map(key => key.0)) {
+      found.push(holding(db, user, holder, stage_id, today))
+    }
+  }
+
+  found.sorted_by(it => it.days[0].date)
+}
+
+fn upcoming_days(db: State, holder: Holder, today: Date) -> List<(Text, Date)> {
+  db.days
+    .all_with_key(it => it.production, holder.production_id)
+    .keys()
+    .filter(key => key.1 >= today)
+}
+
+fn holding(db: State, user: User, holder: Holder, stage_id: Str, today: Date) -> Holding {
+  dates = upcoming_days(db, holder, today).filter(key => key.0 == stage_id).map(key => key.1)
+  Holding {
+    production_id: holder.production_id,
+    title: access.title(db, user, holder),
+    producer: account.name_of(db, holder.producer_id),
+    stage_id,
+    stage: stages.find(db, stage_id).name,
+    is_own: access.is_own(user, holder),
+    days: dates.filter_map(date => {
+      HeldDay { date, standing: try stretches.standing_of(db.day(stage_id, date), holder) }
+    }),
+  }
+}
