@@ -52,7 +52,7 @@ pub fn own_holder(db: State, user_id: Str, production_id: Str) -> Holder {
 
 pub fn not_yours() -> calls.CallError { calls.not_found("That isn't one of your productions.") }
 
-fn no_such_production() -> calls.CallError { calls.not_found("There's no such production.") }
+pub fn no_such_production() -> calls.CallError { calls.not_found("There's no such production.") }
 
 pub fn check_may_produce(user: User) {
   if is_manager(user) {

@@ -8,6 +8,7 @@ import ./people { invited }
 import ./productions { Title }
 import ./scenes { Cast, add_stage, cast, producing }
 import ./offers
+import ./holds
 
 // This fails if a producer can see or change what's another's, or use what's only for managers. It
 // finds each export by itself.
@@ -70,11 +71,16 @@ fn set_up_users(name: Str) -> Customer {
   _ = producer.send(Server.offers.for_days(film.days(8, 12)))
   film.hold(8, 12)
   film.release(8, 8)
-  film.book(9, 9)
+  film.book(9, 10)
+  manager.send(Server.holds.cancel_booking(film.days(10, 10)))
+  manager.send(Server.holds.remove(film.days(11, 11)))
   Customer {
     people: [producer],
     staff: [copy manager],
-    staff_only: ["/_calls/people/*", "/_calls/stages/*", "/_calls/studio/*"],
+    staff_only: [
+      "/_calls/people/*", "/_calls/stages/*", "/_calls/studio/*", "/_calls/holds/remove",
+      "/_calls/holds/cancel_booking",
+    ],
     refused: [(signed_out, "/_calls/account/me")],
     leavers: [(leaver, manager.new_call(Server.people.set_disabled(leaver_id, true)))],
   }

@@ -35,6 +35,7 @@ pub type Refusal =
   | already_held
   | line_full
   | not_held
+  | not_booked
   | not_first
   | under_challenge
   | committed
@@ -171,14 +172,23 @@ pub fn Day.unchallenged(self, now: Moment) -> Day {
 
 // ## What a manager can do to it
 
-// Removes a hold or cancels a booking. During a challenge that would decide it, so it's refused.
-pub fn Day.struck(self, holder: Holder) -> Day {
-  claim succeeds == (@line.has(holder) and @status is not :challenged(_))
+// Removing a hold during a challenge could decide it, so that's refused.
+pub fn Day.without_hold(self, holder: Holder) -> Day {
+  claim succeeds == (@status is :penciled and @line.has(holder))
   claim if succeeds {
     result.line == @line.filter(it => it != holder) and result.status is :penciled
   }
 
+  if @status is :booked { fail Refusal.already_booked }
   if not @line.has(holder) { fail Refusal.not_held }
   if @status is :challenged(_) { fail Refusal.under_challenge }
   Day { line: @line.filter(it => it != holder), status: :penciled }
+}
+
+pub fn Day.without_booking(self, holder: Holder) -> Day {
+  claim succeeds == (@status is :booked and @line[0] == holder)
+  claim if succeeds { result.line.is_empty() }
+
+  if not @is_booked_for(holder) { fail Refusal.not_booked }
+  Day {}
 }

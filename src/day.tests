@@ -53,5 +53,5 @@ test "a challenger can't back out of a day, or take it without the others" {
 test "a day has one challenge at a time, which a manager can't decide by removing a hold" {
   day = challenged_by("bo", ["ann", "bo", "cy"])
   expect day.challenged(contest_by("cy")) fails Refusal.under_challenge
-  expect day.struck(holder("ann")) fails Refusal.under_challenge
+  expect day.without_hold(holder("ann")) fails Refusal.under_challenge
 }

@@ -1,7 +1,7 @@
-// Placing, releasing and booking holds.
+// Placing, releasing and booking holds, and what a manager can undo.
 import calls
 import time { Date }
-import server/backend { Tx }
+import server/backend { Staff, Tx }
 import ../share/limits { max_days_ahead }
 import ../share/wording
 import ./access
@@ -32,6 +32,21 @@ export mutation release(edit db: State, edit tx: Tx, choice: Choice) {
 export mutation book(edit db: State, edit tx: Tx, choice: Choice) {
   hold = own_hold(db, tx, choice)
   schedule.book(edit db, hold, tx.now)
+}
+
+export mutation remove(_: Staff, edit db: State, edit tx: Tx, choice: Choice) {
+  hold = any_hold(db, tx, choice)
+  schedule.remove_hold(edit db, hold)
+}
+
+export mutation cancel_booking(_: Staff, edit db: State, edit tx: Tx, choice: Choice) {
+  hold = any_hold(db, tx, choice)
+  schedule.cancel_booking(edit db, hold)
+}
+
+fn any_hold(db: State, tx: Tx, choice: Choice) -> Hold {
+  holder = db.holder(choice.production_id) else fail access.no_such_production()
+  checked_hold(db, holder, choice, tx.now)
 }
 
 pub fn own_hold(db: State, tx: Tx, choice: Choice) -> Hold {

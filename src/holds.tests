@@ -1,6 +1,7 @@
+import test_tabs
 import server/scenarios { anonymous, wait }
 import ./main { play }
-import ./scenes { Cast, cast, march, producing }
+import ./scenes { Cast, Producer, cast, march, producing }
 
 with scenarios
 
@@ -64,5 +65,36 @@ test "nobody else can hold, release or book for a production" {
       expect manager.send(call) fails e and e.message == "That isn't one of your productions."
       expect anonymous().send(call) fails e and e.kind is :signed_out
     }
+  })
+}
+
+test "a manager removes a hold and cancels a booking" with test_tabs {
+  play(() => {
+    Cast { manager, ann, bo, .. } = cast()
+    ann.hold(8, 10)
+    ann.book(8, 8)
+    bo.hold(9, 10)
+    tab = Producer { ..ann, client: manager }.open_hold()
+    tab.click("Remove the hold on 2 days")
+    tab.click("Remove")
+    expect ann.ranks(8, 10) == "B--" and bo.ranks(8, 10) == "-11"
+    tab.click("Cancel the booking of 1 day")
+    tab.click("Cancel the booking")
+    bo.hold(8, 8)
+    expect ann.ranks(8, 10) == "---" and bo.ranks(8, 10) == "111"
+  })
+}
+
+test "removing a hold can't cancel a booking that was made meanwhile, and nor can a producer" {
+  play(() => {
+    Cast { manager, ann, bo, .. } = cast()
+    ann.hold(8, 9)
+    ann.book(9, 9)
+    expect manager.send(Server.holds.remove(ann.days(8, 9))) fails e
+      and e.message == "Mar 9, 2027 is already booked."
+    expect ann.client.send(Server.holds.cancel_booking(ann.days(9, 9))) fails e
+      and e.kind is :forbidden
+    expect bo.client.send(Server.holds.remove(ann.days(8, 8))) fails e and e.kind is :forbidden
+    expect ann.ranks(8, 9) == "1B"
   })
 }

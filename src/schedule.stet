@@ -16,6 +16,14 @@ pub fn book(edit db: State, hold: Hold, now: Moment) {
   change_days(edit db, hold, day => day.booked(hold.holder, now))
 }
 
+pub fn remove_hold(edit db: State, hold: Hold) {
+  change_days(edit db, hold, day => day.without_hold(hold.holder))
+}
+
+pub fn cancel_booking(edit db: State, hold: Hold) {
+  change_days(edit db, hold, day => day.without_booking(hold.holder))
+}
+
 fn change_days(edit db: State, hold: Hold, change: fn(Day) -> Day fails Refusal) {
   for date in hold.dates {
     changed = change(db.day(hold.stage_id, date)) catch refusal {
@@ -32,6 +40,7 @@ fn explain(refusal: Refusal, date: Str) -> Text {
     :already_held => "This production already holds {date}."
     :line_full => "{date} already has three holds."
     :not_held => "This production doesn't hold {date} any more."
+    :not_booked => "This production has no booking on {date}."
     :not_first => "Another production is ahead on {date}, so you'd have to challenge for it."
     :under_challenge => "{date} is under a challenge, which has to end first."
     :committed => "You're committed to {date} until your challenge ends."

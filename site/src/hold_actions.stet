@@ -4,7 +4,7 @@ import widgets/dialog
 import widgets/toasts
 import ../../share/wording
 import ../../src/holdings { HeldDay }
-import ../../src/holds { Choice }
+import ../../src/holds { Choice, Dates }
 
 pub view ProducerActions(choice: Choice, picked: List<HeldDay>) {
   live days = wording.day_count(picked.size)
@@ -34,5 +34,41 @@ fn release(choice: Choice) {
   if await dialog.confirm("Release {dates}?", detail: detail, accept: "Release", is_destructive: true) {
     await Server.holds.release(choice)
     toasts.show("Released {dates}.")
+  }
+}
+
+pub view ManagerActions(choice: Choice, picked: List<HeldDay>) {
+  live held = picked.filter(day => day.standing.footing is not :booked).map(day => day.date)
+  live booked = picked.filter(day => day.standing.footing is :booked).map(day => day.date)
+
+  <p>"If this production has fallen through, you can give its days back to the calendar."</p>
+  if Dates.of(@held) is some(dates) {
+    <button on.click={await remove(Choice { ..choice, dates })}>"Remove the hold on {wording.day_count(dates.size)}"</button>
+  }
+  if Dates.of(@booked) is some(dates) {
+    <button on.click={await cancel_booking(Choice { ..choice, dates })}>"Cancel the booking of {wording.day_count(dates.size)}"</button>
+  }
+}
+
+fn remove(choice: Choice) {
+  question: Text = "Remove the hold on {wording.date_list(choice.dates)}?"
+  detail = "The production will lose its place in line."
+  if await dialog.confirm(question, detail: detail, accept: "Remove", is_destructive: true) {
+    await Server.holds.remove(choice)
+    toasts.show("The hold is removed.")
+  }
+}
+
+fn cancel_booking(choice: Choice) {
+  is_sure = await dialog.confirm(
+    "Cancel the booking of {wording.date_list(choice.dates)}?",
+    detail: "Those days will be open to new holds.",
+    accept: "Cancel the booking",
+    decline: "Keep it",
+    is_destructive: true,
+  )
+  if is_sure {
+    await Server.holds.cancel_booking(choice)
+    toasts.show("The booking is canceled.")
   }
 }

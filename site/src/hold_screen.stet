@@ -4,7 +4,7 @@ import ../../share/wording
 import ../../src/holdings { HeldDay, Holding }
 import ../../src/holds { Choice, Dates }
 import ./day_picker { DayPicker }
-import ./hold_actions { ProducerActions }
+import ./hold_actions { ManagerActions, ProducerActions }
 import ./layout { Empty }
 import ./shell { Shell }
 
@@ -36,7 +36,7 @@ view HeldDays(holding: Holding) {
       if Dates.of(@picked.map(day => day.date)) is some(dates) {
         choice = Choice { production_id: holding.production_id, stage_id: holding.stage_id, dates }
         <hgroup><h2>"{wording.day_count(dates.size)} selected"</h2><p>{wording.date_list(dates)}</p></hgroup>
-        <ProducerActions choice={choice} picked={@picked}/>
+        if holding.is_own { <ProducerActions choice={choice} picked={@picked}/> } else { <ManagerActions choice={choice} picked={@picked}/> }
       } else if @pickable.is_empty() {
         <h2>"Nothing to decide"</h2>
         <p class="muted">"These days are firmly booked, or waiting for a challenge to end."</p>
@@ -49,5 +49,10 @@ view HeldDays(holding: Holding) {
 }
 
 fn is_pickable(holding: Holding, day: HeldDay) -> Bool {
-  holding.is_own and day.standing.footing is :penciled | :challenged | :behind_challenge
+  match day.standing.footing {
+    :penciled => true
+    :challenged | :behind_challenge => holding.is_own
+    :booked => not holding.is_own
+    :challenging => false
+  }
 }
