@@ -5,9 +5,11 @@ import server/backend { User }
 import server/private_rows
 import ./day { Holder }
 import ./roles { Role }
-import ./state { Production, State }
+import ./state { Challenge, Production, State }
 
 pub fn is_manager(user: User) -> Bool { user.role >= Role.manager.rank() }
+
+// ## Productions
 
 // This is the only way to a production's title, as main.stet claims. It's none for a rival.
 pub fn production(db: State, user: User, id: Str) -> Production? {
@@ -58,4 +60,12 @@ pub fn check_may_produce(user: User) {
   if is_manager(user) {
     fail calls.forbidden("Only a producer can add a production.")
   }
+}
+
+// ## Challenges
+
+// Lets a production answer a challenge that was put to it.
+pub fn challenge_to(db: State, holder: Holder, id: Str) -> Challenge {
+  if db.challenges.get(id) is some(saved) and saved.asked.any(hold => hold.holder == holder) { return saved }
+  fail calls.not_found("There's no such challenge for you to answer.")
 }

@@ -161,13 +161,14 @@ pub fn Day.awarded(self, now: Moment) -> Day {
   Day { line: [contest.challenger], status: :booked }
 }
 
-// The challenge fails, and everyone keeps their place.
+// The challenge fails, and everyone keeps their place. The day may just have been booked in answer.
 pub fn Day.unchallenged(self, now: Moment) -> Day {
-  claim succeeds == (@status is :penciled or (@status is :challenged(open) and now < open.deadline))
-  claim if succeeds { result.line == @line and result.status is :penciled }
+  claim fails == (@status is :challenged(open) and now >= open.deadline)
+  claim if succeeds { result.line == @line and result.status is not :challenged(_) }
+  claim if succeeds { (result.status is :booked) == (@status is :booked) }
 
-  @check_open(now)
-  Day { line: @line, status: :penciled }
+  if @is_overdue(now) { fail Refusal.too_late }
+  Day { line: @line, status: if @status is :booked { :booked } else { :penciled } }
 }
 
 // ## What a manager can do to it

@@ -10,6 +10,14 @@ fn is_ahead(day: Day, one: Holder, other: Holder) -> Bool {
   any i in 0..day.line.size { day.line[i] == other and day.line[..i].has(one) }
 }
 
+fn DayChange.is_after_deadline(self) -> Bool {
+  @before.status is :challenged(contest) and contest.deadline <= @now
+}
+
+fn DayChange.books_challenger(self) -> Bool {
+  @before.status is :challenged(contest) and @after.status is :booked and @after.line[0] == contest.challenger
+}
+
 // Whoever is ahead of a holder was ahead of them before.
 pub fn DayChange.keeps_order(self) -> Bool {
   every i in 0..@after.line.size {
@@ -29,13 +37,26 @@ pub fn DayChange.takes_no_place_unfairly(self) -> Bool {
       or holder.producer_id == @user_id
       or (@is_manager and @before.status is not :challenged(_))
       or (@after.status is :booked and is_ahead(@before, @after.line[0], holder))
+      or (@is_after_deadline() and @books_challenger())
   })
 }
 
 pub fn DayChange.books_only_the_willing(self) -> Bool {
-  @after.status is not :booked or @after == @before or @after.line[0].producer_id == @user_id
+  @after.status is not :booked or @after == @before or @after.line[0].producer_id == @user_id or @books_challenger()
 }
 
 pub fn DayChange.keeps_bookings(self) -> Bool {
   @before.status is not :booked or @after == @before or @is_manager
+}
+
+pub fn DayChange.ignores_late_answers(self) -> Bool {
+  not @is_after_deadline() or @after == @before or @books_challenger()
+}
+
+pub fn DayChange.keeps_deadlines(self, answer_time: Duration) -> Bool {
+  :challenged(contest) = @after.status else return true
+  match @before.status {
+    :challenged(earlier) => contest.deadline == earlier.deadline
+    else => contest.deadline == @now + answer_time
+  }
 }

@@ -1,9 +1,11 @@
 // The server's routes.
 import server/backend
 import server/http
+import server/jobs
 import ./account
 import ./account_mail
 import ./calendar
+import ./challenges
 import ./holdings
 import ./holds
 import ./offers
@@ -25,6 +27,7 @@ pub fn config() -> http.Config {
 pub fn add(edit router: backend.Router) {
   account.add_routes(edit router)
   calendar.add_routes(edit router)
+  challenges.add_routes(edit router)
   holdings.add_routes(edit router)
   holds.add_routes(edit router)
   offers.add_routes(edit router)
@@ -34,6 +37,7 @@ pub fn add(edit router: backend.Router) {
   stages.add_routes(edit router)
   studio.add_routes(edit router)
   backend.add_sign_out(edit router, database)
+  router.background(() => jobs.when_due(database, db => db.challenges.times(it => it.due), challenges.settle))
   router.background(() => account_mail.send_codes(database))
   router.background(() => account_mail.send_links(database))
 }

@@ -3,6 +3,7 @@ import test_tabs { BrowserTab }
 import time { Date }
 import server/scenarios { TestClient }
 import ./account { joined, signed_in }
+import ./challenges
 import ./holdings
 import ./holds { Choice }
 import ./productions { Title }
@@ -26,6 +27,18 @@ pub fn cast() -> Cast {
     bo: producing(joined("bo"), "Red Harvest", stage_id),
     cy: producing(joined("cy"), "Moonfall", stage_id),
   }
+}
+
+// March    8  9 10 11 12 13
+// Ann      1  1  1
+// Bo             2  1
+// Cy          2  3  2  1  1
+pub fn lined_up() -> Cast {
+  everyone = cast()
+  everyone.ann.hold(8, 10)
+  everyone.bo.hold(10, 11)
+  everyone.cy.hold(9, 13)
+  everyone
 }
 
 pub fn add_stage(manager: TestClient, name: StageName) -> Text {
@@ -56,6 +69,13 @@ pub fn Producer.release(self, first: Int, last: Int) {
 pub fn Producer.book(self, first: Int, last: Int) {
   @client.send(Server.holds.book(@days(first, last)))
 }
+
+// Returns the challenge's id.
+pub fn Producer.challenge(self, first: Int, last: Int) -> Text { @client.send(Server.challenges.make(@days(first, last))) }
+
+pub fn Producer.confirm(self, id: Str) { @client.send(Server.challenges.confirm(id, @production_id)) }
+
+pub fn Producer.give_way(self, id: Str) { @client.send(Server.challenges.release(id, @production_id)) }
 
 // Gives a character for each day: the rank, B if it's booked, or - if they aren't in line.
 pub fn Producer.ranks(self, first: Int, last: Int) -> Text {

@@ -5,6 +5,8 @@ import server/members
 import server/private_rows { Private }
 import server/saved_state
 import server/store
+import ../share/outcome { Outcome }
+import ./challenge_rules
 import ./day { Day, Holder }
 import ./day_rules { DayChange }
 import ./roles { Role }
@@ -45,8 +47,23 @@ pub DayIndexes is store.Indexes<(Text, Date), Day> {
   }
 }
 
+// `asked` has the holds that were ahead when the challenge was made.
+pub data Challenge { wanted: Hold, asked: List<Hold>, deadline: Moment, outcome: Outcome = :open }
+
+pub data ChallengeIndexes { due: store.Due, producer: store.Index<Text> }
+
+pub ChallengeIndexes is store.Indexes<Text, Challenge> {
+  fn add_keys(edit self, _id: Text, saved: Challenge) {
+    if saved.outcome is :open { @due.add(saved.deadline) }
+    @producer.add(saved.wanted.holder.producer_id)
+    for hold in saved.asked { @producer.add(hold.holder.producer_id) }
+  }
+}
+
 pub type AnswerHours = Int where 1 <= it <= 168, "Choose from 1 to 168 hours."
 pub data Settings { zone_name: Text = "UTC", answer_hours: AnswerHours = 48 }
+
+pub fn Settings.answer_time(self) -> Duration { 1h * @answer_hours }
 
 pub type State {
   pub settings: Settings = Settings {},
@@ -57,6 +74,7 @@ pub type State {
     store.Table(),
   // By stage id and date. A day that nobody has held has no row.
   pub days: store.Table<(Text, Date), Day, store.InMemory, DayIndexes> = store.Table(),
+  pub challenges: store.Table<Text, Challenge, store.InMemory, ChallengeIndexes> = store.Table(),
 }
 
 pub State is store.Tables
@@ -87,7 +105,7 @@ pub State is saved_state.Stored {
   // This runs after every change, whichever mutation or job made it. If a rule is broken, nothing
   // is saved.
   fn rules(before: State, after: State, edit tx: saved_state.Tx) {
-    State { settings, names, stages, productions, days: _ } = after
+    State { settings, names, stages, productions, days: _, challenges: _ } = after
     is_manager = tx.role >= Role.manager.rank()
 
     only_own_name = names.all_changes(before.names, (member_id, _, _) => member_id == tx.user_id)
@@ -104,6 +122,7 @@ pub State is saved_state.Stored {
     tx.guard_rule("only its producer changes a production", only_own_productions)
 
     check_day_rules(before, after, edit tx)
+    check_challenge_rules(before, after, edit tx)
   }
 }
 
@@ -122,6 +141,20 @@ fn check_day_rules(before: State, after: State, edit tx: saved_state.Tx) {
 
   is_firm = all_days(before, after, tx, it => it.keeps_bookings())
   tx.guard_rule("only a manager cancels a booking", is_firm)
+}
+
+fn check_challenge_rules(before: State, after: State, edit tx: saved_state.Tx) {
+  is_in_time = all_days(before, after, tx, it => it.ignores_late_answers())
+  tx.guard_rule("a late answer changes nothing", is_in_time)
+
+  is_fixed = all_days(before, after, tx, it => it.keeps_deadlines(before.settings.answer_time()))
+  tx.guard_rule("a deadline gives the whole time to answer, and never moves", is_fixed)
+
+  tx.guard_rule("a challenge ends only once", challenge_rules.ends_only_once(before, after))
+  tx.guard_rule(
+    "a challenger gets all its days or none",
+    challenge_rules.is_all_or_nothing(before, after),
+  )
 }
 
 // Whether every day that has changed follows the rule.

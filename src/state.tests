@@ -1,12 +1,17 @@
 // These tests break each rule in `State.rules` on purpose. The mutations never do, so nothing else
 // would notice if a rule were weakened or removed.
-import ./day { booked_for, penciled }
+import ./day { Contest, booked_for, challenged_by, contest_by, deadline, holder, penciled, start }
 import ./scenes { march }
 
 // Returns the name of the rule that stops `user_id` from making this edit, or "" if none does.
-fn broken_rule(before: State, user_id: Str, make_edit: fn(edit State)) -> Text {
+fn broken_rule(
+  before: State,
+  user_id: Str,
+  now: Moment = start,
+  make_edit: fn(edit State),
+) -> Text {
   role = if user_id == "manager" { Role.manager } else { Role.producer }
-  var after = copy before, tx = saved_state.fake_tx(user_id, Moment.epoch(), role.rank())
+  var after = copy before, tx = saved_state.fake_tx(user_id, now, role.rank())
   make_edit(edit after)
   saved_state.run_rules(before, after, edit tx)
   if tx.broken_rule is some(rule) { "{rule.text()}" } else { "" }
@@ -43,10 +48,10 @@ test "only its producer changes a production" {
 }
 
 // Returns the rule that stops `user_id` from changing a day in this way.
-fn day_rule(user_id: Str, old_day: Day, new_day: Day) -> Text {
+fn day_rule(user_id: Str, old_day: Day, new_day: Day, now: Moment = start) -> Text {
   var before = State {}
   before.days.put(("1", march(8)), old_day)
-  broken_rule(before, user_id, db => db.days.put(("1", march(8)), new_day))
+  broken_rule(before, user_id, now, db => db.days.put(("1", march(8)), new_day))
 }
 
 test "nobody jumps the line" {
@@ -77,4 +82,57 @@ test "only a manager cancels a booking" {
   expect day_rule("manager", booked_for("ann"), Day {}) == ""
   expect day_rule("ann", booked_for("ann"), each(Day {}, penciled(["ann"])))
     == "only a manager cancels a booking"
+}
+
+test "a challenger passes those ahead only at the deadline, and nobody can help it along" {
+  waiting = challenged_by("bo", ["ann", "bo"])
+  expect day_rule("", waiting, booked_for("bo"), now: deadline) == ""
+  helped = each(booked_for("bo"), challenged_by("bo", ["bo"]))
+  expect day_rule(each("", "bo", "manager"), waiting, helped, now: deadline - 1ms)
+    == "nobody loses their place unfairly"
+}
+
+test "a late answer changes nothing" {
+  waiting = challenged_by("bo", ["ann", "bo"])
+  answered = each(booked_for("ann"), challenged_by("bo", ["bo"]))
+  expect day_rule("ann", waiting, answered, now: deadline - 1ms) == ""
+  expect day_rule("ann", waiting, answered, now: deadline) == "a late answer changes nothing"
+}
+
+test "a deadline gives the whole time to answer, and never moves" {
+  (line, waiting) = (penciled(["ann", "bo"]), challenged_by("bo", ["ann", "bo"]))
+  hurried = Day {
+    ..waiting,
+    status: :challenged(Contest { ..contest_by("bo"), deadline: start + 1h }),
+  }
+
+  expect day_rule("bo", line, waiting) == ""
+  expect day_rule("bo", each(line, waiting), hurried)
+    == "a deadline gives the whole time to answer, and never moves"
+}
+
+// Saves Bo's challenge for March 8 and 9, and those two days.
+fn set_challenge(edit db: State, result: Outcome, eighth: Day, ninth: Day) {
+  wanted = Hold { holder: holder("bo"), stage_id: "1", dates: [march(8), march(9)] }
+  db.challenges.put("1", Challenge { wanted, asked: [], deadline, outcome: result })
+  db.days.put(("1", march(8)), eighth)
+  db.days.put(("1", march(9)), ninth)
+}
+
+test "a challenger gets all its days or none" {
+  (waiting, won) = (challenged_by("bo", ["ann", "bo"]), booked_for("bo"))
+  var before = State {}
+  set_challenge(edit before, :open, waiting, waiting)
+  expect broken_rule(before, "ann", db => set_challenge(edit db, :won, won, won)) == ""
+  (result, other_day) = (each(Outcome.open, :won, :lost), each(waiting, booked_for("ann")))
+  expect broken_rule(before, "ann", db => set_challenge(edit db, result, won, other_day))
+    == "a challenger gets all its days or none"
+}
+
+test "a challenge ends only once" {
+  (line, waiting) = (penciled(["ann", "bo"]), challenged_by("bo", ["ann", "bo"]))
+  var before = State {}
+  set_challenge(edit before, :lost, line, line)
+  expect broken_rule(before, "bo", db => set_challenge(edit db, :open, waiting, waiting))
+    == "a challenge ends only once"
 }

@@ -1,0 +1,76 @@
+// Making a challenge, and answering one.
+import calls
+import error
+import server/backend { Staff, Tx }
+import ../share/wording
+import ./access
+import ./holds { Choice }
+import ./schedule
+import ./state { Challenge, Hold, State }
+import ./studio
+
+// The challenger is committed from here on, and is booked if the challenge is won.
+export mutation make(edit db: State, edit tx: Tx, choice: Choice) -> Text {
+  hold = holds.own_hold(db, tx, choice)
+  deadline = tx.now + db.settings.answer_time()
+  check_ends_in_time(db, hold, deadline)
+  id = tx.new_id()
+  schedule.challenge(edit db, id, hold, deadline)
+  id
+}
+
+// Those ahead get their whole time to answer, so that has to be up before the days begin.
+fn check_ends_in_time(db: State, hold: Hold, deadline: Moment) {
+  studio_zone = studio.time_zone(db)
+  if hold.dates.last_where(date => studio_zone.start_of_day(date) < deadline) is some(too_soon) {
+    hours = db.settings.answer_hours.with_noun("hour", "hours")
+    fail calls.invalid(
+      "Those ahead get {hours} to answer, so you can only challenge for days after {wording.full_date(too_soon)}."
+    )
+  }
+}
+
+export mutation confirm(edit db: State, edit tx: Tx, id: Text, production_id: Text) {
+  hold = days_to_answer_for(db, tx, id, production_id)
+  schedule.confirm(edit db, id, hold, tx.new_id(), tx.now)
+}
+
+export mutation release(edit db: State, edit tx: Tx, id: Text, production_id: Text) {
+  hold = days_to_answer_for(db, tx, id, production_id)
+  schedule.release(edit db, hold, tx.now)
+}
+
+export mutation call_off(_: Staff, edit db: State, edit tx: Tx, id: Text) {
+  saved = db.challenges.get(id) else fail calls.not_found("There's no such challenge.")
+  check_open(saved, tx.now)
+  schedule.end_challenge(edit db, id, :called_off, tx.now)
+}
+
+// This runs at the deadline of a challenge that's still open, so nobody has confirmed.
+pub fn settle(edit db: State, edit tx: Tx, id: Str) {
+  schedule.end_challenge(edit db, id, :won, tx.now) catch refusal {
+    fail error.other("a challenge couldn't be settled: {refusal}")
+  }
+}
+
+fn days_to_answer_for(db: State, tx: Tx, id: Str, production_id: Str) -> Hold {
+  holder = access.own_holder(db, tx.user_id, production_id)
+  saved = access.challenge_to(db, holder, id)
+  check_open(saved, tx.now)
+  hold = schedule.days_ahead(db, holder, saved.wanted)
+  if hold.dates.is_empty() { fail calls.invalid("You've already released those days.") }
+  hold
+}
+
+fn check_open(saved: Challenge, now: Moment) {
+  reason = match saved.outcome {
+    :open if now < saved.deadline => return
+    :won if now < saved.deadline => "Everyone ahead has released, so the challenger has the days."
+    :open | :won => "The deadline has passed, so the days have gone to the challenger."
+    :lost => "That challenge is over, since it has been answered with a firm booking."
+    :taken_over => "That challenge has been taken over by a production that confirmed. Look for a new one to answer."
+    :called_off => "The studio has called that challenge off."
+  }
+
+  fail calls.invalid(reason)
+}

@@ -1,0 +1,120 @@
+import server/scenarios { kill, start, wait }
+import ./main { play }
+import ./scenes { Cast, cast, lined_up }
+
+with scenarios
+
+test "a challenger is booked as soon as the last of those ahead releases" {
+  play(() => {
+    Cast { ann, bo, cy, .. } = lined_up()
+    id = cy.challenge(9, 12)
+    ann.give_way(id)
+    expect [ann.ranks(8, 13), bo.ranks(8, 13), cy.ranks(8, 13)] == ["1-----", "--11--", "-12211"]
+    expect ann.confirm(id) fails e and e.message == "You've already released those days."
+    bo.give_way(id)
+    expect [bo.ranks(8, 13), cy.ranks(8, 13)] == ["------", "-BBBB1"]
+  })
+}
+
+test "if the first hold confirms, the challenger gets none of its days" {
+  play(() => {
+    Cast { ann, bo, cy, .. } = lined_up()
+    id = cy.challenge(9, 12)
+    ann.confirm(id)
+    expect bo.give_way(id) fails e and e.message.starts_with("That challenge is over")
+    wait(49h)
+    expect [ann.ranks(8, 13), bo.ranks(8, 13), cy.ranks(8, 13)] == ["1BB---", "---1--", "---211"]
+  })
+}
+
+test "those who miss the deadline lose just the challenged days, and can't answer late" {
+  play(() => {
+    Cast { manager, ann, bo, cy } = lined_up()
+    id = cy.challenge(9, 12)
+    wait(48h - 1s)
+    expect cy.ranks(8, 13) == "-23211"
+    wait(2s)
+
+    expect ann.confirm(id) fails e and e.message.starts_with("The deadline has passed")
+    expect bo.give_way(id) fails e and e.message.starts_with("The deadline has passed")
+    expect manager.send(Server.challenges.call_off(id)) fails e
+      and e.message.starts_with("The deadline has passed")
+    expect ann.book(8, 10) fails e and e.message == "Mar 9, 2027 is already booked."
+    expect [ann.ranks(8, 13), bo.ranks(8, 13), cy.ranks(8, 13)] == ["1-----", "------", "-BBBB1"]
+  })
+}
+
+test "a deadline that passes while the server is down is settled when it's back" {
+  play(() => {
+    Cast { ann, cy, .. } = lined_up()
+    id = cy.challenge(9, 12)
+    kill()
+    wait(50h)
+    start([])
+    expect ann.confirm(id) fails e and e.message.starts_with("The deadline has passed")
+    expect scenarios.becomes_true(5s, () => cy.ranks(8, 13) == "-BBBB1")
+  })
+}
+
+test "a second hold that confirms takes the challenge over, with the same deadline" {
+  play(() => {
+    Cast { ann, bo, cy, .. } = lined_up()
+    id = cy.challenge(9, 12)
+    wait(47h)
+    bo.confirm(id)
+    expect [ann.ranks(8, 13), bo.ranks(8, 13), cy.ranks(8, 13)] == ["111---", "--21--", "-23211"]
+    expect bo.release(11, 11) fails e and e.message.starts_with("You're committed")
+    wait(1h + 1s)
+    expect [ann.ranks(8, 13), bo.ranks(8, 13), cy.ranks(8, 13)] == ["11----", "--BB--", "-2--11"]
+  })
+}
+
+test "booking or releasing a challenged day counts as an answer for that day" {
+  play(() => {
+    Cast { ann, bo, cy, .. } = lined_up()
+    _ = cy.challenge(9, 12)
+    ann.release(8, 10)
+    bo.release(10, 10)
+    expect cy.ranks(8, 13) == "-11211"
+    is_booking = each(true, false)
+    if is_booking { bo.book(11, 11) } else { bo.release(11, 11) }
+    expect cy.ranks(8, 13) == if is_booking { "-11-11" } else { "-BBBB1" }
+    wait(49h)
+    expect cy.ranks(8, 13) == if is_booking { "-11-11" } else { "-BBBB1" }
+  })
+}
+
+test "a challenge needs held days, someone ahead, time to answer, and no other challenge" {
+  play(() => {
+    Cast { ann, bo, cy, .. } = cast()
+    for producer in [copy ann, copy bo, copy cy] { producer.hold(2, 5) }
+    expect bo.challenge(4, 6) fails e and e.message.contains("doesn't hold Mar 6")
+    expect ann.challenge(4, 5) fails e and e.message.starts_with("Nobody is ahead of you")
+    expect bo.challenge(2, 5) fails e and e.message.ends_with("days after Mar 3, 2027.")
+    _ = bo.challenge(4, 5)
+    expect cy.challenge(5, 5) fails e and e.message.starts_with("Mar 5, 2027 is under a challenge")
+  })
+}
+
+test "only those who were asked can answer, and only a manager can call it off" {
+  play(() => {
+    Cast { manager, ann, bo, cy } = lined_up()
+    id = bo.challenge(10, 11)
+    for outsider in [copy bo, copy cy] {
+      expect outsider.confirm(id) fails e and e.kind is :not_found
+      expect outsider.client.send(Server.challenges.call_off(id)) fails e and e.kind is :forbidden
+    }
+
+    for client in [copy manager, copy bo.client] {
+      expect client.send(Server.challenges.release(id, ann.production_id)) fails e
+        and e.kind is :not_found
+    }
+
+    expect manager.send(Server.holds.remove(ann.days(10, 10))) fails e
+      and e.message.contains("under a challenge")
+
+    manager.send(Server.challenges.call_off(id))
+    wait(49h)
+    expect [ann.ranks(8, 13), bo.ranks(8, 13), cy.ranks(8, 13)] == ["111---", "--21--", "-23211"]
+  })
+}
