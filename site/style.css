@@ -12,8 +12,22 @@ h1 { letter-spacing: -0.02em }
 .shell > header { background: var(--background); color: var(--foreground) }
 .brand svg { color: var(--primary-text) }
 .account { display: flex; align-items: center; gap: 0.5rem; color: inherit; text-decoration: none }
+.deadline { display: flex; align-items: center; gap: 0.75rem }
+.deadline p { flex: 1 }
 .columns { align-items: start }
 .short-form { max-width: 28rem }
+
+.count {
+  min-width: 1.125rem;
+  padding-inline: 0.25rem;
+  border-radius: 1rem;
+  background: #f2ad45;
+  color: #16120e;
+  font-size: 0.6875rem;
+  font-weight: 700;
+  line-height: 1.125rem;
+  text-align: center;
+}
 
 .signed-out { visibility: hidden }
 

@@ -9,6 +9,7 @@ import ./productions { Title }
 import ./scenes { Cast, add_stage, cast, producing }
 import ./offers
 import ./holds
+import ./challenges
 
 // This fails if a producer can see or change what's another's, or use what's only for managers. It
 // finds each export by itself.
@@ -18,7 +19,10 @@ test "each route keeps users apart" with scenarios {
     :shared("/_calls/account/join"),
     :shared("/_calls/reset/*"),
     :shared_reply("/_calls/calendar/weeks"),
-    :shared_input("/_calls/holds/* /_calls/holdings/* /_calls/offers/*", "stage_id"),
+    :shared_input(
+      "/_calls/holds/* /_calls/holdings/* /_calls/challenges/make /_calls/offers/*",
+      "stage_id",
+    ),
   ])
 }
 
@@ -56,6 +60,9 @@ test "a rival can't tell what a production is called" with scenarios {
     ann.hold(15, 16)
     ann.book(8, 8)
     bo.release(9, 9)
+    ann.confirm(bo.challenge(10, 10))
+    bo.give_way(ann.challenge(15, 15))
+    _ = (bo.challenge(11, 13), ann.challenge(16, 16))
     _ = bo.client.send(Server.offers.for_days(bo.days(8, 17)))
   })
 }
@@ -74,12 +81,20 @@ fn set_up_users(name: Str) -> Customer {
   film.book(9, 10)
   manager.send(Server.holds.cancel_booking(film.days(10, 10)))
   manager.send(Server.holds.remove(film.days(11, 11)))
+
+  sequel = producing(producer, "The {name} returns", film.stage_id)
+  film.hold(20, 23)
+  sequel.hold(20, 23)
+  film.confirm(sequel.challenge(20, 20))
+  film.give_way(sequel.challenge(21, 21))
+  manager.send(Server.challenges.call_off(sequel.challenge(22, 22)))
+  _ = sequel.challenge(23, 23)
   Customer {
     people: [producer],
     staff: [copy manager],
     staff_only: [
-      "/_calls/people/*", "/_calls/stages/*", "/_calls/studio/*", "/_calls/holds/remove",
-      "/_calls/holds/cancel_booking",
+      "/_calls/people/*", "/_calls/stages/*", "/_calls/studio/*", "/_calls/challenges/call_off",
+      "/_calls/holds/remove", "/_calls/holds/cancel_booking",
     ],
     refused: [(signed_out, "/_calls/account/me")],
     leavers: [(leaver, manager.new_call(Server.people.set_disabled(leaver_id, true)))],

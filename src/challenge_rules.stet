@@ -12,7 +12,8 @@ pub fn is_all_or_nothing(before: State, after: State) -> Bool {
 
   no_day_slips_out = after.days.all_changes(before.days, (_, old_day, new_day) => {
     some(:challenged(contest)) = old_day?.status else return true
-    new_day?.status == old_day?.status or after.challenges.get(contest.challenge_id)?.outcome != :open
+    new_day?.status == old_day?.status
+      or after.challenges.get(contest.challenge_id)?.outcome != :open
   })
 
   days_follow and no_day_slips_out
@@ -31,6 +32,8 @@ fn agrees(on: Day, id: Str, saved: Challenge) -> Bool {
 pub fn ends_only_once(before: State, after: State) -> Bool {
   after.challenges.all_changes(before.challenges, (_, earlier, changed) => {
     was = earlier else return true
-    was.outcome is :open and changed is some(now) and now == Challenge { ..was, outcome: now.outcome }
+    was.outcome is :open
+      and changed is some(now)
+      and now == Challenge { ..was, outcome: now.outcome }
   })
 }

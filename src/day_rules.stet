@@ -15,7 +15,9 @@ fn DayChange.is_after_deadline(self) -> Bool {
 }
 
 fn DayChange.books_challenger(self) -> Bool {
-  @before.status is :challenged(contest) and @after.status is :booked and @after.line[0] == contest.challenger
+  @before.status is :challenged(contest)
+    and @after.status is :booked
+    and @after.line[0] == contest.challenger
 }
 
 // Whoever is ahead of a holder was ahead of them before.
@@ -42,7 +44,10 @@ pub fn DayChange.takes_no_place_unfairly(self) -> Bool {
 }
 
 pub fn DayChange.books_only_the_willing(self) -> Bool {
-  @after.status is not :booked or @after == @before or @after.line[0].producer_id == @user_id or @books_challenger()
+  @after.status is not :booked
+    or @after == @before
+    or @after.line[0].producer_id == @user_id
+    or @books_challenger()
 }
 
 pub fn DayChange.keeps_bookings(self) -> Bool {

@@ -19,6 +19,7 @@ pub data Holding {
   stage_id: Text,
   stage: Text,
   is_own: Bool,
+  answer_hours: Int,
   days: List<HeldDay>,
 }
 
@@ -57,6 +58,7 @@ fn holding(db: State, user: User, holder: Holder, stage_id: Str, today: Date) ->
     stage_id,
     stage: stages.find(db, stage_id).name,
     is_own: access.is_own(user, holder),
+    answer_hours: db.settings.answer_hours,
     days: dates.filter_map(date => {
       HeldDay { date, standing: try stretches.standing_of(db.day(stage_id, date), holder) }
     }),

@@ -5,6 +5,7 @@ import server/jobs
 import ./account
 import ./account_mail
 import ./calendar
+import ./challenge_cards
 import ./challenges
 import ./holdings
 import ./holds
@@ -27,6 +28,7 @@ pub fn config() -> http.Config {
 pub fn add(edit router: backend.Router) {
   account.add_routes(edit router)
   calendar.add_routes(edit router)
+  challenge_cards.add_routes(edit router)
   challenges.add_routes(edit router)
   holdings.add_routes(edit router)
   holds.add_routes(edit router)
@@ -37,7 +39,9 @@ pub fn add(edit router: backend.Router) {
   stages.add_routes(edit router)
   studio.add_routes(edit router)
   backend.add_sign_out(edit router, database)
-  router.background(() => jobs.when_due(database, db => db.challenges.times(it => it.due), challenges.settle))
+  router.background(
+    () => jobs.when_due(database, db => db.challenges.times(it => it.due), challenges.settle)
+  )
   router.background(() => account_mail.send_codes(database))
   router.background(() => account_mail.send_links(database))
 }

@@ -71,11 +71,17 @@ pub fn Producer.book(self, first: Int, last: Int) {
 }
 
 // Returns the challenge's id.
-pub fn Producer.challenge(self, first: Int, last: Int) -> Text { @client.send(Server.challenges.make(@days(first, last))) }
+pub fn Producer.challenge(self, first: Int, last: Int) -> Text {
+  @client.send(Server.challenges.make(@days(first, last)))
+}
 
-pub fn Producer.confirm(self, id: Str) { @client.send(Server.challenges.confirm(id, @production_id)) }
+pub fn Producer.confirm(self, id: Str) {
+  @client.send(Server.challenges.confirm(id, @production_id))
+}
 
-pub fn Producer.give_way(self, id: Str) { @client.send(Server.challenges.release(id, @production_id)) }
+pub fn Producer.give_way(self, id: Str) {
+  @client.send(Server.challenges.release(id, @production_id))
+}
 
 // Gives a character for each day: the rank, B if it's booked, or - if they aren't in line.
 pub fn Producer.ranks(self, first: Int, last: Int) -> Text {
@@ -92,4 +98,6 @@ pub fn Producer.ranks(self, first: Int, last: Int) -> Text {
   text
 }
 
-pub fn Producer.open_hold(self) -> BrowserTab { @client.open_tab("/holds/{@production_id}/{@stage_id}") }
+pub fn Producer.open_hold(self) -> BrowserTab {
+  @client.open_tab("/holds/{@production_id}/{@stage_id}")
+}

@@ -16,7 +16,9 @@ pub fn place(edit db: State, hold: Hold, now: Moment) {
 pub fn release(edit db: State, hold: Hold, now: Moment) {
   change_days(edit db, hold, day => day.released(hold.holder, now))
   for id in challenges_on(db, hold) {
-    if holds_ahead(db, saved_challenge(db, id).wanted).is_empty() { end_challenge(edit db, id, :won, now) }
+    if holds_ahead(db, saved_challenge(db, id).wanted).is_empty() {
+      end_challenge(edit db, id, :won, now)
+    }
   }
 }
 
@@ -42,12 +44,15 @@ pub fn challenge(edit db: State, id: Str, wanted: Hold, deadline: Moment) {
   contest = Contest { challenge_id: id, challenger: wanted.holder, deadline }
   change_days(edit db, wanted, day => day.challenged(contest))
   asked = holds_ahead(db, wanted)
-  if asked.is_empty() { fail calls.invalid("Nobody is ahead of you on those days, so you can book them now.") }
+  if asked.is_empty() {
+    fail calls.invalid("Nobody is ahead of you on those days, so you can book them now.")
+  }
+
   db.challenges.insert(id, Challenge { wanted, asked, deadline })
 }
 
-// Commits a challenged hold. It can't jump anyone who is ahead of it, so then it takes the challenge
-// over under `new_id`, and they have until the same deadline.
+// Commits a challenged hold. It can't jump anyone who is ahead of it, so then it takes the
+// challenge over under `new_id`, and they have until the same deadline.
 pub fn confirm(edit db: State, id: Str, hold: Hold, new_id: Str, now: Moment) {
   if holds_ahead(db, hold).is_empty() { return book(edit db, hold, now) }
   deadline = saved_challenge(db, id).deadline
@@ -57,7 +62,12 @@ pub fn confirm(edit db: State, id: Str, hold: Hold, new_id: Str, now: Moment) {
 
 pub fn end_challenge(edit db: State, id: Str, result: Outcome, now: Moment) {
   saved = saved_challenge(db, id)
-  change_days(edit db, saved.wanted, day => if result is :won { day.awarded(now) } else { day.unchallenged(now) })
+  change_days(edit db, saved.wanted, day => if result is :won {
+    day.awarded(now)
+  } else {
+    day.unchallenged(now)
+  })
+
   db.challenges.put(id, Challenge { ..saved, outcome: result })
 }
 
@@ -72,7 +82,8 @@ pub fn holds_ahead(db: State, wanted: Hold) -> List<Hold> {
 }
 
 pub fn days_ahead(db: State, holder: Holder, wanted: Hold) -> Hold {
-  dates = wanted.dates.filter(date => db.day(wanted.stage_id, date).ahead_of(wanted.holder).has(holder))
+  dates =
+    wanted.dates.filter(date => db.day(wanted.stage_id, date).ahead_of(wanted.holder).has(holder))
   Hold { holder, stage_id: wanted.stage_id, dates }
 }
 

@@ -50,13 +50,11 @@ pub DayIndexes is store.Indexes<(Text, Date), Day> {
 // `asked` has the holds that were ahead when the challenge was made.
 pub data Challenge { wanted: Hold, asked: List<Hold>, deadline: Moment, outcome: Outcome = :open }
 
-pub data ChallengeIndexes { due: store.Due, producer: store.Index<Text> }
+pub data ChallengeIndexes { due: store.Due }
 
 pub ChallengeIndexes is store.Indexes<Text, Challenge> {
   fn add_keys(edit self, _id: Text, saved: Challenge) {
     if saved.outcome is :open { @due.add(saved.deadline) }
-    @producer.add(saved.wanted.holder.producer_id)
-    for hold in saved.asked { @producer.add(hold.holder.producer_id) }
   }
 }
 

@@ -5,6 +5,7 @@ import site
 import ./layout { Layout }
 import ./account_screen
 import ./calendar_screen
+import ./challenges_screen
 import ./hold_screen
 import ./my_holds_screen
 import ./people_screen

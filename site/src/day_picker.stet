@@ -12,7 +12,12 @@ pub view DayPicker(days: List<HeldDay>, pickable: List<HeldDay>, edit left_out: 
   fn toggle(date: Date, is_range: Bool) {
     other_end = if is_range { @last_pressed else date } else { date }
     range = if other_end < date { other_end.through(date) } else { date.through(other_end) }
-    if @left_out.has(date) { @left_out.retain(it => not range.has(it)) } else { @left_out.extend(range) }
+    if @left_out.has(date) {
+      @left_out.retain(it => not range.has(it))
+    } else {
+      @left_out.extend(range)
+    }
+
     @last_pressed = date
   }
 
@@ -25,7 +30,9 @@ pub view DayPicker(days: List<HeldDay>, pickable: List<HeldDay>, edit left_out: 
           if 0 < @later_ranks.size < pickable.size {
             <button class="ghost small" on.click={@left_out = @later_ranks}>"Only 1st"</button>
           }
-          <button class="ghost small" on.click={@left_out = pickable.map(day => day.date)}>"Clear"</button>
+          <button class="ghost small" on.click={@left_out = pickable.map(day => day.date)}>
+            "Clear"
+          </button>
         </div>
       }
     </div>
@@ -43,7 +50,10 @@ pub view DayPicker(days: List<HeldDay>, pickable: List<HeldDay>, edit left_out: 
       }
     </WeekGrid>
     if pickable.size > 1 {
-      <small class="muted">"Press a day to select it or leave it out." <span class="wide-only">" Hold Shift for a range."</span></small>
+      <small class="muted">
+        "Press a day to select it or leave it out."
+        <span class="wide-only">" Hold Shift for a range."</span>
+      </small>
     }
   </div>
 }

@@ -3,18 +3,33 @@ import icons { Icon }
 import widgets/dialog
 import widgets/toasts
 import ../../share/wording
+import ../../src/challenges
 import ../../src/holdings { HeldDay }
 import ../../src/holds { Choice, Dates }
 
-pub view ProducerActions(choice: Choice, picked: List<HeldDay>) {
+pub view ProducerActions(choice: Choice, picked: List<HeldDay>, answer_hours: Int) {
   live days = wording.day_count(picked.size)
   live behind = picked.count(day => day.standing.rank > 1)
+  live is_contested = picked.any(day => day.standing.footing is not :penciled)
+  live hours = answer_hours.with_noun("hour", "hours")
 
   if @behind == 0 {
     <p>"You're first in line, so you can book as soon as you're ready to commit."</p>
-    <button class="primary" on.click={await book(choice)}><Icon name={icons.lock}/>"Book {@days}"</button>
+    <button class="primary" on.click={await book(choice)}>
+      <Icon name={icons.lock}/>"Book {@days}"
+    </button>
   } else {
     <p>"Someone is ahead of you on {wording.day_count(@behind)}."</p>
+    <p class="muted">
+      if @is_contested {
+        "Some of these days are already under a challenge, which has to end first."
+      } else {
+        "Ready to commit? Challenge them, and they'll have {@hours} to confirm or release."
+      }
+    </p>
+    <button class="primary" disabled={@is_contested} on.click={await challenge(choice)}>
+      <Icon name={icons.zap}/>"Challenge for {@days}"
+    </button>
   }
   <button on.click={await release(choice)}>"Release {@days}"</button>
 }
@@ -28,10 +43,24 @@ fn book(choice: Choice) {
   }
 }
 
+fn challenge(choice: Choice) {
+  question: Text = "Challenge for {wording.date_list(choice.dates)}?"
+  detail = "You can't take this back. If everyone ahead releases or misses the deadline, you're firmly booked for all of these days. If anyone confirms, you're booked for none."
+  if await dialog.confirm(question, detail: detail, accept: "Commit and challenge") {
+    _ = await Server.challenges.make(choice)
+    toasts.show("Your challenge is on the clock.", kind: :success)
+  }
+}
+
 fn release(choice: Choice) {
   dates = wording.date_list(choice.dates)
   detail = "You'll lose your place in line, and anyone behind you will move up."
-  if await dialog.confirm("Release {dates}?", detail: detail, accept: "Release", is_destructive: true) {
+  if await dialog.confirm(
+    "Release {dates}?",
+    detail: detail,
+    accept: "Release",
+    is_destructive: true,
+  ) {
     await Server.holds.release(choice)
     toasts.show("Released {dates}.")
   }
@@ -43,10 +72,14 @@ pub view ManagerActions(choice: Choice, picked: List<HeldDay>) {
 
   <p>"If this production has fallen through, you can give its days back to the calendar."</p>
   if Dates.of(@held) is some(dates) {
-    <button on.click={await remove(Choice { ..choice, dates })}>"Remove the hold on {wording.day_count(dates.size)}"</button>
+    <button on.click={await remove(Choice { ..choice, dates })}>
+      "Remove the hold on {wording.day_count(dates.size)}"
+    </button>
   }
   if Dates.of(@booked) is some(dates) {
-    <button on.click={await cancel_booking(Choice { ..choice, dates })}>"Cancel the booking of {wording.day_count(dates.size)}"</button>
+    <button on.click={await cancel_booking(Choice { ..choice, dates })}>
+      "Cancel the booking of {wording.day_count(dates.size)}"
+    </button>
   }
 }
 

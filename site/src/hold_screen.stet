@@ -1,23 +1,33 @@
 // One production's days on one stage.
 import time { Date }
 import ../../share/wording
+import ../../src/challenge_cards
 import ../../src/holdings { HeldDay, Holding }
 import ../../src/holds { Choice, Dates }
+import ./challenge_card { ChallengeCard }
 import ./day_picker { DayPicker }
 import ./hold_actions { ManagerActions, ProducerActions }
 import ./layout { Empty }
 import ./shell { Shell }
 
-view HoldScreen(production_id: Text, stage_id: Text) at "/holds/{production_id}/{stage_id}" in Shell {
+view HoldScreen(
+  production_id: Text,
+  stage_id: Text,
+) at "/holds/{production_id}/{stage_id}" in Shell {
   live holding = await Server.holdings.one(production_id, stage_id)
+  live open = await Server.challenge_cards.open()
+  live cards = @open.filter(it => it.production_id == production_id and it.stage_id == stage_id)
 
   <title>"{@holding.title} on {@holding.stage}"</title>
   <header>
-    <hgroup><h1>{@holding.title}</h1><p>"{@holding.stage} · produced by {@holding.producer}"</p></hgroup>
+    <hgroup>
+      <h1>{@holding.title}</h1><p>"{@holding.stage} · produced by {@holding.producer}"</p>
+    </hgroup>
     if @holding.days.first() is some(first) {
       <a class="button" href="/?from={first.date}">"Show on the calendar"</a>
     }
   </header>
+  for card in @cards key card.id { <ChallengeCard card={card}/> }
   if @holding.days.is_empty() {
     <Empty title="No days ahead on this stage"><a href="/">"Go to the calendar"</a></Empty>
   } else {
@@ -35,8 +45,14 @@ view HeldDays(holding: Holding) {
     <aside class="card stack" aria-label="Selected days">
       if Dates.of(@picked.map(day => day.date)) is some(dates) {
         choice = Choice { production_id: holding.production_id, stage_id: holding.stage_id, dates }
-        <hgroup><h2>"{wording.day_count(dates.size)} selected"</h2><p>{wording.date_list(dates)}</p></hgroup>
-        if holding.is_own { <ProducerActions choice={choice} picked={@picked}/> } else { <ManagerActions choice={choice} picked={@picked}/> }
+        <hgroup>
+          <h2>"{wording.day_count(dates.size)} selected"</h2><p>{wording.date_list(dates)}</p>
+        </hgroup>
+        if holding.is_own {
+          <ProducerActions choice={choice} picked={@picked} answer_hours={holding.answer_hours}/>
+        } else {
+          <ManagerActions choice={choice} picked={@picked}/>
+        }
       } else if @pickable.is_empty() {
         <h2>"Nothing to decide"</h2>
         <p class="muted">"These days are firmly booked, or waiting for a challenge to end."</p>

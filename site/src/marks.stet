@@ -17,5 +17,7 @@ pub view FootingIcon(footing: Footing) {
 pub view TileFace(day: HeldDay) {
   <small>"{wording.month_and_day(day.date)} "</small>
   <b><FootingIcon footing={day.standing.footing}/>{day.standing.label()}</b>
-  if day.standing.footing is :challenged | :challenging { <span class="sr-only">", {day.standing.footing.name}"</span> }
+  if day.standing.footing is :challenged | :challenging {
+    <span class="sr-only">", {day.standing.footing.name}"</span>
+  }
 }

@@ -20,7 +20,12 @@ view MyHoldsScreen() at "/holds" in Shell {
   if @mine.is_empty() {
     <Empty title="No productions yet"><p>"Add one, and then pencil in its dates."</p></Empty>
   }
-  for production in @mine { <ProductionSection production={production} held={@held.filter(it => it.production_id == production.id)}/> }
+  for production in @mine {
+    <ProductionSection
+      production={production}
+      held={@held.filter(it => it.production_id == production.id)}
+    />
+  }
   if @is_adding { <NewProductionDialog on.close={@is_adding = false}/> }
 }
 
@@ -34,7 +39,9 @@ view ProductionSection(production: OwnProduction, held: List<Holding>) {
         "Rename"
       </button>
     </header>
-    if held.is_empty() { <p class="muted">"No dates yet. " <a href="/">"Pencil some in on the calendar."</a></p> }
+    if held.is_empty() {
+      <p class="muted">"No dates yet. " <a href="/">"Pencil some in on the calendar."</a></p>
+    }
     for holding in held key holding.stage_id { <HoldingCard holding={holding}/> }
     if @is_renaming {
       <RenameDialog production={production} on.close={@is_renaming = false}/>
@@ -52,9 +59,17 @@ view HoldingCard(holding: Holding) {
     </div>
     <div class="strip">
       for day in holding.days {
-        <div class="mark tile rank-{day.standing.rank} is-{day.standing.footing.name}"><TileFace day={day}/></div>
+        <div class="mark tile rank-{day.standing.rank} is-{day.standing.footing.name}">
+          <TileFace day={day}/>
+        </div>
       }
     </div>
-    <a class="button" href="/holds/{holding.production_id}/{holding.stage_id}" aria-label="Manage {holding.title} on {holding.stage}">"Manage"</a>
+    <a
+      class="button"
+      href="/holds/{holding.production_id}/{holding.stage_id}"
+      aria-label="Manage {holding.title} on {holding.stage}"
+    >
+      "Manage"
+    </a>
   </article>
 }

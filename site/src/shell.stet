@@ -5,30 +5,24 @@ import router
 import widgets/dialog
 import widgets/toasts
 import widgets/tooltips
+import ../../share/wording
 import ../../src/account
+import ../../src/challenge_cards { Card }
+import ../../src/roles { Role }
+import ./challenge_card { needs_answer }
 import ./layout { Layout }
 
 pub view Shell(children: view()) in Layout {
   live me = await Server.account.me()
+  live open = await Server.challenge_cards.open()
+  live to_answer = @open.filter(needs_answer)
 
   task live { await Server.follow_changes() }
 
   <div class="shell">
     <header class="dark">
       <a class="brand" href="/"><Icon name={icons.clapperboard}/>"Soundstage"</a>
-      <nav>
-        <a href="/" aria-current={current("")}><Icon name={icons.calendar_range}/>"Calendar"</a>
-        if @me.role is :manager {
-          <a href="/stages" aria-current={current("stages")}>
-            <Icon name={icons.warehouse}/>"Studio"
-          </a>
-          <a href="/people" aria-current={current("people")}><Icon name={icons.users}/>"People"</a>
-        } else {
-          <a href="/holds" aria-current={current("holds")}>
-            <Icon name={icons.pencil_line}/>"My holds"
-          </a>
-        }
-      </nav>
+      <Sections role={@me.role} to_answer={@to_answer.size}/>
       <div class="row">
         <a class="account" href="/account" aria-label="Your account">
           <Avatar name={@me.name}/>
@@ -37,13 +31,57 @@ pub view Shell(children: view()) in Layout {
         <button class="ghost small" on.click={Server.sign_out("/")}>"Sign out"</button>
       </div>
     </header>
-    <main class="flow">children()</main>
+    <main class="flow">
+      if @to_answer.first() is some(card) and not is_on_screen(card) {
+        <DeadlineAlert card={card}/>
+      }
+      children()
+    </main>
   </div>
   <dialog.ConfirmDialog/>
   <toasts.ToastList/>
   <tooltips.Tooltips/>
 }
 
-fn current(section: Str) -> Literal? {
-  if (router.segments().first() else "") == section { "page" } else { none }
+view Sections(role: Role, to_answer: Int) {
+  <nav>
+    <SectionLink section=""><Icon name={icons.calendar_range}/>"Calendar"</SectionLink>
+    if role is :producer {
+      <SectionLink section="holds"><Icon name={icons.pencil_line}/>"My holds"</SectionLink>
+    }
+    <SectionLink section="challenges" count={to_answer}>
+      <Icon name={icons.zap}/>"Challenges"
+    </SectionLink>
+    if role is :manager {
+      <SectionLink section="stages"><Icon name={icons.warehouse}/>"Studio"</SectionLink>
+      <SectionLink section="people"><Icon name={icons.users}/>"People"</SectionLink>
+    }
+  </nav>
+}
+
+view SectionLink(section: Text, count: Int = 0, children: view()) {
+  <a href="/{section}" aria-current={if current_section() == section { "page" }}>
+    children()
+    if count > 0 { <span class="count">"{count}"</span> }
+  </a>
+}
+
+fn current_section() -> Text { router.segments().first() else "" }
+
+fn is_on_screen(card: Card) -> Bool {
+  path = router.segments().join("/")
+  path == "challenges" or path == "holds/{card.production_id}/{card.stage_id}"
+}
+
+// A missed deadline loses days, so the nearest one follows a producer from screen to screen.
+view DeadlineAlert(card: Card) {
+  <div class="alert danger deadline">
+    <Icon name={icons.alarm_clock}/>
+    <p>
+      "You have "
+      <b>{wording.time_left(card.minutes_left else 0)}</b>
+      " to answer a challenge on {card.stage}."
+    </p>
+    <a class="button small" href="/challenges">"Answer"</a>
+  </div>
 }

@@ -1,0 +1,147 @@
+// An open challenge, with its countdown and whatever this person can do about it.
+import icons { Icon }
+import locale
+import widgets/dialog
+import widgets/toasts
+import ../../share/wording
+import ../../src/challenge_cards { Card, Respondent }
+import ../../src/challenges
+
+pub fn needs_answer(card: Card) -> Bool {
+  card.minutes_left is not none
+    and card.side is :asked(respondent)
+    and not respondent.owed.is_empty()
+}
+
+pub view ChallengeCard(card: Card) {
+  <article class="card challenge" class.urgent={needs_answer(card)}>
+    <Countdown card={card}/>
+    <div class="stack">
+      match card.side {
+        :asked(respondent) => <AskedSide card={card} respondent={respondent}/>
+        :challenger(production, asked, waiting) => {
+          <Heading card={card}>"{production.title} is challenging"</Heading>
+          <p>
+            "Waiting for {waiting} of {asked.with_noun("production", "productions")} ahead of you."
+          </p>
+          <p class="muted">
+            "You'll be booked for all of these days, unless one of them confirms."
+          </p>
+        }
+        :manager(challenger, respondents) => {
+          <Heading card={card}>"{challenger.title} is challenging"</Heading>
+          <ManagerSide card={card} respondents={respondents}/>
+        }
+      }
+    </div>
+  </article>
+}
+
+view Countdown(card: Card) {
+  <div class="slate">
+    if card.minutes_left is some(minutes) {
+      <small>"Time left"</small>
+      <b role="timer">{wording.time_left(minutes)}</b>
+    } else {
+      <b role="timer">"Time's up"</b>
+    }
+    <time>
+      "{locale.moment_date(card.deadline, :short_weekday)}, {locale.date_time(card.deadline)}"
+    </time>
+  </div>
+}
+
+view Heading(card: Card, children: view()) {
+  <hgroup><h2>children()</h2><p>"{card.stage} · {wording.date_list(card.dates)}"</p></hgroup>
+}
+
+view AskedSide(card: Card, respondent: Respondent) {
+  live title = respondent.production.title
+  live owed = wording.date_list(respondent.owed)
+
+  <Heading card={card}>"{@title} has been challenged"</Heading>
+  if respondent.owed.is_empty() {
+    <p>"You've released these days, so there's nothing more to do."</p>
+  } else if needs_answer(card) {
+    <p>
+      "A production behind you is ready to commit. If you don't answer in time, it can take {@owed}."
+    </p>
+    <div class="row">
+      <button
+        class="primary"
+        aria-label="Confirm for {@title}"
+        on.click={await confirm(card.id, respondent)}
+      >
+        <Icon name={icons.lock}/>"Confirm"
+      </button>
+      <button aria-label="Release for {@title}" on.click={await release(card.id, respondent)}>
+        "Release"
+      </button>
+    </div>
+  }
+}
+
+fn confirm(id: Text, respondent: Respondent) {
+  dates = wording.date_list(respondent.owed)
+  detail = if respondent.is_first {
+    "This is a firm booking, which only the studio can cancel."
+  } else {
+    "Someone is still ahead of you, so you'll take over the challenge. Unless they confirm in time, you'll be firmly booked."
+  }
+
+  if await dialog.confirm("Confirm {dates}?", detail: detail, accept: "Commit") {
+    await Server.challenges.confirm(id, respondent.production.id)
+    toasts.show("You've committed to {dates}.", kind: :success)
+  }
+}
+
+fn release(id: Text, respondent: Respondent) {
+  dates = wording.date_list(respondent.owed)
+  detail =
+    "You'll lose your place on these days, even if the challenge fails. Your other days stay."
+  if await dialog.confirm(
+    "Release {dates}?",
+    detail: detail,
+    accept: "Give way",
+    is_destructive: true,
+  ) {
+    await Server.challenges.release(id, respondent.production.id)
+    toasts.show("Released {dates}.")
+  }
+}
+
+view ManagerSide(card: Card, respondents: List<Respondent>) {
+  <ul class="list">
+    for respondent in respondents key respondent.production.id {
+      <li>
+        <div>
+          <a href="/holds/{respondent.production.id}/{card.stage_id}">
+            {respondent.production.title}
+          </a>
+        </div>
+        if respondent.owed.is_empty() {
+          <span class="status success">"Released"</span>
+        } else {
+          <span class="status warning">
+            "Yet to answer for {wording.date_list(respondent.owed)}"
+          </span>
+        }
+      </li>
+    }
+  </ul>
+  if card.minutes_left is not none {
+    <div class="row"><button on.click={await call_off(card.id)}>"Call off"</button></div>
+  }
+}
+
+fn call_off(id: Text) {
+  detail = "Everyone who is still in line keeps their place. Days that were released stay released."
+  if await dialog.confirm(
+    "Call off this challenge?",
+    detail: detail,
+    accept: "Call it off",
+    is_destructive: true,
+  ) {
+    await Server.challenges.call_off(id)
+  }
+}

@@ -1,0 +1,106 @@
+// Challenges, as each side sees them. Only a manager's card names more than one production.
+import time { Date }
+import server/backend { Now, User }
+import ../share/outcome { Outcome }
+import ./access
+import ./calendar { Named }
+import ./day { Holder }
+import ./schedule
+import ./stages
+import ./state { Challenge, Hold, State }
+
+// `owed` has the days that a production has yet to confirm or release.
+pub data Respondent { production: Named, owed: List<Date>, is_first: Bool }
+
+pub type Side =
+  | challenger(production: Named, asked: Int, waiting: Int)
+  | asked(Respondent)
+  | manager(challenger: Named, respondents: List<Respondent>)
+
+// `minutes_left` is by the server's clock, since that's the one that decides. It's none once it's
+// too late to answer.
+pub data Card {
+  id: Text,
+  production_id: Text,
+  stage_id: Text,
+  stage: Text,
+  dates: List<Date>,
+  deadline: Moment,
+  minutes_left: Int?,
+  outcome: Outcome,
+  side: Side,
+}
+
+// Gives the nearest deadline first.
+export query open(user: User, db: State, now: Now) -> List<Card> {
+  db.challenges
+    .all_by(it => it.due.index)
+    .to_list()
+    .flat_map(((id, saved)) => cards(db, user, id, saved, now))
+}
+
+const most_ended_shown = 20
+
+// Gives the newest first.
+export query ended(user: User, db: State, now: Now) -> List<Card> {
+  var found = List<Card>()
+  for row in db.challenges.all().reversed() {
+    if found.size >= most_ended_shown { break }
+    saved = row.value()
+    if saved.outcome is not :open { found.append(cards(db, user, row.key(), saved, now)) }
+  }
+
+  found
+}
+
+// A producer gets a card for each of their productions that has a part in the challenge.
+fn cards(db: State, user: User, id: Str, saved: Challenge, now: Moment) -> List<Card> {
+  sides(db, user, saved).map(((hold, side)) => Card {
+    id,
+    production_id: hold.holder.production_id,
+    stage_id: hold.stage_id,
+    stage: stages.find(db, hold.stage_id).name,
+    dates: hold.dates,
+    deadline: saved.deadline,
+    minutes_left: if saved.outcome is :open and now < saved.deadline {
+      (saved.deadline - now).ms() / 1m.ms()
+    } else {
+      none
+    },
+    outcome: saved.outcome,
+    side,
+  })
+}
+
+fn sides(db: State, user: User, saved: Challenge) -> List<(Hold, Side)> {
+  Challenge { wanted, asked, .. } = saved
+  var found = List<(Hold, Side)>()
+  if access.is_manager(user) {
+    everyone = asked.map(hold => respondent(db, user, hold.holder, wanted))
+    found.push((wanted, :manager(named(db, user, wanted.holder), everyone)))
+  } else if access.is_own(user, wanted.holder) {
+    waiting = schedule.holds_ahead(db, wanted).size
+    found.push((wanted, :challenger(named(db, user, wanted.holder), asked.size, waiting)))
+  }
+
+  for hold in asked {
+    if access.is_own(user, hold.holder) {
+      found.push((hold, :asked(respondent(db, user, hold.holder, wanted))))
+    }
+  }
+
+  found
+}
+
+fn respondent(db: State, user: User, holder: Holder, wanted: Hold) -> Respondent {
+  owed = schedule.days_ahead(db, holder, wanted)
+  Respondent {
+    production: named(db, user, holder),
+    owed: owed.dates,
+    is_first: schedule.holds_ahead(db, owed).is_empty(),
+  }
+}
+
+fn named(db: State, user: User, holder: Holder) -> Named {
+  Named { id: holder.production_id, title: access.title(db, user, holder) }
+}
