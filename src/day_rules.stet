@@ -1,10 +1,22 @@
 // How one day may differ after a change, whichever mutation or job made it. `State.rules` tests
 // these on every day that changed. They don't use day.stet's methods, so that a mistake in one of
 // those can't be in its rule too.
+import server/saved_state { Tx }
 import ./day { Day, Holder }
+import ./roles { Role }
 
 // What happened to a day, who did it, and when.
 pub data DayChange { before: Day, after: Day, user_id: Text, is_manager: Bool, now: Moment }
+
+pub fn DayChange.new(before: Day?, after: Day?, tx: Tx) -> DayChange {
+  DayChange {
+    before: before else Day {},
+    after: after else Day {},
+    user_id: tx.user_id,
+    is_manager: tx.role >= Role.manager.rank(),
+    now: tx.now,
+  }
+}
 
 fn is_ahead(day: Day, one: Holder, other: Holder) -> Bool {
   any i in 0..day.line.size { day.line[i] == other and day.line[..i].has(one) }

@@ -4,6 +4,7 @@ import server/http
 import server/jobs
 import ./account
 import ./account_mail
+import ./activity
 import ./calendar
 import ./challenge_cards
 import ./challenges
@@ -27,6 +28,7 @@ pub fn config() -> http.Config {
 // A file's add_routes serves its queries and mutations.
 pub fn add(edit router: backend.Router) {
   account.add_routes(edit router)
+  activity.add_routes(edit router)
   calendar.add_routes(edit router)
   challenge_cards.add_routes(edit router)
   challenges.add_routes(edit router)

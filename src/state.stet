@@ -5,10 +5,12 @@ import server/members
 import server/private_rows { Private }
 import server/saved_state
 import server/store
+import ../share/happening { Happening }
 import ../share/outcome { Outcome }
 import ./challenge_rules
 import ./day { Day, Holder }
 import ./day_rules { DayChange }
+import ./notices
 import ./roles { Role }
 
 // A form shows the message that follows each `where`.
@@ -58,6 +60,16 @@ pub ChallengeIndexes is store.Indexes<Text, Challenge> {
   }
 }
 
+pub data Notice { hold: Hold, what: Happening, at: Moment, is_unread: Bool }
+
+pub data NoticeIndexes { unread: store.Index<Text> }
+
+pub NoticeIndexes is store.Indexes<(Text, Text), Notice> {
+  fn add_keys(edit self, key: (Text, Text), notice: Notice) {
+    if notice.is_unread { @unread.add(key.0) }
+  }
+}
+
 pub type AnswerHours = Int where 1 <= it <= 168, "Choose from 1 to 168 hours."
 pub data Settings { zone_name: Text = "UTC", answer_hours: AnswerHours = 48 }
 
@@ -73,6 +85,8 @@ pub type State {
   // By stage id and date. A day that nobody has held has no row.
   pub days: store.Table<(Text, Date), Day, store.InMemory, DayIndexes> = store.Table(),
   pub challenges: store.Table<Text, Challenge, store.InMemory, ChallengeIndexes> = store.Table(),
+  // By producer id and then id, which puts them in order of time.
+  pub notices: store.Table<(Text, Text), Notice, store.InMemory, NoticeIndexes> = store.Table(),
 }
 
 pub State is store.Tables
@@ -100,10 +114,14 @@ pub State is saved_state.Stored {
   keeps_jobs = true
   staff_role = Role.manager.rank()  // The lowest rank for an export that takes `Staff`.
 
+  fn add_to_change(before: State, edit after: State, edit tx: saved_state.Tx) {
+    notices.add_for_change(before, edit after, edit tx)
+  }
+
   // This runs after every change, whichever mutation or job made it. If a rule is broken, nothing
   // is saved.
   fn rules(before: State, after: State, edit tx: saved_state.Tx) {
-    State { settings, names, stages, productions, days: _, challenges: _ } = after
+    State { settings, names, stages, productions, days: _, challenges: _, notices: _ } = after
     is_manager = tx.role >= Role.manager.rank()
 
     only_own_name = names.all_changes(before.names, (member_id, _, _) => member_id == tx.user_id)
@@ -158,12 +176,6 @@ fn check_challenge_rules(before: State, after: State, edit tx: saved_state.Tx) {
 // Whether every day that has changed follows the rule.
 fn all_days(before: State, after: State, tx: saved_state.Tx, rule: fn(DayChange) -> Bool) -> Bool {
   after.days.all_changes(before.days, (_, old_day, new_day) => {
-    rule(DayChange {
-      before: old_day else Day {},
-      after: new_day else Day {},
-      user_id: tx.user_id,
-      is_manager: tx.role >= Role.manager.rank(),
-      now: tx.now,
-    })
+    rule(DayChange(old_day, new_day, tx))
   })
 }

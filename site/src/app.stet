@@ -4,6 +4,7 @@ import calls { CallError }
 import site
 import ./layout { Layout }
 import ./account_screen
+import ./activity_screen
 import ./calendar_screen
 import ./challenges_screen
 import ./hold_screen

@@ -7,6 +7,7 @@ import widgets/toasts
 import widgets/tooltips
 import ../../share/wording
 import ../../src/account
+import ../../src/activity
 import ../../src/challenge_cards { Card }
 import ../../src/roles { Role }
 import ./challenge_card { needs_answer }
@@ -15,6 +16,7 @@ import ./layout { Layout }
 pub view Shell(children: view()) in Layout {
   live me = await Server.account.me()
   live open = await Server.challenge_cards.open()
+  live unread = await Server.activity.unread_count()
   live to_answer = @open.filter(needs_answer)
 
   task live { await Server.follow_changes() }
@@ -22,7 +24,7 @@ pub view Shell(children: view()) in Layout {
   <div class="shell">
     <header class="dark">
       <a class="brand" href="/"><Icon name={icons.clapperboard}/>"Soundstage"</a>
-      <Sections role={@me.role} to_answer={@to_answer.size}/>
+      <Sections role={@me.role} to_answer={@to_answer.size} unread={@unread}/>
       <div class="row">
         <a class="account" href="/account" aria-label="Your account">
           <Avatar name={@me.name}/>
@@ -43,7 +45,7 @@ pub view Shell(children: view()) in Layout {
   <tooltips.Tooltips/>
 }
 
-view Sections(role: Role, to_answer: Int) {
+view Sections(role: Role, to_answer: Int, unread: Int) {
   <nav>
     <SectionLink section=""><Icon name={icons.calendar_range}/>"Calendar"</SectionLink>
     if role is :producer {
@@ -55,6 +57,8 @@ view Sections(role: Role, to_answer: Int) {
     if role is :manager {
       <SectionLink section="stages"><Icon name={icons.warehouse}/>"Studio"</SectionLink>
       <SectionLink section="people"><Icon name={icons.users}/>"People"</SectionLink>
+    } else {
+      <SectionLink section="activity" count={unread}><Icon name={icons.bell}/>"Activity"</SectionLink>
     }
   </nav>
 }

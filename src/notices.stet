@@ -1,0 +1,61 @@
+// Works out what to tell each producer by comparing the days before and after a change. So no
+// mutation or job has to remember to.
+import time { Date }
+import server/saved_state { Tx }
+import ../share/happening { Happening }
+import ./day { Holder }
+import ./day_rules { DayChange }
+import ./state { Hold, Notice, State }
+import ./stretches
+
+pub fn add_for_change(before: State, edit after: State, edit tx: Tx) {
+  for (holder, stage_id, what), dates in happenings(before, after, tx) {
+    hold = Hold { holder, stage_id, dates: dates.sorted() }
+    key = (holder.producer_id, tx.new_id())
+    after.notices.insert(key, Notice { hold, what, at: tx.now, is_unread: what.is_news() })
+  }
+}
+
+// Gives the dates on which each thing happened to each production, on each stage.
+fn happenings(before: State, after: State, tx: Tx) -> Map<(Holder, Text, Happening), List<Date>> {
+  var found = Map<(Holder, Text, Happening), List<Date>>()
+  _ = after.days.all_changes(before.days, ((stage_id, date), old_day, new_day) => {
+    change = DayChange(old_day, new_day, tx)
+    for holder in Set.of(change.before.line + change.after.line) {
+      if happening_to(holder, change) is some(what) {
+        found.get_or_insert((holder, stage_id, what), []).push(date)
+      }
+    }
+
+    true
+  })
+
+  found
+}
+
+fn happening_to(holder: Holder, change: DayChange) -> Happening? {
+  was = stretches.standing_of(change.before, holder) else return :held
+  now = stretches.standing_of(change.after, holder) else return why_gone(holder, change)
+  if was.footing == now.footing {
+    return if now.rank < was.rank { :moved_up } else { none }
+  }
+
+  match (was.footing, now.footing) {
+    (:challenging, :booked) => :won
+    (:challenging, _) => if change.is_manager { :called_off } else { :lost }
+    (_, :booked) => :booked
+    (_, :challenging) => :challenging
+    (_, :challenged) => :challenged
+    (:challenged, _) => :let_off
+    else => none
+  }
+}
+
+fn why_gone(holder: Holder, change: DayChange) -> Happening {
+  DayChange { before, after, .. } = change
+  if before.status is :booked { return :canceled }
+  if before.is_challenger(holder) { return :lost }
+  if before.ahead_of(holder).any(other => after.is_booked_for(other)) { return :bumped }
+  if before.is_overdue(change.now) { return :missed }
+  if holder.producer_id == change.user_id { :released } else { :removed }
+}
