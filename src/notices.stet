@@ -1,18 +1,29 @@
 // Works out what to tell each producer by comparing the days before and after a change. So no
 // mutation or job has to remember to.
 import time { Date }
+import server/jobs { Queue }
 import server/saved_state { Tx }
 import ../share/happening { Happening }
 import ./day { Holder }
 import ./day_rules { DayChange }
+import ./notice_mail { NoticeKey, Outbox }
 import ./state { Hold, Notice, State }
 import ./stretches
 
 pub fn add_for_change(before: State, edit after: State, edit tx: Tx) {
   for (holder, stage_id, what), dates in happenings(before, after, tx) {
     hold = Hold { holder, stage_id, dates: dates.sorted() }
-    key = (holder.producer_id, tx.new_id())
-    after.notices.insert(key, Notice { hold, what, at: tx.now, is_unread: what.is_news() })
+    (producer_id, id) = (holder.producer_id, tx.new_id())
+    after.notices.insert((producer_id, id), Notice {
+      hold,
+      what,
+      at: tx.now,
+      is_unread: what.is_news(),
+    })
+
+    if what.is_news() {
+      Outbox {}.add(edit tx, producer_id, NoticeKey { producer_id, id })
+    }
   }
 }
 

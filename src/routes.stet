@@ -10,6 +10,7 @@ import ./challenge_cards
 import ./challenges
 import ./holdings
 import ./holds
+import ./notice_mail
 import ./offers
 import ./people
 import ./productions
@@ -44,6 +45,7 @@ pub fn add(edit router: backend.Router) {
   router.background(
     () => jobs.when_due(database, db => db.challenges.times(it => it.due), challenges.settle)
   )
+  router.background(() => notice_mail.send_all())
   router.background(() => account_mail.send_codes(database))
   router.background(() => account_mail.send_links(database))
 }

@@ -1,0 +1,60 @@
+// Mails producers their news, so that nobody misses a deadline for want of having the page open.
+// Mail gets forwarded, so it leaves out even their own titles.
+import error
+import json { Json }
+import smtp
+import server/jobs
+import server/mail
+import ../share/wording
+import ./mail_settings { Mailer }
+import ./state { database, Notice, State }
+import ./studio
+
+pub data NoticeKey { producer_id: Text, id: Text }
+pub NoticeKey is Json { is_saved = true }
+
+pub data Outbox {}
+
+pub Outbox is jobs.Queue {
+  name = "notices"
+  Value = NoticeKey
+}
+
+// Runs until the server stops. account_mail.stet logs what's wrong with the settings.
+pub fn send_all() {
+  (mailer, site_url) = (mail_settings.mailer(), mail_settings.site_url()) catch _ { return }
+  Outbox {}.run_calls(database, :one_peer, job => send(mailer, site_url, job.value))
+}
+
+fn send(mailer: Mailer, site_url: Href, key: NoticeKey) {
+  member = database.members().get(key.producer_id) else return
+  if member.disabled { return }
+  address =
+    smtp.Address.parse_international(member.name) else fail jobs.give_up(error.other("bad address"))
+  db = database.state()
+  notice = db.notices.get((key.producer_id, key.id)) else return
+  stage = db.stages.get(notice.hold.stage_id) else return
+
+  link: Href = "{site_url}/holds/{notice.hold.holder.production_id}/{notice.hold.stage_id}"
+  message = smtp.Mail {
+    sender: smtp.Mailbox { name: "Soundstage", address: mailer.sender },
+    to: [smtp.Mailbox { name: "", address }],
+    subject: notice.what.headline,
+    text: "{stage.name}: {wording.date_list(notice.hold.dates)}\n\n{notice.what.detail}{deadline_sentence(db, notice)}\n\n{link}\n",
+  }
+
+  with mail.Transport = mailer.relay { jobs.require_sent(mail.try_send("", message)) }
+}
+
+// The mail may have been held up, so this goes by how the days stand now.
+fn deadline_sentence(db: State, notice: Notice) -> Text {
+  if notice.what is not :challenged { return "" }
+  for date in notice.hold.dates {
+    day = db.day(notice.hold.stage_id, date)
+    if day.owes_answer(notice.hold.holder) and day.contest() is some(contest) {
+      return " That's {studio.time_zone(db).format("%a %b %d, %Y at %H:%M %Z", contest.deadline)}."
+    }
+  }
+
+  " This one has since been settled."
+}
