@@ -50,6 +50,7 @@ h1 { letter-spacing: -0.02em }
 .mark.is-booked { border: 1px solid transparent; background: #1b6e4f; color: white }
 .mark.rival { background: color-mix(in srgb, var(--tint) 10%, var(--card)) }
 .mark.rival.is-booked { background: light-dark(#d8d2cb, #48423c); color: var(--foreground) }
+.mark.label { display: inline-flex; align-items: center; gap: 0.25rem; padding: 0.0625rem 0.5rem; font-size: 0.8125rem }
 
 /* A tile is a mark for one day, with its date above its standing. */
 .tile {

@@ -1,5 +1,5 @@
 // Who may see and do what. Queries and mutations ask here, and don't test the user themselves.
-// What's only for managers takes `Staff` instead.
+// Most of what's only for managers takes `Staff` instead.
 import calls
 import server/backend { User }
 import server/private_rows
@@ -8,6 +8,10 @@ import ./roles { Role }
 import ./state { Challenge, Production, State }
 
 pub fn is_manager(user: User) -> Bool { user.role >= Role.manager.rank() }
+
+pub fn check_may_see_all(user: User) {
+  if not is_manager(user) { fail calls.forbidden("Only a manager can see everyone's holds.") }
+}
 
 // ## Productions
 

@@ -93,7 +93,7 @@ fn set_up_users(name: Str) -> Customer {
     people: [producer],
     staff: [copy manager],
     staff_only: [
-      "/_calls/people/*", "/_calls/stages/*", "/_calls/studio/*", "/_calls/challenges/call_off",
+      "/_calls/ledger/*", "/_calls/people/*", "/_calls/stages/*", "/_calls/studio/*", "/_calls/challenges/call_off",
       "/_calls/holds/remove", "/_calls/holds/cancel_booking",
     ],
     refused: [(signed_out, "/_calls/account/me")],

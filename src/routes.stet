@@ -10,6 +10,7 @@ import ./challenge_cards
 import ./challenges
 import ./holdings
 import ./holds
+import ./ledger
 import ./notice_mail
 import ./offers
 import ./people
@@ -35,6 +36,7 @@ pub fn add(edit router: backend.Router) {
   challenges.add_routes(edit router)
   holdings.add_routes(edit router)
   holds.add_routes(edit router)
+  ledger.add_routes(edit router)
   offers.add_routes(edit router)
   people.add_routes(edit router)
   productions.add_routes(edit router)

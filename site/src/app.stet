@@ -8,6 +8,7 @@ import ./activity_screen
 import ./calendar_screen
 import ./challenges_screen
 import ./hold_screen
+import ./ledger_screen
 import ./my_holds_screen
 import ./people_screen
 import ./reset_screens

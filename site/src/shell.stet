@@ -50,6 +50,8 @@ view Sections(role: Role, to_answer: Int, unread: Int) {
     <SectionLink section=""><Icon name={icons.calendar_range}/>"Calendar"</SectionLink>
     if role is :producer {
       <SectionLink section="holds"><Icon name={icons.pencil_line}/>"My holds"</SectionLink>
+    } else {
+      <SectionLink section="ledger"><Icon name={icons.list}/>"All holds"</SectionLink>
     }
     <SectionLink section="challenges" count={to_answer}>
       <Icon name={icons.zap}/>"Challenges"
