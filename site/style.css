@@ -10,12 +10,20 @@ h1 { letter-spacing: -0.02em }
 /* The calendar needs more room than the look gives a page of text. */
 .shell > main.flow { max-width: 88rem }
 .shell > header { background: var(--background); color: var(--foreground) }
-.brand svg { color: var(--primary-text) }
+.brand svg { background: #f2ad45; color: #16120e }
 .account { display: flex; align-items: center; gap: 0.5rem; color: inherit; text-decoration: none }
 .deadline { display: flex; align-items: center; gap: 0.75rem }
-.deadline p { flex: 1 }
+.deadline p { flex: 1; max-width: none }
 .columns { align-items: start }
+aside.stack > button { width: 100% }
+.list > li { column-gap: 0.75rem }
+.list small { white-space: normal; overflow-wrap: anywhere }
+.stats { margin-bottom: 1rem }
 .short-form { max-width: 28rem }
+
+@media (width >= 64rem) {
+  .shell > header { padding-inline: max(2.5rem, (100% - 83rem) / 2) }
+}
 
 .count {
   min-width: 1.125rem;
@@ -27,6 +35,12 @@ h1 { letter-spacing: -0.02em }
   font-weight: 700;
   line-height: 1.125rem;
   text-align: center;
+}
+
+/* On a phone the links stack their icon and word, so the count sits on the icon's corner. */
+@media (width < 45rem) {
+  nav a:has(.count) { position: relative }
+  .count { position: absolute; inset-block-start: 0.25rem; inset-inline-start: calc(50% + 0.5rem) }
 }
 
 .signed-out { visibility: hidden }

@@ -45,7 +45,10 @@ test "the manager sees every hold and booking by name, each on its own stage"
 
     tab = manager.open_tab("/")
     expect tab.texts(css(`[aria-label="Stage 1"] .bar`))
-      == ["1st Night Train", "2nd Red Harvest", "1st Night Train"]
+      == ["Night Train", "Red Harvest", "Night Train"]
+    expect tab.is_visible("Night Train: 1st hold, Mar 8–9, 2027")
+    expect tab.is_visible("Red Harvest: 2nd hold, Mar 8–9, 2027")
+    expect tab.is_visible("Night Train: 1st hold, Mar 11, 2027")
     expect tab.texts(css(`[aria-label="Stage 2"] .bar`)) == ["Low Tide"]
   })
 }

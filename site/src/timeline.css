@@ -1,6 +1,16 @@
-.timeline { overflow-x: auto; border: 1px solid var(--border); border-radius: 12px; background: var(--card) }
+/* With many stages this scrolls by itself, so that the dates stay in view. */
+.timeline {
+  max-height: calc(100dvh - var(--look-bars) - 2rem);
+  overflow: auto;
+  isolation: isolate;
+  border: 1px solid var(--border);
+  border-radius: 12px;
+  background: var(--card);
+}
+
 .sheet { min-width: 68rem }
 .band { display: grid; grid-template-columns: 12rem 1fr }
+.band:first-child { position: sticky; top: 0; z-index: 3; background: var(--card) }
 .band + .band { border-top: 1px solid var(--border) }
 .dates, .lanes { display: grid; grid-template-columns: repeat(28, minmax(0, 1fr)) }
 
@@ -43,7 +53,10 @@
 .bar > .mark { display: flex; align-items: center; gap: 0.25rem; min-width: 0; padding-inline: 0.375rem; font-size: 0.75rem }
 .bar > .mark > span { overflow: hidden; text-overflow: ellipsis; white-space: nowrap }
 .bar > .is-booked { flex-direction: column; justify-content: center; font-weight: 600 }
-.bar > .is-booked > span { max-width: 100% }
+.bar > .is-booked > span { max-width: 100%; max-height: 2.6em; line-height: 1.3; text-align: center; white-space: normal }
+
+/* The lane already gives the rank, and a manager needs the room for names. */
+.names-only .bar b { display: none }
 
 /* One day has room for an icon or a rank, and no more. */
 .one-day > .mark { padding-inline: 0.1875rem }
@@ -53,9 +66,11 @@
 
 .legend { display: flex; flex-wrap: wrap; gap: 0.5rem 1.25rem; margin: 0; padding: 0; font-size: 0.8125rem; color: var(--muted-foreground) }
 .legend li { display: flex; align-items: center; gap: 0.375rem; margin: 0 }
+.legend .end { margin-inline-start: auto }
 .legend .mark { display: grid; place-items: center; width: 1.75rem; height: 1.25rem }
 
 @media (width < 45rem) {
+  .stage-name .wide-only, .legend .wide-only { display: none }
   .sheet { min-width: 64rem }
   .band { grid-template-columns: 7.25rem 1fr }
   .stage-name { padding-inline-start: 0.5rem }
