@@ -10,7 +10,9 @@ import ./state { Challenge, Production, State }
 pub fn is_manager(user: User) -> Bool { user.role >= Role.manager.rank() }
 
 pub fn check_may_see_all(user: User) {
-  if not is_manager(user) { fail calls.forbidden("Only a manager can see everyone's holds.") }
+  if not is_manager(user) {
+    fail calls.forbidden("Only a manager can see everyone's holds.")
+  }
 }
 
 // ## Productions

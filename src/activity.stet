@@ -27,7 +27,8 @@ const page_size = 30
 // Gives the newest first.
 export query list(user: User, db: State, before: Text?) -> EntryPage {
   newest_first = db.notices.all().under(user.id).reversed()
-  page = newest_first.page(before else "", page_size, (key, notice) => entry(db, user, key.1, notice))
+  page =
+    newest_first.page(before else "", page_size, (key, notice) => entry(db, user, key.1, notice))
   EntryPage { entries: page.items, next: page.next }
 }
 
@@ -46,12 +47,19 @@ fn entry(db: State, user: User, id: Str, notice: Notice) -> Entry {
   }
 }
 
-export query unread_count(user: User, db: State) -> Int { db.notices.count_by(it => it.unread, user.id) }
+export query unread_count(user: User, db: State) -> Int {
+  db.notices.count_by(it => it.unread, user.id)
+}
 
 // `newest_seen` keeps this from marking one that came after the screen was drawn.
 export mutation mark_read(edit db: State, edit tx: Tx, newest_seen: Text) {
-  if not db.notices.has((tx.user_id, newest_seen)) { fail calls.not_found("There's no such notice.") }
+  if not db.notices.has((tx.user_id, newest_seen)) {
+    fail calls.not_found("There's no such notice.")
+  }
+
   for key in db.notices.all_with_key(it => it.unread, tx.user_id).keys() {
-    if key.1 <= newest_seen { _ = db.notices.update(key, notice => { notice.is_unread = false }) }
+    if key.1 <= newest_seen {
+      _ = db.notices.update(key, notice => { notice.is_unread = false })
+    }
   }
 }

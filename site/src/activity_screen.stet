@@ -19,7 +19,9 @@ view ActivityScreen(before: Text? = none) at "/activity" in Shell {
     }
   </header>
   if @shown.entries.is_empty() {
-    <Empty title="Nothing yet"><p>"You'll hear here when you move up in line or are challenged."</p></Empty>
+    <Empty title="Nothing yet">
+      <p>"You'll hear here when you move up in line or are challenged."</p>
+    </Empty>
   }
   <ul class="list">
     for entry in @shown.entries { <EntryRow entry={entry}/> }
@@ -54,6 +56,8 @@ view Symbol(what: Happening) {
     :challenging => <span class="mark rank-2 is-challenging"><Icon name={icons.zap}/></span>
     :challenged => <span class="mark is-challenged"><Icon name={icons.alarm_clock}/></span>
     :let_off | :lost | :called_off => <span class="mark"><Icon name={icons.zap_off}/></span>
-    :released | :missed | :bumped | :removed | :canceled => <span class="mark"><Icon name={icons.eraser}/></span>
+    :released | :missed | :bumped | :removed | :canceled => <span class="mark">
+      <Icon name={icons.eraser}/>
+    </span>
   }
 }

@@ -64,7 +64,10 @@ view AskedSide(card: Card, respondent: Respondent) {
     <p>"You've released these days, so there's nothing more to do."</p>
   } else if needs_answer(card) {
     <p>
-      "A production behind you is ready to commit."<br/>"If you don't answer in time, it can take "<b class="dates">"{@owed}."</b>
+      "A production behind you is ready to commit."
+      <br/>
+      "If you don't answer in time, it can take "
+      <b class="dates">"{@owed}."</b>
     </p>
     <div class="row">
       <button

@@ -14,9 +14,13 @@ view LedgerScreen(edit with_past: Bool = false) at "/ledger" in Shell {
   <header>
     <hgroup>
       <h1>"Holds and bookings"</h1>
-      <p>if @with_past { "Every stage, since the beginning." } else { "Every stage, from today on." }</p>
+      <p>
+        if @with_past { "Every stage, since the beginning." } else { "Every stage, from today on." }
+      </p>
     </hgroup>
-    <label><input type="checkbox" role="switch" checked={edit @with_past}/> "Include the past"</label>
+    <label>
+      <input type="checkbox" role="switch" checked={edit @with_past}/> "Include the past"
+    </label>
   </header>
   <Totals rows={@rows}/>
   <LedgerTable rows={@rows}/>
@@ -29,8 +33,12 @@ view Totals(rows: List<LedgerRow>) {
 
   <dl class="stats">
     <div><dt>"Stage days booked"</dt><dd>{total_days(@booked)}</dd></div>
-    <div><dt>"Stage days on hold"</dt><dd>{total_days(@held.filter(row => row.rank == 1))}</dd></div>
-    <div><dt>"With a second hold"</dt><dd>{total_days(@held.filter(row => row.rank == 2))}</dd></div>
+    <div>
+      <dt>"Stage days on hold"</dt><dd>{total_days(@held.filter(row => row.rank == 1))}</dd>
+    </div>
+    <div>
+      <dt>"With a second hold"</dt><dd>{total_days(@held.filter(row => row.rank == 2))}</dd>
+    </div>
     <div><dt>"Productions"</dt><dd>"{Set.of(rows.map(row => row.production_id)).size}"</dd></div>
   </dl>
 }
@@ -47,20 +55,31 @@ view LedgerTable(rows: List<LedgerRow>) {
     data_table.column("last", "Through"),
     data_table.column("days", "Days", numeric: true),
   ]
-  live table = data_table.table(rows, row => "{row.stage_id} {row.first} {row.rank}", @columns, default_sort: "first")
+  live table = data_table.table(
+    rows,
+    row => "{row.stage_id} {row.first} {row.rank}",
+    @columns,
+    default_sort: "first",
+  )
 
   <DataTable table={@table} label="Holds and bookings" empty="No holds or bookings to show.">
     view cell(row, field) {
       match field {
-        "title" => <a class="row-link" href="/holds/{row.production_id}/{row.stage_id}">{row.title}</a>
-        "status" => <span class="mark label rank-{row.rank} is-{row.footing.name}"><FootingIcon footing={row.footing}/>{row.status}</span>
+        "title" => <a class="row-link" href="/holds/{row.production_id}/{row.stage_id}">
+          {row.title}
+        </a>
+        "status" => <span class="mark label rank-{row.rank} is-{row.footing.name}">
+          <FootingIcon footing={row.footing}/>{row.status}
+        </span>
         "first" => "{wording.full_date(row.first)}"
         "last" => "{wording.full_date(row.last)}"
         else => "{@table.cell_text(row, field)}"
       }
     }
     view buttons() {
-      <button on.click={download(@table.matching_rows())}><Icon name={icons.download}/>"Download CSV"</button>
+      <button on.click={download(@table.matching_rows())}>
+        <Icon name={icons.download}/>"Download CSV"
+      </button>
     }
   </DataTable>
 }
@@ -69,7 +88,15 @@ fn download(rows: [LedgerRow]) {
   var sheet = csv.Writer.for_people(',', [:words, :words, :words])
   sheet.write_row(["Production", "Producer", "Stage", "Status", "From", "Through", "Days"])
   for row in rows {
-    sheet.write_row([row.title, row.producer, row.stage, row.status, "{row.first}", "{row.last}", "{row.days}"])
+    sheet.write_row([
+      row.title,
+      row.producer,
+      row.stage,
+      row.status,
+      "{row.first}",
+      "{row.last}",
+      "{row.days}",
+    ])
   }
 
   // Excel needs the mark at the start to read the file as UTF-8.

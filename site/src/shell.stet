@@ -60,7 +60,9 @@ view Sections(role: Role, to_answer: Int, unread: Int) {
       <SectionLink section="stages"><Icon name={icons.warehouse}/>"Studio"</SectionLink>
       <SectionLink section="people"><Icon name={icons.users}/>"People"</SectionLink>
     } else {
-      <SectionLink section="activity" count={unread}><Icon name={icons.bell}/>"Activity"</SectionLink>
+      <SectionLink section="activity" count={unread}>
+        <Icon name={icons.bell}/>"Activity"
+      </SectionLink>
     }
   </nav>
 }

@@ -11,7 +11,13 @@ import ./place_dialog { Sketch }
 pub view Timeline(weeks: Weeks, may_hold: Bool, on.sketch: Sketch) {
   live dates = weeks.shown.dates()
 
-  <div class="timeline" class.names-only={not may_hold} role="region" aria-label="Stages by day" tabindex="0">
+  <div
+    class="timeline"
+    class.names-only={not may_hold}
+    role="region"
+    aria-label="Stages by day"
+    tabindex="0"
+  >
     <div class="sheet">
       <DateHeadings dates={@dates} today={weeks.today}/>
       for row in weeks.rows key row.stage.id {
