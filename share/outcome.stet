@@ -2,6 +2,7 @@
 pub type Outcome =
   | open
   | won
-  | lost        // Someone ahead booked.
-  | taken_over  // Someone ahead confirmed, and is now challenging those ahead of them.
+  | lost  // Someone ahead booked.
+  // Someone ahead confirmed, and is now challenging those ahead of them.
+  | taken_over(next_id: Text)
   | called_off  // A manager ended it.

@@ -72,7 +72,7 @@ pub fn check_may_produce(user: User) {
 
 // Lets a production answer a challenge that was put to it.
 pub fn challenge_to(db: State, holder: Holder, id: Str) -> Challenge {
-  if db.challenges.get(id) is some(saved) and saved.asked.any(hold => hold.holder == holder) {
+  if db.challenges.get(id) is some(saved) and saved.was_put_to(holder) {
     return saved
   }
 

@@ -104,3 +104,33 @@ test "a manager calls a challenge off, and a bystander never had a card for it" 
     expect cy.client.send(Server.challenge_cards.ended()).is_empty()
   })
 }
+
+test "a takeover withdraws an open question, and asks again for the days that it needs"
+    with test_tabs {
+  play(() => {
+    Cast { ann, bo, cy, .. } = lined_up()
+    id = cy.challenge(9, 12)
+    tab = ann.client.open_tab("/challenges")
+    tab.click("Confirm for Night Train")
+    bo.confirm(id)
+    wait(5s)
+    expect not tab.is_visible("Commit")
+    tab.click("Confirm for Night Train")
+    expect tab.is_visible("Confirm Mar 10, 2027?")
+  })
+}
+
+test "an answer that's on its way counts, though a takeover overtakes it" with test_tabs {
+  play(() => {
+    Cast { ann, bo, cy, .. } = lined_up()
+    id = cy.challenge(9, 12)
+    tab = ann.client.open_tab("/challenges")
+    tab.click("Confirm for Night Train")
+    tab.set_network(:late_request(1s))
+    tab.click("Commit")
+    bo.confirm(id)
+    wait(3s)
+    expect ann.ranks(8, 10) == "11B"
+    expect tab.texts(css(".ended .badge"))[0] == "Someone ahead booked"
+  })
+}

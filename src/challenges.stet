@@ -1,6 +1,7 @@
 // Making a challenge, and answering one.
 import calls
 import error
+import time { Date }
 import server/backend { Staff, Tx }
 import ../share/wording
 import ./access
@@ -30,14 +31,17 @@ fn check_ends_in_time(db: State, hold: Hold, deadline: Moment) {
   }
 }
 
-export mutation confirm(edit db: State, edit tx: Tx, id: Text, production_id: Text) {
-  hold = days_to_answer_for(db, tx, id, production_id)
-  schedule.confirm(edit db, id, hold, tx.new_id(), tx.now)
+// An answer returns the days that it was for, which may be fewer than the page showed.
+export mutation confirm(edit db: State, edit tx: Tx, id: Text, production_id: Text) -> List<Date> {
+  (current_id, hold) = days_to_answer_for(db, tx, id, production_id)
+  schedule.confirm(edit db, current_id, hold, tx.new_id(), tx.now)
+  hold.dates
 }
 
-export mutation release(edit db: State, edit tx: Tx, id: Text, production_id: Text) {
-  hold = days_to_answer_for(db, tx, id, production_id)
+export mutation release(edit db: State, edit tx: Tx, id: Text, production_id: Text) -> List<Date> {
+  (_, hold) = days_to_answer_for(db, tx, id, production_id)
   schedule.release(edit db, hold, tx.now)
+  hold.dates
 }
 
 export mutation call_off(_: Staff, edit db: State, edit tx: Tx, id: Text) {
@@ -53,13 +57,21 @@ pub fn settle(edit db: State, edit tx: Tx, id: Str) {
   }
 }
 
-fn days_to_answer_for(db: State, tx: Tx, id: Str, production_id: Str) -> Hold {
+// An answer that's in time counts even if the challenge has just been taken over. So this also
+// returns the id of the challenge as it is now.
+fn days_to_answer_for(db: State, tx: Tx, id: Str, production_id: Str) -> (Text, Hold) {
   holder = access.own_holder(db, tx.user_id, production_id)
-  saved = access.challenge_to(db, holder, id)
-  check_open(saved, tx.now)
-  hold = schedule.days_ahead(db, holder, saved.wanted)
+  var current_id: Text = id, current = access.challenge_to(db, holder, id)
+  while current.outcome is :taken_over(next_id)
+      and db.challenges.get(next_id) is some(next)
+      and next.was_put_to(holder) {
+    (current_id, current) = (next_id, next)
+  }
+
+  check_open(current, tx.now)
+  hold = schedule.days_ahead(db, holder, current.wanted)
   if hold.dates.is_empty() { fail calls.invalid("You've already released those days.") }
-  hold
+  (current_id, hold)
 }
 
 fn check_open(saved: Challenge, now: Moment) {
@@ -68,7 +80,7 @@ fn check_open(saved: Challenge, now: Moment) {
     :won if now < saved.deadline => "Everyone ahead has released, so the challenger has the days."
     :open | :won => "The deadline has passed, so the days have gone to the challenger."
     :lost => "That challenge is over, since it has been answered with a firm booking."
-    :taken_over => "That challenge has been taken over by a production that confirmed. Look for a new one to answer."
+    :taken_over(_) => "That challenge is over, since another production confirmed."
     :called_off => "The studio has called that challenge off."
   }
 

@@ -76,11 +76,11 @@ pub fn Producer.challenge(self, first: Int, last: Int) -> Text {
 }
 
 pub fn Producer.confirm(self, id: Str) {
-  @client.send(Server.challenges.confirm(id, @production_id))
+  _ = @client.send(Server.challenges.confirm(id, @production_id))
 }
 
 pub fn Producer.give_way(self, id: Str) {
-  @client.send(Server.challenges.release(id, @production_id))
+  _ = @client.send(Server.challenges.release(id, @production_id))
 }
 
 // Gives a character for each day: the rank, B if it's booked, or - if they aren't in line.

@@ -56,7 +56,7 @@ pub fn challenge(edit db: State, id: Str, wanted: Hold, deadline: Moment) {
 pub fn confirm(edit db: State, id: Str, hold: Hold, new_id: Str, now: Moment) {
   if holds_ahead(db, hold).is_empty() { return book(edit db, hold, now) }
   deadline = saved_challenge(db, id).deadline
-  end_challenge(edit db, id, :taken_over, now)
+  end_challenge(edit db, id, :taken_over(new_id), now)
   challenge(edit db, new_id, hold, deadline)
 }
 

@@ -52,6 +52,8 @@ pub DayIndexes is store.Indexes<(Text, Date), Day> {
 // `asked` has the holds that were ahead when the challenge was made.
 pub data Challenge { wanted: Hold, asked: List<Hold>, deadline: Moment, outcome: Outcome = :open }
 
+pub fn Challenge.was_put_to(self, holder: Holder) -> Bool { @asked.any(hold => hold.holder == holder) }
+
 pub data ChallengeIndexes { due: store.Due }
 
 pub ChallengeIndexes is store.Indexes<Text, Challenge> {

@@ -93,8 +93,8 @@ fn confirm(id: Text, respondent: Respondent) {
   }
 
   if await dialog.confirm("Confirm {dates}?", detail: detail, accept: "Commit") {
-    await Server.challenges.confirm(id, respondent.production.id)
-    toasts.show("You've committed to {dates}.", kind: :success)
+    confirmed = await Server.challenges.confirm(id, respondent.production.id)
+    toasts.show("You've committed to {wording.date_list(confirmed)}.", kind: :success)
   }
 }
 
@@ -108,8 +108,8 @@ fn release(id: Text, respondent: Respondent) {
     accept: "Give way",
     is_destructive: true,
   ) {
-    await Server.challenges.release(id, respondent.production.id)
-    toasts.show("Released {dates}.")
+    released = await Server.challenges.release(id, respondent.production.id)
+    toasts.show("Released {wording.date_list(released)}.")
   }
 }
 

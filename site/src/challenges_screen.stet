@@ -53,6 +53,6 @@ table outcome_text(ending: Outcome) -> Str {
   :open       => "Open"
   :won        => "The challenger got the days"
   :lost       => "Someone ahead booked"
-  :taken_over => "Someone ahead took it over"
+  :taken_over(_) => "Someone ahead took it over"
   :called_off => "Called off by the studio"
 }
