@@ -72,9 +72,7 @@ pub fn check_may_produce(user: User) {
 
 // Lets a production answer a challenge that was put to it.
 pub fn challenge_to(db: State, holder: Holder, id: Str) -> Challenge {
-  if db.challenges.get(id) is some(saved) and saved.was_put_to(holder) {
-    return saved
-  }
+  if db.challenges.get(id) is some(saved) and saved.was_put_to(holder) { return saved }
 
   fail calls.not_found("There's no such challenge for you to answer.")
 }

@@ -16,7 +16,7 @@ export mutation make(edit db: State, edit tx: Tx, choice: Choice) -> Text {
   deadline = tx.now + db.settings.answer_time()
   check_ends_in_time(db, hold, deadline)
   id = tx.new_id()
-  schedule.challenge(edit db, id, hold, deadline)
+  schedule.challenge(edit db, id, hold, deadline, tx.now)
   id
 }
 

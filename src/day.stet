@@ -109,7 +109,7 @@ pub fn Day.released(self, holder: Holder, now: Moment) -> Day {
 
 pub fn Day.booked(self, holder: Holder, now: Moment) -> Day {
   claim succeeds == (@is_free_to_choose(holder, now) and @line[0] == holder)
-  claim if succeeds { result.is_booked_for(holder) }
+  claim if succeeds { result.line == [holder] and result.status is :booked }
 
   @check_free_to_choose(holder, now)
   if not @is_first(holder) { fail Refusal.not_first }
@@ -151,14 +151,16 @@ fn Day.check_open(self, now: Moment) {
 // ## How a challenge ends
 
 // The challenger gets the day.
-pub fn Day.awarded(self, now: Moment) -> Day {
+pub fn Day.awarded(self, holder: Holder, now: Moment) -> Day {
   claim succeeds
-    == (@status is :challenged(open) and (@line[0] == open.challenger or now >= open.deadline))
-  claim if succeeds and @status is :challenged(open) { result.is_booked_for(open.challenger) }
+    == (@status is :challenged(open)
+      and open.challenger == holder
+      and (@line[0] == holder or now >= open.deadline))
+  claim if succeeds { result.line == [holder] and result.status is :booked }
 
-  :challenged(contest) = @status else fail Refusal.not_held
-  if not (@is_first(contest.challenger) or @is_overdue(now)) { fail Refusal.not_first }
-  Day { line: [contest.challenger], status: :booked }
+  if not @is_challenger(holder) { fail Refusal.not_held }
+  if not (@is_first(holder) or @is_overdue(now)) { fail Refusal.not_first }
+  Day { line: [holder], status: :booked }
 }
 
 // The challenge fails, and everyone keeps their place. The day may just have been booked in answer.

@@ -36,12 +36,12 @@ test "only the first in line can book, and that ends the line" {
 test "an answer is in time until the very moment of the deadline" {
   day = challenged_by("bo", ["ann", "bo"])
   expect day.booked(holder("ann"), deadline - 1ms) == booked_for("ann")
-  expect day.awarded(deadline - 1ms) fails Refusal.not_first
+  expect day.awarded(holder("bo"), deadline - 1ms) fails Refusal.not_first
 
   expect day.booked(holder("ann"), deadline) fails Refusal.too_late
   expect day.released(holder("ann"), deadline) fails Refusal.too_late
   expect day.unchallenged(deadline) fails Refusal.too_late
-  expect day.awarded(deadline) == booked_for("bo")
+  expect day.awarded(holder("bo"), deadline) == booked_for("bo")
 }
 
 test "a challenger can't back out of a day, or take it without the others" {

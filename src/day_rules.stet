@@ -77,3 +77,13 @@ pub fn DayChange.keeps_deadlines(self, answer_time: Duration) -> Bool {
     else => contest.deadline == @now + answer_time
   }
 }
+
+// The rules that are proved, which is all but the one on deadlines.
+pub fn DayChange.is_lawful(self) -> Bool {
+  @keeps_order()
+    and @adds_only_own_holds()
+    and @takes_no_place_unfairly()
+    and @books_only_the_willing()
+    and @keeps_bookings()
+    and @ignores_late_answers()
+}

@@ -36,12 +36,12 @@ export mutation book(edit db: State, edit tx: Tx, choice: Choice) {
 
 export mutation remove(_: Staff, edit db: State, edit tx: Tx, choice: Choice) {
   hold = any_hold(db, tx, choice)
-  schedule.remove_hold(edit db, hold)
+  schedule.remove_hold(edit db, hold, tx.now)
 }
 
 export mutation cancel_booking(_: Staff, edit db: State, edit tx: Tx, choice: Choice) {
   hold = any_hold(db, tx, choice)
-  schedule.cancel_booking(edit db, hold)
+  schedule.cancel_booking(edit db, hold, tx.now)
 }
 
 fn any_hold(db: State, tx: Tx, choice: Choice) -> Hold {

@@ -1,48 +1,93 @@
 // Changes to the calendar. Each is made to all of its days, or fails and so is made to none.
 import calls
+import time { Date }
 import ../share/outcome { Outcome }
-import ../share/wording
-import ./day { Contest, Day, Holder, Refusal }
+import ./day { Contest, Day, Holder }
+import ./day_rules { DayChange }
+import ./moves
 import ./state { Challenge, Hold, State }
+
+// Whether every day has changed only as day_rules.stet allows. The proofs in `State.rules` rest on
+// the claims of this below. `user_id` is "" for a change that no producer makes.
+spec fn is_lawful(
+  before: State,
+  after: State,
+  user_id: Text,
+  is_manager: Bool,
+  now: Moment,
+) -> Bool {
+  every key: (Text, Date) {
+    DayChange {
+      before: before.day_at(key),
+      after: after.day_at(key),
+      user_id,
+      is_manager,
+      now,
+    }.is_lawful()
+  }
+}
 
 // ## Holds
 
 pub fn place(edit db: State, hold: Hold, now: Moment) {
-  change_days(edit db, hold, day => day.joined(hold.holder, now))
+  claim if succeeds { is_lawful(old db, db, hold.holder.producer_id, false, now) }
+
+  moves.make(edit db, :join, hold, now)
 }
 
 // A release stands, whatever becomes of a challenge. If it's the last that one was waiting for, the
 // challenger has won.
 pub fn release(edit db: State, hold: Hold, now: Moment) {
-  change_days(edit db, hold, day => day.released(hold.holder, now))
+  claim if succeeds { is_lawful(old db, db, hold.holder.producer_id, false, now) }
+
+  moves.make(edit db, :release, hold, now)
+  spec released = db
   for id in challenges_on(db, hold) {
+    invariant every key: (Text, Date) {
+      is_kept_or_awarded(released.day_at(key), db.day_at(key), now)
+    }
+
     if holds_ahead(db, saved_challenge(db, id).wanted).is_empty() {
       end_challenge(edit db, id, :won, now)
     }
   }
 }
 
+spec fn is_kept_or_awarded(from: Day, to: Day, now: Moment) -> Bool {
+  identical(from, to)
+    or (from.status is :challenged(contest)
+      and moves.leads_to(from, :award, contest.challenger, now, to))
+}
+
 // A challenger needs every one of its days, so booking any of them defeats it.
 pub fn book(edit db: State, hold: Hold, now: Moment) {
+  claim if succeeds { is_lawful(old db, db, hold.holder.producer_id, false, now) }
+
   defeated = challenges_on(db, hold)
-  change_days(edit db, hold, day => day.booked(hold.holder, now))
+  moves.make(edit db, :book, hold, now)
   for id in defeated { end_challenge(edit db, id, :lost, now) }
 }
 
-pub fn remove_hold(edit db: State, hold: Hold) {
-  change_days(edit db, hold, day => day.without_hold(hold.holder))
+pub fn remove_hold(edit db: State, hold: Hold, now: Moment) {
+  claim if succeeds { is_lawful(old db, db, "", true, now) }
+
+  moves.make(edit db, :remove_hold, hold, now)
 }
 
-pub fn cancel_booking(edit db: State, hold: Hold) {
-  change_days(edit db, hold, day => day.without_booking(hold.holder))
+pub fn cancel_booking(edit db: State, hold: Hold, now: Moment) {
+  claim if succeeds { is_lawful(old db, db, "", true, now) }
+
+  moves.make(edit db, :cancel_booking, hold, now)
 }
 
 // ## Challenges
 // No answer is saved as such. Whoever is still ahead of the challenger has yet to give one.
 
-pub fn challenge(edit db: State, id: Str, wanted: Hold, deadline: Moment) {
+pub fn challenge(edit db: State, id: Str, wanted: Hold, deadline: Moment, now: Moment) {
+  claim if succeeds { is_lawful(old db, db, wanted.holder.producer_id, false, now) }
+
   contest = Contest { challenge_id: id, challenger: wanted.holder, deadline }
-  change_days(edit db, wanted, day => day.challenged(contest))
+  moves.make(edit db, :challenge(contest), wanted, now)
   asked = holds_ahead(db, wanted)
   if asked.is_empty() {
     fail calls.invalid("Nobody is ahead of you on those days, so you can book them now.")
@@ -54,21 +99,36 @@ pub fn challenge(edit db: State, id: Str, wanted: Hold, deadline: Moment) {
 // Commits a challenged hold. It can't jump anyone who is ahead of it, so then it takes the
 // challenge over under `new_id`, and they have until the same deadline.
 pub fn confirm(edit db: State, id: Str, hold: Hold, new_id: Str, now: Moment) {
+  claim if succeeds { is_lawful(old db, db, hold.holder.producer_id, false, now) }
+
   if holds_ahead(db, hold).is_empty() { return book(edit db, hold, now) }
   deadline = saved_challenge(db, id).deadline
   end_challenge(edit db, id, :taken_over(new_id), now)
-  challenge(edit db, new_id, hold, deadline)
+  challenge(edit db, new_id, hold, deadline, now)
 }
 
-pub fn end_challenge(edit db: State, id: Str, result: Outcome, now: Moment) {
-  saved = saved_challenge(db, id)
-  change_days(edit db, saved.wanted, day => if result is :won {
-    day.awarded(now)
-  } else {
-    day.unchallenged(now)
-  })
+pub fn end_challenge(edit db: State, id: Str, ending: Outcome, now: Moment) {
+  // The challenger gets every day, and only if nobody is still ahead or the deadline has come.
+  // Otherwise it gets none, and nobody loses their place.
+  claim if succeeds and (old db).challenges.row(id) is some(Challenge { wanted, .. }) {
+    every date in wanted.dates {
+      (was, day) = ((old db).day_at((wanted.stage_id, date)), db.day_at((wanted.stage_id, date)))
+      if ending is :won {
+        day.status is :booked
+          and day.line == [wanted.holder]
+          and (was.line[0] == wanted.holder
+            or (was.status is :challenged(contest) and now >= contest.deadline))
+      } else {
+        day.line == was.line and (day.status is :booked) == (was.status is :booked)
+      }
+    }
+  }
 
-  db.challenges.put(id, Challenge { ..saved, outcome: result })
+  claim if succeeds { is_lawful(old db, db, "", false, now) }
+
+  saved = saved_challenge(db, id)
+  moves.make(edit db, if ending is :won { :award } else { :unchallenge }, saved.wanted, now)
+  db.challenges.put(id, Challenge { ..saved, outcome: ending })
 }
 
 // Gives everyone who is ahead on any of the wanted days, with the days on which they are.
@@ -93,30 +153,4 @@ fn challenges_on(db: State, hold: Hold) -> Set<Text> {
 
 fn saved_challenge(db: State, id: Str) -> Challenge {
   db.challenges.get(id) else panic("a challenge is never removed")
-}
-
-// ## Saving days
-
-fn change_days(edit db: State, hold: Hold, change: fn(Day) -> Day fails Refusal) {
-  for date in hold.dates {
-    changed = change(db.day(hold.stage_id, date)) catch refusal {
-      fail calls.invalid(explain(refusal, wording.full_date(date)))
-    }
-
-    db.days.put((hold.stage_id, date), changed)
-  }
-}
-
-fn explain(refusal: Refusal, date: Str) -> Text {
-  match refusal {
-    :already_booked => "{date} is already booked."
-    :already_held => "This production already holds {date}."
-    :line_full => "{date} already has three holds."
-    :not_held => "This production doesn't hold {date} any more."
-    :not_booked => "This production has no booking on {date}."
-    :not_first => "Another production is ahead on {date}, so you'd have to challenge for it."
-    :under_challenge => "{date} is under a challenge, which has to end first."
-    :committed => "You're committed to {date} until your challenge ends."
-    :too_late => "The deadline for {date} has passed, so it goes to the challenger."
-  }
 }

@@ -129,9 +129,9 @@ fn apply(edit db: State, step: Step, new_id: Str, now: Moment) {
     :place => place(edit db, hold, now)
     :release => release(edit db, hold, now)
     :book => book(edit db, hold, now)
-    :challenge => challenge(edit db, new_id, hold, now + 48h)
-    :remove => remove_hold(edit db, hold)
-    :cancel => cancel_booking(edit db, hold)
+    :challenge => challenge(edit db, new_id, hold, now + 48h, now)
+    :remove => remove_hold(edit db, hold, now)
+    :cancel => cancel_booking(edit db, hold, now)
     :wait => {}
     else => answer(edit db, step, new_id, now)
   }

@@ -52,7 +52,9 @@ pub DayIndexes is store.Indexes<(Text, Date), Day> {
 // `asked` has the holds that were ahead when the challenge was made.
 pub data Challenge { wanted: Hold, asked: List<Hold>, deadline: Moment, outcome: Outcome = :open }
 
-pub fn Challenge.was_put_to(self, holder: Holder) -> Bool { @asked.any(hold => hold.holder == holder) }
+pub fn Challenge.was_put_to(self, holder: Holder) -> Bool {
+  @asked.any(hold => hold.holder == holder)
+}
 
 pub data ChallengeIndexes { due: store.Due }
 
@@ -95,6 +97,9 @@ pub State is store.Tables
 
 pub fn State.day(self, stage_id: Str, date: Date) -> Day { @days.get((stage_id, date)) else Day {} }
 
+// The same, for claims.
+pub spec fn State.day_at(self, key: (Text, Date)) -> Day { @days.row(key) else Day {} }
+
 pub fn State.holder(self, production_id: Str) -> Holder? {
   @productions.get(production_id).map(stored => Holder { production_id, producer_id: stored.owner })
 }
@@ -127,17 +132,25 @@ pub State is saved_state.Stored {
     is_manager = tx.role >= Role.manager.rank()
 
     only_own_name = names.all_changes(before.names, (member_id, _, _) => member_id == tx.user_id)
-    tx.guard_rule("only a manager sets someone else's name", only_own_name or is_manager)
+    kept_names =
+      tx.keeps_rule("only a manager sets someone else's name", only_own_name or is_manager)
+    proved require kept_names
 
     same_stages = stages.all_changes(before.stages, (_, _, _) => false)
-    tx.guard_rule("only a manager lists the stages", same_stages or is_manager)
-    tx.guard_rule("only a manager sets the house rules", settings == before.settings or is_manager)
+    kept_stages = tx.keeps_rule("only a manager lists the stages", same_stages or is_manager)
+    proved require kept_stages
 
-    only_own_productions = productions.all_old_rows(
-      before.productions,
-      it => it.owner == tx.user_id,
-    ) and productions.all_new_values(before.productions, it => it.owner, id => id == tx.user_id)
-    tx.guard_rule("only its producer changes a production", only_own_productions)
+    same_settings = settings == before.settings
+    kept_settings =
+      tx.keeps_rule("only a manager sets the house rules", same_settings or is_manager)
+    proved require kept_settings
+
+    edits_own = productions.all_old_rows(before.productions, it => it.owner == tx.user_id)
+    adds_own =
+      productions.all_new_values(before.productions, it => it.owner, id => id == tx.user_id)
+    kept_productions =
+      tx.keeps_rule("only its producer changes a production", edits_own and adds_own)
+    proved require kept_productions
 
     check_day_rules(before, after, edit tx)
     check_challenge_rules(before, after, edit tx)
@@ -146,33 +159,40 @@ pub State is saved_state.Stored {
 
 fn check_day_rules(before: State, after: State, edit tx: saved_state.Tx) {
   in_order = all_days(before, after, tx, it => it.keeps_order())
-  tx.guard_rule("nobody jumps the line", in_order)
+  kept_order = tx.keeps_rule("nobody jumps the line", in_order)
+  proved require kept_order
 
   only_own_holds = all_days(before, after, tx, it => it.adds_only_own_holds())
-  tx.guard_rule("only its producer puts a production in line", only_own_holds)
+  kept_own_holds = tx.keeps_rule("only its producer puts a production in line", only_own_holds)
+  proved require kept_own_holds
 
   is_fair = all_days(before, after, tx, it => it.takes_no_place_unfairly())
-  tx.guard_rule("nobody loses their place unfairly", is_fair)
+  kept_places = tx.keeps_rule("nobody loses their place unfairly", is_fair)
+  proved require kept_places
 
   is_willing = all_days(before, after, tx, it => it.books_only_the_willing())
-  tx.guard_rule("nobody is booked unless they committed", is_willing)
+  kept_consent = tx.keeps_rule("nobody is booked unless they committed", is_willing)
+  proved require kept_consent
 
   is_firm = all_days(before, after, tx, it => it.keeps_bookings())
-  tx.guard_rule("only a manager cancels a booking", is_firm)
+  kept_bookings = tx.keeps_rule("only a manager cancels a booking", is_firm)
+  proved require kept_bookings
+
+  is_in_time = all_days(before, after, tx, it => it.ignores_late_answers())
+  kept_time = tx.keeps_rule("a late answer changes nothing", is_in_time)
+  proved require kept_time
 }
 
+// These depend on the two tables having agreed before the change, so they're checked but not
+// proved.
 fn check_challenge_rules(before: State, after: State, edit tx: saved_state.Tx) {
-  is_in_time = all_days(before, after, tx, it => it.ignores_late_answers())
-  tx.guard_rule("a late answer changes nothing", is_in_time)
-
   is_fixed = all_days(before, after, tx, it => it.keeps_deadlines(before.settings.answer_time()))
   tx.guard_rule("a deadline gives the whole time to answer, and never moves", is_fixed)
 
   tx.guard_rule("a challenge ends only once", challenge_rules.ends_only_once(before, after))
-  tx.guard_rule(
-    "a challenger gets all its days or none",
-    challenge_rules.is_all_or_nothing(before, after),
-  )
+
+  is_whole = challenge_rules.is_all_or_nothing(before, after)
+  tx.guard_rule("a challenger gets all its days or none", is_whole)
 }
 
 // Whether every day that has changed follows the rule.

@@ -50,9 +50,9 @@ view EndedRow(card: Card) {
 }
 
 table outcome_text(ending: Outcome) -> Str {
-  :open       => "Open"
-  :won        => "The challenger got the days"
-  :lost       => "Someone ahead booked"
+  :open          => "Open"
+  :won           => "The challenger got the days"
+  :lost          => "Someone ahead booked"
   :taken_over(_) => "Someone ahead took it over"
-  :called_off => "Called off by the studio"
+  :called_off    => "Called off by the studio"
 }

@@ -1,0 +1,84 @@
+// Makes one move on each of a hold's days. This is the only code that saves a day.
+import calls
+import time { Date }
+import ../share/wording
+import ./day { Contest, Day, Holder, Refusal }
+import ./state { Hold, State }
+
+pub type Move =
+  | join
+  | release
+  | book
+  | challenge(Contest)
+  | award
+  | unchallenge
+  | remove_hold
+  | cancel_booking
+
+fn moved(from: Day, move: Move, holder: Holder, now: Moment) -> Day {
+  match move {
+    :join => from.joined(holder, now)
+    :release => from.released(holder, now)
+    :book => from.booked(holder, now)
+    :challenge(contest) => from.challenged(contest)
+    :award => from.awarded(holder, now)
+    :unchallenge => from.unchallenged(now)
+    :remove_hold => from.without_hold(holder)
+    :cancel_booking => from.without_booking(holder)
+  }
+}
+
+// Whether the move is allowed on the day `from`, and turns it into `to`.
+pub fn leads_to(from: Day, move: Move, holder: Holder, now: Moment, to: Day) -> Bool {
+  (moved(from, move, holder, now) catch _ { return false }) == to
+}
+
+pub fn make(edit db: State, move: Move, hold: Hold, now: Moment) {
+  claim identical(db, State { ..old db, days: db.days })
+  claim if succeeds {
+    every key: (Text, Date) {
+      if key.0 == hold.stage_id and hold.dates.has(key.1) {
+        leads_to((old db).day_at(key), move, hold.holder, now, db.day_at(key))
+      } else {
+        identical(db.days.row(key), (old db).days.row(key))
+      }
+    }
+  }
+
+  // Each day is read as it was at the start, so a repeated date can't be moved twice.
+  before = copy db.days
+  for done, date in hold.dates {
+    invariant every key: (Text, Date) {
+      if key.0 == hold.stage_id and hold.dates[..done].has(key.1) {
+        leads_to((old db).day_at(key), move, hold.holder, now, db.day_at(key))
+      } else {
+        identical(db.days.row(key), (old db).days.row(key))
+      }
+    }
+
+    changed = moved(
+      before.get((hold.stage_id, date)) else Day {},
+      move,
+      hold.holder,
+      now,
+    ) catch refusal {
+      fail calls.invalid(explain(refusal, wording.full_date(date)))
+    }
+
+    db.days.put((hold.stage_id, date), changed)
+  }
+}
+
+fn explain(refusal: Refusal, date: Str) -> Text {
+  match refusal {
+    :already_booked => "{date} is already booked."
+    :already_held => "This production already holds {date}."
+    :line_full => "{date} already has three holds."
+    :not_held => "This production doesn't hold {date} any more."
+    :not_booked => "This production has no booking on {date}."
+    :not_first => "Another production is ahead on {date}, so you'd have to challenge for it."
+    :under_challenge => "{date} is under a challenge, which has to end first."
+    :committed => "You're committed to {date} until your challenge ends."
+    :too_late => "The deadline for {date} has passed, so it goes to the challenger."
+  }
+}
