@@ -70,6 +70,12 @@ pub fn check_may_produce(user: User) {
 
 // ## Challenges
 
+// Gives the newest first. A manager may see them all, and a producer those that they have a part in.
+pub fn challenge_ids(db: State, user: User) -> List<Text> {
+  if is_manager(user) { return db.challenges.all().reversed().keys() }
+  db.challenges.all_with_key(it => it.producer, user.id).reversed().keys()
+}
+
 // Lets a production answer a challenge that was put to it.
 pub fn challenge_to(db: State, holder: Holder, id: Str) -> Challenge {
   if db.challenges.get(id) is some(saved) and saved.was_put_to(holder) { return saved }

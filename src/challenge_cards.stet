@@ -44,10 +44,10 @@ const most_ended_shown = 20
 // Gives the newest first.
 export query ended(user: User, db: State, now: Now) -> List<Card> {
   var found = List<Card>()
-  for row in db.challenges.all().reversed() {
+  for id in access.challenge_ids(db, user) {
     if found.size >= most_ended_shown { break }
-    saved = row.value()
-    if saved.outcome is not :open { found.append(cards(db, user, row.key(), saved, now)) }
+    saved = schedule.saved_challenge(db, id)
+    if saved.outcome is not :open { found.append(cards(db, user, id, saved, now)) }
   }
 
   found

@@ -151,6 +151,6 @@ fn challenges_on(db: State, hold: Hold) -> Set<Text> {
   Set.of(hold.dates.filter_map(date => db.day(hold.stage_id, date).contest()?.challenge_id))
 }
 
-fn saved_challenge(db: State, id: Str) -> Challenge {
+pub fn saved_challenge(db: State, id: Str) -> Challenge {
   db.challenges.get(id) else panic("a challenge is never removed")
 }

@@ -56,11 +56,13 @@ pub fn Challenge.was_put_to(self, holder: Holder) -> Bool {
   @asked.any(hold => hold.holder == holder)
 }
 
-pub data ChallengeIndexes { due: store.Due }
+pub data ChallengeIndexes { due: store.Due, producer: store.Index<Text> }
 
 pub ChallengeIndexes is store.Indexes<Text, Challenge> {
   fn add_keys(edit self, _id: Text, saved: Challenge) {
     if saved.outcome is :open { @due.add(saved.deadline) }
+    @producer.add(saved.wanted.holder.producer_id)
+    for hold in saved.asked { @producer.add(hold.holder.producer_id) }
   }
 }
 
