@@ -70,7 +70,8 @@ pub fn check_may_produce(user: User) {
 
 // ## Challenges
 
-// Gives the newest first. A manager may see them all, and a producer those that they have a part in.
+// Gives the newest first. A manager may see them all, and a producer those that they have a part
+// in.
 pub fn challenge_ids(db: State, user: User) -> List<Text> {
   if is_manager(user) { return db.challenges.all().reversed().keys() }
   db.challenges.all_with_key(it => it.producer, user.id).reversed().keys()

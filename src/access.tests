@@ -1,15 +1,17 @@
 import calls { Edit }
 import server/access_test { Customer }
-import server/scenarios { anonymous }
+import server/scenarios { anonymous, checkpoint }
 import server/two_worlds
-import ./account { joined, signed_in }
+import ./account { joined, mailed_code, signed_in }
+import ./challenges
+import ./holdings
+import ./holds
 import ./main { play }
+import ./offers
 import ./people { invited }
 import ./productions { Title }
-import ./scenes { Cast, add_stage, cast, producing }
-import ./offers
-import ./holds
-import ./challenges
+import ./reset
+import ./scenes { Cast, Producer, add_stage, cast, producing }
 
 // This fails if a producer can see or change what's another's, or use what's only for managers. It
 // finds each export by itself.
@@ -55,16 +57,42 @@ test "a rival can't tell what a production is called" with scenarios {
       () => ann.client.post_call(renaming_to_rivals),
     )
 
-    ann.hold(8, 12)
-    bo.hold(8, 16)
-    ann.hold(15, 16)
-    ann.book(8, 8)
-    bo.release(9, 9)
-    ann.confirm(bo.challenge(10, 10))
-    bo.give_way(ann.challenge(15, 15))
-    _ = (bo.challenge(11, 13), ann.challenge(16, 16))
-    _ = bo.client.send(Server.offers.for_days(bo.days(8, 17)))
+    compete(ann, bo)
   })
+}
+
+test "a rival can't tell who is producing it" with scenarios {
+  set_time_limit(5m)
+  two_worlds.run(play, worlds => {
+    (manager, bo, since) = (signed_in("manager"), joined("bo"), checkpoint())
+    _ = worlds.secretly_either(
+      owner: manager,
+      outsiders: [bo],
+      () => manager.post_call(Server.people.invite("Ann Okafor", "ann@example.com", :producer)),
+      () => manager.post_call(Server.people.invite("Ann Lee", "ann@example.com", :producer)),
+    )
+
+    anonymous().send(Server.reset.set_password(mailed_code("ann", since), "a-password"))
+    stage_id = add_stage(manager, "Stage 1")
+    compete(
+      producing(signed_in("ann"), "Night Train", stage_id),
+      producing(bo, "Red Harvest", stage_id),
+    )
+  })
+}
+
+// Each challenges the other, so that Bo has bars, cards and notices that are about Ann.
+fn compete(ann: Producer, bo: Producer) {
+  ann.hold(8, 12)
+  bo.hold(8, 16)
+  ann.hold(15, 16)
+  ann.book(8, 8)
+  bo.release(9, 9)
+  ann.confirm(bo.challenge(10, 10))
+  bo.give_way(ann.challenge(15, 15))
+  _ = (bo.challenge(11, 11), ann.challenge(16, 16))
+  _ = bo.client.send(Server.offers.for_days(bo.days(8, 17)))
+  _ = bo.client.post_call(Server.holdings.one(ann.production_id, ann.stage_id))
 }
 
 // This is called for each of two producers, on one server.
