@@ -1,0 +1,82 @@
+#!/usr/bin/env python3
+"""Runs the largest holds and challenges that the app allows through the built server."""
+import datetime
+import json
+import os
+import re
+import subprocess
+import time
+import urllib.error
+import urllib.request
+
+STAGES = 10
+PASSWORD = "a-long-enough-password"
+
+
+def wait_for(attempt):
+    for _ in range(600):
+        try:
+            if result := attempt():
+                return result
+        except urllib.error.URLError:
+            pass
+        time.sleep(0.1)
+    raise TimeoutError("the server didn't get there within a minute")
+
+
+def sign_in(site, email):
+    call = client(site)
+    call("account/sign_in", email=email, password=PASSWORD)
+    return call
+
+
+def client(site):
+    browser = urllib.request.build_opener(
+        urllib.request.ProxyHandler({}), urllib.request.HTTPCookieProcessor()
+    )
+
+    def call(name, /, **arguments):
+        headers = {"content-type": "application/json", "origin": site}
+        body = json.dumps(arguments).encode()
+        request = urllib.request.Request(f"{site}/_calls/{name}", body, headers)
+        with browser.open(request, timeout=30) as reply:
+            return json.loads(reply.read() or "null")
+
+    return call
+
+
+def play(site, log_path):
+    manager = wait_for(lambda: sign_in(site, "manager@example.com"))
+    manager("people/invite", name="Ann", email="ann@example.com", role="producer")
+    link = wait_for(lambda: re.search(r"/reset#([\w-]+)", open(log_path).read()))
+    client(site)("reset/set_password", code=link[1], password=PASSWORD)
+    ann = sign_in(site, "ann@example.com")
+
+    today = datetime.date.fromisoformat(ann("calendar/weeks")["today"])
+    dates = [str(today + datetime.timedelta(days)) for days in range(4, 1097)]
+    first, second, third = (ann("productions/add", title=title) for title in "ABC")
+    for number in range(STAGES):
+        stage = manager("stages/add", details={"name": f"{number}", "area": 900, "features": ""})
+        for production in (first, second, third):
+            choice = {"production_id": production, "stage_id": stage, "dates": dates}
+            ann("holds/place", choice=choice)
+        challenge = ann("challenges/make", choice=choice)
+        ann("challenges/confirm", id=challenge, production_id=second)
+        assert len(ann("challenge_cards/open")) == 2
+        assert ann("challenges/release", id=challenge, production_id=first) == dates
+
+    ledger = manager("ledger/rows", with_past=True)
+    rows = [(row["title"], row["status"], row["days"]) for row in ledger]
+    assert rows == [("B", "Firm booking", len(dates))] * STAGES, rows
+    assert [len(holding["days"]) for holding in ann("holdings/mine")] == [len(dates)] * STAGES
+
+
+with open("server.log", "w") as log:
+    settings = {"SMTP": "log", "ADMIN_EMAIL": "manager@example.com", "ADMIN_PASSWORD": PASSWORD}
+    program = os.environ["PROGRAM"]
+    server = subprocess.Popen([program], env=os.environ | settings, stdout=log, stderr=log)
+    try:
+        play(os.environ["URL"].rstrip("/"), log.name)
+    finally:
+        server.terminate()
+        server.wait()
