@@ -16,7 +16,8 @@ h1 { letter-spacing: -0.02em }
 .deadline p { flex: 1; max-width: none }
 .columns { align-items: start }
 aside.stack > button { width: 100% }
-.list > li { column-gap: 0.75rem }
+.list > li { flex-wrap: wrap; gap: 0.125rem 0.75rem }
+.list > li > div { min-width: 10rem }
 .list small { white-space: normal; overflow-wrap: anywhere }
 .stats { margin-bottom: 1rem }
 .short-form { max-width: 28rem }

@@ -71,3 +71,18 @@ test "a hold that runs off the edge goes on in later weeks" with scenarios, test
     expect tab.is_visible("The calendar doesn't go that far.")
   })
 }
+
+test "today is marked, and a closed stage shows only in weeks where it's held"
+    with scenarios, test_tabs {
+  play(() => {
+    Cast { manager, ann, .. } = cast()
+    ann.hold(8, 9)
+    manager.send(Server.stages.set_closed(ann.stage_id, true))
+    manager.send(Server.stages.set_closed(add_stage(manager, "Stage 2"), true))
+    scenarios.wait(48h)
+    tab = ann.client.open_tab("/")
+    expect tab.texts(css(".today b")) == ["3"] and tab.count(css(".slot.past")) == 2
+    expect tab.texts(css(".stage-name strong")) == ["Stage 1"]
+      and not tab.is_visible("Place a hold")
+  })
+}

@@ -21,6 +21,8 @@ test "a challenge is made and won through the page, as each side follows it" wit
     anns.click("Release for Night Train")
     anns.click("Give way")
     expect anns.is_visible("You've released these days, so there's nothing more to do.")
+    anns.click("Calendar")
+    expect anns.count(css(".alert")) == 0
     expect becomes_true(5s, () => cys.is_visible("Waiting for 1 of 2 productions ahead of you."))
 
     office = manager.open_tab("/challenges")
@@ -46,6 +48,7 @@ test "the countdown runs out, and takes the buttons with it" with test_tabs {
     wait(48h - 150s)
     tab = ann.client.open_tab("/challenges")
     expect tab.texts(role(:timer)) == ["2 min"]
+    expect tab.texts(css(".slate time"))[0].starts_with("Wed, Mar 3, 2027, 9:00")
     wait(2m)
     expect tab.texts(role(:timer)) == ["under a minute"]
     wait(35s)

@@ -1,6 +1,8 @@
+import calls { Edit }
 import server/scenarios { kill, start, wait }
 import ./main { play }
 import ./scenes { Cast, cast, lined_up }
+import ./studio { HouseRules }
 
 with scenarios
 
@@ -116,5 +118,25 @@ test "only those who were asked can answer, and only a manager can call it off" 
     manager.send(Server.challenges.call_off(id))
     wait(49h)
     expect [ann.ranks(8, 13), bo.ranks(8, 13), cy.ranks(8, 13)] == ["111---", "--21--", "-23211"]
+  })
+}
+
+test "new house rules apply to the next challenge, and not to one that's open" {
+  play(() => {
+    Cast { manager, ann, bo, .. } = cast()
+    for producer in [ann, copy bo] { producer.hold(2, 8) }
+    _ = bo.challenge(8, 8)
+    in_tokyo = HouseRules { zone_name: "Asia/Tokyo", answer_hours: 12 }
+    _ = manager.send(
+      Server.studio.update(Edit.of(manager.send(Server.studio.settings()), in_tokyo))
+    )
+
+    // The deadline would be 21:00 UTC on March 1, when it's already March 2 in Tokyo.
+    expect bo.challenge(2, 3) fails e
+      and e.message
+        == "Those ahead get 12 hours to answer, so you can only challenge for days after Mar 2, 2027."
+    _ = bo.challenge(3, 3)
+    wait(13h)
+    expect bo.ranks(2, 8) == "2B22222"
   })
 }

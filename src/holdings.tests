@@ -1,7 +1,7 @@
 import test_tabs { css }
 import server/scenarios { wait }
 import ./main { play }
-import ./scenes { Cast, Producer, add_stage, cast }
+import ./scenes { Cast, Producer, add_stage, cast, producing }
 
 with scenarios
 
@@ -65,5 +65,29 @@ test "a rival can't open a production's days" {
     Cast { ann, bo, .. } = cast()
     expect bo.client.send(Server.holdings.one(ann.production_id, ann.stage_id)) fails e
       and e.kind is :not_found
+  })
+}
+
+test "each production lists only its own days" with test_tabs {
+  play(() => {
+    Cast { ann, .. } = cast()
+    ann.hold(8, 8)
+    producing(ann.client, "Low Tide", ann.stage_id).hold(8, 9)
+    expect ann.client.open_tab("/holds").texts(css("main h2, .tile"))
+      == ["Night Train", "Mar 8 1st", "Low Tide", "Mar 8 2nd", "Mar 9 1st"]
+  })
+}
+
+test "Shift selects a range of days" with test_tabs {
+  play(() => {
+    Cast { ann, .. } = cast()
+    ann.hold(8, 19)
+    tab = ann.open_hold()
+    tab.click("Clear")
+    expect tab.is_visible("No days selected")
+    tab.click("Mar 16 1st")
+    tab.key_down("shift")
+    tab.click("Mar 10 1st")
+    expect tab.texts(css("aside hgroup > *")) == ["7 days selected", "Mar 10–16, 2027"]
   })
 }

@@ -2,7 +2,6 @@
 .mark :global(svg) { width: 1rem; height: 1rem }
 
 @media (width < 45rem) {
-  li { flex-wrap: wrap; row-gap: 0.125rem }
   li > div { flex-basis: calc(100% - 3rem) }
   li > div + :global(*) { margin-inline-start: 3rem }
 }
