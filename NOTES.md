@@ -15,7 +15,7 @@ The brief doesn't settle these. Each says what the app does for now.
 - A visitor sees only the sign-in form. Nobody gets an account without a manager's invitation.
 - A **producer** adds their own productions. For those alone, they place holds, release them, book them, challenge, and answer challenges. They see their rank on each day, and the time left to answer.
 - A producer never sees the name of a rival production, or of its producer. They see only that a place is taken, or that a day is booked or under challenge.
-- A **manager** lists the stages, sets the studio's time zone and the time to answer, and invites people. They see every hold, booking and challenge, by name. They can remove a hold, cancel a booking or call off a challenge, but can't hold, book or answer for anyone.
+- A **manager** lists the stages, sets the studio's time zone and the time to answer, and invites people. They see every hold, booking and challenge, by name. They can remove a hold, cancel a booking or call off a challenge, but can't hold, book or answer for anyone else.
 
 ### The line
 - Each day's ranks run from one, with no gaps or ties. No production is in a day's line twice.
@@ -29,3 +29,22 @@ The brief doesn't settle these. Each says what the app does for now.
 - It gets them only if everyone ahead releases or misses the deadline.
 - A late answer changes nothing. An answer at the very moment of the deadline is late.
 - A deadline never moves.
+
+## Other rules that a user would notice
+- A production that's first in line can book at any time, with no challenge.
+- Booking a day ends the holds behind it. They don't come back if the booking is canceled.
+- Days can be held from today until three years ahead, by the studio's time zone. A day that has passed can't be held, released, booked or canceled.
+- A request for several days is refused whole if one of them can't be had. The form for a new hold leaves those days out first.
+- A hold gets the rank that's free when it arrives, which may be later than the one that the form showed.
+- Those ahead get 48 hours to answer, unless a manager sets another time, from 1 to 168 hours.
+- A challenge's deadline has to come by the start of its first day, so days that are very near can't be challenged for.
+- A day has one challenge at a time. A new hold can still join behind it.
+- A challenger can't withdraw, or release or book any of those days, until the challenge ends.
+- An answer covers only the challenged days. Booking any one of them defeats the challenge, and releasing some leaves the rest to answer for.
+- An answer to a challenge that has just been taken over counts for the days that the new challenger needs.
+- A challenger that fails keeps its place on the days that weren't booked, and can challenge for them again.
+- A manager has to call a challenge off before removing a hold on its days, and can't once the deadline has come.
+- A closed stage takes no new holds. Those that it has can still be booked and challenged.
+- Two producers may use the same title. One producer's productions line up, and can challenge each other, like any others.
+- Disabling a producer leaves their holds in line until a manager removes them. One who is made a manager keeps their productions, but can't add more.
+- Mail names the stage and the dates, and never a production. It gives a deadline in the studio's time zone, where the page gives it in the reader's.

@@ -68,7 +68,10 @@ view Sections(role: Role, to_answer: Int, unread: Int) {
 }
 
 view SectionLink(section: Text, count: Int = 0, children: view()) {
-  <a href={if section.is_empty() { "/" } else { "/{section}" }} aria-current={if current_section() == section { "page" }}>
+  <a
+    href={if section.is_empty() { "/" } else { "/{section}" }}
+    aria-current={if current_section() == section { "page" }}
+  >
     children()
     if count > 0 { <span class="count">"{count}"</span> }
   </a>
