@@ -65,7 +65,21 @@ pub fn book(edit db: State, hold: Hold, now: Moment) {
 
   defeated = challenges_on(db, hold)
   moves.make(edit db, :book, hold, now)
-  for id in defeated { end_challenge(edit db, id, :lost, now) }
+  spec booked = db
+  for id in defeated {
+    invariant every key: (Text, Date) {
+      is_kept_or_unchallenged(booked.day_at(key), db.day_at(key), now)
+    }
+
+    end_challenge(edit db, id, :lost, now)
+  }
+}
+
+spec fn is_kept_or_unchallenged(from: Day, to: Day, now: Moment) -> Bool {
+  identical(from, to)
+    or (to.line == from.line
+      and not from.is_overdue(now)
+      and (to.status is :booked) == (from.status is :booked))
 }
 
 pub fn remove_hold(edit db: State, hold: Hold, now: Moment) {
