@@ -1,4 +1,5 @@
 // How challenges and their days have to agree after a change.
+import ./agreement
 import ./day { Day }
 import ./state { Challenge, State }
 
@@ -20,12 +21,8 @@ pub fn is_all_or_nothing(before: State, after: State) -> Bool {
 }
 
 fn agrees(on: Day, id: Str, saved: Challenge) -> Bool {
-  is_contested = on.status is :challenged(contest)
-    and contest.challenge_id == id
-    and contest.challenger == saved.wanted.holder
-    and contest.deadline == saved.deadline
   is_won = on.status is :booked and on.line[0] == saved.wanted.holder
-  is_contested == (saved.outcome is :open) and is_won == (saved.outcome is :won)
+  agreement.is_under(on, id, saved) == (saved.outcome is :open) and is_won == (saved.outcome is :won)
 }
 
 // Only the outcome of a challenge ever changes, and only once.

@@ -18,7 +18,7 @@ pub fn DayChange.new(before: Day?, after: Day?, tx: Tx) -> DayChange {
   }
 }
 
-fn is_ahead(day: Day, one: Holder, other: Holder) -> Bool {
+pub fn is_ahead(day: Day, one: Holder, other: Holder) -> Bool {
   any i in 0..day.line.size { day.line[i] == other and day.line[..i].has(one) }
 }
 

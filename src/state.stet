@@ -7,6 +7,7 @@ import server/saved_state
 import server/store
 import ../share/happening { Happening }
 import ../share/outcome { Outcome }
+import ./agreement
 import ./challenge_rules
 import ./day { Day, Holder }
 import ./day_rules { DayChange }
@@ -156,6 +157,18 @@ pub State is saved_state.Stored {
 
     check_day_rules(before, after, edit tx)
     check_challenge_rules(before, after, edit tx)
+  }
+
+  // This runs after `rules`, and on all the rows when a new build starts.
+  fn invariants(before: State, after: State, edit checks: saved_state.Checks) {
+    is_accounted_for = agreement.days_are_accounted_for(before, after)
+    checks.guard_rule("a day's challenge is open, and was put to everyone ahead", is_accounted_for)
+
+    is_covered = agreement.challenges_cover_their_days(before, after)
+    checks.guard_rule("an open challenge is on all of its days", is_covered)
+
+    is_waiting = agreement.challenges_wait_for_someone(before, after)
+    checks.guard_rule("a challenge is only open while someone is ahead", is_waiting)
   }
 }
 

@@ -92,47 +92,124 @@ test "a challenger passes those ahead only at the deadline, and nobody can help 
     == "nobody loses their place unfairly"
 }
 
-test "a late answer changes nothing" {
-  waiting = challenged_by("bo", ["ann", "bo"])
-  answered = each(booked_for("ann"), challenged_by("bo", ["bo"]))
-  expect day_rule("ann", waiting, answered, now: deadline - 1ms) == ""
-  expect day_rule("ann", waiting, answered, now: deadline) == "a late answer changes nothing"
+// ## Challenges
+
+fn both_days(name: Str) -> Hold {
+  Hold { holder: holder(name), stage_id: "1", dates: [march(8), march(9)] }
 }
 
-test "a deadline gives the whole time to answer, and never moves" {
-  (line, waiting) = (penciled(["ann", "bo"]), challenged_by("bo", ["ann", "bo"]))
-  hurried = Day {
-    ..waiting,
-    status: :challenged(Contest { ..contest_by("bo"), deadline: start + 1h }),
-  }
-
-  expect day_rule("bo", line, waiting) == ""
-  expect day_rule("bo", each(line, waiting), hurried)
-    == "a deadline gives the whole time to answer, and never moves"
-}
-
-// Saves Bo's challenge for March 8 and 9, and those two days.
-fn set_challenge(edit db: State, result: Outcome, eighth: Day, ninth: Day) {
-  wanted = Hold { holder: holder("bo"), stage_id: "1", dates: [march(8), march(9)] }
-  db.challenges.put("1", Challenge { wanted, asked: [], deadline, outcome: result })
+fn set_days(edit db: State, eighth: Day, ninth: Day) {
   db.days.put(("1", march(8)), eighth)
   db.days.put(("1", march(9)), ninth)
 }
 
+// Saves Bo's challenge to Ann for March 8 and 9, and those two days.
+fn set_challenge(edit db: State, outcome: Outcome, eighth: Day, ninth: Day) {
+  (wanted, asked) = (both_days("bo"), both_days("ann"))
+  db.challenges.put("1", Challenge { wanted, asked: [asked], deadline, outcome })
+  set_days(edit db, eighth, ninth)
+}
+
+const in_line = penciled(["ann", "bo"])
+const under_challenge = challenged_by("bo", ["ann", "bo"])
+
+fn before_challenge() -> State {
+  var db = State {}
+  set_days(edit db, in_line, in_line)
+  db
+}
+
+fn during_challenge() -> State {
+  var db = State {}
+  set_challenge(edit db, :open, under_challenge, under_challenge)
+  db
+}
+
+test "a late answer changes nothing" {
+  (outcome, eighth, ninth) = each(
+    (Outcome.lost, booked_for("ann"), in_line),
+    (Outcome.open, challenged_by("bo", ["bo"]), under_challenge),
+    (Outcome.won, booked_for("bo"), booked_for("bo")),
+  )
+
+  now = each(deadline - 1ms, deadline)
+  expect broken_rule(
+    during_challenge(),
+    "ann",
+    now,
+    db => set_challenge(edit db, outcome, eighth, ninth),
+  ) == if now == deadline and outcome is not :won { "a late answer changes nothing" } else { "" }
+}
+
+test "a deadline gives the whole time to answer, and never moves" {
+  expect broken_rule(
+    before_challenge(),
+    "bo",
+    db => set_challenge(edit db, :open, under_challenge, under_challenge),
+  ) == ""
+
+  moved = Contest { ..contest_by("bo"), deadline: start + each(1h, 49h) }
+  expect day_rule("bo", each(in_line, under_challenge), Day {
+    ..in_line,
+    status: :challenged(moved),
+  }) == "a deadline gives the whole time to answer, and never moves"
+}
+
 test "a challenger gets all its days or none" {
-  (waiting, won) = (challenged_by("bo", ["ann", "bo"]), booked_for("bo"))
-  var before = State {}
-  set_challenge(edit before, :open, waiting, waiting)
+  (before, won) = (during_challenge(), booked_for("bo"))
   expect broken_rule(before, "ann", db => set_challenge(edit db, :won, won, won)) == ""
-  (result, other_day) = (each(Outcome.open, :won, :lost), each(waiting, booked_for("ann")))
+  (result, other_day) = (each(Outcome.open, :won, :lost), each(under_challenge, booked_for("ann")))
   expect broken_rule(before, "ann", db => set_challenge(edit db, result, won, other_day))
     == "a challenger gets all its days or none"
 }
 
 test "a challenge ends only once" {
-  (line, waiting) = (penciled(["ann", "bo"]), challenged_by("bo", ["ann", "bo"]))
   var before = State {}
-  set_challenge(edit before, :lost, line, line)
-  expect broken_rule(before, "bo", db => set_challenge(edit db, :open, waiting, waiting))
-    == "a challenge ends only once"
+  set_challenge(edit before, :lost, in_line, in_line)
+  expect broken_rule(
+    before,
+    "bo",
+    db => set_challenge(edit db, :open, under_challenge, under_challenge),
+  ) == "a challenge ends only once"
+}
+
+// ## Invariants
+
+const unaccounted = "a day's challenge is open, and was put to everyone ahead"
+
+test "a day can't be put under a challenge that was never saved, or has ended" {
+  var before = before_challenge()
+  if each(true, false) { set_challenge(edit before, :lost, in_line, in_line) }
+  expect broken_rule(before, "bo", db => set_days(edit db, under_challenge, in_line)) == unaccounted
+}
+
+test "a day can't be put under a challenge that's for other days" {
+  key = each(("1", march(10)), ("2", march(8)))
+  var before = during_challenge()
+  before.days.put(key, in_line)
+  expect broken_rule(before, "bo", db => db.days.put(key, under_challenge)) == unaccounted
+}
+
+test "a challenge can't leave out someone who is ahead" {
+  expect broken_rule(before_challenge(), "bo", db => {
+    set_challenge(edit db, :open, under_challenge, under_challenge)
+    _ = db.challenges.update("1", saved => { saved.asked = [both_days("cy")] })
+  }) == unaccounted
+}
+
+test "a challenge can't stay open once the last of those ahead has released" {
+  (before, alone) = (during_challenge(), challenged_by("bo", ["bo"]))
+  expect broken_rule(before, "ann", db => set_days(edit db, under_challenge, alone)) == ""
+  expect broken_rule(before, "ann", db => set_days(edit db, alone, alone))
+    == "a challenge is only open while someone is ahead"
+}
+
+// `rules` would refuse these edits first, but a start tests its rows with the invariants alone.
+test "rows that disagree are found, whichever table was edited" {
+  before = during_challenge()
+  var off_its_day = copy before, ended = copy before
+  set_days(edit off_its_day, under_challenge, in_line)
+  _ = ended.challenges.update("1", saved => { saved.outcome = :called_off })
+  expect not agreement.challenges_cover_their_days(before, off_its_day)
+  expect not agreement.days_are_accounted_for(before, ended)
 }

@@ -1,0 +1,78 @@
+// How the days and the challenges have to agree at all times. `State.invariants` tests this after
+// every change, and on all the rows when a new build starts.
+import time { Date }
+import ./day { Day }
+import ./day_rules { is_ahead }
+import ./state { Challenge, State }
+
+// ## One row
+
+// A day's challenge is saved and open, so its deadline will be settled. It was put to everyone who
+// is ahead, so they can answer.
+fn is_accounted_for(db: State, key: (Text, Date)) -> Bool {
+  on = db.day(key.0, key.1)
+  :challenged(contest) = on.status else return true
+  db.challenges.get(contest.challenge_id) is some(saved)
+    and saved.outcome is :open
+    and saved.wanted.stage_id == key.0
+    and saved.wanted.dates.has(key.1)
+    and on.line.all(holder => {
+      not is_ahead(on, holder, contest.challenger) or saved.asked.any(it => it.holder == holder)
+    })
+}
+
+pub fn is_under(on: Day, id: Str, saved: Challenge) -> Bool {
+  on.status is :challenged(contest)
+    and contest.challenge_id == id
+    and contest.challenger == saved.wanted.holder
+    and contest.deadline == saved.deadline
+}
+
+fn covers_its_days(db: State, id: Str) -> Bool {
+  some(saved) = db.challenges.get(id) else return true
+  saved.outcome is not :open
+    or saved.wanted.dates.all(date => is_under(db.day(saved.wanted.stage_id, date), id, saved))
+}
+
+fn waits_for_someone(db: State, id: Str) -> Bool {
+  some(saved) = db.challenges.get(id) else return true
+  saved.outcome is not :open
+    or saved.wanted.dates.any(date => {
+      db.day(saved.wanted.stage_id, date).line.first() != saved.wanted.holder
+    })
+}
+
+// ## The rows that a change may have upset
+
+pub fn days_are_accounted_for(before: State, after: State) -> Bool {
+  after.days.all_changes(before.days, (key, _, _) => is_accounted_for(after, key))
+    and after.challenges.all_changes(before.challenges, (_, earlier, _) => {
+      was = earlier else return true
+      was.wanted.dates.all(date => is_accounted_for(after, (was.wanted.stage_id, date)))
+    })
+}
+
+pub fn challenges_cover_their_days(before: State, after: State) -> Bool {
+  all_touched(before, after, id => covers_its_days(after, id))
+}
+
+pub fn challenges_wait_for_someone(before: State, after: State) -> Bool {
+  all_touched(before, after, id => waits_for_someone(after, id))
+}
+
+// Tests each challenge that has changed, and each that was on a day that has changed.
+fn all_touched(before: State, after: State, rule: fn(Str) -> Bool) -> Bool {
+  after.challenges.all_changes(before.challenges, (id, _, _) => rule(id))
+    and challenges_on_changed_days(before, after).all(id => rule(id))
+}
+
+// A challenge may have a thousand days, so this gives each id only once.
+fn challenges_on_changed_days(before: State, after: State) -> List<Text> {
+  var ids = Set<Text>()
+  _ = after.days.all_changes(before.days, (_, old_day, _) => {
+    if old_day?.status is some(:challenged(contest)) { ids.add(contest.challenge_id) }
+    true
+  })
+
+  ids.keys()
+}
