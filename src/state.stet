@@ -208,6 +208,15 @@ fn check_challenge_rules(before: State, after: State, edit tx: saved_state.Tx) {
 
   is_whole = challenge_rules.is_all_or_nothing(before, after)
   tx.guard_rule("a challenger gets all its days or none", is_whole)
+
+  is_own = challenge_rules.starts_only_by_challenger(before, after, tx.user_id)
+  tx.guard_rule("only its producer challenges for a production", is_own)
+
+  has_cause = challenge_rules.ends_only_for_cause(before, after, tx.role >= Role.manager.rank())
+  tx.guard_rule(
+    "a challenge fails only if someone ahead commits or a manager calls it off",
+    has_cause,
+  )
 }
 
 // Whether every day that has changed follows the rule.

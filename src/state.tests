@@ -173,6 +173,74 @@ test "a challenge ends only once" {
   ) == "a challenge ends only once"
 }
 
+test "only its producer challenges for a production" {
+  user = each("ann", "bo", "cy", "manager", "")
+  expect broken_rule(
+    before_challenge(),
+    user,
+    db => set_challenge(edit db, :open, under_challenge, under_challenge),
+  ) == if user == "bo" { "" } else { "only its producer challenges for a production" }
+}
+
+test "a challenge can't be saved as one that has already ended" {
+  expect broken_rule(
+    before_challenge(),
+    "bo",
+    db => set_challenge(edit db, :lost, in_line, in_line),
+  ) == "only its producer challenges for a production"
+}
+
+const without_cause = "a challenge fails only if someone ahead commits or a manager calls it off"
+
+test "a challenge doesn't fail with no day booked, unless a manager calls it off" {
+  user = each("ann", "bo", "cy", "manager", "")
+  outcome = each(Outcome.lost, :called_off, :taken_over("1"), :taken_over("2"))
+  expect broken_rule(
+    during_challenge(),
+    user,
+    db => set_challenge(edit db, outcome, in_line, in_line),
+  ) == if user == "manager" and outcome is :called_off { "" } else { without_cause }
+}
+
+test "a challenge is only lost to someone who was ahead of it" {
+  // Two of Bo's productions are in line, and the one that's behind books.
+  sequel = Holder { production_id: "bo's sequel", producer_id: "bo" }
+  behind = Day { line: [holder("bo"), sequel], status: :challenged(contest_by("bo")) }
+  var before = State {}
+  set_challenge(edit before, :open, behind, under_challenge)
+  expect broken_rule(
+    before,
+    "bo",
+    db => set_challenge(edit db, :lost, Day { line: [sequel], status: :booked }, in_line),
+  ) == without_cause
+}
+
+test "a challenge is only taken over by someone ahead, for all the days that they were asked about" {
+  names: List<Str> = each(["ann", "cy", "bo"], ["ann", "bo", "cy"])
+  (line, waiting) = (penciled(names), challenged_by("bo", names))
+  var before = State {}
+  set_challenge(edit before, :open, waiting, waiting)
+  _ = before.challenges.update("1", saved => saved.asked.push(both_days("cy")))
+
+  takes_both = each(true, false)
+  taken = Day { ..line, status: :challenged(Contest { ..contest_by("cy"), challenge_id: "2" }) }
+  wanted = Hold {
+    ..both_days("cy"),
+    dates: if takes_both { [march(8), march(9)] } else { [march(8)] },
+  }
+
+  expect broken_rule(before, "cy", db => {
+    _ = db.challenges.update("1", saved => { saved.outcome = :taken_over("2") })
+    db.challenges.put("2", Challenge {
+      wanted,
+      asked: [both_days("ann"), both_days("bo")],
+      deadline,
+    })
+
+    set_days(edit db, taken, if takes_both { taken } else { line })
+  }) == if takes_both and names[1] == "cy" { "" } else { without_cause }
+}
+
 // ## Invariants
 
 const unaccounted = "a day's challenge is open, and was put to everyone ahead"
