@@ -5,11 +5,20 @@ import ./day { Day }
 import ./day_rules { is_ahead }
 import ./state { Challenge, State }
 
+// What the proofs about challenges start from, and what they show that each change keeps true.
+pub spec fn holds(db: State) -> Bool {
+  (every key: (Text, Date) { is_accounted_for(db, key) })
+    and (every id: Text { covers_its_days(db, id) })
+    and every id: Text { waits_for_someone(db, id) }
+}
+
+pub proof fn holds_for_a_new_studio() { claim holds(State {}) }
+
 // ## One row
 
 // A day's challenge is saved and open, so its deadline will be settled. It was put to everyone who
 // is ahead, so they can answer.
-fn is_accounted_for(db: State, key: (Text, Date)) -> Bool {
+pub fn is_accounted_for(db: State, key: (Text, Date)) -> Bool {
   on = db.day(key.0, key.1)
   :challenged(contest) = on.status else return true
   db.challenges.get(contest.challenge_id) is some(saved)
@@ -34,7 +43,7 @@ fn covers_its_days(db: State, id: Str) -> Bool {
     or saved.wanted.dates.all(date => is_under(db.day(saved.wanted.stage_id, date), id, saved))
 }
 
-fn waits_for_someone(db: State, id: Str) -> Bool {
+pub fn waits_for_someone(db: State, id: Str) -> Bool {
   some(saved) = db.challenges.get(id) else return true
   saved.outcome is not :open
     or saved.wanted.dates.any(date => {
@@ -75,4 +84,14 @@ fn challenges_on_changed_days(before: State, after: State) -> List<Text> {
   })
 
   ids.keys()
+}
+
+// ## All the rows
+
+// The tests above come to the same at a start, but the prover can only follow this one.
+pub fn holds_in_every_row(db: State) -> Bool {
+  claim if result { holds(db) }
+
+  db.days.all().keys().all(key => is_accounted_for(db, key))
+    and db.challenges.all().keys().all(id => covers_its_days(db, id) and waits_for_someone(db, id))
 }

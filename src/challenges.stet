@@ -60,11 +60,16 @@ pub fn settle(edit db: State, edit tx: Tx, id: Str) {
 // An answer that's in time counts even if the challenge has just been taken over. So this also
 // returns the id of the challenge as it is now.
 fn days_to_answer_for(db: State, tx: Tx, id: Str, production_id: Str) -> (Text, Hold) {
+  claim if succeeds { schedule.is_answer(db, result.0, result.1) }
+  claim if succeeds { result.1.holder.producer_id == tx.user_id }
+
   holder = access.own_holder(db, tx.user_id, production_id)
   var current_id: Text = id, current = access.challenge_to(db, holder, id)
   while current.outcome is :taken_over(next_id)
       and db.challenges.get(next_id) is some(next)
       and next.was_put_to(holder) {
+    invariant identical(db.challenges.row(current_id), some(current))
+
     (current_id, current) = (next_id, next)
   }
 

@@ -50,6 +50,8 @@ fn any_hold(db: State, tx: Tx, choice: Choice) -> Hold {
 }
 
 pub fn own_hold(db: State, tx: Tx, choice: Choice) -> Hold {
+  claim if succeeds { result.holder.producer_id == tx.user_id }
+
   checked_hold(db, access.own_holder(db, tx.user_id, choice.production_id), choice, tx.now)
 }
 

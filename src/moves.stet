@@ -33,17 +33,20 @@ pub fn leads_to(from: Day, move: Move, holder: Holder, now: Moment, to: Day) -> 
   (moved(from, move, holder, now) catch _ { return false }) == to
 }
 
-pub fn make(edit db: State, move: Move, hold: Hold, now: Moment) {
-  claim identical(db, State { ..old db, days: db.days })
-  claim if succeeds {
-    every key: (Text, Date) {
-      if key.0 == hold.stage_id and hold.dates.has(key.1) {
-        leads_to((old db).day_at(key), move, hold.holder, now, db.day_at(key))
-      } else {
-        identical(db.days.row(key), (old db).days.row(key))
-      }
+// Whether the days of `to` are those of `from`, with the move made on just the hold's.
+pub spec fn is_made(from: State, move: Move, hold: Hold, now: Moment, to: State) -> Bool {
+  every key: (Text, Date) {
+    if key.0 == hold.stage_id and hold.dates.has(key.1) {
+      leads_to(from.day_at(key), move, hold.holder, now, to.day_at(key))
+    } else {
+      identical(to.days.row(key), from.days.row(key))
     }
   }
+}
+
+pub fn make(edit db: State, move: Move, hold: Hold, now: Moment) {
+  claim identical(db, State { ..old db, days: db.days })
+  claim if succeeds { is_made(old db, move, hold, now, db) }
 
   // Each day is read as it was at the start, so a repeated date can't be moved twice.
   before = copy db.days

@@ -1,7 +1,11 @@
 // Changes to the calendar. Each is made to all of its days, or fails and so is made to none.
+part schedule_proofs
+
 import calls
 import time { Date }
 import ../share/outcome { Outcome }
+import ./agreement
+import ./challenge_rules
 import ./day { Contest, Day, Holder }
 import ./day_rules { DayChange }
 import ./moves
@@ -27,10 +31,24 @@ spec fn is_lawful(
   }
 }
 
+// The same for challenge_rules.stet and agreement.stet.
+spec fn is_orderly(
+  before: State,
+  after: State,
+  user_id: Text,
+  is_manager: Bool,
+  now: Moment,
+) -> Bool {
+  if agreement.holds(before) {
+    agreement.holds(after) and challenge_rules.are_kept(before, after, user_id, is_manager, now)
+  }
+}
+
 // ## Holds
 
 pub fn place(edit db: State, hold: Hold, now: Moment) {
   claim if succeeds { is_lawful(old db, db, hold.holder.producer_id, false, now) }
+  claim if succeeds { is_orderly(old db, db, hold.holder.producer_id, false, now) }
 
   moves.make(edit db, :join, hold, now)
 }
@@ -39,18 +57,47 @@ pub fn place(edit db: State, hold: Hold, now: Moment) {
 // challenger has won.
 pub fn release(edit db: State, hold: Hold, now: Moment) {
   claim if succeeds { is_lawful(old db, db, hold.holder.producer_id, false, now) }
+  claim if succeeds { is_orderly(old db, db, hold.holder.producer_id, false, now) }
 
   moves.make(edit db, :release, hold, now)
   spec released = db
-  for id in challenges_on(db, hold) {
+  answered = challenges_on(db, hold)
+  for id in answered {
     invariant every key: (Text, Date) {
       is_kept_or_awarded(released.day_at(key), db.day_at(key), now)
     }
 
+    invariant if agreement.holds(old db) { have_ended(released, db, :won) }
+    invariant if agreement.holds(old db) {
+      every other: Text {
+        not is_on(released, hold, other)
+          or _rest.has(other)
+          or agreement.waits_for_someone(db, other)
+      }
+    }
+
     if holds_ahead(db, saved_challenge(db, id).wanted).is_empty() {
+      spec earlier = db
       end_challenge(edit db, id, :won, now)
+      proof if agreement.holds(old db) {
+        one_more_is_won(old db, hold, now, released, earlier, db, id)
+      }
     }
   }
+
+  prove every key: (Text, Date) {
+    DayChange {
+      before: (old db).day_at(key),
+      after: db.day_at(key),
+      user_id: hold.holder.producer_id,
+      is_manager: false,
+      now,
+    }.is_lawful()
+  } by {
+    release_is_lawful((old db).day_at(key), hold.holder, now, released.day_at(key), db.day_at(key))
+  }
+
+  proof if agreement.holds(old db) { release_is_orderly(old db, hold, now, released, db) }
 }
 
 spec fn is_kept_or_awarded(from: Day, to: Day, now: Moment) -> Bool {
@@ -62,6 +109,7 @@ spec fn is_kept_or_awarded(from: Day, to: Day, now: Moment) -> Bool {
 // A challenger needs every one of its days, so booking any of them defeats it.
 pub fn book(edit db: State, hold: Hold, now: Moment) {
   claim if succeeds { is_lawful(old db, db, hold.holder.producer_id, false, now) }
+  claim if succeeds { is_orderly(old db, db, hold.holder.producer_id, false, now) }
 
   defeated = challenges_on(db, hold)
   moves.make(edit db, :book, hold, now)
@@ -71,8 +119,20 @@ pub fn book(edit db: State, hold: Hold, now: Moment) {
       is_kept_or_unchallenged(booked.day_at(key), db.day_at(key), now)
     }
 
+    invariant if agreement.holds(old db) { have_ended(booked, db, :lost) }
+    invariant every other: Text {
+      (defeated.has(other) and not _rest.has(other))
+        == not identical(db.challenges.row(other), booked.challenges.row(other))
+    }
+
+    spec earlier = db
     end_challenge(edit db, id, :lost, now)
+    proof if agreement.holds(old db) {
+      one_more_is_lost(old db, hold, now, booked, earlier, db, id)
+    }
   }
+
+  proof if agreement.holds(old db) { booking_is_orderly(old db, hold, now, booked, db) }
 }
 
 spec fn is_kept_or_unchallenged(from: Day, to: Day, now: Moment) -> Bool {
@@ -84,12 +144,14 @@ spec fn is_kept_or_unchallenged(from: Day, to: Day, now: Moment) -> Bool {
 
 pub fn remove_hold(edit db: State, hold: Hold, now: Moment) {
   claim if succeeds { is_lawful(old db, db, "", true, now) }
+  claim if succeeds { is_orderly(old db, db, "", true, now) }
 
   moves.make(edit db, :remove_hold, hold, now)
 }
 
 pub fn cancel_booking(edit db: State, hold: Hold, now: Moment) {
   claim if succeeds { is_lawful(old db, db, "", true, now) }
+  claim if succeeds { is_orderly(old db, db, "", true, now) }
 
   moves.make(edit db, :cancel_booking, hold, now)
 }
@@ -99,6 +161,11 @@ pub fn cancel_booking(edit db: State, hold: Hold, now: Moment) {
 
 pub fn challenge(edit db: State, id: Str, wanted: Hold, deadline: Moment, now: Moment) {
   claim if succeeds { is_lawful(old db, db, wanted.holder.producer_id, false, now) }
+  claim if succeeds and deadline == now + db.settings.answer_time() {
+    is_orderly(old db, db, wanted.holder.producer_id, false, now)
+  }
+
+  claim if succeeds { has_begun(old db, db, id, wanted, deadline, now) }
 
   contest = Contest { challenge_id: id, challenger: wanted.holder, deadline }
   moves.make(edit db, :challenge(contest), wanted, now)
@@ -113,12 +180,16 @@ pub fn challenge(edit db: State, id: Str, wanted: Hold, deadline: Moment, now: M
 // Commits a challenged hold. It can't jump anyone who is ahead of it, so then it takes the
 // challenge over under `new_id`, and they have until the same deadline.
 pub fn confirm(edit db: State, id: Str, hold: Hold, new_id: Str, now: Moment) {
+  proved require is_answer(db, id, hold)
   claim if succeeds { is_lawful(old db, db, hold.holder.producer_id, false, now) }
+  claim if succeeds { is_orderly(old db, db, hold.holder.producer_id, false, now) }
 
   if holds_ahead(db, hold).is_empty() { return book(edit db, hold, now) }
   deadline = saved_challenge(db, id).deadline
   end_challenge(edit db, id, :taken_over(new_id), now)
+  spec ended = db
   challenge(edit db, new_id, hold, deadline, now)
+  proof takeover_is_orderly(old db, id, hold, new_id, now, ended, db)
 }
 
 pub fn end_challenge(edit db: State, id: Str, ending: Outcome, now: Moment) {
@@ -139,19 +210,30 @@ pub fn end_challenge(edit db: State, id: Str, ending: Outcome, now: Moment) {
   }
 
   claim if succeeds { is_lawful(old db, db, "", false, now) }
+  claim if succeeds and ending is :won | :called_off {
+    is_orderly(old db, db, "", ending is :called_off, now)
+  }
+
+  claim if succeeds { has_ended(old db, db, id, ending, now) }
 
   saved = saved_challenge(db, id)
+  if saved.outcome is not :open { panic("a challenge ends only once") }
   moves.make(edit db, if ending is :won { :award } else { :unchallenge }, saved.wanted, now)
   db.challenges.put(id, Challenge { ..saved, outcome: ending })
 }
 
 // Gives everyone who is ahead on any of the wanted days, with the days on which they are.
 pub fn holds_ahead(db: State, wanted: Hold) -> List<Hold> {
-  var ahead = Set<Holder>()
-  for date in wanted.dates {
-    for holder in db.day(wanted.stage_id, date).ahead_of(wanted.holder) { ahead.add(holder) }
+  claim result.is_empty()
+    == wanted.dates.all(date => db.day(wanted.stage_id, date).ahead_of(wanted.holder).is_empty())
+  claim every date in wanted.dates {
+    every holder in db.day(wanted.stage_id, date).ahead_of(wanted.holder) {
+      result.any(hold => hold.holder == holder)
+    }
   }
 
+  ahead =
+    Set.of(wanted.dates.flat_map(date => db.day(wanted.stage_id, date).ahead_of(wanted.holder)))
   ahead.keys().map(holder => days_ahead(db, holder, wanted))
 }
 
@@ -162,6 +244,8 @@ pub fn days_ahead(db: State, holder: Holder, wanted: Hold) -> Hold {
 }
 
 fn challenges_on(db: State, hold: Hold) -> Set<Text> {
+  claim every id: Text { result.has(id) == is_on(db, hold, id) }
+
   Set.of(hold.dates.filter_map(date => db.day(hold.stage_id, date).contest()?.challenge_id))
 }
 

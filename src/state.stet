@@ -169,6 +169,13 @@ pub State is saved_state.Stored {
 
     is_waiting = agreement.challenges_wait_for_someone(before, after)
     checks.guard_rule("a challenge is only open while someone is ahead", is_waiting)
+
+    // `before` is empty at a start, so the proofs may take it that the rows agree.
+    starts_well = before.days.size() > 0 or agreement.holds_in_every_row(after)
+    checks.guard_rule("the saved days and challenges agree", starts_well)
+    proved require if agreement.holds(before) and starts_well and checks.have_passed() {
+      agreement.holds(after)
+    }
   }
 }
 
@@ -198,25 +205,51 @@ fn check_day_rules(before: State, after: State, edit tx: saved_state.Tx) {
   proved require kept_time
 }
 
-// These depend on the two tables having agreed before the change, so they're checked but not
-// proved.
+// The proofs of these start from days and challenges that agree.
 fn check_challenge_rules(before: State, after: State, edit tx: saved_state.Tx) {
   is_fixed = all_days(before, after, tx, it => it.keeps_deadlines(before.settings.answer_time()))
   tx.guard_rule("a deadline gives the whole time to answer, and never moves", is_fixed)
 
-  tx.guard_rule("a challenge ends only once", challenge_rules.ends_only_once(before, after))
+  is_final = all_challenges(before, after, id => challenge_rules.ends_only_once(before, after, id))
+  tx.guard_rule("a challenge ends only once", is_final)
 
-  is_whole = challenge_rules.is_all_or_nothing(before, after)
+  is_whole = all_challenges(before, after, id => challenge_rules.is_all_or_nothing(after, id))
+    and after.days.all_changes(
+      before.days,
+      (key, _, _) => challenge_rules.stays_until_the_end(before, after, key),
+    )
   tx.guard_rule("a challenger gets all its days or none", is_whole)
 
-  is_own = challenge_rules.starts_only_by_challenger(before, after, tx.user_id)
+  is_own = all_challenges(
+    before,
+    after,
+    id => challenge_rules.starts_only_by_challenger(before, after, id, tx.user_id),
+  )
   tx.guard_rule("only its producer challenges for a production", is_own)
 
-  has_cause = challenge_rules.ends_only_for_cause(before, after, tx.role >= Role.manager.rank())
+  is_manager = tx.role >= Role.manager.rank()
+  has_cause = all_challenges(
+    before,
+    after,
+    id => challenge_rules.ends_only_for_cause(before, after, id, is_manager),
+  )
   tx.guard_rule(
     "a challenge fails only if someone ahead commits or a manager calls it off",
     has_cause,
   )
+
+  if not tx.skips_proof {
+    proved require if agreement.holds(before) { is_fixed }
+    proved require if agreement.holds(before) { is_final }
+    proved require if agreement.holds(before) { is_whole }
+    proved require if agreement.holds(before) { is_own }
+    proved require if agreement.holds(before) { has_cause }
+    proved require if agreement.holds(before) { agreement.holds(after) }
+  }
+}
+
+fn all_challenges(before: State, after: State, rule: fn(Str) -> Bool) -> Bool {
+  after.challenges.all_changes(before.challenges, (id, _, _) => rule(id))
 }
 
 // Whether every day that has changed follows the rule.

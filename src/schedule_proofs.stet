@@ -1,0 +1,227 @@
+// Why a release, a booking and a takeover each leave the challenges in order. None of this runs.
+part of schedule
+
+// `to` is `from` with this one challenge ended.
+spec fn has_ended(from: State, to: State, id: Text, ending: Outcome, now: Moment) -> Bool {
+  from.challenges.row(id) is some(was)
+    and was.outcome is :open
+    and identical(to.challenges.row(id), some(Challenge { ..was, outcome: ending }))
+    and to.challenges.differs_only_at(from.challenges, id)
+    and moves.is_made(from, if ending is :won { :award } else { :unchallenge }, was.wanted, now, to)
+}
+
+// `to` is `from` with any number of challenges ended, all in the same way.
+spec fn have_ended(from: State, to: State, ending: Outcome) -> Bool {
+  (every id: Text {
+    identical(to.challenges.row(id), from.challenges.row(id))
+      or (from.challenges.row(id) is some(was)
+        and was.outcome is :open
+        and identical(to.challenges.row(id), some(Challenge { ..was, outcome: ending })))
+  })
+    and every key: (Text, Date) {
+      (was, day) = (from.day_at(key), to.day_at(key))
+      if was.status is :challenged(contest)
+          and to.challenges.row(contest.challenge_id)?.outcome != :open {
+        if ending is :won {
+          day.status is :booked and day.line == [contest.challenger]
+        } else {
+          day.status is :penciled and day.line == was.line
+        }
+      } else {
+        day == was
+      }
+    }
+}
+
+// `to` is `from`, which was in order, just after a move that may have decided some challenges.
+spec fn is_moved(from: State, move: moves.Move, hold: Hold, now: Moment, to: State) -> Bool {
+  agreement.holds(from)
+    and identical(to.challenges, from.challenges)
+    and moves.is_made(from, move, hold, now, to)
+}
+
+spec fn is_on(db: State, hold: Hold, id: Text) -> Bool {
+  any date in hold.dates {
+    db.day_at((hold.stage_id, date)).status is :challenged(contest) and contest.challenge_id == id
+  }
+}
+
+proof fn one_more_is_won(
+  start: State,
+  hold: Hold,
+  now: Moment,
+  released: State,
+  from: State,
+  to: State,
+  id: Text,
+) {
+  require is_moved(start, :release, hold, now, released)
+  require have_ended(released, from, :won) and has_ended(from, to, id, :won, now)
+  claim have_ended(released, to, :won)
+}
+
+proof fn release_is_orderly(start: State, hold: Hold, now: Moment, released: State, end: State) {
+  require is_moved(start, :release, hold, now, released) and have_ended(released, end, :won)
+  require every id: Text {
+    not is_on(released, hold, id) or agreement.waits_for_someone(end, id)
+  }
+
+  claim is_orderly(start, end, hold.holder.producer_id, false, now)
+
+  prove every key: (Text, Date) { agreement.is_accounted_for(released, key) } by {
+    if key.0 == hold.stage_id and hold.dates.has(key.1) {
+      release_puts_nobody_ahead(start.day_at(key), hold.holder, now, released.day_at(key))
+    }
+  }
+
+  prove every key: (Text, Date) { agreement.is_accounted_for(end, key) }
+}
+
+proof fn one_more_is_lost(
+  start: State,
+  hold: Hold,
+  now: Moment,
+  booked: State,
+  from: State,
+  to: State,
+  id: Text,
+) {
+  require is_moved(start, :book, hold, now, booked)
+  require have_ended(booked, from, :lost) and has_ended(from, to, id, :lost, now)
+  claim have_ended(booked, to, :lost)
+}
+
+proof fn booking_is_orderly(start: State, hold: Hold, now: Moment, booked: State, end: State) {
+  require is_moved(start, :book, hold, now, booked) and have_ended(booked, end, :lost)
+  require every id: Text {
+    is_on(start, hold, id) == not identical(end.challenges.row(id), start.challenges.row(id))
+  }
+
+  claim is_orderly(start, end, hold.holder.producer_id, false, now)
+}
+
+// Whether the hold is just the days on which its holder is ahead of that challenge.
+pub spec fn is_answer(db: State, id: Text, hold: Hold) -> Bool {
+  db.challenges.row(id) is some(Challenge { wanted, .. })
+    and hold.stage_id == wanted.stage_id
+    and not hold.dates.is_empty()
+    and every date: Date {
+      hold.dates.has(date)
+        == (wanted.dates.has(date)
+          and db.day_at((wanted.stage_id, date)).ahead_of(wanted.holder).has(hold.holder))
+    }
+}
+
+// `to` is `from` with a new challenge.
+spec fn has_begun(
+  from: State,
+  to: State,
+  id: Text,
+  wanted: Hold,
+  deadline: Moment,
+  now: Moment,
+) -> Bool {
+  from.challenges.row(id) is none
+    and to.challenges.differs_only_at(from.challenges, id)
+    and moves.is_made(
+      from,
+      :challenge(Contest { challenge_id: id, challenger: wanted.holder, deadline }),
+      wanted,
+      now,
+      to,
+    )
+    and to.challenges.row(id) is some(made)
+    and identical(made, Challenge { wanted, asked: made.asked, deadline })
+    and agreement.waits_for_someone(to, id)
+    and every date in wanted.dates { agreement.is_accounted_for(to, (wanted.stage_id, date)) }
+}
+
+proof fn takeover_is_orderly(
+  start: State,
+  id: Text,
+  hold: Hold,
+  new_id: Text,
+  now: Moment,
+  ended: State,
+  end: State,
+) {
+  require is_answer(start, id, hold) and has_ended(start, ended, id, :taken_over(new_id), now)
+  require start.challenges.row(id) is some(was)
+    and has_begun(ended, end, new_id, hold, was.deadline, now)
+  claim is_orderly(start, end, hold.holder.producer_id, false, now)
+
+  if agreement.holds(start) and start.challenges.row(id) is some(was) {
+    wanted = was.wanted
+    prove id != new_id
+    prove every date in wanted.dates {
+      agreement.is_under(start.day_at((wanted.stage_id, date)), id, was)
+    }
+
+    prove every key: (Text, Date) { end.day_at(key).line == start.day_at(key).line }
+    prove every key: (Text, Date) {
+      if key.0 == wanted.stage_id and wanted.dates.has(key.1) {
+        end.day_at(key).status
+          == if hold.dates.has(key.1) {
+            :challenged(Contest {
+              challenge_id: new_id,
+              challenger: hold.holder,
+              deadline: was.deadline,
+            })
+          } else {
+            :penciled
+          }
+      } else {
+        identical(end.days.row(key), start.days.row(key))
+      }
+    }
+
+    prove every date in wanted.dates {
+      hold.dates.has(date)
+        == day_rules.is_ahead(start.day_at((wanted.stage_id, date)), hold.holder, wanted.holder)
+    } by {
+      ahead_of_is_ahead(start.day_at((wanted.stage_id, date)), hold.holder, wanted.holder)
+    }
+
+    prove hold.dates.has(hold.dates[0])
+    prove every key: (Text, Date) { agreement.is_accounted_for(end, key) }
+    prove agreement.holds(end)
+    prove challenge_rules.is_all_or_nothing(end, id)
+      and challenge_rules.is_all_or_nothing(end, new_id)
+    prove challenge_rules.ends_only_for_cause(start, end, id, false)
+    prove every key: (Text, Date) { challenge_rules.stays_until_the_end(start, end, key) }
+    prove every key: (Text, Date) {
+      DayChange {
+        before: start.day_at(key),
+        after: end.day_at(key),
+        user_id: hold.holder.producer_id,
+        is_manager: false,
+        now,
+      }.keeps_deadlines(start.settings.answer_time())
+    }
+  }
+}
+
+proof fn ahead_of_is_ahead(on: Day, one: Holder, other: Holder) {
+  claim on.ahead_of(other).has(one) == day_rules.is_ahead(on, one, other)
+}
+
+proof fn release_puts_nobody_ahead(from: Day, holder: Holder, now: Moment, to: Day) {
+  require moves.leads_to(from, :release, holder, now, to)
+  claim to.status == from.status
+  claim every one in to.line { from.line.has(one) }
+  claim every one: Holder, other: Holder {
+    if day_rules.is_ahead(to, one, other) { day_rules.is_ahead(from, one, other) }
+  }
+}
+
+proof fn release_is_lawful(from: Day, holder: Holder, now: Moment, released: Day, to: Day) {
+  require from == released or moves.leads_to(from, :release, holder, now, released)
+  require is_kept_or_awarded(released, to, now)
+  claim DayChange {
+    before: from,
+    after: to,
+    user_id: holder.producer_id,
+    is_manager: false,
+    now,
+  }.is_lawful()
+}
