@@ -45,6 +45,11 @@ export mutation release(edit db: State, edit tx: Tx, id: Text, production_id: Te
 }
 
 export mutation call_off(_: Staff, edit db: State, edit tx: Tx, id: Text) {
+  call_off_as_staff(edit db, tx, id)
+}
+
+// A test can't make a `Staff`, so it calls this. `State.rules` refuses it for anyone else.
+pub fn call_off_as_staff(edit db: State, tx: Tx, id: Str) {
   saved = db.challenges.get(id) else fail calls.not_found("There's no such challenge.")
   check_open(saved, tx.now)
   schedule.end_challenge(edit db, id, :called_off, tx.now)

@@ -44,7 +44,7 @@ export mutation cancel_booking(_: Staff, edit db: State, edit tx: Tx, choice: Ch
   schedule.cancel_booking(edit db, hold, tx.now)
 }
 
-fn any_hold(db: State, tx: Tx, choice: Choice) -> Hold {
+pub fn any_hold(db: State, tx: Tx, choice: Choice) -> Hold {
   holder = db.holder(choice.production_id) else fail access.no_such_production()
   checked_hold(db, holder, choice, tx.now)
 }

@@ -1,186 +1,208 @@
-// Plays generated steps against the schedule, and against a plain model that's written from
-// NOTES.md. They have to agree on what's refused and on every line, and no rule may be broken.
+// Plays generated steps against the mutations and against model.tests. They have to agree on what's
+// refused and on what each producer then sees, and no rule may be broken.
+import server/backend
+import server/private_rows { Private }
 import server/saved_state
-import ./day { holder, start }
+import ./challenge_cards { Card }
+import ./challenges
+import ./holdings { Holding }
+import ./holds { Choice }
+import ./model { Model, Step, Verb, calendar, first_midnight, productions }
 import ./roles { Role }
 import ./scenes { march }
+import ./state { Production, Stage }
 
-type Who = Int where 0 <= it <= 3
-type Offset = Int where 0 <= it <= 2
+// Steps that are drawn blindly are mostly refused, so a Pick chooses among those that are allowed.
+pub data Pick { verb: Verb, which: u8 }
+pub type Picks = List<Pick> where it.size <= 12
 
-type Verb =
-  | place
-  | release
-  | book
-  | challenge
-  | confirm
-  | give_way
-  | remove
-  | cancel
-  | call_off
-  | wait
-  | settle
+pub fn Pick.among(self, steps: [Step]) -> Step? { steps.get(Int(@which) % max(steps.size, 1)) }
 
-// The days are those between `one` and `other`. An answer is to the challenge that's on `one`.
-data Step { verb: Verb, who: Who, one: Offset, other: Offset }
-
-fn Step.days(self) -> List<Int> {
-  [0, 1, 2].filter(it => min(@one, @other) <= it <= max(@one, @other))
-}
-
-// ## The model
-
-data OpenChallenge { who: Int, days: List<Int>, deadline: Moment }
-
-data Model {
-  lines: List<List<Int>> = [[], [], []],
-  booked: List<Int> = [],
-  open: List<OpenChallenge> = [],
-  now: Moment = start,
-}
-
-fn Model.challenge_on(self, day: Int) -> OpenChallenge? {
-  @open.first_where(it => it.days.has(day))
-}
-
-fn Model.leads(self, who: Int, days: [Int]) -> Bool { days.all(it => @lines[it].first() == who) }
-
-fn Model.book(edit self, who: Int, days: [Int]) {
-  for it in days { @lines[it] = [who] }
-  @booked.extend(days)
-  @open.retain(other => not other.days.any(it => days.has(it)))
-}
-
-fn Model.leave(edit self, who: Int, days: [Int]) {
-  for it in days { @lines[it].retain(other => other != who) }
-  @booked.retain(it => not days.has(it))
-  for other in copy @open {
-    if @leads(other.who, other.days) { @book(other.who, other.days) }
-  }
-}
-
-fn Model.owed(self, step: Step) -> List<Int> {
-  found = @challenge_on(step.one) else return []
-  found.days.filter(it => (@lines[it].find(step.who) else 9) < (@lines[it].find(found.who) else 0))
-}
-
-fn Model.allows(self, step: Step) -> Bool {
-  (who, days) = (step.who, step.days())
-  touched = days.filter_map(it => @challenge_on(it))
-  in_time = touched.all(it => @now < it.deadline)
-  holds = days.all(it => @lines[it].has(who) and not @booked.has(it))
-  may_choose = holds and in_time and touched.all(it => it.who != who)
-  is_running = @challenge_on(step.one) is some(found) and @now < found.deadline
-  match step.verb {
-    :place =>
-      in_time and not days.any(it => @booked.has(it) or @lines[it].has(who) or @lines[it].size == 3)
-    :release => may_choose
-    :book => may_choose and @leads(who, days)
-    :challenge => holds and touched.is_empty() and not @leads(who, days)
-    :confirm | :give_way => is_running and not @owed(step).is_empty()
-    :remove => holds and touched.is_empty()
-    :cancel => days.all(it => @booked.has(it)) and @leads(who, days)
-    :call_off => is_running
-    :settle => @challenge_on(step.one) is not none and not is_running
-    :wait => true
-  }
-}
-
-fn Model.apply(edit self, step: Step) {
-  (who, days, owed, answered) = (step.who, step.days(), @owed(step), @challenge_on(step.one))
-  match (step.verb, answered) {
-    (:place, _) => {
-      for it in days { @lines[it].push(who) }
-    }
-    (:release | :remove | :cancel, _) => @leave(who, days)
-    (:book, _) => @book(who, days)
-    (:challenge, _) => @open.push(OpenChallenge { who, days, deadline: @now + 48h })
-    (:confirm, _) if @leads(who, owed) => @book(who, owed)
-    (:confirm, some(found)) => {
-      @open.retain(it => it != found)
-      @open.push(OpenChallenge { who, days: owed, deadline: found.deadline })
-    }
-    (:give_way, _) => @leave(who, owed)
-    (:call_off, some(found)) => @open.retain(it => it != found)
-    (:settle, some(found)) => @book(found.who, found.days)
-    (:wait, _) => @now += 24h
-    else => panic("that step needs a challenge")
-  }
-}
-
-// ## The real thing
-
-fn Step.user_id(self) -> Text {
-  match @verb {
-    :remove | :cancel | :call_off => "manager"
-    :wait | :settle => ""
-    else => "{@who}"
-  }
-}
-
-fn apply(edit db: State, step: Step, new_id: Str, now: Moment) {
-  hold = Hold {
-    holder: holder("{step.who}"),
-    stage_id: "1",
-    dates: step.days().map(it => march(it + 1)),
-  }
-
-  match step.verb {
-    :place => place(edit db, hold, now)
-    :release => release(edit db, hold, now)
-    :book => book(edit db, hold, now)
-    :challenge => challenge(edit db, new_id, hold, now + 48h, now)
-    :remove => remove_hold(edit db, hold, now)
-    :cancel => cancel_booking(edit db, hold, now)
-    :wait => {}
-    else => answer(edit db, step, new_id, now)
-  }
-}
-
-fn answer(edit db: State, step: Step, new_id: Str, now: Moment) {
-  id = db.day("1", march(step.one + 1)).contest()?.challenge_id else fail calls.not_found()
-  owed = days_ahead(db, holder("{step.who}"), saved_challenge(db, id).wanted)
-  match step.verb {
-    :call_off => end_challenge(edit db, id, :called_off, now)
-    :settle => end_challenge(edit db, id, :won, now)
-    _ if owed.dates.is_empty() => fail calls.not_found()
-    :confirm => confirm(edit db, id, owed, new_id, now)
-    else => release(edit db, owed, now)
-  }
-}
-
-// Generated steps seldom build up a contest by themselves, so each run begins with one.
-const opening: List<Step> = [
-  Step { verb: :place, who: 0, one: 0, other: 1 },
-  Step { verb: :place, who: 1, one: 1, other: 2 },
-  Step { verb: :place, who: 2, one: 0, other: 2 },
+pub const opening: List<Step> = [
+  Step { verb: :place, who: 0, days: [3, 4] },
+  Step { verb: :place, who: 1, days: [4, 5] },
+  Step { verb: :place, who: 2, days: [3, 4, 5] },
 ]
 
-test "the schedule does what the plain model does" (
-  who: Who,
-  one: Offset,
-  other: Offset,
-  steps: List<Step>,
-) {
-  var db = State {}, model = Model {}
-  for i, step in opening + [Step { verb: :challenge, who, one, other }] + steps {
-    var after = copy db
-    is_refused = apply(edit after, step, "{i}", model.now) fails _
-    expect is_refused != model.allows(step)
-    if is_refused { continue }
+pub fn date_of(day: Int) -> Date {
+  march(1).plus_days(day) else panic("that's within the calendar")
+}
 
-    role = if step.user_id() == "manager" { Role.manager } else { Role.producer }
-    var tx = saved_state.fake_tx(step.user_id(), model.now, role.rank())
-    saved_state.run_rules(db, after, edit tx)
-    expect tx.broken_rule is none
+// The dates are out of order, and one comes twice.
+pub fn choice_of(production_id: Str, stage_id: Str, days: [Int]) -> Choice {
+  Choice { production_id, stage_id, dates: (days.reversed() + [days[0]]).map(date_of) }
+}
 
-    db = after
-    model.apply(step)
-    for offset, line in model.lines {
-      saved = db.day("1", march(offset + 1))
-      expect saved.line == line.map(it => holder("{it}"))
-      expect (saved.status is :booked) == model.booked.has(offset)
-      expect saved.contest()?.deadline == model.challenge_on(offset)?.deadline
+// ## What a producer sees
+
+pub fn check_holding(model: Model, who: Int, seen: Holding) {
+  held = calendar.filter(day => model.line(day).has(who) and not model.is_past(day))
+  expect seen.days.map(it => (it.date, it.standing.rank, it.standing.footing is :booked))
+    == held.map(
+      day => (date_of(day), (model.line(day).find(who) else never) + 1, model.booked.has(day))
+    )
+}
+
+// Gives the days that the cards ask a production to answer for, with the minutes that it has left.
+pub fn asked_of(production_id: Str, cards: [Card]) -> List<(List<Date>, Int?)> {
+  cards.filter_map(card => {
+    :asked(it) = card.side else return none
+    if it.production.id != production_id or it.owed.is_empty() { return none }
+    (it.owed, card.minutes_left)
+  })
+}
+
+fn check_cards(model: Model, who: Int, cards: [Card]) {
+  var expected = List<(List<Date>, Int?)>()
+  for target, it in model.challenges {
+    if it.ending is not :open or model.owed(who, target).is_empty() { continue }
+    minutes = if model.now < it.deadline {
+      some((it.deadline - model.now).ms() / 60_000)
+    } else {
+      none
     }
+
+    expected.push((model.owed(who, target).map(date_of), minutes))
+  }
+
+  expect asked_of("{who}", cards).sorted_by(it => it.0[0]) == expected.sorted_by(it => it.0[0])
+}
+
+// ## Calling the mutations
+// With no server, a step can come at an exact millisecond, and the job can run as late as we like.
+
+fn producer_of(who: Int) -> Text { "producer {who % 3}" }
+
+// `ids` has the id of each of the model's challenges.
+data World { db: State, ids: List<Text> = [], model: Model }
+
+fn new_world(zone_name: Str, ahead_of_utc: Duration) -> World {
+  var db = State {}
+  db.settings.zone_name = zone_name
+  db.stages.put("1", Stage { name: "Stage 1", area: 900, features: "" })
+  for who in productions {
+    db.productions.put("{who}", Private(producer_of(who), Production { title: "Film" }))
+  }
+
+  var world = World { db, model: Model { now: first_midnight + 9h, ahead_of_utc } }
+  for step in opening { world = world.after(step) else never }
+  world
+}
+
+fn tx_for(step: Step, now: Moment) -> saved_state.Tx {
+  match step.verb {
+    :remove | :cancel | :call_off => saved_state.fake_tx("manager", now, Role.manager.rank())
+    :wait | :settle => saved_state.fake_tx("", now)
+    else => saved_state.fake_tx(producer_of(step.who), now)
+  }
+}
+
+// Returns the days that an answer was for.
+fn send(edit db: State, edit tx: saved_state.Tx, step: Step, ids: [Text]) -> List<Date> {
+  match step.verb {
+    :confirm => return challenges.confirm(edit db, edit tx, ids[step.target], "{step.who}")
+    :give_way => return challenges.release(edit db, edit tx, ids[step.target], "{step.who}")
+    :call_off => challenges.call_off_as_staff(edit db, tx, ids[step.target])
+    :settle => challenges.settle(edit db, edit tx, ids[step.target])
+    :wait => {}
+    else => send_choice(edit db, edit tx, step.verb, choice_of("{step.who}", "1", step.days))
+  }
+
+  []
+}
+
+fn send_choice(edit db: State, edit tx: saved_state.Tx, verb: Verb, choice: Choice) {
+  match verb {
+    :place => holds.place(edit db, edit tx, choice)
+    :release => holds.release(edit db, edit tx, choice)
+    :book => holds.book(edit db, edit tx, choice)
+    :challenge => _ = challenges.make(edit db, edit tx, choice)
+    :remove => remove_hold(edit db, holds.any_hold(db, tx, choice), tx.now)
+    else => cancel_booking(edit db, holds.any_hold(db, tx, choice), tx.now)
+  }
+}
+
+// Takes the step on both sides and compares them. Returns none if both refuse it.
+fn World.after(self, step: Step) -> World? {
+  var next = copy self, tx = tx_for(step, @model.now)
+  for _ in @ids { _ = tx.new_id() }  // Every fake Tx begins with the same ids.
+  answered = send(edit next.db, edit tx, step, @ids) catch _ {
+    expect not @model.allows(step)
+    return none
+  }
+
+  expect @model.allows(step)
+  if step.verb is :confirm | :give_way {
+    expect answered == @model.owed(step.who, step.target).map(date_of)
+  }
+
+  saved_state.run_rules(@db, next.db, edit tx)
+  expect tx.broken_rule is none
+
+  next.model.apply(step)
+  next.ids += next.db.challenges.all().keys().filter(id => not @ids.has(id))
+  next.check_rows()
+  next
+}
+
+fn World.check_rows(self) {
+  for day in calendar {
+    saved = @db.day("1", date_of(day))
+    expect saved.line.map(it => it.production_id) == @model.line(day).map(who => "{who}")
+    expect (saved.status is :booked) == @model.booked.has(day)
+    expect saved.contest()?.deadline == @model.challenge_on(day)?.deadline
+  }
+
+  expect @ids.map(id => saved_challenge(@db, id).outcome)
+    == @model.challenges.map(it => match it.ending {
+      :open => Outcome.open
+      :won => :won
+      :lost => :lost
+      :taken_over(next) => :taken_over(@ids[next])
+      :called_off => :called_off
+    })
+}
+
+// Tries all that anyone could do next, and looks at each producer's screens.
+fn World.check_all(self) {
+  for step in Verb.all.flat_map(verb => @model.tries(verb)) { _ = @after(step) }
+  now = saved_state.fake_tx("", @model.now).now
+  for who in productions {
+    user = backend.fake_user(producer_of(who))
+    check_holding(@model, who, holdings.one(user, @db, now, "{who}", "1"))
+    check_cards(@model, who, challenge_cards.open(user, @db, now))
+  }
+}
+
+// These keep the same offset all year.
+table Zone | zone_name: Str     | ahead_of_utc: Duration {
+  utc      | "UTC"              | 0h
+  tokyo    | "Asia/Tokyo"       | 9h
+  honolulu | "Pacific/Honolulu" | -10h
+}
+
+test "the mutations do what the plain model does" (zone: Zone, first: u8, picks: Picks) {
+  set_time_limit(5m)
+  var world = new_world(zone.zone_name, zone.ahead_of_utc)
+  for pick in [Pick { verb: :challenge, which: first }] + picks {
+    step =
+      pick.among(world.model.tries(pick.verb).filter(it => world.model.allows(it))) else continue
+    world = world.after(step) else never
+    world.check_all()
+  }
+}
+
+// Generated steps can't be relied on to get to these moments.
+test "they agree at each edge of a day and of a deadline, before and after a takeover" {
+  set_time_limit(5m)
+  zone = each(Zone.all)
+  var world = new_world(zone.zone_name, zone.ahead_of_utc)
+  start = world.model.now
+  steps = [Step { verb: :challenge, who: 2, days: [3, 4, 5] }, Step { verb: :confirm, who: 1 }]
+  for step in steps[..each(0, 1, 2)] { world = world.after(step) else never }
+
+  edges = [start + 48h] + [1, 2, 4].map(day => world.model.start_of(day))
+  for moment in edges.flat_map(it => [it - 1ms, it, it + 1ms]) {
+    (world.after(Step { verb: :wait, pause: moment - start }) else never).check_all()
   }
 }

@@ -1,0 +1,162 @@
+// A plain model of the schedule, which is written from NOTES.md and calls none of the app's code.
+// schedule.tests compares the two.
+
+// Productions are numbered from 0 to 3, and 0 and 3 have the same producer.
+pub const productions: List<Int> = [0, 1, 2, 3]
+
+// Days are counted from March 1, 2027. The last of these is just too far ahead until March 2.
+pub const calendar: List<Int> = [3, 4, 5, 1097]
+
+pub const first_midnight = Moment.epoch() + 24h * 20_878  // in UTC
+
+pub type Verb =
+  | place
+  | release
+  | book
+  | challenge
+  | confirm
+  | give_way
+  | remove
+  | cancel
+  | call_off
+  | settle
+  | wait
+
+// `target` is a position in `Model.challenges`, and may be that of a challenge that's over.
+pub data Step { verb: Verb, who: Int = 0, days: List<Int> = [], target: Int = 0, pause: Duration = 0s }
+
+pub type Ending = open | won | lost | taken_over(Int) | called_off
+pub data Fight { who: Int, days: List<Int>, deadline: Moment, ending: Ending = :open }
+
+pub data Model {
+  now: Moment,
+  ahead_of_utc: Duration,
+  lines: Map<Int, List<Int>> = Map(),
+  booked: List<Int> = [],
+  challenges: List<Fight> = [],
+}
+
+// ## Reading it
+
+pub fn Model.line(self, day: Int) -> List<Int> { @lines.get(day) else [] }
+
+pub fn Model.start_of(self, day: Int) -> Moment { first_midnight + 24h * day - @ahead_of_utc }
+
+pub fn Model.is_past(self, day: Int) -> Bool { @now >= @start_of(day + 1) }
+
+pub fn Model.challenge_on(self, day: Int) -> Fight? {
+  @challenges.first_where(it => it.ending is :open and it.days.has(day))
+}
+
+fn Model.leads(self, who: Int, days: [Int]) -> Bool { days.all(it => @line(it).first() == who) }
+
+// An answer goes to whichever challenge has taken over the one that it names.
+fn Model.latest(self, target: Int) -> Int {
+  if @challenges[target].ending is :taken_over(next) { @latest(next) } else { target }
+}
+
+fn Model.is_running(self, target: Int) -> Bool {
+  @challenges[target].ending is :open and @now < @challenges[target].deadline
+}
+
+pub fn Model.owed(self, who: Int, target: Int) -> List<Int> {
+  found = @challenges[@latest(target)]
+  found.days.filter(it => (@line(it).find(who) else 9) < (@line(it).find(found.who) else 0))
+}
+
+pub fn Model.allows(self, step: Step) -> Bool {
+  Step { who, days, target, .. } = step
+  if days.any(it => @is_past(it) or @now < @start_of(it - 1096)) { return false }
+  touched = days.filter_map(it => @challenge_on(it))
+  in_time = touched.all(it => @now < it.deadline)
+  holds = days.all(it => @line(it).has(who) and not @booked.has(it))
+  may_choose = holds and in_time and touched.all(it => it.who != who)
+  match step.verb {
+    :place =>
+      in_time and not days.any(it => @booked.has(it) or @line(it).has(who) or @line(it).size == 3)
+    :release => may_choose
+    :book => may_choose and @leads(who, days)
+    :challenge =>
+      holds and touched.is_empty() and not @leads(who, days) and @now + 48h <= @start_of(days[0])
+    :confirm | :give_way => @is_running(@latest(target)) and not @owed(who, target).is_empty()
+    :remove => holds and touched.is_empty()
+    :cancel => days.all(it => @booked.has(it)) and @leads(who, days)
+    :call_off => @is_running(target)
+    :settle => @challenges[target].ending is :open and not @is_running(target)
+    :wait => true
+  }
+}
+
+// Gives every step of this kind that someone could try now, whether or not it's allowed.
+pub fn Model.tries(self, verb: Verb) -> List<Step> {
+  targets = List.filled_by(@challenges.size, it => it)
+  match verb {
+    :wait => @pauses().map(pause => Step { verb, pause })
+    :call_off => targets.map(target => Step { verb, target })
+    // The store only runs the job on a challenge that's open.
+    :settle => targets.filter(it => @challenges[it].ending is :open).map(target => Step { verb, target })
+    :confirm | :give_way => targets.flat_map(target => productions.map(who => Step { verb, who, target }))
+    else => spans().flat_map(days => productions.map(who => Step { verb, who, days }))
+  }
+}
+
+fn spans() -> List<List<Int>> {
+  var found = List<List<Int>>()
+  for first in 0..calendar.size {
+    for last in first..calendar.size { found.push(calendar[first..last + 1]) }
+  }
+
+  found
+}
+
+// These end at a deadline or at the next midnight, or a millisecond to either side.
+fn Model.pauses(self) -> List<Duration> {
+  var today = -1
+  while @is_past(today) { today += 1 }
+  (@challenges.map(it => it.deadline) + [@start_of(today + 1)])
+    .flat_map(moment => [moment - @now - 1ms, moment - @now, moment - @now + 1ms])
+    .filter(pause => pause > 0s)
+}
+
+// ## Changing it
+
+pub fn Model.apply(edit self, step: Step) {
+  Step { who, days, target, .. } = step
+  match step.verb {
+    :place => {
+      for it in days { @lines.get_or_insert(it, []).push(who) }
+    }
+    :release | :remove | :cancel => @leave(who, days)
+    :book => @book(who, days)
+    :challenge => @challenges.push(Fight { who, days, deadline: @now + 48h })
+    :confirm => @confirm(who, @owed(who, target), @latest(target))
+    :give_way => @leave(who, @owed(who, target))
+    :call_off => @challenges[target].ending = :called_off
+    :settle => @book(@challenges[target].who, copy @challenges[target].days)
+    :wait => @now += step.pause
+  }
+}
+
+fn Model.book(edit self, who: Int, days: [Int]) {
+  for it in days { @lines[it] = [who] }
+  @booked.extend(days)
+  for edit other in @challenges {
+    if other.ending is :open and other.days.any(it => days.has(it)) {
+      other.ending = if other.who == who { :won } else { :lost }
+    }
+  }
+}
+
+fn Model.leave(edit self, who: Int, days: [Int]) {
+  for it in days { @lines[it].retain(other => other != who) }
+  @booked.retain(it => not days.has(it))
+  for other in copy @challenges {
+    if other.ending is :open and @leads(other.who, other.days) { @book(other.who, other.days) }
+  }
+}
+
+fn Model.confirm(edit self, who: Int, days: [Int], target: Int) {
+  if @leads(who, days) { return @book(who, days) }
+  @challenges[target].ending = :taken_over(@challenges.size)
+  @challenges.push(Fight { who, days, deadline: @challenges[target].deadline })
+}
