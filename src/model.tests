@@ -64,6 +64,18 @@ pub fn Model.owed(self, who: Int, target: Int) -> List<Int> {
   found.days.filter(it => (@line(it).find(who) else 9) < (@line(it).find(found.who) else 0))
 }
 
+// Gives the days that a production has to answer for in each open challenge, and the time left.
+pub fn Model.asked_of(self, who: Int) -> List<(List<Int>, Duration)> {
+  var found = List<(List<Int>, Duration)>()
+  for target, it in @challenges {
+    if it.ending is :open and not @owed(who, target).is_empty() {
+      found.push((@owed(who, target), it.deadline - @now))
+    }
+  }
+
+  found
+}
+
 pub fn Model.allows(self, step: Step) -> Bool {
   Step { who, days, target, .. } = step
   if days.any(it => @is_past(it) or @now < @start_of(it - 1096)) { return false }

@@ -53,17 +53,9 @@ pub fn asked_of(production_id: Str, cards: [Card]) -> List<(List<Date>, Int?)> {
 }
 
 fn check_cards(model: Model, who: Int, cards: [Card]) {
-  var expected = List<(List<Date>, Int?)>()
-  for target, it in model.challenges {
-    if it.ending is not :open or model.owed(who, target).is_empty() { continue }
-    minutes = if model.now < it.deadline {
-      some((it.deadline - model.now).ms() / 60_000)
-    } else {
-      none
-    }
-
-    expected.push((model.owed(who, target).map(date_of), minutes))
-  }
+  expected = model.asked_of(who).map(((days, left)) => {
+    (days.map(date_of), if left > 0s { some(left.ms() / 60_000) } else { none })
+  })
 
   expect asked_of("{who}", cards).sorted_by(it => it.0[0]) == expected.sorted_by(it => it.0[0])
 }

@@ -1,0 +1,90 @@
+// Plays generated steps against the whole server and against model.tests, so that this also covers
+// sign-in, the managers' mutations, the job that settles deadlines, and a restart.
+import server/scenarios { TestClient, kill, start, wait }
+import ./challenge_cards
+import ./challenges
+import ./holdings
+import ./holds { Choice }
+import ./main { play }
+import ./model { Model, Step, Verb, first_midnight }
+import ./scenes { Cast, Producer, cast, producing }
+import ./schedule { Pick, Picks, asked_of, check_holding, choice_of, date_of, opening }
+
+// `ids` has the id of each of the model's challenges.
+data Studio { manager: TestClient, producers: List<Producer>, ids: List<Text> = [], model: Model }
+
+fn Studio.send(self, step: Step) {
+  Producer { client, production_id, stage_id } = @producers[step.who]
+  match step.verb {
+    :confirm => _ = client.send(Server.challenges.confirm(@ids[step.target], production_id))
+    :give_way => _ = client.send(Server.challenges.release(@ids[step.target], production_id))
+    :call_off => @manager.send(Server.challenges.call_off(@ids[step.target]))
+    else => @send_choice(client, step.verb, choice_of(production_id, stage_id, step.days))
+  }
+}
+
+fn Studio.send_choice(self, client: TestClient, verb: Verb, choice: Choice) {
+  match verb {
+    :place => client.send(Server.holds.place(choice))
+    :release => client.send(Server.holds.release(choice))
+    :book => client.send(Server.holds.book(choice))
+    :challenge => _ = client.send(Server.challenges.make(choice))
+    :remove => @manager.send(Server.holds.remove(choice))
+    else => @manager.send(Server.holds.cancel_booking(choice))
+  }
+}
+
+fn Studio.take_step(edit self, step: Step) {
+  @send(step)
+  @model.apply(step)
+  for card in @manager.send(Server.challenge_cards.open()) {
+    if not @ids.has(card.id) { @ids.push(card.id) }
+  }
+}
+
+// Calls take a little time that the model doesn't count. But 48 hours isn't a multiple of 25, and
+// the model starts at 09:01, so no step comes close to a deadline or before a midnight.
+fn Studio.wait_a_day(edit self, is_down: Bool) {
+  if is_down { kill() }
+  wait(25h)
+  if is_down { start([]) }
+  wait(5s)
+  @model.now += 25h
+  for step in @model.tries(:settle) {
+    if @model.allows(step) { @model.apply(step) }
+  }
+}
+
+fn Studio.play_pick(edit self, pick: Pick) {
+  if pick.verb is :wait | :settle { return @wait_a_day(pick.verb is :settle) }
+  tries = @model.tries(pick.verb)
+  if pick.among(tries.filter(it => not @model.allows(it))) is some(refused) {
+    expect @send(refused) fails e and e.kind is :invalid | :not_found
+  }
+
+  if pick.among(tries.filter(it => @model.allows(it))) is some(step) { @take_step(step) }
+}
+
+fn Studio.check_screens(self) {
+  for who, it in @producers {
+    check_holding(@model, who, it.client.send(Server.holdings.one(it.production_id, it.stage_id)))
+    asked = asked_of(it.production_id, it.client.send(Server.challenge_cards.open()))
+    expect asked.map(card => card.0).sorted()
+      == @model.asked_of(who).map(owed => owed.0.map(date_of)).sorted()
+  }
+}
+
+test "the server does what the plain model does" (first: u8, picks: Picks) with scenarios {
+  set_time_limit(5m)
+  play(() => {
+    Cast { manager, ann, bo, cy } = cast()
+    sequel = producing(ann.client, "The sequel", ann.stage_id)
+    model = Model { now: first_midnight + 9h + 1m, ahead_of_utc: 0h }
+    var studio = Studio { manager, producers: [ann, bo, cy, sequel], model }
+    for step in opening { studio.take_step(step) }
+    for pick in [Pick { verb: :challenge, which: first }] + picks {
+      studio.play_pick(pick)
+      studio.check_screens()
+    }
+  })
+}
