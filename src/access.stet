@@ -2,7 +2,6 @@
 // Most of what's only for managers takes `Staff` instead.
 import calls
 import server/backend { User }
-import server/private_rows
 import ./day { Holder }
 import ./roles { Role }
 import ./state { Challenge, Production, State }
@@ -15,17 +14,21 @@ pub fn check_may_see_all(user: User) {
   }
 }
 
+// This is the only way to a person's name, as main.stet claims. A producer only gets their own.
+pub fn name(db: State, user: User, person_id: Str) -> Text {
+  if person_id == user.id or is_manager(user) { db.read_name(person_id) else "" } else { "" }
+}
+
 // ## Productions
 
 // This is the only way to a production's title, as main.stet claims. It's none for a rival.
 pub fn production(db: State, user: User, id: Str) -> Production? {
   claim (result is not none)
-    == (db.productions.row(id) is some(row)
-      and (row.owner == user.id or user.role >= Role.manager.rank()))
+    == (db.holder(id) is some(found)
+      and (found.producer_id == user.id or user.role >= Role.manager.rank()))
 
-  stored = try db.productions.get(id)
-  if stored.owner != user.id and not is_manager(user) { return none }
-  stored.read(private_rows.read_as(stored.owner))
+  holder = try db.holder(id)
+  if is_own(user, holder) or is_manager(user) { db.read_production(id) } else { none }
 }
 
 pub fn title(db: State, user: User, holder: Holder) -> Text {
@@ -40,20 +43,16 @@ pub fn visible_holder(db: State, user: User, production_id: Str) -> Holder {
   db.holder(production_id) else fail no_such_production()
 }
 
-pub fn own_production_ids(db: State, user: User) -> List<Text> {
-  db.productions.all_with_key(it => it.producer, user.id).keys()
-}
+pub fn own_production_ids(db: State, user: User) -> List<Text> { db.production_ids(user.id) }
 
 // Lets a producer act for a production. A rival is told the same as if it didn't exist.
 pub fn own_holder(db: State, user_id: Str, production_id: Str) -> Holder {
-  claim succeeds == (db.productions.row(production_id) is some(row) and row.owner == user_id)
+  claim succeeds == (db.holder(production_id)?.producer_id == user_id)
   claim if succeeds {
     result.production_id == production_id and result.producer_id == user_id
   }
 
-  if db.productions.get(production_id) is some(stored) and stored.owner == user_id {
-    return Holder { production_id, producer_id: user_id }
-  }
+  if db.holder(production_id) is some(found) and found.producer_id == user_id { return found }
 
   fail not_yours()
 }

@@ -12,8 +12,6 @@ pub spec fn holds(db: State) -> Bool {
     and every id: Text { waits_for_someone(db, id) }
 }
 
-pub proof fn holds_for_a_new_studio() { claim holds(State {}) }
-
 // ## One row
 
 // A day's challenge is saved and open, so its deadline will be settled. It was put to everyone who
@@ -45,10 +43,9 @@ fn covers_its_days(db: State, id: Str) -> Bool {
 
 pub fn waits_for_someone(db: State, id: Str) -> Bool {
   some(saved) = db.challenges.get(id) else return true
-  saved.outcome is not :open
-    or saved.wanted.dates.any(date => {
-      db.day(saved.wanted.stage_id, date).line.first() != saved.wanted.holder
-    })
+  saved.outcome is not :open or saved.wanted.dates.any(date => {
+    db.day(saved.wanted.stage_id, date).line.first() != saved.wanted.holder
+  })
 }
 
 // ## The rows that a change may have upset

@@ -74,7 +74,13 @@ fn is_taken_over(before: State, after: State, wanted: Hold, next_id: Str) -> Boo
 }
 
 // All of the above, and the rule on deadlines.
-pub spec fn are_kept(before: State, after: State, user_id: Text, is_manager: Bool, now: Moment) -> Bool {
+pub spec fn are_kept(
+  before: State,
+  after: State,
+  user_id: Text,
+  is_manager: Bool,
+  now: Moment,
+) -> Bool {
   (every id: Text {
     identical(before.challenges.row(id), after.challenges.row(id))
       or (is_all_or_nothing(after, id)
@@ -84,6 +90,12 @@ pub spec fn are_kept(before: State, after: State, user_id: Text, is_manager: Boo
   })
     and every key: (Text, Date) {
       stays_until_the_end(before, after, key)
-        and DayChange { before: before.day_at(key), after: after.day_at(key), user_id, is_manager, now }.keeps_deadlines(before.settings.answer_time())
+        and DayChange {
+          before: before.day_at(key),
+          after: after.day_at(key),
+          user_id,
+          is_manager,
+          now,
+        }.keeps_deadlines(before.settings.answer_time())
     }
 }

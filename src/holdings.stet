@@ -3,7 +3,6 @@ import time { Date }
 import server/backend { Now, User }
 import ../share/standing { Standing }
 import ./access
-import ./account
 import ./day { Holder }
 import ./stages
 import ./state { State }
@@ -54,7 +53,7 @@ fn holding(db: State, user: User, holder: Holder, stage_id: Str, today: Date) ->
   Holding {
     production_id: holder.production_id,
     title: access.title(db, user, holder),
-    producer: account.name_of(db, holder.producer_id),
+    producer: access.name(db, user, holder.producer_id),
     stage_id,
     stage: stages.find(db, stage_id).name,
     is_own: access.is_own(user, holder),

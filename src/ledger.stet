@@ -3,7 +3,6 @@ import fields
 import time { Date }
 import server/backend { Now, User }
 import ./access
-import ./account
 import ./stages { ListedStage }
 import ./state { State }
 import ./stretches { Stretch }
@@ -40,7 +39,7 @@ fn row(db: State, user: User, stage: ListedStage, stretch: Stretch) -> LedgerRow
   LedgerRow {
     production_id: stretch.holder.production_id,
     title: access.title(db, user, stretch.holder),
-    producer: account.name_of(db, stretch.holder.producer_id),
+    producer: access.name(db, user, stretch.holder.producer_id),
     stage_id: stage.id,
     stage: stage.details.name,
     first: stretch.run.first,

@@ -13,12 +13,45 @@ import server/http
 import server/private_rows
 import server/saved_state
 import ./access
+import ./account
+import ./activity
+import ./calendar
+import ./challenge_cards
+import ./holdings
+import ./ledger
 import ./people
+import ./productions
 import ./routes
 import ./state { database }
 
-// Nothing but access.production can read a saved title, so no query can show one to a rival.
-claim never uses private_rows.read_as except [access.production]
+// Nothing but access.stet can read a saved title or name, so no query can show one to a rival.
+claim never uses private_rows.read_as except [state.State.read_production]
+claim never uses private_rows.Private.read_for_index
+claim never uses state.State.read_production except [access.production]
+claim never uses state.State.read_name except [access.name]
+
+// No change or mail can copy one either. These are all queries, apart from the last two, which
+// claim to save nothing but the production.
+claim never uses access.name except [
+  account.me,
+  holdings.one,
+  holdings.mine,
+  ledger.rows,
+  people.list,
+]
+
+claim never uses access.production except [
+  activity.list,
+  calendar.weeks,
+  challenge_cards.open,
+  challenge_cards.ended,
+  holdings.one,
+  holdings.mine,
+  ledger.rows,
+  productions.mine,
+  productions.add,
+  productions.rename,
+]
 
 fn main() {
   system.private_file_modes()  // so that this machine's other users can't read what it saves

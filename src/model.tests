@@ -23,7 +23,13 @@ pub type Verb =
   | wait
 
 // `target` is a position in `Model.challenges`, and may be that of a challenge that's over.
-pub data Step { verb: Verb, who: Int = 0, days: List<Int> = [], target: Int = 0, pause: Duration = 0s }
+pub data Step {
+  verb: Verb,
+  who: Int = 0,
+  days: List<Int> = [],
+  target: Int = 0,
+  pause: Duration = 0s,
+}
 
 pub type Ending = open | won | lost | taken_over(Int) | called_off
 pub data Fight { who: Int, days: List<Int>, deadline: Moment, ending: Ending = :open }
@@ -106,8 +112,10 @@ pub fn Model.tries(self, verb: Verb) -> List<Step> {
     :wait => @pauses().map(pause => Step { verb, pause })
     :call_off => targets.map(target => Step { verb, target })
     // The store only runs the job on a challenge that's open.
-    :settle => targets.filter(it => @challenges[it].ending is :open).map(target => Step { verb, target })
-    :confirm | :give_way => targets.flat_map(target => productions.map(who => Step { verb, who, target }))
+    :settle =>
+      targets.filter(it => @challenges[it].ending is :open).map(target => Step { verb, target })
+    :confirm | :give_way =>
+      targets.flat_map(target => productions.map(who => Step { verb, who, target }))
     else => spans().flat_map(days => productions.map(who => Step { verb, who, days }))
   }
 }

@@ -45,7 +45,7 @@ pub spec fn is_made(from: State, move: Move, hold: Hold, now: Moment, to: State)
 }
 
 pub fn make(edit db: State, move: Move, hold: Hold, now: Moment) {
-  claim identical(db, State { ..old db, days: db.days })
+  claim db.differs_only_in_days(old db)
   claim if succeeds { is_made(old db, move, hold, now, db) }
 
   // Each day is read as it was at the start, so a repeated date can't be moved twice.

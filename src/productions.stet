@@ -2,8 +2,8 @@
 import calls { Edit }
 import unicode
 import server/backend { Tx, User }
-import server/private_rows { Private }
 import ./access
+import ./day { Holder }
 import ./state { Production, State }
 
 pub type Title = state.Title
@@ -18,10 +18,14 @@ pub fn own(db: State, user: User) -> List<OwnProduction> {
 export query mine(user: User, db: State) -> List<OwnProduction> { own(db, user) }
 
 export mutation add(user: User, edit db: State, edit tx: Tx, title: Title) -> Text {
+  // The title isn't copied to anywhere that a rival could read it.
+  claim if succeeds { db.differs_only_in_production(old db, result) }
+
   access.check_may_produce(user)
   id = tx.new_id()
   check_title_is_free(db, user, id, title)
-  db.productions.insert(id, Private(tx.user_id, Production { title }))
+  if db.holder(id) is not none { panic("an id is never given out twice") }
+  db.put_production(Holder { production_id: id, producer_id: tx.user_id }, Production { title })
   id
 }
 
@@ -32,11 +36,13 @@ export mutation rename(
   id: Text,
   change: Edit<Title>,
 ) -> Title {
+  claim db.differs_only_in_production(old db, id)
+
   holder = access.own_holder(db, tx.user_id, id)
   saved = access.production(db, user, id) else fail access.not_yours()
   title = change.over(saved.title)
   check_title_is_free(db, user, id, title)
-  db.productions.put(id, Private(holder.producer_id, Production { title }))
+  db.put_production(holder, Production { title })
   title
 }
 

@@ -1,7 +1,6 @@
 // Plays generated steps against the mutations and against model.tests. They have to agree on what's
 // refused and on what each producer then sees, and no rule may be broken.
 import server/backend
-import server/private_rows { Private }
 import server/saved_state
 import ./challenge_cards { Card }
 import ./challenges
@@ -69,11 +68,14 @@ fn producer_of(who: Int) -> Text { "producer {who % 3}" }
 data World { db: State, ids: List<Text> = [], model: Model }
 
 fn new_world(zone_name: Str, ahead_of_utc: Duration) -> World {
-  var db = State {}
+  var db = state.empty()
   db.settings.zone_name = zone_name
   db.stages.put("1", Stage { name: "Stage 1", area: 900, features: "" })
   for who in productions {
-    db.productions.put("{who}", Private(producer_of(who), Production { title: "Film" }))
+    db.put_production(
+      Holder { production_id: "{who}", producer_id: producer_of(who) },
+      Production { title: "Film" },
+    )
   }
 
   var world = World { db, model: Model { now: first_midnight + 9h, ahead_of_utc } }

@@ -1,6 +1,8 @@
 // Plays generated steps against the whole server and against model.tests, so that this also covers
 // sign-in, the managers' mutations, the job that settles deadlines, and a restart.
 import server/scenarios { TestClient, kill, start, wait }
+import ./activity
+import ./calendar
 import ./challenge_cards
 import ./challenges
 import ./holdings
@@ -74,6 +76,22 @@ fn Studio.check_screens(self) {
   }
 }
 
+// secrets.stet proves that nobody can read a rival's title. This would also notice a copy of one.
+fn Studio.check_titles(self) {
+  titles = ["Night Train", "Red Harvest", "Moonfall"]
+  for who, it in @producers[..3] {
+    replies = [
+      it.client.post_call(Server.calendar.weeks(date_of(3))),
+      it.client.post_call(Server.holdings.mine()),
+      it.client.post_call(Server.challenge_cards.open()),
+      it.client.post_call(Server.challenge_cards.ended()),
+      it.client.post_call(Server.activity.list(none)),
+    ]
+
+    expect titles.filter(title => replies.any(reply => reply.contains(title))) == [titles[who]]
+  }
+}
+
 test "the server does what the plain model does" (first: u8, picks: Picks) with scenarios {
   set_time_limit(5m)
   play(() => {
@@ -85,6 +103,7 @@ test "the server does what the plain model does" (first: u8, picks: Picks) with 
     for pick in [Pick { verb: :challenge, which: first }] + picks {
       studio.play_pick(pick)
       studio.check_screens()
+      studio.check_titles()
     }
   })
 }

@@ -1,12 +1,16 @@
 // What the server saves, and the rules that it follows. Rows are held in memory, and each change is
 // synced to a log on disk before the reply is sent.
+part secrets
+
 import time { Date }
+import server/backend { User }
 import server/members
 import server/private_rows { Private }
 import server/saved_state
 import server/store
 import ../share/happening { Happening }
 import ../share/outcome { Outcome }
+import ./access
 import ./agreement
 import ./challenge_rules
 import ./day { Day, Holder }
@@ -85,9 +89,9 @@ pub fn Settings.answer_time(self) -> Duration { 1h * @answer_hours }
 pub type State {
   pub settings: Settings = Settings {},
   // People's names, by user id.
-  pub names: store.Table<Text, UserName> = store.Table(),
+  names: store.Table<Text, UserName> = store.Table(),
   pub stages: store.Table<Text, Stage> = store.Table(),  // by id
-  pub productions: store.Table<Text, Private<Production>, store.InMemory, ProductionIndexes> =
+  productions: store.Table<Text, Private<Production>, store.InMemory, ProductionIndexes> =
     store.Table(),
   // By stage id and date. A day that nobody has held has no row.
   pub days: store.Table<(Text, Date), Day, store.InMemory, DayIndexes> = store.Table(),
@@ -103,9 +107,11 @@ pub fn State.day(self, stage_id: Str, date: Date) -> Day { @days.get((stage_id, 
 // The same, for claims.
 pub spec fn State.day_at(self, key: (Text, Date)) -> Day { @days.row(key) else Day {} }
 
-pub fn State.holder(self, production_id: Str) -> Holder? {
-  @productions.get(production_id).map(stored => Holder { production_id, producer_id: stored.owner })
+pub spec fn State.differs_only_in_days(self, before: State) -> Bool {
+  identical(self, State { ..before, days: @days })
 }
+
+pub proof fn a_new_studio_is_in_agreement() { claim agreement.holds(State {}) }
 
 pub const database = saved_state.Database<State>.new()
 

@@ -3,6 +3,8 @@
 import ./day { Contest, booked_for, challenged_by, contest_by, deadline, holder, penciled, start }
 import ./scenes { march }
 
+pub fn empty() -> State { State {} }
+
 // Returns the name of the rule that stops `user_id` from making this edit, or "" if none does.
 fn broken_rule(
   before: State,

@@ -4,7 +4,7 @@ import ./account { signed_in }
 import ./main { play }
 
 test "today is the date at the studio" {
-  var db = State {}
+  var db = state.empty()
   now = time.parse("2027-03-02T03:00:00Z") else never
   expect "{today(db, now)}" == "2027-03-02"
   db.settings.zone_name = "America/Los_Angeles"
