@@ -30,10 +30,13 @@ pub fn add_for_change(before: State, edit after: State, edit tx: Tx) {
 // Gives the dates on which each thing happened to each production, on each stage.
 fn happenings(before: State, after: State, tx: Tx) -> Map<(Holder, Text, Happening), List<Date>> {
   var found = Map<(Holder, Text, Happening), List<Date>>()
+  called_off = called_off_ids(before, after)
   _ = after.days.all_changes(before.days, ((stage_id, date), old_day, new_day) => {
     change = DayChange(old_day, new_day, tx)
+    is_called_off =
+      change.before.contest() is some(contest) and called_off.has(contest.challenge_id)
     for holder in Set.of(change.before.line + change.after.line) {
-      if happening_to(holder, change) is some(what) {
+      if happening_to(holder, change, is_called_off) is some(what) {
         found.get_or_insert((holder, stage_id, what), []).push(date)
       }
     }
@@ -44,7 +47,18 @@ fn happenings(before: State, after: State, tx: Tx) -> Map<(Holder, Text, Happeni
   found
 }
 
-fn happening_to(holder: Holder, change: DayChange) -> Happening? {
+// A manager may have productions too, so who made the change doesn't say why a challenge ended.
+fn called_off_ids(before: State, after: State) -> Set<Text> {
+  var ids = Set<Text>()
+  _ = after.challenges.all_changes(before.challenges, (id, _, changed) => {
+    if changed?.outcome == :called_off { ids.add(id) }
+    true
+  })
+
+  ids
+}
+
+fn happening_to(holder: Holder, change: DayChange, is_called_off: Bool) -> Happening? {
   was = stretches.standing_of(change.before, holder) else return :held
   now = stretches.standing_of(change.after, holder) else return why_gone(holder, change)
   if was.footing == now.footing {
@@ -53,7 +67,7 @@ fn happening_to(holder: Holder, change: DayChange) -> Happening? {
 
   match (was.footing, now.footing) {
     (:challenging, :booked) => :won
-    (:challenging, _) => if change.is_manager { :called_off } else { :lost }
+    (:challenging, _) => if is_called_off { :called_off } else { :lost }
     (_, :booked) => :booked
     (_, :challenging) => :challenging
     (_, :challenged) => :challenged
