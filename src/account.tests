@@ -64,3 +64,11 @@ test "nobody joins without the code that was mailed to their address" with scena
     expect anonymous().send(Server.account.sign_in("bo@example.com", "a-password")) fails _
   })
 }
+
+// The test above follows share/joining.stet, so it would pass if that were changed.
+test "nobody gets an account without an invitation" with scenarios {
+  play(() => {
+    joining = Server.account.join("Ann", "ann@example.com", "a-password", none)
+    expect anonymous().send(joining) fails e and e.message == "You need an invitation to join."
+  })
+}

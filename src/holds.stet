@@ -51,6 +51,7 @@ pub fn any_hold(db: State, tx: Tx, choice: Choice) -> Hold {
 
 pub fn own_hold(db: State, tx: Tx, choice: Choice) -> Hold {
   claim if succeeds { result.holder.producer_id == tx.user_id }
+  claim if succeeds { db.holder(result.holder.production_id) == result.holder }
 
   checked_hold(db, access.own_holder(db, tx.user_id, choice.production_id), choice, tx.now)
 }

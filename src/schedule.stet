@@ -21,13 +21,8 @@ spec fn is_lawful(
   now: Moment,
 ) -> Bool {
   every key: (Text, Date) {
-    DayChange {
-      before: before.day_at(key),
-      after: after.day_at(key),
-      user_id,
-      is_manager,
-      now,
-    }.is_lawful()
+    change = DayChange { before: before.day_at(key), after: after.day_at(key), user_id, is_manager, now }
+    change.is_lawful() and change.adds_only(holder => after.holder(holder.production_id) == holder)
   }
 }
 
@@ -47,6 +42,7 @@ spec fn is_orderly(
 // ## Holds
 
 pub fn place(edit db: State, hold: Hold, now: Moment) {
+  proved require db.holder(hold.holder.production_id) == hold.holder
   claim if succeeds { is_lawful(old db, db, hold.holder.producer_id, false, now) }
   claim if succeeds { is_orderly(old db, db, hold.holder.producer_id, false, now) }
 
@@ -86,13 +82,7 @@ pub fn release(edit db: State, hold: Hold, now: Moment) {
   }
 
   prove every key: (Text, Date) {
-    DayChange {
-      before: (old db).day_at(key),
-      after: db.day_at(key),
-      user_id: hold.holder.producer_id,
-      is_manager: false,
-      now,
-    }.is_lawful()
+    is_fair_release((old db).day_at(key), db.day_at(key), hold.holder, now)
   } by {
     release_is_lawful((old db).day_at(key), hold.holder, now, released.day_at(key), db.day_at(key))
   }

@@ -217,11 +217,10 @@ proof fn release_puts_nobody_ahead(from: Day, holder: Holder, now: Moment, to: D
 proof fn release_is_lawful(from: Day, holder: Holder, now: Moment, released: Day, to: Day) {
   require from == released or moves.leads_to(from, :release, holder, now, released)
   require is_kept_or_awarded(released, to, now)
-  claim DayChange {
-    before: from,
-    after: to,
-    user_id: holder.producer_id,
-    is_manager: false,
-    now,
-  }.is_lawful()
+  claim is_fair_release(from, to, holder, now)
+}
+
+spec fn is_fair_release(from: Day, to: Day, holder: Holder, now: Moment) -> Bool {
+  change = DayChange { before: from, after: to, user_id: holder.producer_id, is_manager: false, now }
+  change.is_lawful() and change.adds_only(_ => false)
 }

@@ -161,6 +161,11 @@ pub State is saved_state.Stored {
       tx.keeps_rule("only its producer changes a production", edits_own and adds_own)
     proved require kept_productions
 
+    // Its holds would stay in line, with nobody to answer for them.
+    none_removed = productions.all_changes(before.productions, (_, _, row) => row is not none)
+    kept_all_productions = tx.keeps_rule("a production is never removed", none_removed)
+    proved require kept_all_productions
+
     check_day_rules(before, after, edit tx)
     check_challenge_rules(before, after, edit tx)
   }
@@ -191,6 +196,12 @@ fn check_day_rules(before: State, after: State, edit tx: saved_state.Tx) {
   proved require kept_order
 
   only_own_holds = all_days(before, after, tx, it => it.adds_only_own_holds())
+    and all_days(
+      before,
+      after,
+      tx,
+      it => it.adds_only(holder => after.holder(holder.production_id) == holder),
+    )
   kept_own_holds = tx.keeps_rule("only its producer puts a production in line", only_own_holds)
   proved require kept_own_holds
 

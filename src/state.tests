@@ -49,9 +49,20 @@ test "only its producer changes a production" {
   ) == "only its producer changes a production"
 }
 
+test "a production is never removed" {
+  var before = State {}
+  before.put_production(holder("ann"), Production { title: "Night Train" })
+  expect broken_rule(before, "ann", db => db.productions.remove("ann's film"))
+    == "a production is never removed"
+}
+
 // Returns the rule that stops `user_id` from changing a day in this way.
 fn day_rule(user_id: Str, old_day: Day, new_day: Day, now: Moment = start) -> Text {
   var before = State {}
+  for name in ["ann", "bo"] {
+    before.put_production(holder(name), Production { title: "A film" })
+  }
+
   before.days.put(("1", march(8)), old_day)
   broken_rule(before, user_id, now, db => db.days.put(("1", march(8)), new_day))
 }
@@ -64,6 +75,12 @@ test "nobody jumps the line" {
 
 test "only its producer puts a production in line" {
   expect day_rule(each("bo", "manager"), Day {}, penciled(["ann"]))
+    == "only its producer puts a production in line"
+}
+
+test "nobody can put a production in line by calling it their own" {
+  borrowed = Holder { production_id: each("ann's film", "nobody's film"), producer_id: "bo" }
+  expect day_rule("bo", Day {}, Day { line: [borrowed] })
     == "only its producer puts a production in line"
 }
 
