@@ -5,6 +5,8 @@ import time { Date }
 import server/backend { Staff, Tx }
 import ../share/wording
 import ./access
+import ./agreement
+import ./day_rules
 import ./holds { Choice }
 import ./schedule
 import ./state { Challenge, Hold, State }
@@ -31,14 +33,30 @@ fn check_ends_in_time(db: State, hold: Hold, deadline: Moment) {
   }
 }
 
+// Whether it's the user's production, it's ahead of that challenge, and the deadline hasn't come.
+spec fn may_answer(db: State, user_id: Text, now: Moment, id: Text, production_id: Text) -> Bool {
+  agreement.holds(db)
+    and schedule.is_running(db, id, now)
+    and db.holder(production_id) is some(holder)
+    and holder.producer_id == user_id
+    and db.challenges.row(id) is some(Challenge { wanted, .. })
+    and any date in wanted.dates {
+      day_rules.is_ahead(db.day_at((wanted.stage_id, date)), holder, wanted.holder)
+    }
+}
+
 // An answer returns the days that it was for, which may be fewer than the page showed.
 export mutation confirm(edit db: State, edit tx: Tx, id: Text, production_id: Text) -> List<Date> {
+  claim if may_answer(old db, old tx.user_id, old tx.now, id, production_id) { succeeds }
+
   (current_id, hold) = days_to_answer_for(db, tx, id, production_id)
   schedule.confirm(edit db, current_id, hold, tx.new_id(), tx.now)
   hold.dates
 }
 
 export mutation release(edit db: State, edit tx: Tx, id: Text, production_id: Text) -> List<Date> {
+  claim if may_answer(old db, old tx.user_id, old tx.now, id, production_id) { succeeds }
+
   (_, hold) = days_to_answer_for(db, tx, id, production_id)
   schedule.release(edit db, hold, tx.now)
   hold.dates
@@ -57,6 +75,14 @@ pub fn call_off_as_staff(edit db: State, tx: Tx, id: Str) {
 
 // This runs at the deadline of a challenge that's still open, so nobody has confirmed.
 pub fn settle(edit db: State, edit tx: Tx, id: Str) {
+  claim if agreement.holds(old db)
+      and (old db).challenges.row(id) is some(Challenge { wanted, deadline, outcome: :open, .. })
+      and deadline <= old tx.now {
+    succeeds and every date in wanted.dates {
+      db.day_at((wanted.stage_id, date)).is_booked_for(wanted.holder)
+    }
+  }
+
   schedule.end_challenge(edit db, id, :won, tx.now) catch refusal {
     fail error.other("a challenge couldn't be settled: {refusal}")
   }
@@ -66,7 +92,11 @@ pub fn settle(edit db: State, edit tx: Tx, id: Str) {
 // returns the id of the challenge as it is now.
 fn days_to_answer_for(db: State, tx: Tx, id: Str, production_id: Str) -> (Text, Hold) {
   claim if succeeds { schedule.is_answer(db, result.0, result.1) }
-  claim if succeeds { result.1.holder.producer_id == tx.user_id }
+  claim if succeeds {
+    result.1.holder.producer_id == tx.user_id and schedule.is_running(db, result.0, tx.now)
+  }
+
+  claim if may_answer(db, tx.user_id, tx.now, id, production_id) { succeeds }
 
   holder = access.own_holder(db, tx.user_id, production_id)
   var current_id: Text = id, current = access.challenge_to(db, holder, id)
@@ -74,6 +104,7 @@ fn days_to_answer_for(db: State, tx: Tx, id: Str, production_id: Str) -> (Text, 
       and db.challenges.get(next_id) is some(next)
       and next.was_put_to(holder) {
     invariant identical(db.challenges.row(current_id), some(current))
+    invariant current_id == id or not schedule.is_running(db, id, tx.now)
 
     (current_id, current) = (next_id, next)
   }

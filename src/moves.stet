@@ -33,6 +33,11 @@ pub fn leads_to(from: Day, move: Move, holder: Holder, now: Moment, to: Day) -> 
   (moved(from, move, holder, now) catch _ { return false }) == to
 }
 
+pub fn is_allowed(from: Day, move: Move, holder: Holder, now: Moment) -> Bool {
+  _ = moved(from, move, holder, now) catch _ { return false }
+  true
+}
+
 // Whether the days of `to` are those of `from`, with the move made on just the hold's.
 pub spec fn is_made(from: State, move: Move, hold: Hold, now: Moment, to: State) -> Bool {
   every key: (Text, Date) {
@@ -46,6 +51,7 @@ pub spec fn is_made(from: State, move: Move, hold: Hold, now: Moment, to: State)
 
 pub fn make(edit db: State, move: Move, hold: Hold, now: Moment) {
   claim db.differs_only_in_days(old db)
+  claim succeeds == every date in hold.dates { is_allowed((old db).day_at((hold.stage_id, date)), move, hold.holder, now) }
   claim if succeeds { is_made(old db, move, hold, now, db) }
 
   // Each day is read as it was at the start, so a repeated date can't be moved twice.

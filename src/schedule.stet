@@ -21,7 +21,14 @@ spec fn is_lawful(
   now: Moment,
 ) -> Bool {
   every key: (Text, Date) {
-    change = DayChange { before: before.day_at(key), after: after.day_at(key), user_id, is_manager, now }
+    change = DayChange {
+      before: before.day_at(key),
+      after: after.day_at(key),
+      user_id,
+      is_manager,
+      now,
+    }
+
     change.is_lawful() and change.adds_only(holder => after.holder(holder.production_id) == holder)
   }
 }
@@ -54,6 +61,7 @@ pub fn place(edit db: State, hold: Hold, now: Moment) {
 pub fn release(edit db: State, hold: Hold, now: Moment) {
   claim if succeeds { is_lawful(old db, db, hold.holder.producer_id, false, now) }
   claim if succeeds { is_orderly(old db, db, hold.holder.producer_id, false, now) }
+  claim if agreement.holds(old db) and can_move(old db, :release, hold, now) { succeeds }
 
   moves.make(edit db, :release, hold, now)
   spec released = db
@@ -74,6 +82,7 @@ pub fn release(edit db: State, hold: Hold, now: Moment) {
 
     if holds_ahead(db, saved_challenge(db, id).wanted).is_empty() {
       spec earlier = db
+      proof if agreement.holds(old db) { can_be_won(old db, hold, now, released, db, id) }
       end_challenge(edit db, id, :won, now)
       proof if agreement.holds(old db) {
         one_more_is_won(old db, hold, now, released, earlier, db, id)
@@ -100,6 +109,7 @@ spec fn is_kept_or_awarded(from: Day, to: Day, now: Moment) -> Bool {
 pub fn book(edit db: State, hold: Hold, now: Moment) {
   claim if succeeds { is_lawful(old db, db, hold.holder.producer_id, false, now) }
   claim if succeeds { is_orderly(old db, db, hold.holder.producer_id, false, now) }
+  claim if agreement.holds(old db) and can_move(old db, :book, hold, now) { succeeds }
 
   defeated = challenges_on(db, hold)
   moves.make(edit db, :book, hold, now)
@@ -155,6 +165,15 @@ pub fn challenge(edit db: State, id: Str, wanted: Hold, deadline: Moment, now: M
     is_orderly(old db, db, wanted.holder.producer_id, false, now)
   }
 
+  claim if can_move(
+    old db,
+    :challenge(Contest { challenge_id: id, challenger: wanted.holder, deadline }),
+    wanted,
+    now,
+  ) and is_behind(old db, wanted) {
+    succeeds
+  }
+
   claim if succeeds { has_begun(old db, db, id, wanted, deadline, now) }
 
   contest = Contest { challenge_id: id, challenger: wanted.holder, deadline }
@@ -173,6 +192,7 @@ pub fn confirm(edit db: State, id: Str, hold: Hold, new_id: Str, now: Moment) {
   proved require is_answer(db, id, hold)
   claim if succeeds { is_lawful(old db, db, hold.holder.producer_id, false, now) }
   claim if succeeds { is_orderly(old db, db, hold.holder.producer_id, false, now) }
+  claim if agreement.holds(old db) and is_running(old db, id, now) { succeeds }
 
   if holds_ahead(db, hold).is_empty() { return book(edit db, hold, now) }
   deadline = saved_challenge(db, id).deadline
@@ -205,6 +225,9 @@ pub fn end_challenge(edit db: State, id: Str, ending: Outcome, now: Moment) {
   }
 
   claim if succeeds { has_ended(old db, db, id, ending, now) }
+  claim if (old db).challenges.row(id) is some(Challenge { wanted, .. }) {
+    succeeds == can_move(old db, if ending is :won { :award } else { :unchallenge }, wanted, now)
+  }
 
   saved = saved_challenge(db, id)
   if saved.outcome is not :open { panic("a challenge ends only once") }

@@ -221,6 +221,39 @@ proof fn release_is_lawful(from: Day, holder: Holder, now: Moment, released: Day
 }
 
 spec fn is_fair_release(from: Day, to: Day, holder: Holder, now: Moment) -> Bool {
-  change = DayChange { before: from, after: to, user_id: holder.producer_id, is_manager: false, now }
+  change = DayChange {
+    before: from,
+    after: to,
+    user_id: holder.producer_id,
+    is_manager: false,
+    now,
+  }
+
   change.is_lawful() and change.adds_only(_ => false)
+}
+
+// ## What can't be refused
+
+pub spec fn can_move(db: State, move: moves.Move, hold: Hold, now: Moment) -> Bool {
+  every date in hold.dates {
+    moves.is_allowed(db.day_at((hold.stage_id, date)), move, hold.holder, now)
+  }
+}
+
+spec fn is_behind(db: State, hold: Hold) -> Bool {
+  any date in hold.dates {
+    not db.day_at((hold.stage_id, date)).ahead_of(hold.holder).is_empty()
+  }
+}
+
+pub spec fn is_running(db: State, id: Text, now: Moment) -> Bool {
+  db.challenges.row(id) is some(saved) and saved.outcome is :open and now < saved.deadline
+}
+
+proof fn can_be_won(start: State, hold: Hold, now: Moment, released: State, db: State, id: Text) {
+  require is_moved(start, :release, hold, now, released) and have_ended(released, db, :won)
+  claim if db.challenges.row(id) is some(Challenge { wanted, outcome: :open, .. })
+      and not is_behind(db, wanted) {
+    can_move(db, :award, wanted, now)
+  }
 }
