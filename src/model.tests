@@ -5,7 +5,7 @@
 pub const productions: List<Int> = [0, 1, 2, 3]
 
 // Days are counted from March 1, 2027. The last of these is just too far ahead until March 2.
-pub const calendar: List<Int> = [3, 4, 5, 1097]
+pub const days_played: List<Int> = [3, 4, 5, 1097]
 
 pub const first_midnight = Moment.epoch() + 24h * 20_878  // in UTC
 
@@ -122,8 +122,8 @@ pub fn Model.tries(self, verb: Verb) -> List<Step> {
 
 fn spans() -> List<List<Int>> {
   var found = List<List<Int>>()
-  for first in 0..calendar.size {
-    for last in first..calendar.size { found.push(calendar[first..last + 1]) }
+  for first in 0..days_played.size {
+    for last in first..days_played.size { found.push(days_played[first..last + 1]) }
   }
 
   found

@@ -2,11 +2,12 @@
 // refused and on what each producer then sees, and no rule may be broken.
 import server/backend
 import server/saved_state
+import ./calendar { Weeks }
 import ./challenge_cards { Card }
 import ./challenges
 import ./holdings { Holding }
 import ./holds { Choice }
-import ./model { Model, Step, Verb, calendar, first_midnight, productions }
+import ./model { Model, Step, Verb, days_played, first_midnight, productions }
 import ./roles { Role }
 import ./scenes { march }
 import ./state { Production, Stage }
@@ -35,11 +36,24 @@ pub fn choice_of(production_id: Str, stage_id: Str, days: [Int]) -> Choice {
 // ## What a producer sees
 
 pub fn check_holding(model: Model, who: Int, seen: Holding) {
-  held = calendar.filter(day => model.line(day).has(who) and not model.is_past(day))
+  held = days_played.filter(day => model.line(day).has(who) and not model.is_past(day))
   expect seen.days.map(it => (it.date, it.standing.rank, it.standing.footing is :booked))
     == held.map(
       day => (date_of(day), (model.line(day).find(who) else never) + 1, model.booked.has(day))
     )
+}
+
+// Each day has one bar for each rank, and only the producer's own have a name.
+fn check_calendar(model: Model, who: Int, seen: Weeks) {
+  for day in days_played.filter(it => date_of(it) <= seen.shown.last) {
+    bars = seen.rows[0].bars.filter(bar => bar.run.first <= date_of(day) <= bar.run.last)
+    line = model.line(day)
+    expect bars.map(bar => (bar.standing.rank, Text(bar.production?.id else "rival"))).sorted()
+      == List.filled_by(
+        line.size,
+        i => (i + 1, if producer_of(line[i]) == producer_of(who) { "{line[i]}" } else { "rival" }),
+      )
+  }
 }
 
 // Gives the days that the cards ask a production to answer for, with the minutes that it has left.
@@ -140,7 +154,7 @@ fn World.after(self, step: Step) -> World? {
 }
 
 fn World.check_rows(self) {
-  for day in calendar {
+  for day in days_played {
     saved = @db.day("1", date_of(day))
     expect saved.line.map(it => it.production_id) == @model.line(day).map(who => "{who}")
     expect (saved.status is :booked) == @model.booked.has(day)
@@ -164,6 +178,7 @@ fn World.check_all(self) {
   for who in productions {
     user = backend.fake_user(producer_of(who))
     check_holding(@model, who, holdings.one(user, @db, now, "{who}", "1"))
+    check_calendar(@model, who, calendar.weeks(user, @db, now, date_of(3)))
     check_cards(@model, who, challenge_cards.open(user, @db, now))
   }
 }

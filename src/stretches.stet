@@ -3,11 +3,21 @@ import time { Date }
 import ../share/standing { Footing, Standing }
 import ../share/wording { Run }
 import ./day { Day, Holder }
+import ./day_rules
 
 // Days in a row on which a production's standing is the same.
 pub data Stretch { holder: Holder, standing: Standing, run: Run }
 
 pub fn standing_of(on: Day, holder: Holder) -> Standing? {
+  claim (result is none) == not on.line.has(holder)
+  claim if result is some(Standing { rank, footing }) {
+    1 <= rank <= on.line.size
+      and on.line[rank - 1] == holder
+      and (footing is :booked) == (on.status is :booked)
+      // Nobody who has to answer is shown anything else.
+      and (footing is :challenged) == (on.status is :challenged(contest) and day_rules.is_ahead(on, holder, contest.challenger))
+  }
+
   Standing { rank: try on.rank_of(holder), footing: footing_of(on, holder) }
 }
 
