@@ -73,6 +73,9 @@ pub fn release(edit db: State, hold: Hold, now: Moment) {
 
     invariant if agreement.holds(old db) { have_ended(released, db, :won) }
     invariant if agreement.holds(old db) {
+      every other: Text { not _rest.has(other) or db.challenges.row(other)?.outcome == :open }
+    }
+    invariant if agreement.holds(old db) {
       every other: Text {
         not is_on(released, hold, other)
           or _rest.has(other)
@@ -82,7 +85,10 @@ pub fn release(edit db: State, hold: Hold, now: Moment) {
 
     if holds_ahead(db, saved_challenge(db, id).wanted).is_empty() {
       spec earlier = db
-      proof if agreement.holds(old db) { can_be_won(old db, hold, now, released, db, id) }
+      spec wanted = saved_challenge(db, id).wanted
+      prove if agreement.holds(old db) { can_move(db, :award, wanted, now) } by {
+        can_be_won(old db, hold, now, released, db, id)
+      }
       end_challenge(edit db, id, :won, now)
       proof if agreement.holds(old db) {
         one_more_is_won(old db, hold, now, released, earlier, db, id)
