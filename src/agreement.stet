@@ -19,13 +19,16 @@ pub spec fn holds(db: State) -> Bool {
 pub fn is_accounted_for(db: State, key: (Text, Date)) -> Bool {
   on = db.day(key.0, key.1)
   :challenged(contest) = on.status else return true
-  db.challenges.get(contest.challenge_id) is some(saved)
-    and saved.outcome is :open
-    and saved.wanted.stage_id == key.0
-    and saved.wanted.dates.has(key.1)
-    and on.line.all(holder => {
-      not is_ahead(on, holder, contest.challenger) or saved.asked.any(it => it.holder == holder)
-    })
+
+  // This runs for each day of a challenge, so it reads the row in place where `get` would copy it.
+  db.challenges.read(contest.challenge_id, saved => {
+    saved.outcome is :open
+      and saved.wanted.stage_id == key.0
+      and saved.wanted.dates.has(key.1)
+      and on.line.all(holder => {
+        not is_ahead(on, holder, contest.challenger) or saved.asked.any(it => it.holder == holder)
+      })
+  }) == true
 }
 
 pub fn is_under(on: Day, id: Str, saved: Challenge) -> Bool {

@@ -22,7 +22,7 @@ fn agrees(on: Day, id: Str, saved: Challenge) -> Bool {
 pub fn stays_until_the_end(before: State, after: State, key: (Text, Date)) -> Bool {
   :challenged(contest) = before.day(key.0, key.1).status else return true
   after.day(key.0, key.1).status == :challenged(contest)
-    or after.challenges.get(contest.challenge_id)?.outcome != :open
+    or after.challenges.read(contest.challenge_id, saved => saved.outcome is :open) != true
 }
 
 // Only the outcome of a challenge ever changes, and only once.

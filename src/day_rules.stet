@@ -45,7 +45,9 @@ pub fn DayChange.adds_only(self, may_join: fn(Holder) -> Bool) -> Bool {
   @after.line.all(holder => @before.line.has(holder) or may_join(holder))
 }
 
-pub fn DayChange.adds_only_own_holds(self) -> Bool { @adds_only(holder => holder.producer_id == @user_id) }
+pub fn DayChange.adds_only_own_holds(self) -> Bool {
+  @adds_only(holder => holder.producer_id == @user_id)
+}
 
 pub fn DayChange.takes_no_place_unfairly(self) -> Bool {
   @before.line.all(holder => {
@@ -80,7 +82,8 @@ pub fn DayChange.keeps_deadlines(self, answer_time: Duration) -> Bool {
   }
 }
 
-// The rules that hold whatever is saved about the challenges, which is all but the one on deadlines.
+// The rules that hold whatever is saved about the challenges, which is all but the one on
+// deadlines.
 pub fn DayChange.is_lawful(self) -> Bool {
   @keeps_order()
     and @adds_only_own_holds()

@@ -51,7 +51,10 @@ pub spec fn is_made(from: State, move: Move, hold: Hold, now: Moment, to: State)
 
 pub fn make(edit db: State, move: Move, hold: Hold, now: Moment) {
   claim db.differs_only_in_days(old db)
-  claim succeeds == every date in hold.dates { is_allowed((old db).day_at((hold.stage_id, date)), move, hold.holder, now) }
+  claim succeeds == every date in hold.dates {
+    is_allowed((old db).day_at((hold.stage_id, date)), move, hold.holder, now)
+  }
+
   claim if succeeds { is_made(old db, move, hold, now, db) }
 
   // Each day is read as it was at the start, so a repeated date can't be moved twice.

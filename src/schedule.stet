@@ -73,8 +73,11 @@ pub fn release(edit db: State, hold: Hold, now: Moment) {
 
     invariant if agreement.holds(old db) { have_ended(released, db, :won) }
     invariant if agreement.holds(old db) {
-      every other: Text { not _rest.has(other) or db.challenges.row(other)?.outcome == :open }
+      every other: Text {
+        not _rest.has(other) or db.challenges.row(other)?.outcome == :open
+      }
     }
+
     invariant if agreement.holds(old db) {
       every other: Text {
         not is_on(released, hold, other)
@@ -89,6 +92,7 @@ pub fn release(edit db: State, hold: Hold, now: Moment) {
       prove if agreement.holds(old db) { can_move(db, :award, wanted, now) } by {
         can_be_won(old db, hold, now, released, db, id)
       }
+
       end_challenge(edit db, id, :won, now)
       proof if agreement.holds(old db) {
         one_more_is_won(old db, hold, now, released, earlier, db, id)
@@ -189,7 +193,19 @@ pub fn challenge(edit db: State, id: Str, wanted: Hold, deadline: Moment, now: M
     fail calls.invalid("Nobody is ahead of you on those days, so you can book them now.")
   }
 
+  prove every date in wanted.dates {
+    every holder in db.day_at((wanted.stage_id, date)).line {
+      not day_rules.is_ahead(db.day_at((wanted.stage_id, date)), holder, wanted.holder)
+        or asked.any(it => it.holder == holder)
+    }
+  } by {
+    ahead_of_is_ahead(db.day_at((wanted.stage_id, date)), wanted.holder)
+  }
+
   db.challenges.insert(id, Challenge { wanted, asked, deadline })
+  prove agreement.waits_for_someone(db, id)
+  prove every date in wanted.dates { agreement.is_accounted_for(db, (wanted.stage_id, date)) }
+  proof new_challenge_is_orderly(old db, id, wanted, deadline, now, db)
 }
 
 // Commits a challenged hold. It can't jump anyone who is ahead of it, so then it takes the

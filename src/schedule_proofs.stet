@@ -1,4 +1,5 @@
-// Why a release, a booking and a takeover each leave the challenges in order. None of this runs.
+// Why a release, a booking, a challenge and a takeover each leave the challenges in order, and when
+// they can't be refused. None of this runs.
 part of schedule
 
 // `to` is `from` with this one challenge ended.
@@ -136,6 +137,25 @@ spec fn has_begun(
     and every date in wanted.dates { agreement.is_accounted_for(to, (wanted.stage_id, date)) }
 }
 
+proof fn new_challenge_is_orderly(
+  start: State,
+  id: Text,
+  wanted: Hold,
+  deadline: Moment,
+  now: Moment,
+  end: State,
+) {
+  require has_begun(start, end, id, wanted, deadline, now)
+  claim if deadline == now + start.settings.answer_time() {
+    is_orderly(start, end, wanted.holder.producer_id, false, now)
+  }
+
+  if agreement.holds(start) {
+    prove every key: (Text, Date) { agreement.is_accounted_for(end, key) }
+    prove agreement.holds(end)
+  }
+}
+
 proof fn takeover_is_orderly(
   start: State,
   id: Text,
@@ -179,7 +199,7 @@ proof fn takeover_is_orderly(
       hold.dates.has(date)
         == day_rules.is_ahead(start.day_at((wanted.stage_id, date)), hold.holder, wanted.holder)
     } by {
-      ahead_of_is_ahead(start.day_at((wanted.stage_id, date)), hold.holder, wanted.holder)
+      ahead_of_is_ahead(start.day_at((wanted.stage_id, date)), wanted.holder)
     }
 
     prove hold.dates.has(hold.dates[0])
@@ -201,8 +221,10 @@ proof fn takeover_is_orderly(
   }
 }
 
-proof fn ahead_of_is_ahead(on: Day, one: Holder, other: Holder) {
-  claim on.ahead_of(other).has(one) == day_rules.is_ahead(on, one, other)
+proof fn ahead_of_is_ahead(on: Day, other: Holder) {
+  claim every one: Holder {
+    on.ahead_of(other).has(one) == day_rules.is_ahead(on, one, other)
+  }
 }
 
 proof fn release_puts_nobody_ahead(from: Day, holder: Holder, now: Moment, to: Day) {

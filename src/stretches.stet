@@ -15,7 +15,9 @@ pub fn standing_of(on: Day, holder: Holder) -> Standing? {
       and on.line[rank - 1] == holder
       and (footing is :booked) == (on.status is :booked)
       // Nobody who has to answer is shown anything else.
-      and (footing is :challenged) == (on.status is :challenged(contest) and day_rules.is_ahead(on, holder, contest.challenger))
+      and (footing is :challenged)
+        == (on.status is :challenged(contest)
+          and day_rules.is_ahead(on, holder, contest.challenger))
   }
 
   Standing { rank: try on.rank_of(holder), footing: footing_of(on, holder) }
