@@ -8,6 +8,7 @@ The brief doesn't settle these. Each says what the app does for now.
 - **Do the others still have to answer once someone has confirmed?** No, unless they're ahead of a hold that took the challenge over. They keep their places.
 - **Is third the last place in line?** Yes. A fourth hold on a day is refused.
 - **Does the time to answer skip weekends, or an outage of the server?** No. It's counted by the clock.
+- **May a manager call off a challenge that their own production has a part in?** Yes. So a producer who has been made a manager can withdraw a challenge, or avoid answering one.
 
 ## Rules that always hold
 
@@ -25,6 +26,10 @@ The brief doesn't settle these. Each says what the app does for now.
 - I'm never booked unless I committed, by booking, confirming or challenging.
 
 ### Challenges
+- Only its own producer challenges for a production.
+- Everyone who is ahead of a challenger is asked, and can answer until the deadline.
+- A challenge fails only if someone ahead books one of its days or takes it over, or a manager calls it off.
+- A challenge is won as soon as nobody is ahead on any of its days. No day is under a challenge that isn't open.
 - A challenger gets all the days that it asked for, or none of them.
 - It gets them only if everyone ahead releases or misses the deadline.
 - A late answer changes nothing. An answer at the very moment of the deadline is late.
@@ -45,6 +50,7 @@ The brief doesn't settle these. Each says what the app does for now.
 - A challenger that fails keeps its place on the days that weren't booked, and can challenge for them again.
 - A manager has to call a challenge off before removing a hold on its days, and can't once the deadline has come.
 - A closed stage takes no new holds. Those that it has can still be booked and challenged.
+- A production can be renamed, but not removed.
 - Two producers may use the same title. One producer's productions line up, and can challenge each other, like any others.
 - Disabling a producer leaves their holds in line until a manager removes them. One who is made a manager keeps their productions, but can't add more.
 - Mail names the stage and the dates, and never a production. It gives a deadline in the studio's time zone, where the page gives it in the reader's.

@@ -14,23 +14,36 @@ Open http://127.0.0.1:8081 and sign in with those, as the manager. Under Studio,
 
 ## What's proved, and what's only tested
 
-| Rule | How sure |
-|-|-|
-| Each day's ranks run from one, with no gaps or ties | Proved for `Day.rank_of`. A rank is a position in a line, and the line's type allows no repeats |
-| Nobody jumps the line | Proved for every mutation and job |
-| You lose your place only by releasing it, by missing a deadline, when someone ahead books, or when a manager removes it outside a challenge | Proved for every mutation and job |
-| A late answer changes nothing: from the deadline on, a challenged day can only go to the challenger | Proved for every mutation and job |
-| You're booked only by your own act or your own challenge, and only a manager cancels a booking | Proved for every mutation and job |
-| Only you put your production in line or rename it, and only a manager changes the stages and house rules | Proved for every mutation and job |
-| A challenger gets all its days or none, and all only if nobody is still ahead or the deadline has come | Proved for `end_challenge`. That nothing else books a part of a challenge is checked on every change. That each answer ends a challenge in the right way is only tested |
-| A deadline gives the whole time to answer and never moves, and a challenge ends once | Checked on every change, which is refused if it breaks them |
-| Producers never see a rival production's name | Proved for `access.production`, and the compiler checks that nothing else reads a saved title. That no copy gets out, and that a rival producer's name doesn't, is only tested |
+These are proved for every mutation and job, including any that's added later. The server also checks them on every change.
+- Nobody jumps the line.
+- You lose your place only by releasing it, by missing a deadline, when someone ahead books, or when a manager removes it outside a challenge.
+- Only you put your production in line, challenge for it or rename it. It's never removed.
+- You're booked only by your own act or your own challenge, and only a manager cancels a booking.
+- A challenger gets all its days or none, and gets them only if everyone ahead has released or the deadline has come.
+- A challenge fails only if someone ahead books one of its days, someone ahead takes it over, or a manager calls it off. It ends only once.
+- A late answer changes nothing: from the deadline on, a challenged day can only go to the challenger.
+- A deadline gives the whole time to answer, and never moves. A takeover keeps it.
+- A challenged day's challenge is saved, is open, and was put to everyone ahead. An open challenge is on all of its days, and someone is still ahead on one of them.
+- Only a manager changes the stages and the house rules.
 
-The proofs take Stet's store and sign-in on trust. The screens, the countdown, the totals, notices, mail, and the limits on dates are only tested. The tests also compare the schedule with a plain model, and try races, lost replies, restarts and crashes.
+The proofs about challenges start from saved days and challenges that agree. A new build tests that as it starts, and won't start if they don't. The rules go by producer, so they don't protect two productions of one producer from each other. Nor can they see a request, so that a mutation acts on just the days that were chosen is only tested.
+
+These are proved for the functions that decide them:
+
+| Rule | What's proved | Where the proof stops |
+|-|-|-|
+| Each day's ranks run from one, with no gaps or ties | A rank is a position in a line that has no repeats, and the standing that's worked out for a screen has that rank | Joining days into bars and drawing them is only tested |
+| An answer in time counts | Confirming or releasing isn't refused if you're ahead of an open challenge and its deadline hasn't come | An answer to a challenge that has just been taken over is only tested. The proof doesn't rule out a panic |
+| A missed deadline books the challenger | From the deadline on, the job that settles an open challenge isn't refused, and books all of its days | That the job runs, even after a restart, is only tested. The proof doesn't rule out a panic |
+| Producers never see the name of a rival production or of its producer | Each way to read productions or names gives a producer the same answer whatever their rivals are called. The compiler checks that no other module can reach those tables, and that only the queries listed in main.stet, and adding or renaming a production, ask for a title or a name. Those two save nothing but the production | This is about what any reply is built from, and doesn't compare whole replies. Tests do that on fixed scenes, and look for a rival's title on generated ones. They're the only check on email addresses, and on a copy that a mutation gets from the browser or by calling a listed query |
+
+The proofs take Stet's store and sign-in on trust. The screens, the countdown, the totals, notices, mail, invitations, closed stages and the limits on dates are only tested. The tests compare the mutations with a plain model, to the millisecond and in three time zones, and compare the whole server with it across restarts. They also try races, lost replies and crashes.
 
 ## Where things are
 - src/day.stet is one day's line, and is the place to start reading. schedule.stet builds holds and challenges on it.
-- src/state.stet has the saved data and its rules, with day_rules.stet and challenge_rules.stet. access.stet says who may see and do what.
+- src/state.stet has the saved data and its rules, with day_rules.stet, challenge_rules.stet and agreement.stet. The longer proofs are in schedule_proofs.stet.
+- src/access.stet says who may see and do what, and secrets.stet keeps titles and names behind it.
+- src/model.tests is the plain model, which schedule.tests and served_model.tests play against the app.
 - The other files in src/ are mostly what the screens in site/src/ call. Both sides use share/.
 
 The page uses Stet's look, data table, dialogs, popover, toasts, tooltips and icons. It leaves out three parts that might have fitted:

@@ -30,8 +30,8 @@ claim never uses private_rows.Private.read_for_index
 claim never uses state.State.read_production except [access.production]
 claim never uses state.State.read_name except [access.name]
 
-// No change or mail can copy one either. These are all queries, apart from the last two, which
-// claim to save nothing but the production.
+// No change or mail asks for one, and so could copy it. These are all queries, apart from the last
+// two, which claim to save nothing but the production.
 claim never uses access.name except [
   account.me,
   holdings.one,
