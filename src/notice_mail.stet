@@ -7,7 +7,7 @@ import server/jobs
 import server/mail
 import ../share/wording
 import ./mail_settings { Mailer }
-import ./state { database, Notice, State }
+import ./state { database, Hold, Notice, State }
 import ./studio
 
 pub data NoticeKey { producer_id: Text, id: Text }
@@ -33,20 +33,35 @@ fn send(mailer: Mailer, site_url: Href, key: NoticeKey) {
     smtp.Address.parse_international(member.name) else fail jobs.give_up(error.other("bad address"))
   db = database.state()
   notice = db.notices.get((key.producer_id, key.id)) else return
-  stage = db.stages.get(notice.hold.stage_id) else return
+  Letter { subject, text } = letter(db, notice)
 
   link: Href = "{site_url}/holds/{notice.hold.holder.production_id}/{notice.hold.stage_id}"
   message = smtp.Mail {
     sender: smtp.Mailbox { name: "Soundstage", address: mailer.sender },
     to: [smtp.Mailbox { name: "", address }],
-    subject: notice.what.headline,
-    text: "{stage.name}: {wording.date_list(notice.hold.dates)}\n\n{notice.what.detail}{deadline_sentence(db, notice)}\n\n{link}\n",
+    subject,
+    text: "{text}\n\n{link}\n",
   }
 
   with mail.Transport = mailer.relay { jobs.require_sent(mail.try_send("", message)) }
 }
 
+pub data Letter { subject: Text, text: Text }
+
 // The mail may have been held up, so this goes by how the days stand now.
+pub fn letter(db: State, notice: Notice) -> Letter {
+  Notice { hold, what, .. } = notice
+  Letter {
+    subject: what.headline,
+    text: "{stage_and_dates(db, hold)}\n\n{what.detail}{deadline_sentence(db, notice)}",
+  }
+}
+
+fn stage_and_dates(db: State, hold: Hold) -> Text {
+  stage = db.stages.get(hold.stage_id) else panic("a stage is never removed")
+  "{stage.name}: {wording.date_list(hold.dates)}"
+}
+
 fn deadline_sentence(db: State, notice: Notice) -> Text {
   if notice.what is not :challenged { return "" }
   for date in notice.hold.dates {

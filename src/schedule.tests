@@ -2,15 +2,17 @@
 // refused and on what each producer then sees, and no rule may be broken.
 import server/backend
 import server/saved_state
+import ../share/wording
 import ./calendar { Weeks }
 import ./challenge_cards { Card }
 import ./challenges
 import ./holdings { Holding }
 import ./holds { Choice }
 import ./model { Model, Step, Verb, days_played, first_midnight, productions }
+import ./notice_mail
 import ./roles { Role }
 import ./scenes { march }
-import ./state { Production, Stage }
+import ./state { Notice, Production, Stage }
 
 // Steps that are drawn blindly are mostly refused, so a Pick chooses among those that are allowed.
 pub data Pick { verb: Verb, which: u8 }
@@ -71,6 +73,21 @@ fn check_cards(model: Model, who: Int, cards: [Card]) {
   })
 
   expect asked_of("{who}", cards).sorted_by(it => it.0[0]) == expected.sorted_by(it => it.0[0])
+}
+
+// Mail can be held up, so one that lets a production off may go out in any state. It has to name
+// the next answer that its reader owes, and may only say that none is needed if there's none.
+fn check_mail(model: Model, who: Int, db: State) {
+  owed =
+    productions.filter(it => producer_of(it) == producer_of(who)).flat_map(it => model.asked_of(it))
+  hold = Hold { holder: db.holder("{who}") else never, stage_id: "1", dates: [date_of(3)] }
+  sent = notice_mail.letter(db, Notice { hold, what: :let_off, at: model.now, is_unread: true })
+  expect (sent.subject == "No answer needed") == owed.is_empty()
+  if owed.map(it => it.1).min() is some(least_left) {
+    expect owed.any(((days, left)) => {
+      left == least_left and sent.text.contains("{wording.date_list(days.map(date_of))}, by ")
+    })
+  }
 }
 
 // ## Calling the mutations
@@ -171,7 +188,7 @@ fn World.check_rows(self) {
     })
 }
 
-// Tries all that anyone could do next, and looks at each producer's screens.
+// Tries all that anyone could do next, and looks at each producer's screens and mail.
 fn World.check_all(self) {
   for step in Verb.all.flat_map(verb => @model.tries(verb)) { _ = @after(step) }
   now = saved_state.fake_tx("", @model.now).now
@@ -180,6 +197,7 @@ fn World.check_all(self) {
     check_holding(@model, who, holdings.one(user, @db, now, "{who}", "1"))
     check_calendar(@model, who, calendar.weeks(user, @db, now, date_of(3)))
     check_cards(@model, who, challenge_cards.open(user, @db, now))
+    check_mail(@model, who, @db)
   }
 }
 
