@@ -54,3 +54,4 @@ The brief doesn't settle these. Each says what the app does for now.
 - Two producers may use the same title. One producer's productions line up, and can challenge each other, like any others.
 - Disabling a producer leaves their holds in line until a manager removes them. One who is made a manager keeps their productions, but can't add more.
 - Mail names the stage and the dates, and never a production. It gives a deadline in the studio's time zone, where the page gives it in the reader's.
+- Mail that lets a producer off some days says that no answer is needed only if they owe none when it's sent. Otherwise it gives their nearest deadline, and the days that it's for.

@@ -7,6 +7,7 @@ import server/jobs
 import server/mail
 import ../share/wording
 import ./mail_settings { Mailer }
+import ./schedule
 import ./state { database, Hold, Notice, State }
 import ./studio
 
@@ -51,10 +52,33 @@ pub data Letter { subject: Text, text: Text }
 // The mail may have been held up, so this goes by how the days stand now.
 pub fn letter(db: State, notice: Notice) -> Letter {
   Notice { hold, what, .. } = notice
-  Letter {
-    subject: what.headline,
-    text: "{stage_and_dates(db, hold)}\n\n{what.detail}{deadline_sentence(db, notice)}",
+  text: Text = "{stage_and_dates(db, hold)}\n\n{what.detail}{deadline_sentence(db, notice)}"
+
+  // Being let off some days mustn't read as being let off them all.
+  if what is :let_off and next_answer(db, hold.holder.producer_id) is some((owed, deadline)) {
+    return Letter {
+      subject: "You still have a challenge to answer",
+      text: "{text}\n\nBut you still have to confirm or release {stage_and_dates(db, owed)}, by {studio_time(db, deadline)}.",
+    }
   }
+
+  Letter { subject: what.headline, text }
+}
+
+// Gives the days that a producer has to answer for soonest, and the deadline.
+fn next_answer(db: State, producer_id: Str) -> (Hold, Moment)? {
+  for saved in db.challenges.all_by(it => it.due.index).values() {
+    ahead = schedule.holds_ahead(db, saved.wanted)
+    if ahead.first_where(it => it.holder.producer_id == producer_id) is some(owed) {
+      return (owed, saved.deadline)
+    }
+  }
+
+  none
+}
+
+fn studio_time(db: State, moment: Moment) -> Text {
+  studio.time_zone(db).format("%a %b %d, %Y at %H:%M %Z", moment)
 }
 
 fn stage_and_dates(db: State, hold: Hold) -> Text {
@@ -67,7 +91,7 @@ fn deadline_sentence(db: State, notice: Notice) -> Text {
   for date in notice.hold.dates {
     day = db.day(notice.hold.stage_id, date)
     if day.owes_answer(notice.hold.holder) and day.contest() is some(contest) {
-      return " That's {studio.time_zone(db).format("%a %b %d, %Y at %H:%M %Z", contest.deadline)}."
+      return " That's {studio_time(db, contest.deadline)}."
     }
   }
 
