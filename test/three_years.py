@@ -45,18 +45,28 @@ def client(site):
     return call
 
 
-def play(site, log_path):
+def open_studio(site, log_path):
     manager = wait_for(lambda: sign_in(site, "manager@example.com"))
     manager("people/invite", name="Ann", email="ann@example.com", role="producer")
     link = wait_for(lambda: re.search(r"/reset#([\w-]+)", open(log_path).read()))
     client(site)("reset/set_password", code=link[1], password=PASSWORD)
-    ann = sign_in(site, "ann@example.com")
+    return manager, sign_in(site, "ann@example.com")
 
-    today = datetime.date.fromisoformat(ann("calendar/weeks")["today"])
-    dates = [str(today + datetime.timedelta(days)) for days in range(4, 1097)]
+
+def three_years(client):
+    today = datetime.date.fromisoformat(client("calendar/weeks")["today"])
+    return [str(today + datetime.timedelta(days)) for days in range(4, 1097)]
+
+
+def add_stage(manager, name):
+    return manager("stages/add", details={"name": name, "area": 900, "features": ""})
+
+
+def play_longest_holds(manager, ann):
+    dates = three_years(ann)
     first, second, third = (ann("productions/add", title=title) for title in "ABC")
     for number in range(STAGES):
-        stage = manager("stages/add", details={"name": f"{number}", "area": 900, "features": ""})
+        stage = add_stage(manager, f"{number}")
         for production in (first, second, third):
             choice = {"production_id": production, "stage_id": stage, "dates": dates}
             ann("holds/place", choice=choice)
@@ -71,12 +81,36 @@ def play(site, log_path):
     assert [len(holding["days"]) for holding in ann("holdings/mine")] == [len(dates)] * STAGES
 
 
+def play_widest_challenge(manager, ann):
+    """Challenges for three years, with two different productions ahead on every day."""
+    dates, stage = three_years(ann), add_stage(manager, "Crowded")
+    for number, date in enumerate(dates * 2):
+        production = ann("productions/add", title=f"Short {number}")
+        ann("holds/place", choice={"production_id": production, "stage_id": stage, "dates": [date]})
+    epic = ann("productions/add", title="Epic")
+    choice = {"production_id": epic, "stage_id": stage, "dates": dates}
+    ann("holds/place", choice=choice)
+    ann("challenges/make", choice=choice)
+
+    def seconds(name, **arguments):
+        start = time.monotonic()
+        manager(name, **arguments)
+        return time.monotonic() - start
+
+    # The ledger reads each of those holds once, so it sets the pace for this machine.
+    pace = min(seconds("ledger/rows", with_past=True) for _ in range(3))
+    taken = min(seconds("challenge_cards/open") for _ in range(3))
+    assert taken < 20 * pace, (taken, pace)
+
+
 with open("server.log", "w") as log:
     settings = {"SMTP": "log", "ADMIN_EMAIL": "manager@example.com", "ADMIN_PASSWORD": PASSWORD}
     program = os.environ["PROGRAM"]
     server = subprocess.Popen([program], env=os.environ | settings, stdout=log, stderr=log)
     try:
-        play(os.environ["URL"].rstrip("/"), log.name)
+        manager, ann = open_studio(os.environ["URL"].rstrip("/"), log.name)
+        play_longest_holds(manager, ann)
+        play_widest_challenge(manager, ann)
     finally:
         server.terminate()
         server.wait()
