@@ -2,6 +2,7 @@
 """Runs the largest holds and challenges that the app allows through the built server."""
 import datetime
 import json
+import math
 import os
 import re
 import subprocess
@@ -84,23 +85,41 @@ def play_longest_holds(manager, ann):
 def play_widest_challenge(manager, ann):
     """Challenges for three years, with two different productions ahead on every day."""
     dates, stage = three_years(ann), add_stage(manager, "Crowded")
-    for number, date in enumerate(dates * 2):
-        production = ann("productions/add", title=f"Short {number}")
+    shorts = [ann("productions/add", title=f"Short {number}") for number in range(2 * len(dates))]
+    for production, date in zip(shorts, dates * 2):
         ann("holds/place", choice={"production_id": production, "stage_id": stage, "dates": [date]})
     epic = ann("productions/add", title="Epic")
-    choice = {"production_id": epic, "stage_id": stage, "dates": dates}
+    choice = {"production_id": epic, "stage_id": stage, "dates": list(dates)}
     ann("holds/place", choice=choice)
-    ann("challenges/make", choice=choice)
 
-    def seconds(name, **arguments):
+    # Each call is made in three rounds, and its best time is kept, since the machine may be busy.
+    best = {}
+
+    def timed(who, name, /, **arguments):
         start = time.monotonic()
-        manager(name, **arguments)
-        return time.monotonic() - start
+        reply = {"manager": manager, "ann": ann}[who](name, **arguments)
+        best[who, name] = min(time.monotonic() - start, best.get((who, name), math.inf))
+        return reply
 
-    # The ledger reads each of those holds once, so it sets the pace for this machine.
-    pace = min(seconds("ledger/rows", with_past=True) for _ in range(3))
-    taken = min(seconds("challenge_cards/open") for _ in range(3))
-    assert taken < 20 * pace, (taken, pace)
+    for number in range(3):
+        challenge = timed("ann", "challenges/make", choice=choice)
+        timed("ann", "challenges/release", id=challenge, production_id=shorts[2 * number])
+        timed("manager", "ledger/rows", with_past=True)
+        for who in ("manager", "ann"):
+            timed(who, "challenge_cards/open")
+            timed(who, "calendar/weeks")
+        timed("ann", "holdings/mine")
+        timed("ann", "activity/list")
+        timed("ann", "challenges/confirm", id=challenge, production_id=shorts[2 * number + 1])
+        for who in ("manager", "ann"):
+            timed(who, "challenge_cards/ended")
+        choice["dates"].remove(dates[2 * number + 1])
+
+    # The ledger reads each hold once, so it sets this machine's pace. A call that read every day
+    # for every production would take thirty times as long or more.
+    pace = best["manager", "ledger/rows"]
+    slow = {call: round(seconds / pace) for call, seconds in best.items() if seconds > 15 * pace}
+    assert not slow, f"these took so many times as long as the ledger: {slow}"
 
 
 with open("server.log", "w") as log:
