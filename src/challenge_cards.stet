@@ -76,7 +76,7 @@ fn sides(db: State, user: User, saved: Challenge) -> List<(Hold, Side)> {
   Challenge { wanted, asked, .. } = saved
   var found = List<(Hold, Side)>()
   if access.is_manager(user) {
-    everyone = asked.map(hold => respondent(db, user, hold.holder, wanted))
+    everyone = asked.map(hold => respondent(db, user, hold, wanted.holder))
     found.push((wanted, :manager(named(db, user, wanted.holder), everyone)))
   } else if access.is_own(user, wanted.holder) {
     waiting = schedule.holds_ahead(db, wanted).size
@@ -85,17 +85,18 @@ fn sides(db: State, user: User, saved: Challenge) -> List<(Hold, Side)> {
 
   for hold in asked {
     if access.is_own(user, hold.holder) {
-      found.push((hold, :asked(respondent(db, user, hold.holder, wanted))))
+      found.push((hold, :asked(respondent(db, user, hold, wanted.holder))))
     }
   }
 
   found
 }
 
-fn respondent(db: State, user: User, holder: Holder, wanted: Hold) -> Respondent {
-  owed = schedule.days_ahead(db, holder, wanted)
+// Nobody jumps the line, so this only has to read the days that they were asked about.
+fn respondent(db: State, user: User, asked: Hold, challenger: Holder) -> Respondent {
+  owed = schedule.days_ahead(db, asked.holder, Hold { ..asked, holder: challenger })
   Respondent {
-    production: named(db, user, holder),
+    production: named(db, user, asked.holder),
     owed: owed.dates,
     is_first: schedule.holds_ahead(db, owed).is_empty(),
   }

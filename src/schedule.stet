@@ -267,9 +267,29 @@ pub fn holds_ahead(db: State, wanted: Hold) -> List<Hold> {
     }
   }
 
-  ahead =
-    Set.of(wanted.dates.flat_map(date => db.day(wanted.stage_id, date).ahead_of(wanted.holder)))
-  ahead.keys().map(holder => days_ahead(db, holder, wanted))
+  // Each day is read only once, since there may be twice as many holders as days.
+  places = wanted.dates.flat_map(date => {
+    db.day(wanted.stage_id, date).ahead_of(wanted.holder).map(holder => (holder, date))
+  })
+
+  var found = Map<Holder, List<Date>>()
+  for done, (holder, date) in places {
+    invariant found.is_empty() == (done == 0)
+    invariant every place in places[..done] { found.has(place.0) }
+
+    found.get_or_insert(holder, []).push(date)
+  }
+
+  holds = found.map((holder, dates) => Hold { holder, stage_id: wanted.stage_id, dates })
+  prove every date in wanted.dates {
+    every holder in db.day(wanted.stage_id, date).ahead_of(wanted.holder) {
+      places.has((holder, date))
+    }
+  }
+
+  prove every holder, _ in found { holds.any(hold => hold.holder == holder) }
+  prove every place in places { holds.any(hold => hold.holder == place.0) }
+  holds
 }
 
 pub fn days_ahead(db: State, holder: Holder, wanted: Hold) -> Hold {

@@ -105,6 +105,7 @@ def play_widest_challenge(manager, ann):
         challenge = timed("ann", "challenges/make", choice=choice)
         timed("ann", "challenges/release", id=challenge, production_id=shorts[2 * number])
         timed("manager", "ledger/rows", with_past=True)
+        timed("manager", "stages/set_closed", id=stage, is_closed=number % 2 == 0)
         for who in ("manager", "ann"):
             timed(who, "challenge_cards/open")
             timed(who, "calendar/weeks")
@@ -115,11 +116,11 @@ def play_widest_challenge(manager, ann):
             timed(who, "challenge_cards/ended")
         choice["dates"].remove(dates[2 * number + 1])
 
-    # The ledger reads each hold once, so it sets this machine's pace. A call that read every day
-    # for every production would take thirty times as long or more.
-    pace = best["manager", "ledger/rows"]
+    # This machine's pace is the time to read each hold once, and to sync a change to the disk.
+    # A call that read every day for every production would take thirty times as long or more.
+    pace = best["manager", "ledger/rows"] + best["manager", "stages/set_closed"]
     slow = {call: round(seconds / pace) for call, seconds in best.items() if seconds > 15 * pace}
-    assert not slow, f"these took so many times as long as the ledger: {slow}"
+    assert not slow, f"these took so many times the pace: {slow}"
 
 
 with open("server.log", "w") as log:
