@@ -1,7 +1,8 @@
 import test_tabs { css }
 import server/scenarios { wait }
+import ./challenges
 import ./main { play }
-import ./scenes { Cast, Producer, add_stage, cast, producing }
+import ./scenes { Cast, Producer, add_stage, cast, lined_up, producing }
 
 with scenarios
 
@@ -89,5 +90,18 @@ test "Shift selects a range of days" with test_tabs {
     tab.key_down("shift")
     tab.click("Mar 10 1st")
     expect tab.texts(css("aside hgroup > *")) == ["7 days selected", "Mar 10–16, 2027"]
+  })
+}
+
+test "days that come back from a challenge don't join the days that were selected" with test_tabs {
+  play(() => {
+    Cast { manager, cy, .. } = lined_up()
+    id = cy.challenge(9, 11)
+    tab = cy.open_hold()
+    tab.click("Clear")
+    tab.click("Mar 13 1st")
+    manager.send(Server.challenges.call_off(id))
+    wait(3s)
+    expect tab.texts(css("aside button")) == ["Book 1 day", "Release 1 day"]
   })
 }
