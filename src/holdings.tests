@@ -1,6 +1,8 @@
-import test_tabs { css }
+import test_tabs { BrowserTab, css }
 import server/scenarios { wait }
+import ./challenge_cards
 import ./challenges
+import ./holds
 import ./main { play }
 import ./scenes { Cast, Producer, add_stage, cast, lined_up, producing }
 
@@ -103,5 +105,72 @@ test "days that come back from a challenge don't join the days that were selecte
     manager.send(Server.challenges.call_off(id))
     wait(3s)
     expect tab.texts(css("aside button")) == ["Book 1 day", "Release 1 day"]
+  })
+}
+
+// ## The selection, while the days change under it
+
+type DayOfMarch = Int where 9 <= it <= 14
+type Press = day(DayOfMarch) | clear | select_all
+type Event = press(Press) | challenge | call_off | hold_another | book_one
+type Events = List<Event> where it.size <= 8
+
+fn tile_dates(tab: BrowserTab, condition: Str) -> List<Text> {
+  tab.texts(css("button.tile{condition} small"))
+}
+
+fn selected(tab: BrowserTab) -> List<Text> { tile_dates(tab, "[aria-pressed=true]") }
+
+// Returns the days that should then be selected, or none if there's no such button to press.
+fn press(tab: BrowserTab, wanted: Press) -> List<Text>? {
+  (before, enabled) = (selected(tab), tile_dates(tab, ":enabled"))
+  if wanted is :day(number) {
+    date: Text = "Mar {number}"
+    if not enabled.has(date) { return none }
+    tab.click(css("button.tile small", text: date))
+    return enabled.filter(it => before.has(it) != (it == date))
+  }
+
+  if enabled.size < 2 { return none }
+  tab.click(if wanted is :clear { "Clear" } else { "Select all" })
+  if wanted is :clear { [] } else { enabled }
+}
+
+// These come from another tab, and some of them are refused.
+fn change_days(everyone: Cast, event: Event) {
+  Cast { manager, cy, .. } = everyone
+  match event {
+    :challenge => _ = cy.client.post_call(Server.challenges.make(cy.days(9, 11)))
+    :hold_another => _ = cy.client.post_call(Server.holds.place(cy.days(14, 14)))
+    :book_one => _ = cy.client.post_call(Server.holds.book(cy.days(12, 12)))
+    else => {
+      for card in manager.send(Server.challenge_cards.open()) {
+        manager.send(Server.challenges.call_off(card.id))
+      }
+    }
+  }
+
+  wait(3s)
+}
+
+test "a day is selected only if it was when the screen opened or was last pressed" (
+  is_manager: Bool,
+  events: Events,
+) with test_tabs {
+  set_time_limit(5m)
+  play(() => {
+    everyone = lined_up()
+    viewer = if is_manager { everyone.manager } else { everyone.cy.client }
+    tab = Producer { ..everyone.cy, client: viewer }.open_hold()
+    var chosen = tile_dates(tab, ":enabled")
+    for event in events + [Event.call_off, Event.hold_another] {
+      if event is :press(wanted) {
+        chosen = press(tab, wanted) else continue
+      } else {
+        change_days(everyone, event)
+      }
+
+      expect selected(tab) == tile_dates(tab, ":enabled").filter(it => chosen.has(it))
+    }
   })
 }
