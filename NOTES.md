@@ -40,6 +40,7 @@ The brief doesn't settle these. Each says what the app does for now.
 - Booking a day ends the holds behind it. They don't come back if the booking is canceled.
 - Days can be held from today until three years ahead, by the studio's time zone. A day that has passed can't be held, released, booked or canceled.
 - A request for several days is refused whole if one of them can't be had. The form for a new hold leaves those days out first.
+- A hold's screen opens with every day selected that can be acted on. Days that become available later don't join the selection by themselves.
 - A hold gets the rank that's free when it arrives, which may be later than the one that the form showed.
 - Those ahead get 48 hours to answer, unless a manager sets another time, from 1 to 168 hours.
 - A challenge's deadline has to come by the start of its first day, so days that are very near can't be challenged for.

@@ -4,20 +4,18 @@ import ../../src/holdings { HeldDay }
 import ./marks { TileFace }
 import ./week_grid { WeekGrid }
 
-// Every day in `pickable` is chosen, unless it's in `left_out`.
-pub view DayPicker(days: List<HeldDay>, pickable: List<HeldDay>, edit left_out: List<Date>) {
-  live later_ranks = pickable.filter(day => day.standing.rank > 1).map(day => day.date)
+// A day is selected if it's in both `pickable` and `chosen`. Each press leaves only pickable days in
+// `chosen`, so a day that becomes pickable later doesn't join a selection that was made without it.
+pub view DayPicker(days: List<HeldDay>, pickable: List<HeldDay>, edit chosen: List<Date>) {
+  live all = pickable.map(day => day.date)
+  live firsts = pickable.filter(day => day.standing.rank == 1).map(day => day.date)
   var last_pressed: Date? = none
 
   fn toggle(date: Date, is_range: Bool) {
     other_end = if is_range { @last_pressed else date } else { date }
-    range = if other_end < date { other_end.through(date) } else { date.through(other_end) }
-    if @left_out.has(date) {
-      @left_out.retain(it => not range.has(it))
-    } else {
-      @left_out.extend(range)
-    }
-
+    (first, last) = if other_end < date { (other_end, date) } else { (date, other_end) }
+    is_adding = not @chosen.has(date)
+    @chosen = @all.filter(it => if first <= it <= last { is_adding } else { @chosen.has(it) })
     @last_pressed = date
   }
 
@@ -26,11 +24,11 @@ pub view DayPicker(days: List<HeldDay>, pickable: List<HeldDay>, edit left_out: 
       <h2>"Rank on each day"</h2>
       if pickable.size > 1 {
         <div class="row end">
-          <button class="ghost small" on.click={@left_out = []}>"Select all"</button>
-          if 0 < @later_ranks.size < pickable.size {
-            <button class="ghost small" on.click={@left_out = @later_ranks}>"Only 1st"</button>
+          <button class="ghost small" on.click={@chosen = @all}>"Select all"</button>
+          if 0 < @firsts.size < pickable.size {
+            <button class="ghost small" on.click={@chosen = @firsts}>"Only 1st"</button>
           }
-          <button class="ghost small" on.click={@left_out = pickable.map(day => day.date)}>
+          <button class="ghost small" on.click={@chosen = []}>
             "Clear"
           </button>
         </div>
@@ -42,7 +40,7 @@ pub view DayPicker(days: List<HeldDay>, pickable: List<HeldDay>, edit left_out: 
         <button
           class="plain mark tile rank-{day.standing.rank} is-{day.standing.footing.name}"
           disabled={not pickable.has(day)}
-          aria-pressed={pickable.has(day) and not @left_out.has(day.date)}
+          aria-pressed={pickable.has(day) and @chosen.has(day.date)}
           on.click={toggle(day.date, event.shift)}
         >
           <TileFace day={day}/>

@@ -1,5 +1,4 @@
 // One production's days on one stage.
-import time { Date }
 import ../../share/wording
 import ../../src/challenge_cards
 import ../../src/holdings { HeldDay, Holding }
@@ -36,12 +35,12 @@ view HoldScreen(
 }
 
 view HeldDays(holding: Holding) {
-  var left_out: List<Date> = []
   live pickable = holding.days.filter(day => is_pickable(holding, day))
-  live picked = @pickable.filter(day => not @left_out.has(day.date))
+  var chosen = @pickable.map(day => day.date)
+  live picked = @pickable.filter(day => @chosen.has(day.date))
 
   <div class="columns">
-    <DayPicker days={holding.days} pickable={@pickable} left_out={edit @left_out}/>
+    <DayPicker days={holding.days} pickable={@pickable} chosen={edit @chosen}/>
     <aside class="card stack" aria-label="Selected days">
       if Dates.of(@picked.map(day => day.date)) is some(dates) {
         choice = Choice { production_id: holding.production_id, stage_id: holding.stage_id, dates }
