@@ -1,7 +1,8 @@
-import test_tabs { BrowserTab, css }
+import test_tabs { BrowserTab, css, role }
 import server/scenarios
 import ./main { play }
 import ./scenes { Cast, add_stage, cast, producing }
+import ./stages { StageDetails }
 
 // Gives a bar's first lane and column, and how many of each it covers.
 fn position(tab: BrowserTab, label: Str) -> Text {
@@ -84,5 +85,22 @@ test "today is marked, and a closed stage shows only in weeks where it's held"
     expect tab.texts(css(".today b")) == ["3"] and tab.count(css(".slot.past")) == 2
     expect tab.texts(css(".stage-name strong")) == ["Stage 1"]
       and not tab.is_visible("Place a hold")
+  })
+}
+
+test "a stage's features can be read in full from the keyboard" with scenarios, test_tabs {
+  play(() => {
+    Cast { manager, ann, .. } = cast()
+    tank = StageDetails {
+      name: "Tank",
+      area: 900,
+      features: "40 ft grid, water tank, elephant doors",
+    }
+
+    _ = manager.send(Server.stages.add(tank))
+    tab = ann.client.open_tab("/")
+    tab.press_in("Stages by day", "tab")
+    scenarios.wait(1s)
+    expect tab.texts(role(:tooltip)) == ["40 ft grid, water tank, elephant doors"]
   })
 }
