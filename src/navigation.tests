@@ -2,6 +2,7 @@ import test_tabs { BrowserTab, css }
 import server/scenarios
 import ./main { play }
 import ./scenes { Cast, lined_up }
+import ./stages { StageDetails }
 
 with scenarios
 
@@ -23,6 +24,19 @@ test "each link in the top bar opens its screen" with test_tabs {
       == ["Activity", "Challenges", "My holds", "Stage calendar"]
     expect titles_from_bar(manager.open_tab("/"))
       == ["People", "Studio", "Challenges", "Holds and bookings", "Stage calendar"]
+  })
+}
+
+test "the keyboard can reach every tooltip on those screens" with test_tabs {
+  play(() => {
+    Cast { manager, ann, cy, .. } = lined_up()
+    _ = manager.send(Server.stages.add(StageDetails { name: "Tank", area: 900, features: "Water" }))
+    _ = cy.challenge(9, 12)
+    tab = each(manager, ann.client).open_tab("/")
+    for position in 1..=tab.count(css("header nav a")) {
+      tab.click(css("header nav a:nth-child({position})"))
+      expect tab.texts(css(`[data-tip]:not(a[href], button, [tabindex="0"])`)) == []
+    }
   })
 }
 
