@@ -60,8 +60,9 @@ view StageName(stage: ListedStage) {
       <small>"{stage.details.area.with_commas()} sq ft"</small>
       if stage.is_closed {
         <small class="warning">"Closed to new holds"</small>
-      } else {
-        <small class="wide-only" data-tip={stage.details.features}>{stage.details.features}</small>
+      } else if not stage.details.features.is_blank() {
+        // This may be cut off, and the focus brings up the tooltip as the pointer does.
+        <small class="wide-only" tabindex="0" data-tip={stage.details.features}>{stage.details.features}</small>
       }
     </div>
     <div class="ranks" aria-hidden="true">
