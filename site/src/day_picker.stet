@@ -4,8 +4,9 @@ import ../../src/holdings { HeldDay }
 import ./marks { TileFace }
 import ./week_grid { WeekGrid }
 
-// A day is selected if it's in both `pickable` and `chosen`. Each press leaves only pickable days in
-// `chosen`, so a day that becomes pickable later doesn't join a selection that was made without it.
+// A day is selected if it's in both `pickable` and `chosen`. Each press leaves only pickable days
+// in `chosen`, so a day that becomes pickable later doesn't join a selection that was made without
+// it.
 pub view DayPicker(days: List<HeldDay>, pickable: List<HeldDay>, edit chosen: List<Date>) {
   live all = pickable.map(day => day.date)
   live firsts = pickable.filter(day => day.standing.rank == 1).map(day => day.date)
@@ -28,9 +29,7 @@ pub view DayPicker(days: List<HeldDay>, pickable: List<HeldDay>, edit chosen: Li
           if 0 < @firsts.size < pickable.size {
             <button class="ghost small" on.click={@chosen = @firsts}>"Only 1st"</button>
           }
-          <button class="ghost small" on.click={@chosen = []}>
-            "Clear"
-          </button>
+          <button class="ghost small" on.click={@chosen = []}>"Clear"</button>
         </div>
       }
     </div>

@@ -62,7 +62,9 @@ view StageName(stage: ListedStage) {
         <small class="warning">"Closed to new holds"</small>
       } else if not stage.details.features.is_blank() {
         // This may be cut off, and the focus brings up the tooltip as the pointer does.
-        <small class="wide-only" tabindex="0" data-tip={stage.details.features}>{stage.details.features}</small>
+        <small class="wide-only" tabindex="0" data-tip={stage.details.features}>
+          {stage.details.features}
+        </small>
       }
     </div>
     <div class="ranks" aria-hidden="true">
