@@ -6,6 +6,7 @@ import server/backend { Staff, Tx }
 import ../share/wording
 import ./access
 import ./agreement
+import ./day { Day, Holder }
 import ./day_rules
 import ./holds { Choice }
 import ./schedule
@@ -45,9 +46,39 @@ spec fn may_answer(db: State, user_id: Text, now: Moment, id: Text, production_i
     }
 }
 
+// Whether each day on which the production was ahead of that challenge has come out as it should.
+spec fn is_answered(
+  before: State,
+  after: State,
+  id: Text,
+  production_id: Text,
+  is_right: fn(Day, Holder) -> Bool,
+) -> Bool {
+  before.holder(production_id) is some(holder)
+    and before.challenges.row(id) is some(Challenge { wanted, .. })
+    and every date in wanted.dates {
+      key = (wanted.stage_id, date)
+      if day_rules.is_ahead(before.day_at(key), holder, wanted.holder) {
+        is_right(after.day_at(key), holder)
+      }
+    }
+}
+
 // An answer returns the days that it was for, which may be fewer than the page showed.
 export mutation confirm(edit db: State, edit tx: Tx, id: Text, production_id: Text) -> List<Date> {
   claim if may_answer(old db, old tx.user_id, old tx.now, id, production_id) { succeeds }
+
+  // The challenge fails, and whoever confirmed is booked or has become the challenger.
+  claim if may_answer(old db, old tx.user_id, old tx.now, id, production_id) {
+    db.challenges.row(id)?.outcome is some(:lost | :taken_over(_))
+      and is_answered(
+        old db,
+        db,
+        id,
+        production_id,
+        (day, holder) => day.is_booked_for(holder) or day.is_challenger(holder),
+      )
+  }
 
   (current_id, hold) = days_to_answer_for(db, tx, id, production_id)
   schedule.confirm(edit db, current_id, hold, tx.new_id(), tx.now)
@@ -56,6 +87,9 @@ export mutation confirm(edit db: State, edit tx: Tx, id: Text, production_id: Te
 
 export mutation release(edit db: State, edit tx: Tx, id: Text, production_id: Text) -> List<Date> {
   claim if may_answer(old db, old tx.user_id, old tx.now, id, production_id) { succeeds }
+  claim if may_answer(old db, old tx.user_id, old tx.now, id, production_id) {
+    is_answered(old db, db, id, production_id, (day, holder) => not day.line.has(holder))
+  }
 
   (_, hold) = days_to_answer_for(db, tx, id, production_id)
   schedule.release(edit db, hold, tx.now)
@@ -96,7 +130,9 @@ fn days_to_answer_for(db: State, tx: Tx, id: Str, production_id: Str) -> (Text, 
     result.1.holder.producer_id == tx.user_id and schedule.is_running(db, result.0, tx.now)
   }
 
-  claim if may_answer(db, tx.user_id, tx.now, id, production_id) { succeeds }
+  claim if may_answer(db, tx.user_id, tx.now, id, production_id) {
+    succeeds and result.0 == id and db.holder(production_id) == result.1.holder
+  }
 
   holder = access.own_holder(db, tx.user_id, production_id)
   var current_id: Text = id, current = access.challenge_to(db, holder, id)

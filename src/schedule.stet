@@ -62,6 +62,9 @@ pub fn release(edit db: State, hold: Hold, now: Moment) {
   claim if succeeds { is_lawful(old db, db, hold.holder.producer_id, false, now) }
   claim if succeeds { is_orderly(old db, db, hold.holder.producer_id, false, now) }
   claim if agreement.holds(old db) and can_move(old db, :release, hold, now) { succeeds }
+  claim if succeeds {
+    every date in hold.dates { not db.day_at((hold.stage_id, date)).line.has(hold.holder) }
+  }
 
   moves.make(edit db, :release, hold, now)
   spec released = db
@@ -120,6 +123,15 @@ pub fn book(edit db: State, hold: Hold, now: Moment) {
   claim if succeeds { is_lawful(old db, db, hold.holder.producer_id, false, now) }
   claim if succeeds { is_orderly(old db, db, hold.holder.producer_id, false, now) }
   claim if agreement.holds(old db) and can_move(old db, :book, hold, now) { succeeds }
+  claim if succeeds {
+    every date in hold.dates { db.day_at((hold.stage_id, date)).is_booked_for(hold.holder) }
+  }
+
+  claim if agreement.holds(old db) and succeeds {
+    every id: Text {
+      not is_on(old db, hold, id) or db.challenges.row(id)?.outcome == :lost
+    }
+  }
 
   defeated = challenges_on(db, hold)
   moves.make(edit db, :book, hold, now)
@@ -215,6 +227,12 @@ pub fn confirm(edit db: State, id: Str, hold: Hold, new_id: Str, now: Moment) {
   claim if succeeds { is_lawful(old db, db, hold.holder.producer_id, false, now) }
   claim if succeeds { is_orderly(old db, db, hold.holder.producer_id, false, now) }
   claim if agreement.holds(old db) and is_running(old db, id, now) { succeeds }
+  claim if agreement.holds(old db) and is_running(old db, id, now) {
+    db.challenges.row(id)?.outcome is some(:lost | :taken_over(_)) and every date in hold.dates {
+      day = db.day_at((hold.stage_id, date))
+      day.is_booked_for(hold.holder) or day.is_challenger(hold.holder)
+    }
+  }
 
   if holds_ahead(db, hold).is_empty() { return book(edit db, hold, now) }
   deadline = saved_challenge(db, id).deadline
