@@ -35,7 +35,7 @@ These are proved for the functions that decide them:
 | Each day's ranks run from one, with no gaps or ties | A rank is a position in a line that has no repeats, and the standing that's worked out for a screen has that rank | Joining days into bars and drawing them is only tested |
 | An answer in time counts | If you're ahead of an open challenge and its deadline hasn't come, your answer isn't refused. Confirming makes the challenge fail, and leaves you booked or challenging on each day that you were ahead. Releasing takes you out of line on each of those days | That it leaves your other days alone is only tested, and so is an answer to a challenge that has just been taken over. The proof doesn't rule out a panic |
 | A missed deadline books the challenger | From the deadline on, the job that settles an open challenge isn't refused, and books all of its days | That the job runs, even after a restart, is only tested. The proof doesn't rule out a panic |
-| Producers never see the name of a rival production or of its producer | Each way to read productions or names gives a producer the same answer whatever their rivals are called. The compiler checks that no other module can reach those tables, and that only the queries listed in main.stet, and adding or renaming a production, ask for a title or a name. Those two save nothing but the production | This is about what any reply is built from, and doesn't compare whole replies. Tests do that on fixed scenes, and look for a rival's title on generated ones. They're the only check on email addresses, and on a copy that a mutation gets from the browser or by calling a listed query |
+| Producers never see the name of a rival production or of its producer | Each way to read productions or names gives a producer the same answer whatever their rivals are called. The compiler checks that no other module can reach those tables, and that only the queries listed in main.stet, and adding or renaming a production, ask for a title or a name. Those two save nothing but the production | This is about what any reply is built from, and doesn't compare whole replies. Tests do that on fixed scenes, and look for a rival's title or email address on generated ones. They're the only check on email addresses, and on a copy that a mutation gets from the browser or by calling a listed query |
 
 The proofs take Stet's store and sign-in on trust. The screens, the countdown, the totals, notices, mail, invitations, closed stages and the limits on dates are only tested. The tests compare the mutations with a plain model, to the millisecond and in three time zones, and compare the whole server with it across restarts. They also try races, lost replies and crashes.
 

@@ -76,8 +76,9 @@ fn Studio.check_screens(self) {
   }
 }
 
-// secrets.stet proves that nobody can read a rival's title. This would also notice a copy of one.
-fn Studio.check_titles(self) {
+// secrets.stet proves that nobody can read a rival's title. This would also notice a copy of one,
+// or an email address, which no proof covers.
+fn Studio.check_secrets(self) {
   titles = ["Night Train", "Red Harvest", "Moonfall"]
   for who, it in @producers[..3] {
     replies = [
@@ -89,6 +90,7 @@ fn Studio.check_titles(self) {
     ]
 
     expect titles.filter(title => replies.any(reply => reply.contains(title))) == [titles[who]]
+    expect not replies.any(reply => reply.contains("@example.com"))
   }
 }
 
@@ -103,7 +105,7 @@ test "the server does what the plain model does" (first: u8, picks: Picks) with 
     for pick in [Pick { verb: :challenge, which: first }] + picks {
       studio.play_pick(pick)
       studio.check_screens()
-      studio.check_titles()
+      studio.check_secrets()
     }
   })
 }
