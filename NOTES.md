@@ -3,12 +3,16 @@
 ## Open questions
 The brief doesn't settle these. Each says what the app does for now.
 
-- **What if the second hold confirms while the first hasn't answered?** The challenge fails, since someone ahead didn't give way. The second hold can't jump the first, so it takes the challenge over for the days that it was asked about, with the same deadline. Confirming is therefore never a free bluff.
+- **May a producer challenge a production of their own?** Yes, and that lets them cheat a rival. They add to a challenge one spare day on which their other production is ahead, and can then defeat it whenever they like by booking just that day. The alternative is to refuse such a challenge if a rival is in line on any of its days, though two producers could still do this together.
+  - They can bluff. A rival gives way on 13 days, the challenge then fails, and they're first on all 13 with no commitment.
+  - They can keep a rival from challenging, since a day has one challenge at a time. Repeated every 48 hours, that keeps their first holds until the days are too near to challenge for.
+- **May a manager act on days that their own production is in line for?** Yes. So a producer who has been made a manager can call off a challenge that they have a part in, or remove the rivals ahead of them and book. The alternative is to refuse the promotion while they hold days, or to leave such days to another manager.
+- **Does disabling a producer end their challenge?** No. Those ahead still have to answer, and can lose their days to someone who can't sign in, unless a manager calls it off. The alternative is to call it off with the account.
+- **What if the second hold confirms while the first hasn't answered?** The challenge fails, since someone ahead didn't give way. The second hold can't jump the first, so it takes the challenge over for the days that it was asked about, with the same deadline. So it's booked unless someone ahead of it confirms too.
 - **Does a release stand if the challenge then fails?** Yes. It takes effect at once.
 - **Do the others still have to answer once someone has confirmed?** No, unless they're ahead of a hold that took the challenge over. They keep their places.
 - **Is third the last place in line?** Yes. A fourth hold on a day is refused.
-- **Does the time to answer skip weekends, or an outage of the server?** No. It's counted by the clock.
-- **May a manager call off a challenge that their own production has a part in?** Yes. So a producer who has been made a manager can withdraw a challenge, or avoid answering one.
+- **Does the time to answer skip weekends, or an outage of the server?** No. It's counted by the clock, so an outage that lasts past a deadline costs those ahead their days, even if they were never mailed. The alternative is to add the lost time, which would move a deadline.
 
 ## Rules that always hold
 
@@ -38,7 +42,7 @@ The brief doesn't settle these. Each says what the app does for now.
 ## Other rules that a user would notice
 - A production that's first in line can book at any time, with no challenge.
 - Booking a day ends the holds behind it. They don't come back if the booking is canceled.
-- Days can be held from today until three years ahead, by the studio's time zone. A day that has passed can't be held, released, booked or canceled.
+- Days can be held from today until three years ahead, by the studio's time zone. A day that has passed can't be held, released, booked or canceled, except that a challenge for it still runs its course, as after an outage or a change of time zone.
 - A request for several days is refused whole if one of them can't be had. The form for a new hold leaves those days out first.
 - A hold's screen opens with every day selected that can be acted on. Days that become available later don't join the selection by themselves.
 - A hold gets the rank that's free when it arrives, which may be later than the one that the form showed.

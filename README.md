@@ -26,7 +26,7 @@ These are proved for every mutation and job, including any that's added later. T
 - A challenged day's challenge is saved, is open, and was put to everyone ahead. An open challenge is on all of its days, and someone is still ahead on one of them.
 - Only a manager changes the stages and the house rules.
 
-The proofs about challenges start from saved days and challenges that agree. A new build tests that as it starts, and won't start if they don't. The rules go by producer, so they don't protect two productions of one producer from each other. Nor can they see a request, so that a mutation acts on just the days that were chosen is only tested.
+The proofs about challenges start from saved days and challenges that agree. A new build tests that as it starts, and won't start if they don't. The rules go by producer, so they don't protect two productions of one producer from each other. They also allow "someone ahead" to be the challenger's own producer, and "a manager" to have a production in line, and NOTES.md says how each can be abused. They can't see a request, so that a mutation acts on just the days that were chosen is only tested.
 
 These are proved for the functions that decide them:
 
@@ -37,7 +37,7 @@ These are proved for the functions that decide them:
 | A missed deadline books the challenger | From the deadline on, the job that settles an open challenge isn't refused, and books all of its days | That the job runs, even after a restart, is only tested. The proof doesn't rule out a panic |
 | Producers never see the name of a rival production or of its producer | Each way to read productions or names gives a producer the same answer whatever their rivals are called. The compiler checks that no other module can reach those tables, and that only the queries listed in main.stet, and adding or renaming a production, ask for a title or a name. Those two save nothing but the production | This is about what any reply is built from, and doesn't compare whole replies. Tests do that on fixed scenes, and look for a rival's title or email address on generated ones. They're the only check on email addresses, and on a copy that a mutation gets from the browser or by calling a listed query |
 
-The proofs take Stet's store and sign-in on trust. The screens, the countdown, the totals, notices, mail, invitations, closed stages and the limits on dates are only tested. The tests compare the mutations with a plain model, to the millisecond and in three time zones, and compare the whole server with it across restarts. They also try races, lost replies and crashes.
+The proofs take Stet's store and sign-in on trust. The screens, the countdown, the totals, notices, mail, invitations, closed stages and the limits on dates are only tested. The tests compare the mutations with a plain model, to the millisecond and in three time zones, and compare the whole server with it across restarts. They also try races, lost replies and crashes, and time the largest challenge on the built server.
 
 ## Where things are
 - src/day.stet is one day's line, and is the place to start reading. schedule.stet builds holds and challenges on it.
