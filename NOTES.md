@@ -8,11 +8,6 @@ The brief doesn't settle these. Each says what the app does for now.
   - They can keep a rival from challenging, since a day has one challenge at a time. Repeated every 48 hours, that keeps their first holds until the days are too near to challenge for.
 - **May a manager act on days that their own production is in line for?** Yes. So a producer who has been made a manager can call off a challenge that they have a part in, or remove the rivals ahead of them and book. The alternative is to refuse the promotion while they hold days, or to leave such days to another manager.
 - **Does disabling a producer end their challenge?** No. Those ahead still have to answer, and can lose their days to someone who can't sign in, unless a manager calls it off. The alternative is to call it off with the account.
-- **What if the second hold confirms while the first hasn't answered?** The challenge fails, since someone ahead didn't give way. The second hold can't jump the first, so it takes the challenge over for the days that it was asked about, with the same deadline. So it's booked unless someone ahead of it confirms too.
-- **Does a release stand if the challenge then fails?** Yes. It takes effect at once.
-- **Do the others still have to answer once someone has confirmed?** No, unless they're ahead of a hold that took the challenge over. They keep their places.
-- **Is third the last place in line?** Yes. A fourth hold on a day is refused.
-- **Does the time to answer skip weekends, or an outage of the server?** No. It's counted by the clock, so an outage that lasts past a deadline costs those ahead their days, even if they were never mailed. The alternative is to add the lost time, which would move a deadline.
 
 ## Rules that always hold
 
@@ -24,6 +19,7 @@ The brief doesn't settle these. Each says what the app does for now.
 
 ### The line
 - Each day's ranks run from one, with no gaps or ties. No production is in a day's line twice.
+- Third is the last place. A fourth hold on a day is refused.
 - Nobody jumps the line. A new hold joins at the back, and when one leaves, those behind it move up.
 - I lose my place only if I release it, I miss a deadline, someone ahead of me books the day, or a manager removes it.
 - A day is booked for one production at most, and only a manager can cancel that.
@@ -33,11 +29,14 @@ The brief doesn't settle these. Each says what the app does for now.
 - Only its own producer challenges for a production.
 - Everyone who is ahead of a challenger is asked, and can answer until the deadline.
 - A challenge fails only if someone ahead books one of its days or takes it over, or a manager calls it off.
+- A second hold that confirms can't jump the first, so it takes the challenge over, for the days that it was asked about and with the same deadline.
+- Once someone has confirmed, the others keep their places and needn't answer, unless they're ahead of a hold that took the challenge over.
+- A release takes effect at once, and stands if the challenge fails.
 - A challenge is won as soon as nobody is ahead on any of its days. No day is under a challenge that isn't open.
 - A challenger gets all the days that it asked for, or none of them.
 - It gets them only if everyone ahead releases or misses the deadline.
 - A late answer changes nothing. An answer at the very moment of the deadline is late.
-- A deadline never moves.
+- A deadline never moves. The time to answer is counted by the clock, even through a weekend or an outage.
 
 ## Other rules that a user would notice
 - A production that's first in line can book at any time, with no challenge.

@@ -39,6 +39,10 @@ These are proved for the functions that decide them:
 
 The proofs take Stet's store and sign-in on trust. The screens, the countdown, the totals, notices, mail, invitations, closed stages and the limits on dates are only tested. The tests compare the mutations with a plain model, to the millisecond and in three time zones, and compare the whole server with it across restarts. They also try races, lost replies and crashes, and time the largest challenge on the built server.
 
+## Limits
+- The time to answer runs on while the server is down. So an outage that lasts past a deadline costs those ahead their days, even if they were never mailed and had no way to answer.
+- The app can't stop two producers who act together. One can challenge for a rival's days and for a spare day on which the other is ahead. Once the rival has released, the other books that day, which defeats the challenge, and the challenger is first in line with no commitment.
+
 ## Where things are
 - src/day.stet is one day's line, and is the place to start reading. schedule.stet builds holds and challenges on it.
 - src/state.stet has the saved data and its rules, with day_rules.stet, challenge_rules.stet and agreement.stet. The longer proofs are in schedule_proofs.stet.
