@@ -1,7 +1,9 @@
 import calls { Edit }
 import server/scenarios { kill, start, wait }
+import ./activity
+import ./challenge_cards
 import ./main { play }
-import ./scenes { Cast, cast, lined_up }
+import ./scenes { Cast, cast, lined_up, producing }
 import ./studio { HouseRules }
 
 with scenarios
@@ -138,5 +140,63 @@ test "new house rules apply to the next challenge, and not to one that's open" {
     _ = bo.challenge(3, 3)
     wait(13h)
     expect bo.ranks(2, 8) == "2B22222"
+  })
+}
+
+// ## One producer on both sides
+
+test "a challenge can't include a day on which the producer's other production is ahead" {
+  play(() => {
+    Cast { ann, bo, .. } = cast()
+    day_shift = producing(ann.client, "Day Shift", ann.stage_id)
+    bo.hold(9, 21)
+    ann.hold(22, 22)
+    day_shift.hold(9, 22)
+    expect day_shift.challenge(9, 22) fails e
+      and e.message
+        == "Your own Night Train is ahead on Mar 22, 2027. You can release those days first, and then challenge."
+    expect bo.client.send(Server.activity.list(none)).entries.map(it => it.what.name) == ["held"]
+
+    bo.give_way(day_shift.challenge(9, 21))
+    expect day_shift.ranks(9, 22) == "BBBBBBBBBBBBB2"
+  })
+}
+
+test "a production may challenge while its producer's other one is behind it, but not ahead" {
+  play(() => {
+    Cast { ann, bo, .. } = cast()
+    day_shift = producing(ann.client, "Day Shift", ann.stage_id)
+    ann.hold(9, 9)
+    bo.hold(10, 10)
+    day_shift.hold(9, 10)
+    ann.hold(10, 10)
+    expect day_shift.challenge(9, 9) fails e and e.message.starts_with("Your own Night Train")
+    bo.give_way(day_shift.challenge(10, 10))
+    expect [ann.ranks(9, 10), day_shift.ranks(9, 10)] == ["1-", "2B"]
+  })
+}
+
+test "a challenge isn't taken over from behind the producer's other production" {
+  play(() => {
+    Cast { manager, ann, bo, cy } = cast()
+    day_shift = producing(ann.client, "Day Shift", ann.stage_id)
+    bo.hold(9, 9)
+    ann.hold(10, 10)
+    day_shift.hold(9, 10)
+    cy.hold(9, 10)
+    id = cy.challenge(9, 10)
+    wait(1h + 30s)
+    before = manager.send(Server.challenge_cards.open())
+    expect day_shift.confirm(id) fails e
+      and e.message
+        == "Your own Night Train is ahead on Mar 10, 2027. You can release those days first, and then confirm."
+    expect manager.send(Server.challenge_cards.open()) == before
+
+    ann.release(10, 10)
+    day_shift.confirm(id)
+    wait(47h - 1m)
+    expect day_shift.ranks(9, 10) == "21"
+    wait(1m)
+    expect [bo.ranks(9, 10), day_shift.ranks(9, 10), cy.ranks(9, 10)] == ["--", "BB", "--"]
   })
 }
