@@ -41,6 +41,22 @@ pub fn starts_only_by_challenger(before: State, after: State, id: Str, user_id: 
       and made.wanted.holder.producer_id == user_id)
 }
 
+// A producer who was ahead of their own challenge could defeat it whenever they liked. This is only
+// about how one begins, since an earlier release may have saved such a challenge.
+pub fn starts_only_against_rivals(before: State, after: State, id: Str) -> Bool {
+  before.challenges.has(id)
+    or (after.challenges.get(id) is some(made) and has_only_rivals_ahead(after, made.wanted))
+}
+
+pub fn has_only_rivals_ahead(db: State, wanted: Hold) -> Bool {
+  wanted.dates.all(date => {
+    on = db.day(wanted.stage_id, date)
+    on.line.all(holder => {
+      not is_ahead(on, holder, wanted.holder) or holder.producer_id != wanted.holder.producer_id
+    })
+  })
+}
+
 // A challenger can't withdraw, and those ahead can't stop it without committing. The rules on days
 // say when a challenge may be won, and that only its own producer books a hold.
 pub fn ends_only_for_cause(before: State, after: State, id: Str, is_manager: Bool) -> Bool {
@@ -86,6 +102,7 @@ pub spec fn are_kept(
       or (is_all_or_nothing(after, id)
         and ends_only_once(before, after, id)
         and starts_only_by_challenger(before, after, id, user_id)
+        and starts_only_against_rivals(before, after, id)
         and ends_only_for_cause(before, after, id, is_manager))
   })
     and every key: (Text, Date) {

@@ -56,6 +56,11 @@ pub fn Model.challenge_on(self, day: Int) -> Fight? {
 
 fn Model.leads(self, who: Int, days: [Int]) -> Bool { days.all(it => @line(it).first() == who) }
 
+// Whether another production of the same producer is ahead on one of the days.
+fn Model.trails_own(self, who: Int, days: [Int]) -> Bool {
+  days.any(day => @line(day)[..(@line(day).find(who) else 0)].any(it => it % 3 == who % 3))
+}
+
 // An answer goes to whichever challenge has taken over the one that it names.
 fn Model.latest(self, target: Int) -> Int {
   if @challenges[target].ending is :taken_over(next) { @latest(next) } else { target }
@@ -68,6 +73,10 @@ fn Model.is_running(self, target: Int) -> Bool {
 pub fn Model.owed(self, who: Int, target: Int) -> List<Int> {
   found = @challenges[@latest(target)]
   found.days.filter(it => (@line(it).find(who) else 9) < (@line(it).find(found.who) else 0))
+}
+
+fn Model.may_answer(self, who: Int, target: Int) -> Bool {
+  @is_running(@latest(target)) and not @owed(who, target).is_empty()
 }
 
 // Gives the days that a production has to answer for in each open challenge, and the time left.
@@ -95,8 +104,9 @@ pub fn Model.allows(self, step: Step) -> Bool {
     :release => may_choose
     :book => may_choose and @leads(who, days)
     :challenge =>
-      holds and touched.is_empty() and not @leads(who, days) and @now + 48h <= @start_of(days[0])
-    :confirm | :give_way => @is_running(@latest(target)) and not @owed(who, target).is_empty()
+      holds and touched.is_empty() and not @leads(who, days) and not @trails_own(who, days) and @now + 48h <= @start_of(days[0])
+    :confirm => @may_answer(who, target) and not @trails_own(who, @owed(who, target))
+    :give_way => @may_answer(who, target)
     :remove => holds and touched.is_empty()
     :cancel => days.all(it => @booked.has(it)) and @leads(who, days)
     :call_off => @is_running(target)

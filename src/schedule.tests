@@ -98,9 +98,9 @@ fn producer_of(who: Int) -> Text { "producer {who % 3}" }
 // `ids` has the id of each of the model's challenges.
 data World { db: State, ids: List<Text> = [], model: Model }
 
-fn new_world(zone_name: Str, ahead_of_utc: Duration) -> World {
+fn new_world(zone: Zone, steps: [Step]) -> World {
   var db = state.empty()
-  db.settings.zone_name = zone_name
+  db.settings.zone_name = zone.zone_name
   db.stages.put("1", Stage { name: "Stage 1", area: 900, features: "" })
   for who in productions {
     db.put_production(
@@ -109,8 +109,12 @@ fn new_world(zone_name: Str, ahead_of_utc: Duration) -> World {
     )
   }
 
-  var world = World { db, model: Model { now: first_midnight + 9h, ahead_of_utc } }
-  for step in opening { world = world.after(step) else never }
+  var world = World {
+    db,
+    model: Model { now: first_midnight + 9h, ahead_of_utc: zone.ahead_of_utc },
+  }
+
+  for step in steps { world = world.after(step) else never }
   world
 }
 
@@ -167,7 +171,17 @@ fn World.after(self, step: Step) -> World? {
   next.model.apply(step)
   next.ids += next.db.challenges.all().keys().filter(id => not @ids.has(id))
   next.check_rows()
+  check_challengers_stay_committed(@db, next.db, tx.user_id)
   next
+}
+
+// Whatever the rules and the model allow, nothing that a producer does makes their challenge fail.
+fn check_challengers_stay_committed(before: State, after: State, user_id: Str) {
+  for (id, was) in before.challenges.all().to_list() {
+    if was.outcome is :open and was.wanted.holder.producer_id == user_id {
+      expect saved_challenge(after, id).outcome is :open | :won
+    }
+  }
 }
 
 fn World.check_rows(self) {
@@ -210,7 +224,7 @@ table Zone | zone_name: Str     | ahead_of_utc: Duration {
 
 test "the mutations do what the plain model does" (zone: Zone, first: u8, picks: Picks) {
   set_time_limit(5m)
-  var world = new_world(zone.zone_name, zone.ahead_of_utc)
+  var world = new_world(zone, opening)
   for pick in [Pick { verb: :challenge, which: first }] + picks {
     step =
       pick.among(world.model.tries(pick.verb).filter(it => world.model.allows(it))) else continue
@@ -223,7 +237,7 @@ test "the mutations do what the plain model does" (zone: Zone, first: u8, picks:
 test "they agree at each edge of a day and of a deadline, before and after a takeover" {
   set_time_limit(5m)
   zone = each(Zone.all)
-  var world = new_world(zone.zone_name, zone.ahead_of_utc)
+  var world = new_world(zone, opening)
   start = world.model.now
   steps = [Step { verb: :challenge, who: 2, days: [3, 4, 5] }, Step { verb: :confirm, who: 1 }]
   for step in steps[..each(0, 1, 2)] { world = world.after(step) else never }
@@ -231,5 +245,21 @@ test "they agree at each edge of a day and of a deadline, before and after a tak
   edges = [start + 48h] + [1, 2, 4].map(day => world.model.start_of(day))
   for moment in edges.flat_map(it => [it - 1ms, it, it + 1ms]) {
     (world.after(Step { verb: :wait, pause: moment - start }) else never).check_all()
+  }
+}
+
+// Nor do they often line up one producer's two productions, 0 and 3, with a rival's.
+test "they agree on each challenge and takeover, wherever a producer's productions are in line" {
+  set_time_limit(5m)
+  line: List<Int> = each([0, 3, 1], [0, 1, 3], [1, 0, 3])
+  other_line: List<Int> = each([2, 3, 1], [2, 1, 3], [3, 2, 0])
+  world = new_world(
+    :utc,
+    line.map(who => Step { verb: :place, who, days: [3] })
+      + other_line.map(who => Step { verb: :place, who, days: [4] }),
+  )
+
+  for step in world.model.tries(:challenge) {
+    if world.after(step) is some(challenged) { challenged.check_all() }
   }
 }

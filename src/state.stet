@@ -255,12 +255,20 @@ fn check_challenge_rules(before: State, after: State, edit tx: saved_state.Tx) {
     has_cause,
   )
 
+  is_against_rivals = all_challenges(
+    before,
+    after,
+    id => challenge_rules.starts_only_against_rivals(before, after, id),
+  )
+  tx.guard_rule("nobody challenges from behind a production of their own", is_against_rivals)
+
   if not tx.skips_proof {
     proved require if agreement.holds(before) { is_fixed }
     proved require if agreement.holds(before) { is_final }
     proved require if agreement.holds(before) { is_whole }
     proved require if agreement.holds(before) { is_own }
     proved require if agreement.holds(before) { has_cause }
+    proved require if agreement.holds(before) { is_against_rivals }
     proved require if agreement.holds(before) { agreement.holds(after) }
   }
 }

@@ -209,6 +209,22 @@ test "a challenge can't be saved as one that has already ended" {
   ) == "only its producer challenges for a production"
 }
 
+test "nobody challenges from behind a production of their own" {
+  sequel = Holder { production_id: "bo's sequel", producer_id: "bo" }
+  is_behind_it = each(true, false)
+  line: List<Holder> = if is_behind_it {
+    [holder("ann"), sequel, holder("bo")]
+  } else {
+    [holder("ann"), holder("bo"), sequel]
+  }
+
+  var before = State {}
+  set_days(edit before, in_line, Day { line })
+  expect broken_rule(before, "bo", db => {
+    set_challenge(edit db, :open, under_challenge, Day { ..under_challenge, line })
+  }) == if is_behind_it { "nobody challenges from behind a production of their own" } else { "" }
+}
+
 const without_cause = "a challenge fails only if someone ahead commits or a manager calls it off"
 
 test "a challenge doesn't fail with no day booked, unless a manager calls it off" {
