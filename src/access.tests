@@ -110,15 +110,16 @@ fn set_up_users(name: Str) -> Customer {
   manager.send(Server.holds.cancel_booking(film.days(10, 10)))
   manager.send(Server.holds.remove(film.days(11, 11)))
 
-  sequel = producing(producer, "The {name} returns", film.stage_id)
-  film.hold(20, 23)
-  sequel.hold(20, 23)
-  film.confirm(sequel.challenge(20, 20))
-  film.give_way(sequel.challenge(21, 21))
-  manager.send(Server.challenges.call_off(sequel.challenge(22, 22)))
-  _ = sequel.challenge(23, 23)
+  rival = producing(joined("rival-{name}"), "Against {name}", film.stage_id)
+  film.hold(20, 21)
+  rival.hold(20, 23)
+  film.hold(22, 23)
+  film.confirm(rival.challenge(20, 20))
+  film.give_way(rival.challenge(21, 21))
+  manager.send(Server.challenges.call_off(film.challenge(22, 22)))
+  _ = film.challenge(23, 23)
   Customer {
-    people: [producer],
+    people: [producer, rival.client],
     staff: [copy manager],
     staff_only: [
       "/_calls/ledger/*", "/_calls/people/*", "/_calls/stages/*", "/_calls/studio/*",

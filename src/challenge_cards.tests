@@ -1,7 +1,7 @@
 import test_tabs { css, role }
 import server/scenarios { becomes_true, wait }
 import ./main { play }
-import ./scenes { Cast, lined_up, producing }
+import ./scenes { Cast, lined_up }
 
 with scenarios
 
@@ -135,16 +135,5 @@ test "an answer that's on its way counts, though a takeover overtakes it" with t
     wait(3s)
     expect ann.ranks(8, 10) == "11B"
     expect tab.texts(css(".ended .badge"))[0] == "Someone ahead booked"
-  })
-}
-
-test "a producer on both sides of a challenge gets a card for each production" {
-  play(() => {
-    Cast { ann, .. } = lined_up()
-    sequel = producing(ann.client, "Night Train II", ann.stage_id)
-    sequel.hold(8, 8)
-    ann.give_way(sequel.challenge(8, 8))
-    expect ann.client.send(Server.challenge_cards.ended()).map(card => card.production_id)
-      == [sequel.production_id, ann.production_id]
   })
 }

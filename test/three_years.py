@@ -46,12 +46,15 @@ def client(site):
     return call
 
 
-def open_studio(site, log_path):
-    manager = wait_for(lambda: sign_in(site, "manager@example.com"))
-    manager("people/invite", name="Ann", email="ann@example.com", role="producer")
-    link = wait_for(lambda: re.search(r"/reset#([\w-]+)", open(log_path).read()))
-    client(site)("reset/set_password", code=link[1], password=PASSWORD)
-    return manager, sign_in(site, "ann@example.com")
+def invite(site, log_path, manager, name):
+    def codes():
+        return re.findall(r"/reset#([\w-]+)", open(log_path).read())
+
+    earlier = len(codes())
+    manager("people/invite", name=name, email=f"{name}@example.com", role="producer")
+    code = wait_for(lambda: codes()[earlier:])[0]
+    client(site)("reset/set_password", code=code, password=PASSWORD)
+    return sign_in(site, f"{name}@example.com")
 
 
 def three_years(client):
@@ -63,56 +66,57 @@ def add_stage(manager, name):
     return manager("stages/add", details={"name": name, "area": 900, "features": ""})
 
 
-def play_longest_holds(manager, ann):
+def play_longest_holds(manager, ann, bo, cy):
     dates = three_years(ann)
-    first, second, third = (ann("productions/add", title=title) for title in "ABC")
+    line = [(who, who("productions/add", title=title)) for who, title in zip((cy, bo, ann), "ABC")]
+    (_, first), (_, second), _ = line
     for number in range(STAGES):
         stage = add_stage(manager, f"{number}")
-        for production in (first, second, third):
+        for who, production in line:
             choice = {"production_id": production, "stage_id": stage, "dates": dates}
-            ann("holds/place", choice=choice)
+            who("holds/place", choice=choice)
         challenge = ann("challenges/make", choice=choice)
-        ann("challenges/confirm", id=challenge, production_id=second)
-        assert len(ann("challenge_cards/open")) == 2
-        assert ann("challenges/release", id=challenge, production_id=first) == dates
+        bo("challenges/confirm", id=challenge, production_id=second)
+        assert [len(who("challenge_cards/open")) for who in (cy, bo, ann)] == [1, 1, 0]
+        assert cy("challenges/release", id=challenge, production_id=first) == dates
 
     ledger = manager("ledger/rows", with_past=True)
     rows = [(row["title"], row["status"], row["days"]) for row in ledger]
     assert rows == [("B", "Firm booking", len(dates))] * STAGES, rows
-    assert [len(holding["days"]) for holding in ann("holdings/mine")] == [len(dates)] * STAGES
+    assert [len(holding["days"]) for holding in bo("holdings/mine")] == [len(dates)] * STAGES
 
 
-def play_widest_challenge(manager, ann):
+def play_widest_challenge(manager, ann, bo):
     """Challenges for three years, with two different productions ahead on every day."""
     dates, stage = three_years(ann), add_stage(manager, "Crowded")
     shorts = [ann("productions/add", title=f"Short {number}") for number in range(2 * len(dates))]
     for production, date in zip(shorts, dates * 2):
         ann("holds/place", choice={"production_id": production, "stage_id": stage, "dates": [date]})
-    epic = ann("productions/add", title="Epic")
+    epic = bo("productions/add", title="Epic")
     choice = {"production_id": epic, "stage_id": stage, "dates": list(dates)}
-    ann("holds/place", choice=choice)
+    bo("holds/place", choice=choice)
 
     # Each call is made in three rounds, and its best time is kept, since the machine may be busy.
     best = {}
 
     def timed(who, name, /, **arguments):
         start = time.monotonic()
-        reply = {"manager": manager, "ann": ann}[who](name, **arguments)
+        reply = {"manager": manager, "ann": ann, "bo": bo}[who](name, **arguments)
         best[who, name] = min(time.monotonic() - start, best.get((who, name), math.inf))
         return reply
 
     for number in range(3):
-        challenge = timed("ann", "challenges/make", choice=choice)
+        challenge = timed("bo", "challenges/make", choice=choice)
         timed("ann", "challenges/release", id=challenge, production_id=shorts[2 * number])
         timed("manager", "ledger/rows", with_past=True)
         timed("manager", "stages/set_closed", id=stage, is_closed=number % 2 == 0)
-        for who in ("manager", "ann"):
+        for who in ("manager", "ann", "bo"):
             timed(who, "challenge_cards/open")
             timed(who, "calendar/weeks")
         timed("ann", "holdings/mine")
         timed("ann", "activity/list")
         timed("ann", "challenges/confirm", id=challenge, production_id=shorts[2 * number + 1])
-        for who in ("manager", "ann"):
+        for who in ("manager", "ann", "bo"):
             timed(who, "challenge_cards/ended")
         choice["dates"].remove(dates[2 * number + 1])
 
@@ -128,9 +132,11 @@ with open("server.log", "w") as log:
     program = os.environ["PROGRAM"]
     server = subprocess.Popen([program], env=os.environ | settings, stdout=log, stderr=log)
     try:
-        manager, ann = open_studio(os.environ["URL"].rstrip("/"), log.name)
-        play_longest_holds(manager, ann)
-        play_widest_challenge(manager, ann)
+        site = os.environ["URL"].rstrip("/")
+        manager = wait_for(lambda: sign_in(site, "manager@example.com"))
+        ann, bo, cy = (invite(site, log.name, manager, name) for name in ("ann", "bo", "cy"))
+        play_longest_holds(manager, ann, bo, cy)
+        play_widest_challenge(manager, ann, bo)
     finally:
         server.terminate()
         server.wait()
