@@ -3,9 +3,6 @@
 ## Open questions
 The brief doesn't settle these. Each says what the app does for now.
 
-- **May a producer challenge a production of their own?** Yes, and that lets them cheat a rival. They add to a challenge one spare day on which their other production is ahead, and can then defeat it whenever they like by booking just that day. The alternative is to refuse such a challenge if a rival is in line on any of its days, though two producers could still do this together.
-  - They can bluff. A rival gives way on 13 days, the challenge then fails, and they're first on all 13 with no commitment.
-  - They can keep a rival from challenging, since a day has one challenge at a time. Repeated every 48 hours, that keeps their first holds until the days are too near to challenge for.
 - **May a manager act on days that their own production is in line for?** Yes. So a producer who has been made a manager can call off a challenge that they have a part in, or remove the rivals ahead of them and book. The alternative is to refuse the promotion while they hold days, or to leave such days to another manager.
 - **Does disabling a producer end their challenge?** No. Those ahead still have to answer, and can lose their days to someone who can't sign in, unless a manager calls it off. The alternative is to call it off with the account.
 
@@ -27,7 +24,8 @@ The brief doesn't settle these. Each says what the app does for now.
 
 ### Challenges
 - Only its own producer challenges for a production.
-- Everyone who is ahead of a challenger is asked, and can answer until the deadline.
+- No production becomes a challenger, by a challenge or by a takeover, while its own producer has another ahead of it on any of those days.
+- Everyone who is ahead of a challenger is asked, and can answer until the deadline. A confirmation is refused only if it would break the rule above, and the challenge then stays as it was.
 - A challenge fails only if someone ahead books one of its days or takes it over, or a manager calls it off.
 - A second hold that confirms can't jump the first, so it takes the challenge over, for the days that it was asked about and with the same deadline.
 - Once someone has confirmed, the others keep their places and needn't answer, unless they're ahead of a hold that took the challenge over.
@@ -47,6 +45,7 @@ The brief doesn't settle these. Each says what the app does for now.
 - A hold gets the rank that's free when it arrives, which may be later than the one that the form showed.
 - Those ahead get 48 hours to answer, unless a manager sets another time, from 1 to 168 hours.
 - A challenge's deadline has to come by the start of its first day, so days that are very near can't be challenged for.
+- A challenge or a confirmation that's refused for the producer's own productions names each one that's ahead, with its days, and says to release those first. Such a challenge that an earlier release saved runs on.
 - A day has one challenge at a time. A new hold can still join behind it.
 - A challenger can't withdraw, or release or book any of those days, until the challenge ends.
 - An answer covers only the challenged days. Booking any one of them defeats the challenge, and releasing some leaves the rest to answer for.
@@ -55,7 +54,7 @@ The brief doesn't settle these. Each says what the app does for now.
 - A manager has to call a challenge off before removing a hold on its days, and can't once the deadline has come.
 - A closed stage takes no new holds. Those that it has can still be booked and challenged.
 - A production can be renamed, but not removed.
-- Two producers may use the same title. One producer's productions line up, and can challenge each other, like any others.
+- Two producers may use the same title. One producer's productions line up like any others, and one may challenge while another is behind it.
 - Disabling a producer leaves their holds in line until a manager removes them. One who is made a manager keeps their productions, but can't add more.
 - Mail names the stage and the dates, and never a production. It gives a deadline in the studio's time zone, where the page gives it in the reader's.
 - Mail that lets a producer off some days says that no answer is needed only if they owe none when it's sent. Otherwise it gives their nearest deadline, and the days that it's for.

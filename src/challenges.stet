@@ -2,25 +2,37 @@
 import calls
 import error
 import time { Date }
-import server/backend { Staff, Tx }
+import server/backend { Staff, Tx, User }
 import ../share/wording
 import ./access
 import ./agreement
 import ./day { Day, Holder }
 import ./day_rules
 import ./holds { Choice }
-import ./schedule
+import ./schedule { BehindOwn }
 import ./state { Challenge, Hold, State }
 import ./studio
 
 // The challenger is committed from here on, and is booked if the challenge is won.
-export mutation make(edit db: State, edit tx: Tx, choice: Choice) -> Text {
+export mutation make(user: User, edit db: State, edit tx: Tx, choice: Choice) -> Text {
   hold = holds.own_hold(db, tx, choice)
   deadline = tx.now + db.settings.answer_time()
   check_ends_in_time(db, hold, deadline)
   id = tx.new_id()
-  schedule.challenge(edit db, id, hold, deadline, tx.now)
+  schedule.challenge(edit db, id, hold, deadline, tx.now) catch BehindOwn(behind) {
+    refuse_behind_own(db, user, behind, "challenge")
+  }
+
   id
+}
+
+// This always fails, so the titles only go into the refusal, and the change saves nothing.
+fn refuse_behind_own(db: State, user: User, behind: BehindOwn, verb: Str) -> never {
+  sentences = behind.holds.map(hold => {
+    "Your own {access.title(db, user, hold.holder)} is ahead on {wording.date_list(hold.dates)}."
+  })
+
+  fail calls.invalid("{sentences.join(" ")} You can release those days first, and then {verb}.")
 }
 
 // Those ahead get their whole time to answer, so that has to be up before the days begin.
@@ -65,11 +77,25 @@ spec fn is_answered(
 }
 
 // An answer returns the days that it was for, which may be fewer than the page showed.
-export mutation confirm(edit db: State, edit tx: Tx, id: Text, production_id: Text) -> List<Date> {
-  claim if may_answer(old db, old tx.user_id, old tx.now, id, production_id) { succeeds }
+export mutation confirm(
+  user: User,
+  edit db: State,
+  edit tx: Tx,
+  id: Text,
+  production_id: Text,
+) -> List<Date> {
+  // It's refused only if the producer has another production ahead of it on one of those days.
+  claim if may_answer(old db, old tx.user_id, old tx.now, id, production_id) {
+    succeeds == is_answered(old db, old db, id, production_id, (day, holder) => {
+      day.line.all(
+        other => not day_rules.is_ahead(day, other, holder)
+          or other.producer_id != holder.producer_id
+      )
+    })
+  }
 
   // The challenge fails, and whoever confirmed is booked or has become the challenger.
-  claim if may_answer(old db, old tx.user_id, old tx.now, id, production_id) {
+  claim if may_answer(old db, old tx.user_id, old tx.now, id, production_id) and succeeds {
     db.challenges.row(id)?.outcome is some(:lost | :taken_over(_))
       and is_answered(
         old db,
@@ -81,7 +107,10 @@ export mutation confirm(edit db: State, edit tx: Tx, id: Text, production_id: Te
   }
 
   (current_id, hold) = days_to_answer_for(db, tx, id, production_id)
-  schedule.confirm(edit db, current_id, hold, tx.new_id(), tx.now)
+  schedule.confirm(edit db, current_id, hold, tx.new_id(), tx.now) catch BehindOwn(behind) {
+    refuse_behind_own(db, user, behind, "confirm")
+  }
+
   hold.dates
 }
 

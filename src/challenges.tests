@@ -1,4 +1,5 @@
 import calls { Edit }
+import test_tabs
 import server/scenarios { kill, start, wait }
 import ./activity
 import ./challenge_cards
@@ -198,5 +199,26 @@ test "a challenge isn't taken over from behind the producer's other production" 
     expect day_shift.ranks(9, 10) == "21"
     wait(1m)
     expect [bo.ranks(9, 10), day_shift.ranks(9, 10), cy.ranks(9, 10)] == ["--", "BB", "--"]
+  })
+}
+
+test "the refusal names each of the producer's productions that's ahead, and no rival"
+    with test_tabs {
+  play(() => {
+    Cast { ann, bo, .. } = cast()
+    (day_shift, pilot) = (
+      producing(ann.client, "Day Shift", ann.stage_id),
+      producing(ann.client, "Pilot", ann.stage_id),
+    )
+    bo.hold(9, 9)
+    ann.hold(9, 10)
+    pilot.hold(10, 11)
+    day_shift.hold(9, 12)
+    tab = day_shift.open_hold()
+    tab.click("Challenge for 4 days")
+    tab.click("Commit and challenge")
+    expect tab.is_visible(
+      "Your own Night Train is ahead on Mar 9–10, 2027. Your own Pilot is ahead on Mar 10–11, 2027. You can release those days first, and then challenge."
+    )
   })
 }

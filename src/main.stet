@@ -23,6 +23,7 @@ import ./people
 import ./productions
 import ./routes
 import ./state { database }
+import ./challenges
 
 // Nothing but access.stet can read a saved title or name, so no query can show one to a rival.
 claim never uses private_rows.read_as except [state.State.read_production]
@@ -31,7 +32,7 @@ claim never uses state.State.read_production except [access.production]
 claim never uses state.State.read_name except [access.name]
 
 // No change or mail asks for one, and so could copy it. These are all queries, apart from the last
-// two, which claim to save nothing but the production.
+// three. The first of those always fails, and the others claim to save nothing but the production.
 claim never uses access.name except [
   account.me,
   holdings.one,
@@ -49,6 +50,7 @@ claim never uses access.production except [
   holdings.mine,
   ledger.rows,
   productions.mine,
+  challenges.refuse_behind_own,
   productions.add,
   productions.rename,
 ]

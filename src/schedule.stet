@@ -181,6 +181,9 @@ pub fn cancel_booking(edit db: State, hold: Hold, now: Moment) {
 // ## Challenges
 // No answer is saved as such. Whoever is still ahead of the challenger has yet to give one.
 
+// Why a production can't become a challenger: these holds of the same producer are ahead of it.
+pub data BehindOwn { holds: List<Hold> }
+
 pub fn challenge(edit db: State, id: Str, wanted: Hold, deadline: Moment, now: Moment) {
   claim if succeeds { is_lawful(old db, db, wanted.holder.producer_id, false, now) }
   claim if succeeds and deadline == now + db.settings.answer_time() {
@@ -192,7 +195,7 @@ pub fn challenge(edit db: State, id: Str, wanted: Hold, deadline: Moment, now: M
     :challenge(Contest { challenge_id: id, challenger: wanted.holder, deadline }),
     wanted,
     now,
-  ) and is_behind(old db, wanted) {
+  ) and is_behind(old db, wanted) and challenge_rules.has_only_rivals_ahead(old db, wanted) {
     succeeds
   }
 
@@ -204,6 +207,9 @@ pub fn challenge(edit db: State, id: Str, wanted: Hold, deadline: Moment, now: M
   if asked.is_empty() {
     fail calls.invalid("Nobody is ahead of you on those days, so you can book them now.")
   }
+
+  own = asked.filter(it => it.holder.producer_id == wanted.holder.producer_id)
+  if not own.is_empty() { fail BehindOwn { holds: own } }
 
   prove every date in wanted.dates {
     every holder in db.day_at((wanted.stage_id, date)).line {
@@ -226,8 +232,11 @@ pub fn confirm(edit db: State, id: Str, hold: Hold, new_id: Str, now: Moment) {
   proved require is_answer(db, id, hold)
   claim if succeeds { is_lawful(old db, db, hold.holder.producer_id, false, now) }
   claim if succeeds { is_orderly(old db, db, hold.holder.producer_id, false, now) }
-  claim if agreement.holds(old db) and is_running(old db, id, now) { succeeds }
   claim if agreement.holds(old db) and is_running(old db, id, now) {
+    succeeds == challenge_rules.has_only_rivals_ahead(old db, hold)
+  }
+
+  claim if agreement.holds(old db) and is_running(old db, id, now) and succeeds {
     db.challenges.row(id)?.outcome is some(:lost | :taken_over(_)) and every date in hold.dates {
       day = db.day_at((hold.stage_id, date))
       day.is_booked_for(hold.holder) or day.is_challenger(hold.holder)
@@ -285,6 +294,10 @@ pub fn holds_ahead(db: State, wanted: Hold) -> List<Hold> {
     }
   }
 
+  claim every hold in result {
+    any date in wanted.dates { db.day(wanted.stage_id, date).ahead_of(wanted.holder).has(hold.holder) }
+  }
+
   // Each day is read only once, since there may be twice as many holders as days.
   places = wanted.dates.flat_map(date => {
     db.day(wanted.stage_id, date).ahead_of(wanted.holder).map(holder => (holder, date))
@@ -294,6 +307,7 @@ pub fn holds_ahead(db: State, wanted: Hold) -> List<Hold> {
   for done, (holder, date) in places {
     invariant found.is_empty() == (done == 0)
     invariant every place in places[..done] { found.has(place.0) }
+    invariant every other, _ in found { places.any(place => place.0 == other) }
 
     found.get_or_insert(holder, []).push(date)
   }

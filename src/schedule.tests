@@ -129,7 +129,7 @@ fn tx_for(step: Step, now: Moment) -> saved_state.Tx {
 // Returns the days that an answer was for.
 fn send(edit db: State, edit tx: saved_state.Tx, step: Step, ids: [Text]) -> List<Date> {
   match step.verb {
-    :confirm => return challenges.confirm(edit db, edit tx, ids[step.target], "{step.who}")
+    :confirm => return challenges.confirm(backend.fake_user(tx.user_id), edit db, edit tx, ids[step.target], "{step.who}")
     :give_way => return challenges.release(edit db, edit tx, ids[step.target], "{step.who}")
     :call_off => challenges.call_off_as_staff(edit db, tx, ids[step.target])
     :settle => challenges.settle(edit db, edit tx, ids[step.target])
@@ -145,7 +145,7 @@ fn send_choice(edit db: State, edit tx: saved_state.Tx, verb: Verb, choice: Choi
     :place => holds.place(edit db, edit tx, choice)
     :release => holds.release(edit db, edit tx, choice)
     :book => holds.book(edit db, edit tx, choice)
-    :challenge => _ = challenges.make(edit db, edit tx, choice)
+    :challenge => _ = challenges.make(backend.fake_user(tx.user_id), edit db, edit tx, choice)
     :remove => remove_hold(edit db, holds.any_hold(db, tx, choice), tx.now)
     else => cancel_booking(edit db, holds.any_hold(db, tx, choice), tx.now)
   }

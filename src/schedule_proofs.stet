@@ -134,6 +134,7 @@ spec fn has_begun(
     and to.challenges.row(id) is some(made)
     and identical(made, Challenge { wanted, asked: made.asked, deadline })
     and agreement.waits_for_someone(to, id)
+    and challenge_rules.has_only_rivals_ahead(to, wanted)
     and every date in wanted.dates { agreement.is_accounted_for(to, (wanted.stage_id, date)) }
 }
 
