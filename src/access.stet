@@ -1,12 +1,15 @@
 // Who may see and do what. Queries and mutations ask here, and don't test the user themselves.
 // Most of what's only for managers takes `Staff` instead.
 import calls
-import server/backend { User }
+import server/backend { Tx, User }
 import ./day { Holder }
 import ./roles { Role }
 import ./state { Challenge, Production, State }
 
 pub fn is_manager(user: User) -> Bool { user.role >= Role.manager.rank() }
+
+// `tx.role` is from when the request began, and its sender may have been made a manager since.
+pub fn current_role(tx: Tx) -> Int { tx.members.get(tx.user_id)?.role else tx.role }
 
 pub fn check_may_see_all(user: User) {
   if not is_manager(user) {

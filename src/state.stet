@@ -17,6 +17,7 @@ import ./day { Day, Holder }
 import ./day_rules { DayChange }
 import ./notices
 import ./roles { Role }
+import ./stakes
 
 // A form shows the message that follows each `where`.
 pub type UserName = Text
@@ -168,6 +169,7 @@ pub State is saved_state.Stored {
 
     check_day_rules(before, after, edit tx)
     check_challenge_rules(before, after, edit tx)
+    check_manager_rules(before, after, edit tx)
   }
 
   // This runs after `rules`, and on all the rows when a new build starts.
@@ -271,6 +273,23 @@ fn check_challenge_rules(before: State, after: State, edit tx: saved_state.Tx) {
     proved require if agreement.holds(before) { is_against_rivals }
     proved require if agreement.holds(before) { agreement.holds(after) }
   }
+}
+
+// These are about how someone comes to be in line and a manager, since an earlier release may have
+// saved someone who is both.
+fn check_manager_rules(before: State, after: State, edit tx: saved_state.Tx) {
+  has_no_stake = tx.members.new_roles().all(given => {
+    given.role < Role.manager.rank() or stakes.find(after, given.id, tx.now) is none
+  })
+
+  kept_promotions =
+    tx.keeps_rule("nobody becomes a manager with days or a challenge to come", has_no_stake)
+  proved require kept_promotions
+
+  is_producer = access.current_role(tx) < Role.manager.rank()
+  only_producers_join = all_days(before, after, tx, it => it.adds_only(_ => is_producer))
+  kept_lines = tx.keeps_rule("no manager joins a line", only_producers_join)
+  proved require kept_lines
 }
 
 fn all_challenges(before: State, after: State, rule: fn(Str) -> Bool) -> Bool {

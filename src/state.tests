@@ -1,6 +1,9 @@
 // These tests break each rule in `State.rules` on purpose. The mutations never do, so nothing else
 // would notice if a rule were weakened or removed.
-import ./day { Contest, booked_for, challenged_by, contest_by, deadline, holder, penciled, start }
+import ./day {
+  Contest, Status, booked_for, challenged_by, contest_by, deadline, holder, penciled, start,
+}
+import ./model { first_midnight }
 import ./scenes { march }
 
 pub fn empty() -> State { State {} }
@@ -59,7 +62,7 @@ test "a production is never removed" {
 // Returns the rule that stops `user_id` from changing a day in this way.
 fn day_rule(user_id: Str, old_day: Day, new_day: Day, now: Moment = start) -> Text {
   var before = State {}
-  for name in ["ann", "bo"] {
+  for name in ["ann", "bo", "manager"] {
     before.put_production(holder(name), Production { title: "A film" })
   }
 
@@ -82,6 +85,12 @@ test "nobody can put a production in line by calling it their own" {
   borrowed = Holder { production_id: each("ann's film", "nobody's film"), producer_id: "bo" }
   expect day_rule("bo", Day {}, Day { line: [borrowed] })
     == "only its producer puts a production in line"
+}
+
+test "no manager joins a line, but one who is already in it can leave or book" {
+  line = penciled(["manager"])
+  expect day_rule("manager", Day {}, line) == "no manager joins a line"
+  expect day_rule("manager", line, each(Day {}, booked_for("manager"))) == ""
 }
 
 test "nobody loses their place unfairly" {
@@ -274,6 +283,39 @@ test "a challenge is only taken over by someone ahead, for all the days that the
 
     set_days(edit db, taken, if takes_both { taken } else { line })
   }) == if takes_both and names[1] == "cy" { "" } else { without_cause }
+}
+
+// ## Roles
+
+// Returns the rule that stops someone from being given the role on March 9, once `set_up` has saved
+// their rows.
+fn promotion_rule(role: Role, set_up: fn(edit State, Holder)) -> Text {
+  var db = State {}
+  var tx = saved_state.fake_tx("manager", first_midnight + 24h * 8, Role.manager.rank())
+  member = members.add_account(edit tx, "di@example.com", members.no_password(), database)
+  set_up(edit db, Holder { production_id: "di's film", producer_id: member.id })
+  members.set_role(edit tx, member.id, role.rank(), members.allowed_by_app(), database)
+  saved_state.run_rules(db, db, edit tx)
+  if tx.broken_rule is some(rule) { "{rule.text()}" } else { "" }
+}
+
+const with_a_stake = "nobody becomes a manager with days or a challenge to come"
+
+test "nobody becomes a manager with a day to come" {
+  (role, date, status) = (each(Role.all), each(8, 9, 10), each(Status.penciled, :booked))
+  expect promotion_rule(role, (db, di) => db.days.put(("1", march(date)), Day {
+    line: [di],
+    status,
+  })) == if role is :manager and date >= 9 { with_a_stake } else { "" }
+}
+
+test "nobody becomes a manager with a part in an open challenge" {
+  (outcome, is_challenger) = (each(Outcome.open, :won), each(true, false))
+  expect promotion_rule(:manager, (db, di) => {
+    (hers, bos) = (Hold { ..both_days("bo"), holder: di }, both_days("bo"))
+    (wanted, asked) = if is_challenger { (hers, bos) } else { (bos, hers) }
+    db.challenges.put("1", Challenge { wanted, asked: [asked], deadline, outcome })
+  }) == if outcome is :open { with_a_stake } else { "" }
 }
 
 // ## Invariants
