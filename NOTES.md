@@ -3,7 +3,6 @@
 ## Open questions
 The brief doesn't settle these. Each says what the app does for now.
 
-- **May a manager act on days that their own production is in line for?** Yes. So a producer who has been made a manager can call off a challenge that they have a part in, or remove the rivals ahead of them and book. The alternative is to refuse the promotion while they hold days, or to leave such days to another manager.
 - **Does disabling a producer end their challenge?** No. Those ahead still have to answer, and can lose their days to someone who can't sign in, unless a manager calls it off. The alternative is to call it off with the account.
 
 ## Rules that always hold
@@ -13,6 +12,8 @@ The brief doesn't settle these. Each says what the app does for now.
 - A **producer** adds their own productions. For those alone, they place holds, release them, book them, challenge, and answer challenges. They see their rank on each day, and the time left to answer.
 - A producer never sees the name of a rival production, or of its producer. They see only that a place is taken, or that a day is booked or under challenge.
 - A **manager** lists the stages, sets the studio's time zone and the time to answer, and invites people. They see every hold, booking and challenge, by name. They can remove a hold, cancel a booking or call off a challenge, but can't hold, book or answer for anyone else.
+- Nobody becomes a manager while a production of theirs holds or is booked for a day from today on, or has a part in an open challenge.
+- No manager joins a line, or is offered a hold.
 
 ### The line
 - Each day's ranks run from one, with no gaps or ties. No production is in a day's line twice.
@@ -55,6 +56,9 @@ The brief doesn't settle these. Each says what the app does for now.
 - A closed stage takes no new holds. Those that it has can still be booked and challenged.
 - A production can be renamed, but not removed.
 - Two producers may use the same title. One producer's productions line up like any others, and one may challenge while another is behind it.
-- Disabling a producer leaves their holds in line until a manager removes them. One who is made a manager keeps their productions, but can't add more.
+- Disabling a producer leaves their holds in line until a manager removes them.
+- A production that a challenge was put to has a part in it until it ends, even after releasing its days. A promotion that's refused says whether days or a challenge are in the way.
+- A producer who is made a manager keeps their productions, but can't add more. They have them back in full use if they're made a producer again.
+- A manager who has days from an earlier release can still release, book, challenge and answer for them.
 - Mail names the stage and the dates, and never a production. It gives a deadline in the studio's time zone, where the page gives it in the reader's.
 - Mail that lets a producer off some days says that no answer is needed only if they owe none when it's sent. Otherwise it gives their nearest deadline, and the days that it's for.

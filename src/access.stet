@@ -70,6 +70,10 @@ pub fn check_may_produce(user: User) {
   }
 }
 
+pub fn check_may_hold(role: Int) {
+  if role >= Role.manager.rank() { fail calls.forbidden("A manager can't place a hold.") }
+}
+
 // ## Challenges
 
 // Gives the newest first. A manager may see them all, and a producer those that they have a part

@@ -100,6 +100,7 @@ fn set_up_users(name: Str) -> Customer {
   (producer, signed_out, manager) = (joined(name), joined("old-{name}"), signed_in("manager"))
   expect signed_out.post("/_calls/sign_out", "").status() == 204
   (leaver, leaver_id) = invited("left-{name}", :manager)
+  manager.send(Server.people.set_role(invited("new-{name}").1, :manager))
   film = producing(producer, "Untitled {name}", add_stage(manager, "Stage {name.size}"))
   renaming = Edit<Title>.of("Untitled {name}", "The {name}")
   _ = producer.send(Server.productions.rename(film.production_id, renaming))

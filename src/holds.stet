@@ -19,6 +19,7 @@ pub data Choice { production_id: Text, stage_id: Text, dates: Dates }
 
 export mutation place(edit db: State, edit tx: Tx, choice: Choice) {
   hold = own_hold(db, tx, choice)
+  access.check_may_hold(access.current_role(tx))
   stage = stages.find(db, hold.stage_id)
   if stage.is_closed { fail calls.invalid("{stage.name} is closed to new holds.") }
   schedule.place(edit db, hold, tx.now)

@@ -4,6 +4,8 @@
 // Productions are numbered from 0 to 3, and 0 and 3 have the same producer.
 pub const productions: List<Int> = [0, 1, 2, 3]
 
+fn share_producer(one: Int, other: Int) -> Bool { one % 3 == other % 3 }
+
 // Days are counted from March 1, 2027. The last of these is just too far ahead until March 2.
 pub const days_played: List<Int> = [3, 4, 5, 1097]
 
@@ -19,6 +21,7 @@ pub type Verb =
   | remove
   | cancel
   | call_off
+  | promote  // The producer is made a manager, and then a producer again.
   | settle
   | wait
 
@@ -32,7 +35,14 @@ pub data Step {
 }
 
 pub type Ending = open | won | lost | taken_over(Int) | called_off
-pub data Fight { who: Int, days: List<Int>, deadline: Moment, ending: Ending = :open }
+
+pub data Fight {
+  who: Int,
+  days: List<Int>,
+  asked: List<Int>,
+  deadline: Moment,
+  ending: Ending = :open,
+}
 
 pub data Model {
   now: Moment,
@@ -56,9 +66,13 @@ pub fn Model.challenge_on(self, day: Int) -> Fight? {
 
 fn Model.leads(self, who: Int, days: [Int]) -> Bool { days.all(it => @line(it).first() == who) }
 
+fn Model.ahead_of(self, who: Int, days: [Int]) -> List<Int> {
+  days.flat_map(day => @line(day)[..(@line(day).find(who) else 0)])
+}
+
 // Whether another production of the same producer is ahead on one of the days.
 fn Model.trails_own(self, who: Int, days: [Int]) -> Bool {
-  days.any(day => @line(day)[..(@line(day).find(who) else 0)].any(it => it % 3 == who % 3))
+  @ahead_of(who, days).any(it => share_producer(it, who))
 }
 
 // An answer goes to whichever challenge has taken over the one that it names.
@@ -91,6 +105,12 @@ pub fn Model.asked_of(self, who: Int) -> List<(List<Int>, Duration)> {
   found
 }
 
+fn Model.has_stake(self, who: Int) -> Bool {
+  in_line = days_played.filter(it => not @is_past(it)).flat_map(it => @line(it))
+  in_challenges = @challenges.filter(it => it.ending is :open).flat_map(it => it.asked + [it.who])
+  (in_line + in_challenges).any(it => share_producer(it, who))
+}
+
 pub fn Model.allows(self, step: Step) -> Bool {
   Step { who, days, target, .. } = step
   if days.any(it => @is_past(it) or @now < @start_of(it - 1096)) { return false }
@@ -103,13 +123,17 @@ pub fn Model.allows(self, step: Step) -> Bool {
       in_time and not days.any(it => @booked.has(it) or @line(it).has(who) or @line(it).size == 3)
     :release => may_choose
     :book => may_choose and @leads(who, days)
-    :challenge =>
-      holds and touched.is_empty() and not @leads(who, days) and not @trails_own(who, days) and @now + 48h <= @start_of(days[0])
+    :challenge => holds
+      and touched.is_empty()
+      and not @leads(who, days)
+      and not @trails_own(who, days)
+      and @now + 48h <= @start_of(days[0])
     :confirm => @may_answer(who, target) and not @trails_own(who, @owed(who, target))
     :give_way => @may_answer(who, target)
     :remove => holds and touched.is_empty()
     :cancel => days.all(it => @booked.has(it)) and @leads(who, days)
     :call_off => @is_running(target)
+    :promote => not @has_stake(who)
     :settle => @challenges[target].ending is :open and not @is_running(target)
     :wait => true
   }
@@ -121,6 +145,7 @@ pub fn Model.tries(self, verb: Verb) -> List<Step> {
   match verb {
     :wait => @pauses().map(pause => Step { verb, pause })
     :call_off => targets.map(target => Step { verb, target })
+    :promote => productions.map(who => Step { verb, who })
     // The store only runs the job on a challenge that's open.
     :settle =>
       targets.filter(it => @challenges[it].ending is :open).map(target => Step { verb, target })
@@ -158,10 +183,12 @@ pub fn Model.apply(edit self, step: Step) {
     }
     :release | :remove | :cancel => @leave(who, days)
     :book => @book(who, days)
-    :challenge => @challenges.push(Fight { who, days, deadline: @now + 48h })
+    :challenge =>
+      @challenges.push(Fight { who, days, asked: @ahead_of(who, days), deadline: @now + 48h })
     :confirm => @confirm(who, @owed(who, target), @latest(target))
     :give_way => @leave(who, @owed(who, target))
     :call_off => @challenges[target].ending = :called_off
+    :promote => {}
     :settle => @book(@challenges[target].who, copy @challenges[target].days)
     :wait => @now += step.pause
   }
@@ -188,5 +215,10 @@ fn Model.leave(edit self, who: Int, days: [Int]) {
 fn Model.confirm(edit self, who: Int, days: [Int], target: Int) {
   if @leads(who, days) { return @book(who, days) }
   @challenges[target].ending = :taken_over(@challenges.size)
-  @challenges.push(Fight { who, days, deadline: @challenges[target].deadline })
+  @challenges.push(Fight {
+    who,
+    days,
+    asked: @ahead_of(who, days),
+    deadline: @challenges[target].deadline,
+  })
 }

@@ -1,12 +1,10 @@
 import test_tabs { css }
 import server/scenarios { wait }
 import ../share/wording
-import ./account { signed_in }
 import ./activity
 import ./challenges
 import ./holds
 import ./main { play }
-import ./people
 import ./scenes { Cast, Producer, cast, lined_up }
 
 with scenarios
@@ -51,17 +49,6 @@ test "producers are told what a manager has done" {
     expect told(ann) == "challenged Mar 10; let_off Mar 10; booked Mar 8; canceled Mar 8"
     expect told(bo) == "challenging Mar 10; called_off Mar 10; removed Mar 11"
     expect told(cy) == "moved_up Mar 11"
-  })
-}
-
-test "a challenger is told that it lost, even to a producer who has since been made a manager" {
-  play(() => {
-    Cast { manager, ann, cy, .. } = lined_up()
-    id = cy.challenge(9, 12)
-    listed = manager.send(Server.people.list()).first_where(it => it.name == "ann") else never
-    manager.send(Server.people.set_role(listed.id, :manager))
-    Producer { ..ann, client: signed_in("ann") }.confirm(id)
-    expect told(cy) == "challenging Mar 9–12; lost Mar 9–12"
   })
 }
 

@@ -5,6 +5,7 @@ import server/saved_state { Tx }
 import ./challenge_cards
 import ./challenges
 import ./day { Contest, Day, Holder, holder }
+import ./holds { Choice }
 import ./model { first_midnight }
 import ./notices
 import ./roles { Role }
@@ -72,4 +73,39 @@ test "a challenge from behind the producer's own production runs on to its deadl
     (db, tx) => challenges.settle(edit db, edit tx, "old"),
   )
   expect settled.day("1", march(9)).is_booked_for(sequel)
+}
+
+test "a manager who already has a day can release it, book it or challenge for it" {
+  (line, choice) = (
+    [holder("ann"), holder("bo")],
+    Choice { production_id: "ann's film", stage_id: "1", dates: [march(9)] },
+  )
+  released = changed(
+    lined_up(line),
+    tx_of("ann", :manager),
+    (db, tx) => holds.release(edit db, edit tx, choice),
+  )
+  expect released.day("1", march(9)).line == [holder("bo")]
+
+  booked = changed(
+    lined_up(line),
+    tx_of("ann", :manager),
+    (db, tx) => holds.book(edit db, edit tx, choice),
+  )
+  expect booked.day("1", march(9)).is_booked_for(holder("ann"))
+
+  challenging = changed(lined_up(line.reversed()), tx_of("ann", :manager), (db, tx) => {
+    _ = challenges.make(backend.fake_user("ann"), edit db, edit tx, choice)
+  })
+
+  expect challenging.day("1", march(9)).is_challenger(holder("ann"))
+}
+
+test "a challenger is told that it lost, even to a producer who has since been made a manager" {
+  after = changed(challenged([holder("ann"), holder("cy")]), tx_of("ann", :manager), (db, tx) => {
+    _ = challenges.confirm(backend.fake_user("ann"), edit db, edit tx, "old", "ann's film")
+  })
+
+  expect after.notices.all().under("cy").values().map(it => (it.what.name, it.hold.dates))
+    == [("lost", [march(9)])]
 }

@@ -3,6 +3,7 @@
 //
 // Nothing here sets a password or an address, since whoever can do that can sign in as anyone, and
 // read what's private to them. People choose their own passwords, by a link that's mailed to them.
+import calls
 import server/backend { After, Staff, Tx, User }
 import server/members
 import server/password_reset
@@ -11,6 +12,7 @@ import ./account { UserName }
 import ./account_mail
 import ./roles
 import ./roles { Role }
+import ./stakes
 import ./state { database, State }
 
 // If the role went to whoever joined first, a stranger could take over a new server. If no manager
@@ -60,8 +62,8 @@ data Invitation { name: UserName, email: Text, role: Role }
 Invitation is backend.Change {
   fn save(self, staff: Staff, edit db: State, edit tx: Tx) {
     member = password_reset.invite(edit tx, @email, members.as_staff(staff), database)
-    members.set_role(edit tx, member.id, @role.rank(), members.as_staff(staff), database)
     db.put_name(member.id, @name)
+    give_role(staff, db, edit tx, member.id, @role)
   }
 }
 
@@ -71,8 +73,23 @@ export mutation withdraw(staff: Staff, edit db: State, edit tx: Tx, id: Text) {
   db.remove_name(id)
 }
 
-export mutation set_role(staff: Staff, edit _db: State, edit tx: Tx, id: Text, role: Role) {
+export mutation set_role(staff: Staff, edit db: State, edit tx: Tx, id: Text, role: Role) {
+  give_role(staff, db, edit tx, id, role)
+}
+
+fn give_role(staff: Staff, db: State, edit tx: Tx, id: Str, role: Role) {
   members.set_role(edit tx, id, role.rank(), members.as_staff(staff), database)
+  if role is :manager { check_may_manage(db, id, tx.now) }
+}
+
+pub fn check_may_manage(db: State, id: Str, now: Moment) {
+  reason = match stakes.find(db, id, now) {
+    none => return
+    some(:days_to_come) => "holds or is booked for a day from today on"
+    some(:open_challenge) => "has a part in an open challenge"
+  }
+
+  fail calls.invalid("They can't be a manager while a production of theirs {reason}.")
 }
 
 // For someone who has left. They're signed out and can't sign in, and their rows stay.

@@ -195,7 +195,9 @@ pub fn challenge(edit db: State, id: Str, wanted: Hold, deadline: Moment, now: M
     :challenge(Contest { challenge_id: id, challenger: wanted.holder, deadline }),
     wanted,
     now,
-  ) and is_behind(old db, wanted) and challenge_rules.has_only_rivals_ahead(old db, wanted) {
+  )
+      and is_behind(old db, wanted)
+      and challenge_rules.has_only_rivals_ahead(old db, wanted) {
     succeeds
   }
 
@@ -295,7 +297,9 @@ pub fn holds_ahead(db: State, wanted: Hold) -> List<Hold> {
   }
 
   claim every hold in result {
-    any date in wanted.dates { db.day(wanted.stage_id, date).ahead_of(wanted.holder).has(hold.holder) }
+    any date in wanted.dates {
+      db.day(wanted.stage_id, date).ahead_of(wanted.holder).has(hold.holder)
+    }
   }
 
   // Each day is read only once, since there may be twice as many holders as days.

@@ -10,6 +10,7 @@ import ./holdings { Holding }
 import ./holds { Choice }
 import ./model { Model, Step, Verb, days_played, first_midnight, productions }
 import ./notice_mail
+import ./people
 import ./roles { Role }
 import ./scenes { march }
 import ./state { Notice, Production, Stage }
@@ -120,7 +121,8 @@ fn new_world(zone: Zone, steps: [Step]) -> World {
 
 fn tx_for(step: Step, now: Moment) -> saved_state.Tx {
   match step.verb {
-    :remove | :cancel | :call_off => saved_state.fake_tx("manager", now, Role.manager.rank())
+    :remove | :cancel | :call_off | :promote =>
+      saved_state.fake_tx("manager", now, Role.manager.rank())
     :wait | :settle => saved_state.fake_tx("", now)
     else => saved_state.fake_tx(producer_of(step.who), now)
   }
@@ -129,9 +131,16 @@ fn tx_for(step: Step, now: Moment) -> saved_state.Tx {
 // Returns the days that an answer was for.
 fn send(edit db: State, edit tx: saved_state.Tx, step: Step, ids: [Text]) -> List<Date> {
   match step.verb {
-    :confirm => return challenges.confirm(backend.fake_user(tx.user_id), edit db, edit tx, ids[step.target], "{step.who}")
+    :confirm => return challenges.confirm(
+      backend.fake_user(tx.user_id),
+      edit db,
+      edit tx,
+      ids[step.target],
+      "{step.who}",
+    )
     :give_way => return challenges.release(edit db, edit tx, ids[step.target], "{step.who}")
     :call_off => challenges.call_off_as_staff(edit db, tx, ids[step.target])
+    :promote => people.check_may_manage(db, producer_of(step.who), tx.now)
     :settle => challenges.settle(edit db, edit tx, ids[step.target])
     :wait => {}
     else => send_choice(edit db, edit tx, step.verb, choice_of("{step.who}", "1", step.days))
@@ -242,7 +251,7 @@ test "they agree at each edge of a day and of a deadline, before and after a tak
   steps = [Step { verb: :challenge, who: 2, days: [3, 4, 5] }, Step { verb: :confirm, who: 1 }]
   for step in steps[..each(0, 1, 2)] { world = world.after(step) else never }
 
-  edges = [start + 48h] + [1, 2, 4].map(day => world.model.start_of(day))
+  edges = [start + 48h] + [1, 2, 4, 5, 6].map(day => world.model.start_of(day))
   for moment in edges.flat_map(it => [it - 1ms, it, it + 1ms]) {
     (world.after(Step { verb: :wait, pause: moment - start }) else never).check_all()
   }

@@ -9,6 +9,7 @@ import ./holdings
 import ./holds { Choice }
 import ./main { play }
 import ./model { Model, Step, Verb, first_midnight }
+import ./people { id_of }
 import ./scenes { Cast, Producer, cast, producing }
 import ./schedule { Pick, Picks, asked_of, check_holding, choice_of, date_of, opening }
 
@@ -21,8 +22,17 @@ fn Studio.send(self, step: Step) {
     :confirm => _ = client.send(Server.challenges.confirm(@ids[step.target], production_id))
     :give_way => _ = client.send(Server.challenges.release(@ids[step.target], production_id))
     :call_off => @manager.send(Server.challenges.call_off(@ids[step.target]))
+    :promote => @promote(step.who)
     else => @send_choice(client, step.verb, choice_of(production_id, stage_id, step.days))
   }
+}
+
+fn Studio.account_id(self, who: Int) -> Text { id_of(@manager, ["ann", "bo", "cy", "ann"][who]) }
+
+fn Studio.promote(self, who: Int) {
+  @manager.send(Server.people.set_role(@account_id(who), :manager))
+  expect @producers[who].hold(25, 25) fails e and e.kind is :forbidden
+  @manager.send(Server.people.set_role(@account_id(who), :producer))
 }
 
 fn Studio.send_choice(self, client: TestClient, verb: Verb, choice: Choice) {

@@ -35,7 +35,7 @@ view CalendarScreen(edit from: Date? = none) at "/" in Shell {
       </button>
     }
   </header>
-  if @sketch is some(sketch) {
+  if @is_producer and @sketch is some(sketch) {
     <PlaceDialog sketch={sketch} mine={@mine} open_stages={@open_stages} on.close={@sketch = none}/>
   }
   if @weeks.rows.is_empty() {

@@ -1,5 +1,6 @@
 // A producer's productions, and what each of them holds.
 import icons { Icon }
+import ../../src/account
 import ../../src/holdings { Holding }
 import ../../src/productions { OwnProduction }
 import ./layout { Empty }
@@ -8,6 +9,8 @@ import ./production_dialogs { NewProductionDialog, RenameDialog }
 import ./shell { Shell }
 
 view MyHoldsScreen() at "/holds" in Shell {
+  live me = await Server.account.me()
+  live is_producer = @me.role is :producer
   live mine = await Server.productions.mine()
   live held = await Server.holdings.mine()
   var is_adding = false
@@ -18,18 +21,21 @@ view MyHoldsScreen() at "/holds" in Shell {
     <button on.click={@is_adding = true}><Icon name={icons.plus}/>"New production"</button>
   </header>
   if @mine.is_empty() {
-    <Empty title="No productions yet"><p>"Add one, and then pencil in its dates."</p></Empty>
+    <Empty title="No productions yet">
+      if @is_producer { <p>"Add one, and then pencil in its dates."</p> }
+    </Empty>
   }
   for production in @mine {
     <ProductionSection
       production={production}
       held={@held.filter(it => it.production_id == production.id)}
+      may_hold={@is_producer}
     />
   }
   if @is_adding { <NewProductionDialog on.close={@is_adding = false}/> }
 }
 
-view ProductionSection(production: OwnProduction, held: List<Holding>) {
+view ProductionSection(production: OwnProduction, held: List<Holding>, may_hold: Bool) {
   var is_renaming = false
 
   <section>
@@ -40,7 +46,10 @@ view ProductionSection(production: OwnProduction, held: List<Holding>) {
       </button>
     </header>
     if held.is_empty() {
-      <p class="muted">"No dates yet. " <a href="/">"Pencil some in on the calendar."</a></p>
+      <p class="muted">
+        "No dates yet. "
+        if may_hold { <a href="/">"Pencil some in on the calendar."</a> }
+      </p>
     }
     for holding in held key holding.stage_id { <HoldingCard holding={holding}/> }
     if @is_renaming {
