@@ -10,6 +10,7 @@ import server/compression
 import server/config
 import server/earlier_pages
 import server/http
+import server/members
 import server/private_rows
 import server/saved_state
 import ./access
@@ -54,6 +55,9 @@ claim never uses access.production except [
   productions.add,
   productions.rename,
 ]
+
+// Nobody is disabled without their challenges being called off, as that mutation claims.
+claim never uses members.disable except [people.set_disabled]
 
 fn main() {
   system.private_file_modes()  // so that this machine's other users can't read what it saves

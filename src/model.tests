@@ -22,6 +22,7 @@ pub type Verb =
   | cancel
   | call_off
   | promote  // The producer is made a manager, and then a producer again.
+  | disable  // The producer is disabled, and then enabled again.
   | settle
   | wait
 
@@ -135,7 +136,7 @@ pub fn Model.allows(self, step: Step) -> Bool {
     :call_off => @is_running(target)
     :promote => not @has_stake(who)
     :settle => @challenges[target].ending is :open and not @is_running(target)
-    :wait => true
+    :disable | :wait => true
   }
 }
 
@@ -145,7 +146,7 @@ pub fn Model.tries(self, verb: Verb) -> List<Step> {
   match verb {
     :wait => @pauses().map(pause => Step { verb, pause })
     :call_off => targets.map(target => Step { verb, target })
-    :promote => productions.map(who => Step { verb, who })
+    :promote | :disable => productions.map(who => Step { verb, who })
     // The store only runs the job on a challenge that's open.
     :settle =>
       targets.filter(it => @challenges[it].ending is :open).map(target => Step { verb, target })
@@ -189,6 +190,7 @@ pub fn Model.apply(edit self, step: Step) {
     :give_way => @leave(who, @owed(who, target))
     :call_off => @challenges[target].ending = :called_off
     :promote => {}
+    :disable => @disable(who)
     :settle => @book(@challenges[target].who, copy @challenges[target].days)
     :wait => @now += step.pause
   }
@@ -221,4 +223,12 @@ fn Model.confirm(edit self, who: Int, days: [Int], target: Int) {
     asked: @ahead_of(who, days),
     deadline: @challenges[target].deadline,
   })
+}
+
+fn Model.disable(edit self, who: Int) {
+  for target in 0..@challenges.size {
+    if @is_running(target) and share_producer(@challenges[target].who, who) {
+      @challenges[target].ending = :called_off
+    }
+  }
 }

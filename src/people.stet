@@ -10,7 +10,9 @@ import server/password_reset
 import ./access
 import ./account { UserName }
 import ./account_mail
+import ./agreement
 import ./roles
+import ./schedule
 import ./roles { Role }
 import ./stakes
 import ./state { database, State }
@@ -95,11 +97,23 @@ pub fn check_may_manage(db: State, id: Str, now: Moment) {
 // For someone who has left. They're signed out and can't sign in, and their rows stay.
 export mutation set_disabled(
   staff: Staff,
-  edit _db: State,
+  edit db: State,
   edit tx: Tx,
   id: Text,
   is_disabled: Bool,
 ) {
+  // Disabling calls off each challenge of theirs that has time to run. No other changes.
+  claim if agreement.holds(old db) and succeeds {
+    every challenge_id: Text {
+      (was, saved) = ((old db).challenges.row(challenge_id), db.challenges.row(challenge_id))
+      if is_disabled and was?.wanted.holder.producer_id == id and schedule.is_running(old db, challenge_id, old tx.now) {
+        saved?.outcome == :called_off
+      } else {
+        identical(saved, was)
+      }
+    }
+  }
+
   if is_disabled {
     members.disable(edit tx, id, members.as_staff(staff), database)
   } else {

@@ -121,7 +121,7 @@ fn new_world(zone: Zone, steps: [Step]) -> World {
 
 fn tx_for(step: Step, now: Moment) -> saved_state.Tx {
   match step.verb {
-    :remove | :cancel | :call_off | :promote =>
+    :remove | :cancel | :call_off | :promote | :disable =>
       saved_state.fake_tx("manager", now, Role.manager.rank())
     :wait | :settle => saved_state.fake_tx("", now)
     else => saved_state.fake_tx(producer_of(step.who), now)
@@ -142,7 +142,7 @@ fn send(edit db: State, edit tx: saved_state.Tx, step: Step, ids: [Text]) -> Lis
     :call_off => challenges.call_off_as_staff(edit db, tx, ids[step.target])
     :promote => people.check_may_manage(db, producer_of(step.who), tx.now)
     :settle => challenges.settle(edit db, edit tx, ids[step.target])
-    :wait => {}
+    :disable | :wait => {}
     else => send_choice(edit db, edit tx, step.verb, choice_of("{step.who}", "1", step.days))
   }
 

@@ -1,6 +1,7 @@
 // Plays generated steps against the whole server and against model.tests, so that this also covers
 // sign-in, the managers' mutations, the job that settles deadlines, and a restart.
 import server/scenarios { TestClient, kill, start, wait }
+import ./account { signed_in }
 import ./activity
 import ./calendar
 import ./challenge_cards
@@ -23,16 +24,25 @@ fn Studio.send(self, step: Step) {
     :give_way => _ = client.send(Server.challenges.release(@ids[step.target], production_id))
     :call_off => @manager.send(Server.challenges.call_off(@ids[step.target]))
     :promote => @promote(step.who)
+    :disable => @disable(step.who)
     else => @send_choice(client, step.verb, choice_of(production_id, stage_id, step.days))
   }
 }
 
-fn Studio.account_id(self, who: Int) -> Text { id_of(@manager, ["ann", "bo", "cy", "ann"][who]) }
+const names: List<Text> = ["ann", "bo", "cy", "ann"]
+
+fn Studio.account_id(self, who: Int) -> Text { id_of(@manager, names[who]) }
 
 fn Studio.promote(self, who: Int) {
   @manager.send(Server.people.set_role(@account_id(who), :manager))
   expect @producers[who].hold(25, 25) fails e and e.kind is :forbidden
   @manager.send(Server.people.set_role(@account_id(who), :producer))
+}
+
+fn Studio.disable(self, who: Int) {
+  for is_disabled in [true, false] {
+    @manager.send(Server.people.set_disabled(@account_id(who), is_disabled))
+  }
 }
 
 fn Studio.send_choice(self, client: TestClient, verb: Verb, choice: Choice) {
@@ -49,6 +59,13 @@ fn Studio.send_choice(self, client: TestClient, verb: Verb, choice: Choice) {
 fn Studio.take_step(edit self, step: Step) {
   @send(step)
   @model.apply(step)
+  if step.verb is :disable {
+    client = signed_in(names[step.who])
+    for who, name in names {
+      if name == names[step.who] { @producers[who].client = client }
+    }
+  }
+
   for card in @manager.send(Server.challenge_cards.open()) {
     if not @ids.has(card.id) { @ids.push(card.id) }
   }
