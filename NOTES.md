@@ -1,9 +1,7 @@
 # Notes
 
 ## Open questions
-The brief doesn't settle these. Each says what the app does for now.
-
-- **Does disabling a producer end their challenge?** No. Those ahead still have to answer, and can lose their days to someone who can't sign in, unless a manager calls it off. The alternative is to call it off with the account.
+None.
 
 ## Rules that always hold
 
@@ -31,6 +29,7 @@ The brief doesn't settle these. Each says what the app does for now.
 - A second hold that confirms can't jump the first, so it takes the challenge over, for the days that it was asked about and with the same deadline.
 - Once someone has confirmed, the others keep their places and needn't answer, unless they're ahead of a hold that took the challenge over.
 - A release takes effect at once, and stands if the challenge fails.
+- Disabling a producer calls off, in the same step, each open challenge in which they're the challenger, unless its deadline has come.
 - A challenge is won as soon as nobody is ahead on any of its days. No day is under a challenge that isn't open.
 - A challenger gets all the days that it asked for, or none of them.
 - It gets them only if everyone ahead releases or misses the deadline.
@@ -56,7 +55,8 @@ The brief doesn't settle these. Each says what the app does for now.
 - A closed stage takes no new holds. Those that it has can still be booked and challenged.
 - A production can be renamed, but not removed.
 - Two producers may use the same title. One producer's productions line up like any others, and one may challenge while another is behind it.
-- Disabling a producer leaves their holds in line until a manager removes them.
+- Disabling a producer leaves their holds in line until a manager removes them, and a challenge that was only put to them goes on. Enabling them brings no challenge back. One that was open when an earlier release disabled them runs on.
+- A manager is always asked before disabling someone, and is told that their challenges will be called off. Both sides then get the same notices as when a manager calls one off, but someone who is disabled gets no mail.
 - A production that a challenge was put to has a part in it until it ends, even after releasing its days. A promotion that's refused says whether days or a challenge are in the way.
 - A producer who is made a manager keeps their productions, but can't add more. They have them back in full use if they're made a producer again.
 - A manager who has days from an earlier release can still release, book, challenge and answer for them.

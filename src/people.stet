@@ -94,7 +94,7 @@ pub fn check_may_manage(db: State, id: Str, now: Moment) {
   fail calls.invalid("They can't be a manager while a production of theirs {reason}.")
 }
 
-// For someone who has left. They're signed out and can't sign in, and their rows stay.
+// For someone who has left. They're signed out and can't sign in, and their holds stay in line.
 export mutation set_disabled(
   staff: Staff,
   edit db: State,
@@ -106,7 +106,9 @@ export mutation set_disabled(
   claim if agreement.holds(old db) and succeeds {
     every challenge_id: Text {
       (was, saved) = ((old db).challenges.row(challenge_id), db.challenges.row(challenge_id))
-      if is_disabled and was?.wanted.holder.producer_id == id and schedule.is_running(old db, challenge_id, old tx.now) {
+      if is_disabled
+          and was?.wanted.holder.producer_id == id
+          and schedule.is_running(old db, challenge_id, old tx.now) {
         saved?.outcome == :called_off
       } else {
         identical(saved, was)
@@ -116,6 +118,7 @@ export mutation set_disabled(
 
   if is_disabled {
     members.disable(edit tx, id, members.as_staff(staff), database)
+    schedule.call_off_all_by(edit db, id, tx.now)
   } else {
     members.enable(edit tx, id, members.as_staff(staff), database)
   }

@@ -34,6 +34,7 @@ test "a manager invites another, demotes them, and disables them" with scenarios
     office.click("Make ann@example.com producer")
     expect ann.send(Server.people.list()) fails e and e.kind is :forbidden
     office.click("Disable ann@example.com")
+    office.click("Disable them")
     expect ann.send(Server.people.list()) fails e and e.kind is :signed_out
   })
 }

@@ -286,6 +286,33 @@ pub fn end_challenge(edit db: State, id: Str, ending: Outcome, now: Moment) {
   db.challenges.put(id, Challenge { ..saved, outcome: ending })
 }
 
+// Calls off each open challenge that the producer has made, unless its deadline has come.
+pub fn call_off_all_by(edit db: State, producer_id: Str, now: Moment) {
+  claim if succeeds { is_lawful(old db, db, "", true, now) }
+  claim if succeeds { is_orderly(old db, db, "", true, now) }
+  claim if agreement.holds(old db) {
+    succeeds and have_ended(old db, db, :called_off) and every id: Text {
+      is_running_for(old db, id, producer_id, now)
+        == not identical(db.challenges.row(id), (old db).challenges.row(id))
+    }
+  }
+
+  running = running_for(db, producer_id, now)
+  for id in running {
+    invariant every key: (Text, Date) {
+      is_kept_or_unchallenged((old db).day_at(key), db.day_at(key), now)
+    }
+
+    invariant if agreement.holds(old db) { have_ended(old db, db, :called_off) }
+    invariant every other: Text {
+      (running.has(other) and not _rest.has(other))
+        == not identical(db.challenges.row(other), (old db).challenges.row(other))
+    }
+
+    end_challenge(edit db, id, :called_off, now)
+  }
+}
+
 // Gives everyone who is ahead on any of the wanted days, with the days on which they are.
 pub fn holds_ahead(db: State, wanted: Hold) -> List<Hold> {
   claim result.is_empty()
@@ -338,6 +365,18 @@ fn challenges_on(db: State, hold: Hold) -> Set<Text> {
   claim every id: Text { result.has(id) == is_on(db, hold, id) }
 
   Set.of(hold.dates.filter_map(date => db.day(hold.stage_id, date).contest()?.challenge_id))
+}
+
+fn running_for(db: State, producer_id: Str, now: Moment) -> Set<Text> {
+  claim every id: Text { result.has(id) == is_running_for(db, id, producer_id, now) }
+
+  Set.of(db.challenges.all().keys().filter(id => {
+    db.challenges.read(id, saved => {
+      saved.outcome is :open
+        and now < saved.deadline
+        and saved.wanted.holder.producer_id == producer_id
+    }) == true
+  }))
 }
 
 pub fn saved_challenge(db: State, id: Str) -> Challenge {

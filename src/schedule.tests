@@ -142,7 +142,8 @@ fn send(edit db: State, edit tx: saved_state.Tx, step: Step, ids: [Text]) -> Lis
     :call_off => challenges.call_off_as_staff(edit db, tx, ids[step.target])
     :promote => people.check_may_manage(db, producer_of(step.who), tx.now)
     :settle => challenges.settle(edit db, edit tx, ids[step.target])
-    :disable | :wait => {}
+    :disable => call_off_all_by(edit db, producer_of(step.who), tx.now)
+    :wait => {}
     else => send_choice(edit db, edit tx, step.verb, choice_of("{step.who}", "1", step.days))
   }
 

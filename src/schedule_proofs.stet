@@ -273,6 +273,10 @@ pub spec fn is_running(db: State, id: Text, now: Moment) -> Bool {
   db.challenges.row(id) is some(saved) and saved.outcome is :open and now < saved.deadline
 }
 
+spec fn is_running_for(db: State, id: Text, producer_id: Text, now: Moment) -> Bool {
+  is_running(db, id, now) and db.challenges.row(id)?.wanted.holder.producer_id == producer_id
+}
+
 proof fn can_be_won(start: State, hold: Hold, now: Moment, released: State, db: State, id: Text) {
   require is_moved(start, :release, hold, now, released) and have_ended(released, db, :won)
   claim if db.challenges.row(id) is some(Challenge { wanted, outcome: :open, .. })

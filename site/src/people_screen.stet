@@ -76,7 +76,12 @@ view PersonButtons(person: Person) {
   <button
     class="ghost small"
     aria-label="{verb} {person.email}"
-    on.click={await Server.people.set_disabled(person.id, not person.is_disabled)}
+    on.click={
+      is_disabling = not person.is_disabled
+      if not is_disabling or await confirm_disabling(person.name) {
+        await Server.people.set_disabled(person.id, is_disabling)
+      }
+    }
   >
     {verb}
   </button>
@@ -97,5 +102,15 @@ fn confirm_promotion(name: Text) -> Bool {
     "Make {name} a manager?",
     detail: "They'll see the name of every production.",
     accept: "Make them a manager",
+  )
+}
+
+// This is asked of everyone, since they may make a challenge while the question is up.
+fn confirm_disabling(name: Text) -> Bool {
+  await dialog.confirm(
+    "Disable {name}?",
+    detail: "Any open challenge that they've made will be called off, unless its deadline has come, and enabling them won't bring it back. They'll be signed out, and their holds will stay in line.",
+    accept: "Disable them",
+    is_destructive: true,
   )
 }
