@@ -74,6 +74,21 @@ test "a second hold that confirms takes the challenge over, with the same deadli
   })
 }
 
+test "someone who took a challenge over, and confirms again, is told that she already has" {
+  play(() => {
+    Cast { manager, ann, bo, cy } = cast()
+    for producer in [bo, copy ann, copy cy] { producer.hold(9, 9) }
+    id = cy.challenge(9, 9)
+    deadline = manager.send(Server.challenge_cards.open())[0].deadline
+    wait(1h)
+    ann.confirm(id)
+    expect ann.confirm(id) fails e
+      and e.message == "You've already confirmed, which took that challenge over."
+    expect manager.send(Server.challenge_cards.open()).map(it => (it.production_id, it.deadline))
+      == [(ann.production_id, deadline)]
+  })
+}
+
 test "booking or releasing a challenged day counts as an answer for that day" {
   play(() => {
     Cast { ann, bo, cy, .. } = lined_up()
