@@ -140,6 +140,26 @@ pub fn Model.allows(self, step: Step) -> Bool {
   }
 }
 
+// Gives some words of the true reason why an answer isn't allowed.
+pub fn Model.why_not(self, step: Step) -> Text {
+  Step { who, target, .. } = step
+  if not @challenges[target].asked.has(who) { return "no such challenge for you" }
+  if @challenges[target].ending is :taken_over(next) {
+    if @challenges[next].who == who { return "You've already confirmed" }
+    if not @challenges[next].asked.has(who) { return "another production confirmed" }
+  }
+
+  found = @challenges[@latest(target)]
+  match found.ending {
+    :lost => "a firm booking"
+    :called_off => "called that challenge off"
+    _ if @now >= found.deadline => "The deadline has passed"
+    :won => "Everyone ahead has released"
+    _ if @owed(who, target).is_empty() => "You've already released"
+    else => "Your own"
+  }
+}
+
 // Gives every step of this kind that someone could try now, whether or not it's allowed.
 pub fn Model.tries(self, verb: Verb) -> List<Step> {
   targets = List.filled_by(@challenges.size, it => it)

@@ -165,8 +165,9 @@ fn send_choice(edit db: State, edit tx: saved_state.Tx, verb: Verb, choice: Choi
 fn World.after(self, step: Step) -> World? {
   var next = copy self, tx = tx_for(step, @model.now)
   for _ in @ids { _ = tx.new_id() }  // Every fake Tx begins with the same ids.
-  answered = send(edit next.db, edit tx, step, @ids) catch _ {
+  answered = send(edit next.db, edit tx, step, @ids) catch refusal {
     expect not @model.allows(step)
+    if step.verb is :confirm | :give_way { expect "{refusal}".contains(@model.why_not(step)) }
     return none
   }
 
