@@ -49,7 +49,7 @@ None.
 - A day has one challenge at a time. A new hold can still join behind it.
 - A challenger can't withdraw, or release or book any of those days, until the challenge ends.
 - An answer covers only the challenged days. Booking any one of them defeats the challenge, and releasing some leaves the rest to answer for.
-- An answer to a challenge that has just been taken over counts for the days that the new challenger needs.
+- An answer to a challenge that has just been taken over counts for the days that the new challenger needs. If the production that took it over answers again, it's told that it has already confirmed, and nothing changes.
 - A challenger that fails keeps its place on the days that weren't booked, and can challenge for them again.
 - A manager has to call a challenge off before removing a hold on its days, and can't once the deadline has come.
 - A closed stage takes no new holds. Those that it has can still be booked and challenged.

@@ -174,6 +174,11 @@ fn days_to_answer_for(db: State, tx: Tx, id: Str, production_id: Str) -> (Text, 
     (current_id, current) = (next_id, next)
   }
 
+  if current.outcome is :taken_over(next_id)
+      and db.challenges.get(next_id)?.wanted.holder == holder {
+    fail calls.invalid("You've already confirmed, which took that challenge over.")
+  }
+
   check_open(current, tx.now)
   hold = schedule.days_ahead(db, holder, current.wanted)
   if hold.dates.is_empty() { fail calls.invalid("You've already released those days.") }
