@@ -6,6 +6,7 @@ import server/backend { Staff, Tx, User }
 import ../share/wording
 import ./access
 import ./agreement
+import ./challenge_rules
 import ./day { Day, Holder }
 import ./day_rules
 import ./holds { Choice }
@@ -76,6 +77,30 @@ spec fn is_answered(
     }
 }
 
+// Whether only rivals are ahead of the production, on each day that it has to answer for.
+spec fn follows_only_rivals(db: State, id: Text, production_id: Text) -> Bool {
+  is_answered(db, db, id, production_id, (day, holder) => {
+    day.line.all(other => {
+      not day_rules.is_ahead(day, other, holder) or other.producer_id != holder.producer_id
+    })
+  })
+}
+
+proof fn answer_follows_only_rivals(db: State, id: Text, production_id: Text, hold: Hold) {
+  require schedule.is_answer(db, id, hold) and db.holder(production_id) == hold.holder
+  claim follows_only_rivals(db, id, production_id)
+    == challenge_rules.has_only_rivals_ahead(db, hold)
+
+  if db.challenges.row(id) is some(Challenge { wanted, .. }) {
+    prove every date in wanted.dates {
+      hold.dates.has(date)
+        == day_rules.is_ahead(db.day_at((wanted.stage_id, date)), hold.holder, wanted.holder)
+    } by {
+      schedule.ahead_of_is_ahead(db.day_at((wanted.stage_id, date)), wanted.holder)
+    }
+  }
+}
+
 // An answer returns the days that it was for, which may be fewer than the page showed.
 export mutation confirm(
   user: User,
@@ -86,12 +111,7 @@ export mutation confirm(
 ) -> List<Date> {
   // It's refused only if the producer has another production ahead of it on one of those days.
   claim if may_answer(old db, old tx.user_id, old tx.now, id, production_id) {
-    succeeds == is_answered(old db, old db, id, production_id, (day, holder) => {
-      day.line.all(
-        other => not day_rules.is_ahead(day, other, holder)
-          or other.producer_id != holder.producer_id
-      )
-    })
+    succeeds == follows_only_rivals(old db, id, production_id)
   }
 
   // The challenge fails, and whoever confirmed is booked or has become the challenger.
@@ -107,6 +127,10 @@ export mutation confirm(
   }
 
   (current_id, hold) = days_to_answer_for(db, tx, id, production_id)
+  proof if may_answer(db, tx.user_id, tx.now, id, production_id) {
+    answer_follows_only_rivals(db, id, production_id, hold)
+  }
+
   schedule.confirm(edit db, current_id, hold, tx.new_id(), tx.now) catch BehindOwn(behind) {
     refuse_behind_own(db, user, behind, "confirm")
   }

@@ -56,7 +56,8 @@ claim never uses access.production except [
   productions.rename,
 ]
 
-// Nobody is disabled without their challenges being called off, as that mutation claims.
+// So the claims on these two cover every change of role, and every account that's disabled.
+claim never uses members.set_role except [people.give_role]
 claim never uses members.disable except [people.set_disabled]
 
 fn main() {

@@ -80,11 +80,15 @@ export mutation set_role(staff: Staff, edit db: State, edit tx: Tx, id: Text, ro
 }
 
 fn give_role(staff: Staff, db: State, edit tx: Tx, id: Str, role: Role) {
+  claim if succeeds and role is :manager { stakes.find(db, id, old tx.now) is none }
+
   members.set_role(edit tx, id, role.rank(), members.as_staff(staff), database)
   if role is :manager { check_may_manage(db, id, tx.now) }
 }
 
 pub fn check_may_manage(db: State, id: Str, now: Moment) {
+  claim succeeds == (stakes.find(db, id, now) is none)
+
   reason = match stakes.find(db, id, now) {
     none => return
     some(:days_to_come) => "holds or is booked for a day from today on"

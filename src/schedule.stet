@@ -11,14 +11,27 @@ import ./day_rules { DayChange }
 import ./moves
 import ./state { Challenge, Hold, State }
 
-// Whether every day has changed only as day_rules.stet allows. The proofs in `State.rules` rest on
-// the claims of this below. `user_id` is "" for a change that no producer makes.
+// Whether every day has changed only as day_rules.stet allows, with nobody joining a line. The
+// proofs in `State.rules` rest on the claims of this below. `user_id` is "" for a change that no
+// producer makes.
 spec fn is_lawful(
   before: State,
   after: State,
   user_id: Text,
   is_manager: Bool,
   now: Moment,
+) -> Bool {
+  is_lawful_adding(before, after, user_id, is_manager, now, none)
+}
+
+// The same for a change that may put this one holder in line.
+spec fn is_lawful_adding(
+  before: State,
+  after: State,
+  user_id: Text,
+  is_manager: Bool,
+  now: Moment,
+  newcomer: Holder?,
 ) -> Bool {
   every key: (Text, Date) {
     change = DayChange {
@@ -29,7 +42,10 @@ spec fn is_lawful(
       now,
     }
 
-    change.is_lawful() and change.adds_only(holder => after.holder(holder.production_id) == holder)
+    change.is_lawful()
+      and change.adds_only(
+        holder => newcomer == holder and after.holder(holder.production_id) == holder
+      )
   }
 }
 
@@ -50,7 +66,10 @@ spec fn is_orderly(
 
 pub fn place(edit db: State, hold: Hold, now: Moment) {
   proved require db.holder(hold.holder.production_id) == hold.holder
-  claim if succeeds { is_lawful(old db, db, hold.holder.producer_id, false, now) }
+  claim if succeeds {
+    is_lawful_adding(old db, db, hold.holder.producer_id, false, now, hold.holder)
+  }
+
   claim if succeeds { is_orderly(old db, db, hold.holder.producer_id, false, now) }
 
   moves.make(edit db, :join, hold, now)
@@ -181,9 +200,6 @@ pub fn cancel_booking(edit db: State, hold: Hold, now: Moment) {
 // ## Challenges
 // No answer is saved as such. Whoever is still ahead of the challenger has yet to give one.
 
-// Why a production can't become a challenger: these holds of the same producer are ahead of it.
-pub data BehindOwn { holds: List<Hold> }
-
 pub fn challenge(edit db: State, id: Str, wanted: Hold, deadline: Moment, now: Moment) {
   claim if succeeds { is_lawful(old db, db, wanted.holder.producer_id, false, now) }
   claim if succeeds and deadline == now + db.settings.answer_time() {
@@ -210,8 +226,8 @@ pub fn challenge(edit db: State, id: Str, wanted: Hold, deadline: Moment, now: M
     fail calls.invalid("Nobody is ahead of you on those days, so you can book them now.")
   }
 
-  own = asked.filter(it => it.holder.producer_id == wanted.holder.producer_id)
-  if not own.is_empty() { fail BehindOwn { holds: own } }
+  proof same_lines_have_same_rivals(old db, db, wanted)
+  check_against_rivals(db, wanted)
 
   prove every date in wanted.dates {
     every holder in db.day_at((wanted.stage_id, date)).line {
@@ -226,6 +242,25 @@ pub fn challenge(edit db: State, id: Str, wanted: Hold, deadline: Moment, now: M
   prove agreement.waits_for_someone(db, id)
   prove every date in wanted.dates { agreement.is_accounted_for(db, (wanted.stage_id, date)) }
   proof new_challenge_is_orderly(old db, id, wanted, deadline, now, db)
+}
+
+// Why a production can't become a challenger: these holds of the same producer are ahead of it.
+pub data BehindOwn { holds: List<Hold> }
+
+fn check_against_rivals(db: State, wanted: Hold) {
+  claim succeeds == challenge_rules.has_only_rivals_ahead(db, wanted)
+
+  prove every date in wanted.dates {
+    every holder: Holder {
+      db.day(wanted.stage_id, date).ahead_of(wanted.holder).has(holder)
+        == day_rules.is_ahead(db.day(wanted.stage_id, date), holder, wanted.holder)
+    }
+  } by {
+    ahead_of_is_ahead(db.day(wanted.stage_id, date), wanted.holder)
+  }
+
+  own = holds_ahead(db, wanted).filter(it => it.holder.producer_id == wanted.holder.producer_id)
+  if not own.is_empty() { fail BehindOwn { holds: own } }
 }
 
 // Commits a challenged hold. It can't jump anyone who is ahead of it, so then it takes the
@@ -249,6 +284,7 @@ pub fn confirm(edit db: State, id: Str, hold: Hold, new_id: Str, now: Moment) {
   deadline = saved_challenge(db, id).deadline
   end_challenge(edit db, id, :taken_over(new_id), now)
   spec ended = db
+  proof same_lines_have_same_rivals(old db, db, hold)
   challenge(edit db, new_id, hold, deadline, now)
   proof takeover_is_orderly(old db, id, hold, new_id, now, ended, db)
 }

@@ -222,10 +222,16 @@ proof fn takeover_is_orderly(
   }
 }
 
-proof fn ahead_of_is_ahead(on: Day, other: Holder) {
+pub proof fn ahead_of_is_ahead(on: Day, other: Holder) {
   claim every one: Holder {
     on.ahead_of(other).has(one) == day_rules.is_ahead(on, one, other)
   }
+}
+
+proof fn same_lines_have_same_rivals(one: State, other: State, wanted: Hold) {
+  require every key: (Text, Date) { one.day_at(key).line == other.day_at(key).line }
+  claim challenge_rules.has_only_rivals_ahead(one, wanted)
+    == challenge_rules.has_only_rivals_ahead(other, wanted)
 }
 
 proof fn release_puts_nobody_ahead(from: Day, holder: Holder, now: Moment, to: Day) {

@@ -282,9 +282,7 @@ fn check_manager_rules(before: State, after: State, edit tx: saved_state.Tx) {
     given.role < Role.manager.rank() or stakes.find(after, given.id, tx.now) is none
   })
 
-  kept_promotions =
-    tx.keeps_rule("nobody becomes a manager with days or a challenge to come", has_no_stake)
-  proved require kept_promotions
+  tx.guard_rule("nobody becomes a manager with days or a challenge to come", has_no_stake)
 
   is_producer = access.current_role(tx) < Role.manager.rank()
   only_producers_join = all_days(before, after, tx, it => it.adds_only(_ => is_producer))
