@@ -95,8 +95,6 @@ proof fn answer_follows_only_rivals(db: State, id: Text, production_id: Text, ho
     prove every date in wanted.dates {
       hold.dates.has(date)
         == day_rules.is_ahead(db.day_at((wanted.stage_id, date)), hold.holder, wanted.holder)
-    } by {
-      schedule.ahead_of_is_ahead(db.day_at((wanted.stage_id, date)), wanted.holder)
     }
   }
 }

@@ -255,8 +255,6 @@ fn check_against_rivals(db: State, wanted: Hold) {
       db.day(wanted.stage_id, date).ahead_of(wanted.holder).has(holder)
         == day_rules.is_ahead(db.day(wanted.stage_id, date), holder, wanted.holder)
     }
-  } by {
-    ahead_of_is_ahead(db.day(wanted.stage_id, date), wanted.holder)
   }
 
   own = holds_ahead(db, wanted).filter(it => it.holder.producer_id == wanted.holder.producer_id)

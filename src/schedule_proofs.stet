@@ -222,7 +222,7 @@ proof fn takeover_is_orderly(
   }
 }
 
-pub proof fn ahead_of_is_ahead(on: Day, other: Holder) {
+proof fn ahead_of_is_ahead(on: Day, other: Holder) {
   claim every one: Holder {
     on.ahead_of(other).has(one) == day_rules.is_ahead(on, one, other)
   }
