@@ -46,6 +46,18 @@ def client(site):
     return call
 
 
+def refusal(call, /, *positional, **arguments):
+    try:
+        call(*positional, **arguments)
+    except urllib.error.HTTPError as error:
+        return json.load(error)["message"]
+    raise AssertionError("it wasn't refused")
+
+
+def account_id(manager, name):
+    return next(person["id"] for person in manager("people/list") if person["name"] == name)
+
+
 def invite(site, log_path, manager, name):
     def codes():
         return re.findall(r"/reset#([\w-]+)", open(log_path).read())
@@ -92,6 +104,13 @@ def play_widest_challenge(manager, ann, bo):
     shorts = [ann("productions/add", title=f"Short {number}") for number in range(2 * len(dates))]
     for production, date in zip(shorts, dates * 2):
         ann("holds/place", choice={"production_id": production, "stage_id": stage, "dates": [date]})
+    own = {"production_id": ann("productions/add", title="Own"), "stage_id": stage, "dates": dates}
+    ann("holds/place", choice=own)
+    message = refusal(ann, "challenges/make", choice=own)
+    assert message.count("Your own Short") == len(shorts), message[-200:]
+    assert message.endswith("and then challenge."), message[-200:]
+    ann("holds/release", choice=own)
+
     epic = bo("productions/add", title="Epic")
     choice = {"production_id": epic, "stage_id": stage, "dates": list(dates)}
     bo("holds/place", choice=choice)
@@ -127,6 +146,23 @@ def play_widest_challenge(manager, ann, bo):
     assert not slow, f"these took so many times the pace: {slow}"
 
 
+def play_most_challenges(manager, ann, cy):
+    """Disables a producer who has a challenge for each day of three years."""
+    dates, stage = three_years(ann), add_stage(manager, "Contested")
+    for who in (ann, cy):
+        production = who("productions/add", title="Daily")
+        choice = {"production_id": production, "stage_id": stage, "dates": dates}
+        who("holds/place", choice=choice)
+    for date in dates:
+        cy("challenges/make", choice=choice | {"dates": [date]})
+
+    cy_id = account_id(manager, "cy")
+    assert "from today on" in refusal(manager, "people/set_role", id=cy_id, role="manager")
+    assert len(manager("challenge_cards/open")) == len(dates)
+    manager("people/set_disabled", id=cy_id, is_disabled=True)
+    assert manager("challenge_cards/open") == []
+
+
 with open("server.log", "w") as log:
     settings = {"SMTP": "log", "ADMIN_EMAIL": "manager@example.com", "ADMIN_PASSWORD": PASSWORD}
     program = os.environ["PROGRAM"]
@@ -137,6 +173,7 @@ with open("server.log", "w") as log:
         ann, bo, cy = (invite(site, log.name, manager, name) for name in ("ann", "bo", "cy"))
         play_longest_holds(manager, ann, bo, cy)
         play_widest_challenge(manager, ann, bo)
+        play_most_challenges(manager, ann, cy)
     finally:
         server.terminate()
         server.wait()
