@@ -146,19 +146,21 @@ def play_widest_challenge(manager, ann, bo):
     assert not slow, f"these took so many times the pace: {slow}"
 
 
-def play_most_challenges(manager, ann, cy):
-    """Disables a producer who has a challenge for each day of three years."""
-    dates, stage = three_years(ann), add_stage(manager, "Contested")
-    for who in (ann, cy):
-        production = who("productions/add", title="Daily")
-        choice = {"production_id": production, "stage_id": stage, "dates": dates}
-        who("holds/place", choice=choice)
-    for date in dates:
-        cy("challenges/make", choice=choice | {"dates": [date]})
+def play_most_challenges(manager, ann, cy, stages):
+    """Disables a producer who has a challenge for each day of three years, on those stages."""
+    dates = three_years(ann)
+    line = [(who, who("productions/add", title="Daily")) for who in (ann, cy)]
+    for number in range(stages):
+        stage = add_stage(manager, f"Contested {number}")
+        for who, production in line:
+            choice = {"production_id": production, "stage_id": stage, "dates": dates}
+            who("holds/place", choice=choice)
+        for date in dates:
+            cy("challenges/make", choice=choice | {"dates": [date]})
 
     cy_id = account_id(manager, "cy")
     assert "from today on" in refusal(manager, "people/set_role", id=cy_id, role="manager")
-    assert len(manager("challenge_cards/open")) == len(dates)
+    assert len(manager("challenge_cards/open")) == stages * len(dates)
     manager("people/set_disabled", id=cy_id, is_disabled=True)
     assert manager("challenge_cards/open") == []
 
@@ -173,7 +175,7 @@ with open("server.log", "w") as log:
         ann, bo, cy = (invite(site, log.name, manager, name) for name in ("ann", "bo", "cy"))
         play_longest_holds(manager, ann, bo, cy)
         play_widest_challenge(manager, ann, bo)
-        play_most_challenges(manager, ann, cy)
+        play_most_challenges(manager, ann, cy, int(os.environ.get("CONTESTED_STAGES", 1)))
     finally:
         server.terminate()
         server.wait()
