@@ -57,8 +57,9 @@ pub fn make(edit db: State, move: Move, hold: Hold, now: Moment) {
 
   claim if succeeds { is_made(old db, move, hold, now, db) }
 
-  // Each day is read as it was at the start, so a repeated date can't be moved twice.
-  before = copy db.days
+  // Each day is read as it was at the start, so a repeated date can't be moved twice. A copy of
+  // the table would be slow in a change that has already saved many days.
+  before = hold.dates.map(date => db.day(hold.stage_id, date))
   for done, date in hold.dates {
     invariant every key: (Text, Date) {
       if key.0 == hold.stage_id and hold.dates[..done].has(key.1) {
@@ -68,12 +69,7 @@ pub fn make(edit db: State, move: Move, hold: Hold, now: Moment) {
       }
     }
 
-    changed = moved(
-      before.get((hold.stage_id, date)) else Day {},
-      move,
-      hold.holder,
-      now,
-    ) catch refusal {
+    changed = moved(before[done], move, hold.holder, now) catch refusal {
       fail calls.invalid(explain(refusal, wording.full_date(date)))
     }
 
