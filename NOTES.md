@@ -1,7 +1,7 @@
 # Notes
 
 ## Open questions
-None.
+- **Should a change of time zone be refused if it gives a manager a day back?** It isn't, for now. Someone can be made a manager just after their last day has ended. If the studio then moves to a zone where that day isn't over, they're a manager who has a day, until it ends there too.
 
 ## Rules that always hold
 
@@ -45,7 +45,7 @@ None.
 - A hold gets the rank that's free when it arrives, which may be later than the one that the form showed.
 - Those ahead get 48 hours to answer, unless a manager sets another time, from 1 to 168 hours.
 - A challenge's deadline has to come by the start of its first day, so days that are very near can't be challenged for.
-- A challenge or a confirmation that's refused for the producer's own productions names each one that's ahead, with its days, and says to release those first. Such a challenge that an earlier release saved runs on.
+- A challenge or a confirmation that's refused for the producer's own productions names each one that's ahead, with its days, and says to release those first. A challenge of that kind that's already open runs on.
 - A day has one challenge at a time. A new hold can still join behind it.
 - A challenger can't withdraw, or release or book any of those days, until the challenge ends.
 - An answer covers only the challenged days. Booking any one of them defeats the challenge, and releasing some leaves the rest to answer for.
@@ -55,7 +55,7 @@ None.
 - A closed stage takes no new holds. Those that it has can still be booked and challenged.
 - A production can be renamed, but not removed.
 - Two producers may use the same title. One producer's productions line up like any others, and one may challenge while another is behind it.
-- Disabling a producer leaves their holds in line until a manager removes them, and a challenge that was only put to them goes on. Enabling them brings no challenge back. One that was open when an earlier release disabled them runs on.
+- Disabling a producer leaves their holds in line until a manager removes them, and a challenge that was only put to them goes on. Enabling them brings no challenge back. If an earlier release disabled a challenger, that challenge runs on.
 - A manager is always asked before disabling someone, and is told that their challenges will be called off. Both sides then get the same notices as when a manager calls one off, but someone who is disabled gets no mail.
 - A production that a challenge was put to has a part in it until it ends, even after releasing its days. A promotion that's refused says whether days or a challenge are in the way.
 - A producer who is made a manager keeps their productions, but can't add more. They have them back in full use if they're made a producer again.

@@ -10,6 +10,7 @@ Open http://127.0.0.1:8081 and sign in with those, as the manager. Under Studio,
 
     stet prove --thorough
     stet test --thorough --scripts
+    slow/ten_stages.sh    # the most challenges at once, which the tests leave out
     stet accept    # after a change to the saved types
 
 ## What's proved, and what's only tested
@@ -18,7 +19,9 @@ These are proved for every mutation and job, including any that's added later. T
 - Nobody jumps the line.
 - You lose your place only by releasing it, by missing a deadline, when someone ahead books, or when a manager removes it outside a challenge.
 - Only you put your production in line, challenge for it or rename it. It's never removed.
+- No manager joins a line. Telling that a hold which was already on its way is now a manager's is only tested.
 - You're booked only by your own act or your own challenge, and only a manager cancels a booking.
+- No production becomes a challenger, even by a takeover, while its own producer has another ahead of it on any of those days.
 - A challenger gets all its days or none, and gets them only if everyone ahead has released or the deadline has come.
 - A challenge fails only if someone ahead books one of its days, someone ahead takes it over, or a manager calls it off. It ends only once.
 - A late answer changes nothing: from the deadline on, a challenged day can only go to the challenger.
@@ -26,18 +29,20 @@ These are proved for every mutation and job, including any that's added later. T
 - A challenged day's challenge is saved, is open, and was put to everyone ahead. An open challenge is on all of its days, and someone is still ahead on one of them.
 - Only a manager changes the stages and the house rules.
 
-The proofs about challenges start from saved days and challenges that agree. A new build tests that as it starts, and won't start if they don't. The rules go by producer, so they don't protect two productions of one producer from each other. They also allow "someone ahead" to be the challenger's own producer, and "a manager" to have a production in line, and NOTES.md says how each can be abused. They can't see a request, so that a mutation acts on just the days that were chosen is only tested.
+The proofs about challenges start from saved days and challenges that agree. A new build tests that as it starts, and won't start if they don't. The rules go by producer, so they don't protect two productions of one producer from each other. They're about changes, so what an earlier release saved may still have a challenger behind its own producer, a manager with days, or an open challenge by someone who is disabled. They can't see a request, so that a mutation acts on just the days that were chosen is only tested.
 
 These are proved for the functions that decide them:
 
 | Rule | What's proved | Where the proof stops |
 |-|-|-|
 | Each day's ranks run from one, with no gaps or ties | A rank is a position in a line that has no repeats, and the standing that's worked out for a screen has that rank | Joining days into bars and drawing them is only tested |
-| An answer in time counts | If you're ahead of an open challenge and its deadline hasn't come, your answer isn't refused. Confirming makes the challenge fail, and leaves you booked or challenging on each day that you were ahead. Releasing takes you out of line on each of those days | That it leaves your other days alone is only tested, and so is an answer to a challenge that has just been taken over. The proof doesn't rule out a panic |
+| An answer in time counts | If you're ahead of an open challenge and its deadline hasn't come, your release isn't refused, and your confirmation is refused only if another production of yours is ahead on one of those days. Confirming makes the challenge fail, and leaves you booked or challenging on each day that you were ahead. Releasing takes you out of line on each of those days | That it leaves your other days alone is only tested, and so is an answer to a challenge that has just been taken over. The proof doesn't rule out a panic |
 | A missed deadline books the challenger | From the deadline on, the job that settles an open challenge isn't refused, and books all of its days | That the job runs, even after a restart, is only tested. The proof doesn't rule out a panic |
-| Producers never see the name of a rival production or of its producer | Each way to read productions or names gives a producer the same answer whatever their rivals are called. The compiler checks that no other module can reach those tables, and that only the queries listed in main.stet, and adding or renaming a production, ask for a title or a name. Those two save nothing but the production | This is about what any reply is built from, and doesn't compare whole replies. Tests do that on fixed scenes, and look for a rival's title or email address on generated ones. They're the only check on email addresses, and on a copy that a mutation gets from the browser or by calling a listed query |
+| Nobody becomes a manager with days to come | The one function that changes a role refuses a promotion while a production of theirs is in line or booked from today on, or has a part in an open challenge. The compiler checks that no other code changes a role, and the server checks the rule on every change | Working out today's date at the studio is only tested, and so is that any other promotion is accepted |
+| Disabling a producer calls off their challenges | A change that disables someone calls off each challenge of theirs that's open with time to run, and changes no other. Enabling them changes none. The compiler checks that no other code disables an account | That they can't then make a new challenge is up to Stet's sign-in, and is tested. The warning to the manager is only tested |
+| Producers never see the name of a rival production or of its producer | Each way to read productions or names gives a producer the same answer whatever their rivals are called. The compiler checks that no other module can reach those tables, and that only the queries listed in main.stet, adding or renaming a production, and the refusal that names your own production, ask for a title or a name. Adding and renaming save nothing but the production, and that refusal returns nothing to save | This is about what any reply is built from, and doesn't compare whole replies. Tests do that on fixed scenes, and look for a rival's title or email address on generated ones. They're the only check on email addresses, and on a copy that a mutation gets from the browser or by calling a listed query |
 
-The proofs take Stet's store and sign-in on trust. The screens, the countdown, the totals, notices, mail, invitations, closed stages and the limits on dates are only tested. The tests compare the mutations with a plain model, to the millisecond and in three time zones, and compare the whole server with it across restarts. They also try races, lost replies and crashes, and time the largest challenge on the built server.
+The proofs take Stet's store and sign-in on trust. The screens, the countdown, the totals, notices, mail, the wording of refusals, invitations, closed stages and the limits on dates are only tested. The tests compare the mutations with a plain model, to the millisecond and in three time zones, and compare the whole server with it across restarts. They also try races, lost replies and crashes, play the rows that an earlier release could save, and time the largest challenge on the built server.
 
 ## Limits
 - The time to answer runs on while the server is down. So an outage that lasts past a deadline costs those ahead their days, even if they were never mailed and had no way to answer.
@@ -45,7 +50,7 @@ The proofs take Stet's store and sign-in on trust. The screens, the countdown, t
 
 ## Where things are
 - src/day.stet is one day's line, and is the place to start reading. schedule.stet builds holds and challenges on it.
-- src/state.stet has the saved data and its rules, with day_rules.stet, challenge_rules.stet and agreement.stet. The longer proofs are in schedule_proofs.stet.
+- src/state.stet has the saved data and its rules, with day_rules.stet, challenge_rules.stet, agreement.stet and stakes.stet. The longer proofs are in schedule_proofs.stet.
 - src/access.stet says who may see and do what, and secrets.stet keeps titles and names behind it.
 - src/model.tests is the plain model, which schedule.tests and served_model.tests play against the app.
 - The other files in src/ are mostly what the screens in site/src/ call. Both sides use share/.

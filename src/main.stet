@@ -18,13 +18,13 @@ import ./account
 import ./activity
 import ./calendar
 import ./challenge_cards
+import ./challenges
 import ./holdings
 import ./ledger
 import ./people
 import ./productions
 import ./routes
 import ./state { database }
-import ./challenges
 
 // Nothing but access.stet can read a saved title or name, so no query can show one to a rival.
 claim never uses private_rows.read_as except [state.State.read_production]
@@ -56,7 +56,7 @@ claim never uses access.production except [
   productions.rename,
 ]
 
-// So the claims on these two cover every change of role, and every account that's disabled.
+// Nothing else changes a role or disables an account, so the claims on these two cover every case.
 claim never uses members.set_role except [people.give_role]
 claim never uses members.disable except [people.set_disabled]
 
