@@ -1,7 +1,7 @@
 # Notes
 
 ## Open questions
-- **Should a change of time zone be refused if it gives a manager a day back?** It isn't, for now. Someone can be made a manager just after their last day has ended. If the studio then moves to a zone where that day isn't over, they're a manager who has a day, until it ends there too.
+There are none.
 
 ## Rules that always hold
 
@@ -23,15 +23,18 @@
 
 ### Challenges
 - Only its own producer challenges for a production.
+- A challenge is for one production's days on one to ten stages, and has one deadline. Every rule here is about all of its days, on every stage.
+- A challenge begins and ends on all of its stages at once.
 - No production becomes a challenger, by a challenge or by a takeover, while its own producer has another ahead of it on any of those days.
 - Everyone who is ahead of a challenger is asked, and can answer until the deadline. A confirmation is refused only if it would break the rule above, and the challenge then stays as it was.
+- A production is asked once, by one card, one notice and one mail. They list its own stages and days, and say nothing of the rest of the challenge.
 - A challenge fails only if someone ahead books one of its days or takes it over, or a manager calls it off.
-- A second hold that confirms can't jump the first, so it takes the challenge over, for the days that it was asked about and with the same deadline.
+- A production that confirms is booked for all the days that it owes, if it's first on them all. Otherwise it takes the challenge over for all of those days, with the same deadline, and is booked for nothing yet. The old challenge's other days are freed.
 - Once someone has confirmed, the others keep their places and needn't answer, unless they're ahead of a hold that took the challenge over.
 - A release takes effect at once, and stands if the challenge fails.
 - Disabling a producer calls off, in the same step, each open challenge in which they're the challenger, unless its deadline has come.
-- A challenge is won as soon as nobody is ahead on any of its days. No day is under a challenge that isn't open.
-- A challenger gets all the days that it asked for, or none of them.
+- A challenge is won as soon as nobody is ahead on any of its days. A stage that clears early isn't booked early. No day is under a challenge that isn't open.
+- A challenger gets all the days that it asked for on every stage, or none of them.
 - It gets them only if everyone ahead releases or misses the deadline.
 - A late answer changes nothing. An answer at the very moment of the deadline is late.
 - A deadline never moves. The time to answer is counted by the clock, even through a weekend or an outage.
@@ -44,11 +47,14 @@
 - A hold's screen opens with every day selected that can be acted on. Days that become available later don't join the selection by themselves.
 - A hold gets the rank that's free when it arrives, which may be later than the one that the form showed.
 - Those ahead get 48 hours to answer, unless a manager sets another time, from 1 to 168 hours.
-- A challenge's deadline has to come by the start of its first day, so days that are very near can't be challenged for.
+- A challenge's deadline has to come by the start of its earliest day on any stage, so days that are very near can't be challenged for.
+- A challenge's days may differ by stage. It can include a stage where the challenger is first, so long as someone is ahead on some chosen day. It can't name a stage twice.
+- A refusal names the day that's in the way, and its stage too if there are several. Nobody else hears of it.
 - A challenge or a confirmation that's refused for the producer's own productions names each one that's ahead, with its days, and says to release those first. A challenge of that kind that's already open runs on.
 - A day has one challenge at a time. A new hold can still join behind it.
 - A challenger can't withdraw, or release or book any of those days, until the challenge ends.
-- An answer covers only the challenged days. Booking any one of them defeats the challenge, and releasing some leaves the rest to answer for.
+- Confirm and Release cover all the challenged days that a production still owes, on every stage, and say so first, even on one stage's page. From its hold, booking any one of them defeats the challenge, and releasing some leaves the rest to answer for.
+- The challenger and a manager see one card for a challenge, with every stage and its days. The challenger sees which stages are still waiting, and a manager sees who owes which days.
 - An answer to a challenge that has just been taken over counts for the days that the new challenger needs. If the production that took it over answers again, it's told that it has already confirmed, and nothing changes.
 - A challenger that fails keeps its place on the days that weren't booked, and can challenge for them again.
 - A manager has to call a challenge off before removing a hold on its days, and can't once the deadline has come.
@@ -60,5 +66,6 @@
 - A production that a challenge was put to has a part in it until it ends, even after releasing its days. A promotion that's refused says whether days or a challenge are in the way.
 - A producer who is made a manager keeps their productions, but can't add more. They have them back in full use if they're made a producer again.
 - A manager who has days from an earlier release can still release, book, challenge and answer for them.
-- Mail names the stage and the dates, and never a production. It gives a deadline in the studio's time zone, where the page gives it in the reader's.
+- A manager's calendar has the production's whole title on every bar, however short. A phone shows an open stage's features in full.
+- Mail names each stage and its dates, and never a production. It gives a deadline in the studio's time zone, where the page gives it in the reader's.
 - Mail that lets a producer off some days says that no answer is needed only if they owe none when it's sent. Otherwise it gives their nearest deadline, and the days that it's for.

@@ -47,6 +47,7 @@ The proofs take Stet's store and sign-in on trust. The screens, the countdown, t
 ## Limits
 - The time to answer runs on while the server is down. So an outage that lasts past a deadline costs those ahead their days, even if they were never mailed and had no way to answer.
 - The app can't stop two producers who act together. One can challenge for a rival's days and for a spare day on which the other is ahead. Once the rival has released, the other books that day, which defeats the challenge, and the challenger is first in line with no commitment.
+- A change of time zone can give a manager a day back. Someone can be made a manager just after their last day has ended. If the studio then moves to a zone where that day isn't over, they're a manager who has a day, until it ends there too.
 
 ## Where things are
 - src/day.stet is one day's line, and is the place to start reading. schedule.stet builds holds and challenges on it.
