@@ -22,12 +22,9 @@ pub fn is_accounted_for(db: State, key: (Text, Date)) -> Bool {
 
   // This runs for each day of a challenge, so it reads the row in place where `get` would copy it.
   db.challenges.read(contest.challenge_id, saved => {
-    saved.outcome is :open
-      and saved.wanted.stage_id == key.0
-      and saved.wanted.dates.has(key.1)
-      and on.line.all(holder => {
-        not is_ahead(on, holder, contest.challenger) or saved.asked.any(it => it.holder == holder)
-      })
+    saved.outcome is :open and saved.wanted.has(key) and on.line.all(holder => {
+      not is_ahead(on, holder, contest.challenger) or saved.asked.any(it => it.holder == holder)
+    })
   }) == true
 }
 
@@ -41,14 +38,13 @@ pub fn is_under(on: Day, id: Str, saved: Challenge) -> Bool {
 fn covers_its_days(db: State, id: Str) -> Bool {
   some(saved) = db.challenges.get(id) else return true
   saved.outcome is not :open
-    or saved.wanted.dates.all(date => is_under(db.day(saved.wanted.stage_id, date), id, saved))
+    or saved.wanted.keys().all(key => is_under(db.day(key.0, key.1), id, saved))
 }
 
 pub fn waits_for_someone(db: State, id: Str) -> Bool {
   some(saved) = db.challenges.get(id) else return true
-  saved.outcome is not :open or saved.wanted.dates.any(date => {
-    db.day(saved.wanted.stage_id, date).line.first() != saved.wanted.holder
-  })
+  saved.outcome is not :open
+    or saved.wanted.keys().any(key => { db.day(key.0, key.1).line.first() != saved.wanted.holder })
 }
 
 // ## The rows that a change may have upset
@@ -57,7 +53,7 @@ pub fn days_are_accounted_for(before: State, after: State) -> Bool {
   after.days.all_changes(before.days, (key, _, _) => is_accounted_for(after, key))
     and after.challenges.all_changes(before.challenges, (_, earlier, _) => {
       was = earlier else return true
-      was.wanted.dates.all(date => is_accounted_for(after, (was.wanted.stage_id, date)))
+      was.wanted.keys().all(key => is_accounted_for(after, key))
     })
 }
 

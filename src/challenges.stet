@@ -54,9 +54,7 @@ spec fn may_answer(db: State, user_id: Text, now: Moment, id: Text, production_i
     and db.holder(production_id) is some(holder)
     and holder.producer_id == user_id
     and db.challenges.row(id) is some(Challenge { wanted, .. })
-    and any date in wanted.dates {
-      day_rules.is_ahead(db.day_at((wanted.stage_id, date)), holder, wanted.holder)
-    }
+    and any key in wanted.keys() { day_rules.is_ahead(db.day_at(key), holder, wanted.holder) }
 }
 
 // Whether each day on which the production was ahead of that challenge has come out as it should.
@@ -69,8 +67,7 @@ spec fn is_answered(
 ) -> Bool {
   before.holder(production_id) is some(holder)
     and before.challenges.row(id) is some(Challenge { wanted, .. })
-    and every date in wanted.dates {
-      key = (wanted.stage_id, date)
+    and every key in wanted.keys() {
       if day_rules.is_ahead(before.day_at(key), holder, wanted.holder) {
         is_right(after.day_at(key), holder)
       }
@@ -92,9 +89,8 @@ proof fn answer_follows_only_rivals(db: State, id: Text, production_id: Text, ho
     == challenge_rules.has_only_rivals_ahead(db, hold)
 
   if db.challenges.row(id) is some(Challenge { wanted, .. }) {
-    prove every date in wanted.dates {
-      hold.dates.has(date)
-        == day_rules.is_ahead(db.day_at((wanted.stage_id, date)), hold.holder, wanted.holder)
+    prove every key in wanted.keys() {
+      hold.keys().has(key) == day_rules.is_ahead(db.day_at(key), hold.holder, wanted.holder)
     }
   }
 }
@@ -163,9 +159,7 @@ pub fn settle(edit db: State, edit tx: Tx, id: Str) {
   claim if agreement.holds(old db)
       and (old db).challenges.row(id) is some(Challenge { wanted, deadline, outcome: :open, .. })
       and deadline <= old tx.now {
-    succeeds and every date in wanted.dates {
-      db.day_at((wanted.stage_id, date)).is_booked_for(wanted.holder)
-    }
+    succeeds and every key in wanted.keys() { db.day_at(key).is_booked_for(wanted.holder) }
   }
 
   schedule.end_challenge(edit db, id, :won, tx.now) catch refusal {

@@ -41,7 +41,7 @@ pub fn is_allowed(from: Day, move: Move, holder: Holder, now: Moment) -> Bool {
 // Whether the days of `to` are those of `from`, with the move made on just the hold's.
 pub spec fn is_made(from: State, move: Move, hold: Hold, now: Moment, to: State) -> Bool {
   every key: (Text, Date) {
-    if key.0 == hold.stage_id and hold.dates.has(key.1) {
+    if hold.keys().has(key) {
       leads_to(from.day_at(key), move, hold.holder, now, to.day_at(key))
     } else {
       identical(to.days.row(key), from.days.row(key))
@@ -51,18 +51,18 @@ pub spec fn is_made(from: State, move: Move, hold: Hold, now: Moment, to: State)
 
 pub fn make(edit db: State, move: Move, hold: Hold, now: Moment) {
   claim db.differs_only_in_days(old db)
-  claim succeeds == every date in hold.dates {
-    is_allowed((old db).day_at((hold.stage_id, date)), move, hold.holder, now)
-  }
+  claim succeeds
+    == every key in hold.keys() { is_allowed((old db).day_at(key), move, hold.holder, now) }
 
   claim if succeeds { is_made(old db, move, hold, now, db) }
 
   // Each day is read as it was at the start, so a repeated date can't be moved twice. A copy of
   // the table would be slow in a change that has already saved many days.
-  before = hold.dates.map(date => db.day(hold.stage_id, date))
-  for done, date in hold.dates {
+  keys = hold.keys()
+  before = keys.map(key => db.day(key.0, key.1))
+  for done, (stage_id, date) in keys {
     invariant every key: (Text, Date) {
-      if key.0 == hold.stage_id and hold.dates[..done].has(key.1) {
+      if keys[..done].has(key) {
         leads_to((old db).day_at(key), move, hold.holder, now, db.day_at(key))
       } else {
         identical(db.days.row(key), (old db).days.row(key))
@@ -73,7 +73,7 @@ pub fn make(edit db: State, move: Move, hold: Hold, now: Moment) {
       fail calls.invalid(explain(refusal, wording.full_date(date)))
     }
 
-    db.days.put((hold.stage_id, date), changed)
+    db.days.put((stage_id, date), changed)
   }
 }
 

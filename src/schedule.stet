@@ -82,7 +82,7 @@ pub fn release(edit db: State, hold: Hold, now: Moment) {
   claim if succeeds { is_orderly(old db, db, hold.holder.producer_id, false, now) }
   claim if agreement.holds(old db) and can_move(old db, :release, hold, now) { succeeds }
   claim if succeeds {
-    every date in hold.dates { not db.day_at((hold.stage_id, date)).line.has(hold.holder) }
+    every key in hold.keys() { not db.day_at(key).line.has(hold.holder) }
   }
 
   moves.make(edit db, :release, hold, now)
@@ -143,7 +143,7 @@ pub fn book(edit db: State, hold: Hold, now: Moment) {
   claim if succeeds { is_orderly(old db, db, hold.holder.producer_id, false, now) }
   claim if agreement.holds(old db) and can_move(old db, :book, hold, now) { succeeds }
   claim if succeeds {
-    every date in hold.dates { db.day_at((hold.stage_id, date)).is_booked_for(hold.holder) }
+    every key in hold.keys() { db.day_at(key).is_booked_for(hold.holder) }
   }
 
   claim if agreement.holds(old db) and succeeds {
@@ -229,18 +229,18 @@ pub fn challenge(edit db: State, id: Str, wanted: Hold, deadline: Moment, now: M
   proof same_lines_have_same_rivals(old db, db, wanted)
   check_against_rivals(db, wanted)
 
-  prove every date in wanted.dates {
-    every holder in db.day_at((wanted.stage_id, date)).line {
-      not day_rules.is_ahead(db.day_at((wanted.stage_id, date)), holder, wanted.holder)
+  prove every key in wanted.keys() {
+    every holder in db.day_at(key).line {
+      not day_rules.is_ahead(db.day_at(key), holder, wanted.holder)
         or asked.any(it => it.holder == holder)
     }
   } by {
-    ahead_of_is_ahead(db.day_at((wanted.stage_id, date)), wanted.holder)
+    ahead_of_is_ahead(db.day_at(key), wanted.holder)
   }
 
   db.challenges.insert(id, Challenge { wanted, asked, deadline })
   prove agreement.waits_for_someone(db, id)
-  prove every date in wanted.dates { agreement.is_accounted_for(db, (wanted.stage_id, date)) }
+  prove every key in wanted.keys() { agreement.is_accounted_for(db, key) }
   proof new_challenge_is_orderly(old db, id, wanted, deadline, now, db)
 }
 
@@ -250,10 +250,10 @@ pub data BehindOwn { holds: List<Hold> }
 fn check_against_rivals(db: State, wanted: Hold) {
   claim succeeds == challenge_rules.has_only_rivals_ahead(db, wanted)
 
-  prove every date in wanted.dates {
+  prove every key in wanted.keys() {
     every holder: Holder {
-      db.day(wanted.stage_id, date).ahead_of(wanted.holder).has(holder)
-        == day_rules.is_ahead(db.day(wanted.stage_id, date), holder, wanted.holder)
+      db.day(key.0, key.1).ahead_of(wanted.holder).has(holder)
+        == day_rules.is_ahead(db.day(key.0, key.1), holder, wanted.holder)
     }
   }
 
@@ -272,8 +272,8 @@ pub fn confirm(edit db: State, id: Str, hold: Hold, new_id: Str, now: Moment) {
   }
 
   claim if agreement.holds(old db) and is_running(old db, id, now) and succeeds {
-    db.challenges.row(id)?.outcome is some(:lost | :taken_over(_)) and every date in hold.dates {
-      day = db.day_at((hold.stage_id, date))
+    db.challenges.row(id)?.outcome is some(:lost | :taken_over(_)) and every key in hold.keys() {
+      day = db.day_at(key)
       day.is_booked_for(hold.holder) or day.is_challenger(hold.holder)
     }
   }
@@ -291,8 +291,8 @@ pub fn end_challenge(edit db: State, id: Str, ending: Outcome, now: Moment) {
   // The challenger gets every day, and only if nobody is still ahead or the deadline has come.
   // Otherwise it gets none, and nobody loses their place.
   claim if succeeds and (old db).challenges.row(id) is some(Challenge { wanted, .. }) {
-    every date in wanted.dates {
-      (was, day) = ((old db).day_at((wanted.stage_id, date)), db.day_at((wanted.stage_id, date)))
+    every key in wanted.keys() {
+      (was, day) = ((old db).day_at(key), db.day_at(key))
       if ending is :won {
         day.status is :booked
           and day.line == [wanted.holder]
@@ -350,38 +350,36 @@ pub fn call_off_all_by(edit db: State, producer_id: Str, now: Moment) {
 // Gives everyone who is ahead on any of the wanted days, with the days on which they are.
 pub fn holds_ahead(db: State, wanted: Hold) -> List<Hold> {
   claim result.is_empty()
-    == wanted.dates.all(date => db.day(wanted.stage_id, date).ahead_of(wanted.holder).is_empty())
-  claim every date in wanted.dates {
-    every holder in db.day(wanted.stage_id, date).ahead_of(wanted.holder) {
+    == wanted.keys().all(key => db.day(key.0, key.1).ahead_of(wanted.holder).is_empty())
+  claim every key in wanted.keys() {
+    every holder in db.day(key.0, key.1).ahead_of(wanted.holder) {
       result.any(hold => hold.holder == holder)
     }
   }
 
   claim every hold in result {
-    any date in wanted.dates {
-      db.day(wanted.stage_id, date).ahead_of(wanted.holder).has(hold.holder)
+    any key in wanted.keys() {
+      db.day(key.0, key.1).ahead_of(wanted.holder).has(hold.holder)
     }
   }
 
   // Each day is read only once, since there may be twice as many holders as days.
-  places = wanted.dates.flat_map(date => {
-    db.day(wanted.stage_id, date).ahead_of(wanted.holder).map(holder => (holder, date))
+  places = wanted.keys().flat_map(key => {
+    db.day(key.0, key.1).ahead_of(wanted.holder).map(holder => (holder, key))
   })
 
   var found = Map<Holder, List<Date>>()
-  for done, (holder, date) in places {
+  for done, (holder, key) in places {
     invariant found.is_empty() == (done == 0)
     invariant every place in places[..done] { found.has(place.0) }
     invariant every other, _ in found { places.any(place => place.0 == other) }
 
-    found.get_or_insert(holder, []).push(date)
+    found.get_or_insert(holder, []).push(key.1)
   }
 
   holds = found.map((holder, dates) => Hold { holder, stage_id: wanted.stage_id, dates })
-  prove every date in wanted.dates {
-    every holder in db.day(wanted.stage_id, date).ahead_of(wanted.holder) {
-      places.has((holder, date))
-    }
+  prove every key in wanted.keys() {
+    every holder in db.day(key.0, key.1).ahead_of(wanted.holder) { places.has((holder, key)) }
   }
 
   prove every holder, _ in found { holds.any(hold => hold.holder == holder) }
@@ -390,15 +388,14 @@ pub fn holds_ahead(db: State, wanted: Hold) -> List<Hold> {
 }
 
 pub fn days_ahead(db: State, holder: Holder, wanted: Hold) -> Hold {
-  dates =
-    wanted.dates.filter(date => db.day(wanted.stage_id, date).ahead_of(wanted.holder).has(holder))
-  Hold { holder, stage_id: wanted.stage_id, dates }
+  keys = wanted.keys().filter(key => db.day(key.0, key.1).ahead_of(wanted.holder).has(holder))
+  Hold { holder, stage_id: wanted.stage_id, dates: keys.map(key => key.1) }
 }
 
 fn challenges_on(db: State, hold: Hold) -> Set<Text> {
   claim every id: Text { result.has(id) == is_on(db, hold, id) }
 
-  Set.of(hold.dates.filter_map(date => db.day(hold.stage_id, date).contest()?.challenge_id))
+  Set.of(hold.keys().filter_map(key => db.day(key.0, key.1).contest()?.challenge_id))
 }
 
 fn running_for(db: State, producer_id: Str, now: Moment) -> Set<Text> {

@@ -42,8 +42,8 @@ spec fn is_moved(from: State, move: moves.Move, hold: Hold, now: Moment, to: Sta
 }
 
 spec fn is_on(db: State, hold: Hold, id: Text) -> Bool {
-  any date in hold.dates {
-    db.day_at((hold.stage_id, date)).status is :challenged(contest) and contest.challenge_id == id
+  any key in hold.keys() {
+    db.day_at(key).status is :challenged(contest) and contest.challenge_id == id
   }
 }
 
@@ -70,7 +70,7 @@ proof fn release_is_orderly(start: State, hold: Hold, now: Moment, released: Sta
   claim is_orderly(start, end, hold.holder.producer_id, false, now)
 
   prove every key: (Text, Date) { agreement.is_accounted_for(released, key) } by {
-    if key.0 == hold.stage_id and hold.dates.has(key.1) {
+    if hold.keys().has(key) {
       release_puts_nobody_ahead(start.day_at(key), hold.holder, now, released.day_at(key))
     }
   }
@@ -104,12 +104,10 @@ proof fn booking_is_orderly(start: State, hold: Hold, now: Moment, booked: State
 // Whether the hold is just the days on which its holder is ahead of that challenge.
 pub spec fn is_answer(db: State, id: Text, hold: Hold) -> Bool {
   db.challenges.row(id) is some(Challenge { wanted, .. })
-    and hold.stage_id == wanted.stage_id
-    and not hold.dates.is_empty()
-    and every date: Date {
-      hold.dates.has(date)
-        == (wanted.dates.has(date)
-          and db.day_at((wanted.stage_id, date)).ahead_of(wanted.holder).has(hold.holder))
+    and not hold.keys().is_empty()
+    and every key: (Text, Date) {
+      hold.keys().has(key)
+        == (wanted.keys().has(key) and db.day_at(key).ahead_of(wanted.holder).has(hold.holder))
     }
 }
 
@@ -135,7 +133,7 @@ spec fn has_begun(
     and identical(made, Challenge { wanted, asked: made.asked, deadline })
     and agreement.waits_for_someone(to, id)
     and challenge_rules.has_only_rivals_ahead(to, wanted)
-    and every date in wanted.dates { agreement.is_accounted_for(to, (wanted.stage_id, date)) }
+    and every key in wanted.keys() { agreement.is_accounted_for(to, key) }
 }
 
 proof fn new_challenge_is_orderly(
@@ -174,15 +172,13 @@ proof fn takeover_is_orderly(
   if agreement.holds(start) and start.challenges.row(id) is some(was) {
     wanted = was.wanted
     prove id != new_id
-    prove every date in wanted.dates {
-      agreement.is_under(start.day_at((wanted.stage_id, date)), id, was)
-    }
+    prove every key in wanted.keys() { agreement.is_under(start.day_at(key), id, was) }
 
     prove every key: (Text, Date) { end.day_at(key).line == start.day_at(key).line }
     prove every key: (Text, Date) {
-      if key.0 == wanted.stage_id and wanted.dates.has(key.1) {
+      if wanted.keys().has(key) {
         end.day_at(key).status
-          == if hold.dates.has(key.1) {
+          == if hold.keys().has(key) {
             :challenged(Contest {
               challenge_id: new_id,
               challenger: hold.holder,
@@ -196,14 +192,13 @@ proof fn takeover_is_orderly(
       }
     }
 
-    prove every date in wanted.dates {
-      hold.dates.has(date)
-        == day_rules.is_ahead(start.day_at((wanted.stage_id, date)), hold.holder, wanted.holder)
+    prove every key in wanted.keys() {
+      hold.keys().has(key) == day_rules.is_ahead(start.day_at(key), hold.holder, wanted.holder)
     } by {
-      ahead_of_is_ahead(start.day_at((wanted.stage_id, date)), wanted.holder)
+      ahead_of_is_ahead(start.day_at(key), wanted.holder)
     }
 
-    prove hold.dates.has(hold.dates[0])
+    prove hold.keys().has(hold.keys()[0])
     prove every key: (Text, Date) { agreement.is_accounted_for(end, key) }
     prove agreement.holds(end)
     prove challenge_rules.is_all_or_nothing(end, id)
@@ -264,15 +259,11 @@ spec fn is_fair_release(from: Day, to: Day, holder: Holder, now: Moment) -> Bool
 // ## What can't be refused
 
 pub spec fn can_move(db: State, move: moves.Move, hold: Hold, now: Moment) -> Bool {
-  every date in hold.dates {
-    moves.is_allowed(db.day_at((hold.stage_id, date)), move, hold.holder, now)
-  }
+  every key in hold.keys() { moves.is_allowed(db.day_at(key), move, hold.holder, now) }
 }
 
 spec fn is_behind(db: State, hold: Hold) -> Bool {
-  any date in hold.dates {
-    not db.day_at((hold.stage_id, date)).ahead_of(hold.holder).is_empty()
-  }
+  any key in hold.keys() { not db.day_at(key).ahead_of(hold.holder).is_empty() }
 }
 
 pub spec fn is_running(db: State, id: Text, now: Moment) -> Bool {

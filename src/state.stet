@@ -47,6 +47,11 @@ pub ProductionIndexes is store.Indexes<Text, Private<Production>> {
 // Some of a production's days on one stage. The dates are in order, and none comes twice.
 pub data Hold { holder: Holder, stage_id: Text, dates: List<Date> }
 
+// Gives the key in `State.days` of each of its days.
+pub fn Hold.keys(self) -> List<(Text, Date)> { @dates.map(date => (@stage_id, date)) }
+
+pub fn Hold.has(self, key: (Text, Date)) -> Bool { @stage_id == key.0 and @dates.has(key.1) }
+
 pub data DayIndexes { production: store.Index<Text> }
 
 pub DayIndexes is store.Indexes<(Text, Date), Day> {
