@@ -57,6 +57,11 @@ pub fn date_list(dates: [Date]) -> Text {
   parts.join(", ")
 }
 
+pub fn and_list(items: [Text]) -> Text {
+  if items.size < 2 { return items.join("") }
+  "{items[..items.size - 1].join(", ")} and {items[items.size - 1]}"
+}
+
 pub fn day_count(count: Int) -> Text { count.with_noun("day", "days") }
 
 pub fn ordinal(rank: Int) -> Text {

@@ -20,3 +20,8 @@ test "the time left is in hours and minutes" {
   expect [0, 1, 59, 60, 2879].map(time_left)
     == ["under a minute", "1 min", "59 min", "1 h 00 min", "47 h 59 min"]
 }
+
+test "a list has 'and' before its last item" {
+  items: List<Text> = ["A", "B", "C"]
+  expect [0, 1, 2, 3].map(size => and_list(items[..size])) == ["", "A", "A and B", "A, B and C"]
+}

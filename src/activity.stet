@@ -1,8 +1,8 @@
 // A producer's record of what has happened to their holds.
 import calls
-import time { Date }
 import server/backend { Tx, User }
 import ../share/happening { Happening }
+import ../share/named_days { NamedDays }
 import ./access
 import ./stages
 import ./state { Notice, State }
@@ -12,9 +12,7 @@ pub data Entry {
   what: Happening,
   production_id: Text,
   title: Text,
-  stage_id: Text,
-  stage: Text,
-  dates: List<Date>,
+  stages: List<NamedDays>,
   at: Moment,
   is_unread: Bool,
 }
@@ -39,9 +37,7 @@ fn entry(db: State, user: User, id: Str, notice: Notice) -> Entry {
     what,
     production_id: hold.holder.production_id,
     title: access.title(db, user, hold.holder),
-    stage_id: hold.stage_id,
-    stage: stages.find(db, hold.stage_id).name,
-    dates: hold.dates,
+    stages: stages.named(db, hold),
     at,
     is_unread,
   }

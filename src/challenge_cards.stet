@@ -1,6 +1,6 @@
 // Challenges, as each side sees them. Only a manager's card names more than one production.
-import time { Date }
 import server/backend { Now, User }
+import ../share/named_days { NamedDays }
 import ../share/outcome { Outcome }
 import ./access
 import ./calendar { Named }
@@ -10,7 +10,7 @@ import ./stages
 import ./state { Challenge, Hold, State }
 
 // `owed` has the days that a production has yet to confirm or release.
-pub data Respondent { production: Named, owed: List<Date>, is_first: Bool }
+pub data Respondent { production: Named, owed: List<NamedDays>, is_first: Bool }
 
 pub type Side =
   | challenger(production: Named, asked: Int, waiting: Int)
@@ -22,9 +22,7 @@ pub type Side =
 pub data Card {
   id: Text,
   production_id: Text,
-  stage_id: Text,
-  stage: Text,
-  dates: List<Date>,
+  stages: List<NamedDays>,
   deadline: Moment,
   minutes_left: Int?,
   outcome: Outcome,
@@ -58,9 +56,7 @@ fn cards(db: State, user: User, id: Str, saved: Challenge, now: Moment) -> List<
   sides(db, user, saved).map(((hold, side)) => Card {
     id,
     production_id: hold.holder.production_id,
-    stage_id: hold.stage_id,
-    stage: stages.find(db, hold.stage_id).name,
-    dates: hold.dates,
+    stages: stages.named(db, hold),
     deadline: saved.deadline,
     minutes_left: if saved.outcome is :open and now < saved.deadline {
       (saved.deadline - now).ms() / 1m.ms()
@@ -97,7 +93,7 @@ fn respondent(db: State, user: User, asked: Hold, challenger: Holder) -> Respond
   owed = schedule.days_ahead(db, asked.holder, Hold { ..asked, holder: challenger })
   Respondent {
     production: named(db, user, asked.holder),
-    owed: owed.dates,
+    owed: stages.named(db, owed),
     is_first: schedule.holds_ahead(db, owed).is_empty(),
   }
 }

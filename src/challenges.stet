@@ -1,8 +1,8 @@
 // Making a challenge, and answering one.
 import calls
 import error
-import time { Date }
 import server/backend { Staff, Tx, User }
+import ../share/named_days { NamedDays }
 import ../share/wording
 import ./access
 import ./agreement
@@ -11,6 +11,7 @@ import ./day { Day, Holder }
 import ./day_rules
 import ./holds { Choice }
 import ./schedule { BehindOwn }
+import ./stages
 import ./state { Challenge, Hold, State }
 import ./studio
 
@@ -30,7 +31,8 @@ export mutation make(user: User, edit db: State, edit tx: Tx, choice: Choice) ->
 // This always fails, so the titles only go into the refusal, and the change saves nothing.
 fn refuse_behind_own(db: State, user: User, behind: BehindOwn, verb: Str) -> never {
   sentences = behind.holds.map(hold => {
-    "Your own {access.title(db, user, hold.holder)} is ahead on {wording.date_list(hold.dates)}."
+    days = named_days.phrase(stages.named(db, hold), false)
+    "Your own {access.title(db, user, hold.holder)} is ahead on {days}."
   })
 
   fail calls.invalid("{sentences.join(" ")} You can release those days first, and then {verb}.")
@@ -39,7 +41,8 @@ fn refuse_behind_own(db: State, user: User, behind: BehindOwn, verb: Str) -> nev
 // Those ahead get their whole time to answer, so that has to be up before the days begin.
 fn check_ends_in_time(db: State, hold: Hold, deadline: Moment) {
   studio_zone = studio.time_zone(db)
-  if hold.dates.last_where(date => studio_zone.start_of_day(date) < deadline) is some(too_soon) {
+  if hold.keys().last_where(key => studio_zone.start_of_day(key.1) < deadline)
+      is some((_, too_soon)) {
     hours = db.settings.answer_hours.with_noun("hour", "hours")
     fail calls.invalid(
       "Those ahead get {hours} to answer, so you can only challenge for days after {wording.full_date(too_soon)}."
@@ -102,7 +105,7 @@ export mutation confirm(
   edit tx: Tx,
   id: Text,
   production_id: Text,
-) -> List<Date> {
+) -> List<NamedDays> {
   // It's refused only if the producer has another production ahead of it on one of those days.
   claim if may_answer(old db, old tx.user_id, old tx.now, id, production_id) {
     succeeds == follows_only_rivals(old db, id, production_id)
@@ -129,10 +132,15 @@ export mutation confirm(
     refuse_behind_own(db, user, behind, "confirm")
   }
 
-  hold.dates
+  stages.named(db, hold)
 }
 
-export mutation release(edit db: State, edit tx: Tx, id: Text, production_id: Text) -> List<Date> {
+export mutation release(
+  edit db: State,
+  edit tx: Tx,
+  id: Text,
+  production_id: Text,
+) -> List<NamedDays> {
   claim if may_answer(old db, old tx.user_id, old tx.now, id, production_id) { succeeds }
   claim if may_answer(old db, old tx.user_id, old tx.now, id, production_id) {
     is_answered(old db, db, id, production_id, (day, holder) => not day.line.has(holder))
@@ -140,7 +148,7 @@ export mutation release(edit db: State, edit tx: Tx, id: Text, production_id: Te
 
   (_, hold) = days_to_answer_for(db, tx, id, production_id)
   schedule.release(edit db, hold, tx.now)
-  hold.dates
+  stages.named(db, hold)
 }
 
 export mutation call_off(_: Staff, edit db: State, edit tx: Tx, id: Text) {
@@ -197,7 +205,7 @@ fn days_to_answer_for(db: State, tx: Tx, id: Str, production_id: Str) -> (Text, 
 
   check_open(current, tx.now)
   hold = schedule.days_ahead(db, holder, current.wanted)
-  if hold.dates.is_empty() { fail calls.invalid("You've already released those days.") }
+  if hold.keys().is_empty() { fail calls.invalid("You've already released those days.") }
   (current_id, hold)
 }
 

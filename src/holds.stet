@@ -8,7 +8,7 @@ import ./access
 import ./day { Holder }
 import ./schedule
 import ./stages
-import ./state { Hold, State }
+import ./state { Hold, StageDays, State }
 import ./studio
 
 pub type Dates = List<Date>
@@ -20,7 +20,7 @@ pub data Choice { production_id: Text, stage_id: Text, dates: Dates }
 export mutation place(edit db: State, edit tx: Tx, choice: Choice) {
   hold = own_hold(db, tx, choice)
   access.check_may_hold(access.current_role(tx))
-  stage = stages.find(db, hold.stage_id)
+  stage = stages.find(db, choice.stage_id)
   if stage.is_closed { fail calls.invalid("{stage.name} is closed to new holds.") }
   schedule.place(edit db, hold, tx.now)
 }
@@ -70,5 +70,6 @@ pub fn checked_hold(db: State, holder: Holder, choice: Choice, now: Moment) -> H
     }
   }
 
-  Hold { holder, stage_id: choice.stage_id, dates: Set.of(choice.dates).keys().sorted() }
+  dates = Set.of(choice.dates).keys().sorted()
+  Hold { holder, stages: [StageDays { stage_id: choice.stage_id, dates }] }
 }

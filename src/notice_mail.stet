@@ -5,9 +5,11 @@ import json { Json }
 import smtp
 import server/jobs
 import server/mail
+import ../share/named_days
 import ../share/wording
 import ./mail_settings { Mailer }
 import ./schedule
+import ./stages
 import ./state { database, Hold, Notice, State }
 import ./studio
 
@@ -36,7 +38,9 @@ fn send(mailer: Mailer, site_url: Href, key: NoticeKey) {
   notice = db.notices.get((key.producer_id, key.id)) else return
   Letter { subject, text } = letter(db, notice)
 
-  link: Href = "{site_url}/holds/{notice.hold.holder.production_id}/{notice.hold.stage_id}"
+  // A challenge's card is on the page of each of its stages, so the first will do.
+  hold = notice.hold
+  link: Href = "{site_url}/holds/{hold.holder.production_id}/{hold.stages[0].stage_id}"
   message = smtp.Mail {
     sender: smtp.Mailbox { name: "Soundstage", address: mailer.sender },
     to: [smtp.Mailbox { name: "", address }],
@@ -52,13 +56,14 @@ pub data Letter { subject: Text, text: Text }
 // The mail may have been held up, so this goes by how the days stand now.
 pub fn letter(db: State, notice: Notice) -> Letter {
   Notice { hold, what, .. } = notice
-  text: Text = "{stage_and_dates(db, hold)}\n\n{what.detail}{deadline_sentence(db, notice)}"
+  days = stage_lines(db, hold).join("\n")
+  text: Text = "{days}\n\n{what.detail}{deadline_sentence(db, notice)}"
 
   // Being let off some days mustn't read as being let off them all.
   if what is :let_off and next_answer(db, hold.holder.producer_id) is some((owed, deadline)) {
     return Letter {
       subject: "You still have a challenge to answer",
-      text: "{text}\n\nBut you still have to confirm or release {stage_and_dates(db, owed)}, by {studio_time(db, deadline)}.",
+      text: "{text}\n\nBut you still have to confirm or release {wording.and_list(stage_lines(db, owed))}, by {studio_time(db, deadline)}.",
     }
   }
 
@@ -81,15 +86,12 @@ fn studio_time(db: State, moment: Moment) -> Text {
   studio.time_zone(db).format("%a %b %d, %Y at %H:%M %Z", moment)
 }
 
-fn stage_and_dates(db: State, hold: Hold) -> Text {
-  stage = db.stages.get(hold.stage_id) else panic("a stage is never removed")
-  "{stage.name}: {wording.date_list(hold.dates)}"
-}
+fn stage_lines(db: State, hold: Hold) -> List<Text> { named_days.lines(stages.named(db, hold)) }
 
 fn deadline_sentence(db: State, notice: Notice) -> Text {
   if notice.what is not :challenged { return "" }
-  for date in notice.hold.dates {
-    day = db.day(notice.hold.stage_id, date)
+  for (stage_id, date) in notice.hold.keys() {
+    day = db.day(stage_id, date)
     if day.owes_answer(notice.hold.holder) and day.contest() is some(contest) {
       return " That's {studio_time(db, contest.deadline)}."
     }

@@ -12,7 +12,7 @@ import ./stretches
 
 pub fn add_for_change(before: State, edit after: State, edit tx: Tx) {
   for (holder, stage_id, what), dates in happenings(before, after, tx) {
-    hold = Hold { holder, stage_id, dates: dates.sorted() }
+    hold = Hold.of(holder, dates.sorted().map(date => (stage_id, date)))
     (producer_id, id) = (holder.producer_id, tx.new_id())
     after.notices.insert((producer_id, id), Notice {
       hold,

@@ -1,6 +1,6 @@
 import test_tabs { css }
 import server/scenarios { wait }
-import ../share/wording
+import ../share/named_days
 import ./activity
 import ./challenges
 import ./holds
@@ -13,7 +13,7 @@ with scenarios
 fn told(producer: Producer) -> Text {
   entries = producer.client.send(Server.activity.list(none)).entries.reversed()
   entries[1..]
-    .map(it => "{it.what.name} {wording.date_list(it.dates)}")
+    .map(it => "{it.what.name} {named_days.phrase(it.stages, it.stages.size > 1)}")
     .join("; ")
     .replace(", 2027", "")
 }

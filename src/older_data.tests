@@ -31,7 +31,7 @@ fn lined_up(line: [Holder]) -> State {
 // The same, with the challenge "old" by the last in line.
 fn challenged(line: [Holder]) -> State {
   var db = lined_up(line)
-  wanted = Hold { holder: line[line.size - 1], stage_id: "1", dates: [march(9)] }
+  wanted = Hold.of(line[line.size - 1], [("1", march(9))])
   contest = Contest { challenge_id: "old", challenger: wanted.holder, deadline }
   db.days.put(("1", march(9)), Day { line, status: :challenged(contest) })
   db.challenges.put("old", Challenge { wanted, asked: schedule.holds_ahead(db, wanted), deadline })
@@ -106,6 +106,6 @@ test "a challenger is told that it lost, even to a producer who has since been m
     _ = challenges.confirm(backend.fake_user("ann"), edit db, edit tx, "old", "ann's film")
   })
 
-  expect after.notices.all().under("cy").values().map(it => (it.what.name, it.hold.dates))
-    == [("lost", [march(9)])]
+  expect after.notices.all().under("cy").values().map(it => (it.what.name, it.hold.keys()))
+    == [("lost", [("1", march(9))])]
 }

@@ -368,16 +368,16 @@ pub fn holds_ahead(db: State, wanted: Hold) -> List<Hold> {
     db.day(key.0, key.1).ahead_of(wanted.holder).map(holder => (holder, key))
   })
 
-  var found = Map<Holder, List<Date>>()
+  var found = Map<Holder, List<(Text, Date)>>()
   for done, (holder, key) in places {
     invariant found.is_empty() == (done == 0)
     invariant every place in places[..done] { found.has(place.0) }
     invariant every other, _ in found { places.any(place => place.0 == other) }
 
-    found.get_or_insert(holder, []).push(key.1)
+    found.get_or_insert(holder, []).push(key)
   }
 
-  holds = found.map((holder, dates) => Hold { holder, stage_id: wanted.stage_id, dates })
+  holds = found.map((holder, keys) => Hold.of(holder, keys))
   prove every key in wanted.keys() {
     every holder in db.day(key.0, key.1).ahead_of(wanted.holder) { places.has((holder, key)) }
   }
@@ -389,7 +389,7 @@ pub fn holds_ahead(db: State, wanted: Hold) -> List<Hold> {
 
 pub fn days_ahead(db: State, holder: Holder, wanted: Hold) -> Hold {
   keys = wanted.keys().filter(key => db.day(key.0, key.1).ahead_of(wanted.holder).has(holder))
-  Hold { holder, stage_id: wanted.stage_id, dates: keys.map(key => key.1) }
+  Hold.of(holder, keys)
 }
 
 fn challenges_on(db: State, hold: Hold) -> Set<Text> {

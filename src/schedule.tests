@@ -2,6 +2,7 @@
 // refused and on what each producer then sees, and no rule may be broken.
 import server/backend
 import server/saved_state
+import ../share/named_days { NamedDays }
 import ../share/wording
 import ./calendar { Weeks }
 import ./challenge_cards { Card }
@@ -64,7 +65,7 @@ pub fn asked_of(production_id: Str, cards: [Card]) -> List<(List<Date>, Int?)> {
   cards.filter_map(card => {
     :asked(it) = card.side else return none
     if it.production.id != production_id or it.owed.is_empty() { return none }
-    (it.owed, card.minutes_left)
+    (it.owed.flat_map(days => days.dates), card.minutes_left)
   })
 }
 
@@ -81,7 +82,7 @@ fn check_cards(model: Model, who: Int, cards: [Card]) {
 fn check_mail(model: Model, who: Int, db: State) {
   owed =
     productions.filter(it => producer_of(it) == producer_of(who)).flat_map(it => model.asked_of(it))
-  hold = Hold { holder: db.holder("{who}") else never, stage_id: "1", dates: [date_of(3)] }
+  hold = Hold.of(db.holder("{who}") else never, [("1", date_of(3))])
   sent = notice_mail.letter(db, Notice { hold, what: :let_off, at: model.now, is_unread: true })
   expect (sent.subject == "No answer needed") == owed.is_empty()
   if owed.map(it => it.1).min() is some(least_left) {
@@ -129,7 +130,7 @@ fn tx_for(step: Step, now: Moment) -> saved_state.Tx {
 }
 
 // Returns the days that an answer was for.
-fn send(edit db: State, edit tx: saved_state.Tx, step: Step, ids: [Text]) -> List<Date> {
+fn send(edit db: State, edit tx: saved_state.Tx, step: Step, ids: [Text]) -> List<NamedDays> {
   match step.verb {
     :confirm => return challenges.confirm(
       backend.fake_user(tx.user_id),
@@ -173,7 +174,7 @@ fn World.after(self, step: Step) -> World? {
 
   expect @model.allows(step)
   if step.verb is :confirm | :give_way {
-    expect answered == @model.owed(step.who, step.target).map(date_of)
+    expect answered.flat_map(it => it.dates) == @model.owed(step.who, step.target).map(date_of)
   }
 
   saved_state.run_rules(@db, next.db, edit tx)

@@ -2,7 +2,8 @@
 import calls { Edit }
 import unicode
 import server/backend { Staff, Tx }
-import ./state { Features, SquareFeet, Stage, StageName, State }
+import ../share/named_days { NamedDays }
+import ./state { Features, Hold, SquareFeet, Stage, StageName, State }
 
 pub data StageDetails { name: StageName, area: SquareFeet, features: Features }
 pub data ListedStage { key id: Text, details: StageDetails, is_closed: Bool }
@@ -20,6 +21,13 @@ pub fn all(db: State) -> List<ListedStage> {
 
 pub fn find(db: State, id: Str) -> Stage {
   db.stages.get(id) else fail calls.not_found("There's no such stage.")
+}
+
+pub fn named(db: State, hold: Hold) -> List<NamedDays> {
+  hold.stages.map(it => {
+    stage = db.stages.get(it.stage_id) else panic("a stage is never removed")
+    NamedDays { stage_id: it.stage_id, stage: stage.name, dates: it.dates }
+  })
 }
 
 export query list(_: Staff, db: State) -> List<ListedStage> { all(db) }

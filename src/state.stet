@@ -44,13 +44,40 @@ pub ProductionIndexes is store.Indexes<Text, Private<Production>> {
   fn add_keys(edit self, _id: Text, stored: Private<Production>) { @producer.add(stored.owner) }
 }
 
-// Some of a production's days on one stage. The dates are in order, and none comes twice.
-pub data Hold { holder: Holder, stage_id: Text, dates: List<Date> }
+// The dates are in order, and none comes twice.
+pub data StageDays { stage_id: Text, dates: List<Date> }
 
-// Gives the key in `State.days` of each of its days.
-pub fn Hold.keys(self) -> List<(Text, Date)> { @dates.map(date => (@stage_id, date)) }
+// Some of a production's days. The stages are in order, each has a day, and none comes twice.
+pub data Hold { holder: Holder, stages: List<StageDays> }
 
-pub fn Hold.has(self, key: (Text, Date)) -> Bool { @stage_id == key.0 and @dates.has(key.1) }
+pub Hold is store.Row {
+  version = 2
+
+  fn upgrade(take old: HoldV1) -> Hold {
+    Hold { holder: old.holder, stages: [StageDays { stage_id: old.stage_id, dates: old.dates }] }
+  }
+}
+
+// This is how challenges and notices saved a hold when it could only be on one stage.
+data HoldV1 { holder: Holder, stage_id: Text, dates: List<Date> }
+pub HoldV1 is store.Row
+
+// The keys are those of `State.days`, and have to be in order.
+pub fn Hold.of(holder: Holder, keys: [(Text, Date)]) -> Hold {
+  stages = Set.of(keys.map(key => key.0)).keys().map(stage_id => {
+    StageDays { stage_id, dates: keys.filter(key => key.0 == stage_id).map(key => key.1) }
+  })
+
+  Hold { holder, stages }
+}
+
+pub fn Hold.keys(self) -> List<(Text, Date)> {
+  @stages.flat_map(it => it.dates.map(date => (it.stage_id, date)))
+}
+
+pub fn Hold.has(self, key: (Text, Date)) -> Bool {
+  @stages.any(it => it.stage_id == key.0 and it.dates.has(key.1))
+}
 
 pub data DayIndexes { production: store.Index<Text> }
 

@@ -122,9 +122,7 @@ test "a challenger passes those ahead only at the deadline, and nobody can help 
 
 // ## Challenges
 
-fn both_days(name: Str) -> Hold {
-  Hold { holder: holder(name), stage_id: "1", dates: [march(8), march(9)] }
-}
+fn both_days(name: Str) -> Hold { Hold.of(holder(name), [("1", march(8)), ("1", march(9))]) }
 
 fn set_days(edit db: State, eighth: Day, ninth: Day) {
   db.days.put(("1", march(8)), eighth)
@@ -268,10 +266,7 @@ test "a challenge is only taken over by someone ahead, for all the days that the
 
   takes_both = each(true, false)
   taken = Day { ..line, status: :challenged(Contest { ..contest_by("cy"), challenge_id: "2" }) }
-  wanted = Hold {
-    ..both_days("cy"),
-    dates: if takes_both { [march(8), march(9)] } else { [march(8)] },
-  }
+  wanted = if takes_both { both_days("cy") } else { Hold.of(holder("cy"), [("1", march(8))]) }
 
   expect broken_rule(before, "cy", db => {
     _ = db.challenges.update("1", saved => { saved.outcome = :taken_over("2") })

@@ -90,7 +90,8 @@ def play_longest_holds(manager, ann, bo, cy):
         challenge = ann("challenges/make", choice=choice)
         bo("challenges/confirm", id=challenge, production_id=second)
         assert [len(who("challenge_cards/open")) for who in (cy, bo, ann)] == [1, 1, 0]
-        assert cy("challenges/release", id=challenge, production_id=first) == dates
+        released = cy("challenges/release", id=challenge, production_id=first)
+        assert [(days["stage_id"], days["dates"]) for days in released] == [(stage, dates)]
 
     ledger = manager("ledger/rows", with_past=True)
     rows = [(row["title"], row["status"], row["days"]) for row in ledger]

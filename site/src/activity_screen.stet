@@ -38,10 +38,12 @@ view EntryRow(entry: Entry) {
     <div>
       <strong>{entry.what.headline}</strong>
       if not entry.what.detail.is_empty() { ". {entry.what.detail}" }
-      <small>
-        <a href="/holds/{entry.production_id}/{entry.stage_id}">"{entry.title} on {entry.stage}"</a>
-        " · {wording.date_list(entry.dates)}"
-      </small>
+      for days in entry.stages {
+        <small>
+          <a href="/holds/{entry.production_id}/{days.stage_id}">"{entry.title} on {days.stage}"</a>
+          " · {wording.date_list(days.dates)}"
+        </small>
+      }
     </div>
     if entry.is_unread { <span class="badge warning">"New"</span> }
     <relative_time.RelativeTime class="muted" at={entry.at} is_past={true}/>

@@ -3,6 +3,7 @@ import icons { Icon }
 import locale
 import widgets/dialog
 import widgets/toasts
+import ../../share/named_days
 import ../../share/wording
 import ../../src/challenge_cards { Card, Respondent }
 import ../../src/challenges
@@ -11,6 +12,10 @@ pub fn needs_answer(card: Card) -> Bool {
   card.minutes_left is not none
     and card.side is :asked(respondent)
     and not respondent.owed.is_empty()
+}
+
+pub fn is_on_hold(card: Card, production_id: Str, stage_id: Str) -> Bool {
+  card.production_id == production_id and card.stages.any(it => it.stage_id == stage_id)
 }
 
 pub view ChallengeCard(card: Card) {
@@ -52,12 +57,15 @@ view Countdown(card: Card) {
 }
 
 view Heading(card: Card, children: view()) {
-  <hgroup><h2>children()</h2><p>"{card.stage} · {wording.date_list(card.dates)}"</p></hgroup>
+  <hgroup>
+    <h2>children()</h2>
+    for days in card.stages { <p>"{days.stage} · {wording.date_list(days.dates)}"</p> }
+  </hgroup>
 }
 
 view AskedSide(card: Card, respondent: Respondent) {
   live title = respondent.production.title
-  live owed = wording.date_list(respondent.owed)
+  live owed = named_days.phrase(respondent.owed, false)
 
   <Heading card={card}>"{@title} has been challenged"</Heading>
   if respondent.owed.is_empty() {
@@ -85,7 +93,7 @@ view AskedSide(card: Card, respondent: Respondent) {
 }
 
 fn confirm(id: Text, respondent: Respondent) {
-  dates = wording.date_list(respondent.owed)
+  dates = named_days.phrase(respondent.owed, false)
   detail = if respondent.is_first {
     "This is a firm booking, which only the studio can cancel."
   } else {
@@ -94,12 +102,12 @@ fn confirm(id: Text, respondent: Respondent) {
 
   if await dialog.confirm("Confirm {dates}?", detail: detail, accept: "Commit") {
     confirmed = await Server.challenges.confirm(id, respondent.production.id)
-    toasts.show("You've committed to {wording.date_list(confirmed)}.", kind: :success)
+    toasts.show("You've committed to {named_days.phrase(confirmed, false)}.", kind: :success)
   }
 }
 
 fn release(id: Text, respondent: Respondent) {
-  dates = wording.date_list(respondent.owed)
+  dates = named_days.phrase(respondent.owed, false)
   detail =
     "You'll lose your place on these days, even if the challenge fails. Your other days stay."
   if await dialog.confirm(
@@ -109,7 +117,7 @@ fn release(id: Text, respondent: Respondent) {
     is_destructive: true,
   ) {
     released = await Server.challenges.release(id, respondent.production.id)
-    toasts.show("Released {wording.date_list(released)}.")
+    toasts.show("Released {named_days.phrase(released, false)}.")
   }
 }
 
@@ -118,7 +126,7 @@ view ManagerSide(card: Card, respondents: List<Respondent>) {
     for respondent in respondents key respondent.production.id {
       <li>
         <div>
-          <a href="/holds/{respondent.production.id}/{card.stage_id}">
+          <a href="/holds/{respondent.production.id}/{card.stages[0].stage_id}">
             {respondent.production.title}
           </a>
         </div>
@@ -126,7 +134,7 @@ view ManagerSide(card: Card, respondents: List<Respondent>) {
           <span class="status success">"Released"</span>
         } else {
           <span class="status warning">
-            "Yet to answer for {wording.date_list(respondent.owed)}"
+            "Yet to answer for {named_days.phrase(respondent.owed, false)}"
           </span>
         }
       </li>

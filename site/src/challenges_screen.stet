@@ -41,7 +41,9 @@ view EndedRow(card: Card) {
         :challenger(production, _, _)
           | :manager(production, _) => "A challenge by {production.title}"
       }
-      <small>"{card.stage} · {wording.date_list(card.dates)}"</small>
+      for days in card.stages {
+        <small>"{days.stage} · {wording.date_list(days.dates)}"</small>
+      }
     </div>
     <span class="badge" class.success={card.outcome is :won and card.side is not :asked(_)}>
       {outcome_text(card.outcome)}

@@ -3,7 +3,7 @@ import ../../share/wording
 import ../../src/challenge_cards
 import ../../src/holdings { HeldDay, Holding }
 import ../../src/holds { Choice, Dates }
-import ./challenge_card { ChallengeCard }
+import ./challenge_card { ChallengeCard, is_on_hold }
 import ./day_picker { DayPicker }
 import ./hold_actions { ManagerActions, ProducerActions }
 import ./layout { Empty }
@@ -15,7 +15,7 @@ view HoldScreen(
 ) at "/holds/{production_id}/{stage_id}" in Shell {
   live holding = await Server.holdings.one(production_id, stage_id)
   live open = await Server.challenge_cards.open()
-  live cards = @open.filter(it => it.production_id == production_id and it.stage_id == stage_id)
+  live cards = @open.filter(it => is_on_hold(it, production_id, stage_id))
 
   <title>"{@holding.title} on {@holding.stage}"</title>
   <header>

@@ -10,7 +10,7 @@ import ../../src/account
 import ../../src/activity
 import ../../src/challenge_cards { Card }
 import ../../src/roles { Role }
-import ./challenge_card { needs_answer }
+import ./challenge_card { is_on_hold, needs_answer }
 import ./layout { Layout }
 
 pub view Shell(children: view()) in Layout {
@@ -80,8 +80,11 @@ view SectionLink(section: Text, count: Int = 0, children: view()) {
 fn current_section() -> Text { router.segments().first() else "" }
 
 fn is_on_screen(card: Card) -> Bool {
-  path = router.segments().join("/")
-  path == "challenges" or path == "holds/{card.production_id}/{card.stage_id}"
+  match router.segments() {
+    ["challenges"] => true
+    ["holds", production_id, stage_id] => is_on_hold(card, production_id, stage_id)
+    else => false
+  }
 }
 
 // A missed deadline loses days, so the nearest one follows a producer from screen to screen.
@@ -91,7 +94,7 @@ view DeadlineAlert(card: Card) {
     <p>
       "You have "
       <b>{wording.time_left(card.minutes_left else 0)}</b>
-      " to answer a challenge on {card.stage}."
+      " to answer a challenge on {wording.and_list(card.stages.map(it => it.stage))}."
     </p>
     <a class="button small" href="/challenges">"Answer"</a>
   </div>
