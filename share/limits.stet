@@ -3,3 +3,6 @@ pub const max_rank = 3
 
 // The calendar is open about three years ahead.
 pub const max_days_ahead = 1_096
+
+// One challenge can cover this many stages.
+pub const max_stages = 10

@@ -2,6 +2,7 @@
 import calls
 import error
 import server/backend { Staff, Tx, User }
+import ../share/limits { max_stages }
 import ../share/named_days { NamedDays }
 import ../share/wording
 import ./access
@@ -9,29 +10,44 @@ import ./agreement
 import ./challenge_rules
 import ./day { Day, Holder }
 import ./day_rules
-import ./holds { Choice }
+import ./holds { StageChoice }
 import ./schedule { BehindOwn }
 import ./stages
 import ./state { Challenge, Hold, State }
 import ./studio
 
+pub type StageChoices = List<StageChoice>
+  where 1 <= it.size <= max_stages, "Choose from one to ten stages."
+
+// The days that a production needs together.
+pub data Shoot { production_id: Text, stages: StageChoices }
+
 // The challenger is committed from here on, and is booked if the challenge is won.
-export mutation make(user: User, edit db: State, edit tx: Tx, choice: Choice) -> Text {
-  hold = holds.own_hold(db, tx, choice)
+export mutation make(user: User, edit db: State, edit tx: Tx, shoot: Shoot) -> Text {
+  holder = access.own_holder(db, tx.user_id, shoot.production_id)
+  check_no_stage_twice(db, shoot)
+  hold = holds.checked_hold(db, holder, shoot.stages, tx.now)
   deadline = tx.now + db.settings.answer_time()
   check_ends_in_time(db, hold, deadline)
   id = tx.new_id()
   schedule.challenge(edit db, id, hold, deadline, tx.now) catch BehindOwn(behind) {
-    refuse_behind_own(db, user, behind, "challenge")
+    refuse_behind_own(db, user, hold, behind, "challenge")
   }
 
   id
 }
 
+fn check_no_stage_twice(db: State, shoot: Shoot) {
+  ids = shoot.stages.map(it => it.stage_id)
+  if ids.first_where(id => ids.count(it => it == id) > 1) is some(repeated) {
+    fail calls.invalid("{stages.find(db, repeated).name} can only be in a challenge once.")
+  }
+}
+
 // This always fails, so the titles only go into the refusal, and the change saves nothing.
-fn refuse_behind_own(db: State, user: User, behind: BehindOwn, verb: Str) -> never {
+fn refuse_behind_own(db: State, user: User, wanted: Hold, behind: BehindOwn, verb: Str) -> never {
   sentences = behind.holds.map(hold => {
-    days = named_days.phrase(stages.named(db, hold), false)
+    days = named_days.phrase(stages.named(db, hold), wanted.has_several_stages())
     "Your own {access.title(db, user, hold.holder)} is ahead on {days}."
   })
 
@@ -41,11 +57,11 @@ fn refuse_behind_own(db: State, user: User, behind: BehindOwn, verb: Str) -> nev
 // Those ahead get their whole time to answer, so that has to be up before the days begin.
 fn check_ends_in_time(db: State, hold: Hold, deadline: Moment) {
   studio_zone = studio.time_zone(db)
-  if hold.keys().last_where(key => studio_zone.start_of_day(key.1) < deadline)
-      is some((_, too_soon)) {
+  too_soon = hold.keys().filter(key => studio_zone.start_of_day(key.1) < deadline)
+  if too_soon.max_by(key => key.1) is some(last) {
     hours = db.settings.answer_hours.with_noun("hour", "hours")
     fail calls.invalid(
-      "Those ahead get {hours} to answer, so you can only challenge for days after {wording.full_date(too_soon)}."
+      "{stages.blame(db, hold, last)}Those ahead get {hours} to answer, so you can only challenge for days after {wording.full_date(last.1)}."
     )
   }
 }
@@ -129,7 +145,7 @@ export mutation confirm(
   }
 
   schedule.confirm(edit db, current_id, hold, tx.new_id(), tx.now) catch BehindOwn(behind) {
-    refuse_behind_own(db, user, behind, "confirm")
+    refuse_behind_own(db, user, hold, behind, "confirm")
   }
 
   stages.named(db, hold)

@@ -8,7 +8,7 @@ import ./challenge_cards
 import ./challenges
 import ./main { play }
 import ./people { id_of }
-import ./scenes { Cast, Producer, cast, lined_up }
+import ./scenes { Cast, Producer, cast, lined_up, shoot_of }
 
 with scenarios
 
@@ -88,7 +88,7 @@ test "a challenge that's on its way when its producer is disabled is refused" {
     slow = cy.client.with_slow_body(4s)
     replies = tasks.map_index(2, i => {
       if i == 0 {
-        return slow.post_call(Server.challenges.make(cy.days(9, 12))).status()
+        return slow.post_call(Server.challenges.make(shoot_of([cy.days(9, 12)]))).status()
       }
 
       wait(1s)

@@ -4,7 +4,7 @@ import ./challenge_cards
 import ./challenges
 import ./holds
 import ./main { play }
-import ./scenes { Cast, Producer, add_stage, cast, lined_up, producing }
+import ./scenes { Cast, Producer, add_stage, cast, lined_up, producing, shoot_of }
 
 with scenarios
 
@@ -140,7 +140,7 @@ fn press(tab: BrowserTab, wanted: Press) -> List<Text>? {
 fn change_days(everyone: Cast, event: Event) {
   Cast { manager, cy, .. } = everyone
   match event {
-    :challenge => _ = cy.client.post_call(Server.challenges.make(cy.days(9, 11)))
+    :challenge => _ = cy.client.post_call(Server.challenges.make(shoot_of([cy.days(9, 11)])))
     :hold_another => _ = cy.client.post_call(Server.holds.place(cy.days(14, 14)))
     :book_one => _ = cy.client.post_call(Server.holds.book(cy.days(12, 12)))
     else => {

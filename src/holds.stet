@@ -3,7 +3,6 @@ import calls
 import time { Date }
 import server/backend { Staff, Tx }
 import ../share/limits { max_days_ahead }
-import ../share/wording
 import ./access
 import ./day { Holder }
 import ./schedule
@@ -16,6 +15,10 @@ pub type Dates = List<Date>
 
 // The days that someone has chosen on the page.
 pub data Choice { production_id: Text, stage_id: Text, dates: Dates }
+
+pub data StageChoice { stage_id: Text, dates: Dates }
+
+pub fn Choice.stage(self) -> StageChoice { StageChoice { stage_id: @stage_id, dates: @dates } }
 
 export mutation place(edit db: State, edit tx: Tx, choice: Choice) {
   hold = own_hold(db, tx, choice)
@@ -47,29 +50,43 @@ export mutation cancel_booking(_: Staff, edit db: State, edit tx: Tx, choice: Ch
 
 pub fn any_hold(db: State, tx: Tx, choice: Choice) -> Hold {
   holder = db.holder(choice.production_id) else fail access.no_such_production()
-  checked_hold(db, holder, choice, tx.now)
+  checked_hold(db, holder, [choice.stage()], tx.now)
 }
 
 pub fn own_hold(db: State, tx: Tx, choice: Choice) -> Hold {
   claim if succeeds { result.holder.producer_id == tx.user_id }
   claim if succeeds { db.holder(result.holder.production_id) == result.holder }
 
-  checked_hold(db, access.own_holder(db, tx.user_id, choice.production_id), choice, tx.now)
+  checked_hold(
+    db,
+    access.own_holder(db, tx.user_id, choice.production_id),
+    [choice.stage()],
+    tx.now,
+  )
 }
 
-// Puts the dates in order, with each only once, and refuses any that can't be changed.
-pub fn checked_hold(db: State, holder: Holder, choice: Choice, now: Moment) -> Hold {
+// Puts the stages and dates in order, with each date only once, and refuses any that can't be
+// changed.
+pub fn checked_hold(db: State, holder: Holder, chosen: [StageChoice], now: Moment) -> Hold {
+  hold = Hold {
+    holder,
+    stages: chosen.sorted_by(it => it.stage_id[..]).map(it => {
+      StageDays { stage_id: it.stage_id, dates: Set.of(it.dates).keys().sorted() }
+    }),
+  }
+
   today = studio.today(db, now)
-  for date in choice.dates {
-    if date < today {
-      fail calls.invalid("{wording.full_date(date)} has already passed.")
+  for key in hold.keys() {
+    if key.1 < today {
+      fail calls.invalid("{stages.name_day(db, hold, key)} has already passed.")
     }
 
-    if time.days_between(today, date) > max_days_ahead {
-      fail calls.invalid("The calendar is only open three years ahead.")
+    if time.days_between(today, key.1) > max_days_ahead {
+      fail calls.invalid(
+        "{stages.blame(db, hold, key)}The calendar is only open three years ahead."
+      )
     }
   }
 
-  dates = Set.of(choice.dates).keys().sorted()
-  Hold { holder, stages: [StageDays { stage_id: choice.stage_id, dates }] }
+  hold
 }

@@ -1,8 +1,8 @@
 // Makes one move on each of a hold's days. This is the only code that saves a day.
 import calls
 import time { Date }
-import ../share/wording
 import ./day { Contest, Day, Holder, Refusal }
+import ./stages
 import ./state { Hold, State }
 
 pub type Move =
@@ -60,7 +60,7 @@ pub fn make(edit db: State, move: Move, hold: Hold, now: Moment) {
   // the table would be slow in a change that has already saved many days.
   keys = hold.keys()
   before = keys.map(key => db.day(key.0, key.1))
-  for done, (stage_id, date) in keys {
+  for done, day_key in keys {
     invariant every key: (Text, Date) {
       if keys[..done].has(key) {
         leads_to((old db).day_at(key), move, hold.holder, now, db.day_at(key))
@@ -70,10 +70,10 @@ pub fn make(edit db: State, move: Move, hold: Hold, now: Moment) {
     }
 
     changed = moved(before[done], move, hold.holder, now) catch refusal {
-      fail calls.invalid(explain(refusal, wording.full_date(date)))
+      fail calls.invalid(explain(refusal, stages.name_day(db, hold, day_key)))
     }
 
-    db.days.put((stage_id, date), changed)
+    db.days.put(day_key, changed)
   }
 }
 

@@ -7,12 +7,12 @@ import ../share/happening { Happening }
 import ./day { Holder }
 import ./day_rules { DayChange }
 import ./notice_mail { NoticeKey, Outbox }
-import ./state { Hold, Notice, State }
+import ./state { Challenge, Hold, Notice, State }
 import ./stretches
 
 pub fn add_for_change(before: State, edit after: State, edit tx: Tx) {
-  for (holder, stage_id, what), dates in happenings(before, after, tx) {
-    hold = Hold.of(holder, dates.sorted().map(date => (stage_id, date)))
+  for Topic { holder, what, .. }, keys in happenings(before, after, tx) {
+    hold = Hold.of(holder, keys.sorted())
     (producer_id, id) = (holder.producer_id, tx.new_id())
     after.notices.insert((producer_id, id), Notice {
       hold,
@@ -27,17 +27,25 @@ pub fn add_for_change(before: State, edit after: State, edit tx: Tx) {
   }
 }
 
-// Gives the dates on which each thing happened to each production, on each stage.
-fn happenings(before: State, after: State, tx: Tx) -> Map<(Holder, Text, Happening), List<Date>> {
-  var found = Map<(Holder, Text, Happening), List<Date>>()
-  called_off = called_off_ids(before, after)
-  _ = after.days.all_changes(before.days, ((stage_id, date), old_day, new_day) => {
+// What one notice is about, on however many stages. Only a disabling ends challenges that have no
+// stage in common, and `called_off_on` keeps those apart.
+data Topic { holder: Holder, what: Happening, called_off_on: List<Text>? }
+
+// Gives the days on which each thing happened to each production.
+fn happenings(before: State, after: State, tx: Tx) -> Map<Topic, List<(Text, Date)>> {
+  var found = Map<Topic, List<(Text, Date)>>()
+  called_off = called_off_stages(before, after)
+  _ = after.days.all_changes(before.days, (key, old_day, new_day) => {
     change = DayChange(old_day, new_day, tx)
-    is_called_off =
-      change.before.contest() is some(contest) and called_off.has(contest.challenge_id)
+    called_off_on = if change.before.contest() is some(contest) {
+      called_off.get(contest.challenge_id)
+    } else {
+      none
+    }
+
     for holder in Set.of(change.before.line + change.after.line) {
-      if happening_to(holder, change, is_called_off) is some(what) {
-        found.get_or_insert((holder, stage_id, what), []).push(date)
+      if happening_to(holder, change, called_off_on is not none) is some(what) {
+        found.get_or_insert(Topic { holder, what, called_off_on: copy called_off_on }, []).push(key)
       }
     }
 
@@ -47,15 +55,19 @@ fn happenings(before: State, after: State, tx: Tx) -> Map<(Holder, Text, Happeni
   found
 }
 
-// A manager may have productions too, so who made the change doesn't say why a challenge ended.
-fn called_off_ids(before: State, after: State) -> Set<Text> {
-  var ids = Set<Text>()
+// Gives the ids of the stages of each challenge that was called off. A manager may have productions
+// too, so who made the change doesn't say why a challenge ended.
+fn called_off_stages(before: State, after: State) -> Map<Text, List<Text>> {
+  var found = Map<Text, List<Text>>()
   _ = after.challenges.all_changes(before.challenges, (id, _, changed) => {
-    if changed?.outcome == :called_off { ids.add(id) }
+    if changed is some(Challenge { wanted, outcome: :called_off, .. }) {
+      found[id] = wanted.stages.map(it => it.stage_id)
+    }
+
     true
   })
 
-  ids
+  found
 }
 
 fn happening_to(holder: Holder, change: DayChange, is_called_off: Bool) -> Happening? {

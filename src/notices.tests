@@ -9,11 +9,11 @@ import ./scenes { Cast, Producer, cast, lined_up }
 
 with scenarios
 
-// Gives what they've been told since they placed their hold, oldest first.
-fn told(producer: Producer) -> Text {
+// Gives what they've been told since they placed their holds, oldest first.
+pub fn told(producer: Producer, holds_placed: Int = 1, names_stages: Bool = false) -> Text {
   entries = producer.client.send(Server.activity.list(none)).entries.reversed()
-  entries[1..]
-    .map(it => "{it.what.name} {named_days.phrase(it.stages, it.stages.size > 1)}")
+  entries[holds_placed..]
+    .map(it => "{it.what.name} {named_days.phrase(it.stages, names_stages)}")
     .join("; ")
     .replace(", 2027", "")
 }

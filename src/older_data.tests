@@ -9,7 +9,7 @@ import ./holds { Choice }
 import ./model { first_midnight }
 import ./notices
 import ./roles { Role }
-import ./scenes { march }
+import ./scenes { march, shoot_of }
 import ./schedule
 import ./state { Challenge, Hold, Production, Stage, State }
 
@@ -95,7 +95,7 @@ test "a manager who already has a day can release it, book it or challenge for i
   expect booked.day("1", march(9)).is_booked_for(holder("ann"))
 
   challenging = changed(lined_up(line.reversed()), tx_of("ann", :manager), (db, tx) => {
-    _ = challenges.make(backend.fake_user("ann"), edit db, edit tx, choice)
+    _ = challenges.make(backend.fake_user("ann"), edit db, edit tx, shoot_of([choice]))
   })
 
   expect challenging.day("1", march(9)).is_challenger(holder("ann"))

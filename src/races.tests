@@ -4,7 +4,7 @@ import server/scenarios { wait }
 import ./challenges
 import ./holds
 import ./main { play }
-import ./scenes { Cast, cast, lined_up, producing }
+import ./scenes { Cast, cast, lined_up, producing, shoot_of }
 
 with scenarios
 
@@ -30,10 +30,9 @@ test "of two challenges for one day at once, just one is made" {
     Cast { bo, cy, .. } = lined_up()
     racers = [bo, cy]
     replies = simulate(only: [], () => {
-      tasks.map_index(
-        2,
-        i => racers[i].client.post_call(Server.challenges.make(racers[i].days(10, 10))),
-      )
+      tasks.map_index(2, i => racers[i].client.post_call(Server.challenges.make(shoot_of([
+        racers[i].days(10, 10),
+      ]))))
     })
 
     wait(49h)

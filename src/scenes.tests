@@ -3,7 +3,7 @@ import test_tabs { BrowserTab }
 import time { Date }
 import server/scenarios { TestClient }
 import ./account { joined, signed_in }
-import ./challenges
+import ./challenges { Shoot }
 import ./holdings
 import ./holds { Choice }
 import ./productions { Title }
@@ -41,6 +41,41 @@ pub fn lined_up() -> Cast {
   everyone
 }
 
+// The same people, with Stages 1 to 3. `ann[0]` is Ann's production on Stage 1, and so on.
+pub data Lot { manager: TestClient, ann: List<Producer>, bo: List<Producer>, cy: List<Producer> }
+
+pub fn lot() -> Lot {
+  Cast { manager, ann, bo, cy } = cast()
+  ids: List<Text> = [ann.stage_id, add_stage(manager, "Stage 2"), add_stage(manager, "Stage 3")]
+  Lot { manager, ann: ann.on_each(ids), bo: bo.on_each(ids), cy: cy.on_each(ids) }
+}
+
+pub fn Producer.on_each(self, stage_ids: [Text]) -> List<Producer> {
+  stage_ids.map(stage_id => Producer { ..self, stage_id })
+}
+
+// Ann is behind Bo on Stage 1 for March 9–12, behind Cy on Stage 2 for March 11–15, and first on
+// Stage 3 for March 15.
+pub fn before_the_shoot() -> Lot {
+  everyone = lot()
+  everyone.bo[0].hold(9, 12)
+  everyone.cy[1].hold(11, 15)
+  for choice in everyone.ten_days() { everyone.ann[0].client.send(Server.holds.place(choice)) }
+  everyone
+}
+
+pub fn Lot.ten_days(self) -> List<Choice> {
+  [@ann[0].days(9, 12), @ann[1].days(11, 15), @ann[2].days(15, 15)]
+}
+
+// She has challenged for all ten days, and Bo has released. This also gives the challenge's id.
+pub fn the_shoot() -> (Lot, Text) {
+  everyone = before_the_shoot()
+  id = everyone.ann[0].challenge_for(everyone.ten_days())
+  everyone.bo[0].give_way(id)
+  (everyone, id)
+}
+
 pub fn add_stage(manager: TestClient, name: StageName) -> Text {
   manager.send(Server.stages.add(StageDetails { name, area: 18_000, features: "" }))
 }
@@ -70,9 +105,17 @@ pub fn Producer.book(self, first: Int, last: Int) {
   @client.send(Server.holds.book(@days(first, last)))
 }
 
-// Returns the challenge's id.
+pub fn shoot_of(choices: [Choice]) -> Shoot {
+  Shoot { production_id: choices[0].production_id, stages: choices.map(it => it.stage()) }
+}
+
+// These two return the challenge's id.
 pub fn Producer.challenge(self, first: Int, last: Int) -> Text {
-  @client.send(Server.challenges.make(@days(first, last)))
+  @challenge_for([@days(first, last)])
+}
+
+pub fn Producer.challenge_for(self, choices: [Choice]) -> Text {
+  @client.send(Server.challenges.make(shoot_of(choices)))
 }
 
 pub fn Producer.confirm(self, id: Str) {

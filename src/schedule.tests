@@ -13,7 +13,7 @@ import ./model { Model, Step, Verb, days_played, first_midnight, productions }
 import ./notice_mail
 import ./people
 import ./roles { Role }
-import ./scenes { march }
+import ./scenes { march, shoot_of }
 import ./state { Notice, Production, Stage }
 
 // Steps that are drawn blindly are mostly refused, so a Pick chooses among those that are allowed.
@@ -156,7 +156,8 @@ fn send_choice(edit db: State, edit tx: saved_state.Tx, verb: Verb, choice: Choi
     :place => holds.place(edit db, edit tx, choice)
     :release => holds.release(edit db, edit tx, choice)
     :book => holds.book(edit db, edit tx, choice)
-    :challenge => _ = challenges.make(backend.fake_user(tx.user_id), edit db, edit tx, choice)
+    :challenge =>
+      _ = challenges.make(backend.fake_user(tx.user_id), edit db, edit tx, shoot_of([choice]))
     :remove => remove_hold(edit db, holds.any_hold(db, tx, choice), tx.now)
     else => cancel_booking(edit db, holds.any_hold(db, tx, choice), tx.now)
   }

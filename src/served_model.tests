@@ -11,7 +11,7 @@ import ./holds { Choice }
 import ./main { play }
 import ./model { Model, Step, Verb, first_midnight }
 import ./people { id_of }
-import ./scenes { Cast, Producer, cast, producing }
+import ./scenes { Cast, Producer, cast, producing, shoot_of }
 import ./schedule { Pick, Picks, asked_of, check_holding, choice_of, date_of, opening }
 
 // `ids` has the id of each of the model's challenges.
@@ -50,7 +50,7 @@ fn Studio.send_choice(self, client: TestClient, verb: Verb, choice: Choice) {
     :place => client.send(Server.holds.place(choice))
     :release => client.send(Server.holds.release(choice))
     :book => client.send(Server.holds.book(choice))
-    :challenge => _ = client.send(Server.challenges.make(choice))
+    :challenge => _ = client.send(Server.challenges.make(shoot_of([choice])))
     :remove => @manager.send(Server.holds.remove(choice))
     else => @manager.send(Server.holds.cancel_booking(choice))
   }

@@ -1,8 +1,10 @@
 // The manager's list of stages.
 import calls { Edit }
+import time { Date }
 import unicode
 import server/backend { Staff, Tx }
 import ../share/named_days { NamedDays }
+import ../share/wording
 import ./state { Features, Hold, SquareFeet, Stage, StageName, State }
 
 pub data StageDetails { name: StageName, area: SquareFeet, features: Features }
@@ -28,6 +30,17 @@ pub fn named(db: State, hold: Hold) -> List<NamedDays> {
     stage = db.stages.get(it.stage_id) else panic("a stage is never removed")
     NamedDays { stage_id: it.stage_id, stage: stage.name, dates: it.dates }
   })
+}
+
+// Names one of the hold's days in a refusal, with its stage if there are several.
+pub fn name_day(db: State, hold: Hold, key: (Text, Date)) -> Text {
+  date = wording.full_date(key.1)
+  if hold.has_several_stages() { "{date} on {find(db, key.0).name}" } else { date }
+}
+
+// Begins a refusal that gives a general rule, and so wouldn't say which of several stages broke it.
+pub fn blame(db: State, hold: Hold, key: (Text, Date)) -> Text {
+  if hold.has_several_stages() { "You can't challenge for {name_day(db, hold, key)}. " } else { "" }
 }
 
 export query list(_: Staff, db: State) -> List<ListedStage> { all(db) }

@@ -79,6 +79,8 @@ pub fn Hold.has(self, key: (Text, Date)) -> Bool {
   @stages.any(it => it.stage_id == key.0 and it.dates.has(key.1))
 }
 
+pub fn Hold.has_several_stages(self) -> Bool { @stages.size > 1 }
+
 pub data DayIndexes { production: store.Index<Text> }
 
 pub DayIndexes is store.Indexes<(Text, Date), Day> {

@@ -78,6 +78,11 @@ def add_stage(manager, name):
     return manager("stages/add", details={"name": name, "area": 900, "features": ""})
 
 
+def shoot(*choices):
+    stages = [{"stage_id": it["stage_id"], "dates": it["dates"]} for it in choices]
+    return {"production_id": choices[0]["production_id"], "stages": stages}
+
+
 def play_longest_holds(manager, ann, bo, cy):
     dates = three_years(ann)
     line = [(who, who("productions/add", title=title)) for who, title in zip((cy, bo, ann), "ABC")]
@@ -87,7 +92,7 @@ def play_longest_holds(manager, ann, bo, cy):
         for who, production in line:
             choice = {"production_id": production, "stage_id": stage, "dates": dates}
             who("holds/place", choice=choice)
-        challenge = ann("challenges/make", choice=choice)
+        challenge = ann("challenges/make", shoot=shoot(choice))
         bo("challenges/confirm", id=challenge, production_id=second)
         assert [len(who("challenge_cards/open")) for who in (cy, bo, ann)] == [1, 1, 0]
         released = cy("challenges/release", id=challenge, production_id=first)
@@ -107,7 +112,7 @@ def play_widest_challenge(manager, ann, bo):
         ann("holds/place", choice={"production_id": production, "stage_id": stage, "dates": [date]})
     own = {"production_id": ann("productions/add", title="Own"), "stage_id": stage, "dates": dates}
     ann("holds/place", choice=own)
-    message = refusal(ann, "challenges/make", choice=own)
+    message = refusal(ann, "challenges/make", shoot=shoot(own))
     assert message.count("Your own Short") == len(shorts), message[-200:]
     assert message.endswith("and then challenge."), message[-200:]
     ann("holds/release", choice=own)
@@ -126,7 +131,7 @@ def play_widest_challenge(manager, ann, bo):
         return reply
 
     for number in range(3):
-        challenge = timed("bo", "challenges/make", choice=choice)
+        challenge = timed("bo", "challenges/make", shoot=shoot(choice))
         timed("ann", "challenges/release", id=challenge, production_id=shorts[2 * number])
         timed("manager", "ledger/rows", with_past=True)
         timed("manager", "stages/set_closed", id=stage, is_closed=number % 2 == 0)
@@ -157,7 +162,7 @@ def play_most_challenges(manager, ann, cy, stages):
             choice = {"production_id": production, "stage_id": stage, "dates": dates}
             who("holds/place", choice=choice)
         for date in dates:
-            cy("challenges/make", choice=choice | {"dates": [date]})
+            cy("challenges/make", shoot=shoot(choice | {"dates": [date]}))
 
     cy_id = account_id(manager, "cy")
     assert "from today on" in refusal(manager, "people/set_role", id=cy_id, role="manager")

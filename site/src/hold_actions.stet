@@ -3,9 +3,9 @@ import icons { Icon }
 import widgets/dialog
 import widgets/toasts
 import ../../share/wording
-import ../../src/challenges
+import ../../src/challenges { Shoot }
 import ../../src/holdings { HeldDay }
-import ../../src/holds { Choice, Dates }
+import ../../src/holds { Choice, Dates, StageChoice }
 
 pub view ProducerActions(choice: Choice, picked: List<HeldDay>, answer_hours: Int) {
   live days = wording.day_count(picked.size)
@@ -47,7 +47,8 @@ fn challenge(choice: Choice) {
   question: Text = "Challenge for {wording.date_list(choice.dates)}?"
   detail = "You can't take this back. If everyone ahead releases or misses the deadline, you're firmly booked for all of these days. If anyone confirms, you're booked for none."
   if await dialog.confirm(question, detail: detail, accept: "Commit and challenge") {
-    _ = await Server.challenges.make(choice)
+    stage = StageChoice { stage_id: choice.stage_id, dates: choice.dates }
+    _ = await Server.challenges.make(Shoot { production_id: choice.production_id, stages: [stage] })
     toasts.show("Your challenge is on the clock.", kind: :success)
   }
 }

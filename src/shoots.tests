@@ -1,0 +1,222 @@
+// One challenge for several stages.
+import time
+import server/scenarios { checkpoint, kill, last_as_reply, start, wait }
+import ./account { joined }
+import ./calendar
+import ./challenge_cards
+import ./challenges
+import ./holds { Choice }
+import ./main { play }
+import ./notices
+import ./people { id_of }
+import ./scenes { Lot, Producer, before_the_shoot, lot, march, producing, the_shoot }
+
+with scenarios
+
+// Gives a production's ranks on each stage, from March 9 to 15.
+fn ranks(stages: [Producer]) -> List<Text> { stages.map(it => it.ranks(9, 15)) }
+
+const all_booked: List<Text> = ["BBBB---", "--BBBBB", "------B"]
+
+fn told(stages: [Producer], holds_placed: Int) -> Text {
+  notices.told(stages[0], holds_placed: holds_placed, names_stages: true)
+}
+
+// Gives the names of the stages that have a day under challenge.
+fn contested(everyone: Lot) -> List<Text> {
+  everyone.manager.send(Server.calendar.weeks(march(1))).rows
+    .filter(row => row.bars.any(bar => bar.standing.footing is not :penciled | :booked))
+    .map(row => Text(row.stage.details.name))
+}
+
+const ten_days = "Mar 9–12 on Stage 1, Mar 11–15 on Stage 2 and Mar 15 on Stage 3"
+
+test "each production is asked only about its own days, by one notice and one mail" {
+  play(() => {
+    everyone = before_the_shoot()
+    since = checkpoint()
+    _ = everyone.ann[0].challenge_for(everyone.ten_days().reversed())
+    wait(1m)
+    expect told(everyone.bo, 1) == "challenged Mar 9–12 on Stage 1"
+    expect told(everyone.ann, 3) == "challenging {ten_days}"
+    mails = since.outgoing_calls("MAIL bo@example.com")
+    expect mails.size == 1 and mails[0].body.starts_with("Stage 1: Mar 9–12, 2027")
+
+    cards = everyone.bo[0].client.post_call(Server.challenge_cards.open())
+    for rest in ["Stage 2", "Stage 3", everyone.cy[1].stage_id[..], "2027-03-15"] {
+      expect not cards.contains(rest) and not last_as_reply(mails).contains(rest)
+    }
+  })
+}
+
+test "no stage is booked until the last one clears, and the challenger is committed on all" {
+  play(() => {
+    (Lot { ann, cy, .. }, id) = the_shoot()
+    expect ranks(ann) == ["1111---", "--22222", "------1"]
+    expect ann[2].book(15, 15) fails e and e.message.starts_with("You're committed to Mar 15")
+    expect ann[0].release(9, 9) fails e and e.message.starts_with("You're committed to Mar 9")
+    cy[1].give_way(id)
+    expect ranks(ann) == all_booked
+    expect told(ann, 4) == "moved_up Mar 9–12 on Stage 1; won {ten_days}"
+  })
+}
+
+test "one day that's booked ahead defeats it on every stage" {
+  play(() => {
+    (everyone, _) = the_shoot()
+    Lot { ann, cy, .. } = everyone
+    cy[1].book(13, 13)
+    expect ranks(ann) == ["1111---", "--22-22", "------1"] and contested(everyone).is_empty()
+    expect told(ann, 5) == "lost {ten_days}"
+    expect told(cy, 2) == "booked Mar 13 on Stage 2; let_off Mar 11–12, Mar 14–15 on Stage 2"
+    ann[0].book(9, 12)
+    wait(49h)
+    expect ranks(ann) == ["BBBB---", "--22-22", "------1"]
+  })
+}
+
+test "the deadline books every stage, even after a restart" {
+  play(() => {
+    (Lot { ann, cy, .. }, id) = the_shoot()
+    wait(24h)
+    kill()
+    start([])
+    wait(24h)
+    expect cy[1].confirm(id) fails e and e.message.starts_with("The deadline has passed")
+    expect scenarios.becomes_true(5s, () => ranks(ann) == all_booked)
+    expect told(cy, 2) == "missed Mar 11–15 on Stage 2"
+  })
+}
+
+test "calling it off, or disabling the challenger, ends it on every stage" {
+  play(() => {
+    (everyone, id) = the_shoot()
+    Lot { manager, ann, cy, .. } = everyone
+    wait(1m)
+    since = checkpoint()
+    if each(true, false) {
+      manager.send(Server.challenges.call_off(id))
+      expect told(ann, 5) == "called_off {ten_days}"
+    } else {
+      manager.send(Server.people.set_disabled(id_of(manager, "ann"), true))
+    }
+
+    wait(49h)
+    expect contested(everyone).is_empty()
+    expect ranks(ann.map(it => Producer { ..it, client: manager }))
+      == ["1111---", "--22222", "------1"]
+    expect told(cy, 2) == "let_off Mar 11–15 on Stage 2"
+    expect since.outgoing_calls("MAIL cy@example.com").map(it => it.header("Subject"))
+      == ["No answer needed"]
+  })
+}
+
+test "a disabling still gives a notice for each stage that had a challenge of its own" {
+  play(() => {
+    Lot { manager, ann, bo, .. } = lot()
+    for it in bo + ann { it.hold(9, 9) }
+    _ = (ann[0].challenge(9, 9), ann[1].challenge_for([ann[1].days(9, 9), ann[2].days(9, 9)]))
+    manager.send(Server.people.set_disabled(id_of(manager, "ann"), true))
+    expect told(bo, 5) == "let_off Mar 9 on Stage 1; let_off Mar 9 on Stage 2 and Mar 9 on Stage 3"
+  })
+}
+
+test "a production that's ahead on two stages is asked once, and answers for both" {
+  play(() => {
+    Lot { ann, bo, .. } = lot()
+    for it in bo[..2] + ann[..2] { it.hold(9, 9) }
+    since = checkpoint()
+    id = ann[0].challenge_for(ann[..2].map(it => it.days(9, 9)))
+    wait(1m)
+    expect told(bo, 2) == "challenged Mar 9 on Stage 1 and Mar 9 on Stage 2"
+    expect since.outgoing_calls("MAIL bo@example.com").map(it => it.body.lines()[..2].join("; "))
+      == ["Stage 1: Mar 9, 2027; Stage 2: Mar 9, 2027"]
+    bo[0].confirm(id)
+    expect (bo + ann).map(it => it.ranks(9, 9)).join("") == "BB----"
+  })
+}
+
+test "a takeover is for all that's owed, books nothing yet, and frees the other stages" {
+  play(() => {
+    everyone = lot()
+    Lot { ann, bo, cy, .. } = everyone
+    for it in ann[1..] + bo[..2] + cy { it.hold(9, 9) }
+    id = cy[0].challenge_for(cy.map(it => it.days(9, 9)))
+    wait(1h)
+    since = checkpoint()
+    bo[0].confirm(id)
+    expect [ann, bo, cy].map(who => who.map(it => it.ranks(9, 9)).join("")) == ["-11", "12-", "232"]
+    expect contested(everyone) == ["Stage 1", "Stage 2"]
+    wait(1m)
+    expect last_as_reply(since.outgoing_calls("MAIL ann@example.com"))
+      .contains("confirm or release Stage 2: Mar 9, 2027, by Wed Mar 03, 2027 at 09:00 UTC")
+
+    is_answered = each(true, false)
+    if is_answered { ann[1].confirm(id) }
+    wait(47h)
+    expect [ann, bo, cy].map(who => who.map(it => it.ranks(9, 9)).join(""))
+      == if is_answered { ["-B1", "1--", "2-2"] } else { ["--1", "BB-", "--2"] }
+  })
+}
+
+test "a takeover is refused if the producer's other production is ahead on any stage" {
+  play(() => {
+    Lot { ann, cy, .. } = lot()
+    day_shift = producing(ann[0].client, "Day Shift", ann[1].stage_id)
+    day_shift.hold(9, 9)
+    for it in ann[..2] + cy[..2] { it.hold(9, 9) }
+    id = cy[0].challenge_for(cy[..2].map(it => it.days(9, 9)))
+    expect ann[0].confirm(id) fails e
+      and e.message
+        == "Your own Day Shift is ahead on Mar 9, 2027 on Stage 2. You can release those days first, and then confirm."
+  })
+}
+
+test "one bad day refuses the whole request, which names its stage, and nobody is told" {
+  play(() => {
+    everyone = lot()
+    Lot { ann, bo, cy, .. } = everyone
+    for it in [bo[0], ann[0]] { it.hold(9, 9) }
+    ann[1].hold(3, 4)
+    for it in [producing(ann[0].client, "Day Shift", ann[1].stage_id), ann[1]] { it.hold(10, 10) }
+    for it in [producing(joined("di"), "Low Tide", cy[1].stage_id), cy[1], ann[1]] {
+      it.hold(11, 11)
+    }
+
+    _ = cy[1].challenge(11, 11)
+    ann[1].hold(13, 13)
+    ann[1].book(13, 13)
+
+    first = ann[0].days(9, 9)
+    for (date, reason) in [
+      ("2027-02-28", "Feb 28, 2027 on Stage 2 has already passed."),
+      ("2027-03-03", "You can't challenge for Mar 3, 2027 on Stage 2. Those ahead get 48 hours"),
+      ("2027-03-10", "Your own Day Shift is ahead on Mar 10, 2027 on Stage 2."),
+      ("2027-03-11", "Mar 11, 2027 on Stage 2 is under a challenge"),
+      ("2027-03-12", "This production doesn't hold Mar 12, 2027 on Stage 2"),
+      ("2027-03-13", "Mar 13, 2027 on Stage 2 is already booked."),
+      ("2030-03-02", "You can't challenge for Mar 2, 2030 on Stage 2. The calendar is only open"),
+    ] {
+      second = Choice { ..ann[1].days(4, 4), dates: [march(4), time.Date.parse(date) else never] }
+      expect ann[0].challenge_for([first, second]) fails e and e.message.starts_with(reason)
+    }
+
+    expect ann[0].challenge_for([first, ann[1].days(4, 4), first]) fails e
+      and e.message == "Stage 1 can only be in a challenge once."
+    expect ann[0].challenge_for([first, Choice { ..first, stage_id: "none" }]) fails e
+      and e.message == "There's no such stage."
+    expect contested(everyone) == ["Stage 2"] and told(bo, 1) == ""
+
+    bo[0].give_way(ann[0].challenge_for([first, ann[1].days(4, 4)]))
+    expect [ann[0].ranks(9, 9), ann[1].ranks(3, 4)] == ["B", "1B"]
+  })
+}
+
+test "someone has to be ahead on one of the stages" {
+  play(() => {
+    Lot { ann, .. } = lot()
+    for it in ann { it.hold(9, 9) }
+    expect ann[0].challenge_for(ann.map(it => it.days(9, 9))) fails e
+      and e.message.starts_with("Nobody is ahead of you")
+  })
+}
