@@ -6,8 +6,15 @@ pub const productions: List<Int> = [0, 1, 2, 3]
 
 fn share_producer(one: Int, other: Int) -> Bool { one % 3 == other % 3 }
 
-// Days are counted from March 1, 2027. The last of these is just too far ahead until March 2.
-pub const days_played: List<Int> = [3, 4, 5, 1097]
+// A stage's number, and a day that's counted from March 1, 2027.
+pub type StageDay = (Int, Int)
+
+pub fn on_stage(stage: Int, days: [Int]) -> List<StageDay> { days.map(day => (stage, day)) }
+
+pub const stages_played: List<Int> = [1, 2]
+
+// Day 1097 is just too far ahead until March 2.
+pub const days_played: List<StageDay> = on_stage(1, [3, 4, 5, 1097]) + on_stage(2, [3, 4])
 
 pub const first_midnight = Moment.epoch() + 24h * 20_878  // in UTC
 
@@ -30,7 +37,7 @@ pub type Verb =
 pub data Step {
   verb: Verb,
   who: Int = 0,
-  days: List<Int> = [],
+  days: List<StageDay> = [],
   target: Int = 0,
   pause: Duration = 0s,
 }
@@ -39,7 +46,7 @@ pub type Ending = open | won | lost | taken_over(Int) | called_off
 
 pub data Fight {
   who: Int,
-  days: List<Int>,
+  days: List<StageDay>,
   asked: List<Int>,
   deadline: Moment,
   ending: Ending = :open,
@@ -48,31 +55,31 @@ pub data Fight {
 pub data Model {
   now: Moment,
   ahead_of_utc: Duration,
-  lines: Map<Int, List<Int>> = Map(),
-  booked: List<Int> = [],
+  lines: Map<StageDay, List<Int>> = Map(),
+  booked: List<StageDay> = [],
   challenges: List<Fight> = [],
 }
 
 // ## Reading it
 
-pub fn Model.line(self, day: Int) -> List<Int> { @lines.get(day) else [] }
+pub fn Model.line(self, day: StageDay) -> List<Int> { @lines.get(day) else [] }
 
 pub fn Model.start_of(self, day: Int) -> Moment { first_midnight + 24h * day - @ahead_of_utc }
 
 pub fn Model.is_past(self, day: Int) -> Bool { @now >= @start_of(day + 1) }
 
-pub fn Model.challenge_on(self, day: Int) -> Fight? {
+pub fn Model.challenge_on(self, day: StageDay) -> Fight? {
   @challenges.first_where(it => it.ending is :open and it.days.has(day))
 }
 
-fn Model.leads(self, who: Int, days: [Int]) -> Bool { days.all(it => @line(it).first() == who) }
+fn Model.leads(self, who: Int, days: [StageDay]) -> Bool { days.all(it => @line(it).first() == who) }
 
-fn Model.ahead_of(self, who: Int, days: [Int]) -> List<Int> {
+fn Model.ahead_of(self, who: Int, days: [StageDay]) -> List<Int> {
   days.flat_map(day => @line(day)[..(@line(day).find(who) else 0)])
 }
 
 // Whether another production of the same producer is ahead on one of the days.
-fn Model.trails_own(self, who: Int, days: [Int]) -> Bool {
+fn Model.trails_own(self, who: Int, days: [StageDay]) -> Bool {
   @ahead_of(who, days).any(it => share_producer(it, who))
 }
 
@@ -85,7 +92,7 @@ fn Model.is_running(self, target: Int) -> Bool {
   @challenges[target].ending is :open and @now < @challenges[target].deadline
 }
 
-pub fn Model.owed(self, who: Int, target: Int) -> List<Int> {
+pub fn Model.owed(self, who: Int, target: Int) -> List<StageDay> {
   found = @challenges[@latest(target)]
   found.days.filter(it => (@line(it).find(who) else 9) < (@line(it).find(found.who) else 0))
 }
@@ -95,8 +102,8 @@ fn Model.may_answer(self, who: Int, target: Int) -> Bool {
 }
 
 // Gives the days that a production has to answer for in each open challenge, and the time left.
-pub fn Model.asked_of(self, who: Int) -> List<(List<Int>, Duration)> {
-  var found = List<(List<Int>, Duration)>()
+pub fn Model.asked_of(self, who: Int) -> List<(List<StageDay>, Duration)> {
+  var found = List<(List<StageDay>, Duration)>()
   for target, it in @challenges {
     if it.ending is :open and not @owed(who, target).is_empty() {
       found.push((@owed(who, target), it.deadline - @now))
@@ -107,14 +114,14 @@ pub fn Model.asked_of(self, who: Int) -> List<(List<Int>, Duration)> {
 }
 
 fn Model.has_stake(self, who: Int) -> Bool {
-  in_line = days_played.filter(it => not @is_past(it)).flat_map(it => @line(it))
+  in_line = days_played.filter(it => not @is_past(it.1)).flat_map(it => @line(it))
   in_challenges = @challenges.filter(it => it.ending is :open).flat_map(it => it.asked + [it.who])
   (in_line + in_challenges).any(it => share_producer(it, who))
 }
 
 pub fn Model.allows(self, step: Step) -> Bool {
   Step { who, days, target, .. } = step
-  if days.any(it => @is_past(it) or @now < @start_of(it - 1096)) { return false }
+  if days.any(it => @is_past(it.1) or @now < @start_of(it.1 - 1096)) { return false }
   touched = days.filter_map(it => @challenge_on(it))
   in_time = touched.all(it => @now < it.deadline)
   holds = days.all(it => @line(it).has(who) and not @booked.has(it))
@@ -128,7 +135,7 @@ pub fn Model.allows(self, step: Step) -> Bool {
       and touched.is_empty()
       and not @leads(who, days)
       and not @trails_own(who, days)
-      and @now + 48h <= @start_of(days[0])
+      and days.all(it => @now + 48h <= @start_of(it.1))
     :confirm => @may_answer(who, target) and not @trails_own(who, @owed(who, target))
     :give_way => @may_answer(who, target)
     :remove => holds and touched.is_empty()
@@ -172,18 +179,26 @@ pub fn Model.tries(self, verb: Verb) -> List<Step> {
       targets.filter(it => @challenges[it].ending is :open).map(target => Step { verb, target })
     :confirm | :give_way =>
       targets.flat_map(target => productions.map(who => Step { verb, who, target }))
-    else => spans().flat_map(days => productions.map(who => Step { verb, who, days }))
+    :challenge => by_anyone(verb, spans(1) + spans(2) + shoots())
+    else => by_anyone(verb, spans(1) + spans(2))
   }
 }
 
-fn spans() -> List<List<Int>> {
-  var found = List<List<Int>>()
-  for first in 0..days_played.size {
-    for last in first..days_played.size { found.push(days_played[first..last + 1]) }
+fn by_anyone(verb: Verb, choices: [List<StageDay>]) -> List<Step> {
+  choices.flat_map(days => productions.map(who => Step { verb, who, days }))
+}
+
+fn spans(stage: Int) -> List<List<StageDay>> {
+  days = days_played.filter(it => it.0 == stage)
+  var found = List<List<StageDay>>()
+  for first in 0..days.size {
+    for last in first..days.size { found.push(days[first..last + 1]) }
   }
 
   found
 }
+
+fn shoots() -> List<List<StageDay>> { spans(1).flat_map(one => spans(2).map(other => one + other)) }
 
 // These end at a deadline or at the next midnight, or a millisecond to either side.
 fn Model.pauses(self) -> List<Duration> {
@@ -216,7 +231,7 @@ pub fn Model.apply(edit self, step: Step) {
   }
 }
 
-fn Model.book(edit self, who: Int, days: [Int]) {
+fn Model.book(edit self, who: Int, days: [StageDay]) {
   for it in days { @lines[it] = [who] }
   @booked.extend(days)
   for edit other in @challenges {
@@ -226,7 +241,7 @@ fn Model.book(edit self, who: Int, days: [Int]) {
   }
 }
 
-fn Model.leave(edit self, who: Int, days: [Int]) {
+fn Model.leave(edit self, who: Int, days: [StageDay]) {
   for it in days { @lines[it].retain(other => other != who) }
   @booked.retain(it => not days.has(it))
   for other in copy @challenges {
@@ -234,7 +249,7 @@ fn Model.leave(edit self, who: Int, days: [Int]) {
   }
 }
 
-fn Model.confirm(edit self, who: Int, days: [Int], target: Int) {
+fn Model.confirm(edit self, who: Int, days: [StageDay], target: Int) {
   if @leads(who, days) { return @book(who, days) }
   @challenges[target].ending = :taken_over(@challenges.size)
   @challenges.push(Fight {

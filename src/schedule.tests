@@ -9,7 +9,9 @@ import ./challenge_cards { Card }
 import ./challenges
 import ./holdings { Holding }
 import ./holds { Choice }
-import ./model { Model, Step, Verb, days_played, first_midnight, productions }
+import ./model {
+  Model, StageDay, Step, Verb, days_played, first_midnight, on_stage, productions, stages_played,
+}
 import ./notice_mail
 import ./people
 import ./roles { Role }
@@ -23,34 +25,54 @@ pub type Picks = List<Pick> where it.size <= 12
 pub fn Pick.among(self, steps: [Step]) -> Step? { steps.get(Int(@which) % max(steps.size, 1)) }
 
 pub const opening: List<Step> = [
-  Step { verb: :place, who: 0, days: [3, 4] },
-  Step { verb: :place, who: 1, days: [4, 5] },
-  Step { verb: :place, who: 2, days: [3, 4, 5] },
+  Step { verb: :place, who: 0, days: on_stage(1, [3, 4]) },
+  Step { verb: :place, who: 1, days: on_stage(1, [4, 5]) },
+  Step { verb: :place, who: 2, days: on_stage(1, [3, 4, 5]) },
+  Step { verb: :place, who: 1, days: on_stage(2, [3]) },
+  Step { verb: :place, who: 2, days: on_stage(2, [3, 4]) },
+  Step { verb: :place, who: 0, days: on_stage(2, [4]) },
 ]
 
 pub fn date_of(day: Int) -> Date {
   march(1).plus_days(day) else panic("that's within the calendar")
 }
 
-// The dates are out of order, and one comes twice.
-pub fn choice_of(production_id: Str, stage_id: Str, days: [Int]) -> Choice {
-  Choice { production_id, stage_id, dates: (days.reversed() + [days[0]]).map(date_of) }
+// The stages and dates are out of order, and a date comes twice. `stage_ids` begins with Stage 1's.
+pub fn choices_of(production_id: Str, stage_ids: [Text], days: [StageDay]) -> List<Choice> {
+  stages_played.reversed().filter_map(stage => {
+    dates = days.filter(it => it.0 == stage).map(it => date_of(it.1))
+    first = try dates.first()
+    Choice { production_id, stage_id: stage_ids[stage - 1], dates: dates.reversed() + [first] }
+  })
+}
+
+// The model's days and the app's are compared in this form.
+pub type NamedDay = (Text, Date)
+
+pub fn from_model(days: [StageDay]) -> List<NamedDay> {
+  days.map(((stage, day)) => (Text("Stage {stage}"), date_of(day)))
+}
+
+fn from_app(stages: [NamedDays]) -> List<NamedDay> {
+  stages.flat_map(it => it.dates.map(date => (it.stage, date)))
 }
 
 // ## What a producer sees
 
-pub fn check_holding(model: Model, who: Int, seen: Holding) {
-  held = days_played.filter(day => model.line(day).has(who) and not model.is_past(day))
+pub fn check_holding(model: Model, who: Int, stage: Int, seen: Holding) {
+  held = days_played.filter(
+    day => day.0 == stage and model.line(day).has(who) and not model.is_past(day.1)
+  )
   expect seen.days.map(it => (it.date, it.standing.rank, it.standing.footing is :booked))
     == held.map(
-      day => (date_of(day), (model.line(day).find(who) else never) + 1, model.booked.has(day))
+      day => (date_of(day.1), (model.line(day).find(who) else never) + 1, model.booked.has(day))
     )
 }
 
 // Each day has one bar for each rank, and only the producer's own have a name.
 fn check_calendar(model: Model, who: Int, seen: Weeks) {
-  for day in days_played.filter(it => date_of(it) <= seen.shown.last) {
-    bars = seen.rows[0].bars.filter(bar => bar.run.first <= date_of(day) <= bar.run.last)
+  for day in days_played.filter(it => date_of(it.1) <= seen.shown.last) {
+    bars = seen.rows[day.0 - 1].bars.filter(bar => bar.run.first <= date_of(day.1) <= bar.run.last)
     line = model.line(day)
     expect bars.map(bar => (bar.standing.rank, Text(bar.production?.id else "rival"))).sorted()
       == List.filled_by(
@@ -61,17 +83,17 @@ fn check_calendar(model: Model, who: Int, seen: Weeks) {
 }
 
 // Gives the days that the cards ask a production to answer for, with the minutes that it has left.
-pub fn asked_of(production_id: Str, cards: [Card]) -> List<(List<Date>, Int?)> {
+pub fn asked_of(production_id: Str, cards: [Card]) -> List<(List<NamedDay>, Int?)> {
   cards.filter_map(card => {
     :asked(it) = card.side else return none
     if it.production.id != production_id or it.owed.is_empty() { return none }
-    (it.owed.flat_map(days => days.dates), card.minutes_left)
+    (from_app(it.owed), card.minutes_left)
   })
 }
 
 fn check_cards(model: Model, who: Int, cards: [Card]) {
   expected = model.asked_of(who).map(((days, left)) => {
-    (days.map(date_of), if left > 0s { some(left.ms() / 60_000) } else { none })
+    (from_model(days), if left > 0s { some(left.ms() / 60_000) } else { none })
   })
 
   expect asked_of("{who}", cards).sorted_by(it => it.0[0]) == expected.sorted_by(it => it.0[0])
@@ -87,7 +109,11 @@ fn check_mail(model: Model, who: Int, db: State) {
   expect (sent.subject == "No answer needed") == owed.is_empty()
   if owed.map(it => it.1).min() is some(least_left) {
     expect owed.any(((days, left)) => {
-      left == least_left and sent.text.contains("{wording.date_list(days.map(date_of))}, by ")
+      lines = choices_of("", fake_stage_ids, days).reversed().map(it => {
+        Text("Stage {it.stage_id}: {wording.date_list(Set.of(it.dates).keys().sorted())}")
+      })
+
+      left == least_left and sent.text.contains("release {lines.join(" and ")}, by ")
     })
   }
 }
@@ -97,13 +123,18 @@ fn check_mail(model: Model, who: Int, db: State) {
 
 fn producer_of(who: Int) -> Text { "producer {who % 3}" }
 
+const fake_stage_ids: List<Text> = ["1", "2"]
+
 // `ids` has the id of each of the model's challenges.
 data World { db: State, ids: List<Text> = [], model: Model }
 
 fn new_world(zone: Zone, steps: [Step]) -> World {
   var db = state.empty()
   db.settings.zone_name = zone.zone_name
-  db.stages.put("1", Stage { name: "Stage 1", area: 900, features: "" })
+  for id in fake_stage_ids {
+    db.stages.put(id, Stage { name: "Stage {id}", area: 900, features: "" })
+  }
+
   for who in productions {
     db.put_production(
       Holder { production_id: "{who}", producer_id: producer_of(who) },
@@ -131,6 +162,7 @@ fn tx_for(step: Step, now: Moment) -> saved_state.Tx {
 
 // Returns the days that an answer was for.
 fn send(edit db: State, edit tx: saved_state.Tx, step: Step, ids: [Text]) -> List<NamedDays> {
+  choices = choices_of("{step.who}", fake_stage_ids, step.days)
   match step.verb {
     :confirm => return challenges.confirm(
       backend.fake_user(tx.user_id),
@@ -145,7 +177,9 @@ fn send(edit db: State, edit tx: saved_state.Tx, step: Step, ids: [Text]) -> Lis
     :settle => challenges.settle(edit db, edit tx, ids[step.target])
     :disable => call_off_all_by(edit db, producer_of(step.who), tx.now)
     :wait => {}
-    else => send_choice(edit db, edit tx, step.verb, choice_of("{step.who}", "1", step.days))
+    :challenge =>
+      _ = challenges.make(backend.fake_user(tx.user_id), edit db, edit tx, shoot_of(choices))
+    else => send_choice(edit db, edit tx, step.verb, choices[0])
   }
 
   []
@@ -156,8 +190,6 @@ fn send_choice(edit db: State, edit tx: saved_state.Tx, verb: Verb, choice: Choi
     :place => holds.place(edit db, edit tx, choice)
     :release => holds.release(edit db, edit tx, choice)
     :book => holds.book(edit db, edit tx, choice)
-    :challenge =>
-      _ = challenges.make(backend.fake_user(tx.user_id), edit db, edit tx, shoot_of([choice]))
     :remove => remove_hold(edit db, holds.any_hold(db, tx, choice), tx.now)
     else => cancel_booking(edit db, holds.any_hold(db, tx, choice), tx.now)
   }
@@ -175,7 +207,7 @@ fn World.after(self, step: Step) -> World? {
 
   expect @model.allows(step)
   if step.verb is :confirm | :give_way {
-    expect answered.flat_map(it => it.dates) == @model.owed(step.who, step.target).map(date_of)
+    expect from_app(answered) == from_model(@model.owed(step.who, step.target))
   }
 
   saved_state.run_rules(@db, next.db, edit tx)
@@ -199,7 +231,7 @@ fn check_challengers_stay_committed(before: State, after: State, user_id: Str) {
 
 fn World.check_rows(self) {
   for day in days_played {
-    saved = @db.day("1", date_of(day))
+    saved = @db.day("{day.0}", date_of(day.1))
     expect saved.line.map(it => it.production_id) == @model.line(day).map(who => "{who}")
     expect (saved.status is :booked) == @model.booked.has(day)
     expect saved.contest()?.deadline == @model.challenge_on(day)?.deadline
@@ -221,7 +253,10 @@ fn World.check_all(self) {
   now = saved_state.fake_tx("", @model.now).now
   for who in productions {
     user = backend.fake_user(producer_of(who))
-    check_holding(@model, who, holdings.one(user, @db, now, "{who}", "1"))
+    for stage in stages_played {
+      check_holding(@model, who, stage, holdings.one(user, @db, now, "{who}", "{stage}"))
+    }
+
     check_calendar(@model, who, calendar.weeks(user, @db, now, date_of(3)))
     check_cards(@model, who, challenge_cards.open(user, @db, now))
     check_mail(@model, who, @db)
@@ -252,7 +287,8 @@ test "they agree at each edge of a day and of a deadline, before and after a tak
   zone = each(Zone.all)
   var world = new_world(zone, opening)
   start = world.model.now
-  steps = [Step { verb: :challenge, who: 2, days: [3, 4, 5] }, Step { verb: :confirm, who: 1 }]
+  days = each(on_stage(1, [3, 4, 5]), on_stage(1, [4, 5]) + on_stage(2, [3, 4]))
+  steps = [Step { verb: :challenge, who: 2, days }, Step { verb: :confirm, who: 1 }]
   for step in steps[..each(0, 1, 2)] { world = world.after(step) else never }
 
   edges = [start + 48h] + [1, 2, 4, 5, 6].map(day => world.model.start_of(day))
@@ -266,10 +302,11 @@ test "they agree on each challenge and takeover, wherever a producer's productio
   set_time_limit(5m)
   line: List<Int> = each([0, 3, 1], [0, 1, 3], [1, 0, 3])
   other_line: List<Int> = each([2, 3, 1], [2, 1, 3], [3, 2, 0])
+  other_day: StageDay = each((1, 4), (2, 3))
   world = new_world(
     :utc,
-    line.map(who => Step { verb: :place, who, days: [3] })
-      + other_line.map(who => Step { verb: :place, who, days: [4] }),
+    line.map(who => Step { verb: :place, who, days: [(1, 3)] })
+      + other_line.map(who => Step { verb: :place, who, days: [other_day] }),
   )
 
   for step in world.model.tries(:challenge) {

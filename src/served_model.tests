@@ -9,23 +9,31 @@ import ./challenges
 import ./holdings
 import ./holds { Choice }
 import ./main { play }
-import ./model { Model, Step, Verb, first_midnight }
+import ./model { Model, Step, Verb, first_midnight, stages_played }
 import ./people { id_of }
-import ./scenes { Cast, Producer, cast, producing, shoot_of }
-import ./schedule { Pick, Picks, asked_of, check_holding, choice_of, date_of, opening }
+import ./scenes { Cast, Producer, add_stage, cast, producing, shoot_of }
+import ./schedule { Pick, Picks, asked_of, check_holding, choices_of, date_of, from_model, opening }
 
 // `ids` has the id of each of the model's challenges.
-data Studio { manager: TestClient, producers: List<Producer>, ids: List<Text> = [], model: Model }
+data Studio {
+  manager: TestClient,
+  producers: List<Producer>,
+  stage_ids: List<Text>,
+  ids: List<Text> = [],
+  model: Model,
+}
 
 fn Studio.send(self, step: Step) {
-  Producer { client, production_id, stage_id } = @producers[step.who]
+  Producer { client, production_id, .. } = @producers[step.who]
+  choices = choices_of(production_id, @stage_ids, step.days)
   match step.verb {
     :confirm => _ = client.send(Server.challenges.confirm(@ids[step.target], production_id))
     :give_way => _ = client.send(Server.challenges.release(@ids[step.target], production_id))
     :call_off => @manager.send(Server.challenges.call_off(@ids[step.target]))
     :promote => @promote(step.who)
     :disable => @disable(step.who)
-    else => @send_choice(client, step.verb, choice_of(production_id, stage_id, step.days))
+    :challenge => _ = client.send(Server.challenges.make(shoot_of(choices)))
+    else => @send_choice(client, step.verb, choices[0])
   }
 }
 
@@ -50,7 +58,6 @@ fn Studio.send_choice(self, client: TestClient, verb: Verb, choice: Choice) {
     :place => client.send(Server.holds.place(choice))
     :release => client.send(Server.holds.release(choice))
     :book => client.send(Server.holds.book(choice))
-    :challenge => _ = client.send(Server.challenges.make(shoot_of([choice])))
     :remove => @manager.send(Server.holds.remove(choice))
     else => @manager.send(Server.holds.cancel_booking(choice))
   }
@@ -96,10 +103,14 @@ fn Studio.play_pick(edit self, pick: Pick) {
 
 fn Studio.check_screens(self) {
   for who, it in @producers {
-    check_holding(@model, who, it.client.send(Server.holdings.one(it.production_id, it.stage_id)))
+    for stage in stages_played {
+      seen = it.client.send(Server.holdings.one(it.production_id, @stage_ids[stage - 1]))
+      check_holding(@model, who, stage, seen)
+    }
+
     asked = asked_of(it.production_id, it.client.send(Server.challenge_cards.open()))
     expect asked.map(card => card.0).sorted()
-      == @model.asked_of(who).map(owed => owed.0.map(date_of)).sorted()
+      == @model.asked_of(who).map(owed => from_model(owed.0)).sorted()
   }
 }
 
@@ -127,7 +138,8 @@ test "the server does what the plain model does" (first: u8, picks: Picks) with 
     Cast { manager, ann, bo, cy } = cast()
     sequel = producing(ann.client, "The sequel", ann.stage_id)
     model = Model { now: first_midnight + 9h + 1m, ahead_of_utc: 0h }
-    var studio = Studio { manager, producers: [ann, bo, cy, sequel], model }
+    stage_ids: List<Text> = [ann.stage_id, add_stage(manager, "Stage 2")]
+    var studio = Studio { manager, producers: [ann, bo, cy, sequel], stage_ids, model }
     for step in opening { studio.take_step(step) }
     for pick in [Pick { verb: :challenge, which: first }] + picks {
       studio.play_pick(pick)
