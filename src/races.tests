@@ -4,7 +4,7 @@ import server/scenarios { wait }
 import ./challenges
 import ./holds
 import ./main { play }
-import ./scenes { Cast, cast, lined_up, producing, shoot_of }
+import ./scenes { Cast, Lot, Producer, cast, lined_up, lot, producing, shoot_of, the_shoot }
 
 with scenarios
 
@@ -73,5 +73,62 @@ test "the last release books all of the days or none, even if the server crashes
 
     _ = same_call.send(releasing)
     expect [bo.ranks(8, 13), cy.ranks(8, 13)] == ["------", "-BBBB1"]
+  })
+}
+
+// ## Several stages
+
+test "of two challenges that share one stage, one is made whole and the other not at all" {
+  play(() => {
+    Lot { ann, bo, cy, .. } = lot()
+    for it in ann + bo[..2] + cy[1..] { it.hold(9, 9) }
+    racers: List<List<Producer>> = [bo[..2], cy[1..]]
+    replies = simulate(only: [], () => {
+      tasks.map_index(2, i => {
+        racers[i][0].client.post_call(
+          Server.challenges.make(shoot_of(racers[i].map(it => it.days(9, 9))))
+        )
+      })
+    })
+
+    wait(49h)
+    expect replies.count(reply => reply.status() == 200) == 1
+    expect [ann, bo, cy].map(who => who.map(it => it.ranks(9, 9)).join(""))
+      == if replies[0].status() == 200 { ["--1", "BB-", "--2"] } else { ["1--", "2--", "-BB"] }
+  })
+}
+
+test "if one stage is released as another is booked, the challenger gets nothing" {
+  play(() => {
+    Lot { ann, bo, cy, .. } = lot()
+    for it in [bo[0], cy[1]] + ann { it.hold(9, 9) }
+    id = ann[0].challenge_for(ann.map(it => it.days(9, 9)))
+    releaser = each(0, 1)
+    replies = simulate(only: [], () => {
+      tasks.map_index(2, i => if i == releaser {
+        bo[0].client.post_call(Server.challenges.release(id, bo[0].production_id))
+      } else {
+        cy[1].client.post_call(Server.holds.book(cy[1].days(9, 9)))
+      })
+    })
+
+    wait(49h)
+    expect ann.map(it => it.ranks(9, 9)).join("")
+      == if replies[releaser].status() == 200 { "1-1" } else { "2-1" }
+  })
+}
+
+test "the last release books every stage or none, even if the server crashes" {
+  set_time_limit(5m)
+  play(() => {
+    (Lot { ann, cy, .. }, id) = the_shoot()
+    same_call = cy[1].client.with_header("idempotency-key", "last-release")
+    releasing = Server.challenges.release(id, cy[1].production_id)
+    _ = simulate(() => same_call.post_call(releasing))
+    expect ann.map(it => it.ranks(9, 15)).join(" ") is "1111--- --22222 ------1"
+      | "BBBB--- --BBBBB ------B"
+
+    _ = same_call.send(releasing)
+    expect ann.map(it => it.ranks(9, 15)).join(" ") == "BBBB--- --BBBBB ------B"
   })
 }

@@ -121,37 +121,41 @@ test "a challenger passes those ahead only at the deadline, and nobody can help 
 }
 
 // ## Challenges
+// March 8 is always on stage "1". March 9 is on `stage`, which is that one or another.
 
-fn both_days(name: Str) -> Hold { Hold.of(holder(name), [("1", march(8)), ("1", march(9))]) }
+fn both_days(stage: Str, name: Str) -> Hold {
+  Hold.of(holder(name), [("1", march(8)), (stage, march(9))])
+}
 
-fn set_days(edit db: State, eighth: Day, ninth: Day) {
+fn set_days(edit db: State, stage: Str, eighth: Day, ninth: Day) {
   db.days.put(("1", march(8)), eighth)
-  db.days.put(("1", march(9)), ninth)
+  db.days.put((stage, march(9)), ninth)
 }
 
 // Saves Bo's challenge to Ann for March 8 and 9, and those two days.
-fn set_challenge(edit db: State, outcome: Outcome, eighth: Day, ninth: Day) {
-  (wanted, asked) = (both_days("bo"), both_days("ann"))
+fn set_challenge(edit db: State, stage: Str, outcome: Outcome, eighth: Day, ninth: Day) {
+  (wanted, asked) = (both_days(stage, "bo"), both_days(stage, "ann"))
   db.challenges.put("1", Challenge { wanted, asked: [asked], deadline, outcome })
-  set_days(edit db, eighth, ninth)
+  set_days(edit db, stage, eighth, ninth)
 }
 
 const in_line = penciled(["ann", "bo"])
 const under_challenge = challenged_by("bo", ["ann", "bo"])
 
-fn before_challenge() -> State {
+fn before_challenge(stage: Str) -> State {
   var db = State {}
-  set_days(edit db, in_line, in_line)
+  set_days(edit db, stage, in_line, in_line)
   db
 }
 
-fn during_challenge() -> State {
+fn during_challenge(stage: Str) -> State {
   var db = State {}
-  set_challenge(edit db, :open, under_challenge, under_challenge)
+  set_challenge(edit db, stage, :open, under_challenge, under_challenge)
   db
 }
 
 test "a late answer changes nothing" {
+  stage = each("1", "2")
   (outcome, eighth, ninth) = each(
     (Outcome.lost, booked_for("ann"), in_line),
     (Outcome.open, challenged_by("bo", ["bo"]), under_challenge),
@@ -160,18 +164,19 @@ test "a late answer changes nothing" {
 
   now = each(deadline - 1ms, deadline)
   expect broken_rule(
-    during_challenge(),
+    during_challenge(stage),
     "ann",
     now,
-    db => set_challenge(edit db, outcome, eighth, ninth),
+    db => set_challenge(edit db, stage, outcome, eighth, ninth),
   ) == if now == deadline and outcome is not :won { "a late answer changes nothing" } else { "" }
 }
 
 test "a deadline gives the whole time to answer, and never moves" {
+  stage = each("1", "2")
   expect broken_rule(
-    before_challenge(),
+    before_challenge(stage),
     "bo",
-    db => set_challenge(edit db, :open, under_challenge, under_challenge),
+    db => set_challenge(edit db, stage, :open, under_challenge, under_challenge),
   ) == ""
 
   moved = Contest { ..contest_by("bo"), deadline: start + each(1h, 49h) }
@@ -182,41 +187,62 @@ test "a deadline gives the whole time to answer, and never moves" {
 }
 
 test "a challenger gets all its days or none" {
-  (before, won) = (during_challenge(), booked_for("bo"))
-  expect broken_rule(before, "ann", db => set_challenge(edit db, :won, won, won)) == ""
+  stage = each("1", "2")
+  (before, won) = (during_challenge(stage), booked_for("bo"))
+  expect broken_rule(before, "ann", db => set_challenge(edit db, stage, :won, won, won)) == ""
   (result, other_day) = (each(Outcome.open, :won, :lost), each(under_challenge, booked_for("ann")))
-  expect broken_rule(before, "ann", db => set_challenge(edit db, result, won, other_day))
+  expect broken_rule(before, "ann", db => set_challenge(edit db, stage, result, won, other_day))
     == "a challenger gets all its days or none"
 }
 
+test "a challenge begins and ends on all of its days at once" {
+  stage = each("1", "2")
+  (eighth, ninth) = each((under_challenge, in_line), (in_line, under_challenge))
+  expect broken_rule(
+    before_challenge(stage),
+    "bo",
+    db => set_challenge(edit db, stage, :open, eighth, ninth),
+  ) == "a challenger gets all its days or none"
+  outcome = each(Outcome.open, :called_off)
+  expect broken_rule(
+    during_challenge(stage),
+    "manager",
+    db => set_challenge(edit db, stage, outcome, eighth, ninth),
+  ) == "a challenger gets all its days or none"
+}
+
 test "a challenge ends only once" {
+  stage = each("1", "2")
   var before = State {}
-  set_challenge(edit before, :lost, in_line, in_line)
+  set_challenge(edit before, stage, :lost, in_line, in_line)
   expect broken_rule(
     before,
     "bo",
-    db => set_challenge(edit db, :open, under_challenge, under_challenge),
+    db => set_challenge(edit db, stage, :open, under_challenge, under_challenge),
   ) == "a challenge ends only once"
 }
 
 test "only its producer challenges for a production" {
+  stage = each("1", "2")
   user = each("ann", "bo", "cy", "manager", "")
   expect broken_rule(
-    before_challenge(),
+    before_challenge(stage),
     user,
-    db => set_challenge(edit db, :open, under_challenge, under_challenge),
+    db => set_challenge(edit db, stage, :open, under_challenge, under_challenge),
   ) == if user == "bo" { "" } else { "only its producer challenges for a production" }
 }
 
 test "a challenge can't be saved as one that has already ended" {
+  stage = each("1", "2")
   expect broken_rule(
-    before_challenge(),
+    before_challenge(stage),
     "bo",
-    db => set_challenge(edit db, :lost, in_line, in_line),
+    db => set_challenge(edit db, stage, :lost, in_line, in_line),
   ) == "only its producer challenges for a production"
 }
 
 test "nobody challenges from behind a production of their own" {
+  stage = each("1", "2")
   sequel = Holder { production_id: "bo's sequel", producer_id: "bo" }
   is_behind_it = each(true, false)
   line: List<Holder> = if is_behind_it {
@@ -226,57 +252,65 @@ test "nobody challenges from behind a production of their own" {
   }
 
   var before = State {}
-  set_days(edit before, in_line, Day { line })
+  set_days(edit before, stage, in_line, Day { line })
   expect broken_rule(before, "bo", db => {
-    set_challenge(edit db, :open, under_challenge, Day { ..under_challenge, line })
+    set_challenge(edit db, stage, :open, under_challenge, Day { ..under_challenge, line })
   }) == if is_behind_it { "nobody challenges from behind a production of their own" } else { "" }
 }
 
 const without_cause = "a challenge fails only if someone ahead commits or a manager calls it off"
 
 test "a challenge doesn't fail with no day booked, unless a manager calls it off" {
+  stage = each("1", "2")
   user = each("ann", "bo", "cy", "manager", "")
   outcome = each(Outcome.lost, :called_off, :taken_over("1"), :taken_over("2"))
   expect broken_rule(
-    during_challenge(),
+    during_challenge(stage),
     user,
-    db => set_challenge(edit db, outcome, in_line, in_line),
+    db => set_challenge(edit db, stage, outcome, in_line, in_line),
   ) == if user == "manager" and outcome is :called_off { "" } else { without_cause }
 }
 
 test "a challenge is only lost to someone who was ahead of it" {
+  stage = each("1", "2")
+
   // Two of Bo's productions are in line, and the one that's behind books.
   sequel = Holder { production_id: "bo's sequel", producer_id: "bo" }
   behind = Day { line: [holder("bo"), sequel], status: :challenged(contest_by("bo")) }
   var before = State {}
-  set_challenge(edit before, :open, behind, under_challenge)
+  set_challenge(edit before, stage, :open, behind, under_challenge)
   expect broken_rule(
     before,
     "bo",
-    db => set_challenge(edit db, :lost, Day { line: [sequel], status: :booked }, in_line),
+    db => set_challenge(edit db, stage, :lost, Day { line: [sequel], status: :booked }, in_line),
   ) == without_cause
 }
 
 test "a challenge is only taken over by someone ahead, for all the days that they were asked about" {
+  stage = each("1", "2")
   names: List<Str> = each(["ann", "cy", "bo"], ["ann", "bo", "cy"])
   (line, waiting) = (penciled(names), challenged_by("bo", names))
   var before = State {}
-  set_challenge(edit before, :open, waiting, waiting)
-  _ = before.challenges.update("1", saved => saved.asked.push(both_days("cy")))
+  set_challenge(edit before, stage, :open, waiting, waiting)
+  _ = before.challenges.update("1", saved => saved.asked.push(both_days(stage, "cy")))
 
   takes_both = each(true, false)
   taken = Day { ..line, status: :challenged(Contest { ..contest_by("cy"), challenge_id: "2" }) }
-  wanted = if takes_both { both_days("cy") } else { Hold.of(holder("cy"), [("1", march(8))]) }
+  wanted = if takes_both {
+    both_days(stage, "cy")
+  } else {
+    Hold.of(holder("cy"), [("1", march(8))])
+  }
 
   expect broken_rule(before, "cy", db => {
     _ = db.challenges.update("1", saved => { saved.outcome = :taken_over("2") })
     db.challenges.put("2", Challenge {
       wanted,
-      asked: [both_days("ann"), both_days("bo")],
+      asked: [both_days(stage, "ann"), both_days(stage, "bo")],
       deadline,
     })
 
-    set_days(edit db, taken, if takes_both { taken } else { line })
+    set_days(edit db, stage, taken, if takes_both { taken } else { line })
   }) == if takes_both and names[1] == "cy" { "" } else { without_cause }
 }
 
@@ -305,9 +339,10 @@ test "nobody becomes a manager with a day to come" {
 }
 
 test "nobody becomes a manager with a part in an open challenge" {
+  stage = each("1", "2")
   (outcome, is_challenger) = (each(Outcome.open, :won), each(true, false))
   expect promotion_rule(:manager, (db, di) => {
-    (hers, bos) = (Hold { ..both_days("bo"), holder: di }, both_days("bo"))
+    (hers, bos) = (Hold { ..both_days(stage, "bo"), holder: di }, both_days(stage, "bo"))
     (wanted, asked) = if is_challenger { (hers, bos) } else { (bos, hers) }
     db.challenges.put("1", Challenge { wanted, asked: [asked], deadline, outcome })
   }) == if outcome is :open { with_a_stake } else { "" }
@@ -318,37 +353,43 @@ test "nobody becomes a manager with a part in an open challenge" {
 const unaccounted = "a day's challenge is open, and was put to everyone ahead"
 
 test "a day can't be put under a challenge that was never saved, or has ended" {
-  var before = before_challenge()
-  if each(true, false) { set_challenge(edit before, :lost, in_line, in_line) }
-  expect broken_rule(before, "bo", db => set_days(edit db, under_challenge, in_line)) == unaccounted
+  stage = each("1", "2")
+  var before = before_challenge(stage)
+  if each(true, false) { set_challenge(edit before, stage, :lost, in_line, in_line) }
+  expect broken_rule(before, "bo", db => set_days(edit db, stage, under_challenge, in_line))
+    == unaccounted
 }
 
 test "a day can't be put under a challenge that's for other days" {
-  key = each(("1", march(10)), ("2", march(8)))
-  var before = during_challenge()
+  stage = each("1", "2")
+  key = each(("1", march(10)), ("2", march(8)), (if stage == "1" { "2" } else { "1" }, march(9)))
+  var before = during_challenge(stage)
   before.days.put(key, in_line)
   expect broken_rule(before, "bo", db => db.days.put(key, under_challenge)) == unaccounted
 }
 
 test "a challenge can't leave out someone who is ahead" {
-  expect broken_rule(before_challenge(), "bo", db => {
-    set_challenge(edit db, :open, under_challenge, under_challenge)
-    _ = db.challenges.update("1", saved => { saved.asked = [both_days("cy")] })
+  stage = each("1", "2")
+  expect broken_rule(before_challenge(stage), "bo", db => {
+    set_challenge(edit db, stage, :open, under_challenge, under_challenge)
+    _ = db.challenges.update("1", saved => { saved.asked = [both_days(stage, "cy")] })
   }) == unaccounted
 }
 
 test "a challenge can't stay open once the last of those ahead has released" {
-  (before, alone) = (during_challenge(), challenged_by("bo", ["bo"]))
-  expect broken_rule(before, "ann", db => set_days(edit db, under_challenge, alone)) == ""
-  expect broken_rule(before, "ann", db => set_days(edit db, alone, alone))
+  stage = each("1", "2")
+  (before, alone) = (during_challenge(stage), challenged_by("bo", ["bo"]))
+  expect broken_rule(before, "ann", db => set_days(edit db, stage, under_challenge, alone)) == ""
+  expect broken_rule(before, "ann", db => set_days(edit db, stage, alone, alone))
     == "a challenge is only open while someone is ahead"
 }
 
 // `rules` would refuse these edits first, but a start tests its rows with the invariants alone.
 test "rows that disagree are found, whichever table was edited" {
-  before = during_challenge()
+  stage = each("1", "2")
+  before = during_challenge(stage)
   var off_its_day = copy before, ended = copy before
-  set_days(edit off_its_day, under_challenge, in_line)
+  set_days(edit off_its_day, stage, under_challenge, in_line)
   _ = ended.challenges.update("1", saved => { saved.outcome = :called_off })
   expect not agreement.challenges_cover_their_days(before, off_its_day)
   expect not agreement.days_are_accounted_for(before, ended)
