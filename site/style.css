@@ -20,6 +20,7 @@ aside.stack > button { width: 100% }
 .list > li > div { min-width: 10rem }
 .list small { white-space: normal; overflow-wrap: anywhere }
 .stats { margin-bottom: 1rem }
+dialog.confirm p { white-space: pre-line }
 .short-form { max-width: 28rem }
 
 @media (width >= 64rem) {

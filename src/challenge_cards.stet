@@ -9,11 +9,13 @@ import ./schedule
 import ./stages
 import ./state { Challenge, Hold, State }
 
-// `owed` has the days that a production has yet to confirm or release.
-pub data Respondent { production: Named, owed: List<NamedDays>, is_first: Bool }
+// `owed` has the days that a production has yet to confirm or release, and `stage_id` is a stage
+// that it was asked about.
+pub data Respondent { production: Named, stage_id: Text, owed: List<NamedDays>, is_first: Bool }
 
+// `waiting_on` has the names of the stages on which someone is still ahead.
 pub type Side =
-  | challenger(production: Named, asked: Int, waiting: Int)
+  | challenger(production: Named, asked: Int, waiting: Int, waiting_on: List<Text>)
   | asked(Respondent)
   | manager(challenger: Named, respondents: List<Respondent>)
 
@@ -75,8 +77,12 @@ fn sides(db: State, user: User, saved: Challenge) -> List<(Hold, Side)> {
     everyone = asked.map(hold => respondent(db, user, hold, wanted.holder))
     found.push((wanted, :manager(named(db, user, wanted.holder), everyone)))
   } else if access.is_own(user, wanted.holder) {
-    waiting = schedule.holds_ahead(db, wanted).size
-    found.push((wanted, :challenger(named(db, user, wanted.holder), asked.size, waiting)))
+    ahead = schedule.holds_ahead(db, wanted)
+    waiting_on = stages.named(db, wanted)
+      .filter(days => ahead.any(hold => hold.stages.any(it => it.stage_id == days.stage_id)))
+      .map(days => days.stage)
+    production = named(db, user, wanted.holder)
+    found.push((wanted, :challenger(production, asked.size, ahead.size, waiting_on)))
   }
 
   for hold in asked {
@@ -93,6 +99,7 @@ fn respondent(db: State, user: User, asked: Hold, challenger: Holder) -> Respond
   owed = schedule.days_ahead(db, asked.holder, Hold { ..asked, holder: challenger })
   Respondent {
     production: named(db, user, asked.holder),
+    stage_id: (owed.stages.first() else asked.stages[0]).stage_id,
     owed: stages.named(db, owed),
     is_first: schedule.holds_ahead(db, owed).is_empty(),
   }

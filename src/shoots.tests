@@ -1,4 +1,4 @@
-// One challenge for several stages.
+// One challenge for several stages. shoot_screens.tests has what the page shows of it.
 import time
 import server/scenarios { checkpoint, kill, last_as_reply, start, wait }
 import ./account { joined }

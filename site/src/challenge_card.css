@@ -1,6 +1,7 @@
 .challenge { display: grid; grid-template-columns: 15rem 1fr; padding: 0; overflow: hidden }
 .challenge > * { margin: 0 }
 .challenge > .stack { --gap: 0.75rem; padding: 1.25rem 1.5rem }
+.status { white-space: normal }
 .dates { display: inline-block; font-weight: 600 }
 
 /* The countdown is drawn as a clapperboard. */

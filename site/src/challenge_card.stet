@@ -3,7 +3,7 @@ import icons { Icon }
 import locale
 import widgets/dialog
 import widgets/toasts
-import ../../share/named_days
+import ../../share/named_days { NamedDays }
 import ../../share/wording
 import ../../src/challenge_cards { Card, Respondent }
 import ../../src/challenges
@@ -18,19 +18,35 @@ pub fn is_on_hold(card: Card, production_id: Str, stage_id: Str) -> Bool {
   card.production_id == production_id and card.stages.any(it => it.stage_id == stage_id)
 }
 
+// This leaves out a stage that has been released, while there's another to answer for.
+pub fn stages_at_stake(card: Card) -> List<NamedDays> {
+  if card.side is :asked(respondent) and not respondent.owed.is_empty() {
+    return card.stages.filter(days => respondent.owed.any(it => it.stage_id == days.stage_id))
+  }
+
+  card.stages
+}
+
+// A card for one stage has that in its heading, and doesn't repeat it.
+fn phrase(card: Card, days: [NamedDays]) -> Text { named_days.phrase(days, card.stages.size > 1) }
+
 pub view ChallengeCard(card: Card) {
   <article class="card challenge" class.urgent={needs_answer(card)}>
     <Countdown card={card}/>
     <div class="stack">
       match card.side {
         :asked(respondent) => <AskedSide card={card} respondent={respondent}/>
-        :challenger(production, asked, waiting) => {
+        :challenger(production, asked, waiting, waiting_on) => {
           <Heading card={card}>"{production.title} is challenging"</Heading>
           <p>
             "Waiting for {waiting} of {asked.with_noun("production", "productions")} ahead of you."
           </p>
+          if card.stages.size > 1 {
+            <p class="status warning">"Still waiting on {wording.and_list(waiting_on)}"</p>
+          }
           <p class="muted">
             "You'll be booked for all of these days, unless one of them confirms."
+            if card.stages.size > 1 { " No stage is booked before the others." }
           </p>
         }
         :manager(challenger, respondents) => {
@@ -59,13 +75,13 @@ view Countdown(card: Card) {
 view Heading(card: Card, children: view()) {
   <hgroup>
     <h2>children()</h2>
-    for days in card.stages { <p>"{days.stage} · {wording.date_list(days.dates)}"</p> }
+    for days in stages_at_stake(card) { <p>"{days.stage} · {wording.date_list(days.dates)}"</p> }
   </hgroup>
 }
 
 view AskedSide(card: Card, respondent: Respondent) {
   live title = respondent.production.title
-  live owed = named_days.phrase(respondent.owed, false)
+  live owed = phrase(card, respondent.owed)
 
   <Heading card={card}>"{@title} has been challenged"</Heading>
   if respondent.owed.is_empty() {
@@ -81,44 +97,48 @@ view AskedSide(card: Card, respondent: Respondent) {
       <button
         class="primary"
         aria-label="Confirm for {@title}"
-        on.click={await confirm(card.id, respondent)}
+        on.click={await confirm(card, respondent)}
       >
         <Icon name={icons.lock}/>"Confirm"
       </button>
-      <button aria-label="Release for {@title}" on.click={await release(card.id, respondent)}>
+      <button aria-label="Release for {@title}" on.click={await release(card, respondent)}>
         "Release"
       </button>
     </div>
   }
 }
 
-fn confirm(id: Text, respondent: Respondent) {
-  dates = named_days.phrase(respondent.owed, false)
-  detail = if respondent.is_first {
+fn confirm(card: Card, respondent: Respondent) {
+  effect = if respondent.is_first {
     "This is a firm booking, which only the studio can cancel."
+  } else if respondent.owed.size > 1 {
+    "Someone is still ahead of you, so you'll take over the challenge on all of these stages, and none is booked yet. Unless they confirm in time, you'll be firmly booked on them all."
   } else {
     "Someone is still ahead of you, so you'll take over the challenge. Unless they confirm in time, you'll be firmly booked."
   }
 
-  if await dialog.confirm("Confirm {dates}?", detail: detail, accept: "Commit") {
-    confirmed = await Server.challenges.confirm(id, respondent.production.id)
-    toasts.show("You've committed to {named_days.phrase(confirmed, false)}.", kind: :success)
+  (title, detail) = question("Confirm", card, respondent.owed, effect)
+  if await dialog.confirm(title, detail: detail, accept: "Commit") {
+    confirmed = await Server.challenges.confirm(card.id, respondent.production.id)
+    toasts.show("You've committed to {phrase(card, confirmed)}.", kind: :success)
   }
 }
 
-fn release(id: Text, respondent: Respondent) {
-  dates = named_days.phrase(respondent.owed, false)
-  detail =
+fn release(card: Card, respondent: Respondent) {
+  effect =
     "You'll lose your place on these days, even if the challenge fails. Your other days stay."
-  if await dialog.confirm(
-    "Release {dates}?",
-    detail: detail,
-    accept: "Give way",
-    is_destructive: true,
-  ) {
-    released = await Server.challenges.release(id, respondent.production.id)
-    toasts.show("Released {named_days.phrase(released, false)}.")
+  (title, detail) = question("Release", card, respondent.owed, effect)
+  if await dialog.confirm(title, detail: detail, accept: "Give way", is_destructive: true) {
+    released = await Server.challenges.release(card.id, respondent.production.id)
+    toasts.show("Released {phrase(card, released)}.")
   }
+}
+
+// Gives a title and a detail that say all that an answer covers, whichever stage's page this is.
+fn question(verb: Str, card: Card, owed: [NamedDays], effect: Str) -> (Text, Text) {
+  if owed.size == 1 { return ("{verb} {phrase(card, owed)}?", effect) }
+  lines = named_days.lines(owed).join("\n")
+  ("{verb} on {owed.size} stages?", "Your answer covers all of these days.\n{lines}\n\n{effect}")
 }
 
 view ManagerSide(card: Card, respondents: List<Respondent>) {
@@ -126,7 +146,7 @@ view ManagerSide(card: Card, respondents: List<Respondent>) {
     for respondent in respondents key respondent.production.id {
       <li>
         <div>
-          <a href="/holds/{respondent.production.id}/{card.stages[0].stage_id}">
+          <a href="/holds/{respondent.production.id}/{respondent.stage_id}">
             {respondent.production.title}
           </a>
         </div>
@@ -134,7 +154,7 @@ view ManagerSide(card: Card, respondents: List<Respondent>) {
           <span class="status success">"Released"</span>
         } else {
           <span class="status warning">
-            "Yet to answer for {named_days.phrase(respondent.owed, false)}"
+            "Yet to answer for {phrase(card, respondent.owed)}"
           </span>
         }
       </li>

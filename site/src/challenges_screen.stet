@@ -38,7 +38,7 @@ view EndedRow(card: Card) {
     <div>
       match card.side {
         :asked(respondent) => "A challenge to {respondent.production.title}"
-        :challenger(production, _, _)
+        :challenger(production, _, _, _)
           | :manager(production, _) => "A challenge by {production.title}"
       }
       for days in card.stages {

@@ -10,7 +10,7 @@ import ../../src/account
 import ../../src/activity
 import ../../src/challenge_cards { Card }
 import ../../src/roles { Role }
-import ./challenge_card { is_on_hold, needs_answer }
+import ./challenge_card { is_on_hold, needs_answer, stages_at_stake }
 import ./layout { Layout }
 
 pub view Shell(children: view()) in Layout {
@@ -94,7 +94,7 @@ view DeadlineAlert(card: Card) {
     <p>
       "You have "
       <b>{wording.time_left(card.minutes_left else 0)}</b>
-      " to answer a challenge on {wording.and_list(card.stages.map(it => it.stage))}."
+      " to answer a challenge on {wording.and_list(stages_at_stake(card).map(it => it.stage))}."
     </p>
     <a class="button small" href="/challenges">"Answer"</a>
   </div>
