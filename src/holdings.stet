@@ -18,6 +18,7 @@ pub data Holding {
   stage_id: Text,
   stage: Text,
   is_own: Bool,
+  has_other_stages: Bool,
   answer_hours: Int,
   days: List<HeldDay>,
 }
@@ -49,7 +50,8 @@ fn upcoming_days(db: State, holder: Holder, today: Date) -> List<(Text, Date)> {
 }
 
 fn holding(db: State, user: User, holder: Holder, stage_id: Str, today: Date) -> Holding {
-  dates = upcoming_days(db, holder, today).filter(key => key.0 == stage_id).map(key => key.1)
+  keys = upcoming_days(db, holder, today)
+  dates = keys.filter(key => key.0 == stage_id).map(key => key.1)
   Holding {
     production_id: holder.production_id,
     title: access.title(db, user, holder),
@@ -57,6 +59,7 @@ fn holding(db: State, user: User, holder: Holder, stage_id: Str, today: Date) ->
     stage_id,
     stage: stages.find(db, stage_id).name,
     is_own: access.is_own(user, holder),
+    has_other_stages: dates.size < keys.size,
     answer_hours: db.settings.answer_hours,
     days: dates.filter_map(date => {
       HeldDay { date, standing: try stretches.standing_of(db.day(stage_id, date), holder) }

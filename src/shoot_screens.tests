@@ -1,8 +1,9 @@
 // What the page shows of a challenge on several stages.
 import test_tabs { BrowserTab, css }
 import server/scenarios { wait }
+import ./challenge_cards
 import ./main { play }
-import ./scenes { Lot, before_the_shoot, lot, the_shoot }
+import ./scenes { Lot, add_stage, before_the_shoot, lot, producing, the_shoot }
 
 with scenarios, test_tabs
 
@@ -13,6 +14,97 @@ const three_stages: List<Text> = [
   "Stage 2 · Mar 11–15, 2027",
   "Stage 3 · Mar 15, 2027",
 ]
+
+// ## Making it
+
+fn tile(stage: Str, day: Str) -> Text { css("[aria-label='Days on {stage}'] .tile", text: day) }
+
+test "it's made on a phone from any of the holds, after seeing each stage with its days" {
+  play(() => {
+    Lot { ann, .. } = before_the_shoot()
+    ann[1].hold(16, 16)
+    producing(ann[0].client, "Day Shift", ann[0].stage_id).hold(20, 20)
+    from = each(0, 2)
+    tab = ann[from].open_hold()
+    tab.resize(360, 740)
+    tab.click("Challenge on several stages")
+    for stage in 0..3 {
+      if stage != from { tab.click("Stage {stage + 1}") }
+    }
+
+    tab.click(tile("Stage 2", "Mar 16 1st"))
+    expect not tab.overflows_horizontally(css("dialog"))
+    tab.click("Challenge on 3 stages")
+    expect tab.is_visible("Challenge for 10 days?")
+    expect tab.has_text(
+      css("dialog.confirm"),
+      "Stage 1: Mar 9–12, 2027\nStage 2: Mar 11–15, 2027\nStage 3: Mar 15, 2027\n\nIt's all or none",
+    )
+    tab.click("Commit and challenge")
+    expect tab.count(css("dialog")) == 0 and heading(tab) == three_stages
+  })
+}
+
+test "the dialog begins with the selected days, and says why it can't go on" {
+  play(() => {
+    Lot { ann, bo, cy, .. } = before_the_shoot()
+    expect not bo[0].open_hold().is_visible("Challenge on several stages")
+    tab = ann[0].open_hold()
+    tab.click("Mar 9 2nd")
+    tab.click("Challenge on several stages")
+    expect tab.texts(css("dialog .tile[aria-pressed=true] small")) == ["Mar 10", "Mar 11", "Mar 12"]
+
+    tab.click("Stage 1")
+    expect tab.is_visible("Choose from one to ten stages.")
+    tab.click("Stage 3")
+    expect tab.is_visible("Nobody is ahead of you on these days, so you can book them now.")
+    tab.click("Stage 1")
+    tab.click("Stage 2")
+    expect tab.is_enabled("Challenge on 3 stages")
+
+    cy[1].book(11, 15)
+    wait(3s)
+    expect tab.is_visible("Select some days on Stage 2, or leave it out.")
+    expect tab.is_disabled("Challenge on 3 stages")
+  })
+}
+
+test "a refusal leaves the dialog open, so that the day can be left out" {
+  play(() => {
+    Lot { ann, .. } = before_the_shoot()
+    ann[2].hold(3, 3)
+    tab = ann[0].open_hold()
+    tab.click("Challenge on several stages")
+    tab.click("Stage 3")
+    tab.click("Challenge on 2 stages")
+    tab.click("Commit and challenge")
+    expect tab.has_text(css("body"), "You can't challenge for Mar 3, 2027 on Stage 3.")
+    tab.click(tile("Stage 3", "Mar 3 1st"))
+    tab.click("Challenge on 2 stages")
+    tab.click("Commit and challenge")
+    expect heading(tab) == [three_stages[0], three_stages[2]]
+  })
+}
+
+test "ten stages can be chosen, but not eleven" {
+  play(() => {
+    Lot { manager, ann, .. } = before_the_shoot()
+    for it in ann[0].on_each(List.filled_by(8, i => add_stage(manager, "Stage {i + 4}"))) {
+      it.hold(9, 9)
+    }
+
+    tab = ann[0].open_hold()
+    tab.click("Challenge on several stages")
+    for number in 2..=11 { tab.click("Stage {number}") }
+    expect tab.is_disabled("Challenge on 11 stages")
+    tab.click("Stage 11")
+    tab.click("Challenge on 10 stages")
+    tab.click("Commit and challenge")
+    expect manager.send(Server.challenge_cards.open()).map(it => it.stages.size) == [10]
+  })
+}
+
+// ## Following it, and answering it
 
 test "the challenger sees every stage and which are waiting, and the others only their own" {
   play(() => {

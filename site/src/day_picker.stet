@@ -4,10 +4,19 @@ import ../../src/holdings { HeldDay }
 import ./marks { TileFace }
 import ./week_grid { WeekGrid }
 
+pub fn is_pickable(day: HeldDay, is_own: Bool) -> Bool {
+  match day.standing.footing {
+    :penciled => true
+    :challenged | :behind_challenge => is_own
+    :booked => not is_own
+    :challenging => false
+  }
+}
+
 // A day is selected if it's in both `pickable` and `chosen`. Each press leaves only pickable days
 // in `chosen`, so a day that becomes pickable later doesn't join a selection that was made without
 // it.
-pub view DayPicker(days: List<HeldDay>, pickable: List<HeldDay>, edit chosen: List<Date>) {
+pub view DayPicker(days: List<HeldDay>, pickable: List<HeldDay>, edit chosen: List<Date>, heading: Str = "Rank on each day") {
   live all = pickable.map(day => day.date)
   live firsts = pickable.filter(day => day.standing.rank == 1).map(day => day.date)
   var last_pressed: Date? = none
@@ -22,7 +31,7 @@ pub view DayPicker(days: List<HeldDay>, pickable: List<HeldDay>, edit chosen: Li
 
   <div class="card stack wide">
     <div class="row">
-      <h2>"Rank on each day"</h2>
+      <h2>{heading}</h2>
       if pickable.size > 1 {
         <div class="row end">
           <button class="ghost small" on.click={@chosen = @all}>"Select all"</button>

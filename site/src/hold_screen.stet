@@ -1,13 +1,15 @@
 // One production's days on one stage.
+import icons { Icon }
 import ../../share/wording
 import ../../src/challenge_cards
-import ../../src/holdings { HeldDay, Holding }
+import ../../src/holdings { Holding }
 import ../../src/holds { Choice, Dates }
 import ./challenge_card { ChallengeCard, is_on_hold }
-import ./day_picker { DayPicker }
+import ./day_picker { DayPicker, is_pickable }
 import ./hold_actions { ManagerActions, ProducerActions }
 import ./layout { Empty }
 import ./shell { Shell }
+import ./shoot_dialog { ShootDialog }
 
 view HoldScreen(
   production_id: Text,
@@ -35,9 +37,10 @@ view HoldScreen(
 }
 
 view HeldDays(holding: Holding) {
-  live pickable = holding.days.filter(day => is_pickable(holding, day))
+  live pickable = holding.days.filter(day => is_pickable(day, holding.is_own))
   var chosen = @pickable.map(day => day.date)
   live picked = @pickable.filter(day => @chosen.has(day.date))
+  var is_adding_stages = false
 
   <div class="columns">
     <DayPicker days={holding.days} pickable={@pickable} chosen={edit @chosen}/>
@@ -49,6 +52,12 @@ view HeldDays(holding: Holding) {
         </hgroup>
         if holding.is_own {
           <ProducerActions choice={choice} picked={@picked} answer_hours={holding.answer_hours}/>
+          if holding.has_other_stages {
+            <p class="muted">"Need other stages too? One challenge can get you all of them or none."</p>
+            <button on.click={@is_adding_stages = true}>
+              <Icon name={icons.layers}/>"Challenge on several stages"
+            </button>
+          }
         } else {
           <ManagerActions choice={choice} picked={@picked}/>
         }
@@ -61,13 +70,7 @@ view HeldDays(holding: Holding) {
       }
     </aside>
   </div>
-}
-
-fn is_pickable(holding: Holding, day: HeldDay) -> Bool {
-  match day.standing.footing {
-    :penciled => true
-    :challenged | :behind_challenge => holding.is_own
-    :booked => not holding.is_own
-    :challenging => false
+  if @is_adding_stages {
+    <ShootDialog from={holding} chosen={@picked.map(day => day.date)} on.close={@is_adding_stages = false}/>
   }
 }

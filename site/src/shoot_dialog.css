@@ -1,0 +1,23 @@
+.shoot { width: 42rem; padding-bottom: 0 }
+.skeleton { height: 12rem; margin-bottom: 1.5rem }
+fieldset { display: flex; flex-wrap: wrap; gap: 0.25rem 1.25rem }
+fieldset label { min-height: 2rem; margin: 0; align-items: center }
+
+/* The buttons stay in view, however many stages there are to scroll through. */
+footer {
+  position: sticky;
+  bottom: 0;
+  display: flex;
+  flex-wrap: wrap;
+  justify-content: end;
+  gap: 0.5rem;
+  padding-block: 0.75rem 1rem;
+  background: var(--card);
+}
+
+footer p { flex-basis: 100%; margin: 0 }
+
+/* A week needs nearly all of a phone's width. */
+@media (width < 45rem) {
+  .shoot { max-width: calc(100vw - 0.5rem); padding-inline: 0.625rem }
+}
