@@ -54,6 +54,31 @@ test "the manager sees every hold and booking by name, each on its own stage"
   })
 }
 
+test "the manager can read the whole title on a bar of one or two days" with scenarios, test_tabs {
+  play(() => {
+    Cast { manager, ann, bo, cy } = cast()
+    ann.hold(8, 9)
+    bo.hold(9, 9)
+    _ = bo.challenge(9, 9)
+    cy.hold(11, 12)
+    cy.book(11, 11)
+    long = "The Extraordinarily Long Goodbye, Part Two"
+    producing(cy.client, long, cy.stage_id).hold(15, 16)
+
+    tab = manager.open_tab("/")
+    tab.resize(each(1280, 360), 800)
+    titles = css(".bar > a > span")
+    expect tab.texts(titles)
+      == ["Night Train", "Night Train", "Red Harvest", "Moonfall", "Moonfall", long]
+    expect not tab.overflows_horizontally(css(".bar, .bar > a, .bar > a > span"))
+
+    // The days have widened, and each bar is still under its own date.
+    (bar, date) =
+      (tab.bounding_box(css(".bar:has(.is-booked)")), tab.bounding_boxes(css(".date"))[10])
+    expect (bar.x - date.x).abs() < 1.0 and (bar.width - date.width).abs() < 1.0
+  })
+}
+
 test "a hold that runs off the edge goes on in later weeks" with scenarios, test_tabs {
   play(() => {
     Cast { ann, .. } = cast()
@@ -102,5 +127,16 @@ test "a stage's features can be read in full from the keyboard" with scenarios, 
     tab.press_in("Stages by day", "tab")
     scenarios.wait(1s)
     expect tab.texts(role(:tooltip)) == ["40 ft grid, water tank, elephant doors"]
+  })
+}
+
+test "a phone shows a producer all of a stage's features" with scenarios, test_tabs {
+  play(() => {
+    Cast { manager, ann, .. } = cast()
+    features = "40 ft grid, water tank, elephant doors"
+    _ = manager.send(Server.stages.add(StageDetails { name: "Tank", area: 900, features }))
+    tab = ann.client.open_tab("/")
+    tab.resize(360, 740)
+    expect tab.is_visible(features) and not tab.overflows_horizontally(css(".features"))
   })
 }

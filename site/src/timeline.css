@@ -8,8 +8,8 @@
   background: var(--card);
 }
 
-.sheet { min-width: 68rem }
-.band { display: grid; grid-template-columns: 12rem 1fr }
+.sheet { --name-width: 12rem; --sheet-width: 68rem; min-width: var(--sheet-width) }
+.band { display: grid; grid-template-columns: var(--name-width) 1fr }
 .band:first-child { position: sticky; top: 0; z-index: 3; background: var(--card) }
 .band + .band { border-top: 1px solid var(--border) }
 .dates, .lanes { display: grid; grid-template-columns: repeat(28, minmax(0, 1fr)) }
@@ -30,7 +30,7 @@
 .stage-name strong { display: block; line-height: 1.25; overflow-wrap: anywhere }
 .stage-name small { display: block; overflow: hidden; font-size: 0.75rem; text-overflow: ellipsis; white-space: nowrap }
 .stage-name small:not(.warning) { color: var(--muted-foreground) }
-.ranks { display: grid; grid-auto-rows: 1.75rem; align-items: center; font-size: 0.625rem; color: var(--muted-foreground) }
+.ranks { display: grid; grid-auto-rows: 1fr; align-self: stretch; align-items: center; padding-block: 0.375rem; font-size: 0.625rem; color: var(--muted-foreground) }
 
 .week { grid-column: span 7; padding: 0.5rem 0.5rem 0.25rem; font-size: 0.75rem; font-weight: 650; letter-spacing: 0.05em; text-transform: uppercase }
 .date { display: grid; justify-items: center; padding-block: 0.25rem }
@@ -58,20 +58,44 @@
 /* The lane already gives the rank, and a manager needs the room for names. */
 .names-only .bar b { display: none }
 
-/* One day has room for an icon or a rank, and no more. */
-.one-day > .mark { padding-inline: 0.1875rem }
-.one-day > .mark > span { text-overflow: clip; word-spacing: 2rem }
-.one-day > .mark:not(.is-penciled, .is-behind_challenge) { justify-content: center }
-.one-day > .mark:not(.is-penciled, .is-behind_challenge) > span { display: none }
+/* On a producer's calendar, one day has room for an icon or a rank, and no more. */
+.timeline:not(.names-only) .one-day > .mark { padding-inline: 0.1875rem }
+.timeline:not(.names-only) .one-day > .mark > span { text-overflow: clip; word-spacing: 2rem }
+.timeline:not(.names-only) .one-day > .mark:not(.is-penciled, .is-behind_challenge) { justify-content: center }
+.timeline:not(.names-only) .one-day > .mark:not(.is-penciled, .is-behind_challenge) > span { display: none }
+
+/* A manager has to tell whose each bar is, so titles wrap and are never cut off. */
+.names-only .bar > .mark { padding: 0.125rem 0.25rem }
+.names-only .bar > .mark > span { max-width: 100%; max-height: none; line-height: 1.2; white-space: normal; overflow-wrap: break-word }
+.names-only .short > .mark { flex-direction: column; justify-content: center; gap: 0.0625rem; text-align: center }
+
+/* A day widens on every stage to fit the longest word in its bars. */
+@supports (grid-template-columns: subgrid) {
+  .names-only .sheet {
+    display: grid;
+    grid-template-columns: var(--name-width) repeat(28, minmax(min-content, 1fr));
+    width: min-content;
+    min-width: max(100%, var(--sheet-width));
+  }
+
+  .names-only .band { grid-column: 1 / -1; grid-template-columns: subgrid }
+  .names-only .dates, .names-only .lanes { grid-column: 2 / -1; grid-template-columns: subgrid }
+  .names-only .bar, .names-only .bar > .mark { min-width: min-content }
+}
 
 .legend { display: flex; flex-wrap: wrap; gap: 0.5rem 1.25rem; margin: 0; padding: 0; font-size: 0.8125rem; color: var(--muted-foreground) }
 .legend li { display: flex; align-items: center; gap: 0.375rem; margin: 0 }
 .legend .end { margin-inline-start: auto }
 .legend .mark { display: grid; place-items: center; width: 1.75rem; height: 1.25rem }
 
+/* A finger can't bring up the tooltip, so the features wrap. */
+@media (width < 45rem), (hover: none) {
+  .stage-name .features { white-space: normal; overflow-wrap: anywhere }
+  .stage-name > :has(.features) { padding-block: 0.375rem }
+}
+
 @media (width < 45rem) {
-  .stage-name .wide-only, .legend .wide-only { display: none }
-  .sheet { min-width: 64rem }
-  .band { grid-template-columns: 7.25rem 1fr }
+  .legend .wide-only { display: none }
+  .sheet { --name-width: 7.25rem; --sheet-width: 64rem }
   .stage-name { padding-inline-start: 0.5rem }
 }

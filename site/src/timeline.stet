@@ -62,7 +62,7 @@ view StageName(stage: ListedStage) {
         <small class="warning">"Closed to new holds"</small>
       } else if not stage.details.features.is_blank() {
         // This may be cut off, and the focus brings up the tooltip as the pointer does.
-        <small class="wide-only" tabindex="0" data-tip={stage.details.features}>
+        <small class="features" tabindex="0" data-tip={stage.details.features}>
           {stage.details.features}
         </small>
       }
@@ -124,6 +124,7 @@ view HoldBar(bar: Bar, stage_id: Text, first_shown: Date) {
   <div
     class="bar"
     class.one-day={bar.run.size() == 1}
+    class.short={bar.run.size() <= 2}
     style.grid-column="{time.days_between(first_shown, bar.run.first) + 1} / span {bar.run.size()}"
     style.grid-row="{bar.standing.rank} / span {if @is_booked { max_rank } else { 1 }}"
   >
