@@ -6,10 +6,13 @@ import ./calendar
 import ./challenge_cards
 import ./challenges
 import ./holds { Choice }
+import ./ledger
 import ./main { play }
 import ./notices
 import ./people { id_of }
-import ./scenes { Lot, Producer, before_the_shoot, lot, march, producing, the_shoot }
+import ./scenes {
+  Cast, Lot, Producer, add_stage, before_the_shoot, cast, lot, march, producing, the_shoot,
+}
 
 with scenarios
 
@@ -218,5 +221,30 @@ test "someone has to be ahead on one of the stages" {
     for it in ann { it.hold(9, 9) }
     expect ann[0].challenge_for(ann.map(it => it.days(9, 9))) fails e
       and e.message.starts_with("Nobody is ahead of you")
+  })
+}
+
+test "three years on ten stages are booked in one step, by a release or by the deadline" {
+  set_time_limit(5m)
+  play(() => {
+    Cast { manager, ann, bo, .. } = cast()
+    dates = march(4).through(time.Date.of(2030, 3, 1) else never)
+    choices = List.filled_by(10, i => {
+      stage_id = add_stage(manager, "Lot {i}")
+      bo.client.send(Server.holds.place(Choice {
+        production_id: bo.production_id,
+        stage_id,
+        dates,
+      }))
+
+      choice = Choice { production_id: ann.production_id, stage_id, dates }
+      ann.client.send(Server.holds.place(choice))
+      choice
+    })
+
+    id = ann.challenge_for(choices)
+    if each(true, false) { bo.give_way(id) } else { wait(48h + 5s) }
+    expect manager.send(Server.ledger.rows(true)).map(it => (it.title, it.status, it.days))
+      == List.filled(10, ("Night Train", "Firm booking", 1_094))
   })
 }

@@ -104,22 +104,61 @@ def play_longest_holds(manager, ann, bo, cy):
     assert [len(holding["days"]) for holding in bo("holdings/mine")] == [len(dates)] * STAGES
 
 
-def play_widest_challenge(manager, ann, bo):
-    """Challenges for three years, with two different productions ahead on every day."""
-    dates, stage = three_years(ann), add_stage(manager, "Crowded")
-    shorts = [ann("productions/add", title=f"Short {number}") for number in range(2 * len(dates))]
+def play_longest_shoot(manager, ann, bo, cy):
+    """Makes one challenge for three years on ten stages, which is taken over and then won."""
+    dates = three_years(ann)
+    stages = [add_stage(manager, f"Shoot {number}") for number in range(STAGES + 1)]
+    line = [(who, who("productions/add", title="Feature")) for who in (cy, bo, ann)]
+    (_, first), (_, second), _ = line
+    for who, production in line:
+        choices = [{"production_id": production, "stage_id": it, "dates": dates} for it in stages]
+        for choice in choices:
+            who("holds/place", choice=choice)
+
+    assert "one to ten stages" in refusal(ann, "challenges/make", shoot=shoot(*choices))
+    challenge = ann("challenges/make", shoot=shoot(*choices[:STAGES]))
+    bo("challenges/confirm", id=challenge, production_id=second)
+    assert [len(card["stages"]) for card in manager("challenge_cards/open")] == [STAGES]
+    cy("challenges/release", id=challenge, production_id=first)
+
+    ledger = manager("ledger/rows", with_past=True)
+    booked = [row for row in ledger if (row["title"], row["status"]) == ("Feature", "Firm booking")]
+    rows = [(row["production_id"], row["stage_id"], row["days"]) for row in booked]
+    assert rows == [(second, stage, len(dates)) for stage in stages[:STAGES]], rows
+
+
+def crowd(who, stage, dates):
+    """Puts two new productions in line on each day, and returns them."""
+    shorts = [who("productions/add", title=f"Short {number}") for number in range(2 * len(dates))]
     for production, date in zip(shorts, dates * 2):
-        ann("holds/place", choice={"production_id": production, "stage_id": stage, "dates": [date]})
-    own = {"production_id": ann("productions/add", title="Own"), "stage_id": stage, "dates": dates}
-    ann("holds/place", choice=own)
-    message = refusal(ann, "challenges/make", shoot=shoot(own))
+        who("holds/place", choice={"production_id": production, "stage_id": stage, "dates": [date]})
+    return shorts
+
+
+def play_widest_challenge(manager, ann, bo, others):
+    """Challenges for three years, with two different productions ahead on every day.
+
+    Ann's are on the first stage, and each of the other producers fills one more.
+    """
+    dates = three_years(ann)
+    stages = [add_stage(manager, f"Crowded {number}") for number in range(1 + len(others))]
+    shorts, *_ = [crowd(who, stage, dates) for who, stage in zip([ann, *others], stages)]
+
+    def hold_everything(who, title):
+        film = who("productions/add", title=title)
+        choices = [{"production_id": film, "stage_id": it, "dates": list(dates)} for it in stages]
+        for choice in choices:
+            who("holds/place", choice=choice)
+        return choices
+
+    own = hold_everything(ann, "Own")
+    message = refusal(ann, "challenges/make", shoot=shoot(*own))
     assert message.count("Your own Short") == len(shorts), message[-200:]
     assert message.endswith("and then challenge."), message[-200:]
-    ann("holds/release", choice=own)
+    for choice in own:
+        ann("holds/release", choice=choice)
 
-    epic = bo("productions/add", title="Epic")
-    choice = {"production_id": epic, "stage_id": stage, "dates": list(dates)}
-    bo("holds/place", choice=choice)
+    epic = hold_everything(bo, "Epic")
 
     # Each call is made in three rounds, and its best time is kept, since the machine may be busy.
     best = {}
@@ -131,10 +170,10 @@ def play_widest_challenge(manager, ann, bo):
         return reply
 
     for number in range(3):
-        challenge = timed("bo", "challenges/make", shoot=shoot(choice))
+        challenge = timed("bo", "challenges/make", shoot=shoot(*epic))
         timed("ann", "challenges/release", id=challenge, production_id=shorts[2 * number])
         timed("manager", "ledger/rows", with_past=True)
-        timed("manager", "stages/set_closed", id=stage, is_closed=number % 2 == 0)
+        timed("manager", "stages/set_closed", id=stages[0], is_closed=number % 2 == 0)
         for who in ("manager", "ann", "bo"):
             timed(who, "challenge_cards/open")
             timed(who, "calendar/weeks")
@@ -143,7 +182,7 @@ def play_widest_challenge(manager, ann, bo):
         timed("ann", "challenges/confirm", id=challenge, production_id=shorts[2 * number + 1])
         for who in ("manager", "ann", "bo"):
             timed(who, "challenge_cards/ended")
-        choice["dates"].remove(dates[2 * number + 1])
+        epic[0]["dates"].remove(dates[2 * number + 1])
 
     # This machine's pace is the time to read each hold once, and to sync a change to the disk.
     # A call that read every day for every production would take thirty times as long or more.
@@ -180,8 +219,11 @@ with open("server.log", "w") as log:
         manager = wait_for(lambda: sign_in(site, "manager@example.com"))
         ann, bo, cy = (invite(site, log.name, manager, name) for name in ("ann", "bo", "cy"))
         play_longest_holds(manager, ann, bo, cy)
-        play_widest_challenge(manager, ann, bo)
-        play_most_challenges(manager, ann, cy, int(os.environ.get("CONTESTED_STAGES", 1)))
+        play_longest_shoot(manager, ann, bo, cy)
+        contested = int(os.environ.get("CONTESTED_STAGES", 1))
+        others = [invite(site, log.name, manager, f"p{number}") for number in range(1, contested)]
+        play_widest_challenge(manager, ann, bo, others)
+        play_most_challenges(manager, ann, cy, contested)
     finally:
         server.terminate()
         server.wait()

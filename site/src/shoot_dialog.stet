@@ -27,7 +27,7 @@ pub view ShootDialog(from: Holding, chosen: List<Date>, on.close) {
   </dialog.Dialog>
 }
 
-data Pick { stage_id: Text, stage: Text, is_included: Bool, chosen: List<Date> }
+data Pick { key stage_id: Text, stage: Text, is_included: Bool, chosen: List<Date> }
 
 view ShootForm(from: Holding, chosen: List<Date>, held: List<Holding>, on.close) {
   var picks = held.map(it => {
@@ -53,11 +53,11 @@ view ShootForm(from: Holding, chosen: List<Date>, held: List<Holding>, on.close)
     </hgroup>
     <fieldset class="row">
       <legend>"Stages"</legend>
-      for i, pick in @picks key pick.stage_id {
+      for i, pick in @picks {
         <label><input type="checkbox" checked={edit @picks[i].is_included}/>{pick.stage}</label>
       }
     </fieldset>
-    for i, pick in @picks if pick.is_included key pick.stage_id {
+    for i, pick in @picks if pick.is_included {
       <div role="group" aria-label="Days on {pick.stage}">
         <DayPicker
           heading={pick.stage}
