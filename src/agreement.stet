@@ -1,7 +1,7 @@
 // How the days and the challenges have to agree at all times. `State.invariants` tests this after
 // every change, and on all the rows when a new build starts.
 import time { Date }
-import ./day { Day }
+import ./day { Day, Holder }
 import ./day_rules { is_ahead }
 import ./state { Challenge, State }
 
@@ -17,13 +17,18 @@ pub spec fn holds(db: State) -> Bool {
 // A day's challenge is saved and open, so its deadline will be settled. It was put to everyone who
 // is ahead, so they can answer.
 pub fn is_accounted_for(db: State, key: (Text, Date)) -> Bool {
+  is_accounted_for_by(db, key, (_, saved, holder) => saved.asked.any(it => it.holder == holder))
+}
+
+// `was_asked` is given the challenge's id, its row and a holder.
+fn is_accounted_for_by(db: State, key: (Text, Date), was_asked: fn(Str, Challenge, Holder) -> Bool) -> Bool {
   on = db.day(key.0, key.1)
   :challenged(contest) = on.status else return true
 
   // This runs for each day of a challenge, so it reads the row in place where `get` would copy it.
   db.challenges.read(contest.challenge_id, saved => {
     saved.outcome is :open and saved.wanted.has(key) and on.line.all(holder => {
-      not is_ahead(on, holder, contest.challenger) or saved.asked.any(it => it.holder == holder)
+      not is_ahead(on, holder, contest.challenger) or was_asked(contest.challenge_id, saved, holder)
     })
   }) == true
 }
@@ -50,11 +55,21 @@ pub fn waits_for_someone(db: State, id: Str) -> Bool {
 // ## The rows that a change may have upset
 
 pub fn days_are_accounted_for(before: State, after: State) -> Bool {
-  after.days.all_changes(before.days, (key, _, _) => is_accounted_for(after, key))
+  var asked = Map<Text, Set<Holder>>()
+  after.days.all_changes(before.days, (key, _, _) => check_day(after, key, edit asked))
     and after.challenges.all_changes(before.challenges, (_, earlier, _) => {
       was = earlier else return true
-      was.wanted.keys().all(key => is_accounted_for(after, key))
+      was.wanted.keys().all(key => check_day(after, key, edit asked))
     })
+}
+
+// This is `is_accounted_for`, but it gathers who each challenge was put to only once, in `asked`.
+// There may be twenty thousand of them, and half as many days.
+fn check_day(db: State, key: (Text, Date), edit asked: Map<Text, Set<Holder>>) -> Bool {
+  is_accounted_for_by(db, key, (id, saved, holder) => {
+    if not asked.has(id) { asked[id] = Set.of(saved.asked.map(it => it.holder)) }
+    asked[id].has(holder)
+  })
 }
 
 pub fn challenges_cover_their_days(before: State, after: State) -> Bool {

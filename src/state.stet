@@ -64,9 +64,14 @@ pub HoldV1 is store.Row
 
 // The keys are those of `State.days`, and have to be in order.
 pub fn Hold.of(holder: Holder, keys: [(Text, Date)]) -> Hold {
-  stages = Set.of(keys.map(key => key.0)).keys().map(stage_id => {
-    StageDays { stage_id, dates: keys.filter(key => key.0 == stage_id).map(key => key.1) }
-  })
+  var stages = List<StageDays>()
+  for (stage_id, date) in keys {
+    if stages.size > 0 and stages[stages.size - 1].stage_id == stage_id {
+      stages[stages.size - 1].dates.push(date)
+    } else {
+      stages.push(StageDays { stage_id, dates: [date] })
+    }
+  }
 
   Hold { holder, stages }
 }
