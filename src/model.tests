@@ -72,7 +72,9 @@ pub fn Model.challenge_on(self, day: StageDay) -> Fight? {
   @challenges.first_where(it => it.ending is :open and it.days.has(day))
 }
 
-fn Model.leads(self, who: Int, days: [StageDay]) -> Bool { days.all(it => @line(it).first() == who) }
+fn Model.leads(self, who: Int, days: [StageDay]) -> Bool {
+  days.all(it => @line(it).first() == who)
+}
 
 fn Model.ahead_of(self, who: Int, days: [StageDay]) -> List<Int> {
   days.flat_map(day => @line(day)[..(@line(day).find(who) else 0)])

@@ -153,9 +153,7 @@ view ManagerSide(card: Card, respondents: List<Respondent>) {
         if respondent.owed.is_empty() {
           <span class="status success">"Released"</span>
         } else {
-          <span class="status warning">
-            "Yet to answer for {phrase(card, respondent.owed)}"
-          </span>
+          <span class="status warning">"Yet to answer for {phrase(card, respondent.owed)}"</span>
         }
       </li>
     }

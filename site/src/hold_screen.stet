@@ -53,7 +53,9 @@ view HeldDays(holding: Holding) {
         if holding.is_own {
           <ProducerActions choice={choice} picked={@picked} answer_hours={holding.answer_hours}/>
           if holding.has_other_stages {
-            <p class="muted">"Need other stages too? One challenge can get you all of them or none."</p>
+            <p class="muted">
+              "Need other stages too? One challenge can get you all of them or none."
+            </p>
             <button on.click={@is_adding_stages = true}>
               <Icon name={icons.layers}/>"Challenge on several stages"
             </button>
@@ -71,6 +73,10 @@ view HeldDays(holding: Holding) {
     </aside>
   </div>
   if @is_adding_stages {
-    <ShootDialog from={holding} chosen={@picked.map(day => day.date)} on.close={@is_adding_stages = false}/>
+    <ShootDialog
+      from={holding}
+      chosen={@picked.map(day => day.date)}
+      on.close={@is_adding_stages = false}
+    />
   }
 }

@@ -17,7 +17,8 @@ pub view ShootDialog(from: Holding, chosen: List<Date>, on.close) {
 
   <dialog.Dialog class="shoot" aria-label="Challenge on several stages" on.close={on.close()}>
     if @mine is some(all) {
-      held = all.filter(it => it.production_id == from.production_id).sorted_by(it => it.stage_id[..])
+      held =
+        all.filter(it => it.production_id == from.production_id).sorted_by(it => it.stage_id[..])
       <ShootForm from={from} chosen={chosen} held={held} on.close={on.close()}/>
     } else if @mine.failure is some(refusal) {
       <p class="alert warning" role="status">{refusal.message}</p>
@@ -103,7 +104,11 @@ fn problem_with(stages: [NamedDays], is_behind: Bool) -> Text? {
     return "Select some days on {bare.stage}, or leave it out."
   }
 
-  if is_behind { none } else { "Nobody is ahead of you on these days, so you can book them now." }
+  if is_behind {
+    none
+  } else {
+    "Nobody is ahead of you on these days, so you can book them now."
+  }
 }
 
 // Returns false if the producer thinks again.
