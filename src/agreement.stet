@@ -21,7 +21,11 @@ pub fn is_accounted_for(db: State, key: (Text, Date)) -> Bool {
 }
 
 // `was_asked` is given the challenge's id, its row and a holder.
-fn is_accounted_for_by(db: State, key: (Text, Date), was_asked: fn(Str, Challenge, Holder) -> Bool) -> Bool {
+fn is_accounted_for_by(
+  db: State,
+  key: (Text, Date),
+  was_asked: fn(Str, Challenge, Holder) -> Bool,
+) -> Bool {
   on = db.day(key.0, key.1)
   :challenged(contest) = on.status else return true
 
@@ -42,14 +46,13 @@ pub fn is_under(on: Day, id: Str, saved: Challenge) -> Bool {
 
 fn covers_its_days(db: State, id: Str) -> Bool {
   some(saved) = db.challenges.get(id) else return true
-  saved.outcome is not :open
-    or saved.wanted.keys().all(key => is_under(db.day(key.0, key.1), id, saved))
+  saved.outcome is not :open or saved.wanted.all(key => is_under(db.day(key.0, key.1), id, saved))
 }
 
 pub fn waits_for_someone(db: State, id: Str) -> Bool {
   some(saved) = db.challenges.get(id) else return true
   saved.outcome is not :open
-    or saved.wanted.keys().any(key => { db.day(key.0, key.1).line.first() != saved.wanted.holder })
+    or saved.wanted.any(key => { db.day(key.0, key.1).line.first() != saved.wanted.holder })
 }
 
 // ## The rows that a change may have upset
@@ -59,7 +62,7 @@ pub fn days_are_accounted_for(before: State, after: State) -> Bool {
   after.days.all_changes(before.days, (key, _, _) => check_day(after, key, edit asked))
     and after.challenges.all_changes(before.challenges, (_, earlier, _) => {
       was = earlier else return true
-      was.wanted.keys().all(key => check_day(after, key, edit asked))
+      was.wanted.all(key => check_day(after, key, edit asked))
     })
 }
 

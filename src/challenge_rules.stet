@@ -10,7 +10,7 @@ import ./state { Challenge, Hold, State }
 // of its days, and a day only leaves a challenge that has ended.
 pub fn is_all_or_nothing(after: State, id: Str) -> Bool {
   after.challenges.get(id) is some(saved)
-    and saved.wanted.keys().all(key => agrees(after.day(key.0, key.1), id, saved))
+    and saved.wanted.all(key => agrees(after.day(key.0, key.1), id, saved))
 }
 
 fn agrees(on: Day, id: Str, saved: Challenge) -> Bool {
@@ -49,7 +49,7 @@ pub fn starts_only_against_rivals(before: State, after: State, id: Str) -> Bool 
 }
 
 pub fn has_only_rivals_ahead(db: State, wanted: Hold) -> Bool {
-  wanted.keys().all(key => {
+  wanted.all(key => {
     on = db.day(key.0, key.1)
     on.line.all(holder => {
       not is_ahead(on, holder, wanted.holder) or holder.producer_id != wanted.holder.producer_id
@@ -71,7 +71,7 @@ pub fn ends_only_for_cause(before: State, after: State, id: Str, is_manager: Boo
 }
 
 fn is_booked_ahead(before: State, after: State, wanted: Hold) -> Bool {
-  wanted.keys().any(key => {
+  wanted.any(key => {
     on = after.day(key.0, key.1)
     on.status is :booked and is_ahead(before.day(key.0, key.1), on.line[0], wanted.holder)
   })
@@ -80,10 +80,10 @@ fn is_booked_ahead(before: State, after: State, wanted: Hold) -> Bool {
 // Someone ahead has made a new challenge, for all the days on which they were ahead.
 fn is_taken_over(before: State, after: State, wanted: Hold, next_id: Str) -> Bool {
   next = after.challenges.get(next_id) else return false
-  (holder, keys) = (wanted.holder, wanted.keys())
+  holder = wanted.holder
   not before.challenges.has(next_id)
-    and keys.any(key => is_ahead(before.day(key.0, key.1), next.wanted.holder, holder))
-    and keys.all(key => {
+    and wanted.any(key => is_ahead(before.day(key.0, key.1), next.wanted.holder, holder))
+    and wanted.all(key => {
       not is_ahead(before.day(key.0, key.1), next.wanted.holder, holder)
         or agreement.is_under(after.day(key.0, key.1), next_id, next)
     })

@@ -1,6 +1,7 @@
 // Making a challenge, and answering one.
 import calls
 import error
+import time { Date }
 import server/backend { Staff, Tx, User }
 import ../share/limits { max_stages }
 import ../share/named_days { NamedDays }
@@ -24,6 +25,19 @@ pub data Shoot { production_id: Text, stages: StageChoices }
 
 // The challenger is committed from here on, and is booked if the challenge is won.
 export mutation make(user: User, edit db: State, edit tx: Tx, shoot: Shoot) -> Text {
+  // The challenge is on just the days that were chosen, on every stage, and no other day changes.
+  claim if succeeds {
+    every key: (Text, Date) {
+      if shoot.stages.any(it => it.stage_id == key.0 and it.dates.has(key.1)) {
+        db.day_at(key).status is :challenged(contest)
+          and contest.challenge_id == result
+          and contest.challenger.production_id == shoot.production_id
+      } else {
+        db.day_at(key) == (old db).day_at(key)
+      }
+    }
+  }
+
   holder = access.own_holder(db, tx.user_id, shoot.production_id)
   check_no_stage_twice(db, shoot)
   hold = holds.checked_hold(db, holder, shoot.stages, tx.now)
@@ -73,7 +87,7 @@ spec fn may_answer(db: State, user_id: Text, now: Moment, id: Text, production_i
     and db.holder(production_id) is some(holder)
     and holder.producer_id == user_id
     and db.challenges.row(id) is some(Challenge { wanted, .. })
-    and any key in wanted.keys() { day_rules.is_ahead(db.day_at(key), holder, wanted.holder) }
+    and wanted.any(key => day_rules.is_ahead(db.day_at(key), holder, wanted.holder))
 }
 
 // Whether each day on which the production was ahead of that challenge has come out as it should.
@@ -86,8 +100,8 @@ spec fn is_answered(
 ) -> Bool {
   before.holder(production_id) is some(holder)
     and before.challenges.row(id) is some(Challenge { wanted, .. })
-    and every key in wanted.keys() {
-      if day_rules.is_ahead(before.day_at(key), holder, wanted.holder) {
+    and every key: (Text, Date) {
+      if wanted.has(key) and day_rules.is_ahead(before.day_at(key), holder, wanted.holder) {
         is_right(after.day_at(key), holder)
       }
     }
@@ -108,9 +122,9 @@ proof fn answer_follows_only_rivals(db: State, id: Text, production_id: Text, ho
     == challenge_rules.has_only_rivals_ahead(db, hold)
 
   if db.challenges.row(id) is some(Challenge { wanted, .. }) {
-    prove every key in wanted.keys() {
-      hold.keys().has(key) == day_rules.is_ahead(db.day_at(key), hold.holder, wanted.holder)
-    }
+    prove wanted.all(key => {
+      hold.has(key) == day_rules.is_ahead(db.day_at(key), hold.holder, wanted.holder)
+    })
   }
 }
 
@@ -127,20 +141,20 @@ export mutation confirm(
     succeeds == follows_only_rivals(old db, id, production_id)
   }
 
-  // The challenge fails, and whoever confirmed is booked or has become the challenger.
+  // The challenge fails. Whoever confirmed is booked for all that they owed if they were first on
+  // it all, and has otherwise become the challenger on it all.
   claim if may_answer(old db, old tx.user_id, old tx.now, id, production_id) and succeeds {
     db.challenges.row(id)?.outcome is some(:lost | :taken_over(_))
-      and is_answered(
-        old db,
-        db,
-        id,
-        production_id,
-        (day, holder) => day.is_booked_for(holder) or day.is_challenger(holder),
-      )
+      and if is_answered(old db, old db, id, production_id, (day, holder) => day.is_first(holder)) {
+        is_answered(old db, db, id, production_id, (day, holder) => day.is_booked_for(holder))
+      } else {
+        is_answered(old db, db, id, production_id, (day, holder) => day.is_challenger(holder))
+      }
   }
 
   (current_id, hold) = days_to_answer_for(db, tx, id, production_id)
   proof if may_answer(db, tx.user_id, tx.now, id, production_id) {
+    schedule.answer_is_days_ahead(db, id, hold)
     answer_follows_only_rivals(db, id, production_id, hold)
   }
 
@@ -183,7 +197,7 @@ pub fn settle(edit db: State, edit tx: Tx, id: Str) {
   claim if agreement.holds(old db)
       and (old db).challenges.row(id) is some(Challenge { wanted, deadline, outcome: :open, .. })
       and deadline <= old tx.now {
-    succeeds and every key in wanted.keys() { db.day_at(key).is_booked_for(wanted.holder) }
+    succeeds and wanted.all(key => db.day_at(key).is_booked_for(wanted.holder))
   }
 
   schedule.end_challenge(edit db, id, :won, tx.now) catch refusal {
@@ -221,7 +235,7 @@ fn days_to_answer_for(db: State, tx: Tx, id: Str, production_id: Str) -> (Text, 
 
   check_open(current, tx.now)
   hold = schedule.days_ahead(db, holder, current.wanted)
-  if hold.keys().is_empty() { fail calls.invalid("You've already released those days.") }
+  if not hold.any(_ => true) { fail calls.invalid("You've already released those days.") }
   (current_id, hold)
 }
 

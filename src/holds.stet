@@ -68,13 +68,13 @@ pub fn own_hold(db: State, tx: Tx, choice: Choice) -> Hold {
 // Puts the stages and dates in order, with each date only once, and refuses any that can't be
 // changed.
 pub fn checked_hold(db: State, holder: Holder, chosen: [StageChoice], now: Moment) -> Hold {
-  hold = Hold {
-    holder,
-    stages: chosen.sorted_by(it => it.stage_id[..]).map(it => {
-      StageDays { stage_id: it.stage_id, dates: Set.of(it.dates).keys().sorted() }
-    }),
+  claim if succeeds {
+    result.holder == holder and every key: (Text, Date) {
+      result.has(key) == chosen.any(it => it.stage_id == key.0 and it.dates.has(key.1))
+    }
   }
 
+  hold = Hold { holder, stages: chosen.sorted_by(it => it.stage_id[..]).map(in_order) }
   today = studio.today(db, now)
   for key in hold.keys() {
     if key.1 < today {
@@ -89,4 +89,11 @@ pub fn checked_hold(db: State, holder: Holder, chosen: [StageChoice], now: Momen
   }
 
   hold
+}
+
+fn in_order(chosen: StageChoice) -> StageDays {
+  claim result.stage_id == chosen.stage_id
+  claim every date: Date { result.dates.has(date) == chosen.dates.has(date) }
+
+  StageDays { stage_id: chosen.stage_id, dates: Set.of(chosen.dates).keys().sorted() }
 }

@@ -41,7 +41,7 @@ pub fn is_allowed(from: Day, move: Move, holder: Holder, now: Moment) -> Bool {
 // Whether the days of `to` are those of `from`, with the move made on just the hold's.
 pub spec fn is_made(from: State, move: Move, hold: Hold, now: Moment, to: State) -> Bool {
   every key: (Text, Date) {
-    if hold.keys().has(key) {
+    if hold.has(key) {
       leads_to(from.day_at(key), move, hold.holder, now, to.day_at(key))
     } else {
       identical(to.days.row(key), from.days.row(key))
@@ -51,8 +51,7 @@ pub spec fn is_made(from: State, move: Move, hold: Hold, now: Moment, to: State)
 
 pub fn make(edit db: State, move: Move, hold: Hold, now: Moment) {
   claim db.differs_only_in_days(old db)
-  claim succeeds
-    == every key in hold.keys() { is_allowed((old db).day_at(key), move, hold.holder, now) }
+  claim succeeds == hold.all(key => is_allowed((old db).day_at(key), move, hold.holder, now))
 
   claim if succeeds { is_made(old db, move, hold, now, db) }
 

@@ -81,9 +81,7 @@ pub fn release(edit db: State, hold: Hold, now: Moment) {
   claim if succeeds { is_lawful(old db, db, hold.holder.producer_id, false, now) }
   claim if succeeds { is_orderly(old db, db, hold.holder.producer_id, false, now) }
   claim if agreement.holds(old db) and can_move(old db, :release, hold, now) { succeeds }
-  claim if succeeds {
-    every key in hold.keys() { not db.day_at(key).line.has(hold.holder) }
-  }
+  claim if succeeds { hold.all(key => not db.day_at(key).line.has(hold.holder)) }
 
   moves.make(edit db, :release, hold, now)
   spec released = db
@@ -142,9 +140,7 @@ pub fn book(edit db: State, hold: Hold, now: Moment) {
   claim if succeeds { is_lawful(old db, db, hold.holder.producer_id, false, now) }
   claim if succeeds { is_orderly(old db, db, hold.holder.producer_id, false, now) }
   claim if agreement.holds(old db) and can_move(old db, :book, hold, now) { succeeds }
-  claim if succeeds {
-    every key in hold.keys() { db.day_at(key).is_booked_for(hold.holder) }
-  }
+  claim if succeeds { hold.all(key => db.day_at(key).is_booked_for(hold.holder)) }
 
   claim if agreement.holds(old db) and succeeds {
     every id: Text {
@@ -167,6 +163,7 @@ pub fn book(edit db: State, hold: Hold, now: Moment) {
     }
 
     spec earlier = db
+    proof if agreement.holds(old db) { can_be_lost(old db, hold, now, booked, db, id) }
     end_challenge(edit db, id, :lost, now)
     proof if agreement.holds(old db) {
       one_more_is_lost(old db, hold, now, booked, earlier, db, id)
@@ -229,10 +226,12 @@ pub fn challenge(edit db: State, id: Str, wanted: Hold, deadline: Moment, now: M
   proof same_lines_have_same_rivals(old db, db, wanted)
   check_against_rivals(db, wanted)
 
-  prove every key in wanted.keys() {
-    every holder in db.day_at(key).line {
-      not day_rules.is_ahead(db.day_at(key), holder, wanted.holder)
-        or asked.any(it => it.holder == holder)
+  prove every key: (Text, Date) {
+    if wanted.has(key) {
+      every holder in db.day_at(key).line {
+        not day_rules.is_ahead(db.day_at(key), holder, wanted.holder)
+          or asked.any(it => it.holder == holder)
+      }
     }
   } by {
     ahead_of_is_ahead(db.day_at(key), wanted.holder)
@@ -240,7 +239,7 @@ pub fn challenge(edit db: State, id: Str, wanted: Hold, deadline: Moment, now: M
 
   db.challenges.insert(id, Challenge { wanted, asked, deadline })
   prove agreement.waits_for_someone(db, id)
-  prove every key in wanted.keys() { agreement.is_accounted_for(db, key) }
+  prove wanted.all(key => agreement.is_accounted_for(db, key))
   proof new_challenge_is_orderly(old db, id, wanted, deadline, now, db)
 }
 
@@ -250,12 +249,12 @@ pub data BehindOwn { holds: List<Hold> }
 fn check_against_rivals(db: State, wanted: Hold) {
   claim succeeds == challenge_rules.has_only_rivals_ahead(db, wanted)
 
-  prove every key in wanted.keys() {
+  prove wanted.all(key => {
     every holder: Holder {
       db.day(key.0, key.1).ahead_of(wanted.holder).has(holder)
         == day_rules.is_ahead(db.day(key.0, key.1), holder, wanted.holder)
     }
-  }
+  })
 
   own = holds_ahead(db, wanted).filter(it => it.holder.producer_id == wanted.holder.producer_id)
   if not own.is_empty() { fail BehindOwn { holds: own } }
@@ -272,9 +271,12 @@ pub fn confirm(edit db: State, id: Str, hold: Hold, new_id: Str, now: Moment) {
   }
 
   claim if agreement.holds(old db) and is_running(old db, id, now) and succeeds {
-    db.challenges.row(id)?.outcome is some(:lost | :taken_over(_)) and every key in hold.keys() {
-      day = db.day_at(key)
-      day.is_booked_for(hold.holder) or day.is_challenger(hold.holder)
+    if is_behind(old db, hold) {
+      db.challenges.row(id)?.outcome is some(:taken_over(_))
+        and hold.all(key => db.day_at(key).is_challenger(hold.holder))
+    } else {
+      db.challenges.row(id)?.outcome == :lost
+        and hold.all(key => db.day_at(key).is_booked_for(hold.holder))
     }
   }
 
@@ -291,17 +293,17 @@ pub fn end_challenge(edit db: State, id: Str, ending: Outcome, now: Moment) {
   // The challenger gets every day, and only if nobody is still ahead or the deadline has come.
   // Otherwise it gets none, and nobody loses their place.
   claim if succeeds and (old db).challenges.row(id) is some(Challenge { wanted, .. }) {
-    every key in wanted.keys() {
+    wanted.all(key => {
       (was, day) = ((old db).day_at(key), db.day_at(key))
       if ending is :won {
         day.status is :booked
           and day.line == [wanted.holder]
-          and (was.line[0] == wanted.holder
+          and (was.line.first() == wanted.holder
             or (was.status is :challenged(contest) and now >= contest.deadline))
       } else {
         day.line == was.line and (day.status is :booked) == (was.status is :booked)
       }
-    }
+    })
   }
 
   claim if succeeds { is_lawful(old db, db, "", false, now) }
@@ -350,17 +352,17 @@ pub fn call_off_all_by(edit db: State, producer_id: Str, now: Moment) {
 // Gives everyone who is ahead on any of the wanted days, with the days on which they are.
 pub fn holds_ahead(db: State, wanted: Hold) -> List<Hold> {
   claim result.is_empty()
-    == wanted.keys().all(key => db.day(key.0, key.1).ahead_of(wanted.holder).is_empty())
-  claim every key in wanted.keys() {
+    == wanted.all(key => db.day(key.0, key.1).ahead_of(wanted.holder).is_empty())
+  claim wanted.all(key => {
     every holder in db.day(key.0, key.1).ahead_of(wanted.holder) {
       result.any(hold => hold.holder == holder)
     }
-  }
+  })
 
   claim every hold in result {
-    any key in wanted.keys() {
+    wanted.any(key => {
       db.day(key.0, key.1).ahead_of(wanted.holder).has(hold.holder)
-    }
+    })
   }
 
   // Each day is read only once, since there may be twice as many holders as days.
@@ -378,10 +380,15 @@ pub fn holds_ahead(db: State, wanted: Hold) -> List<Hold> {
   }
 
   holds = found.map((holder, keys) => Hold.of(holder, keys))
-  prove every key in wanted.keys() {
+  prove wanted.all(key => {
     every holder in db.day(key.0, key.1).ahead_of(wanted.holder) { places.has((holder, key)) }
+  })
+
+  prove every place in places {
+    wanted.has(place.1) and db.day(place.1.0, place.1.1).ahead_of(wanted.holder).has(place.0)
   }
 
+  prove every hold in holds { places.any(place => place.0 == hold.holder) }
   prove every holder, _ in found { holds.any(hold => hold.holder == holder) }
   prove every place in places { holds.any(hold => hold.holder == place.0) }
   holds

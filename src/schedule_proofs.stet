@@ -42,9 +42,9 @@ spec fn is_moved(from: State, move: moves.Move, hold: Hold, now: Moment, to: Sta
 }
 
 spec fn is_on(db: State, hold: Hold, id: Text) -> Bool {
-  any key in hold.keys() {
+  hold.any(key => {
     db.day_at(key).status is :challenged(contest) and contest.challenge_id == id
-  }
+  })
 }
 
 proof fn one_more_is_won(
@@ -70,7 +70,7 @@ proof fn release_is_orderly(start: State, hold: Hold, now: Moment, released: Sta
   claim is_orderly(start, end, hold.holder.producer_id, false, now)
 
   prove every key: (Text, Date) { agreement.is_accounted_for(released, key) } by {
-    if hold.keys().has(key) {
+    if hold.has(key) {
       release_puts_nobody_ahead(start.day_at(key), hold.holder, now, released.day_at(key))
     }
   }
@@ -104,11 +104,20 @@ proof fn booking_is_orderly(start: State, hold: Hold, now: Moment, booked: State
 // Whether the hold is just the days on which its holder is ahead of that challenge.
 pub spec fn is_answer(db: State, id: Text, hold: Hold) -> Bool {
   db.challenges.row(id) is some(Challenge { wanted, .. })
-    and not hold.keys().is_empty()
+    and hold.any(_ => true)
     and every key: (Text, Date) {
-      hold.keys().has(key)
-        == (wanted.keys().has(key) and db.day_at(key).ahead_of(wanted.holder).has(hold.holder))
+      hold.has(key) == (wanted.has(key) and db.day_at(key).ahead_of(wanted.holder).has(hold.holder))
     }
+}
+
+pub proof fn answer_is_days_ahead(db: State, id: Text, hold: Hold) {
+  require is_answer(db, id, hold)
+  claim db.challenges.row(id) is some(Challenge { wanted, .. }) and every key: (Text, Date) {
+    hold.has(key)
+      == (wanted.has(key) and day_rules.is_ahead(db.day_at(key), hold.holder, wanted.holder))
+  }
+
+  claim is_behind(db, hold) == not hold.all(key => db.day_at(key).is_first(hold.holder))
 }
 
 // `to` is `from` with a new challenge.
@@ -133,7 +142,7 @@ spec fn has_begun(
     and identical(made, Challenge { wanted, asked: made.asked, deadline })
     and agreement.waits_for_someone(to, id)
     and challenge_rules.has_only_rivals_ahead(to, wanted)
-    and every key in wanted.keys() { agreement.is_accounted_for(to, key) }
+    and wanted.all(key => agreement.is_accounted_for(to, key))
 }
 
 proof fn new_challenge_is_orderly(
@@ -172,13 +181,13 @@ proof fn takeover_is_orderly(
   if agreement.holds(start) and start.challenges.row(id) is some(was) {
     wanted = was.wanted
     prove id != new_id
-    prove every key in wanted.keys() { agreement.is_under(start.day_at(key), id, was) }
+    prove wanted.all(key => agreement.is_under(start.day_at(key), id, was))
 
     prove every key: (Text, Date) { end.day_at(key).line == start.day_at(key).line }
     prove every key: (Text, Date) {
-      if wanted.keys().has(key) {
+      if wanted.has(key) {
         end.day_at(key).status
-          == if hold.keys().has(key) {
+          == if hold.has(key) {
             :challenged(Contest {
               challenge_id: new_id,
               challenger: hold.holder,
@@ -192,13 +201,14 @@ proof fn takeover_is_orderly(
       }
     }
 
-    prove every key in wanted.keys() {
-      hold.keys().has(key) == day_rules.is_ahead(start.day_at(key), hold.holder, wanted.holder)
+    prove every key: (Text, Date) {
+      if wanted.has(key) {
+        hold.has(key) == day_rules.is_ahead(start.day_at(key), hold.holder, wanted.holder)
+      }
     } by {
       ahead_of_is_ahead(start.day_at(key), wanted.holder)
     }
 
-    prove hold.keys().has(hold.keys()[0])
     prove every key: (Text, Date) { agreement.is_accounted_for(end, key) }
     prove agreement.holds(end)
     prove challenge_rules.is_all_or_nothing(end, id)
@@ -259,11 +269,11 @@ spec fn is_fair_release(from: Day, to: Day, holder: Holder, now: Moment) -> Bool
 // ## What can't be refused
 
 pub spec fn can_move(db: State, move: moves.Move, hold: Hold, now: Moment) -> Bool {
-  every key in hold.keys() { moves.is_allowed(db.day_at(key), move, hold.holder, now) }
+  hold.all(key => moves.is_allowed(db.day_at(key), move, hold.holder, now))
 }
 
-spec fn is_behind(db: State, hold: Hold) -> Bool {
-  any key in hold.keys() { not db.day_at(key).ahead_of(hold.holder).is_empty() }
+pub spec fn is_behind(db: State, hold: Hold) -> Bool {
+  hold.any(key => not db.day_at(key).ahead_of(hold.holder).is_empty())
 }
 
 pub spec fn is_running(db: State, id: Text, now: Moment) -> Bool {
@@ -279,5 +289,18 @@ proof fn can_be_won(start: State, hold: Hold, now: Moment, released: State, db: 
   claim if db.challenges.row(id) is some(Challenge { wanted, outcome: :open, .. })
       and not is_behind(db, wanted) {
     can_move(db, :award, wanted, now)
+  }
+}
+
+proof fn can_be_lost(start: State, hold: Hold, now: Moment, booked: State, db: State, id: Text) {
+  require is_moved(start, :book, hold, now, booked) and have_ended(booked, db, :lost)
+  require is_on(start, hold, id) and identical(db.challenges.row(id), start.challenges.row(id))
+  claim db.challenges.row(id) is some(saved) and can_move(db, :unchallenge, saved.wanted, now)
+
+  prove is_running(start, id, now)
+
+  if start.challenges.row(id) is some(saved) {
+    prove saved.wanted.all(key => agreement.is_under(start.day_at(key), id, saved))
+    prove saved.wanted.all(key => not booked.day_at(key).is_overdue(now))
   }
 }

@@ -64,8 +64,14 @@ pub HoldV1 is store.Row
 
 // The keys are those of `State.days`, and have to be in order.
 pub fn Hold.of(holder: Holder, keys: [(Text, Date)]) -> Hold {
+  claim result.holder == holder and every key: (Text, Date) { result.has(key) == keys.has(key) }
+
   var stages = List<StageDays>()
-  for (stage_id, date) in keys {
+  for done, (stage_id, date) in keys {
+    invariant every key: (Text, Date) {
+      stages.any(it => it.stage_id == key.0 and it.dates.has(key.1)) == keys[..done].has(key)
+    }
+
     if stages.size > 0 and stages[stages.size - 1].stage_id == stage_id {
       stages[stages.size - 1].dates.push(date)
     } else {
@@ -77,11 +83,28 @@ pub fn Hold.of(holder: Holder, keys: [(Text, Date)]) -> Hold {
 }
 
 pub fn Hold.keys(self) -> List<(Text, Date)> {
+  claim every key: (Text, Date) { result.has(key) == @has(key) }
+
   @stages.flat_map(it => it.dates.map(date => (it.stage_id, date)))
 }
 
 pub fn Hold.has(self, key: (Text, Date)) -> Bool {
   @stages.any(it => it.stage_id == key.0 and it.dates.has(key.1))
+}
+
+// The rules use these two in place of `keys`, since a proof can't assume that a list can be built.
+pub fn Hold.all(self, is_true: fn((Text, Date)) -> Bool) -> Bool {
+  claim result == every key: (Text, Date) { not @has(key) or is_true(key) }
+
+  prove every it in @stages {
+    every date in it.dates { @has((it.stage_id, date)) }
+  }
+
+  @stages.all(it => it.dates.all(date => is_true((it.stage_id, date))))
+}
+
+pub fn Hold.any(self, is_true: fn((Text, Date)) -> Bool) -> Bool {
+  not @all(key => not is_true(key))
 }
 
 pub fn Hold.has_several_stages(self) -> Bool { @stages.size > 1 }
