@@ -17,7 +17,10 @@ const three_stages: List<Text> = [
 
 // ## Making it
 
-fn tile(stage: Str, day: Str) -> Text { css("[aria-label='Days on {stage}'] .tile", text: day) }
+fn toggle_day(tab: BrowserTab, stage: Str, day: Str) {
+  tab.click("Choose days on {stage}")
+  tab.click(css("dialog .tile", text: day))
+}
 
 test "it's made on a phone from any of the holds, after seeing each stage with its days" {
   play(() => {
@@ -32,7 +35,7 @@ test "it's made on a phone from any of the holds, after seeing each stage with i
       if stage != from { tab.click("Stage {stage + 1}") }
     }
 
-    tab.click(tile("Stage 2", "Mar 16 1st"))
+    toggle_day(tab, "Stage 2", "Mar 16 1st")
     expect not tab.overflows_horizontally(css("dialog"))
     tab.click("Challenge on 3 stages")
     expect tab.is_visible("Challenge for 10 days?")
@@ -52,7 +55,11 @@ test "the dialog begins with the selected days, and says why it can't go on" {
     tab = ann[0].open_hold()
     tab.click("Mar 9 2nd")
     tab.click("Challenge on several stages")
-    expect tab.texts(css("dialog .tile[aria-pressed=true] small")) == ["Mar 10", "Mar 11", "Mar 12"]
+    expect tab.texts(css("dialog li small")) == [
+      "Mar 10–12, 2027 · behind on 3 days",
+      "Mar 11–15, 2027 · behind on 5 days",
+      "Mar 15, 2027 · first in line",
+    ]
 
     tab.click("Stage 1")
     expect tab.is_visible("Choose from one to ten stages.")
@@ -79,7 +86,7 @@ test "a refusal leaves the dialog open, so that the day can be left out" {
     tab.click("Challenge on 2 stages")
     tab.click("Commit and challenge")
     expect tab.has_text(css("body"), "You can't challenge for Mar 3, 2027 on Stage 3.")
-    tab.click(tile("Stage 3", "Mar 3 1st"))
+    toggle_day(tab, "Stage 3", "Mar 3 1st")
     tab.click("Challenge on 2 stages")
     tab.click("Commit and challenge")
     expect heading(tab) == [three_stages[0], three_stages[2]]

@@ -16,12 +16,7 @@ pub fn is_pickable(day: HeldDay, is_own: Bool) -> Bool {
 // A day is selected if it's in both `pickable` and `chosen`. Each press leaves only pickable days
 // in `chosen`, so a day that becomes pickable later doesn't join a selection that was made without
 // it.
-pub view DayPicker(
-  days: List<HeldDay>,
-  pickable: List<HeldDay>,
-  edit chosen: List<Date>,
-  heading: Str = "Rank on each day",
-) {
+pub view DayPicker(days: List<HeldDay>, pickable: List<HeldDay>, edit chosen: List<Date>) {
   live all = pickable.map(day => day.date)
   live firsts = pickable.filter(day => day.standing.rank == 1).map(day => day.date)
   var last_pressed: Date? = none
@@ -36,7 +31,7 @@ pub view DayPicker(
 
   <div class="card stack wide">
     <div class="row">
-      <h2>{heading}</h2>
+      <h2>"Rank on each day"</h2>
       if pickable.size > 1 {
         <div class="row end">
           <button class="ghost small" on.click={@chosen = @all}>"Select all"</button>

@@ -37,6 +37,9 @@ view ShootForm(from: Holding, chosen: List<Date>, held: List<Holding>, on.close)
     Pick { stage_id: it.stage_id, stage: it.stage, is_included, chosen: dates }
   })
 
+  // Only one stage's days are drawn at a time, since each may have three years of them.
+  var open_id: Text? = none
+
   live included = @picks.filter(it => it.is_included)
   live picked = @included.map(it => picked_days(held, it))
   live stages = @included.map(it => NamedDays {
@@ -52,22 +55,36 @@ view ShootForm(from: Holding, chosen: List<Date>, held: List<Holding>, on.close)
       <h2>"Challenge on several stages"</h2>
       <p>"{from.title} gets all of the days that you choose, on every stage, or none of them."</p>
     </hgroup>
-    <fieldset class="row">
-      <legend>"Stages"</legend>
+    <ul class="list">
       for i, pick in @picks {
-        <label><input type="checkbox" checked={edit @picks[i].is_included}/>{pick.stage}</label>
+        is_open = pick.is_included and @open_id == pick.stage_id
+        <li>
+          <div>
+            <label><input type="checkbox" checked={edit @picks[i].is_included}/>{pick.stage}</label>
+            <small>{summary(picked_days(held, pick))}</small>
+          </div>
+          if pick.is_included {
+            <button
+              class="small"
+              aria-label="Choose days on {pick.stage}"
+              aria-expanded={is_open}
+              on.click={@open_id = if is_open { none } else { pick.stage_id }}
+            >
+              "Choose days"
+            </button>
+          }
+          if is_open {
+            <div class="days">
+              <DayPicker
+                days={days_on(held, pick.stage_id)}
+                pickable={pickable_on(held, pick.stage_id)}
+                chosen={edit @picks[i].chosen}
+              />
+            </div>
+          }
+        </li>
       }
-    </fieldset>
-    for i, pick in @picks if pick.is_included {
-      <div role="group" aria-label="Days on {pick.stage}">
-        <DayPicker
-          heading={pick.stage}
-          days={days_on(held, pick.stage_id)}
-          pickable={pickable_on(held, pick.stage_id)}
-          chosen={edit @picks[i].chosen}
-        />
-      </div>
-    }
+    </ul>
     <footer>
       if @problem is some(problem) { <p class="warning" role="status">{problem}</p> }
       <button on.click={on.close()}>"Cancel"</button>
@@ -95,6 +112,13 @@ fn pickable_on(held: [Holding], stage_id: Str) -> List<HeldDay> {
 fn picked_days(held: [Holding], pick: Pick) -> List<HeldDay> {
   chosen = Set.of(pick.chosen)
   pickable_on(held, pick.stage_id).filter(day => chosen.has(day.date))
+}
+
+fn summary(picked: [HeldDay]) -> Text {
+  if picked.is_empty() { return "No days selected" }
+  behind = picked.count(day => day.standing.rank > 1)
+  place: Text = if behind == 0 { "first in line" } else { "behind on {wording.day_count(behind)}" }
+  "{wording.date_list(picked.map(day => day.date))} · {place}"
 }
 
 // A stage with no days isn't just left out, since the producer may need it.
