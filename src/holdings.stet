@@ -25,7 +25,7 @@ pub data Holding {
 
 export query one(user: User, db: State, now: Now, production_id: Text, stage_id: Text) -> Holding {
   holder = access.visible_holder(db, user, production_id)
-  holding(db, user, holder, stage_id, studio.today(db, now))
+  holding(db, user, holder, stage_id, upcoming_days(db, holder, studio.today(db, now)))
 }
 
 // Gives the soonest first.
@@ -34,8 +34,9 @@ export query mine(user: User, db: State, now: Now) -> List<Holding> {
   var found = List<Holding>()
   for id in access.own_production_ids(db, user) {
     holder = access.own_holder(db, user.id, id)
-    for stage_id in Set.of(upcoming_days(db, holder, today).map(key => key.0)) {
-      found.push(holding(db, user, holder, stage_id, today))
+    keys = upcoming_days(db, holder, today)
+    for stage_id in Set.of(keys.map(key => key.0)) {
+      found.push(holding(db, user, holder, stage_id, keys))
     }
   }
 
@@ -49,8 +50,8 @@ fn upcoming_days(db: State, holder: Holder, today: Date) -> List<(Text, Date)> {
     .filter(key => key.1 >= today)
 }
 
-fn holding(db: State, user: User, holder: Holder, stage_id: Str, today: Date) -> Holding {
-  keys = upcoming_days(db, holder, today)
+// `keys` has the production's upcoming days on every stage.
+fn holding(db: State, user: User, holder: Holder, stage_id: Str, keys: [(Text, Date)]) -> Holding {
   dates = keys.filter(key => key.0 == stage_id).map(key => key.1)
   Holding {
     production_id: holder.production_id,
