@@ -7,7 +7,8 @@ import ../../src/challenges { Shoot }
 import ../../src/holdings { HeldDay }
 import ../../src/holds { Choice, Dates, StageChoice }
 
-pub view ProducerActions(choice: Choice, picked: List<HeldDay>, answer_hours: Int) {
+// `children` are any other ways to commit.
+pub view ProducerActions(choice: Choice, picked: List<HeldDay>, answer_hours: Int, children: view()) {
   live days = wording.day_count(picked.size)
   live behind = picked.count(day => day.standing.rank > 1)
   live is_contested = picked.any(day => day.standing.footing is not :penciled)
@@ -31,6 +32,7 @@ pub view ProducerActions(choice: Choice, picked: List<HeldDay>, answer_hours: In
       <Icon name={icons.zap}/>"Challenge for {@days}"
     </button>
   }
+  children()
   <button on.click={await release(choice)}>"Release {@days}"</button>
 }
 

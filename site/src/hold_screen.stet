@@ -51,15 +51,13 @@ view HeldDays(holding: Holding) {
           <h2>"{wording.day_count(dates.size)} selected"</h2><p>{wording.date_list(dates)}</p>
         </hgroup>
         if holding.is_own {
-          <ProducerActions choice={choice} picked={@picked} answer_hours={holding.answer_hours}/>
-          if holding.has_other_stages {
-            <p class="muted">
-              "Need other stages too? One challenge can get you all of them or none."
-            </p>
-            <button on.click={@is_adding_stages = true}>
-              <Icon name={icons.layers}/>"Challenge on several stages"
-            </button>
-          }
+          <ProducerActions choice={choice} picked={@picked} answer_hours={holding.answer_hours}>
+            if holding.has_other_stages {
+              <button on.click={@is_adding_stages = true}>
+                <Icon name={icons.layers}/>"Challenge on several stages"
+              </button>
+            }
+          </ProducerActions>
         } else {
           <ManagerActions choice={choice} picked={@picked}/>
         }

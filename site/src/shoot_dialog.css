@@ -1,6 +1,6 @@
 .shoot { width: 42rem; padding-bottom: 0 }
 .skeleton { height: 12rem; margin-bottom: 1.5rem }
-li label { min-height: 2rem; margin: 0; align-items: center; font-weight: 600 }
+li label { margin: 0; font-weight: 600 }
 li > .days { flex-basis: 100%; margin-top: 0.5rem; overflow: visible }
 
 /* The buttons stay in view, however many stages there are to scroll through. */
