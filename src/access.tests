@@ -81,7 +81,8 @@ test "a rival can't tell who is producing it" with scenarios {
   })
 }
 
-// Each challenges the other, so that Bo has bars, cards and notices that are about Ann.
+// Each challenges the other, on one stage and on two, so that Bo has bars, cards and notices that
+// are about Ann.
 fn compete(ann: Producer, bo: Producer) {
   ann.hold(8, 12)
   bo.hold(8, 16)
@@ -91,6 +92,12 @@ fn compete(ann: Producer, bo: Producer) {
   ann.confirm(bo.challenge(10, 10))
   bo.give_way(ann.challenge(15, 15))
   _ = (bo.challenge(11, 11), ann.challenge(16, 16))
+  elsewhere = add_stage(signed_in("manager"), "Stage 2")
+  (anns, bos) = (ann.on_each([ann.stage_id, elsewhere]), bo.on_each([bo.stage_id, elsewhere]))
+  for it in anns + bos { it.hold(20, 20) }
+  for it in bos + anns { it.hold(21, 21) }
+  _ = bo.challenge_for(bos.map(it => it.days(20, 20)))
+  _ = ann.challenge_for(anns.map(it => it.days(21, 21)))
   _ = bo.client.send(Server.offers.for_days(bo.days(8, 17)))
   _ = bo.client.post_call(Server.holdings.one(ann.production_id, ann.stage_id))
 }
