@@ -45,6 +45,7 @@ There are none.
 - Days can be held from today until three years ahead, by the studio's time zone. A day that has passed can't be held, released, booked or canceled, except that a challenge for it still runs its course, as after an outage or a change of time zone.
 - A request for several days is refused whole if one of them can't be had. The form for a new hold leaves those days out first.
 - A hold's screen opens with every day selected that can be acted on. Days that become available later don't join the selection by themselves.
+- A hold's screen offers a challenge on several stages if the production has days on another. That begins with this stage and its selected days, and a stage that's added begins with all of its days selected.
 - A hold gets the rank that's free when it arrives, which may be later than the one that the form showed.
 - Those ahead get 48 hours to answer, unless a manager sets another time, from 1 to 168 hours.
 - A challenge's deadline has to come by the start of its earliest day on any stage, so days that are very near can't be challenged for.
@@ -67,5 +68,6 @@ There are none.
 - A producer who is made a manager keeps their productions, but can't add more. They have them back in full use if they're made a producer again.
 - A manager who has days from an earlier release can still release, book, challenge and answer for them.
 - A manager's calendar has the production's whole title on every bar, however short. A phone shows an open stage's features in full.
+- A change gives a production one notice for each thing that happened to it, with all of its stages. If a disabling calls off challenges on different stages, those get their own notices.
 - Mail names each stage and its dates, and never a production. It gives a deadline in the studio's time zone, where the page gives it in the reader's.
 - Mail that lets a producer off some days says that no answer is needed only if they owe none when it's sent. Otherwise it gives their nearest deadline, and the days that it's for.
