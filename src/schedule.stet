@@ -280,12 +280,14 @@ pub fn confirm(edit db: State, id: Str, hold: Hold, new_id: Str, now: Moment) {
     }
   }
 
+  proof if not is_behind(db, hold) { nobody_ahead_is_no_own_ahead(db, hold) }
   if holds_ahead(db, hold).is_empty() { return book(edit db, hold, now) }
   deadline = saved_challenge(db, id).deadline
   end_challenge(edit db, id, :taken_over(new_id), now)
   spec ended = db
   proof same_lines_have_same_rivals(old db, db, hold)
   challenge(edit db, new_id, hold, deadline, now)
+  proof same_lines_have_same_rivals(ended, db, hold)
   proof takeover_is_orderly(old db, id, hold, new_id, now, ended, db)
 }
 

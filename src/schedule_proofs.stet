@@ -239,6 +239,11 @@ proof fn same_lines_have_same_rivals(one: State, other: State, wanted: Hold) {
     == challenge_rules.has_only_rivals_ahead(other, wanted)
 }
 
+proof fn nobody_ahead_is_no_own_ahead(db: State, hold: Hold) {
+  require not is_behind(db, hold)
+  claim challenge_rules.has_only_rivals_ahead(db, hold)
+}
+
 proof fn release_puts_nobody_ahead(from: Day, holder: Holder, now: Moment, to: Day) {
   require moves.leads_to(from, :release, holder, now, to)
   claim to.status == from.status

@@ -8,7 +8,12 @@ import ../../src/holdings { HeldDay }
 import ../../src/holds { Choice, Dates, StageChoice }
 
 // `children` are any other ways to commit.
-pub view ProducerActions(choice: Choice, picked: List<HeldDay>, answer_hours: Int, children: view()) {
+pub view ProducerActions(
+  choice: Choice,
+  picked: List<HeldDay>,
+  answer_hours: Int,
+  children: view(),
+) {
   live days = wording.day_count(picked.size)
   live behind = picked.count(day => day.standing.rank > 1)
   live is_contested = picked.any(day => day.standing.footing is not :penciled)
