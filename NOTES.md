@@ -1,7 +1,7 @@
 # Notes
 
 ## Open questions
-There are none.
+- **What should "Remove all holds" do when one of those days is under an open challenge?** The ticket doesn't say. Removing such a hold could decide the challenge, which the rules below forbid, and skipping it would leave the job half done. So the whole request is refused, and the manager calls the challenge off first. Should the button call it off by itself, at least when the production is the challenger?
 
 ## Rules that always hold
 
@@ -10,6 +10,7 @@ There are none.
 - A **producer** adds their own productions. For those alone, they place holds, release them, book them, challenge, and answer challenges. They see their rank on each day, and the time left to answer.
 - A producer never sees the name of a rival production, or of its producer. They see only that a place is taken, or that a day is booked or under challenge.
 - A **manager** lists the stages, sets the studio's time zone and the time to answer, and invites people. They see every hold, booking and challenge, by name. They can remove a hold, cancel a booking or call off a challenge, but can't hold, book or answer for anyone else.
+- Only a manager can remove all of a production's holds.
 - Nobody becomes a manager while a production of theirs holds or is booked for a day from today on, or has a part in an open challenge.
 - No manager joins a line, or is offered a hold.
 
@@ -20,6 +21,7 @@ There are none.
 - I lose my place only if I release it, I miss a deadline, someone ahead of me books the day, or a manager removes it.
 - A day is booked for one production at most, and only a manager can cancel that.
 - I'm never booked unless I committed, by booking, confirming or challenging.
+- Removing all of a production's holds cancels no firm booking, and takes no place from any other production, even one of the same producer. It happens in one step, so a crash never leaves it half done.
 
 ### Challenges
 - Only its own producer challenges for a production.
@@ -59,6 +61,10 @@ There are none.
 - An answer to a challenge that has just been taken over counts for the days that the new challenger needs. If the production that took it over answers again, it's told that it has already confirmed, and nothing changes.
 - A challenger that fails keeps its place on the days that weren't booked, and can challenge for them again.
 - A manager has to call a challenge off before removing a hold on its days, and can't once the deadline has come.
+- "Remove all holds" removes a production's holds from today on, at any rank and on every stage, even if the stage is closed or the producer is disabled. Days that have passed stay, and the production can hold again at the back of the line.
+- A manager is offered it on the production's screen for any stage, whatever is selected there, so long as there's a hold to remove on some stage. With none, a request is refused.
+- Its question names the production, lists each stage with its days, and says that firm bookings stay. It acts on the holds as they stand when the manager accepts, and then says how many days were removed.
+- It's refused whole if any of those days is under a challenge, whether the production is the challenger, is ahead of it or is behind it.
 - A closed stage takes no new holds. Those that it has can still be booked and challenged.
 - A production can be renamed, but not removed.
 - Two producers may use the same title. One producer's productions line up like any others, and one may challenge while another is behind it.
