@@ -126,12 +126,21 @@ fn set_up_users(name: Str) -> Customer {
   film.give_way(rival.challenge(21, 21))
   manager.send(Server.challenges.call_off(film.challenge(22, 22)))
   _ = film.challenge(23, 23)
+
+  (shelved, unfunded) = (
+    producing(producer, "Shelved {name}", film.stage_id),
+    producing(producer, "Unfunded {name}", film.stage_id),
+  )
+
+  for it in [copy shelved, unfunded] { it.hold(25, 26) }
+  _ = manager.send(Server.holds.remove_all(shelved.production_id))
   Customer {
     people: [producer, rival.client],
     staff: [copy manager],
     staff_only: [
       "/_calls/ledger/*", "/_calls/people/*", "/_calls/stages/*", "/_calls/studio/*",
       "/_calls/challenges/call_off", "/_calls/holds/remove", "/_calls/holds/cancel_booking",
+      "/_calls/holds/remove_all",
     ],
     refused: [(signed_out, "/_calls/account/me")],
     leavers: [(leaver, manager.new_call(Server.people.set_disabled(leaver_id, true)))],

@@ -43,7 +43,7 @@ export query mine(user: User, db: State, now: Now) -> List<Holding> {
   found.sorted_by(it => it.days[0].date)
 }
 
-fn upcoming_days(db: State, holder: Holder, today: Date) -> List<(Text, Date)> {
+pub fn upcoming_days(db: State, holder: Holder, today: Date) -> List<(Text, Date)> {
   db.days
     .all_with_key(it => it.production, holder.production_id)
     .keys()

@@ -5,6 +5,7 @@ import server/backend { Staff, Tx }
 import ../share/limits { max_days_ahead }
 import ./access
 import ./day { Holder }
+import ./holdings
 import ./schedule
 import ./stages
 import ./state { Hold, StageDays, State }
@@ -46,6 +47,26 @@ export mutation remove(_: Staff, edit db: State, edit tx: Tx, choice: Choice) {
 export mutation cancel_booking(_: Staff, edit db: State, edit tx: Tx, choice: Choice) {
   hold = any_hold(db, tx, choice)
   schedule.cancel_booking(edit db, hold, tx.now)
+}
+
+// Removes the holds as they stand now, whatever the page showed, and returns how many days that
+// was.
+export mutation remove_all(_: Staff, edit db: State, edit tx: Tx, production_id: Text) -> Int {
+  hold = all_held(db, production_id, tx.now)
+  schedule.remove_hold(edit db, hold, tx.now)
+  hold.stages.sum(it => it.dates.size)
+}
+
+// Gives the days that a production holds from today on, on every stage, without its bookings.
+fn all_held(db: State, production_id: Str, now: Moment) -> Hold {
+  holder = db.holder(production_id) else fail access.no_such_production()
+  keys = holdings.upcoming_days(db, holder, studio.today(db, now))
+    .filter(key => db.day(key.0, key.1).status is not :booked)
+  if keys.is_empty() {
+    fail calls.invalid("This production has no holds to remove.")
+  }
+
+  Hold.of(holder, keys)
 }
 
 pub fn any_hold(db: State, tx: Tx, choice: Choice) -> Hold {

@@ -76,6 +76,26 @@ pub fn the_shoot() -> (Lot, Text) {
   (everyone, id)
 }
 
+// On Stage 1 the line is Bo, Ann, Cy for March 9–12, and on Stage 2 it's Ann, Bo for March 11–15.
+// On Stage 3, Ann holds March 15 and has booked March 20.
+pub fn the_slate() -> Lot {
+  everyone = lot()
+  Lot { ann, bo, cy, .. } = everyone
+  for it in [bo[0], ann[0], cy[0]] { it.hold(9, 12) }
+  for it in [ann[1], bo[1]] { it.hold(11, 15) }
+  for day in [15, 20] { ann[2].hold(day, day) }
+  ann[2].book(20, 20)
+  everyone
+}
+
+// The manager removes all of Ann's holds. This returns how many days that was.
+pub fn Lot.remove_all(self) -> Int { @manager.send(Server.holds.remove_all(@ann[0].production_id)) }
+
+// Gives a production's ranks on each stage from March 9 to 20, as the manager sees them.
+pub fn Lot.ranks_of(self, stages: [Producer]) -> List<Text> {
+  stages.map(it => Producer { ..it, client: @manager }.ranks(9, 20))
+}
+
 pub fn add_stage(manager: TestClient, name: StageName) -> Text {
   manager.send(Server.stages.add(StageDetails { name, area: 18_000, features: "" }))
 }
