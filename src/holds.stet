@@ -52,6 +52,11 @@ export mutation cancel_booking(_: Staff, edit db: State, edit tx: Tx, choice: Ch
 // Removes the holds as they stand now, whatever the page showed, and returns how many days that
 // was.
 export mutation remove_all(_: Staff, edit db: State, edit tx: Tx, production_id: Text) -> Int {
+  remove_all_as_staff(edit db, tx, production_id)
+}
+
+// A test can't make a `Staff`, so it calls this.
+pub fn remove_all_as_staff(edit db: State, tx: Tx, production_id: Str) -> Int {
   hold = all_held(db, production_id, tx.now)
   schedule.remove_hold(edit db, hold, tx.now)
   hold.stages.sum(it => it.dates.size)

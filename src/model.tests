@@ -26,6 +26,7 @@ pub type Verb =
   | confirm
   | give_way
   | remove
+  | remove_all
   | cancel
   | call_off
   | promote  // The producer is made a manager, and then a producer again.
@@ -115,6 +116,11 @@ pub fn Model.asked_of(self, who: Int) -> List<(List<StageDay>, Duration)> {
   found
 }
 
+// Gives the days that a production holds from today on, and hasn't booked.
+pub fn Model.held_by(self, who: Int) -> List<StageDay> {
+  days_played.filter(it => not @is_past(it.1) and @line(it).has(who) and not @booked.has(it))
+}
+
 fn Model.has_stake(self, who: Int) -> Bool {
   in_line = days_played.filter(it => not @is_past(it.1)).flat_map(it => @line(it))
   in_challenges = @challenges.filter(it => it.ending is :open).flat_map(it => it.asked + [it.who])
@@ -141,6 +147,8 @@ pub fn Model.allows(self, step: Step) -> Bool {
     :confirm => @may_answer(who, target) and not @trails_own(who, @owed(who, target))
     :give_way => @may_answer(who, target)
     :remove => holds and touched.is_empty()
+    :remove_all =>
+      not @held_by(who).is_empty() and @held_by(who).all(it => @challenge_on(it) is none)
     :cancel => days.all(it => @booked.has(it)) and @leads(who, days)
     :call_off => @is_running(target)
     :promote => not @has_stake(who)
@@ -175,7 +183,7 @@ pub fn Model.tries(self, verb: Verb) -> List<Step> {
   match verb {
     :wait => @pauses().map(pause => Step { verb, pause })
     :call_off => targets.map(target => Step { verb, target })
-    :promote | :disable => productions.map(who => Step { verb, who })
+    :remove_all | :promote | :disable => productions.map(who => Step { verb, who })
     // The store only runs the job on a challenge that's open.
     :settle =>
       targets.filter(it => @challenges[it].ending is :open).map(target => Step { verb, target })
@@ -220,6 +228,7 @@ pub fn Model.apply(edit self, step: Step) {
       for it in days { @lines.get_or_insert(it, []).push(who) }
     }
     :release | :remove | :cancel => @leave(who, days)
+    :remove_all => @leave(who, @held_by(who))
     :book => @book(who, days)
     :challenge =>
       @challenges.push(Fight { who, days, asked: @ahead_of(who, days), deadline: @now + 48h })

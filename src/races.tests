@@ -4,7 +4,10 @@ import server/scenarios { wait }
 import ./challenges
 import ./holds
 import ./main { play }
-import ./scenes { Cast, Lot, Producer, cast, lined_up, lot, producing, shoot_of, the_shoot }
+import ./notices { told }
+import ./scenes {
+  Cast, Lot, Producer, cast, lined_up, lot, producing, shoot_of, the_shoot, the_slate,
+}
 
 with scenarios
 
@@ -130,5 +133,65 @@ test "the last release books every stage or none, even if the server crashes" {
 
     _ = same_call.send(releasing)
     expect ann.map(it => it.ranks(9, 15)).join(" ") == "BBBB--- --BBBBB ------B"
+  })
+}
+
+// ## Removing all of a production's holds
+
+test "a booking that races with the removal either stays, or is refused" {
+  play(() => {
+    slate = the_slate()
+    Lot { manager, ann, .. } = slate
+    booker = each(0, 1)
+    replies = simulate(only: [], () => {
+      tasks.map_index(2, i => if i == booker {
+        ann[1].client.post_call(Server.holds.book(ann[1].days(11, 12)))
+      } else {
+        manager.post_call(Server.holds.remove_all(ann[0].production_id))
+      })
+    })
+
+    is_booked = replies[booker].status() == 200
+    expect slate.ranks_of(ann)
+      == ["------------", if is_booked { "--BB--------" } else { "------------" }, "-----------B"]
+    expect slate.bo[1].ranks(11, 15) == if is_booked { "--111" } else { "11111" }
+  })
+}
+
+test "of a challenge and a removal at once, just one is made" {
+  play(() => {
+    Lot { manager, ann, bo, .. } = the_slate()
+    challenger = each(0, 1)
+    replies = simulate(only: [], () => {
+      tasks.map_index(2, i => if i == challenger {
+        bo[1].client.post_call(Server.challenges.make(shoot_of([bo[1].days(11, 12)])))
+      } else {
+        manager.post_call(Server.holds.remove_all(ann[0].production_id))
+      })
+    })
+
+    expect replies.count(reply => reply.status() == 200) == 1
+    expect ann.map(it => it.ranks(9, 15)).join(" ")
+      == if replies[challenger].status() == 200 {
+        "2222--- --11111 ------1"
+      } else {
+        "------- ------- -------"
+      }
+  })
+}
+
+test "the holds go on every stage or on none, with their notices, even if the server crashes" {
+  set_time_limit(5m)
+  play(() => {
+    Lot { manager, ann, bo, cy } = the_slate()
+    same_call = manager.with_header("idempotency-key", "remove-all")
+    removing = Server.holds.remove_all(ann[0].production_id)
+    _ = simulate(() => same_call.post_call(removing))
+    outcome = (ann.map(it => it.ranks(9, 15)).join(" "), told(bo[1], 2), told(cy[0]))
+    expect outcome is ("2222--- --11111 ------1", "", "")
+      | ("------- ------- -------", "moved_up Mar 11–15", "moved_up Mar 9–12")
+
+    expect same_call.send(removing) == 10
+    expect told(ann[0], 5) == "removed Mar 9–12, Mar 11–15 and Mar 15"
   })
 }

@@ -153,7 +153,7 @@ fn new_world(zone: Zone, steps: [Step]) -> World {
 
 fn tx_for(step: Step, now: Moment) -> saved_state.Tx {
   match step.verb {
-    :remove | :cancel | :call_off | :promote | :disable =>
+    :remove | :remove_all | :cancel | :call_off | :promote | :disable =>
       saved_state.fake_tx("manager", now, Role.manager.rank())
     :wait | :settle => saved_state.fake_tx("", now)
     else => saved_state.fake_tx(producer_of(step.who), now)
@@ -173,6 +173,7 @@ fn send(edit db: State, edit tx: saved_state.Tx, step: Step, ids: [Text]) -> Lis
     )
     :give_way => return challenges.release(edit db, edit tx, ids[step.target], "{step.who}")
     :call_off => challenges.call_off_as_staff(edit db, tx, ids[step.target])
+    :remove_all => _ = holds.remove_all_as_staff(edit db, tx, "{step.who}")
     :promote => people.check_may_manage(db, producer_of(step.who), tx.now)
     :settle => challenges.settle(edit db, edit tx, ids[step.target])
     :disable => call_off_all_by(edit db, producer_of(step.who), tx.now)

@@ -30,6 +30,10 @@ fn Studio.send(self, step: Step) {
     :confirm => _ = client.send(Server.challenges.confirm(@ids[step.target], production_id))
     :give_way => _ = client.send(Server.challenges.release(@ids[step.target], production_id))
     :call_off => @manager.send(Server.challenges.call_off(@ids[step.target]))
+    :remove_all => {
+      removed = @manager.send(Server.holds.remove_all(production_id))
+      expect removed == @model.held_by(step.who).size
+    }
     :promote => @promote(step.who)
     :disable => @disable(step.who)
     :challenge => _ = client.send(Server.challenges.make(shoot_of(choices)))
