@@ -140,7 +140,7 @@ fn set_up_users(name: Str) -> Customer {
     staff_only: [
       "/_calls/ledger/*", "/_calls/people/*", "/_calls/stages/*", "/_calls/studio/*",
       "/_calls/challenges/call_off", "/_calls/holds/remove", "/_calls/holds/cancel_booking",
-      "/_calls/holds/remove_all",
+      "/_calls/holds/removable", "/_calls/holds/remove_all",
     ],
     refused: [(signed_out, "/_calls/account/me")],
     leavers: [(leaver, manager.new_call(Server.people.set_disabled(leaver_id, true)))],

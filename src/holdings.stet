@@ -19,6 +19,7 @@ pub data Holding {
   stage: Text,
   is_own: Bool,
   has_other_stages: Bool,
+  may_remove_all: Bool,
   answer_hours: Int,
   days: List<HeldDay>,
 }
@@ -61,6 +62,8 @@ fn holding(db: State, user: User, holder: Holder, stage_id: Str, keys: [(Text, D
     stage: stages.find(db, stage_id).name,
     is_own: access.is_own(user, holder),
     has_other_stages: dates.size < keys.size,
+    may_remove_all: access.is_manager(user)
+      and keys.any(key => db.day(key.0, key.1).status is not :booked),
     answer_hours: db.settings.answer_hours,
     days: dates.filter_map(date => {
       HeldDay { date, standing: try stretches.standing_of(db.day(stage_id, date), holder) }

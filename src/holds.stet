@@ -1,8 +1,9 @@
 // Placing, releasing and booking holds, and what a manager can undo.
 import calls
 import time { Date }
-import server/backend { Staff, Tx }
+import server/backend { Now, Staff, Tx }
 import ../share/limits { max_days_ahead }
+import ../share/named_days { NamedDays }
 import ./access
 import ./day { Holder }
 import ./holdings
@@ -47,6 +48,11 @@ export mutation remove(_: Staff, edit db: State, edit tx: Tx, choice: Choice) {
 export mutation cancel_booking(_: Staff, edit db: State, edit tx: Tx, choice: Choice) {
   hold = any_hold(db, tx, choice)
   schedule.cancel_booking(edit db, hold, tx.now)
+}
+
+// Gives the days that `remove_all` would take, for the question that comes before it.
+export query removable(_: Staff, db: State, now: Now, production_id: Text) -> List<NamedDays> {
+  stages.named(db, all_held(db, production_id, now))
 }
 
 // Removes the holds as they stand now, whatever the page showed, and returns how many days that

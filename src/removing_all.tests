@@ -1,6 +1,7 @@
 // A manager removes all the holds of a production that has fallen through.
 import calls { Edit }
 import tasks
+import test_tabs { BrowserTab, css }
 import time { Date }
 import server/scenarios { anonymous, checkpoint, wait }
 import ../share/wording
@@ -132,6 +133,8 @@ test "its producer, a rival and a visitor are refused" {
     removing = Server.holds.remove_all(slate.ann[0].production_id)
     for it in [slate.ann[0], slate.bo[0]] {
       expect it.client.send(removing) fails e and e.kind is :forbidden
+      expect it.client.send(Server.holds.removable(slate.ann[0].production_id)) fails e
+        and e.kind is :forbidden
     }
 
     expect anonymous().send(removing) fails e and e.kind is :signed_out
@@ -206,5 +209,98 @@ test "three years on twelve stages go in one step, with one notice each" {
       == List.filled(12, ("Red Harvest", "1st hold", 1_097))
     all_days = wording.and_list(List.filled_by(12, i => Text("Mar 1 – Mar 1, 2030 on Lot {i}")))
     expect told([ann], 12) == "removed {all_days}" and told([bo], 12) == "moved_up {all_days}"
+  })
+}
+
+// ## The button
+
+// Opens the manager's screen for Night Train on the stage with that number.
+fn office(slate: Lot, stage: Int) -> BrowserTab {
+  Producer { ..slate.ann[stage - 1], client: slate.manager }.open_hold()
+}
+
+test "the manager is asked about every stage, can decline, and is told how many days went"
+    with test_tabs {
+  play(() => {
+    slate = the_slate()
+    tab = office(slate, 2)
+    tab.click("Remove all holds")
+    expect tab.texts(css("dialog h2, dialog p")) == [
+      "Remove all holds for Night Train?",
+      "Stage 1: Mar 9–12, 2027 Stage 2: Mar 11–15, 2027 Stage 3: Mar 15, 2027 Firm bookings stay. Anyone behind will move up.",
+    ]
+    tab.click("Cancel")
+    expect slate.ranks_of(slate.ann) == untouched
+
+    tab.click("Remove all holds")
+    tab.click("Remove")
+    expect tab.is_visible("Removed 10 days.") and slate.ranks_of(slate.ann) == only_booked
+    expect not tab.is_visible("Remove all holds")
+    expect office(slate, 3).texts(css("main button:not(.tile)")) == ["Cancel the booking of 1 day"]
+  })
+}
+
+test "it's offered on a stage with nothing selected, only a booking, or only days that have passed"
+    with test_tabs {
+  play(() => {
+    slate = the_slate()
+    slate.ann[2].release(15, 15)
+    wait(24h * 12)
+    cleared = office(slate, 2)
+    cleared.click("Clear")
+    for tab in [office(slate, 1), cleared, office(slate, 3)] {
+      expect tab.is_visible("Remove all holds")
+    }
+
+    wait(24h * 3)
+    expect not office(slate, 2).is_visible("Remove all holds")
+  })
+}
+
+test "no producer is offered it" with test_tabs {
+  play(() => {
+    Lot { ann, bo, .. } = the_slate()
+    for it in [ann[1], bo[1]] {
+      tab = it.open_hold()
+      expect tab.is_visible("Release 5 days") and not tab.is_visible("Remove all holds")
+    }
+  })
+}
+
+test "it acts on the holds as they stand when the manager accepts" with test_tabs {
+  play(() => {
+    slate = the_slate()
+    tab = office(slate, each(2, 3))
+    tab.click("Remove all holds")
+    slate.ann[2].book(15, 15)
+    slate.ann[2].hold(16, 17)
+    wait(3s)
+    tab.click("Remove")
+    expect tab.is_visible("Removed 11 days.")
+    expect slate.ranks_of(slate.ann) == ["------------", "------------", "------B----B"]
+  })
+}
+
+test "the question is withdrawn if the last hold goes while it's open" with test_tabs {
+  play(() => {
+    slate = the_slate()
+    tab = office(slate, 2)
+    tab.click("Remove all holds")
+    _ = slate.remove_all()
+    wait(3s)
+    expect tab.count(css("dialog")) == 0
+    expect tab.has_text(css("body"), "This page changed before you could answer")
+  })
+}
+
+test "the manager is told which day's challenge is in the way" with test_tabs {
+  play(() => {
+    slate = the_slate()
+    tab = office(slate, 2)
+    tab.click("Remove all holds")
+    _ = slate.cy[0].challenge(10, 10)
+    wait(3s)
+    tab.click("Remove")
+    expect tab.is_visible("Mar 10, 2027 on Stage 1 is under a challenge, which has to end first.")
   })
 }

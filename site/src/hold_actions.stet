@@ -2,6 +2,7 @@
 import icons { Icon }
 import widgets/dialog
 import widgets/toasts
+import ../../share/named_days
 import ../../share/wording
 import ../../src/challenges { Shoot }
 import ../../src/holdings { HeldDay }
@@ -97,6 +98,20 @@ fn remove(choice: Choice) {
   if await dialog.confirm(question, detail: detail, accept: "Remove", is_destructive: true) {
     await Server.holds.remove(choice)
     toasts.show("The hold is removed.")
+  }
+}
+
+pub fn remove_all(production_id: Text, title: Text) {
+  held = await Server.holds.removable(production_id)
+  is_sure = await dialog.confirm(
+    "Remove all holds for {title}?",
+    detail: "{named_days.lines(held).join("\n")}\n\nFirm bookings stay. Anyone behind will move up.",
+    accept: "Remove",
+    is_destructive: true,
+  )
+  if is_sure {
+    removed = await Server.holds.remove_all(production_id)
+    toasts.show("Removed {wording.day_count(removed)}.")
   }
 }
 

@@ -6,7 +6,7 @@ import ../../src/holdings { Holding }
 import ../../src/holds { Choice, Dates }
 import ./challenge_card { ChallengeCard, is_on_hold }
 import ./day_picker { DayPicker, is_pickable }
-import ./hold_actions { ManagerActions, ProducerActions }
+import ./hold_actions { ManagerActions, ProducerActions, remove_all }
 import ./layout { Empty }
 import ./shell { Shell }
 import ./shoot_dialog { ShootDialog }
@@ -26,6 +26,11 @@ view HoldScreen(
     </hgroup>
     if @holding.days.first() is some(first) {
       <a class="button" href="/?from={first.date}">"Show on the calendar"</a>
+    }
+    if @holding.may_remove_all {
+      <button on.click={await remove_all(production_id, @holding.title)}>
+        <Icon name={icons.eraser}/>"Remove all holds"
+      </button>
     }
   </header>
   for card in @cards key card.id { <ChallengeCard card={card}/> }
