@@ -140,3 +140,14 @@ test "a phone shows a producer all of a stage's features" with scenarios, test_t
     expect tab.is_visible(features) and not tab.overflows_horizontally(css(".features"))
   })
 }
+
+test "a producer can read all of Held on a one-day bar" with scenarios, test_tabs {
+  play(() => {
+    Cast { ann, bo, .. } = cast()
+    ann.hold(2, 2)
+    tab = bo.client.open_tab("/")
+    tab.resize(each(320, 390, 768, 1280), 740)
+    expect tab.texts(css(".bar")) == ["Held"]
+    expect not tab.overflows_horizontally(css(".bar > .rival, .bar > .rival > span"))
+  })
+}

@@ -59,10 +59,13 @@
 .names-only .bar b { display: none }
 
 /* On a producer's calendar, one day has room for an icon or a rank, and no more. */
-.timeline:not(.names-only) .one-day > .mark { padding-inline: 0.1875rem }
+.timeline:not(.names-only) .one-day > .mark { padding-inline: 0.125rem }
 .timeline:not(.names-only) .one-day > .mark > span { text-overflow: clip; word-spacing: 2rem }
 .timeline:not(.names-only) .one-day > .mark:not(.is-penciled, .is-behind_challenge) { justify-content: center }
 .timeline:not(.names-only) .one-day > .mark:not(.is-penciled, .is-behind_challenge) > span { display: none }
+
+/* "Held" needs nearly all of the narrowest day. */
+.timeline:not(.names-only) .one-day > .mark.rival { justify-content: center; padding-inline: 0; font-size: 0.6875rem }
 
 /* A manager has to tell whose each bar is, so titles wrap and are never cut off. */
 .names-only .bar > .mark { padding: 0.125rem 0.25rem }
