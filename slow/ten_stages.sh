@@ -1,6 +1,6 @@
 #!/bin/sh
-# Runs test/three_years.py with its widest challenge, and a challenge for each day, on ten stages
-# where the gate has one.
+# Runs test/three_years.py with its widest challenge, the crowd behind its widest removal, and a
+# challenge for each day, on ten stages where the gate has one.
 set -e
 cd "$(dirname "$0")/.."
 stet build

@@ -1,5 +1,5 @@
 #!/usr/bin/env python3
-"""Runs the largest holds and challenges that the app allows through the built server."""
+"""Runs the largest holds, challenges and removals that the app allows through the built server."""
 import datetime
 import json
 import math
@@ -191,6 +191,32 @@ def play_widest_challenge(manager, ann, bo, others):
     assert not slow, f"these took so many times the pace: {slow}"
 
 
+def play_widest_removal(manager, ann, bo, crowders):
+    """Removes a production that's first for three years on twelve stages.
+
+    Each of the crowders fills the line behind it on one stage, and Bo is second on the rest.
+    """
+    dates = three_years(ann)
+    stages = [add_stage(manager, f"Shelved {number}") for number in range(12)]
+    shelved, sequel = (who("productions/add", title="Shelved") for who in (ann, bo))
+    for who, production, held in (ann, shelved, stages), (bo, sequel, stages[len(crowders) :]):
+        for stage in held:
+            choice = {"production_id": production, "stage_id": stage, "dates": dates}
+            who("holds/place", choice=choice)
+    for who, stage in zip(crowders, stages):
+        crowd(who, stage, dates)
+
+    assert manager("holdings/one", production_id=shelved, stage_id=stages[0])["may_remove_all"]
+    listed = manager("holds/removable", production_id=shelved)
+    assert [(it["stage_id"], it["dates"]) for it in listed] == [(it, dates) for it in stages]
+    readers = (ann, bo, crowders[0])
+    unread = [who("activity/unread_count") for who in readers]
+    assert manager("holds/remove_all", production_id=shelved) == len(stages) * len(dates)
+    news = [who("activity/unread_count") - earlier for who, earlier in zip(readers, unread)]
+    assert news == [1, 1, 2 * len(dates)], news
+    assert "no holds to remove" in refusal(manager, "holds/remove_all", production_id=shelved)
+
+
 def play_most_challenges(manager, ann, cy, stages):
     """Disables a producer who has a challenge for each day of three years, on those stages."""
     dates = three_years(ann)
@@ -223,6 +249,8 @@ with open("server.log", "w") as log:
         contested = int(os.environ.get("CONTESTED_STAGES", 1))
         others = [invite(site, log.name, manager, f"p{number}") for number in range(1, contested)]
         play_widest_challenge(manager, ann, bo, others)
+        crowders = [invite(site, log.name, manager, f"q{number}") for number in range(contested)]
+        play_widest_removal(manager, ann, bo, crowders)
         play_most_challenges(manager, ann, cy, contested)
     finally:
         server.terminate()
