@@ -45,6 +45,12 @@ export query mine(user: User, db: State, now: Now) -> List<Holding> {
 }
 
 pub fn upcoming_days(db: State, holder: Holder, today: Date) -> List<(Text, Date)> {
+  claim every key: (Text, Date) {
+    result.has(key)
+      == (key.1 >= today
+        and db.day_at(key).line.any(it => it.production_id == holder.production_id))
+  }
+
   db.days
     .all_with_key(it => it.production, holder.production_id)
     .keys()

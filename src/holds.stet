@@ -58,7 +58,47 @@ export query removable(_: Staff, db: State, now: Now, production_id: Text) -> Li
 // Removes the holds as they stand now, whatever the page showed, and returns how many days that
 // was.
 export mutation remove_all(_: Staff, edit db: State, edit tx: Tx, production_id: Text) -> Int {
+  // It's refused only if there's nothing to remove, or one of those days is under a challenge.
+  claim if (old db).holder(production_id) is some(holder) {
+    succeeds
+      == ((any key: (Text, Date) { is_held(old db, holder, key, old tx.now) })
+        and every key: (Text, Date) {
+          not is_held(old db, holder, key, old tx.now) or (old db).day_at(key).status is :penciled
+        })
+  }
+
+  // The production leaves each line that it holds a place in, and no other day changes.
+  claim if succeeds {
+    (old db).holder(production_id) is some(holder) and every key: (Text, Date) {
+      (was, day) = ((old db).day_at(key), db.day_at(key))
+      if is_held(old db, holder, key, old tx.now) {
+        day.line == was.line.filter(it => it != holder) and day.status is :penciled
+      } else {
+        day == was
+      }
+    }
+  }
+
+  // Nobody is booked or loses a booking, and no other production loses its place or moves back.
+  claim if succeeds {
+    every key: (Text, Date) {
+      (was, day) = ((old db).day_at(key), db.day_at(key))
+      (day == was or (was.status is not :booked and day.status is not :booked))
+        and every i in 0..was.line.size {
+          was.line[i].production_id == production_id
+            or (day.rank_of(was.line[i]) is some(rank) and rank <= i + 1)
+        }
+    }
+  }
+
   remove_all_as_staff(edit db, tx, production_id)
+}
+
+// Whether the day hasn't passed, and the production is in line for it with no firm booking.
+spec fn is_held(db: State, holder: Holder, key: (Text, Date), now: Moment) -> Bool {
+  key.1 >= studio.today(db, now)
+    and db.day_at(key).line.has(holder)
+    and db.day_at(key).status is not :booked
 }
 
 // A test can't make a `Staff`, so it calls this.
@@ -70,9 +110,21 @@ pub fn remove_all_as_staff(edit db: State, tx: Tx, production_id: Str) -> Int {
 
 // Gives the days that a production holds from today on, on every stage, without its bookings.
 fn all_held(db: State, production_id: Str, now: Moment) -> Hold {
+  claim if db.holder(production_id) is some(holder) {
+    succeeds == any key: (Text, Date) { is_held(db, holder, key, now) }
+  }
+
+  claim if succeeds {
+    db.holder(production_id) == result.holder
+      and every key: (Text, Date) { result.has(key) == is_held(db, result.holder, key, now) }
+  }
+
   holder = db.holder(production_id) else fail access.no_such_production()
-  keys = holdings.upcoming_days(db, holder, studio.today(db, now))
-    .filter(key => db.day(key.0, key.1).status is not :booked)
+  keys = holdings.upcoming_days(db, holder, studio.today(db, now)).filter(key => {
+    on = db.day(key.0, key.1)
+    on.line.has(holder) and on.status is not :booked
+  })
+
   if keys.is_empty() {
     fail calls.invalid("This production has no holds to remove.")
   }

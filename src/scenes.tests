@@ -89,7 +89,9 @@ pub fn the_slate() -> Lot {
 }
 
 // The manager removes all of Ann's holds. This returns how many days that was.
-pub fn Lot.remove_all(self) -> Int { @manager.send(Server.holds.remove_all(@ann[0].production_id)) }
+pub fn Lot.remove_all(self) -> Int {
+  @manager.send(Server.holds.remove_all(@ann[0].production_id))
+}
 
 // Gives a production's ranks on each stage from March 9 to 20, as the manager sees them.
 pub fn Lot.ranks_of(self, stages: [Producer]) -> List<Text> {

@@ -183,6 +183,8 @@ spec fn is_kept_or_unchallenged(from: Day, to: Day, now: Moment) -> Bool {
 pub fn remove_hold(edit db: State, hold: Hold, now: Moment) {
   claim if succeeds { is_lawful(old db, db, "", true, now) }
   claim if succeeds { is_orderly(old db, db, "", true, now) }
+  claim succeeds == can_move(old db, :remove_hold, hold, now)
+  claim if succeeds { moves.is_made(old db, :remove_hold, hold, now, db) }
 
   moves.make(edit db, :remove_hold, hold, now)
 }

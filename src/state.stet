@@ -113,6 +113,11 @@ pub data DayIndexes { production: store.Index<Text> }
 
 pub DayIndexes is store.Indexes<(Text, Date), Day> {
   fn add_keys(edit self, _key: (Text, Date), saved: Day) {
+    claim every id: Text {
+      @production.has(id)
+        == ((old @production).has(id) or saved.line.any(it => it.production_id == id))
+    }
+
     for holder in saved.line { @production.add(holder.production_id) }
   }
 }
