@@ -64,7 +64,8 @@
 - "Remove all holds" removes a production's holds from today on, at any rank and on every stage, even if the stage is closed or the producer is disabled. Days that have passed stay, and the production can hold again at the back of the line.
 - A manager is offered it on the production's screen for any stage, whatever is selected there, so long as there's a hold to remove on some stage. With none, a request is refused.
 - Its question names the production, lists each stage with its days, and says that firm bookings stay. It acts on the holds as they stand when the manager accepts, and then says how many days were removed.
-- It's refused whole if any of those days is under a challenge, whether the production is the challenger, is ahead of it or is behind it.
+- The question closes by itself if the last hold goes while it's open.
+- The removal is refused whole if any of those days is under a challenge, whether the production is the challenger, is ahead of it or is behind it.
 - A closed stage takes no new holds. Those that it has can still be booked and challenged.
 - A production can be renamed, but not removed.
 - Two producers may use the same title. One producer's productions line up like any others, and one may challenge while another is behind it.
@@ -73,7 +74,8 @@
 - A production that a challenge was put to has a part in it until it ends, even after releasing its days. A promotion that's refused says whether days or a challenge are in the way.
 - A producer who is made a manager keeps their productions, but can't add more. They have them back in full use if they're made a producer again.
 - A manager who has days from an earlier release can still release, book, challenge and answer for them.
-- A manager's calendar has the production's whole title on every bar, however short. A phone shows an open stage's features in full.
+- A manager's calendar has the production's whole title on every bar, however short. A phone shows an open stage's features in full, and all of "Held" on a producer's one-day bar.
 - A change gives a production one notice for each thing that happened to it, with all of its stages. If a disabling calls off challenges on different stages, those get their own notices.
+- A stage's days that fall in more than four runs are summed up, as in "60 days between …", in questions, notices and mail.
 - Mail names each stage and its dates, and never a production. It gives a deadline in the studio's time zone, where the page gives it in the reader's.
 - Mail that lets a producer off some days says that no answer is needed only if they owe none when it's sent. Otherwise it gives their nearest deadline, and the days that it's for.
