@@ -15,37 +15,46 @@ Open http://127.0.0.1:8081 and sign in with those, as the manager. Under Studio,
 
 ## What's proved, and what's only tested
 
-These are proved for every mutation and job, including any that's added later. The server also checks them on every change. A challenge's days are all that it has, on every stage.
+### For every change
+These are proved for every request and background job, including any that's added later. The server also checks them on every change. A challenge's days are all that it has, on every stage.
 - Nobody jumps the line.
 - You lose your place only by releasing it, by missing a deadline, when someone ahead books, or when a manager removes it outside a challenge.
 - Only you put your production in line, challenge for it or rename it. It's never removed.
-- No manager joins a line. Telling that a hold which was already on its way is now a manager's is only tested.
+- No manager joins a line. Looking up whether the sender is a manager is only tested.
 - You're booked only by your own act or your own challenge, and only a manager cancels a booking.
 - No production becomes a challenger, even by a takeover, while its own producer has another ahead of it on any of those days.
-- A challenge begins and ends on all of its stages at once.
+- A challenge begins and ends on all of its stages at once. While it's open, it's on all of its days, and someone is still ahead on one of them.
+- Everyone ahead of a challenger is on the list of those who may answer. That they're told is only tested.
 - A challenger gets all its days or none, and gets them only if everyone ahead has released or the deadline has come.
 - A challenge fails only if someone ahead books one of its days, someone ahead takes it over, or a manager calls it off. It ends only once.
 - A late answer changes nothing: from the deadline on, a challenged day can only go to the challenger.
-- A deadline gives the whole time to answer, and never moves. A takeover keeps it.
-- A challenged day's challenge is saved, is open, and was put to everyone ahead. An open challenge is on all of its days, and someone is still ahead on one of them.
+- A deadline gives the whole time to answer, and never moves, even in a takeover. That this time is the number of hours that the manager set is only tested.
 - Only a manager changes the stages and the house rules.
 
-The proofs about challenges start from saved days and challenges that agree. A new build tests that as it starts, and won't start if they don't. The rules go by producer, so they don't protect two productions of one producer from each other. They're about changes, so what an earlier release saved may still have a challenger behind its own producer, a manager with days, or an open challenge by someone who is disabled. They can't see a request, so that a mutation acts on just the days that were chosen is only tested, except for making a challenge and removing all holds (below). That an earlier release's challenges and notices are read with their stage and days is tested, on a data folder that it wrote.
+These rules leave three things out:
+- They go by producer, so they don't protect two productions of one producer from each other.
+- They say what can't happen, and not that a request does what you asked. That a good request is accepted, and acts on just the days that you chose, is only tested, except where the table below says more.
+- They don't cover what an earlier release saved. That may still have a challenger behind its own producer, a manager with days, or an open challenge by someone who is disabled. A new build won't start if the saved days and challenges disagree, since the proofs rely on that.
 
-These are proved for the functions that decide them:
+### For particular actions
 
-| Rule | What's proved | Where the proof stops |
+| Rule | What's proved | What's only tested |
 |-|-|-|
-| Each day's ranks run from one, with no gaps or ties | A rank is a position in a line that has no repeats, and the standing that's worked out for a screen has that rank | Joining days into bars and drawing them is only tested |
-| A challenge is for just what was chosen | If it's accepted, each chosen day on each chosen stage is under that one challenge, for that production, and no other day changes | That a good request is accepted is only tested, and so are the limit of ten stages and the refusal of a stage that's named twice |
-| An answer in time counts | If you're ahead of an open challenge and its deadline hasn't come, your release isn't refused, and your confirmation is refused only if another production of yours is ahead on one of those days. Confirming makes the challenge fail, and books you for every day that you were ahead, on every stage, if you're first on them all. Otherwise it makes you the challenger on them all. Releasing takes you out of line on each of those days | That it leaves your other days alone is only tested, and so is an answer to a challenge that has just been taken over. The proof doesn't rule out a panic |
-| A missed deadline books the challenger | From the deadline on, the job that settles an open challenge isn't refused, and books all of its days | That the job runs, even after a restart, is only tested. The proof doesn't rule out a panic |
-| Removing all holds takes just those | The production leaves every line that it's in from today on, on every stage, apart from its firm bookings, and no other day changes. No booking is made or canceled, and no other production loses its place or moves back. A manager's request for a production that exists is refused only if there's nothing to remove or one of those days is under a challenge, and then it always is | Working out today's date at the studio is only tested, and so are the count of days, the question's list and when the button is offered. That only a manager can ask is up to Stet's sign-in, and that a crash leaves all or nothing is up to its store. Both are tested. The proof doesn't rule out a panic, or running out of memory |
-| Nobody becomes a manager with days to come | The one function that changes a role refuses a promotion while a production of theirs is in line or booked from today on, or has a part in an open challenge. The compiler checks that no other code changes a role, and the server checks the rule on every change | Working out today's date at the studio is only tested, and so is that any other promotion is accepted |
-| Disabling a producer calls off their challenges | A change that disables someone calls off each challenge of theirs that's open with time to run, and changes no other. Enabling them changes none. The compiler checks that no other code disables an account | That they can't then make a new challenge is up to Stet's sign-in, and is tested. The warning to the manager is only tested |
-| Producers never see the name of a rival production or of its producer | Each way to read productions or names gives a producer the same answer whatever their rivals are called. The compiler checks that no other module can reach those tables, and that only the queries listed in main.stet, adding or renaming a production, and the refusal that names your own production, ask for a title or a name. Adding and renaming save nothing but the production, and that refusal returns nothing to save | This is about what any reply is built from, and doesn't compare whole replies. Tests do that on fixed scenes, and look for a rival's title or email address on generated ones. They're the only check on email addresses, and on a copy that a mutation gets from the browser or by calling a listed query |
+| Each day's ranks run from one, with no gaps or ties | Your rank is your position in a line that has no repeats, and the server works out that same rank for a screen | Joining days into bars, and drawing them |
+| A challenge is for just what was chosen | If it's accepted, each chosen day on each chosen stage is under that one challenge, for that production, and no other day changes | The limit of ten stages, and refusing a stage that's named twice |
+| An answer in time counts | Say that you're ahead of an open challenge, and answer on its card before the deadline. Release isn't refused, and takes you out of line on each day that you were ahead. Confirm is refused only if another production of yours is ahead of you on one of those days. It makes the challenge fail, and books all of those days for you if you're first on them all. Otherwise it makes you the challenger on them all | That your other days are left alone. Answering by booking or releasing chosen days on a hold's screen. Answering a challenge that has just been taken over |
+| A missed deadline books the challenger | From the deadline on, the job that settles an open challenge isn't refused, and books all of its days | That the job runs, even after a restart |
+| Removing all holds takes just those | The production leaves every line from today on, on every stage, and no other day changes. No booking is made or canceled, and no other production loses its place or moves back. A manager's request is refused if there's nothing to remove or one of those days is under a challenge, and otherwise it's accepted | That only a manager can ask, and that a crash leaves all or nothing. The count of days, the question's list, and when the button is offered |
+| Nobody becomes a manager with days to come | A promotion is refused while a production of theirs is in line or booked from today on, or has a part in an open challenge. No other code changes a role, and the server checks the rule on every change | That any other promotion is accepted |
+| Disabling a producer calls off their challenges | A request to disable someone, if it's accepted, calls off each open challenge of theirs whose deadline hasn't come, and changes no other. A request to enable them changes none. No other code disables an account | That the account is then disabled, so that they can't challenge again. The warning to the manager |
+| Producers never see the name of a rival production or of its producer | Looking up a title or a name gives a producer the same answer whatever their rivals are called. There's no other way to read one, and only the code that's listed in src/main.stet looks one up. None of that code saves a copy where a rival could read it | That no whole reply or mail gives away a title, a name or an email address. That no other request saves a copy that it got from the browser or from a listed query |
 
-The proofs take Stet's store and sign-in on trust. The screens, the countdown, the totals, notices, mail, that those show someone who is asked only their own days, the wording of refusals, invitations, closed stages and the limits on dates are only tested. The tests compare the mutations with a plain model, on one stage and on two, to the millisecond and in three time zones, and compare the whole server with it across restarts. They also try races, lost replies and crashes, play the rows that an earlier release could save, time the largest challenge on the built server, and remove three years on twelve stages there.
+### What no proof covers
+The proofs take Stet's store and sign-in on trust. Where they say that something isn't refused, it could still fail by a panic or by running out of memory.
+
+These are only tested: working out today's date at the studio, the limits on dates, closed stages, invitations, the screens, the countdown, the totals, the wording of refusals, notices and mail, and that someone who is challenged is shown only their own days.
+
+The tests compare the app with a plain model, on one stage and on two, to the millisecond, in three time zones and across restarts. They try races, lost replies and crashes, and open a data folder that an earlier release wrote. On the built server, they time the largest challenge and remove three years of holds on twelve stages.
 
 ## Limits
 - The time to answer runs on while the server is down. So an outage that lasts past a deadline costs those ahead their days, even if they were never mailed and had no way to answer.
