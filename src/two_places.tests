@@ -1,0 +1,121 @@
+// One producer's productions may have at most two of a day's three places.
+import tasks
+import test_tabs { css }
+import server/scenarios { wait }
+import ./account { signed_in }
+import ./holdings
+import ./holds
+import ./main { play, play_from }
+import ./productions
+import ./scenes { Cast, Lot, Producer, cast, lot, producing }
+
+with scenarios
+
+fn over_the_limit(day: Int) -> Text {
+  "You can't have another place on Mar {day}, 2027. One producer's productions may have at most two of the three."
+}
+
+// Adds Day Shift and Late Show.
+fn two_more(ann: Producer) -> (Producer, Producer) {
+  (
+    producing(ann.client, "Day Shift", ann.stage_id),
+    producing(ann.client, "Late Show", ann.stage_id),
+  )
+}
+
+test "a producer is refused a third place, so a rival can still get in line and challenge" {
+  play(() => {
+    Lot { ann, bo, .. } = lot()
+    (day_shift, late_show) = two_more(ann[0])
+    ann[0].hold(9, 12)
+    day_shift.hold(9, 12)
+    expect late_show.hold(12, 13) fails e and e.message == over_the_limit(12)
+    expect late_show.ranks(12, 13) == "--"
+    Producer { ..late_show, stage_id: ann[1].stage_id }.hold(9, 12)
+
+    bo[0].hold(9, 12)
+    expect bo[0].ranks(9, 12) == "3333"
+    expect late_show.hold(9, 9) fails e and e.message == over_the_limit(9)
+    _ = bo[0].challenge(9, 12)
+    wait(48h + 1s)
+    expect bo[0].ranks(9, 12) == "BBBB"
+  })
+}
+
+test "the form leaves out a day that would be a third place, and doesn't call it full"
+    with test_tabs {
+  play(() => {
+    Cast { ann, .. } = cast()
+    (day_shift, late_show) = two_more(ann)
+    ann.hold(9, 12)
+    day_shift.hold(9, 12)
+
+    tab = ann.client.open_tab("/")
+    tab.click("Place a hold")
+    tab.type("First day", "2027-03-12")
+    tab.type("Last day", "2027-03-13")
+    expect tab.texts(css(".tile")) == ["Mar 12 Limit", "Mar 13 1st"]
+    expect tab.has_text(css("dialog"), "at most two of the three places")
+    tab.click("Hold 1 day")
+    expect late_show.ranks(12, 13) == "-1"
+  })
+}
+
+test "of two requests at once for a producer's second place, just one is accepted" {
+  play(() => {
+    Cast { ann, .. } = cast()
+    (day_shift, late_show) = two_more(ann)
+    ann.hold(9, 9)
+    racers = [day_shift, late_show]
+    replies = simulate(only: [], () => {
+      tasks.map_index(2, i => ann.client.post_call(Server.holds.place(racers[i].days(9, 9))))
+    })
+
+    expect replies.count(reply => reply.status() == 200) == 1
+    refused = racers[if replies[0].status() == 200 { 1 } else { 0 }]
+    ann.release(9, 9)
+    refused.hold(9, 9)
+    expect refused.ranks(9, 9) == "2"
+  })
+}
+
+// ## Data from before the limit
+// That build played `cast`, and then Night Train, Day Shift and Late Show each held March 9.
+
+const first_file: [u8] = embed "older_data/three_places/state.0"
+const second_file: [u8] = embed "older_data/three_places/state.1"
+
+// Gives the scene Ann's three productions, and then Bo's.
+fn play_with_three_places(scene: fn([Producer])) {
+  play_from([("data/state.0", first_file), ("data/state.1", second_file)], () => {
+    // Every scene numbers its requests alike, so until then these would be taken for retries.
+    wait(25h)
+    stage_id = copy signed_in("ann").send(Server.holdings.mine())[0].stage_id
+    scene(["ann", "bo"].flat_map(name => {
+      client = signed_in(name)
+      client.send(Server.productions.mine())
+        .map(it => { Producer { client, production_id: it.id, stage_id } })
+    }))
+  })
+}
+
+test "three places that are already saved stay, but one that's released can't be taken back" {
+  play_with_three_places(everyone => {
+    [_, day_shift, _, bo] = everyone else never
+    expect everyone.map(it => it.ranks(9, 9)) == ["1", "2", "3", "-"]
+    day_shift.release(9, 9)
+    expect day_shift.hold(9, 9) fails e and e.message == over_the_limit(9)
+    bo.hold(9, 9)
+    expect everyone.map(it => it.ranks(9, 9)) == ["1", "-", "2", "3"]
+  })
+}
+
+test "a day with three places of one producer can be part of a challenge, and be booked" {
+  play_with_three_places(everyone => {
+    [night_train, _, _, bo] = everyone else never
+    bo.hold(10, 10)
+    night_train.hold(10, 10)
+    bo.give_way(night_train.challenge(9, 10))
+    expect everyone.map(it => it.ranks(9, 10)) == ["BB", "--", "--", "--"]
+  })
+}
