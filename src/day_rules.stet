@@ -2,6 +2,7 @@
 // these on every day that changed. They don't use day.stet's methods, so that a mistake in one of
 // those can't be in its rule too.
 import server/saved_state { Tx }
+import ../share/limits { max_rank }
 import ./day { Day, Holder }
 import ./roles { Role }
 
@@ -49,6 +50,14 @@ pub fn DayChange.adds_only_own_holds(self) -> Bool {
   @adds_only(holder => holder.producer_id == @user_id)
 }
 
+// A rival has to be in line to challenge. An earlier release may have saved a line that shuts them
+// out, so this only stops anyone from joining to make one.
+pub fn DayChange.leaves_rivals_a_place(self) -> Bool {
+  @adds_only(holder => {
+    @after.line.size < max_rank or @after.line.any(it => it.producer_id != holder.producer_id)
+  })
+}
+
 pub fn DayChange.takes_no_place_unfairly(self) -> Bool {
   @before.line.all(holder => {
     @after.line.has(holder)
@@ -87,6 +96,7 @@ pub fn DayChange.keeps_deadlines(self, answer_time: Duration) -> Bool {
 pub fn DayChange.is_lawful(self) -> Bool {
   @keeps_order()
     and @adds_only_own_holds()
+    and @leaves_rivals_a_place()
     and @takes_no_place_unfairly()
     and @books_only_the_willing()
     and @keeps_bookings()

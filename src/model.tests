@@ -1,10 +1,12 @@
 // A plain model of the schedule, which is written from NOTES.md and calls none of the app's code.
 // schedule.tests compares the two.
 
-// Productions are numbered from 0 to 3, and 0 and 3 have the same producer.
-pub const productions: List<Int> = [0, 1, 2, 3]
+// Productions are numbered from 0 to 4. Producer 0 has 0, 3 and 4, and the others have one each.
+pub const productions: List<Int> = [0, 1, 2, 3, 4]
 
-fn share_producer(one: Int, other: Int) -> Bool { one % 3 == other % 3 }
+pub fn producer_number(who: Int) -> Int { if who < 3 { who } else { 0 } }
+
+fn share_producer(one: Int, other: Int) -> Bool { producer_number(one) == producer_number(other) }
 
 // A stage's number, and a day that's counted from March 1, 2027.
 pub type StageDay = (Int, Int)
@@ -86,6 +88,11 @@ fn Model.trails_own(self, who: Int, days: [StageDay]) -> Bool {
   @ahead_of(who, days).any(it => share_producer(it, who))
 }
 
+fn Model.has_room_for(self, who: Int, day: StageDay) -> Bool {
+  line = @line(day)
+  line.size < 3 and not line.has(who) and line.count(it => share_producer(it, who)) < 2
+}
+
 // An answer goes to whichever challenge has taken over the one that it names.
 fn Model.latest(self, target: Int) -> Int {
   if @challenges[target].ending is :taken_over(next) { @latest(next) } else { target }
@@ -135,8 +142,7 @@ pub fn Model.allows(self, step: Step) -> Bool {
   holds = days.all(it => @line(it).has(who) and not @booked.has(it))
   may_choose = holds and in_time and touched.all(it => it.who != who)
   match step.verb {
-    :place =>
-      in_time and not days.any(it => @booked.has(it) or @line(it).has(who) or @line(it).size == 3)
+    :place => in_time and days.all(it => not @booked.has(it) and @has_room_for(who, it))
     :release => may_choose
     :book => may_choose and @leads(who, days)
     :challenge => holds

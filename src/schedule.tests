@@ -10,9 +10,10 @@ import ./challenges
 import ./holdings { Holding }
 import ./holds { Choice }
 import ./model {
-  Model, StageDay, Step, Verb, days_played, first_midnight, on_stage, productions, stages_played,
+  Model, StageDay, Step, Verb, days_played, first_midnight, on_stage, producer_number, productions, stages_played,
 }
 import ./notice_mail
+import ./offers
 import ./people
 import ./roles { Role }
 import ./scenes { march, shoot_of }
@@ -121,7 +122,7 @@ fn check_mail(model: Model, who: Int, db: State) {
 // ## Calling the mutations
 // With no server, a step can come at an exact millisecond, and the job can run as late as we like.
 
-fn producer_of(who: Int) -> Text { "producer {who % 3}" }
+fn producer_of(who: Int) -> Text { "producer {producer_number(who)}" }
 
 const fake_stage_ids: List<Text> = ["1", "2"]
 
@@ -295,6 +296,20 @@ test "they agree at each edge of a day and of a deadline, before and after a tak
   edges = [start + 48h] + [1, 2, 4, 5, 6].map(day => world.model.start_of(day))
   for moment in edges.flat_map(it => [it - 1ms, it, it + 1ms]) {
     (world.after(Step { verb: :wait, pause: moment - start }) else never).check_all()
+  }
+}
+
+// Nor do they often bring a third production of one producer to a line.
+test "they agree on who may join each line, and the form offers just that" {
+  set_time_limit(5m)
+  day: StageDay = (1, 3)
+  var world = new_world(:utc, [])
+  for who in [each(productions), each(productions), each(productions)] {
+    (step, choice) = (Step { verb: :place, who, days: [day] }, choices_of("{who}", fake_stage_ids, [day])[0])
+    now = saved_state.fake_tx("", world.model.now).now
+    offered = offers.for_days(backend.fake_user(producer_of(who)), world.db, now, choice)
+    expect (offered[0].offer is :rank(_)) == world.model.allows(step)
+    world = world.after(step) else continue
   }
 }
 

@@ -41,7 +41,7 @@ fn Studio.send(self, step: Step) {
   }
 }
 
-const names: List<Text> = ["ann", "bo", "cy", "ann"]
+const names: List<Text> = ["ann", "bo", "cy", "ann", "ann"]
 
 fn Studio.account_id(self, who: Int) -> Text { id_of(@manager, names[who]) }
 
@@ -140,10 +140,10 @@ test "the server does what the plain model does" (first: u8, picks: Picks) with 
   set_time_limit(5m)
   play(() => {
     Cast { manager, ann, bo, cy } = cast()
-    sequel = producing(ann.client, "The sequel", ann.stage_id)
+    sequels = ["The sequel", "The prequel"].map(it => producing(ann.client, it, ann.stage_id))
     model = Model { now: first_midnight + 9h + 1m, ahead_of_utc: 0h }
     stage_ids: List<Text> = [ann.stage_id, add_stage(manager, "Stage 2")]
-    var studio = Studio { manager, producers: [ann, bo, cy, sequel], stage_ids, model }
+    var studio = Studio { manager, producers: [ann, bo, cy] + sequels, stage_ids, model }
     for step in opening { studio.take_step(step) }
     for pick in [Pick { verb: :challenge, which: first }] + picks {
       studio.play_pick(pick)

@@ -274,6 +274,10 @@ fn check_day_rules(before: State, after: State, edit tx: saved_state.Tx) {
   kept_own_holds = tx.keeps_rule("only its producer puts a production in line", only_own_holds)
   proved require kept_own_holds
 
+  has_room = all_days(before, after, tx, it => it.leaves_rivals_a_place())
+  kept_room = tx.keeps_rule("no new hold gives one producer all three places", has_room)
+  proved require kept_room
+
   is_fair = all_days(before, after, tx, it => it.takes_no_place_unfairly())
   kept_places = tx.keeps_rule("nobody loses their place unfairly", is_fair)
   proved require kept_places

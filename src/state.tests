@@ -93,6 +93,26 @@ test "no manager joins a line, but one who is already in it can leave or book" {
   expect day_rule("manager", line, each(Day {}, booked_for("manager"))) == ""
 }
 
+test "no new hold gives one producer all three places, but three that are saved can be used" {
+  var before = State {}
+  own = ["1", "2", "3"].map(id => Holder { production_id: id, producer_id: "ann" })
+  for it in own { before.put_production(it, Production { title: "A film" }) }
+  shuts_out = "no new hold gives one producer all three places"
+  cases: List<(List<Holder>, List<Holder>, Text)> = [
+    ([own[0], own[1]], own, shuts_out),
+    ([], own, shuts_out),
+    ([own[0]], [own[0], own[1]], ""),
+    ([own[0], holder("bo")], [own[0], holder("bo"), own[1]], ""),
+    (own, [own[0], own[2]], ""),
+  ]
+
+  for (old_line, new_line, rule) in cases {
+    before.days.put(("1", march(8)), Day { line: old_line })
+    expect broken_rule(before, "ann", db => db.days.put(("1", march(8)), Day { line: new_line }))
+      == rule
+  }
+}
+
 test "nobody loses their place unfairly" {
   line = penciled(["ann", "bo"])
   expect day_rule(each("ann", "manager"), line, penciled(["bo"])) == ""
