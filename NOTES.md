@@ -17,6 +17,7 @@
 ### The line
 - Each day's ranks run from one, with no gaps or ties. No production is in a day's line twice.
 - Third is the last place. A fourth hold on a day is refused.
+- No new hold gives one producer all three places on a day on a stage. Three that an earlier release saved stay, and can be used as before.
 - Nobody jumps the line. A new hold joins at the back, and when one leaves, those behind it move up.
 - I lose my place only if I release it, I miss a deadline, someone ahead of me books the day, or a manager removes it.
 - A day is booked for one production at most, and only a manager can cancel that.
@@ -46,6 +47,7 @@
 - Booking a day ends the holds behind it. They don't come back if the booking is canceled.
 - Days can be held from today until three years ahead, by the studio's time zone. A day that has passed can't be held, released, booked or canceled, except that a challenge for it still runs its course, as after an outage or a change of time zone.
 - A request for several days is refused whole if one of them can't be had. The form for a new hold leaves those days out first.
+- A producer who has two places on a day is told of that limit when they ask for another, even if the line is also full. The form marks such a day "Limit".
 - A hold's screen opens with every day selected that can be acted on. Days that become available later don't join the selection by themselves.
 - A hold's screen offers a challenge on several stages if the production has days on another. That begins with this stage and its selected days, and a stage that's added begins with all of its days selected.
 - A hold gets the rank that's free when it arrives, which may be later than the one that the form showed.

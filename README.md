@@ -18,6 +18,7 @@ Open http://127.0.0.1:8081 and sign in with those, as the manager. Under Studio,
 ### For every change
 These are proved for every request and background job, including any that's added later. The server also checks them on every change. A challenge's days are all that it has, on every stage.
 - Nobody jumps the line.
+- No new hold gives one producer all three places on a day.
 - You lose your place only by releasing it, by missing a deadline, when someone ahead books, or when a manager removes it outside a challenge.
 - Only you put your production in line, challenge for it or rename it. It's never removed.
 - No manager joins a line. Looking up whether the sender is a manager is only tested.
@@ -34,7 +35,7 @@ These are proved for every request and background job, including any that's adde
 These rules leave three things out:
 - They go by producer, so they don't protect two productions of one producer from each other.
 - They say what can't happen, and not that a request does what you asked. That a good request is accepted, and acts on just the days that you chose, is only tested, except where the table below says more.
-- They don't cover what an earlier release saved. That may still have a challenger behind its own producer, a manager with days, or an open challenge by someone who is disabled. A new build won't start if the saved days and challenges disagree, since the proofs rely on that.
+- They don't cover what an earlier release saved. That may still have three places of one producer on a day, a challenger behind its own producer, a manager with days, or an open challenge by someone who is disabled. A new build won't start if the saved days and challenges disagree, since the proofs rely on that.
 
 ### For particular actions
 
@@ -54,7 +55,7 @@ The proofs take Stet's store and sign-in on trust. Where they say that something
 
 These are only tested: working out today's date at the studio, the limits on dates, closed stages, invitations, the screens, the countdown, the totals, the wording of refusals, notices and mail, and that someone who is challenged is shown only their own days.
 
-The tests compare the app with a plain model, on one stage and on two, to the millisecond, in three time zones and across restarts. They try races, lost replies and crashes, and open a data folder that an earlier release wrote. On the built server, they time the largest challenge and remove three years of holds on twelve stages.
+The tests compare the app with a plain model, on one stage and on two, to the millisecond, in three time zones and across restarts. They try races, lost replies and crashes, and open data folders that earlier releases wrote. On the built server, they time the largest challenge and remove three years of holds on twelve stages.
 
 ## Limits
 - The time to answer runs on while the server is down. So an outage that lasts past a deadline costs those ahead their days, even if they were never mailed and had no way to answer.

@@ -227,13 +227,13 @@ test "the refusal names each of the producer's productions that's ahead, and no 
     )
     bo.hold(9, 9)
     ann.hold(9, 10)
-    pilot.hold(10, 11)
+    pilot.hold(11, 12)
     day_shift.hold(9, 12)
     tab = day_shift.open_hold()
     tab.click("Challenge for 4 days")
     tab.click("Commit and challenge")
     expect tab.is_visible(
-      "Your own Night Train is ahead on Mar 9–10, 2027. Your own Pilot is ahead on Mar 10–11, 2027. You can release those days first, and then challenge."
+      "Your own Night Train is ahead on Mar 9–10, 2027. Your own Pilot is ahead on Mar 11–12, 2027. You can release those days first, and then challenge."
     )
   })
 }

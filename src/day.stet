@@ -1,7 +1,7 @@
 // One day on one stage: who is in line for it, and whether it's under challenge or booked.
 //
 // A rank is never saved. It's a position in the line, so there can't be a gap or a tie.
-import ../share/limits { max_rank }
+import ../share/limits { max_own_places, max_rank }
 
 // A production that's in line, with the producer who answers for it.
 pub data Holder { production_id: Text, producer_id: Text }
@@ -33,6 +33,7 @@ fn suits(status: Status, line: [Holder]) -> Bool {
 pub type Refusal =
   | already_booked
   | already_held
+  | own_limit
   | line_full
   | not_held
   | not_booked
@@ -88,11 +89,14 @@ pub fn Day.joined(self, holder: Holder, now: Moment) -> Day {
     == (@status is not :booked
       and not @is_overdue(now)
       and not @line.has(holder)
+      and @line.count(it => it.producer_id == holder.producer_id) < 2
       and @line.size < 3)
   claim if succeeds { result.line == @line + [holder] and result.status == @status }
 
   @check_open(now)
   if @line.has(holder) { fail Refusal.already_held }
+  own_places = @line.count(it => it.producer_id == holder.producer_id)
+  if own_places >= max_own_places { fail Refusal.own_limit }
   if @line.size >= max_rank { fail Refusal.line_full }
   Day { line: @line + [holder], status: @status }
 }

@@ -4,7 +4,9 @@
 // Productions are numbered from 0 to 4. Producer 0 has 0, 3 and 4, and the others have one each.
 pub const productions: List<Int> = [0, 1, 2, 3, 4]
 
-pub fn producer_number(who: Int) -> Int { if who < 3 { who } else { 0 } }
+pub fn producer_number(who: Int) -> Int {
+  if who < 3 { who } else { 0 }
+}
 
 fn share_producer(one: Int, other: Int) -> Bool { producer_number(one) == producer_number(other) }
 

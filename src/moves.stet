@@ -80,6 +80,7 @@ fn explain(refusal: Refusal, date: Str) -> Text {
   match refusal {
     :already_booked => "{date} is already booked."
     :already_held => "This production already holds {date}."
+    :own_limit => "You can't have another place on {date}. One producer's productions may have at most two of the three."
     :line_full => "{date} already has three holds."
     :not_held => "This production doesn't hold {date} any more."
     :not_booked => "This production has no booking on {date}."

@@ -6,7 +6,7 @@ import ./day { Day, Holder }
 import ./holds { Choice }
 import ./state { State }
 
-pub type Offer = rank(Int) | already_held | full | booked
+pub type Offer = rank(Int) | already_held | own_limit | full | booked
 pub data DayOffer { key date: Date, offer: Offer }
 
 export query for_days(user: User, db: State, now: Now, choice: Choice) -> List<DayOffer> {
@@ -21,6 +21,7 @@ fn offer_for(saved: Day, holder: Holder, now: Moment) -> Offer {
   joined = saved.joined(holder, now) catch refusal {
     return match refusal {
       :already_held => :already_held
+      :own_limit => :own_limit
       :line_full => :full
       else => :booked
     }

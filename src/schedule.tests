@@ -10,7 +10,8 @@ import ./challenges
 import ./holdings { Holding }
 import ./holds { Choice }
 import ./model {
-  Model, StageDay, Step, Verb, days_played, first_midnight, on_stage, producer_number, productions, stages_played,
+  Model, StageDay, Step, Verb, days_played, first_midnight, on_stage, producer_number, productions,
+  stages_played,
 }
 import ./notice_mail
 import ./offers
@@ -305,7 +306,8 @@ test "they agree on who may join each line, and the form offers just that" {
   day: StageDay = (1, 3)
   var world = new_world(:utc, [])
   for who in [each(productions), each(productions), each(productions)] {
-    (step, choice) = (Step { verb: :place, who, days: [day] }, choices_of("{who}", fake_stage_ids, [day])[0])
+    (step, choice) =
+      (Step { verb: :place, who, days: [day] }, choices_of("{who}", fake_stage_ids, [day])[0])
     now = saved_state.fake_tx("", world.model.now).now
     offered = offers.for_days(backend.fake_user(producer_of(who)), world.db, now, choice)
     expect (offered[0].offer is :rank(_)) == world.model.allows(step)

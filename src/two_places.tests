@@ -119,3 +119,12 @@ test "a day with three places of one producer can be part of a challenge, and be
     expect everyone.map(it => it.ranks(9, 10)) == ["BB", "--", "--", "--"]
   })
 }
+
+test "the third of three saved places is told of both that are ahead of it, if it challenges" {
+  play_with_three_places(everyone => {
+    expect everyone[2].challenge(9, 9) fails e
+      and e.message.starts_with(
+        "Your own Night Train is ahead on Mar 9, 2027. Your own Day Shift is ahead on Mar 9, 2027."
+      )
+  })
+}

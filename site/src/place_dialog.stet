@@ -105,6 +105,9 @@ view Preview(choice: Choice, on.close) {
     if @free_dates.size < days.size {
       <p class="muted">
         "That leaves out {wording.day_count(days.size - @free_dates.size)} that can't take this hold."
+        if days.any(it => it.offer is :own_limit) {
+          " Your productions may have at most two of the three places on a day."
+        }
       </p>
     }
   } else {
@@ -127,6 +130,7 @@ view OfferTile(day: DayOffer) {
       match day.offer {
         :rank(offered) => "{wording.ordinal(offered)}"
         :already_held => "Yours"
+        :own_limit => "Limit"
         :full => "Full"
         :booked => "Booked"
       }
