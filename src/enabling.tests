@@ -1,0 +1,76 @@
+// What a producer is mailed when their account is enabled again.
+import server/scenarios { Checkpoint, checkpoint, wait }
+import ./account { signed_in }
+import ./challenges
+import ./main { play }
+import ./notices { told }
+import ./people { id_of }
+import ./scenes { Cast, Lot, Producer, cast, lot }
+
+with scenarios
+
+fn set_disabled(name: Str, is_disabled: Bool) {
+  manager = signed_in("manager")
+  manager.send(Server.people.set_disabled(id_of(manager, name), is_disabled))
+}
+
+// Gives the subject and the text of each mail to them, without its link.
+pub fn mail_to(name: Str, since: Checkpoint) -> List<Text> {
+  since.outgoing_calls("MAIL {name}@example.com").map(sent => {
+    lines = sent.body.lines().filter(it => not it.is_blank() and not it.starts_with("https://"))
+    "{sent.header("Subject")} | {lines.join(" | ")}"
+  })
+}
+
+pub fn challenge_mail(days: Str, deadline: Str = "Wed Mar 03, 2027 at 09:00 UTC") -> Text {
+  "You've been challenged | {days} | Confirm or release these days before the deadline. That's {deadline}."
+}
+
+// Ann is first for March 9–12, and is disabled. Bo then challenges her. This also gives its id.
+fn challenged_while_disabled() -> (Cast, Text) {
+  everyone = cast()
+  everyone.ann.hold(9, 12)
+  everyone.bo.hold(9, 12)
+  set_disabled("ann", true)
+  (everyone, everyone.bo.challenge(9, 12))
+}
+
+test "a producer who was challenged while disabled is mailed once they're enabled" {
+  play(() => {
+    (Cast { ann, .. }, id) = challenged_while_disabled()
+    since = checkpoint()
+    wait(10m)
+    for _ in 0..2 {
+      set_disabled("ann", false)
+      wait(1m)
+      expect mail_to("ann", since) == [challenge_mail("Stage 1: Mar 9–12, 2027")]
+    }
+
+    expect since.outgoing_calls("MAIL ann@example.com")[0]
+      .contains("https://app.example/holds/{ann.production_id}/{ann.stage_id}")
+    back = Producer { ..ann, client: signed_in("ann") }
+    expect told(back) == "challenged Mar 9–12" and mail_to("bo", since).is_empty()
+    back.confirm(id)
+    expect back.ranks(9, 12) == "BBBB"
+  })
+}
+
+test "they're mailed only the challenges that they can still answer" {
+  play(() => {
+    Lot { manager, ann, bo, cy } = lot()
+    for it in [ann[0], bo[0]] { it.hold(9, 12) }
+    for it in [ann[1], cy[1]] { it.hold(16, 16) }
+    since = checkpoint()
+    set_disabled("ann", true)
+    _ = bo[0].challenge(9, 12)
+    manager.send(Server.challenges.call_off(cy[1].challenge(16, 16)))
+
+    is_in_time = each(true, false)
+    wait(if is_in_time { 24h } else { 48h + 5m })
+    set_disabled("ann", false)
+    wait(1m)
+    expect mail_to("ann", since)
+      == if is_in_time { [challenge_mail("Stage 1: Mar 9–12, 2027")] } else { [] }
+    expect bo[0].ranks(9, 12) == if is_in_time { "2222" } else { "BBBB" }
+  })
+}
