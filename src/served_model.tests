@@ -1,15 +1,20 @@
 // Plays generated steps against the whole server and against model.tests, so that this also covers
 // sign-in, the managers' mutations, the job that settles deadlines, and a restart.
-import server/scenarios { TestClient, kill, start, wait }
+import zone { Zone }
+import server/scenarios { TestClient, checkpoint, kill, set_peer, start, wait }
+import ../share/wording
 import ./account { signed_in }
 import ./activity
 import ./calendar
 import ./challenge_cards
 import ./challenges
+import ./enabling { challenge_mail, mail_to }
 import ./holdings
 import ./holds { Choice }
 import ./main { play }
-import ./model { Model, Step, Verb, first_midnight, stages_played }
+import ./model {
+  Model, Step, Verb, first_midnight, on_stage, producer_number, productions, stages_played,
+}
 import ./people { id_of }
 import ./scenes { Cast, Producer, add_stage, cast, producing, shoot_of }
 import ./schedule { Pick, Picks, asked_of, check_holding, choices_of, date_of, from_model, opening }
@@ -20,7 +25,18 @@ data Studio {
   producers: List<Producer>,
   stage_ids: List<Text>,
   ids: List<Text> = [],
+  disabled_producer: Int? = none,
   model: Model,
+}
+
+fn new_studio(steps: [Step]) -> Studio {
+  Cast { manager, ann, bo, cy } = cast()
+  sequels = ["The sequel", "The prequel"].map(it => producing(ann.client, it, ann.stage_id))
+  model = Model { now: first_midnight + 9h + 1m, ahead_of_utc: 0h }
+  stage_ids: List<Text> = [ann.stage_id, add_stage(manager, "Stage 2")]
+  var studio = Studio { manager, producers: [ann, bo, cy] + sequels, stage_ids, model }
+  for step in steps { studio.take_step(step) }
+  studio
 }
 
 fn Studio.send(self, step: Step) {
@@ -97,7 +113,11 @@ fn Studio.wait_a_day(edit self, is_down: Bool) {
 
 fn Studio.play_pick(edit self, pick: Pick) {
   if pick.verb is :wait | :settle { return @wait_a_day(pick.verb is :settle) }
-  tries = @model.tries(pick.verb)
+  tries = @model.tries(pick.verb).filter(it => {
+    producer_number(it.who) != @disabled_producer
+      or it.verb is :remove | :remove_all | :cancel | :call_off
+  })
+
   if pick.among(tries.filter(it => not @model.allows(it))) is some(refused) {
     expect @send(refused) fails e and e.kind is :invalid | :not_found
   }
@@ -139,16 +159,62 @@ fn Studio.check_secrets(self) {
 test "the server does what the plain model does" (first: u8, picks: Picks) with scenarios {
   set_time_limit(5m)
   play(() => {
-    Cast { manager, ann, bo, cy } = cast()
-    sequels = ["The sequel", "The prequel"].map(it => producing(ann.client, it, ann.stage_id))
-    model = Model { now: first_midnight + 9h + 1m, ahead_of_utc: 0h }
-    stage_ids: List<Text> = [ann.stage_id, add_stage(manager, "Stage 2")]
-    var studio = Studio { manager, producers: [ann, bo, cy] + sequels, stage_ids, model }
-    for step in opening { studio.take_step(step) }
+    var studio = new_studio(opening)
     for pick in [Pick { verb: :challenge, which: first }] + picks {
       studio.play_pick(pick)
       studio.check_screens()
       studio.check_secrets()
     }
+  })
+}
+
+// Gives a mail for each challenge that each of Ann's productions has yet to answer.
+fn Studio.mail_due_to_ann(self) -> List<Text> {
+  var found = List<Text>()
+  for card in @manager.send(Server.challenge_cards.open()) {
+    deadline = Zone.new_utc().format("%a %b %d, %Y at %H:%M UTC", card.deadline)
+    for who in productions.filter(it => producer_number(it) == 0) {
+      owed = @model.owed(who, @ids.find(card.id) else never)
+      lines = stages_played.filter_map(stage => {
+        dates = owed.filter(it => it.0 == stage).map(it => date_of(it.1))
+        if dates.is_empty() { none } else { Text("Stage {stage}: {wording.date_list(dates)}") }
+      })
+
+      if not lines.is_empty() { found.push(challenge_mail(lines.join(" | "), deadline)) }
+    }
+  }
+
+  found
+}
+
+type FewPicks = List<Pick> where it.size <= 5
+
+test "whatever happened while a producer was disabled, they're mailed just what they can answer" (
+  first: u8,
+  earlier: FewPicks,
+  second: u8,
+  meanwhile: FewPicks,
+  is_relay_down: Bool,
+) with scenarios {
+  set_time_limit(5m)
+  play(() => {
+    sequel_first = [(1, 5), (2, 3)].map(day => Step { verb: :place, who: 3, days: [day] })
+    var studio = new_studio(sequel_first + opening)
+    if is_relay_down { set_peer("smtp", :down, optional: true) }
+    for pick in [Pick { verb: :challenge, which: first }] + earlier { studio.play_pick(pick) }
+
+    ann_id = studio.account_id(0)
+    studio.manager.send(Server.people.set_disabled(ann_id, true))
+    studio.model.apply(Step { verb: :disable, who: 0 })
+    studio.disabled_producer = 0
+    for pick in [Pick { verb: :challenge, which: second }] + meanwhile { studio.play_pick(pick) }
+    wait(1s)
+
+    (due, since) = (studio.mail_due_to_ann(), checkpoint())
+    studio.manager.send(Server.people.set_disabled(ann_id, false))
+    set_peer("smtp", :ok, optional: true)
+    wait(30m)
+    expect mail_to("ann", since).sorted() == due.sorted()
+    expect studio.mail_due_to_ann() == due
   })
 }
