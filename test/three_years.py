@@ -1,6 +1,7 @@
 #!/usr/bin/env python3
 """Runs the largest holds, challenges and removals that the app allows through the built server."""
 import datetime
+import itertools
 import json
 import math
 import os
@@ -12,6 +13,7 @@ import urllib.request
 
 STAGES = 10
 PASSWORD = "a-long-enough-password"
+SHORT_NUMBERS = itertools.count()
 
 
 def wait_for(attempt):
@@ -128,9 +130,9 @@ def play_longest_shoot(manager, ann, bo, cy):
 
 
 def crowd(who, stage, dates):
-    """Puts two new productions in line on each day, and returns them."""
-    shorts = [who("productions/add", title=f"Short {number}") for number in range(2 * len(dates))]
-    for production, date in zip(shorts, dates * 2):
+    """Puts a new production in line for each of the dates, and returns them."""
+    shorts = [who("productions/add", title=f"Short {next(SHORT_NUMBERS)}") for _ in dates]
+    for production, date in zip(shorts, dates):
         who("holds/place", choice={"production_id": production, "stage_id": stage, "dates": [date]})
     return shorts
 
@@ -142,7 +144,8 @@ def play_widest_challenge(manager, ann, bo, others):
     """
     dates = three_years(ann)
     stages = [add_stage(manager, f"Crowded {number}") for number in range(1 + len(others))]
-    shorts, *_ = [crowd(who, stage, dates) for who, stage in zip([ann, *others], stages)]
+    for who, stage in zip(others, stages[1:]):
+        crowd(who, stage, dates * 2)
 
     def hold_everything(who, title):
         film = who("productions/add", title=title)
@@ -151,6 +154,8 @@ def play_widest_challenge(manager, ann, bo, others):
             who("holds/place", choice=choice)
         return choices
 
+    # Ann may only have two places, so half of her crowd joins once this has left.
+    shorts = crowd(ann, stages[0], dates)
     own = hold_everything(ann, "Own")
     message = refusal(ann, "challenges/make", shoot=shoot(*own))
     assert message.count("Your own Short") == len(shorts), message[-200:]
@@ -158,6 +163,7 @@ def play_widest_challenge(manager, ann, bo, others):
     for choice in own:
         ann("holds/release", choice=choice)
 
+    shorts += crowd(ann, stages[0], dates)
     epic = hold_everything(bo, "Epic")
 
     # Each call is made in three rounds, and its best time is kept, since the machine may be busy.
@@ -204,7 +210,7 @@ def play_widest_removal(manager, ann, bo, crowders):
             choice = {"production_id": production, "stage_id": stage, "dates": dates}
             who("holds/place", choice=choice)
     for who, stage in zip(crowders, stages):
-        crowd(who, stage, dates)
+        crowd(who, stage, dates * 2)
 
     assert manager("holdings/one", production_id=shelved, stage_id=stages[0])["may_remove_all"]
     listed = manager("holds/removable", production_id=shelved)
