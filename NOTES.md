@@ -30,7 +30,8 @@
 - A challenge begins and ends on all of its stages at once.
 - No production becomes a challenger, by a challenge or by a takeover, while its own producer has another ahead of it on any of those days.
 - Everyone who is ahead of a challenger is asked, and can answer until the deadline. A confirmation is refused only if it would break the rule above, and the challenge then stays as it was.
-- A production is asked once, by one card, one notice and one mail. They list its own stages and days, and say nothing of the rest of the challenge.
+- A production is asked once, by one card, one notice and one mail. They list its own stages and days, and say nothing of the rest of the challenge. Only enabling its producer mails it again.
+- A producer who is enabled in time to answer a challenge is mailed about it, even if the server then crashes, and its deadline doesn't move.
 - A challenge fails only if someone ahead books one of its days or takes it over, or a manager calls it off.
 - A production that confirms is booked for all the days that it owes, if it's first on them all. Otherwise it takes the challenge over for all of those days, with the same deadline, and is booked for nothing yet. The old challenge's other days are freed.
 - Once someone has confirmed, the others keep their places and needn't answer, unless they're ahead of a hold that took the challenge over.
@@ -73,6 +74,8 @@
 - Two producers may use the same title. One producer's productions line up like any others, and one may challenge while another is behind it.
 - Disabling a producer leaves their holds in line until a manager removes them, and a challenge that was only put to them goes on. Enabling them brings no challenge back. If an earlier release disabled a challenger, that challenge runs on.
 - A manager is always asked before disabling someone, and is told that their challenges will be called off. Both sides then get the same notices as when a manager calls one off, but someone who is disabled gets no mail.
+- A disabled producer who is enabled gets the usual mail for each challenge and production that can still answer, even if it was mailed before. It has the days that are still owed when it's sent, or says that the challenge has since been settled.
+- Enabling them adds no notice, and drops any other news that's still waiting to be mailed to them. Enabling someone who isn't disabled sends and drops nothing.
 - A production that a challenge was put to has a part in it until it ends, even after releasing its days. A promotion that's refused says whether days or a challenge are in the way.
 - A producer who is made a manager keeps their productions, but can't add more. They have them back in full use if they're made a producer again.
 - A manager who has days from an earlier release can still release, book, challenge and answer for them.

@@ -56,9 +56,10 @@ claim never uses access.production except [
   productions.rename,
 ]
 
-// Nothing else changes a role or disables an account, so the claims on these two cover every case.
+// Nothing else changes a role, or disables or enables an account, so these two cover every case.
 claim never uses members.set_role except [people.give_role]
 claim never uses members.disable except [people.set_disabled]
+claim never uses members.enable except [people.set_disabled]
 
 fn main() {
   system.private_file_modes()  // so that this machine's other users can't read what it saves

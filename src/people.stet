@@ -11,6 +11,7 @@ import ./access
 import ./account { UserName }
 import ./account_mail
 import ./agreement
+import ./notice_mail
 import ./roles
 import ./schedule
 import ./roles { Role }
@@ -124,6 +125,8 @@ export mutation set_disabled(
     members.disable(edit tx, id, members.as_staff(staff), database)
     schedule.call_off_all_by(edit db, id, tx.now)
   } else {
+    was_disabled = tx.members.get(id)?.disabled == true
     members.enable(edit tx, id, members.as_staff(staff), database)
+    if was_disabled { notice_mail.catch_up(db, edit tx, id) }
   }
 }

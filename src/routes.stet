@@ -47,7 +47,8 @@ pub fn add(edit router: backend.Router) {
   router.background(
     () => jobs.when_due(database, db => db.challenges.times(it => it.due), challenges.settle)
   )
-  router.background(() => notice_mail.send_all())
+  router.background(() => notice_mail.send_notices())
+  router.background(() => notice_mail.send_reminders())
   router.background(() => account_mail.send_codes(database))
   router.background(() => account_mail.send_links(database))
 }

@@ -18,7 +18,7 @@ import ./offers
 import ./people
 import ./roles { Role }
 import ./scenes { march, shoot_of }
-import ./state { Notice, Production, Stage }
+import ./state { Production, Stage }
 
 // Steps that are drawn blindly are mostly refused, so a Pick chooses among those that are allowed.
 pub data Pick { verb: Verb, which: u8 }
@@ -107,7 +107,7 @@ fn check_mail(model: Model, who: Int, db: State) {
   owed =
     productions.filter(it => producer_of(it) == producer_of(who)).flat_map(it => model.asked_of(it))
   hold = Hold.of(db.holder("{who}") else never, [("1", date_of(3))])
-  sent = notice_mail.letter(db, Notice { hold, what: :let_off, at: model.now, is_unread: true })
+  sent = notice_mail.letter(db, hold, :let_off)
   expect (sent.subject == "No answer needed") == owed.is_empty()
   if owed.map(it => it.1).min() is some(least_left) {
     expect owed.any(((days, left)) => {

@@ -71,6 +71,20 @@ def invite(site, log_path, manager, name):
     return sign_in(site, f"{name}@example.com")
 
 
+def disable_and_enable(manager, ann, owed):
+    """Waits for Ann to be mailed each of the answers that she owes, and signs her in again."""
+
+    def mailed():
+        return open("server.log").read().count('''to "ann@example.com": "You've been challenged"''')
+
+    ann_id = account_id(manager, "ann")
+    manager("people/set_disabled", id=ann_id, is_disabled=True)
+    earlier = mailed()
+    manager("people/set_disabled", id=ann_id, is_disabled=False)
+    wait_for(lambda: mailed() >= earlier + owed)
+    ann("account/sign_in", email="ann@example.com", password=PASSWORD)
+
+
 def three_years(client):
     today = datetime.date.fromisoformat(client("calendar/weeks")["today"])
     return [str(today + datetime.timedelta(days)) for days in range(4, 1097)]
@@ -177,6 +191,8 @@ def play_widest_challenge(manager, ann, bo, others):
 
     for number in range(3):
         challenge = timed("bo", "challenges/make", shoot=shoot(*epic))
+        if number == 0:
+            disable_and_enable(manager, ann, len(shorts))
         timed("ann", "challenges/release", id=challenge, production_id=shorts[2 * number])
         timed("manager", "ledger/rows", with_past=True)
         timed("manager", "stages/set_closed", id=stages[0], is_closed=number % 2 == 0)
@@ -224,7 +240,7 @@ def play_widest_removal(manager, ann, bo, crowders):
 
 
 def play_most_challenges(manager, ann, cy, stages):
-    """Disables a producer who has a challenge for each day of three years, on those stages."""
+    """Makes a challenge for each day of three years on those stages, and disables each side."""
     dates = three_years(ann)
     line = [(who, who("productions/add", title="Daily")) for who in (ann, cy)]
     for number in range(stages):
@@ -235,6 +251,7 @@ def play_most_challenges(manager, ann, cy, stages):
         for date in dates:
             cy("challenges/make", shoot=shoot(choice | {"dates": [date]}))
 
+    disable_and_enable(manager, ann, stages * len(dates))
     cy_id = account_id(manager, "cy")
     assert "from today on" in refusal(manager, "people/set_role", id=cy_id, role="manager")
     assert len(manager("challenge_cards/open")) == stages * len(dates)
