@@ -43,6 +43,9 @@
 - A late answer changes nothing. An answer at the very moment of the deadline is late.
 - A deadline never moves. The time to answer is counted by the clock, even through a weekend or an outage.
 
+### The screens
+- A tap on the calendar never presses anything in the form that it opens.
+
 ## Other rules that a user would notice
 - A production that's first in line can book at any time, with no challenge.
 - Booking a day ends the holds behind it. They don't come back if the booking is canceled.

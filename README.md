@@ -56,7 +56,7 @@ The proofs take Stet's store and sign-in on trust. Where they say that something
 
 These are only tested: working out today's date at the studio, the limits on dates, closed stages, invitations, the screens, the countdown, the totals, the wording of refusals, notices and mail, and that someone who is challenged is shown only their own days.
 
-The tests compare the app with a plain model, on one stage and on two, to the millisecond, in three time zones and across restarts. They try races, lost replies and crashes, and open data folders that earlier releases wrote. On the built server, they time the largest challenge and remove three years of holds on twelve stages.
+The tests compare the app with a plain model, on one stage and on two, to the millisecond, in three time zones and across restarts. They try races, lost replies and crashes, compare taps with clicks in Chromium, and open data folders that earlier releases wrote. On the built server, they time the largest challenge and remove three years of holds on twelve stages.
 
 ## Limits
 - The time to answer runs on while the server is down. So an outage that lasts past a deadline costs those ahead their days, even if they were never mailed and had no way to answer.

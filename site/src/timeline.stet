@@ -77,6 +77,7 @@ view StageName(stage: ListedStage) {
 view Lanes(row: StageRow, dates: List<Date>, today: Date, may_hold: Bool, on.pick: Run) {
   var pressed: Date? = none
   var pointed = today
+  var released: Run? = none
 
   live dragged = @pressed.map(start => {
     if start < @pointed {
@@ -86,8 +87,10 @@ view Lanes(row: StageRow, dates: List<Date>, today: Date, may_hold: Bool, on.pic
     }
   })
 
+  // The form opens at the click that follows. A finger's click goes to whatever is under it by then,
+  // so a form that opened any sooner would be pressed.
   fn finish_drag() {
-    if @dragged is some(run) { on.pick(run) }
+    @released = @dragged
     @pressed = none
   }
 
@@ -95,6 +98,7 @@ view Lanes(row: StageRow, dates: List<Date>, today: Date, may_hold: Bool, on.pic
     class="lanes"
     class.dragging={@pressed is not none}
     on.pointerup={finish_drag()}
+    on.click={if @released.take() is some(run) { on.pick(run) }}
     on.pointerleave={@pressed = none}
   >
     for i, date in dates key date {
