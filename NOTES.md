@@ -52,6 +52,7 @@
 - Days can be held from today until three years ahead, by the studio's time zone. A day that has passed can't be held, released, booked or canceled, except that a challenge for it still runs its course, as after an outage or a change of time zone.
 - A request for several days is refused whole if one of them can't be had. The form for a new hold leaves those days out first.
 - A producer who has two places on a day is told of that limit when they ask for another, even if the line is also full. The form marks such a day "Limit".
+- On My holds, on a hold's screen and in the forms, a day outside the studio's current year shows its year under its date.
 - A hold's screen opens with every day selected that can be acted on. Days that become available later don't join the selection by themselves.
 - A hold's screen offers a challenge on several stages if the production has days on another. That begins with this stage and its selected days, and a stage that's added begins with all of its days selected.
 - A hold gets the rank that's free when it arrives, which may be later than the one that the form showed.

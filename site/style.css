@@ -79,7 +79,7 @@ dialog.confirm p { white-space: pre-line }
   line-height: 1.3;
 }
 
-.tile small { color: inherit; font-size: 0.6875rem; font-weight: 400; white-space: nowrap }
+.tile small, .gap small { color: inherit; font-size: 0.6875rem; font-weight: 400; white-space: nowrap }
 .tile b { display: flex; align-items: center; gap: 0.1875rem; font-size: 0.8125rem }
 
 @media (width < 45rem) {

@@ -21,12 +21,14 @@ pub data Holding {
   has_other_stages: Bool,
   may_remove_all: Bool,
   answer_hours: Int,
+  this_year: Int,  // at the studio
   days: List<HeldDay>,
 }
 
 export query one(user: User, db: State, now: Now, production_id: Text, stage_id: Text) -> Holding {
   holder = access.visible_holder(db, user, production_id)
-  holding(db, user, holder, stage_id, upcoming_days(db, holder, studio.today(db, now)))
+  today = studio.today(db, now)
+  holding(db, user, holder, stage_id, upcoming_days(db, holder, today), today)
 }
 
 // Gives the soonest first.
@@ -37,7 +39,7 @@ export query mine(user: User, db: State, now: Now) -> List<Holding> {
     holder = access.own_holder(db, user.id, id)
     keys = upcoming_days(db, holder, today)
     for stage_id in Set.of(keys.map(key => key.0)) {
-      found.push(holding(db, user, holder, stage_id, keys))
+      found.push(holding(db, user, holder, stage_id, keys, today))
     }
   }
 
@@ -58,7 +60,14 @@ pub fn upcoming_days(db: State, holder: Holder, today: Date) -> List<(Text, Date
 }
 
 // `keys` has the production's upcoming days on every stage.
-fn holding(db: State, user: User, holder: Holder, stage_id: Str, keys: [(Text, Date)]) -> Holding {
+fn holding(
+  db: State,
+  user: User,
+  holder: Holder,
+  stage_id: Str,
+  keys: [(Text, Date)],
+  today: Date,
+) -> Holding {
   dates = keys.filter(key => key.0 == stage_id).map(key => key.1)
   Holding {
     production_id: holder.production_id,
@@ -71,6 +80,7 @@ fn holding(db: State, user: User, holder: Holder, stage_id: Str, keys: [(Text, D
     may_remove_all: access.is_manager(user)
       and keys.any(key => db.day(key.0, key.1).status is not :booked),
     answer_hours: db.settings.answer_hours,
+    this_year: today.year,
     days: dates.filter_map(date => {
       HeldDay { date, standing: try stretches.standing_of(db.day(stage_id, date), holder) }
     }),

@@ -1,4 +1,5 @@
-.tile { position: relative; min-height: 4rem; height: auto }
+/* The padding keeps the check mark clear of the date, even when a year makes the tile taller. */
+.tile { position: relative; min-height: 4rem; height: auto; padding-block: 0.9375rem }
 .tile:disabled { opacity: 1; cursor: default }
 .tile[aria-pressed=false]:enabled { background: none }
 

@@ -16,7 +16,7 @@ pub fn is_pickable(day: HeldDay, is_own: Bool) -> Bool {
 // A day is selected if it's in both `pickable` and `chosen`. Each press leaves only pickable days
 // in `chosen`, so a day that becomes pickable later doesn't join a selection that was made without
 // it.
-pub view DayPicker(days: List<HeldDay>, pickable: List<HeldDay>, edit chosen: List<Date>) {
+pub view DayPicker(days: List<HeldDay>, pickable: List<HeldDay>, this_year: Int, edit chosen: List<Date>) {
   live all = pickable.map(day => day.date)
   live firsts = pickable.filter(day => day.standing.rank == 1).map(day => day.date)
   var last_pressed: Date? = none
@@ -42,7 +42,7 @@ pub view DayPicker(days: List<HeldDay>, pickable: List<HeldDay>, edit chosen: Li
         </div>
       }
     </div>
-    <WeekGrid dates={days.map(day => day.date)}>
+    <WeekGrid dates={days.map(day => day.date)} this_year={this_year}>
       view tile(position) {
         day = days[position]
         <button
@@ -51,7 +51,7 @@ pub view DayPicker(days: List<HeldDay>, pickable: List<HeldDay>, edit chosen: Li
           aria-pressed={pickable.has(day) and @chosen.has(day.date)}
           on.click={toggle(day.date, event.shift)}
         >
-          <TileFace day={day}/>
+          <TileFace day={day} this_year={this_year}/>
         </button>
       }
     </WeekGrid>

@@ -1,5 +1,6 @@
 // How a standing looks, wherever it's shown. The colors are in style.css, under `.mark`.
 import icons { Icon }
+import time { Date }
 import ../../share/standing { Footing }
 import ../../share/wording
 import ../../src/holdings { HeldDay }
@@ -14,8 +15,14 @@ pub view FootingIcon(footing: Footing) {
   }
 }
 
-pub view TileFace(day: HeldDay) {
-  <small>"{wording.month_and_day(day.date)} "</small>
+// A year has a line of its own, since a phone's tile has no room for it beside the day.
+pub view DayName(date: Date, this_year: Int) {
+  <small>"{wording.month_and_day(date)} "</small>
+  if date.year != this_year { <small>"{date.year} "</small> }
+}
+
+pub view TileFace(day: HeldDay, this_year: Int) {
+  <DayName date={day.date} this_year={this_year}/>
   <b><FootingIcon footing={day.standing.footing}/>{day.standing.label()}</b>
   if day.standing.footing is :challenged | :challenging {
     <span class="sr-only">", {day.standing.footing.name}"</span>

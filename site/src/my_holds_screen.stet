@@ -69,7 +69,7 @@ view HoldingCard(holding: Holding) {
     <div class="strip">
       for day in holding.days {
         <div class="mark tile rank-{day.standing.rank} is-{day.standing.footing.name}">
-          <TileFace day={day}/>
+          <TileFace day={day} this_year={holding.this_year}/>
         </div>
       }
     </div>

@@ -10,6 +10,7 @@ import ../../src/offers { DayOffer }
 import ../../src/productions { OwnProduction }
 import ../../src/stages { ListedStage }
 import ./layout { Field }
+import ./marks { DayName }
 import ./production_dialogs { NewProductionForm }
 import ./week_grid { WeekGrid }
 
@@ -20,13 +21,14 @@ pub view PlaceDialog(
   sketch: Sketch,
   mine: List<OwnProduction>,
   open_stages: List<ListedStage>,
+  this_year: Int,
   on.close,
 ) {
   <dialog.Dialog class="place" aria-label="New hold" on.close={on.close()}>
     if mine.is_empty() {
       <NewProductionForm on.add={} on.cancel={on.close()}/>
     } else {
-      <PlaceForm sketch={sketch} mine={mine} open_stages={open_stages} on.close={on.close()}/>
+      <PlaceForm sketch={sketch} mine={mine} open_stages={open_stages} this_year={this_year} on.close={on.close()}/>
     }
   </dialog.Dialog>
 }
@@ -35,6 +37,7 @@ view PlaceForm(
   sketch: Sketch,
   mine: List<OwnProduction>,
   open_stages: List<ListedStage>,
+  this_year: Int,
   on.close,
 ) {
   var production_id: Text = mine.last()?.id else ""
@@ -69,7 +72,7 @@ view PlaceForm(
     </div>
     <label><input type="checkbox" checked={edit @skips_weekends}/> "Leave out weekends"</label>
     if @choice is some(choice) {
-      <Preview choice={choice} on.close={on.close()}/>
+      <Preview choice={choice} this_year={this_year} on.close={on.close()}/>
     } else {
       <p class="alert" role="status">"Choose at least one day, and at most three years."</p>
       <footer><button on.click={on.close()}>"Cancel"</button></footer>
@@ -83,7 +86,7 @@ fn dates_between(first: Date?, last: Date?, skips_weekends: Bool) -> Dates? {
   Dates.of(run.dates().filter(date => not skips_weekends or date.weekday() <= 5))
 }
 
-view Preview(choice: Choice, on.close) {
+view Preview(choice: Choice, this_year: Int, on.close) {
   live answer = Server.offers.for_days(choice)
   live free_dates = (@answer else []).filter(it => it.offer is :rank(_)).map(it => it.date)
 
@@ -98,8 +101,8 @@ view Preview(choice: Choice, on.close) {
     <p class="alert warning" role="status">{refusal.message}</p>
   } else if @answer is some(days) {
     <div class="offers">
-      <WeekGrid dates={days.map(it => it.date)}>
-        view tile(position) { <OfferTile day={days[position]}/> }
+      <WeekGrid dates={days.map(it => it.date)} this_year={this_year}>
+        view tile(position) { <OfferTile day={days[position]} this_year={this_year}/> }
       </WeekGrid>
     </div>
     if @free_dates.size < days.size {
@@ -121,11 +124,11 @@ view Preview(choice: Choice, on.close) {
   </footer>
 }
 
-view OfferTile(day: DayOffer) {
+view OfferTile(day: DayOffer, this_year: Int) {
   live rank = if day.offer is :rank(offered) { offered } else { 0 }
 
   <div class="mark tile rank-{@rank}" class.rival={@rank == 0}>
-    <small>"{wording.month_and_day(day.date)} "</small>
+    <DayName date={day.date} this_year={this_year}/>
     <b>
       match day.offer {
         :rank(offered) => "{wording.ordinal(offered)}"

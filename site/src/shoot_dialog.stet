@@ -78,6 +78,7 @@ view ShootForm(from: Holding, chosen: List<Date>, held: List<Holding>, on.close)
               <DayPicker
                 days={days_on(held, pick.stage_id)}
                 pickable={pickable_on(held, pick.stage_id)}
+                this_year={from.this_year}
                 chosen={edit @picks[i].chosen}
               />
             </div>

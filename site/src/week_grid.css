@@ -4,10 +4,10 @@
 
 .gap {
   display: grid;
-  place-items: center;
+  place-content: center;
+  justify-items: center;
   border-radius: 6px;
   background: color-mix(in srgb, var(--foreground) 3%, transparent);
   color: color-mix(in srgb, var(--muted-foreground) 70%, transparent);
-  font-size: 0.6875rem;
-  white-space: nowrap;
+  line-height: 1.3;
 }

@@ -1,10 +1,10 @@
 // Lays days out as a wall calendar does, leaving out the weeks that have none of them.
 import locale
 import time { Date }
-import ../../share/wording
+import ./marks { DayName }
 
 // `tile` draws one day, and is given its position in `dates`, which have to be in order.
-pub view WeekGrid(dates: List<Date>, tile: view(Size)) {
+pub view WeekGrid(dates: List<Date>, this_year: Int, tile: view(Size)) {
   live mondays = Set.of(dates.map(date => date.monday())).keys()
 
   <div class="week-grid">
@@ -17,7 +17,7 @@ pub view WeekGrid(dates: List<Date>, tile: view(Size)) {
           if dates.find(date) is some(position) {
             tile(position)
           } else {
-            <span class="gap" aria-hidden="true">{wording.month_and_day(date)}</span>
+            <span class="gap" aria-hidden="true"><DayName date={date} this_year={this_year}/></span>
           }
         }
       </div>
