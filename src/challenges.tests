@@ -159,6 +159,25 @@ test "new house rules apply to the next challenge, and not to one that's open" {
   })
 }
 
+// ## Days that are too near
+
+test "a challenge that's too near is told the last day that is, whichever days it chose" {
+  play(() => {
+    Cast { manager, ann, bo, .. } = cast()
+    for producer in [ann, copy bo] { producer.hold(2, 12) }
+    (answer_hours, cutoff): (state.AnswerHours, Int) = each((48, 3), (168, 8))
+    rules = HouseRules { zone_name: "UTC", answer_hours }
+    _ = manager.send(Server.studio.update(Edit.of(manager.send(Server.studio.settings()), rules)))
+    for (first, last) in [(2, 2), (3, 3), (2, 12)] {
+      expect bo.challenge(first, last) fails e
+        and e.message
+          == "Those ahead get {answer_hours} hours to answer, so you can only challenge for days after Mar {cutoff}, 2027."
+    }
+
+    _ = bo.challenge(cutoff + 1, 12)
+  })
+}
+
 // ## One producer on both sides
 
 test "a challenge can't include a day on which the producer's other production is ahead" {
