@@ -3,8 +3,10 @@ import test_tabs
 import server/scenarios { kill, start, wait }
 import ./activity
 import ./challenge_cards
+import ./day { holder }
 import ./main { play }
-import ./scenes { Cast, cast, lined_up, producing }
+import ./model { first_midnight }
+import ./scenes { Cast, cast, lined_up, march, producing }
 import ./studio { HouseRules }
 
 with scenarios
@@ -176,6 +178,36 @@ test "a challenge that's too near is told the last day that is, whichever days i
 
     _ = bo.challenge(cutoff + 1, 12)
   })
+}
+
+fn too_near(db: State, date: Date, deadline: Moment) -> Text? {
+  check_ends_in_time(db, Hold.of(holder("bo"), [("1", date)]), deadline) catch refusal {
+    return "{refusal}"
+  }
+
+  none
+}
+
+// Havana's clocks skip the midnight that begins March 14, and Santiago's go back at April 4's.
+test "every day up to a refusal's cutoff is refused, and the next isn't, whenever the deadline is" {
+  set_time_limit(5m)
+  var db = state.empty()
+  db.settings.zone_name =
+    each("UTC", "Asia/Tokyo", "Pacific/Honolulu", "America/Havana", "America/Santiago")
+  around = each(13, 34)
+  days =
+    (march(1).plus_days(around - 3) else never).through(march(1).plus_days(around + 3) else never)
+  for hour in -24..=24 {
+    for nudge in [-1ms, 0ms, 1ms] {
+      deadline = first_midnight + 24h * around + 1h * hour + nudge
+      refusals = days.map(date => too_near(db, date, deadline))
+      accepted = refusals.find_where(it => it is none) else never
+      expect accepted > 0 and refusals[accepted..].all(it => it is none)
+      for refusal in refusals[..accepted] {
+        expect (refusal else never).contains("days after {wording.full_date(days[accepted - 1])}.")
+      }
+    }
+  }
 }
 
 // ## One producer on both sides
