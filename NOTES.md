@@ -57,7 +57,7 @@
 - A hold's screen offers a challenge on several stages if the production has days on another. That begins with this stage and its selected days, and a stage that's added begins with all of its days selected.
 - A hold gets the rank that's free when it arrives, which may be later than the one that the form showed.
 - Those ahead get 48 hours to answer, unless a manager sets another time, from 1 to 168 hours.
-- A challenge's deadline has to come by the start of its earliest day on any stage, so days that are very near can't be challenged for.
+- A challenge's deadline has to come by the start of its earliest day on any stage, so days that are very near can't be challenged for. The refusal gives the last day that's too near, whichever days were chosen.
 - A challenge's days may differ by stage. It can include a stage where the challenger is first, so long as someone is ahead on some chosen day. It can't name a stage twice.
 - A refusal names the day that's in the way, and its stage too if there are several. Nobody else hears of it.
 - A challenge or a confirmation that's refused for the producer's own productions names each one that's ahead, with its days, and says to release those first. A challenge of that kind that's already open runs on.

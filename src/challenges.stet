@@ -2,6 +2,7 @@
 import calls
 import error
 import time { Date }
+import zone { Zone }
 import server/backend { Staff, Tx, User }
 import ../share/limits { max_stages }
 import ../share/named_days { NamedDays }
@@ -74,10 +75,17 @@ fn check_ends_in_time(db: State, hold: Hold, deadline: Moment) {
   too_soon = hold.keys().filter(key => studio_zone.start_of_day(key.1) < deadline)
   if too_soon.max_by(key => key.1) is some(last) {
     hours = db.settings.answer_hours.with_noun("hour", "hours")
+    cutoff = last_day_begun_before(studio_zone, deadline)
     fail calls.invalid(
-      "{stages.blame(db, hold, last)}Those ahead get {hours} to answer, so you can only challenge for days after {wording.full_date(last.1)}."
+      "{stages.blame(db, hold, last)}Those ahead get {hours} to answer, so you can only challenge for days after {wording.full_date(cutoff)}."
     )
   }
+}
+
+fn last_day_begun_before(studio_zone: Zone, moment: Moment) -> Date {
+  date = studio_zone.to_local(moment).date
+  if studio_zone.start_of_day(date) < moment { return date }
+  date.plus_days(-1) else panic("no deadline is on the calendar's first day")
 }
 
 // Whether it's the user's production, it's ahead of that challenge, and the deadline hasn't come.
