@@ -1,7 +1,7 @@
 # Notes
 
 ## Open questions
-- **What should "Remove all holds" do when one of those days is under an open challenge?** The ticket doesn't say. Removing such a hold could decide the challenge, which the rules below forbid, and skipping it would leave the job half done. So the whole request is refused, and the manager calls the challenge off first. Should the button call it off by itself, at least when the production is the challenger?
+None.
 
 ## Rules that always hold
 
@@ -72,7 +72,7 @@
 - A manager is offered it on the production's screen for any stage, whatever is selected there, so long as there's a hold to remove on some stage. With none, a request is refused.
 - Its question names the production, lists each stage with its days, and says that firm bookings stay. It acts on the holds as they stand when the manager accepts, and then says how many days were removed.
 - The question closes by itself if the last hold goes while it's open.
-- The removal is refused whole if any of those days is under a challenge, whether the production is the challenger, is ahead of it or is behind it.
+- The removal is refused whole if any of those days is under a challenge, whether the production is the challenger, is ahead of it or is behind it. It never calls a challenge off, even the production's own.
 - A closed stage takes no new holds. Those that it has can still be booked and challenged.
 - A production can be renamed, but not removed.
 - Two producers may use the same title. One producer's productions line up like any others, and one may challenge while another is behind it.
