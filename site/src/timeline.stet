@@ -96,6 +96,7 @@ view Lanes(row: StageRow, dates: List<Date>, today: Date, may_hold: Bool, on.pic
 
   <div
     class="lanes"
+    role="presentation"
     class.dragging={@pressed is not none}
     on.pointerup={finish_drag()}
     on.click={if @released.take() is some(run) { on.pick(run) }}
