@@ -39,8 +39,7 @@ Reminders is jobs.Queue {
 
 // Call this in the change that enables a producer, so that a crash can't lose their mail.
 pub fn catch_up(db: State, edit tx: Tx, producer_id: Str) {
-  // Mail that's still queued would repeat a challenge, or tell them something else that they
-  // missed.
+  // Mail that's still queued would repeat a challenge, or bring other news that they missed.
   Outbox {}.remove_for(edit tx, producer_id)
   Reminders {}.remove_for(edit tx, producer_id)
   for challenge_id in db.challenges.all_with_key(it => it.producer, producer_id).keys() {
@@ -69,18 +68,16 @@ fn yet_to_answer(db: State, id: Str, now: Moment) -> List<Holder> {
 pub fn send_notices() {
   (mailer, site_url) = (mail_settings.mailer(), mail_settings.site_url()) catch _ { return }
   Outbox {}.run_calls(database, :one_peer, job => {
-    db = database.state()
-    notice = db.notices.get((job.value.producer_id, job.value.id)) else return
-    send(mailer, site_url, notice.hold, letter(db, notice.hold, notice.what))
+    notice = database.state().notices.get((job.value.producer_id, job.value.id)) else return
+    send(mailer, site_url, notice.hold, notice.what)
   })
 }
 
 pub fn send_reminders() {
   (mailer, site_url) = (mail_settings.mailer(), mail_settings.site_url()) catch _ { return }
   Reminders {}.run_calls(database, :one_peer, job => {
-    db = database.state()
-    hold = days_to_name(db, job.value)
-    send(mailer, site_url, hold, letter(db, hold, :challenged))
+    hold = days_to_name(database.state(), job.value)
+    send(mailer, site_url, hold, :challenged)
   })
 }
 
@@ -100,12 +97,12 @@ fn days_to_name(db: State, reminder: Reminder) -> Hold {
   if owed.is_empty() { asked } else { Hold.of(holder, owed) }
 }
 
-fn send(mailer: Mailer, site_url: Href, hold: Hold, take written: Letter) {
+fn send(mailer: Mailer, site_url: Href, hold: Hold, what: Happening) {
   member = database.members().get(hold.holder.producer_id) else return
   if member.disabled { return }
   address =
     smtp.Address.parse_international(member.name) else fail jobs.give_up(error.other("bad address"))
-  Letter { subject, text } = take written
+  Letter { subject, text } = letter(database.state(), hold, what)
 
   // A challenge's card is on the page of each of its stages, so the first will do.
   link: Href = "{site_url}/holds/{hold.holder.production_id}/{hold.stages[0].stage_id}"
