@@ -36,7 +36,13 @@ view CalendarScreen(edit from: Date? = none) at "/" in Shell {
     }
   </header>
   if @is_producer and @sketch is some(sketch) {
-    <PlaceDialog sketch={sketch} mine={@mine} open_stages={@open_stages} this_year={@weeks.today.year} on.close={@sketch = none}/>
+    <PlaceDialog
+      sketch={sketch}
+      mine={@mine}
+      open_stages={@open_stages}
+      this_year={@weeks.today.year}
+      on.close={@sketch = none}
+    />
   }
   if @weeks.rows.is_empty() {
     <Empty title="No stages yet">

@@ -16,7 +16,12 @@ pub fn is_pickable(day: HeldDay, is_own: Bool) -> Bool {
 // A day is selected if it's in both `pickable` and `chosen`. Each press leaves only pickable days
 // in `chosen`, so a day that becomes pickable later doesn't join a selection that was made without
 // it.
-pub view DayPicker(days: List<HeldDay>, pickable: List<HeldDay>, this_year: Int, edit chosen: List<Date>) {
+pub view DayPicker(
+  days: List<HeldDay>,
+  pickable: List<HeldDay>,
+  this_year: Int,
+  edit chosen: List<Date>,
+) {
   live all = pickable.map(day => day.date)
   live firsts = pickable.filter(day => day.standing.rank == 1).map(day => day.date)
   var last_pressed: Date? = none

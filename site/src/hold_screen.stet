@@ -48,7 +48,12 @@ view HeldDays(holding: Holding) {
   var is_adding_stages = false
 
   <div class="columns">
-    <DayPicker days={holding.days} pickable={@pickable} this_year={holding.this_year} chosen={edit @chosen}/>
+    <DayPicker
+      days={holding.days}
+      pickable={@pickable}
+      this_year={holding.this_year}
+      chosen={edit @chosen}
+    />
     <aside class="card stack" aria-label="Selected days">
       if Dates.of(@picked.map(day => day.date)) is some(dates) {
         choice = Choice { production_id: holding.production_id, stage_id: holding.stage_id, dates }

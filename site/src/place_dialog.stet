@@ -28,7 +28,13 @@ pub view PlaceDialog(
     if mine.is_empty() {
       <NewProductionForm on.add={} on.cancel={on.close()}/>
     } else {
-      <PlaceForm sketch={sketch} mine={mine} open_stages={open_stages} this_year={this_year} on.close={on.close()}/>
+      <PlaceForm
+        sketch={sketch}
+        mine={mine}
+        open_stages={open_stages}
+        this_year={this_year}
+        on.close={on.close()}
+      />
     }
   </dialog.Dialog>
 }

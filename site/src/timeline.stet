@@ -87,8 +87,8 @@ view Lanes(row: StageRow, dates: List<Date>, today: Date, may_hold: Bool, on.pic
     }
   })
 
-  // The form opens at the click that follows. A finger's click goes to whatever is under it by then,
-  // so a form that opened any sooner would be pressed.
+  // The form opens at the click that follows. A finger's click goes to whatever is under it by
+  // then, so a form that opened any sooner would be pressed.
   fn finish_drag() {
     @released = @dragged
     @pressed = none
