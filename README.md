@@ -48,7 +48,7 @@ These rules leave three things out:
 | Removing all holds takes just those | The production leaves every line from today on, on every stage, and no other day changes. No booking is made or canceled, and no other production loses its place or moves back. A manager's request is refused if there's nothing to remove or one of those days is under a challenge, and otherwise it's accepted | That only a manager can ask, and that a crash leaves all or nothing. The count of days, the question's list, and when the button is offered |
 | Nobody becomes a manager with days to come | A promotion is refused while a production of theirs is in line or booked from today on, or has a part in an open challenge. No other code changes a role, and the server checks the rule on every change | That any other promotion is accepted |
 | Disabling a producer calls off their challenges | A request to disable someone, if it's accepted, calls off each open challenge of theirs whose deadline hasn't come, and changes no other. A request to enable them changes none. No other code disables an account | That the account is then disabled, so that they can't challenge again. The warning to the manager |
-| An enabled producer is mailed what they can still answer | The list of who has yet to answer a challenge has just those who are ahead on one of its days, and is empty once it has ended or its deadline has come. Only one request enables an account, and that changes no challenge or deadline | Finding the producer's challenges, and sending one mail for each of their productions on that list, even after a crash. The days that it names, and that nothing else is sent |
+| An enabled producer is mailed what they can still answer | The list of who has yet to answer a challenge has just those who are ahead on one of its days, and is empty once it has ended or its deadline has come. A request to enable someone changes no challenge or deadline, and no other code enables an account | Finding the producer's challenges, and sending one mail for each of their productions on that list, even after a crash. The days that it names, and that nothing else is sent |
 | Producers never see the name of a rival production or of its producer | Looking up a title or a name gives a producer the same answer whatever their rivals are called. There's no other way to read one, and only the code that's listed in src/main.stet looks one up. None of that code saves a copy where a rival could read it | That no whole reply or mail gives away a title, a name or an email address. That no other request saves a copy that it got from the browser or from a listed query |
 
 ### What no proof covers
