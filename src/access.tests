@@ -46,7 +46,7 @@ test "only a manager can tell what a producer's email address is" with scenarios
 test "a rival can't tell what a production is called" with scenarios {
   set_time_limit(5m)
   two_worlds.run(play, worlds => {
-    Cast { ann, bo, .. } = cast()
+    Cast { ann, bo, .. } = cast(stages: 2)
     renaming_to_dune = Server.productions.rename(ann.production_id, Edit.of("Night Train", "Dune"))
     renaming_to_rivals =
       Server.productions.rename(ann.production_id, Edit.of("Night Train", "Red Harvest"))
@@ -73,10 +73,10 @@ test "a rival can't tell who is producing it" with scenarios {
     )
 
     anonymous().send(Server.reset.set_password(mailed_code("ann", since), "a-password"))
-    stage_id = add_stage(manager, "Stage 1")
+    stage_ids = ["Stage 1", "Stage 2"].map(name => add_stage(manager, name))
     compete(
-      producing(signed_in("ann"), "Night Train", stage_id),
-      producing(bo, "Red Harvest", stage_id),
+      producing(signed_in("ann"), "Night Train", stage_ids),
+      producing(bo, "Red Harvest", stage_ids),
     )
   })
 }
@@ -92,8 +92,7 @@ fn compete(ann: Producer, bo: Producer) {
   ann.confirm(bo.challenge(10, 10))
   bo.give_way(ann.challenge(15, 15))
   _ = (bo.challenge(11, 11), ann.challenge(16, 16))
-  elsewhere = add_stage(signed_in("manager"), "Stage 2")
-  (anns, bos) = (ann.on_each([ann.stage_id, elsewhere]), bo.on_each([bo.stage_id, elsewhere]))
+  (anns, bos) = (ann.on_each([1, 2]), bo.on_each([1, 2]))
   for it in anns + bos { it.hold(20, 20) }
   for it in bos + anns { it.hold(21, 21) }
   _ = bo.challenge_for(bos.map(it => it.days(20, 20)))
@@ -108,7 +107,7 @@ fn set_up_users(name: Str) -> Customer {
   expect signed_out.post("/_calls/sign_out", "").status() == 204
   (leaver, leaver_id) = invited("left-{name}", :manager)
   manager.send(Server.people.set_role(invited("new-{name}").1, :manager))
-  film = producing(producer, "Untitled {name}", add_stage(manager, "Stage {name.size}"))
+  film = producing(producer, "Untitled {name}", [add_stage(manager, "Stage {name.size}")])
   renaming = Edit<Title>.of("Untitled {name}", "The {name}")
   _ = producer.send(Server.productions.rename(film.production_id, renaming))
   _ = producer.send(Server.offers.for_days(film.days(8, 12)))
@@ -118,7 +117,7 @@ fn set_up_users(name: Str) -> Customer {
   manager.send(Server.holds.cancel_booking(film.days(10, 10)))
   manager.send(Server.holds.remove(film.days(11, 11)))
 
-  rival = producing(joined("rival-{name}"), "Against {name}", film.stage_id)
+  rival = producing(joined("rival-{name}"), "Against {name}", film.stage_ids)
   film.hold(20, 21)
   rival.hold(20, 23)
   film.hold(22, 23)
@@ -127,10 +126,8 @@ fn set_up_users(name: Str) -> Customer {
   manager.send(Server.challenges.call_off(film.challenge(22, 22)))
   _ = film.challenge(23, 23)
 
-  (shelved, unfunded) = (
-    producing(producer, "Shelved {name}", film.stage_id),
-    producing(producer, "Unfunded {name}", film.stage_id),
-  )
+  (shelved, unfunded) =
+    (film.also_producing("Shelved {name}"), film.also_producing("Unfunded {name}"))
 
   for it in [copy shelved, unfunded] { it.hold(25, 26) }
   _ = manager.send(Server.holds.remove_all(shelved.production_id))

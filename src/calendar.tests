@@ -36,11 +36,11 @@ test "a producer sees their rank on each day, and only that rivals are there"
 test "the manager sees every hold and booking by name, each on its own stage"
     with scenarios, test_tabs {
   play(() => {
-    Cast { manager, ann, bo, cy } = cast()
+    Cast { manager, ann, bo, cy } = cast(stages: 2)
     ann.hold(8, 9)
     ann.hold(11, 11)
     bo.hold(8, 9)
-    elsewhere = producing(cy.client, "Low Tide", add_stage(manager, "Stage 2"))
+    elsewhere = cy.on(2).also_producing("Low Tide")
     elsewhere.hold(8, 9)
     elsewhere.book(8, 9)
 
@@ -63,7 +63,7 @@ test "the manager can read the whole title on a bar of one or two days" with sce
     cy.hold(11, 12)
     cy.book(11, 11)
     long = "The Extraordinarily Long Goodbye, Part Two"
-    producing(cy.client, long, cy.stage_id).hold(15, 16)
+    cy.also_producing(long).hold(15, 16)
 
     tab = manager.open_tab("/")
     tab.resize(each(1280, 360), 800)

@@ -6,7 +6,7 @@ import ./challenge_cards
 import ./day { holder }
 import ./main { play }
 import ./model { first_midnight }
-import ./scenes { Cast, cast, lined_up, march, producing }
+import ./scenes { Cast, cast, lined_up, march }
 import ./studio { HouseRules }
 
 with scenarios
@@ -215,7 +215,7 @@ test "every day up to a refusal's cutoff is refused, and the next isn't, wheneve
 test "a challenge can't include a day on which the producer's other production is ahead" {
   play(() => {
     Cast { ann, bo, .. } = cast()
-    day_shift = producing(ann.client, "Day Shift", ann.stage_id)
+    day_shift = ann.also_producing("Day Shift")
     bo.hold(9, 21)
     ann.hold(22, 22)
     day_shift.hold(9, 22)
@@ -232,7 +232,7 @@ test "a challenge can't include a day on which the producer's other production i
 test "a production may challenge while its producer's other one is behind it, but not ahead" {
   play(() => {
     Cast { ann, bo, .. } = cast()
-    day_shift = producing(ann.client, "Day Shift", ann.stage_id)
+    day_shift = ann.also_producing("Day Shift")
     ann.hold(9, 9)
     bo.hold(10, 10)
     day_shift.hold(9, 10)
@@ -246,7 +246,7 @@ test "a production may challenge while its producer's other one is behind it, bu
 test "a challenge isn't taken over from behind the producer's other production" {
   play(() => {
     Cast { manager, ann, bo, cy } = cast()
-    day_shift = producing(ann.client, "Day Shift", ann.stage_id)
+    day_shift = ann.also_producing("Day Shift")
     bo.hold(9, 9)
     ann.hold(10, 10)
     day_shift.hold(9, 10)
@@ -272,10 +272,7 @@ test "the refusal names each of the producer's productions that's ahead, and no 
     with test_tabs {
   play(() => {
     Cast { ann, bo, .. } = cast()
-    (day_shift, pilot) = (
-      producing(ann.client, "Day Shift", ann.stage_id),
-      producing(ann.client, "Pilot", ann.stage_id),
-    )
+    (day_shift, pilot) = (ann.also_producing("Day Shift"), ann.also_producing("Pilot"))
     bo.hold(9, 9)
     ann.hold(9, 10)
     pilot.hold(11, 12)

@@ -7,7 +7,7 @@ import ./challenges
 import ./main { play }
 import ./notices { told }
 import ./people { id_of }
-import ./scenes { Cast, Lot, Producer, cast, lined_up, lot }
+import ./scenes { Cast, Producer, cast, lined_up }
 
 with scenarios
 
@@ -59,13 +59,13 @@ test "a producer who was challenged while disabled is mailed once they're enable
 
 test "they're mailed only the challenges that they can still answer" {
   play(() => {
-    Lot { manager, ann, bo, cy } = lot()
-    for it in [ann[0], bo[0]] { it.hold(9, 12) }
-    for it in [ann[1], cy[1]] { it.hold(16, 16) }
+    Cast { manager, ann, bo, cy } = cast(stages: 3)
+    for it in [ann, bo] { it.hold(9, 12) }
+    for it in [ann.on(2), cy.on(2)] { it.hold(16, 16) }
     since = checkpoint()
     set_disabled("ann", true)
-    _ = bo[0].challenge(9, 12)
-    manager.send(Server.challenges.call_off(cy[1].challenge(16, 16)))
+    _ = bo.challenge(9, 12)
+    manager.send(Server.challenges.call_off(cy.on(2).challenge(16, 16)))
 
     is_in_time = each(true, false)
     wait(if is_in_time { 24h } else { 48h + 5m })
@@ -73,7 +73,7 @@ test "they're mailed only the challenges that they can still answer" {
     wait(1m)
     expect mail_to("ann", since)
       == if is_in_time { [challenge_mail("Stage 1: Mar 9–12, 2027")] } else { [] }
-    expect bo[0].ranks(9, 12) == if is_in_time { "2222" } else { "BBBB" }
+    expect bo.ranks(9, 12) == if is_in_time { "2222" } else { "BBBB" }
   })
 }
 

@@ -4,7 +4,7 @@ import ./challenge_cards
 import ./challenges
 import ./holds
 import ./main { play }
-import ./scenes { Cast, Producer, add_stage, cast, lined_up, producing, shoot_of }
+import ./scenes { Cast, Producer, add_stage, cast, lined_up, shoot_of }
 
 with scenarios
 
@@ -75,7 +75,7 @@ test "each production lists only its own days" with test_tabs {
   play(() => {
     Cast { ann, .. } = cast()
     ann.hold(8, 8)
-    producing(ann.client, "Low Tide", ann.stage_id).hold(8, 9)
+    ann.also_producing("Low Tide").hold(8, 9)
     expect ann.client.open_tab("/holds").texts(css("main h2, .tile"))
       == ["Night Train", "Mar 8 1st", "Low Tide", "Mar 8 2nd", "Mar 9 1st"]
   })

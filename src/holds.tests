@@ -1,7 +1,7 @@
 import test_tabs
 import server/scenarios { anonymous, wait }
 import ./main { play }
-import ./scenes { Cast, Producer, cast, march, producing }
+import ./scenes { Cast, Producer, cast, march }
 
 with scenarios
 
@@ -9,7 +9,7 @@ test "a hold that can't have one of its days gets none of them" {
   play(() => {
     Cast { ann, bo, cy, .. } = cast()
     for producer in [copy ann, bo, cy] { producer.hold(10, 10) }
-    sequel = producing(ann.client, "Night Train II", ann.stage_id)
+    sequel = ann.also_producing("Night Train II")
     expect sequel.hold(8, 12) fails e and e.message == "Mar 10, 2027 already has three holds."
     sequel.hold(8, 9)
     expect sequel.hold(9, 9) fails e and e.message == "This production already holds Mar 9, 2027."

@@ -2,7 +2,7 @@ import test_tabs { css }
 import server/scenarios { wait }
 import ./account { joined }
 import ./main { play }
-import ./scenes { Cast, cast, producing }
+import ./scenes { Cast, cast }
 
 with scenarios
 
@@ -13,7 +13,7 @@ test "a producer sees the rank that each day would get, and holds those that are
     ann.hold(9, 11)
     ann.book(11, 11)
     bo.hold(10, 10)
-    producing(bo.client, "Low Tide", bo.stage_id).hold(10, 10)
+    bo.also_producing("Low Tide").hold(10, 10)
     cy.hold(12, 12)
 
     tab = cy.client.open_tab("/")

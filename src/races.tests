@@ -6,7 +6,7 @@ import ./holds
 import ./main { play }
 import ./notices { told }
 import ./scenes {
-  Cast, Lot, Producer, cast, lined_up, lot, producing, shoot_of, the_shoot, the_slate,
+  Cast, ann_with_holds_and_a_booking, cast, challenge_waiting_on_cy, lined_up, shoot_of,
 }
 
 with scenarios
@@ -14,7 +14,7 @@ with scenarios
 test "five productions race for the same days, and three get ranks one to three" {
   play(() => {
     Cast { ann, bo, cy, .. } = cast()
-    sequels = [copy ann, copy bo].map(it => producing(it.client, "The sequel", it.stage_id))
+    sequels = [copy ann, copy bo].map(it => it.also_producing("The sequel"))
     racers = sequels + [ann, bo, cy]
     replies = simulate(only: [], () => {
       tasks.map_index(
@@ -83,9 +83,9 @@ test "the last release books all of the days or none, even if the server crashes
 
 test "of two challenges that share one stage, one is made whole and the other not at all" {
   play(() => {
-    Lot { ann, bo, cy, .. } = lot()
-    for it in ann + bo[..2] + cy[1..] { it.hold(9, 9) }
-    racers: List<List<Producer>> = [bo[..2], cy[1..]]
+    Cast { ann, bo, cy, .. } = cast(stages: 3)
+    for it in ann.on_each([1, 2, 3]) + bo.on_each([1, 2]) + cy.on_each([2, 3]) { it.hold(9, 9) }
+    racers = [bo.on_each([1, 2]), cy.on_each([2, 3])]
     replies = simulate(only: [], () => {
       tasks.map_index(2, i => {
         racers[i][0].client.post_call(
@@ -96,27 +96,27 @@ test "of two challenges that share one stage, one is made whole and the other no
 
     wait(49h)
     expect replies.count(reply => reply.status() == 200) == 1
-    expect [ann, bo, cy].map(who => who.map(it => it.ranks(9, 9)).join(""))
+    expect [ann, bo, cy].map(who => who.ranks_by_stage(9, 9).join(""))
       == if replies[0].status() == 200 { ["--1", "BB-", "--2"] } else { ["1--", "2--", "-BB"] }
   })
 }
 
 test "if one stage is released as another is booked, the challenger gets nothing" {
   play(() => {
-    Lot { ann, bo, cy, .. } = lot()
-    for it in [bo[0], cy[1]] + ann { it.hold(9, 9) }
-    id = ann[0].challenge_for(ann.map(it => it.days(9, 9)))
+    Cast { ann, bo, cy, .. } = cast(stages: 3)
+    for it in [bo, cy.on(2)] + ann.on_each([1, 2, 3]) { it.hold(9, 9) }
+    id = ann.challenge_for(ann.on_each([1, 2, 3]).map(it => it.days(9, 9)))
     releaser = each(0, 1)
     replies = simulate(only: [], () => {
       tasks.map_index(2, i => if i == releaser {
-        bo[0].client.post_call(Server.challenges.release(id, bo[0].production_id))
+        bo.client.post_call(Server.challenges.release(id, bo.production_id))
       } else {
-        cy[1].client.post_call(Server.holds.book(cy[1].days(9, 9)))
+        cy.client.post_call(Server.holds.book(cy.on(2).days(9, 9)))
       })
     })
 
     wait(49h)
-    expect ann.map(it => it.ranks(9, 9)).join("")
+    expect ann.ranks_by_stage(9, 9).join("")
       == if replies[releaser].status() == 200 { "1-1" } else { "2-1" }
   })
 }
@@ -124,15 +124,15 @@ test "if one stage is released as another is booked, the challenger gets nothing
 test "the last release books every stage or none, even if the server crashes" {
   set_time_limit(5m)
   play(() => {
-    (Lot { ann, cy, .. }, id) = the_shoot()
-    same_call = cy[1].client.with_header("idempotency-key", "last-release")
-    releasing = Server.challenges.release(id, cy[1].production_id)
+    (Cast { ann, cy, .. }, id) = challenge_waiting_on_cy()
+    same_call = cy.client.with_header("idempotency-key", "last-release")
+    releasing = Server.challenges.release(id, cy.production_id)
     _ = simulate(() => same_call.post_call(releasing))
-    expect ann.map(it => it.ranks(9, 15)).join(" ") is "1111--- --22222 ------1"
+    expect ann.ranks_by_stage(9, 15).join(" ") is "1111--- --22222 ------1"
       | "BBBB--- --BBBBB ------B"
 
     _ = same_call.send(releasing)
-    expect ann.map(it => it.ranks(9, 15)).join(" ") == "BBBB--- --BBBBB ------B"
+    expect ann.ranks_by_stage(9, 15).join(" ") == "BBBB--- --BBBBB ------B"
   })
 }
 
@@ -140,38 +140,38 @@ test "the last release books every stage or none, even if the server crashes" {
 
 test "a booking that races with the removal either stays, or is refused" {
   play(() => {
-    slate = the_slate()
-    Lot { manager, ann, .. } = slate
+    everyone = ann_with_holds_and_a_booking()
+    Cast { manager, ann, .. } = everyone
     booker = each(0, 1)
     replies = simulate(only: [], () => {
       tasks.map_index(2, i => if i == booker {
-        ann[1].client.post_call(Server.holds.book(ann[1].days(11, 12)))
+        ann.client.post_call(Server.holds.book(ann.on(2).days(11, 12)))
       } else {
-        manager.post_call(Server.holds.remove_all(ann[0].production_id))
+        manager.post_call(Server.holds.remove_all(ann.production_id))
       })
     })
 
     is_booked = replies[booker].status() == 200
-    expect slate.ranks_of(ann)
+    expect everyone.ranks_of(ann)
       == ["------------", if is_booked { "--BB--------" } else { "------------" }, "-----------B"]
-    expect slate.bo[1].ranks(11, 15) == if is_booked { "--111" } else { "11111" }
+    expect everyone.bo.on(2).ranks(11, 15) == if is_booked { "--111" } else { "11111" }
   })
 }
 
 test "of a challenge and a removal at once, just one is made" {
   play(() => {
-    Lot { manager, ann, bo, .. } = the_slate()
+    Cast { manager, ann, bo, .. } = ann_with_holds_and_a_booking()
     challenger = each(0, 1)
     replies = simulate(only: [], () => {
       tasks.map_index(2, i => if i == challenger {
-        bo[1].client.post_call(Server.challenges.make(shoot_of([bo[1].days(11, 12)])))
+        bo.client.post_call(Server.challenges.make(shoot_of([bo.on(2).days(11, 12)])))
       } else {
-        manager.post_call(Server.holds.remove_all(ann[0].production_id))
+        manager.post_call(Server.holds.remove_all(ann.production_id))
       })
     })
 
     expect replies.count(reply => reply.status() == 200) == 1
-    expect ann.map(it => it.ranks(9, 15)).join(" ")
+    expect ann.ranks_by_stage(9, 15).join(" ")
       == if replies[challenger].status() == 200 {
         "2222--- --11111 ------1"
       } else {
@@ -183,15 +183,15 @@ test "of a challenge and a removal at once, just one is made" {
 test "the holds go on every stage or on none, with their notices, even if the server crashes" {
   set_time_limit(5m)
   play(() => {
-    Lot { manager, ann, bo, cy } = the_slate()
+    Cast { manager, ann, bo, cy } = ann_with_holds_and_a_booking()
     same_call = manager.with_header("idempotency-key", "remove-all")
-    removing = Server.holds.remove_all(ann[0].production_id)
+    removing = Server.holds.remove_all(ann.production_id)
     _ = simulate(() => same_call.post_call(removing))
-    outcome = (ann.map(it => it.ranks(9, 15)).join(" "), told(bo[1], 2), told(cy[0]))
+    outcome = (ann.ranks_by_stage(9, 15).join(" "), told(bo, 2), told(cy))
     expect outcome is ("2222--- --11111 ------1", "", "")
       | ("------- ------- -------", "moved_up Mar 11–15", "moved_up Mar 9–12")
 
     expect same_call.send(removing) == 10
-    expect told(ann[0], 5) == "removed Mar 9–12, Mar 11–15 and Mar 15"
+    expect told(ann, 5) == "removed Mar 9–12, Mar 11–15 and Mar 15"
   })
 }

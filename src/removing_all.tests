@@ -12,7 +12,7 @@ import ./ledger
 import ./main { play }
 import ./notices
 import ./people { id_of, invited }
-import ./scenes { Cast, Lot, Producer, add_stage, cast, march, producing, the_slate }
+import ./scenes { Cast, Producer, add_stage, ann_with_holds_and_a_booking, cast, march }
 import ./studio { HouseRules }
 import ./stages
 
@@ -24,32 +24,32 @@ const only_booked: List<Text> = ["------------", "------------", "-----------B"]
 
 const ten_days = "Mar 9–12 on Stage 1, Mar 11–15 on Stage 2 and Mar 15 on Stage 3"
 
-fn told(stages: [Producer], earlier: Int) -> Text {
-  notices.told(stages[0], holds_placed: earlier, names_stages: true)
+fn told(producer: Producer, earlier: Int) -> Text {
+  notices.told(producer, holds_placed: earlier, names_stages: true)
 }
 
 test "its holds go on every stage, its booking stays, and those behind move up" {
   play(() => {
-    slate = the_slate()
-    expect slate.ranks_of(slate.ann) == untouched
-    expect slate.remove_all() == 10
-    expect slate.ranks_of(slate.ann) == only_booked
-    expect slate.ranks_of(slate.bo) == ["1111--------", "--11111-----", "------------"]
-    expect slate.ranks_of(slate.cy) == ["2222--------", "------------", "------------"]
-    slate.cy[2].hold(15, 15)
-    expect slate.cy[2].ranks(15, 15) == "1"
+    everyone = ann_with_holds_and_a_booking()
+    expect everyone.ranks_of(everyone.ann) == untouched
+    expect everyone.remove_all() == 10
+    expect everyone.ranks_of(everyone.ann) == only_booked
+    expect everyone.ranks_of(everyone.bo) == ["1111--------", "--11111-----", "------------"]
+    expect everyone.ranks_of(everyone.cy) == ["2222--------", "------------", "------------"]
+    everyone.cy.on(3).hold(15, 15)
+    expect everyone.cy.on(3).ranks(15, 15) == "1"
   })
 }
 
 test "each production gets one notice and one mail, with just its own days" {
   play(() => {
-    slate = the_slate()
+    everyone = ann_with_holds_and_a_booking()
     since = checkpoint()
-    _ = slate.remove_all()
+    _ = everyone.remove_all()
     wait(1m)
-    expect told(slate.ann, 5) == "removed {ten_days}"
-    expect told(slate.bo, 2) == "moved_up Mar 11–15 on Stage 2"
-    expect told(slate.cy, 1) == "moved_up Mar 9–12 on Stage 1"
+    expect told(everyone.ann, 5) == "removed {ten_days}"
+    expect told(everyone.bo, 2) == "moved_up Mar 11–15 on Stage 2"
+    expect told(everyone.cy, 1) == "moved_up Mar 9–12 on Stage 1"
 
     for (name, subject, days) in [
       (
@@ -69,29 +69,30 @@ test "each production gets one notice and one mail, with just its own days" {
 
 test "a second request is refused, and the production can hold again at the back" {
   play(() => {
-    slate = the_slate()
-    _ = slate.remove_all()
-    expect slate.remove_all() fails e and e.message == "This production has no holds to remove."
-    expect [told(slate.ann, 6), told(slate.bo, 3), told(slate.cy, 2)] == ["", "", ""]
-    slate.ann[0].hold(9, 9)
-    expect slate.ann[0].ranks(9, 10) == "3-"
-    expect slate.manager.send(Server.holds.remove_all("none")) fails e
+    everyone = ann_with_holds_and_a_booking()
+    _ = everyone.remove_all()
+    expect everyone.remove_all() fails e and e.message == "This production has no holds to remove."
+    expect [told(everyone.ann, 6), told(everyone.bo, 3), told(everyone.cy, 2)] == ["", "", ""]
+    everyone.ann.hold(9, 9)
+    expect everyone.ann.ranks(9, 10) == "3-"
+    expect everyone.manager.send(Server.holds.remove_all("none")) fails e
       and e.message == "There's no such production."
   })
 }
 
 test "it works on a closed stage and a disabled producer, whose other production moves up" {
   play(() => {
-    slate = the_slate()
-    Lot { manager, ann, .. } = slate
-    day_shift = producing(ann[2].client, "Day Shift", ann[2].stage_id)
+    everyone = ann_with_holds_and_a_booking()
+    Cast { manager, ann, .. } = everyone
+    day_shift = ann.on(3).also_producing("Day Shift")
     day_shift.hold(15, 15)
-    manager.send(Server.stages.set_closed(ann[1].stage_id, true))
+    manager.send(Server.stages.set_closed(ann.on(2).stage_id, true))
     manager.send(Server.people.set_disabled(id_of(manager, "ann"), true))
     since = checkpoint()
-    expect slate.remove_all() == 10
+    expect everyone.remove_all() == 10
     wait(1m)
-    expect slate.ranks_of(ann) == only_booked and slate.ranks_of([day_shift]) == ["------1-----"]
+    expect everyone.ranks_of(ann) == only_booked
+    expect everyone.ranks_of(day_shift) == ["------------", "------------", "------1-----"]
     expect since.outgoing_calls("MAIL ann@example.com").is_empty()
     expect since.outgoing_calls("MAIL bo@example.com").size == 1
   })
@@ -99,12 +100,12 @@ test "it works on a closed stage and a disabled producer, whose other production
 
 test "days that have passed stay as they were" {
   play(() => {
-    slate = the_slate()
+    everyone = ann_with_holds_and_a_booking()
     wait(24h * 10)
-    expect slate.remove_all() == 8
-    expect told(slate.ann, 5)
+    expect everyone.remove_all() == 8
+    expect told(everyone.ann, 5)
       == "removed Mar 11–12 on Stage 1, Mar 11–15 on Stage 2 and Mar 15 on Stage 3"
-    bars = slate.manager.send(Server.calendar.weeks(march(9))).rows[0].bars
+    bars = everyone.manager.send(Server.calendar.weeks(march(9))).rows[0].bars
     expect bars
         .filter(it => it.production?.title == "Night Train")
         .map(it => (it.standing.rank, it.run.first, it.run.last))
@@ -129,66 +130,66 @@ test "it goes by the studio's date, and takes a day that's now over three years 
 
 test "its producer, a rival and a visitor are refused" {
   play(() => {
-    slate = the_slate()
-    removing = Server.holds.remove_all(slate.ann[0].production_id)
-    for it in [slate.ann[0], slate.bo[0]] {
+    everyone = ann_with_holds_and_a_booking()
+    removing = Server.holds.remove_all(everyone.ann.production_id)
+    for it in [everyone.ann, everyone.bo] {
       expect it.client.send(removing) fails e and e.kind is :forbidden
-      expect it.client.send(Server.holds.removable(slate.ann[0].production_id)) fails e
+      expect it.client.send(Server.holds.removable(everyone.ann.production_id)) fails e
         and e.kind is :forbidden
     }
 
     expect anonymous().send(removing) fails e and e.kind is :signed_out
-    expect slate.ranks_of(slate.ann) == untouched
+    expect everyone.ranks_of(everyone.ann) == untouched
   })
 }
 
 test "a request that's on its way when its sender stops being a manager is refused" {
   play(() => {
-    slate = the_slate()
+    everyone = ann_with_holds_and_a_booking()
     (deputy, deputy_id) = invited("di", :manager)
     slow = deputy.with_slow_body(4s)
     replies = tasks.map_index(2, i => {
       if i == 0 {
-        return slow.post_call(Server.holds.remove_all(slate.ann[0].production_id)).status()
+        return slow.post_call(Server.holds.remove_all(everyone.ann.production_id)).status()
       }
 
       wait(1s)
-      slate.manager.send(Server.people.set_role(deputy_id, :producer))
+      everyone.manager.send(Server.people.set_role(deputy_id, :producer))
       200
     })
 
     // The store tells a write whose sender has just been demoted to try again.
     expect replies == [503, 200]
-    expect Lot { ..slate, manager: deputy }.remove_all() fails e and e.kind is :forbidden
-    expect slate.ranks_of(slate.ann) == untouched
+    expect Cast { ..everyone, manager: deputy }.remove_all() fails e and e.kind is :forbidden
+    expect everyone.ranks_of(everyone.ann) == untouched
   })
 }
 
 test "a challenge has to end first, whether the production made it, is ahead or is behind" {
   play(() => {
-    slate = the_slate()
-    Lot { manager, ann, bo, cy } = slate
-    var line: List<Producer> = [bo[2], cy[2]]
-    line.insert(each(0, 1, 2), ann[2])
+    everyone = ann_with_holds_and_a_booking()
+    Cast { manager, ann, bo, cy } = everyone
+    var line: List<Producer> = [bo.on(3), cy.on(3)]
+    line.insert(each(0, 1, 2), ann.on(3))
     for it in line { it.hold(18, 18) }
     id = line[1].challenge(18, 18)
-    before = [ann, bo, cy].map(it => slate.ranks_of(it))
-    expect slate.remove_all() fails e
+    before = [ann, bo, cy].map(it => everyone.ranks_of(it))
+    expect everyone.remove_all() fails e
       and e.message == "Mar 18, 2027 on Stage 3 is under a challenge, which has to end first."
-    expect [ann, bo, cy].map(it => slate.ranks_of(it)) == before
+    expect [ann, bo, cy].map(it => everyone.ranks_of(it)) == before
 
     manager.send(Server.challenges.call_off(id))
-    expect slate.remove_all() == 11 and slate.ranks_of(ann) == only_booked
+    expect everyone.remove_all() == 11 and everyone.ranks_of(ann) == only_booked
   })
 }
 
 test "a challenge that it has given way to runs on" {
   play(() => {
-    slate = the_slate()
-    slate.ann[0].give_way(slate.cy[0].challenge(9, 9))
-    expect slate.remove_all() == 9
+    everyone = ann_with_holds_and_a_booking()
+    everyone.ann.give_way(everyone.cy.challenge(9, 9))
+    expect everyone.remove_all() == 9
     wait(49h)
-    expect slate.cy[0].ranks(9, 12) == "B222"
+    expect everyone.cy.ranks(9, 12) == "B222"
   })
 }
 
@@ -208,59 +209,60 @@ test "three years on twelve stages go in one step, with one notice each" {
     expect manager.send(Server.ledger.rows(true)).map(it => (it.title, it.status, it.days))
       == List.filled(12, ("Red Harvest", "1st hold", 1_097))
     all_days = wording.and_list(List.filled_by(12, i => Text("Mar 1 – Mar 1, 2030 on Lot {i}")))
-    expect told([ann], 12) == "removed {all_days}" and told([bo], 12) == "moved_up {all_days}"
+    expect told(ann, 12) == "removed {all_days}" and told(bo, 12) == "moved_up {all_days}"
   })
 }
 
 // ## The button
 
 // Opens the manager's screen for Night Train on the stage with that number.
-fn office(slate: Lot, stage: Int) -> BrowserTab {
-  Producer { ..slate.ann[stage - 1], client: slate.manager }.open_hold()
+fn office(everyone: Cast, stage: Int) -> BrowserTab {
+  Producer { ..everyone.ann.on(stage), client: everyone.manager }.open_hold()
 }
 
 test "the manager is asked about every stage, can decline, and is told how many days went"
     with test_tabs {
   play(() => {
-    slate = the_slate()
-    tab = office(slate, 2)
+    everyone = ann_with_holds_and_a_booking()
+    tab = office(everyone, 2)
     tab.click("Remove all holds")
     expect tab.texts(css("dialog h2, dialog p")) == [
       "Remove all holds for Night Train?",
       "Stage 1: Mar 9–12, 2027 Stage 2: Mar 11–15, 2027 Stage 3: Mar 15, 2027 Firm bookings stay. Anyone behind will move up.",
     ]
     tab.click("Cancel")
-    expect slate.ranks_of(slate.ann) == untouched
+    expect everyone.ranks_of(everyone.ann) == untouched
 
     tab.click("Remove all holds")
     tab.click("Remove")
-    expect tab.is_visible("Removed 10 days.") and slate.ranks_of(slate.ann) == only_booked
+    expect tab.is_visible("Removed 10 days.") and everyone.ranks_of(everyone.ann) == only_booked
     expect not tab.is_visible("Remove all holds")
-    expect office(slate, 3).texts(css("main button:not(.tile)")) == ["Cancel the booking of 1 day"]
+    expect office(everyone, 3).texts(css("main button:not(.tile)"))
+      == ["Cancel the booking of 1 day"]
   })
 }
 
 test "it's offered on a stage with nothing selected, only a booking, or only days that have passed"
     with test_tabs {
   play(() => {
-    slate = the_slate()
-    slate.ann[2].release(15, 15)
+    everyone = ann_with_holds_and_a_booking()
+    everyone.ann.on(3).release(15, 15)
     wait(24h * 12)
-    cleared = office(slate, 2)
+    cleared = office(everyone, 2)
     cleared.click("Clear")
-    for tab in [office(slate, 1), cleared, office(slate, 3)] {
+    for tab in [office(everyone, 1), cleared, office(everyone, 3)] {
       expect tab.is_visible("Remove all holds")
     }
 
     wait(24h * 3)
-    expect not office(slate, 2).is_visible("Remove all holds")
+    expect not office(everyone, 2).is_visible("Remove all holds")
   })
 }
 
 test "no producer is offered it" with test_tabs {
   play(() => {
-    Lot { ann, bo, .. } = the_slate()
-    for it in [ann[1], bo[1]] {
+    Cast { ann, bo, .. } = ann_with_holds_and_a_booking()
+    for it in [ann.on(2), bo.on(2)] {
       tab = it.open_hold()
       expect tab.is_visible("Release 5 days") and not tab.is_visible("Remove all holds")
     }
@@ -269,24 +271,24 @@ test "no producer is offered it" with test_tabs {
 
 test "it acts on the holds as they stand when the manager accepts" with test_tabs {
   play(() => {
-    slate = the_slate()
-    tab = office(slate, each(2, 3))
+    everyone = ann_with_holds_and_a_booking()
+    tab = office(everyone, each(2, 3))
     tab.click("Remove all holds")
-    slate.ann[2].book(15, 15)
-    slate.ann[2].hold(16, 17)
+    everyone.ann.on(3).book(15, 15)
+    everyone.ann.on(3).hold(16, 17)
     wait(3s)
     tab.click("Remove")
     expect tab.is_visible("Removed 11 days.")
-    expect slate.ranks_of(slate.ann) == ["------------", "------------", "------B----B"]
+    expect everyone.ranks_of(everyone.ann) == ["------------", "------------", "------B----B"]
   })
 }
 
 test "the question is withdrawn if the last hold goes while it's open" with test_tabs {
   play(() => {
-    slate = the_slate()
-    tab = office(slate, 2)
+    everyone = ann_with_holds_and_a_booking()
+    tab = office(everyone, 2)
     tab.click("Remove all holds")
-    _ = slate.remove_all()
+    _ = everyone.remove_all()
     wait(3s)
     expect tab.count(css("dialog")) == 0
     expect tab.has_text(css("body"), "This page changed before you could answer")
@@ -295,10 +297,10 @@ test "the question is withdrawn if the last hold goes while it's open" with test
 
 test "the manager is told which day's challenge is in the way" with test_tabs {
   play(() => {
-    slate = the_slate()
-    tab = office(slate, 2)
+    everyone = ann_with_holds_and_a_booking()
+    tab = office(everyone, 2)
     tab.click("Remove all holds")
-    _ = slate.cy[0].challenge(10, 10)
+    _ = everyone.cy.challenge(10, 10)
     wait(3s)
     tab.click("Remove")
     expect tab.is_visible("Mar 10, 2027 on Stage 1 is under a challenge, which has to end first.")

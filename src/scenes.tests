@@ -12,20 +12,24 @@ import ./state { StageName }
 
 pub fn march(day: Int) -> Date { Date.of(2027, 3, day) else panic("March has no such day") }
 
-// A producer with one production, which wants days on one stage.
-pub data Producer { client: TestClient, production_id: Text, stage_id: Text }
+// One of a producer's productions, which wants days on the stage `stage_id`. `stage_ids` has all
+// the stages, in the order that they were added.
+pub data Producer { client: TestClient, production_id: Text, stage_id: Text, stage_ids: List<Text> }
 
 pub data Cast { manager: TestClient, ann: Producer, bo: Producer, cy: Producer }
 
-// Lists Stage 1, and invites three producers, who hold nothing yet.
-pub fn cast() -> Cast {
+// ## Studios to begin with
+
+// Lists Stage 1, Stage 2 and so on, and invites three producers, who hold nothing yet. They act on
+// Stage 1, unless a scene names another, as in `ann.on(2)`.
+pub fn cast(stages: Int = 1) -> Cast {
   manager = signed_in("manager")
-  stage_id = add_stage(manager, "Stage 1")
+  stage_ids = List.filled_by(stages, i => add_stage(manager, "Stage {i + 1}"))
   Cast {
     manager,
-    ann: producing(joined("ann"), "Night Train", stage_id),
-    bo: producing(joined("bo"), "Red Harvest", stage_id),
-    cy: producing(joined("cy"), "Moonfall", stage_id),
+    ann: producing(joined("ann"), "Night Train", stage_ids),
+    bo: producing(joined("bo"), "Red Harvest", stage_ids),
+    cy: producing(joined("cy"), "Moonfall", stage_ids),
   }
 }
 
@@ -41,70 +45,75 @@ pub fn lined_up() -> Cast {
   everyone
 }
 
-// The same people, with Stages 1 to 3. `ann[0]` is Ann's production on Stage 1, and so on.
-pub data Lot { manager: TestClient, ann: List<Producer>, bo: List<Producer>, cy: List<Producer> }
-
-pub fn lot() -> Lot {
-  Cast { manager, ann, bo, cy } = cast()
-  ids: List<Text> = [ann.stage_id, add_stage(manager, "Stage 2"), add_stage(manager, "Stage 3")]
-  Lot { manager, ann: ann.on_each(ids), bo: bo.on_each(ids), cy: cy.on_each(ids) }
-}
-
-pub fn Producer.on_each(self, stage_ids: [Text]) -> List<Producer> {
-  stage_ids.map(stage_id => Producer { ..self, stage_id })
-}
-
 // Ann is behind Bo on Stage 1 for March 9–12, behind Cy on Stage 2 for March 11–15, and first on
 // Stage 3 for March 15.
-pub fn before_the_shoot() -> Lot {
-  everyone = lot()
-  everyone.bo[0].hold(9, 12)
-  everyone.cy[1].hold(11, 15)
-  for choice in everyone.ten_days() { everyone.ann[0].client.send(Server.holds.place(choice)) }
+pub fn ann_behind_on_two_stages() -> Cast {
+  everyone = cast(stages: 3)
+  everyone.bo.hold(9, 12)
+  everyone.cy.on(2).hold(11, 15)
+  for choice in everyone.anns_ten_days() { everyone.ann.client.send(Server.holds.place(choice)) }
   everyone
 }
 
-pub fn Lot.ten_days(self) -> List<Choice> {
-  [@ann[0].days(9, 12), @ann[1].days(11, 15), @ann[2].days(15, 15)]
-}
-
 // She has challenged for all ten days, and Bo has released. This also gives the challenge's id.
-pub fn the_shoot() -> (Lot, Text) {
-  everyone = before_the_shoot()
-  id = everyone.ann[0].challenge_for(everyone.ten_days())
-  everyone.bo[0].give_way(id)
+pub fn challenge_waiting_on_cy() -> (Cast, Text) {
+  everyone = ann_behind_on_two_stages()
+  id = everyone.ann.challenge_for(everyone.anns_ten_days())
+  everyone.bo.give_way(id)
   (everyone, id)
 }
 
 // On Stage 1 the line is Bo, Ann, Cy for March 9–12, and on Stage 2 it's Ann, Bo for March 11–15.
 // On Stage 3, Ann holds March 15 and has booked March 20.
-pub fn the_slate() -> Lot {
-  everyone = lot()
-  Lot { ann, bo, cy, .. } = everyone
-  for it in [bo[0], ann[0], cy[0]] { it.hold(9, 12) }
-  for it in [ann[1], bo[1]] { it.hold(11, 15) }
-  for day in [15, 20] { ann[2].hold(day, day) }
-  ann[2].book(20, 20)
+pub fn ann_with_holds_and_a_booking() -> Cast {
+  everyone = cast(stages: 3)
+  Cast { ann, bo, cy, .. } = everyone
+  for it in [bo, ann, cy] { it.hold(9, 12) }
+  for it in [ann.on(2), bo.on(2)] { it.hold(11, 15) }
+  for day in [15, 20] { ann.on(3).hold(day, day) }
+  ann.on(3).book(20, 20)
   everyone
 }
 
-// The manager removes all of Ann's holds. This returns how many days that was.
-pub fn Lot.remove_all(self) -> Int {
-  @manager.send(Server.holds.remove_all(@ann[0].production_id))
+// In each of the last three, Ann holds these ten days.
+pub fn Cast.anns_ten_days(self) -> List<Choice> {
+  [@ann.days(9, 12), @ann.on(2).days(11, 15), @ann.on(3).days(15, 15)]
 }
 
+pub const ten_days_in_words = "Mar 9–12 on Stage 1, Mar 11–15 on Stage 2 and Mar 15 on Stage 3"
+
+// ## What the manager does
+
+// The manager removes all of Ann's holds. This returns how many days that was.
+pub fn Cast.remove_all(self) -> Int { @manager.send(Server.holds.remove_all(@ann.production_id)) }
+
 // Gives a production's ranks on each stage from March 9 to 20, as the manager sees them.
-pub fn Lot.ranks_of(self, stages: [Producer]) -> List<Text> {
-  stages.map(it => Producer { ..it, client: @manager }.ranks(9, 20))
+pub fn Cast.ranks_of(self, producer: Producer) -> List<Text> {
+  Producer { ..producer, client: @manager }.ranks_by_stage(9, 20)
 }
 
 pub fn add_stage(manager: TestClient, name: StageName) -> Text {
   manager.send(Server.stages.add(StageDetails { name, area: 18_000, features: "" }))
 }
 
-pub fn producing(client: TestClient, title: Title, stage_id: Str) -> Producer {
-  Producer { client, production_id: client.send(Server.productions.add(title)), stage_id }
+// ## What a producer does
+
+// Adds a production, which acts on the first of the stages.
+pub fn producing(client: TestClient, title: Title, stage_ids: [Text]) -> Producer {
+  production_id = client.send(Server.productions.add(title))
+  Producer { client, production_id, stage_id: stage_ids[0], stage_ids }
 }
+
+pub fn Producer.also_producing(self, title: Title) -> Producer {
+  Producer { ..self, production_id: @client.send(Server.productions.add(title)) }
+}
+
+// These two give the same production on other stages, which are numbered from 1.
+pub fn Producer.on(self, stage: Int) -> Producer {
+  Producer { ..self, stage_id: @stage_ids[stage - 1] }
+}
+
+pub fn Producer.on_each(self, stages: [Int]) -> List<Producer> { stages.map(it => @on(it)) }
 
 // These take the first and the last of some days in March.
 pub fn Producer.days(self, first: Int, last: Int) -> Choice {
@@ -161,6 +170,10 @@ pub fn Producer.ranks(self, first: Int, last: Int) -> Text {
   }
 
   text
+}
+
+pub fn Producer.ranks_by_stage(self, first: Int, last: Int) -> List<Text> {
+  List.filled_by(@stage_ids.size, i => @on(i + 1).ranks(first, last))
 }
 
 pub fn Producer.open_hold(self) -> BrowserTab {

@@ -16,7 +16,7 @@ import ./model {
   Model, Step, Verb, first_midnight, on_stage, producer_number, productions, stages_played,
 }
 import ./people { id_of }
-import ./scenes { Cast, Producer, add_stage, cast, producing, shoot_of }
+import ./scenes { Cast, Producer, cast, shoot_of }
 import ./schedule { Pick, Picks, asked_of, check_holding, choices_of, date_of, from_model, opening }
 
 // `ids` has the id of each of the model's challenges.
@@ -30,11 +30,16 @@ data Studio {
 }
 
 fn new_studio(steps: [Step]) -> Studio {
-  Cast { manager, ann, bo, cy } = cast()
-  sequels = ["The sequel", "The prequel"].map(it => producing(ann.client, it, ann.stage_id))
+  Cast { manager, ann, bo, cy } = cast(stages: 2)
+  sequels = ["The sequel", "The prequel"].map(it => ann.also_producing(it))
   model = Model { now: first_midnight + 9h + 1m, ahead_of_utc: 0h }
-  stage_ids: List<Text> = [ann.stage_id, add_stage(manager, "Stage 2")]
-  var studio = Studio { manager, producers: [ann, bo, cy] + sequels, stage_ids, model }
+  var studio = Studio {
+    manager,
+    producers: [ann, bo, cy] + sequels,
+    stage_ids: ann.stage_ids,
+    model,
+  }
+
   for step in steps { studio.take_step(step) }
   studio
 }

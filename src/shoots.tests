@@ -11,22 +11,23 @@ import ./main { play }
 import ./notices
 import ./people { id_of }
 import ./scenes {
-  Cast, Lot, Producer, add_stage, before_the_shoot, cast, lot, march, producing, the_shoot,
+  Cast, Producer, add_stage, ann_behind_on_two_stages, cast, challenge_waiting_on_cy, march,
+  producing,
 }
 
 with scenarios
 
 // Gives a production's ranks on each stage, from March 9 to 15.
-fn ranks(stages: [Producer]) -> List<Text> { stages.map(it => it.ranks(9, 15)) }
+fn ranks(producer: Producer) -> List<Text> { producer.ranks_by_stage(9, 15) }
 
 const all_booked: List<Text> = ["BBBB---", "--BBBBB", "------B"]
 
-fn told(stages: [Producer], holds_placed: Int) -> Text {
-  notices.told(stages[0], holds_placed: holds_placed, names_stages: true)
+fn told(producer: Producer, holds_placed: Int) -> Text {
+  notices.told(producer, holds_placed: holds_placed, names_stages: true)
 }
 
 // Gives the names of the stages that have a day under challenge.
-fn contested(everyone: Lot) -> List<Text> {
+fn contested(everyone: Cast) -> List<Text> {
   everyone.manager.send(Server.calendar.weeks(march(1))).rows
     .filter(row => row.bars.any(bar => bar.standing.footing is not :penciled | :booked))
     .map(row => Text(row.stage.details.name))
@@ -36,17 +37,17 @@ const ten_days = "Mar 9–12 on Stage 1, Mar 11–15 on Stage 2 and Mar 15 on St
 
 test "each production is asked only about its own days, by one notice and one mail" {
   play(() => {
-    everyone = before_the_shoot()
+    everyone = ann_behind_on_two_stages()
     since = checkpoint()
-    _ = everyone.ann[0].challenge_for(everyone.ten_days().reversed())
+    _ = everyone.ann.challenge_for(everyone.anns_ten_days().reversed())
     wait(1m)
     expect told(everyone.bo, 1) == "challenged Mar 9–12 on Stage 1"
     expect told(everyone.ann, 3) == "challenging {ten_days}"
     mails = since.outgoing_calls("MAIL bo@example.com")
     expect mails.size == 1 and mails[0].body.starts_with("Stage 1: Mar 9–12, 2027")
 
-    cards = everyone.bo[0].client.post_call(Server.challenge_cards.open())
-    for rest in ["Stage 2", "Stage 3", everyone.cy[1].stage_id[..], "2027-03-15"] {
+    cards = everyone.bo.client.post_call(Server.challenge_cards.open())
+    for rest in ["Stage 2", "Stage 3", everyone.cy.on(2).stage_id[..], "2027-03-15"] {
       expect not cards.contains(rest) and not last_as_reply(mails).contains(rest)
     }
   })
@@ -54,11 +55,11 @@ test "each production is asked only about its own days, by one notice and one ma
 
 test "no stage is booked until the last one clears, and the challenger is committed on all" {
   play(() => {
-    (Lot { ann, cy, .. }, id) = the_shoot()
+    (Cast { ann, cy, .. }, id) = challenge_waiting_on_cy()
     expect ranks(ann) == ["1111---", "--22222", "------1"]
-    expect ann[2].book(15, 15) fails e and e.message.starts_with("You're committed to Mar 15")
-    expect ann[0].release(9, 9) fails e and e.message.starts_with("You're committed to Mar 9")
-    cy[1].give_way(id)
+    expect ann.on(3).book(15, 15) fails e and e.message.starts_with("You're committed to Mar 15")
+    expect ann.release(9, 9) fails e and e.message.starts_with("You're committed to Mar 9")
+    cy.give_way(id)
     expect ranks(ann) == all_booked
     expect told(ann, 4) == "moved_up Mar 9–12 on Stage 1; won {ten_days}"
   })
@@ -66,13 +67,13 @@ test "no stage is booked until the last one clears, and the challenger is commit
 
 test "one day that's booked ahead defeats it on every stage" {
   play(() => {
-    (everyone, _) = the_shoot()
-    Lot { ann, cy, .. } = everyone
-    cy[1].book(13, 13)
+    (everyone, _) = challenge_waiting_on_cy()
+    Cast { ann, cy, .. } = everyone
+    cy.on(2).book(13, 13)
     expect ranks(ann) == ["1111---", "--22-22", "------1"] and contested(everyone).is_empty()
     expect told(ann, 5) == "lost {ten_days}"
     expect told(cy, 2) == "booked Mar 13 on Stage 2; let_off Mar 11–12, Mar 14–15 on Stage 2"
-    ann[0].book(9, 12)
+    ann.book(9, 12)
     wait(49h)
     expect ranks(ann) == ["BBBB---", "--22-22", "------1"]
   })
@@ -80,12 +81,12 @@ test "one day that's booked ahead defeats it on every stage" {
 
 test "the deadline books every stage, even after a restart" {
   play(() => {
-    (Lot { ann, cy, .. }, id) = the_shoot()
+    (Cast { ann, cy, .. }, id) = challenge_waiting_on_cy()
     wait(24h)
     kill()
     start([])
     wait(24h)
-    expect cy[1].confirm(id) fails e and e.message.starts_with("The deadline has passed")
+    expect cy.confirm(id) fails e and e.message.starts_with("The deadline has passed")
     expect scenarios.becomes_true(5s, () => ranks(ann) == all_booked)
     expect told(cy, 2) == "missed Mar 11–15 on Stage 2"
   })
@@ -93,8 +94,8 @@ test "the deadline books every stage, even after a restart" {
 
 test "calling it off, or disabling the challenger, ends it on every stage" {
   play(() => {
-    (everyone, id) = the_shoot()
-    Lot { manager, ann, cy, .. } = everyone
+    (everyone, id) = challenge_waiting_on_cy()
+    Cast { manager, ann, cy, .. } = everyone
     wait(1m)
     since = checkpoint()
     if each(true, false) {
@@ -106,8 +107,7 @@ test "calling it off, or disabling the challenger, ends it on every stage" {
 
     wait(49h)
     expect contested(everyone).is_empty()
-    expect ranks(ann.map(it => Producer { ..it, client: manager }))
-      == ["1111---", "--22222", "------1"]
+    expect ranks(Producer { ..ann, client: manager }) == ["1111---", "--22222", "------1"]
     expect told(cy, 2) == "let_off Mar 11–15 on Stage 2"
     expect since.outgoing_calls("MAIL cy@example.com").map(it => it.header("Subject"))
       == ["No answer needed"]
@@ -116,9 +116,9 @@ test "calling it off, or disabling the challenger, ends it on every stage" {
 
 test "a disabling still gives a notice for each stage that had a challenge of its own" {
   play(() => {
-    Lot { manager, ann, bo, .. } = lot()
-    for it in bo + ann { it.hold(9, 9) }
-    _ = (ann[0].challenge(9, 9), ann[1].challenge_for([ann[1].days(9, 9), ann[2].days(9, 9)]))
+    Cast { manager, ann, bo, .. } = cast(stages: 3)
+    for it in bo.on_each([1, 2, 3]) + ann.on_each([1, 2, 3]) { it.hold(9, 9) }
+    _ = (ann.challenge(9, 9), ann.challenge_for([ann.on(2).days(9, 9), ann.on(3).days(9, 9)]))
     manager.send(Server.people.set_disabled(id_of(manager, "ann"), true))
     expect told(bo, 5) == "let_off Mar 9 on Stage 1; let_off Mar 9 on Stage 2 and Mar 9 on Stage 3"
   })
@@ -126,50 +126,50 @@ test "a disabling still gives a notice for each stage that had a challenge of it
 
 test "a production that's ahead on two stages is asked once, and answers for both" {
   play(() => {
-    Lot { ann, bo, .. } = lot()
-    for it in bo[..2] + ann[..2] { it.hold(9, 9) }
+    Cast { ann, bo, .. } = cast(stages: 3)
+    for it in bo.on_each([1, 2]) + ann.on_each([1, 2]) { it.hold(9, 9) }
     since = checkpoint()
-    id = ann[0].challenge_for(ann[..2].map(it => it.days(9, 9)))
+    id = ann.challenge_for(ann.on_each([1, 2]).map(it => it.days(9, 9)))
     wait(1m)
     expect told(bo, 2) == "challenged Mar 9 on Stage 1 and Mar 9 on Stage 2"
     expect since.outgoing_calls("MAIL bo@example.com").map(it => it.body.lines()[..2].join("; "))
       == ["Stage 1: Mar 9, 2027; Stage 2: Mar 9, 2027"]
-    bo[0].confirm(id)
-    expect (bo + ann).map(it => it.ranks(9, 9)).join("") == "BB----"
+    bo.confirm(id)
+    expect [bo, ann].flat_map(it => it.ranks_by_stage(9, 9)).join("") == "BB----"
   })
 }
 
 test "a takeover is for all that's owed, books nothing yet, and frees the other stages" {
   play(() => {
-    everyone = lot()
-    Lot { ann, bo, cy, .. } = everyone
-    for it in ann[1..] + bo[..2] + cy { it.hold(9, 9) }
-    id = cy[0].challenge_for(cy.map(it => it.days(9, 9)))
+    everyone = cast(stages: 3)
+    Cast { ann, bo, cy, .. } = everyone
+    for it in ann.on_each([2, 3]) + bo.on_each([1, 2]) + cy.on_each([1, 2, 3]) { it.hold(9, 9) }
+    id = cy.challenge_for(cy.on_each([1, 2, 3]).map(it => it.days(9, 9)))
     wait(1h)
     since = checkpoint()
-    bo[0].confirm(id)
-    expect [ann, bo, cy].map(who => who.map(it => it.ranks(9, 9)).join("")) == ["-11", "12-", "232"]
+    bo.confirm(id)
+    expect [ann, bo, cy].map(who => who.ranks_by_stage(9, 9).join("")) == ["-11", "12-", "232"]
     expect contested(everyone) == ["Stage 1", "Stage 2"]
     wait(1m)
     expect last_as_reply(since.outgoing_calls("MAIL ann@example.com"))
       .contains("confirm or release Stage 2: Mar 9, 2027, by Wed Mar 03, 2027 at 09:00 UTC")
 
     is_answered = each(true, false)
-    if is_answered { ann[1].confirm(id) }
+    if is_answered { ann.confirm(id) }
     wait(47h)
-    expect [ann, bo, cy].map(who => who.map(it => it.ranks(9, 9)).join(""))
+    expect [ann, bo, cy].map(who => who.ranks_by_stage(9, 9).join(""))
       == if is_answered { ["-B1", "1--", "2-2"] } else { ["--1", "BB-", "--2"] }
   })
 }
 
 test "a takeover is refused if the producer's other production is ahead on any stage" {
   play(() => {
-    Lot { ann, cy, .. } = lot()
-    day_shift = producing(ann[0].client, "Day Shift", ann[1].stage_id)
+    Cast { ann, cy, .. } = cast(stages: 3)
+    day_shift = ann.on(2).also_producing("Day Shift")
     day_shift.hold(9, 9)
-    for it in ann[..2] + cy[..2] { it.hold(9, 9) }
-    id = cy[0].challenge_for(cy[..2].map(it => it.days(9, 9)))
-    expect ann[0].confirm(id) fails e
+    for it in ann.on_each([1, 2]) + cy.on_each([1, 2]) { it.hold(9, 9) }
+    id = cy.challenge_for(cy.on_each([1, 2]).map(it => it.days(9, 9)))
+    expect ann.confirm(id) fails e
       and e.message
         == "Your own Day Shift is ahead on Mar 9, 2027 on Stage 2. You can release those days first, and then confirm."
   })
@@ -177,20 +177,20 @@ test "a takeover is refused if the producer's other production is ahead on any s
 
 test "one bad day refuses the whole request, which names its stage, and nobody is told" {
   play(() => {
-    everyone = lot()
-    Lot { ann, bo, cy, .. } = everyone
-    for it in [bo[0], ann[0]] { it.hold(9, 9) }
-    ann[1].hold(3, 4)
-    for it in [producing(ann[0].client, "Day Shift", ann[1].stage_id), ann[1]] { it.hold(10, 10) }
-    for it in [producing(joined("di"), "Low Tide", cy[1].stage_id), cy[1], ann[1]] {
+    everyone = cast(stages: 3)
+    Cast { ann, bo, cy, .. } = everyone
+    for it in [bo, ann] { it.hold(9, 9) }
+    ann.on(2).hold(3, 4)
+    for it in [ann.on(2).also_producing("Day Shift"), ann.on(2)] { it.hold(10, 10) }
+    for it in [producing(joined("di"), "Low Tide", cy.stage_ids).on(2), cy.on(2), ann.on(2)] {
       it.hold(11, 11)
     }
 
-    _ = cy[1].challenge(11, 11)
-    ann[1].hold(13, 13)
-    ann[1].book(13, 13)
+    _ = cy.on(2).challenge(11, 11)
+    ann.on(2).hold(13, 13)
+    ann.on(2).book(13, 13)
 
-    first = ann[0].days(9, 9)
+    first = ann.days(9, 9)
     for (date, reason) in [
       ("2027-02-28", "Feb 28, 2027 on Stage 2 has already passed."),
       ("2027-03-03", "You can't challenge for Mar 3, 2027 on Stage 2. Those ahead get 48 hours"),
@@ -200,26 +200,30 @@ test "one bad day refuses the whole request, which names its stage, and nobody i
       ("2027-03-13", "Mar 13, 2027 on Stage 2 is already booked."),
       ("2030-03-02", "You can't challenge for Mar 2, 2030 on Stage 2. The calendar is only open"),
     ] {
-      second = Choice { ..ann[1].days(4, 4), dates: [march(4), time.Date.parse(date) else never] }
-      expect ann[0].challenge_for([first, second]) fails e and e.message.starts_with(reason)
+      second = Choice {
+        ..ann.on(2).days(4, 4),
+        dates: [march(4), time.Date.parse(date) else never],
+      }
+
+      expect ann.challenge_for([first, second]) fails e and e.message.starts_with(reason)
     }
 
-    expect ann[0].challenge_for([first, ann[1].days(4, 4), first]) fails e
+    expect ann.challenge_for([first, ann.on(2).days(4, 4), first]) fails e
       and e.message == "Stage 1 can only be in a challenge once."
-    expect ann[0].challenge_for([first, Choice { ..first, stage_id: "none" }]) fails e
+    expect ann.challenge_for([first, Choice { ..first, stage_id: "none" }]) fails e
       and e.message == "There's no such stage."
     expect contested(everyone) == ["Stage 2"] and told(bo, 1) == ""
 
-    bo[0].give_way(ann[0].challenge_for([first, ann[1].days(4, 4)]))
-    expect [ann[0].ranks(9, 9), ann[1].ranks(3, 4)] == ["B", "1B"]
+    bo.give_way(ann.challenge_for([first, ann.on(2).days(4, 4)]))
+    expect [ann.ranks(9, 9), ann.on(2).ranks(3, 4)] == ["B", "1B"]
   })
 }
 
 test "someone has to be ahead on one of the stages" {
   play(() => {
-    Lot { ann, .. } = lot()
-    for it in ann { it.hold(9, 9) }
-    expect ann[0].challenge_for(ann.map(it => it.days(9, 9))) fails e
+    Cast { ann, .. } = cast(stages: 3)
+    for it in ann.on_each([1, 2, 3]) { it.hold(9, 9) }
+    expect ann.challenge_for(ann.on_each([1, 2, 3]).map(it => it.days(9, 9))) fails e
       and e.message.starts_with("Nobody is ahead of you")
   })
 }

@@ -4,7 +4,7 @@ import server/scenarios { wait }
 import ./account { sign_in_by_form }
 import ./holdings
 import ./main { play }
-import ./scenes { Lot, lot }
+import ./scenes { Cast, cast }
 
 with scenarios, test_tabs
 
@@ -29,16 +29,16 @@ fn tap_day(tab: BrowserTab, stage: Int, day: Int, x: F64, y: F64) {
 
 test "a tap on a phone opens the form for that day, and presses nothing in it" {
   play(() => {
-    Lot { ann, .. } = lot()
+    Cast { ann, .. } = cast(stages: 3)
     tab = anns_touch_screen(390, 844)
     (stage, day, y) = each((2, 2, 12.0), (2, 6, 12.0), (3, 2, 58.0))
     tap_day(tab, stage, day, 15.0, y)
     expect tab.is_visible("Hold 1 day") and not tab.is_checked("Leave out weekends")
-    expect tab.value("Stage") == ann[stage - 1].stage_id
+    expect tab.value("Stage") == ann.on(stage).stage_id
     expect tab.value("First day") == "2027-03-0{day}"
     tab.type("Last day", "2027-03-08")
     expect tab.is_visible("Hold {9 - day} days")
-    expect ann[0].client.send(Server.holdings.mine()).is_empty()
+    expect ann.client.send(Server.holdings.mine()).is_empty()
   })
 }
 
@@ -56,7 +56,7 @@ fn read_and_close_form(tab: BrowserTab) -> List<Text> {
 test "wherever a free day is tapped, the form is just as a mouse's click there leaves it" {
   set_time_limit(5m)
   play(() => {
-    Lot { ann, .. } = lot()
+    Cast { ann, .. } = cast(stages: 3)
     (width, height) = each((390, 844), (820, 1180))
     tab = anns_touch_screen(width, height)
     for stage in 1..=3 {
@@ -71,13 +71,13 @@ test "wherever a free day is tapped, the form is just as a mouse's click there l
       }
     }
 
-    expect ann[0].client.send(Server.holdings.mine()).is_empty()
+    expect ann.client.send(Server.holdings.mine()).is_empty()
   })
 }
 
 test "a swipe scrolls the calendar and opens no form, and nor does a tap on a past day" {
   play(() => {
-    _ = lot()
+    _ = cast(stages: 3)
     wait(24h)
     tab = anns_touch_screen(390, 844)
     tap_day(tab, 1, 1, 15.0, 12.0)
@@ -92,7 +92,7 @@ test "a swipe scrolls the calendar and opens no form, and nor does a tap on a pa
 
 test "a mouse still drags across days, and over a bar, on a touch screen" {
   play(() => {
-    lot().ann[0].hold(3, 4)
+    cast(stages: 3).ann.hold(3, 4)
     tab = anns_touch_screen(1280, 800)
     tab.point_at(slot(1, 2), 15.0, 20.0)
     tab.pointer_down()

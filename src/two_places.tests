@@ -7,7 +7,7 @@ import ./holdings
 import ./holds
 import ./main { play, play_from }
 import ./productions
-import ./scenes { Cast, Lot, Producer, cast, lot, producing }
+import ./scenes { Cast, Producer, cast }
 
 with scenarios
 
@@ -17,28 +17,25 @@ fn over_the_limit(day: Int) -> Text {
 
 // Adds Day Shift and Late Show.
 fn two_more(ann: Producer) -> (Producer, Producer) {
-  (
-    producing(ann.client, "Day Shift", ann.stage_id),
-    producing(ann.client, "Late Show", ann.stage_id),
-  )
+  (ann.also_producing("Day Shift"), ann.also_producing("Late Show"))
 }
 
 test "a producer is refused a third place, so a rival can still get in line and challenge" {
   play(() => {
-    Lot { ann, bo, .. } = lot()
-    (day_shift, late_show) = two_more(ann[0])
-    ann[0].hold(9, 12)
+    Cast { ann, bo, .. } = cast(stages: 3)
+    (day_shift, late_show) = two_more(ann)
+    ann.hold(9, 12)
     day_shift.hold(9, 12)
     expect late_show.hold(12, 13) fails e and e.message == over_the_limit(12)
     expect late_show.ranks(12, 13) == "--"
-    Producer { ..late_show, stage_id: ann[1].stage_id }.hold(9, 12)
+    late_show.on(2).hold(9, 12)
 
-    bo[0].hold(9, 12)
-    expect bo[0].ranks(9, 12) == "3333"
+    bo.hold(9, 12)
+    expect bo.ranks(9, 12) == "3333"
     expect late_show.hold(9, 9) fails e and e.message == over_the_limit(9)
-    _ = bo[0].challenge(9, 12)
+    _ = bo.challenge(9, 12)
     wait(48h + 1s)
-    expect bo[0].ranks(9, 12) == "BBBB"
+    expect bo.ranks(9, 12) == "BBBB"
   })
 }
 
@@ -93,8 +90,9 @@ fn play_with_three_places(scene: fn([Producer])) {
     stage_id = copy signed_in("ann").send(Server.holdings.mine())[0].stage_id
     scene(["ann", "bo"].flat_map(name => {
       client = signed_in(name)
-      client.send(Server.productions.mine())
-        .map(it => { Producer { client, production_id: it.id, stage_id } })
+      client.send(Server.productions.mine()).map(it => {
+        Producer { client, production_id: it.id, stage_id, stage_ids: [stage_id] }
+      })
     }))
   })
 }

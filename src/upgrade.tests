@@ -22,7 +22,12 @@ fn play_upgraded(scene: fn()) {
 fn returning(name: Str) -> Producer {
   client = signed_in(name)
   held = client.send(Server.holdings.mine())
-  Producer { client, production_id: held[0].production_id, stage_id: held[0].stage_id }
+  Producer {
+    client,
+    production_id: held[0].production_id,
+    stage_id: held[0].stage_id,
+    stage_ids: [held[0].stage_id],
+  }
 }
 
 test "past challenges and notices still have their stage and days" with test_tabs {

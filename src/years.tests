@@ -4,7 +4,6 @@ import test_tabs { BrowserTab, css }
 import time { Date }
 import server/scenarios { move_clock }
 import ./holds { Choice }
-import ./account { signed_in }
 import ./calendar
 import ./main { play }
 import ./scenes { Cast, Producer, cast }
