@@ -8,20 +8,9 @@ import ./challenge_cards
 import ./challenges
 import ./main { play }
 import ./people { id_of }
-import ./scenes { Cast, Producer, cast, lined_up, shoot_of }
+import ./scenes { Cast, Producer, cast, lined_up, set_disabled, shoot_of }
 
 with scenarios
-
-fn disable(name: Str) {
-  manager = signed_in("manager")
-  manager.send(Server.people.set_disabled(id_of(manager, name), true))
-}
-
-fn enabled_again(producer: Producer, name: Str) -> Producer {
-  manager = signed_in("manager")
-  manager.send(Server.people.set_disabled(id_of(manager, name), false))
-  Producer { ..producer, client: signed_in(name) }
-}
 
 fn latest_news(producer: Producer) -> Text {
   copy producer.client.send(Server.activity.list(none)).entries[0].what.name
@@ -30,20 +19,21 @@ fn latest_news(producer: Producer) -> Text {
 test "disabling a challenger calls the challenge off for good, and a release stands"
     with test_tabs {
   play(() => {
-    Cast { bo, cy, .. } = cast()
+    Cast { manager, bo, cy, .. } = cast()
     bo.hold(9, 10)
     cy.hold(9, 10)
     _ = cy.challenge(9, 10)
     bo.release(9, 9)
     wait(1m)
     since = checkpoint()
-    disable("cy")
+    set_disabled(manager, "cy", true)
     expect bo.client.open_tab("/challenges").texts(css(".ended .badge"))
       == ["Called off by the studio"]
     wait(1m)
     expect latest_news(bo) == "let_off" and since.outgoing_calls("MAIL bo@example.com").size == 1
 
-    back = enabled_again(cy, "cy")
+    set_disabled(manager, "cy", false)
+    back = Producer { ..cy, client: signed_in("cy") }
     expect latest_news(back) == "called_off" and back.ranks(9, 10) == "12"
     wait(49h)
     expect [bo.ranks(9, 10), back.ranks(9, 10)] == ["-1", "12"]
@@ -55,8 +45,8 @@ test "a challenge goes on if it was only put to them, or has been taken over fro
     Cast { manager, ann, bo, cy } = cast()
     for producer in [bo, copy ann, copy cy] { producer.hold(9, 9) }
     ann.confirm(cy.challenge(9, 9))
-    disable("cy")
-    disable("bo")
+    set_disabled(manager, "cy", true)
+    set_disabled(manager, "bo", true)
     expect manager.send(Server.challenge_cards.open()).map(it => it.production_id)
       == [ann.production_id]
     wait(48h + 1s)
@@ -92,7 +82,7 @@ test "a challenge that's on its way when its producer is disabled is refused" {
       }
 
       wait(1s)
-      disable("cy")
+      set_disabled(manager, "cy", true)
       200
     })
 

@@ -7,14 +7,9 @@ import ./challenges
 import ./main { play }
 import ./notices { told }
 import ./people { id_of }
-import ./scenes { Cast, Producer, cast, lined_up }
+import ./scenes { Cast, Producer, cast, lined_up, set_disabled }
 
 with scenarios
-
-fn set_disabled(name: Str, is_disabled: Bool) {
-  manager = signed_in("manager")
-  manager.send(Server.people.set_disabled(id_of(manager, name), is_disabled))
-}
 
 // Gives the subject and the text of each mail to them, without its link.
 pub fn mail_to(name: Str, since: Checkpoint) -> List<Text> {
@@ -33,17 +28,17 @@ fn challenged_while_disabled() -> (Cast, Text) {
   everyone = cast()
   everyone.ann.hold(9, 12)
   everyone.bo.hold(9, 12)
-  set_disabled("ann", true)
+  set_disabled(everyone.manager, "ann", true)
   (everyone, everyone.bo.challenge(9, 12))
 }
 
 test "a producer who was challenged while disabled is mailed once they're enabled" {
   play(() => {
-    (Cast { ann, .. }, id) = challenged_while_disabled()
+    (Cast { manager, ann, .. }, id) = challenged_while_disabled()
     since = checkpoint()
     wait(10m)
     for _ in 0..2 {
-      set_disabled("ann", false)
+      set_disabled(manager, "ann", false)
       wait(1m)
       expect mail_to("ann", since) == [challenge_mail("Stage 1: Mar 9–12, 2027")]
     }
@@ -63,13 +58,13 @@ test "they're mailed only the challenges that they can still answer" {
     for it in [ann, bo] { it.hold(9, 12) }
     for it in [ann.on(2), cy.on(2)] { it.hold(16, 16) }
     since = checkpoint()
-    set_disabled("ann", true)
+    set_disabled(manager, "ann", true)
     _ = bo.challenge(9, 12)
     manager.send(Server.challenges.call_off(cy.on(2).challenge(16, 16)))
 
     is_in_time = each(true, false)
     wait(if is_in_time { 24h } else { 48h + 5m })
-    set_disabled("ann", false)
+    set_disabled(manager, "ann", false)
     wait(1m)
     expect mail_to("ann", since)
       == if is_in_time { [challenge_mail("Stage 1: Mar 9–12, 2027")] } else { [] }
@@ -79,12 +74,12 @@ test "they're mailed only the challenges that they can still answer" {
 
 test "a challenge that was mailed before is mailed again, with the days that are still owed" {
   play(() => {
-    Cast { ann, cy, .. } = lined_up()
+    Cast { manager, ann, cy, .. } = lined_up()
     _ = cy.challenge(9, 12)
     ann.release(9, 9)
     wait(1h)
     since = checkpoint()
-    for is_disabled in [false, true, false] { set_disabled("ann", is_disabled) }
+    for is_disabled in [false, true, false] { set_disabled(manager, "ann", is_disabled) }
     wait(1m)
     expect mail_to("ann", since) == [challenge_mail("Stage 1: Mar 10, 2027")]
   })
@@ -92,11 +87,11 @@ test "a challenge that was mailed before is mailed again, with the days that are
 
 test "if the mail is held up by the relay, it's sent once, and follows a takeover" {
   play(() => {
-    Cast { bo, cy, .. } = lined_up()
+    Cast { manager, bo, cy, .. } = lined_up()
     set_peer("smtp", :down)
     since = checkpoint()
     id = cy.challenge(9, 12)
-    for is_disabled in [true, false, true, false] { set_disabled("ann", is_disabled) }
+    for is_disabled in [true, false, true, false] { set_disabled(manager, "ann", is_disabled) }
     wait(1h)
 
     // Bo's takeover frees March 9, for which Cy makes a new challenge with a later deadline.
@@ -117,7 +112,7 @@ test "if the mail is held up until the challenge is over, it says so" {
     (Cast { manager, .. }, id) = challenged_while_disabled()
     set_peer("smtp", :down)
     since = checkpoint()
-    set_disabled("ann", false)
+    set_disabled(manager, "ann", false)
     manager.send(Server.challenges.call_off(id))
     set_peer("smtp", :ok)
     wait(30m)

@@ -11,8 +11,10 @@ import ./holds { Choice }
 import ./ledger
 import ./main { play }
 import ./notices
-import ./people { id_of, invited }
-import ./scenes { Cast, Producer, add_stage, ann_with_holds_and_a_booking, cast, march }
+import ./people { invited }
+import ./scenes {
+  Cast, Producer, add_stage, ann_with_holds_and_a_booking, cast, march, set_disabled,
+}
 import ./studio { HouseRules }
 import ./stages
 
@@ -87,7 +89,7 @@ test "it works on a closed stage and a disabled producer, whose other production
     day_shift = ann.on(3).also_producing("Day Shift")
     day_shift.hold(15, 15)
     manager.send(Server.stages.set_closed(ann.on(2).stage_id, true))
-    manager.send(Server.people.set_disabled(id_of(manager, "ann"), true))
+    set_disabled(manager, "ann", true)
     since = checkpoint()
     expect everyone.remove_all() == 10
     wait(1m)

@@ -6,6 +6,7 @@ import ./account { joined, signed_in }
 import ./challenges { Shoot }
 import ./holdings
 import ./holds { Choice }
+import ./people { id_of }
 import ./productions { Title }
 import ./stages { StageDetails }
 import ./state { StageName }
@@ -90,6 +91,11 @@ pub fn Cast.remove_all(self) -> Int { @manager.send(Server.holds.remove_all(@ann
 // Gives a production's ranks on each stage from March 9 to 20, as the manager sees them.
 pub fn Cast.ranks_of(self, producer: Producer) -> List<Text> {
   Producer { ..producer, client: @manager }.ranks_by_stage(9, 20)
+}
+
+// Disabling someone signs them out, so they need a new client once they're enabled.
+pub fn set_disabled(manager: TestClient, name: Str, is_disabled: Bool) {
+  manager.send(Server.people.set_disabled(id_of(manager, name), is_disabled))
 }
 
 pub fn add_stage(manager: TestClient, name: StageName) -> Text {

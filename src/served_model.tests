@@ -16,7 +16,7 @@ import ./model {
   Model, Step, Verb, first_midnight, on_stage, producer_number, productions, stages_played,
 }
 import ./people { id_of }
-import ./scenes { Cast, Producer, cast, shoot_of }
+import ./scenes { Cast, Producer, cast, set_disabled, shoot_of }
 import ./schedule { Pick, Picks, asked_of, check_holding, choices_of, date_of, from_model, opening }
 
 // `ids` has the id of each of the model's challenges.
@@ -73,9 +73,7 @@ fn Studio.promote(self, who: Int) {
 }
 
 fn Studio.disable(self, who: Int) {
-  for is_disabled in [true, false] {
-    @manager.send(Server.people.set_disabled(@account_id(who), is_disabled))
-  }
+  for is_disabled in [true, false] { set_disabled(@manager, names[who], is_disabled) }
 }
 
 fn Studio.send_choice(self, client: TestClient, verb: Verb, choice: Choice) {
@@ -208,15 +206,14 @@ test "whatever happened while a producer was disabled, they're mailed just what 
     if is_relay_down { set_peer("smtp", :down, optional: true) }
     for pick in [Pick { verb: :challenge, which: first }] + earlier { studio.play_pick(pick) }
 
-    ann_id = studio.account_id(0)
-    studio.manager.send(Server.people.set_disabled(ann_id, true))
+    set_disabled(studio.manager, "ann", true)
     studio.model.apply(Step { verb: :disable, who: 0 })
     studio.disabled_producer = 0
     for pick in [Pick { verb: :challenge, which: second }] + meanwhile { studio.play_pick(pick) }
     wait(1s)
 
     (due, since) = (studio.mail_due_to_ann(), checkpoint())
-    studio.manager.send(Server.people.set_disabled(ann_id, false))
+    set_disabled(studio.manager, "ann", false)
     set_peer("smtp", :ok, optional: true)
     wait(30m)
     expect mail_to("ann", since).sorted() == due.sorted()

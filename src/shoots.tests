@@ -9,10 +9,9 @@ import ./holds { Choice }
 import ./ledger
 import ./main { play }
 import ./notices
-import ./people { id_of }
 import ./scenes {
   Cast, Producer, add_stage, ann_behind_on_two_stages, cast, challenge_waiting_on_cy, march,
-  producing,
+  producing, set_disabled,
 }
 
 with scenarios
@@ -102,7 +101,7 @@ test "calling it off, or disabling the challenger, ends it on every stage" {
       manager.send(Server.challenges.call_off(id))
       expect told(ann, 5) == "called_off {ten_days}"
     } else {
-      manager.send(Server.people.set_disabled(id_of(manager, "ann"), true))
+      set_disabled(manager, "ann", true)
     }
 
     wait(49h)
@@ -119,7 +118,7 @@ test "a disabling still gives a notice for each stage that had a challenge of it
     Cast { manager, ann, bo, .. } = cast(stages: 3)
     for it in bo.on_each([1, 2, 3]) + ann.on_each([1, 2, 3]) { it.hold(9, 9) }
     _ = (ann.challenge(9, 9), ann.challenge_for([ann.on(2).days(9, 9), ann.on(3).days(9, 9)]))
-    manager.send(Server.people.set_disabled(id_of(manager, "ann"), true))
+    set_disabled(manager, "ann", true)
     expect told(bo, 5) == "let_off Mar 9 on Stage 1; let_off Mar 9 on Stage 2 and Mar 9 on Stage 3"
   })
 }
