@@ -1,8 +1,9 @@
 // Scenes get their users from `joined` and `signed_in`, and from people.tests.
 import test_tabs { BrowserTab, open_tab }
 import server/scenarios {
-  Checkpoint, Reply, TestClient, anonymous, as_user, becomes_true, checkpoint, last_as_reply,
+  Checkpoint, Reply, TestClient, anonymous, as_user, becomes_true, checkpoint,
 }
+import ./inbox { links_to }
 import ./main { play }
 import ./people { invited }
 
@@ -19,13 +20,11 @@ fn post_join(name: Str, code: Text?) -> Reply {
   anonymous().post_call(Server.account.join(name, "{name}@example.com", "a-password", code))
 }
 
-// Returns the code in the newest mail to them, which starts with that or with a link that ends in
-// it.
+// Returns the code that ends the newest link that was mailed to them.
 pub fn mailed_code(name: Str, since: Checkpoint) -> Text {
-  to_them: Text = "MAIL {name.lower_ascii()}@example.com"
-  expect becomes_true(20s, () => not since.outgoing_calls(to_them).is_empty())
-  line = copy last_as_reply(since.outgoing_calls(to_them)).body.lines()[0]
-  Text(line.cut('#').1 else line)
+  expect becomes_true(20s, () => not links_to(name, since).is_empty())
+  link = links_to(name, since).pop() else never
+  Text(link.cut('#').1 else panic("that link has no code"))
 }
 
 // The settings in `play` add a manager, who is `signed_in("manager")`.

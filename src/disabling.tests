@@ -6,6 +6,7 @@ import ./account { signed_in }
 import ./activity
 import ./challenge_cards
 import ./challenges
+import ./inbox { mail_to }
 import ./main { play }
 import ./people { id_of }
 import ./scenes { Cast, Producer, cast, lined_up, set_disabled, shoot_of }
@@ -30,7 +31,7 @@ test "disabling a challenger calls the challenge off for good, and a release sta
     expect bo.client.open_tab("/challenges").texts(css(".ended .badge"))
       == ["Called off by the studio"]
     wait(1m)
-    expect latest_news(bo) == "let_off" and since.outgoing_calls("MAIL bo@example.com").size == 1
+    expect latest_news(bo) == "let_off" and mail_to("bo", since).size == 1
 
     set_disabled(manager, "cy", false)
     back = Producer { ..cy, client: signed_in("cy") }

@@ -1,27 +1,15 @@
 // What a producer is mailed when their account is enabled again.
 import tasks
-import server/scenarios { Checkpoint, checkpoint, kill, set_peer, start, wait }
+import server/scenarios { checkpoint, kill, set_peer, start, wait }
 import ./account { signed_in }
 import ./challenge_cards
 import ./challenges
+import ./inbox { challenge_mail, links_to, mail_to, told }
 import ./main { play }
-import ./notices { told }
 import ./people { id_of }
 import ./scenes { Cast, Producer, cast, lined_up, set_disabled }
 
 with scenarios
-
-// Gives the subject and the text of each mail to them, without its link.
-pub fn mail_to(name: Str, since: Checkpoint) -> List<Text> {
-  since.outgoing_calls("MAIL {name}@example.com").map(sent => {
-    lines = sent.body.lines().filter(it => not it.is_blank() and not it.starts_with("https://"))
-    "{sent.header("Subject")} | {lines.join(" | ")}"
-  })
-}
-
-pub fn challenge_mail(days: Str, deadline: Str = "Wed Mar 03, 2027 at 09:00 UTC") -> Text {
-  "You've been challenged | {days} | Confirm or release these days before the deadline. That's {deadline}."
-}
 
 // Ann is first for March 9–12, and is disabled. Bo then challenges her. This also gives its id.
 fn challenged_while_disabled() -> (Cast, Text) {
@@ -43,8 +31,8 @@ test "a producer who was challenged while disabled is mailed once they're enable
       expect mail_to("ann", since) == [challenge_mail("Stage 1: Mar 9–12, 2027")]
     }
 
-    expect since.outgoing_calls("MAIL ann@example.com")[0]
-      .contains("https://app.example/holds/{ann.production_id}/{ann.stage_id}")
+    expect links_to("ann", since)
+      == ["https://app.example/holds/{ann.production_id}/{ann.stage_id}"]
     back = Producer { ..ann, client: signed_in("ann") }
     expect told(back) == "challenged Mar 9–12" and mail_to("bo", since).is_empty()
     back.confirm(id)

@@ -1,7 +1,6 @@
-import server/scenarios {
-  Checkpoint, OutgoingCall, checkpoint, kill, last_as_reply, set_peer, start, wait,
-}
+import server/scenarios { checkpoint, kill, start, wait }
 import ./challenges
+import ./inbox { challenge_mail, let_off_mail, links_to, mail_to, still_owing_mail }
 import ./main { play }
 import ./scenes { Cast, lined_up }
 
@@ -13,13 +12,10 @@ test "those ahead are mailed the deadline and a link, but no title" {
     since = checkpoint()
     _ = cy.challenge(9, 12)
     wait(1m)
-    expect ["ann", "bo", "cy"].map(name => since.outgoing_calls("MAIL {name}@example.com").size)
-      == [1, 1, 0]
-
-    sent = last_as_reply(since.outgoing_calls("MAIL ann@example.com"))
-    expect sent.contains("Stage 1: Mar 9–10, 2027")
-      and sent.contains("Wed Mar 03, 2027 at 09:00 UTC")
-    expect sent.contains("https://app.example/holds/{ann.production_id}/{ann.stage_id}")
+    expect ["ann", "bo", "cy"].map(name => mail_to(name, since).size) == [1, 1, 0]
+    expect mail_to("ann", since) == [challenge_mail("Stage 1: Mar 9–10, 2027")]
+    expect links_to("ann", since)
+      == ["https://app.example/holds/{ann.production_id}/{ann.stage_id}"]
     for title in ["Moonfall", "Night Train"] { expect since.places_reached(title).is_empty() }
   })
 }
@@ -32,12 +28,8 @@ test "a challenge is still mailed if the server is killed just after it" {
     kill()
     start([])
     wait(15m)
-    expect not since.outgoing_calls("MAIL ann@example.com").is_empty()
+    expect not mail_to("ann", since).is_empty()
   })
-}
-
-fn newest_mail(since: Checkpoint, name: Str) -> OutgoingCall {
-  copy (since.outgoing_calls("MAIL {name}@example.com").last() else panic("they had no mail"))
 }
 
 test "someone who is let off one day by a takeover is told to answer for the other" {
@@ -48,11 +40,8 @@ test "someone who is let off one day by a takeover is told to answer for the oth
     since = checkpoint()
     bo.confirm(id)
     wait(1m)
-
-    sent = newest_mail(since, "ann")
-    expect sent.header("Subject") == "You still have a challenge to answer"
-    expect sent.body.starts_with("Stage 1: Mar 9, 2027")
-    expect sent.body.contains("Stage 1: Mar 10, 2027, by Wed Mar 03, 2027 at 09:00 UTC")
+    expect mail_to("ann", since).last()
+      == still_owing_mail("Stage 1: Mar 9, 2027", "Stage 1: Mar 10, 2027")
   })
 }
 
@@ -64,6 +53,6 @@ test "someone who is let off every day is told that no answer is needed" {
     since = checkpoint()
     manager.send(Server.challenges.call_off(id))
     wait(1m)
-    expect newest_mail(since, "ann").header("Subject") == "No answer needed"
+    expect mail_to("ann", since) == [let_off_mail("Stage 1: Mar 9–10, 2027")]
   })
 }

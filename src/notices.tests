@@ -1,22 +1,13 @@
 import test_tabs { css }
 import server/scenarios { wait }
-import ../share/named_days
 import ./activity
 import ./challenges
 import ./holds
+import ./inbox { told }
 import ./main { play }
-import ./scenes { Cast, Producer, cast, lined_up }
+import ./scenes { Cast, cast, lined_up }
 
 with scenarios
-
-// Gives what they've been told since they placed their holds, oldest first.
-pub fn told(producer: Producer, holds_placed: Int = 1, names_stages: Bool = false) -> Text {
-  entries = producer.client.send(Server.activity.list(none)).entries.reversed()
-  entries[holds_placed..]
-    .map(it => "{it.what.name} {named_days.phrase(it.stages, names_stages)}")
-    .join("; ")
-    .replace(", 2027", "")
-}
 
 test "each side is told how a challenge was won" {
   play(() => {

@@ -3,8 +3,8 @@ import tasks
 import server/scenarios { wait }
 import ./challenges
 import ./holds
+import ./inbox { told }
 import ./main { play }
-import ./notices { told }
 import ./scenes {
   Cast, ann_with_holds_and_a_booking, cast, challenge_waiting_on_cy, lined_up, shoot_of,
 }

@@ -8,12 +8,13 @@ import ../share/wording
 import ./calendar
 import ./challenges
 import ./holds { Choice }
+import ./inbox { mail_to, told_by_stage }
 import ./ledger
 import ./main { play }
-import ./notices
 import ./people { invited }
 import ./scenes {
   Cast, Producer, add_stage, ann_with_holds_and_a_booking, cast, march, set_disabled,
+  ten_days_in_words,
 }
 import ./studio { HouseRules }
 import ./stages
@@ -23,12 +24,6 @@ with scenarios
 // These are Night Train's ranks on each stage, from March 9 to 20.
 const untouched: List<Text> = ["2222--------", "--11111-----", "------1----B"]
 const only_booked: List<Text> = ["------------", "------------", "-----------B"]
-
-const ten_days = "Mar 9–12 on Stage 1, Mar 11–15 on Stage 2 and Mar 15 on Stage 3"
-
-fn told(producer: Producer, earlier: Int) -> Text {
-  notices.told(producer, holds_placed: earlier, names_stages: true)
-}
 
 test "its holds go on every stage, its booking stays, and those behind move up" {
   play(() => {
@@ -49,22 +44,16 @@ test "each production gets one notice and one mail, with just its own days" {
     since = checkpoint()
     _ = everyone.remove_all()
     wait(1m)
-    expect told(everyone.ann, 5) == "removed {ten_days}"
-    expect told(everyone.bo, 2) == "moved_up Mar 11–15 on Stage 2"
-    expect told(everyone.cy, 1) == "moved_up Mar 9–12 on Stage 1"
+    expect told_by_stage(everyone.ann, 5) == "removed {ten_days_in_words}"
+    expect told_by_stage(everyone.bo, 2) == "moved_up Mar 11–15 on Stage 2"
+    expect told_by_stage(everyone.cy, 1) == "moved_up Mar 9–12 on Stage 1"
 
-    for (name, subject, days) in [
-      (
-        "ann",
-        "The studio removed your hold",
-        "Stage 1: Mar 9–12, 2027; Stage 2: Mar 11–15, 2027; Stage 3: Mar 15, 2027",
-      ),
-      ("bo", "You moved up in line", "Stage 2: Mar 11–15, 2027"),
-      ("cy", "You moved up in line", "Stage 1: Mar 9–12, 2027"),
-    ] {
-      mails = since.outgoing_calls("MAIL {name}@example.com")
-      expect mails.map(it => it.header("Subject")) == [subject]
-      expect mails[0].body.lines().filter(it => it.starts_with("Stage")).join("; ") == days
+    expect mail_to("ann", since) == [
+      "The studio removed your hold | Stage 1: Mar 9–12, 2027 | Stage 2: Mar 11–15, 2027 | Stage 3: Mar 15, 2027 | You're no longer in line for these days.",
+    ]
+    for (name, days) in [("bo", "Stage 2: Mar 11–15, 2027"), ("cy", "Stage 1: Mar 9–12, 2027")] {
+      expect mail_to(name, since)
+        == ["You moved up in line | {days} | A production ahead of you has left."]
     }
   })
 }
@@ -74,7 +63,11 @@ test "a second request is refused, and the production can hold again at the back
     everyone = ann_with_holds_and_a_booking()
     _ = everyone.remove_all()
     expect everyone.remove_all() fails e and e.message == "This production has no holds to remove."
-    expect [told(everyone.ann, 6), told(everyone.bo, 3), told(everyone.cy, 2)] == ["", "", ""]
+    expect [
+      told_by_stage(everyone.ann, 6),
+      told_by_stage(everyone.bo, 3),
+      told_by_stage(everyone.cy, 2),
+    ] == ["", "", ""]
     everyone.ann.hold(9, 9)
     expect everyone.ann.ranks(9, 10) == "3-"
     expect everyone.manager.send(Server.holds.remove_all("none")) fails e
@@ -95,8 +88,8 @@ test "it works on a closed stage and a disabled producer, whose other production
     wait(1m)
     expect everyone.ranks_of(ann) == only_booked
     expect everyone.ranks_of(day_shift) == ["------------", "------------", "------1-----"]
-    expect since.outgoing_calls("MAIL ann@example.com").is_empty()
-    expect since.outgoing_calls("MAIL bo@example.com").size == 1
+    expect mail_to("ann", since).is_empty()
+    expect mail_to("bo", since).size == 1
   })
 }
 
@@ -105,7 +98,7 @@ test "days that have passed stay as they were" {
     everyone = ann_with_holds_and_a_booking()
     wait(24h * 10)
     expect everyone.remove_all() == 8
-    expect told(everyone.ann, 5)
+    expect told_by_stage(everyone.ann, 5)
       == "removed Mar 11–12 on Stage 1, Mar 11–15 on Stage 2 and Mar 15 on Stage 3"
     bars = everyone.manager.send(Server.calendar.weeks(march(9))).rows[0].bars
     expect bars
@@ -211,7 +204,8 @@ test "three years on twelve stages go in one step, with one notice each" {
     expect manager.send(Server.ledger.rows(true)).map(it => (it.title, it.status, it.days))
       == List.filled(12, ("Red Harvest", "1st hold", 1_097))
     all_days = wording.and_list(List.filled_by(12, i => Text("Mar 1 – Mar 1, 2030 on Lot {i}")))
-    expect told(ann, 12) == "removed {all_days}" and told(bo, 12) == "moved_up {all_days}"
+    expect told_by_stage(ann, 12) == "removed {all_days}"
+      and told_by_stage(bo, 12) == "moved_up {all_days}"
   })
 }
 

@@ -8,9 +8,9 @@ import ./activity
 import ./calendar
 import ./challenge_cards
 import ./challenges
-import ./enabling { challenge_mail, mail_to }
 import ./holdings
 import ./holds { Choice }
+import ./inbox { challenge_mail, mail_to }
 import ./main { play }
 import ./model {
   Model, Step, Verb, first_midnight, on_stage, producer_number, productions, stages_played,

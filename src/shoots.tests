@@ -1,17 +1,17 @@
 // One challenge for several stages. shoot_screens.tests has what the page shows of it.
 import time
-import server/scenarios { checkpoint, kill, last_as_reply, start, wait }
+import server/scenarios { checkpoint, kill, start, wait }
 import ./account { joined }
 import ./calendar
 import ./challenge_cards
 import ./challenges
 import ./holds { Choice }
+import ./inbox { challenge_mail, let_off_mail, links_to, mail_to, still_owing_mail, told_by_stage }
 import ./ledger
 import ./main { play }
-import ./notices
 import ./scenes {
   Cast, Producer, add_stage, ann_behind_on_two_stages, cast, challenge_waiting_on_cy, march,
-  producing, set_disabled,
+  producing, set_disabled, ten_days_in_words,
 }
 
 with scenarios
@@ -21,10 +21,6 @@ fn ranks(producer: Producer) -> List<Text> { producer.ranks_by_stage(9, 15) }
 
 const all_booked: List<Text> = ["BBBB---", "--BBBBB", "------B"]
 
-fn told(producer: Producer, holds_placed: Int) -> Text {
-  notices.told(producer, holds_placed: holds_placed, names_stages: true)
-}
-
 // Gives the names of the stages that have a day under challenge.
 fn contested(everyone: Cast) -> List<Text> {
   everyone.manager.send(Server.calendar.weeks(march(1))).rows
@@ -32,22 +28,21 @@ fn contested(everyone: Cast) -> List<Text> {
     .map(row => Text(row.stage.details.name))
 }
 
-const ten_days = "Mar 9–12 on Stage 1, Mar 11–15 on Stage 2 and Mar 15 on Stage 3"
-
 test "each production is asked only about its own days, by one notice and one mail" {
   play(() => {
     everyone = ann_behind_on_two_stages()
     since = checkpoint()
     _ = everyone.ann.challenge_for(everyone.anns_ten_days().reversed())
     wait(1m)
-    expect told(everyone.bo, 1) == "challenged Mar 9–12 on Stage 1"
-    expect told(everyone.ann, 3) == "challenging {ten_days}"
-    mails = since.outgoing_calls("MAIL bo@example.com")
-    expect mails.size == 1 and mails[0].body.starts_with("Stage 1: Mar 9–12, 2027")
+    expect told_by_stage(everyone.bo, 1) == "challenged Mar 9–12 on Stage 1"
+    expect told_by_stage(everyone.ann, 3) == "challenging {ten_days_in_words}"
+    expect mail_to("bo", since) == [challenge_mail("Stage 1: Mar 9–12, 2027")]
+    expect links_to("bo", since)
+      == ["https://app.example/holds/{everyone.bo.production_id}/{everyone.bo.stage_id}"]
 
     cards = everyone.bo.client.post_call(Server.challenge_cards.open())
     for rest in ["Stage 2", "Stage 3", everyone.cy.on(2).stage_id[..], "2027-03-15"] {
-      expect not cards.contains(rest) and not last_as_reply(mails).contains(rest)
+      expect not cards.contains(rest)
     }
   })
 }
@@ -60,7 +55,7 @@ test "no stage is booked until the last one clears, and the challenger is commit
     expect ann.release(9, 9) fails e and e.message.starts_with("You're committed to Mar 9")
     cy.give_way(id)
     expect ranks(ann) == all_booked
-    expect told(ann, 4) == "moved_up Mar 9–12 on Stage 1; won {ten_days}"
+    expect told_by_stage(ann, 4) == "moved_up Mar 9–12 on Stage 1; won {ten_days_in_words}"
   })
 }
 
@@ -70,8 +65,9 @@ test "one day that's booked ahead defeats it on every stage" {
     Cast { ann, cy, .. } = everyone
     cy.on(2).book(13, 13)
     expect ranks(ann) == ["1111---", "--22-22", "------1"] and contested(everyone).is_empty()
-    expect told(ann, 5) == "lost {ten_days}"
-    expect told(cy, 2) == "booked Mar 13 on Stage 2; let_off Mar 11–12, Mar 14–15 on Stage 2"
+    expect told_by_stage(ann, 5) == "lost {ten_days_in_words}"
+    expect told_by_stage(cy, 2)
+      == "booked Mar 13 on Stage 2; let_off Mar 11–12, Mar 14–15 on Stage 2"
     ann.book(9, 12)
     wait(49h)
     expect ranks(ann) == ["BBBB---", "--22-22", "------1"]
@@ -87,7 +83,7 @@ test "the deadline books every stage, even after a restart" {
     wait(24h)
     expect cy.confirm(id) fails e and e.message.starts_with("The deadline has passed")
     expect scenarios.becomes_true(5s, () => ranks(ann) == all_booked)
-    expect told(cy, 2) == "missed Mar 11–15 on Stage 2"
+    expect told_by_stage(cy, 2) == "missed Mar 11–15 on Stage 2"
   })
 }
 
@@ -99,7 +95,7 @@ test "calling it off, or disabling the challenger, ends it on every stage" {
     since = checkpoint()
     if each(true, false) {
       manager.send(Server.challenges.call_off(id))
-      expect told(ann, 5) == "called_off {ten_days}"
+      expect told_by_stage(ann, 5) == "called_off {ten_days_in_words}"
     } else {
       set_disabled(manager, "ann", true)
     }
@@ -107,9 +103,8 @@ test "calling it off, or disabling the challenger, ends it on every stage" {
     wait(49h)
     expect contested(everyone).is_empty()
     expect ranks(Producer { ..ann, client: manager }) == ["1111---", "--22222", "------1"]
-    expect told(cy, 2) == "let_off Mar 11–15 on Stage 2"
-    expect since.outgoing_calls("MAIL cy@example.com").map(it => it.header("Subject"))
-      == ["No answer needed"]
+    expect told_by_stage(cy, 2) == "let_off Mar 11–15 on Stage 2"
+    expect mail_to("cy", since) == [let_off_mail("Stage 2: Mar 11–15, 2027")]
   })
 }
 
@@ -119,7 +114,8 @@ test "a disabling still gives a notice for each stage that had a challenge of it
     for it in bo.on_each([1, 2, 3]) + ann.on_each([1, 2, 3]) { it.hold(9, 9) }
     _ = (ann.challenge(9, 9), ann.challenge_for([ann.on(2).days(9, 9), ann.on(3).days(9, 9)]))
     set_disabled(manager, "ann", true)
-    expect told(bo, 5) == "let_off Mar 9 on Stage 1; let_off Mar 9 on Stage 2 and Mar 9 on Stage 3"
+    expect told_by_stage(bo, 5)
+      == "let_off Mar 9 on Stage 1; let_off Mar 9 on Stage 2 and Mar 9 on Stage 3"
   })
 }
 
@@ -130,9 +126,8 @@ test "a production that's ahead on two stages is asked once, and answers for bot
     since = checkpoint()
     id = ann.challenge_for(ann.on_each([1, 2]).map(it => it.days(9, 9)))
     wait(1m)
-    expect told(bo, 2) == "challenged Mar 9 on Stage 1 and Mar 9 on Stage 2"
-    expect since.outgoing_calls("MAIL bo@example.com").map(it => it.body.lines()[..2].join("; "))
-      == ["Stage 1: Mar 9, 2027; Stage 2: Mar 9, 2027"]
+    expect told_by_stage(bo, 2) == "challenged Mar 9 on Stage 1 and Mar 9 on Stage 2"
+    expect mail_to("bo", since) == [challenge_mail("Stage 1: Mar 9, 2027 | Stage 2: Mar 9, 2027")]
     bo.confirm(id)
     expect [bo, ann].flat_map(it => it.ranks_by_stage(9, 9)).join("") == "BB----"
   })
@@ -150,8 +145,8 @@ test "a takeover is for all that's owed, books nothing yet, and frees the other 
     expect [ann, bo, cy].map(who => who.ranks_by_stage(9, 9).join("")) == ["-11", "12-", "232"]
     expect contested(everyone) == ["Stage 1", "Stage 2"]
     wait(1m)
-    expect last_as_reply(since.outgoing_calls("MAIL ann@example.com"))
-      .contains("confirm or release Stage 2: Mar 9, 2027, by Wed Mar 03, 2027 at 09:00 UTC")
+    expect mail_to("ann", since).last()
+      == still_owing_mail("Stage 3: Mar 9, 2027", "Stage 2: Mar 9, 2027")
 
     is_answered = each(true, false)
     if is_answered { ann.confirm(id) }
@@ -211,7 +206,7 @@ test "one bad day refuses the whole request, which names its stage, and nobody i
       and e.message == "Stage 1 can only be in a challenge once."
     expect ann.challenge_for([first, Choice { ..first, stage_id: "none" }]) fails e
       and e.message == "There's no such stage."
-    expect contested(everyone) == ["Stage 2"] and told(bo, 1) == ""
+    expect contested(everyone) == ["Stage 2"] and told_by_stage(bo, 1) == ""
 
     bo.give_way(ann.challenge_for([first, ann.on(2).days(4, 4)]))
     expect [ann.ranks(9, 9), ann.on(2).ranks(3, 4)] == ["B", "1B"]
