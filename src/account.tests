@@ -39,6 +39,12 @@ pub fn sign_in_by_form(tab: BrowserTab, name: Str, password: Str) {
   tab.click("Sign in")
 }
 
+pub fn set_password_by_form(tab: BrowserTab, code: Str, password: Str) {
+  tab.visit("/reset#{code}")
+  tab.type("Password", password)
+  tab.click("Set password")
+}
+
 test "signing in takes the right password, which its owner can change" with scenarios, test_tabs {
   play(() => {
     (_, tab) = (joined("ann"), open_tab("/"))

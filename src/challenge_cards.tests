@@ -1,7 +1,8 @@
 import test_tabs { css, role }
 import server/scenarios { becomes_true, wait }
 import ./main { play }
-import ./scenes { Cast, lined_up }
+import ./scenes { Cast, cast, lined_up }
+import ./challenges
 
 with scenarios
 
@@ -135,5 +136,20 @@ test "an answer that's on its way counts, though a takeover overtakes it" with t
     wait(3s)
     expect ann.ranks(8, 10) == "11B"
     expect tab.texts(css(".ended .badge"))[0] == "Someone ahead booked"
+  })
+}
+
+test "only the twenty newest challenges that have ended are listed" with test_tabs {
+  play(() => {
+    Cast { manager, ann, bo, .. } = cast()
+    for it in [ann, bo] { it.hold(9, 29) }
+    for date in 9..=29 {
+      manager.send(Server.challenges.call_off(bo.challenge(date, date)))
+    }
+
+    tab = ann.client.open_tab("/challenges")
+    expect tab.is_visible("Recently ended")
+    expect tab.texts(css(".ended small"))
+      == List.filled_by(20, i => Text("Stage 1 · Mar {29 - i}, 2027"))
   })
 }

@@ -6,7 +6,7 @@ import ./account { signed_in }
 import ./activity
 import ./challenge_cards
 import ./challenges
-import ./inbox { mail_to }
+import ./inbox { mail_to, told_by_stage }
 import ./main { play }
 import ./people { id_of }
 import ./scenes { Cast, Producer, cast, lined_up, set_disabled, shoot_of }
@@ -52,6 +52,18 @@ test "a challenge goes on if it was only put to them, or has been taken over fro
       == [ann.production_id]
     wait(48h + 1s)
     expect ann.ranks(9, 9) == "B"
+  })
+}
+
+test "the challenges that are called off share a notice only if they have the very same stages" {
+  play(() => {
+    Cast { manager, ann, bo, .. } = cast(stages: 2)
+    for it in bo.on_each([1, 2]) + ann.on_each([1, 2]) { it.hold(9, 12) }
+    _ = (ann.challenge(9, 9), ann.challenge(11, 11))
+    _ = ann.challenge_for([ann.days(12, 12), ann.on(2).days(12, 12)])
+    set_disabled(manager, "ann", true)
+    expect told_by_stage(bo, 5)
+      == "let_off Mar 9, Mar 11 on Stage 1; let_off Mar 12 on Stage 1 and Mar 12 on Stage 2"
   })
 }
 

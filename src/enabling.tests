@@ -40,6 +40,23 @@ test "a producer who was challenged while disabled is mailed once they're enable
   })
 }
 
+test "each of their productions gets its own mail, with its own days" {
+  play(() => {
+    Cast { manager, ann, bo, .. } = cast()
+    ann.hold(9, 10)
+    ann.also_producing("Day Shift").hold(10, 12)
+    bo.hold(9, 12)
+    since = checkpoint()
+    set_disabled(manager, "ann", true)
+    _ = bo.challenge(9, 12)
+    wait(10m)
+    set_disabled(manager, "ann", false)
+    wait(1m)
+    expect mail_to("ann", since).sorted()
+      == [challenge_mail("Stage 1: Mar 10–12, 2027"), challenge_mail("Stage 1: Mar 9–10, 2027")]
+  })
+}
+
 test "they're mailed only the challenges that they can still answer" {
   play(() => {
     Cast { manager, ann, bo, cy } = cast(stages: 3)

@@ -1,6 +1,6 @@
-import test_tabs { open_tab }
+import test_tabs { BrowserTab, css, open_tab }
 import server/scenarios { TestClient, anonymous, checkpoint }
-import ./account { mailed_code, signed_in }
+import ./account { mailed_code, set_password_by_form, sign_in_by_form, signed_in }
 import ./main { play }
 import ./people
 import ./reset
@@ -19,15 +19,22 @@ pub fn id_of(staff: TestClient, name: Str) -> Text {
   copy (everyone.first_where(it => it.email == "{name}@example.com") else panic("not listed")).id
 }
 
+// Returns the code that they're mailed.
+fn invite_by_form(office: BrowserTab, name: Str, role: Role) -> Text {
+  since = checkpoint()
+  office.type("Their name", name)
+  office.type("Their email", "{name}@example.com")
+  office.type("Their role", role.name)
+  office.click("Invite")
+  mailed_code(name, since)
+}
+
 test "a manager invites another, demotes them, and disables them" with scenarios, test_tabs {
   play(() => {
-    (office, since) = (signed_in("manager").open_tab("/account"), checkpoint())
+    office = signed_in("manager").open_tab("/account")
     office.click("People")
-    office.type("Their name", "ann")
-    office.type("Their email", "ann@example.com")
-    office.type("Their role", "manager")
-    office.click("Invite")
-    anonymous().send(Server.reset.set_password(mailed_code("ann", since), "a-password"))
+    code = invite_by_form(office, "ann", :manager)
+    anonymous().send(Server.reset.set_password(code, "a-password"))
 
     ann = signed_in("ann")
     expect ann.send(Server.people.list()).size == 2
@@ -36,6 +43,27 @@ test "a manager invites another, demotes them, and disables them" with scenarios
     office.click("Disable ann@example.com")
     office.click("Disable them")
     expect ann.send(Server.people.list()) fails e and e.kind is :signed_out
+  })
+}
+
+test "a visitor needs an invitation, and one that's deleted can be sent afresh"
+    with scenarios, test_tabs {
+  play(() => {
+    tab = open_tab("/")
+    expect tab.texts(css("button")) == ["Sign in"]
+    expect tab.is_visible("New here? Ask the studio manager for an invitation.")
+
+    office = signed_in("manager").open_tab("/people")
+    deleted_code = invite_by_form(office, "di", :producer)
+    office.click("Delete di@example.com")
+    expect office.texts(css("main li small")) == ["manager · manager@example.com"]
+    set_password_by_form(tab, deleted_code, "a-password")
+    expect tab.is_visible("This link has been used or has expired.")
+
+    set_password_by_form(tab, invite_by_form(office, "di", :producer), "a-password")
+    tab.click("Sign in with it")
+    sign_in_by_form(tab, "di", "a-password")
+    expect tab.texts(css("nav a")) == ["Calendar", "My holds", "Challenges", "Activity"]
   })
 }
 

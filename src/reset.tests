@@ -1,6 +1,6 @@
 import test_tabs { open_tab }
 import server/scenarios { anonymous, checkpoint }
-import ./account { joined, mailed_code, sign_in_by_form }
+import ./account { joined, mailed_code, set_password_by_form, sign_in_by_form }
 import ./main { play }
 
 test "a mailed link replaces a forgotten password, and works once" with scenarios, test_tabs {
@@ -11,9 +11,7 @@ test "a mailed link replaces a forgotten password, and works once" with scenario
     tab.click("Send a link")
     code = mailed_code("ann", since)
 
-    tab.visit("/reset#{code}")
-    tab.type("Password", "another-password")
-    tab.click("Set password")
+    set_password_by_form(tab, code, "another-password")
     tab.click("Sign in with it")
     sign_in_by_form(tab, "ann", "another-password")
     expect tab.is_visible("Sign out")

@@ -50,6 +50,33 @@ test "it's made on a phone from any of the holds, after seeing each stage with i
   })
 }
 
+test "a challenge on one stage is the same from its hold and from the dialog, but for the question" {
+  play(() => {
+    Cast { ann, bo, .. } = cast(stages: 2)
+    for it in [bo, ann, ann.on(2)] { it.hold(9, 12) }
+    tab = ann.open_hold()
+    question: List<Text> = if each(true, false) {
+      tab.click("Challenge for 4 days")
+      [
+        "Challenge for Mar 9–12, 2027?",
+        "You can't take this back. If everyone ahead releases or misses the deadline, you're firmly booked for all of these days. If anyone confirms, you're booked for none.",
+      ]
+    } else {
+      tab.click("Challenge on several stages")
+      tab.click("Challenge on 1 stage")
+      [
+        "Challenge for 4 days?",
+        "Stage 1: Mar 9–12, 2027 It's all or none, and you can't take it back. If everyone ahead releases or misses the deadline, you're firmly booked for all of these days on every stage. If anyone confirms, you're booked for none.",
+      ]
+    }
+
+    expect tab.texts(css("dialog.confirm h2, dialog.confirm p")) == question
+    tab.click("Commit and challenge")
+    expect tab.is_visible("Your challenge is on the clock.")
+    expect heading(bo.client.open_tab("/challenges")) == ["Stage 1 · Mar 9–12, 2027"]
+  })
+}
+
 test "the dialog begins with the selected days, and says why it can't go on" {
   play(() => {
     Cast { ann, bo, cy, .. } = ann_behind_on_two_stages()

@@ -2,6 +2,7 @@ import test_tabs { css }
 import server/scenarios
 import ./account { joined, signed_in }
 import ./main { play }
+import ./scenes { Cast, cast }
 
 test "a manager lists a stage, corrects it and closes it" with scenarios, test_tabs {
   play(() => {
@@ -28,5 +29,18 @@ test "two stages can't share a name, and a producer can't add one" with scenario
     again = Server.stages.add(StageDetails { name: " stage 1", area: 500, features: "" })
     expect manager.send(again) fails e and e.message == "Another stage already has that name."
     expect joined("ann").send(again) fails e and e.kind is :forbidden
+  })
+}
+
+test "a stage that's reopened takes the hold that it refused while closed"
+    with scenarios, test_tabs {
+  play(() => {
+    Cast { manager, ann, .. } = cast()
+    office = manager.open_tab("/stages")
+    office.click("Close Stage 1")
+    expect ann.hold(9, 12) fails e and e.message == "Stage 1 is closed to new holds."
+    office.click("Reopen Stage 1")
+    ann.hold(9, 12)
+    expect ann.ranks(9, 12) == "1111"
   })
 }
