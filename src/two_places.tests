@@ -2,16 +2,13 @@
 import tasks
 import test_tabs { css }
 import server/scenarios { wait }
-import ./account { signed_in }
-import ./holdings
 import ./holds
-import ./main { play, play_from }
-import ./productions
+import ./main { play }
 import ./scenes { Cast, Producer, cast }
 
 with scenarios
 
-fn over_the_limit(day: Int) -> Text {
+pub fn over_the_limit(day: Int) -> Text {
   "You can't have another place on Mar {day}, 2027. One producer's productions may have at most two of the three."
 }
 
@@ -73,56 +70,5 @@ test "of two requests at once for a producer's second place, just one is accepte
     ann.release(9, 9)
     refused.hold(9, 9)
     expect refused.ranks(9, 9) == "2"
-  })
-}
-
-// ## Data from before the limit
-// That build played `cast`, and then Night Train, Day Shift and Late Show each held March 9.
-
-const first_file: [u8] = embed "older_data/three_places/state.0"
-const second_file: [u8] = embed "older_data/three_places/state.1"
-
-// Gives the scene Ann's three productions, and then Bo's.
-fn play_with_three_places(scene: fn([Producer])) {
-  play_from([("data/state.0", first_file), ("data/state.1", second_file)], () => {
-    // Every scene numbers its requests alike, so until then these would be taken for retries.
-    wait(25h)
-    stage_id = copy signed_in("ann").send(Server.holdings.mine())[0].stage_id
-    scene(["ann", "bo"].flat_map(name => {
-      client = signed_in(name)
-      client.send(Server.productions.mine()).map(it => {
-        Producer { client, production_id: it.id, stage_id, stage_ids: [stage_id] }
-      })
-    }))
-  })
-}
-
-test "three places that are already saved stay, but one that's released can't be taken back" {
-  play_with_three_places(everyone => {
-    [_, day_shift, _, bo] = everyone else never
-    expect everyone.map(it => it.ranks(9, 9)) == ["1", "2", "3", "-"]
-    day_shift.release(9, 9)
-    expect day_shift.hold(9, 9) fails e and e.message == over_the_limit(9)
-    bo.hold(9, 9)
-    expect everyone.map(it => it.ranks(9, 9)) == ["1", "-", "2", "3"]
-  })
-}
-
-test "a day with three places of one producer can be part of a challenge, and be booked" {
-  play_with_three_places(everyone => {
-    [night_train, _, _, bo] = everyone else never
-    bo.hold(10, 10)
-    night_train.hold(10, 10)
-    bo.give_way(night_train.challenge(9, 10))
-    expect everyone.map(it => it.ranks(9, 10)) == ["BB", "--", "--", "--"]
-  })
-}
-
-test "the third of three saved places is told of both that are ahead of it, if it challenges" {
-  play_with_three_places(everyone => {
-    expect everyone[2].challenge(9, 9) fails e
-      and e.message.starts_with(
-        "Your own Night Train is ahead on Mar 9, 2027. Your own Day Shift is ahead on Mar 9, 2027."
-      )
   })
 }
