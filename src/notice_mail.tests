@@ -1,4 +1,4 @@
-import server/scenarios { checkpoint, kill, start, wait }
+import server/scenarios { checkpoint, kill, set_peer, start, wait }
 import ./challenges
 import ./inbox { challenge_mail, let_off_mail, links_to, mail_to, still_owing_mail }
 import ./main { play }
@@ -54,5 +54,36 @@ test "someone who is let off every day is told that no answer is needed" {
     manager.send(Server.challenges.call_off(id))
     wait(1m)
     expect mail_to("ann", since) == [let_off_mail("Stage 1: Mar 9–10, 2027")]
+  })
+}
+
+test "someone who is let off is told of their nearest deadline, whichever production has it" {
+  play(() => {
+    Cast { manager, ann, cy, .. } = lined_up()
+    for it in [ann.also_producing("Day Shift"), cy] { it.hold(20, 20) }
+    _ = cy.challenge(20, 20)
+    wait(1h)
+    (_, id) = (cy.challenge(9, 9), cy.challenge(10, 10))
+    wait(1m)
+    since = checkpoint()
+    manager.send(Server.challenges.call_off(id))
+    wait(1m)
+    expect mail_to("ann", since)
+      == [still_owing_mail("Stage 1: Mar 10, 2027", "Stage 1: Mar 20, 2027")]
+  })
+}
+
+test "a challenge's mail that's held up gives the deadline that its days have by then" {
+  play(() => {
+    Cast { manager, cy, .. } = lined_up()
+    set_peer("smtp", :down)
+    since = checkpoint()
+    manager.send(Server.challenges.call_off(cy.challenge(9, 12)))
+    wait(1h)
+    _ = cy.challenge(10, 10)
+    set_peer("smtp", :ok)
+    wait(30m)
+    expect mail_to("ann", since)
+      .has(challenge_mail("Stage 1: Mar 9–10, 2027", "Wed Mar 03, 2027 at 10:00 UTC"))
   })
 }

@@ -2,12 +2,13 @@
 import test_tabs { css }
 import server/backend
 import server/saved_state { Tx }
-import server/scenarios { kill, start, wait }
+import server/scenarios { checkpoint, kill, start, wait }
 import ./account { signed_in }
 import ./challenge_cards
 import ./challenges
 import ./day { Contest, Day, Holder, holder }
 import ./holds { Choice }
+import ./inbox { challenge_mail, mail_to }
 import ./main { play_from }
 import ./model { first_midnight }
 import ./notices
@@ -120,6 +121,23 @@ test "the third of three saved places is told of both that are ahead of it, if i
       and e.message.starts_with(
         "Your own Night Train is ahead on Mar 9, 2027. Your own Day Shift is ahead on Mar 9, 2027."
       )
+  })
+}
+
+// This has a mail waiting in each queue: Bo's notice, and the one that enabling Ann sent her. After
+// `lined_up`, the relay went down, and the scene was:
+//
+//     _ = cy.challenge(9, 12)
+//     for is_disabled in [true, false] { set_disabled(manager, "ann", is_disabled) }
+//     kill()
+const queued_mail = embed "older_data/queued_mail/"
+
+test "mail that an earlier release queued is still sent" with scenarios {
+  play_on(queued_mail, () => {
+    since = checkpoint()
+    wait(30m)
+    expect mail_to("ann", since) == [challenge_mail("Stage 1: Mar 9–10, 2027")]
+    expect mail_to("bo", since) == [challenge_mail("Stage 1: Mar 10–11, 2027")]
   })
 }
 
