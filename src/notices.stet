@@ -1,12 +1,11 @@
 // Works out what to tell each producer by comparing the days before and after a change. So no
 // mutation or job has to remember to.
 import time { Date }
-import server/jobs { Queue }
 import server/saved_state { Tx }
 import ../share/happening { Happening }
 import ./day { Holder }
 import ./day_rules { DayChange }
-import ./notice_mail { NoticeKey, Outbox }
+import ./notice_mail
 import ./state { Challenge, Hold, Notice, State }
 import ./stretches
 
@@ -21,9 +20,7 @@ pub fn add_for_change(before: State, edit after: State, edit tx: Tx) {
       is_unread: what.is_news(),
     })
 
-    if what.is_news() {
-      Outbox {}.add(edit tx, producer_id, NoticeKey { producer_id, id })
-    }
+    if what.is_news() { notice_mail.queue_notice(edit tx, producer_id, id) }
   }
 }
 

@@ -127,6 +127,6 @@ export mutation set_disabled(
   } else {
     was_disabled = tx.members.get(id)?.disabled == true
     members.enable(edit tx, id, members.as_staff(staff), database)
-    if was_disabled { notice_mail.catch_up(db, edit tx, id) }
+    if was_disabled { notice_mail.queue_catch_ups(db, edit tx, id) }
   }
 }

@@ -48,7 +48,7 @@ pub fn add(edit router: backend.Router) {
     () => jobs.when_due(database, db => db.challenges.times(it => it.due), challenges.settle)
   )
   router.background(() => notice_mail.send_notices())
-  router.background(() => notice_mail.send_reminders())
+  router.background(() => notice_mail.send_catch_ups())
   router.background(() => account_mail.send_codes(database))
   router.background(() => account_mail.send_links(database))
 }

@@ -9,11 +9,11 @@ import ./challenge_cards { Card }
 import ./challenges
 import ./holdings { Holding }
 import ./holds { Choice }
+import ./letters
 import ./model {
   Model, StageDay, Step, Verb, days_played, first_midnight, on_stage, producer_number, productions,
   stages_played,
 }
-import ./notice_mail
 import ./offers
 import ./people
 import ./roles { Role }
@@ -107,7 +107,7 @@ fn check_mail(model: Model, who: Int, db: State) {
   owed =
     productions.filter(it => producer_of(it) == producer_of(who)).flat_map(it => model.asked_of(it))
   hold = Hold.of(db.holder("{who}") else never, [("1", date_of(3))])
-  sent = notice_mail.letter(db, hold, :let_off)
+  sent = letters.write(db, hold, :let_off)
   expect (sent.subject == "No answer needed") == owed.is_empty()
   if owed.map(it => it.1).min() is some(least_left) {
     expect owed.any(((days, left)) => {
