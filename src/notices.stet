@@ -24,9 +24,12 @@ pub fn add_for_change(before: State, edit after: State, edit tx: Tx) {
   }
 }
 
-// What one notice is about, on however many stages. Only a disabling ends challenges that have no
-// stage in common, and `called_off_on` keeps those apart.
-data Topic { holder: Holder, what: Happening, called_off_on: List<Text>? }
+// The days of one topic share a notice, on however many stages.
+data Topic { holder: Holder, what: Happening, cause: Cause }
+
+// Why a day changed. A disabling can call off several challenges at once, and those share a topic
+// only if they have exactly the same stages. So two on Stage 1 do, but not one on Stages 1 and 2.
+type Cause = called_off(stage_ids: List<Text>) | other
 
 // Gives the days on which each thing happened to each production.
 fn happenings(before: State, after: State, tx: Tx) -> Map<Topic, List<(Text, Date)>> {
@@ -34,15 +37,10 @@ fn happenings(before: State, after: State, tx: Tx) -> Map<Topic, List<(Text, Dat
   called_off = called_off_stages(before, after)
   _ = after.days.all_changes(before.days, (key, old_day, new_day) => {
     change = DayChange(old_day, new_day, tx)
-    called_off_on = if change.before.contest() is some(contest) {
-      called_off.get(contest.challenge_id)
-    } else {
-      none
-    }
-
+    cause = cause_of(change, called_off)
     for holder in Set.of(change.before.line + change.after.line) {
-      if happening_to(holder, change, called_off_on is not none) is some(what) {
-        found.get_or_insert(Topic { holder, what, called_off_on: copy called_off_on }, []).push(key)
+      if happening_to(holder, change, cause) is some(what) {
+        found.get_or_insert(Topic { holder, what, cause }, []).push(key)
       }
     }
 
@@ -50,6 +48,12 @@ fn happenings(before: State, after: State, tx: Tx) -> Map<Topic, List<(Text, Dat
   })
 
   found
+}
+
+fn cause_of(change: DayChange, called_off: Map<Text, List<Text>>) -> Cause {
+  contest = change.before.contest() else return :other
+  stage_ids = called_off.get(contest.challenge_id) else return :other
+  :called_off(stage_ids)
 }
 
 // Gives the ids of the stages of each challenge that was called off. A manager may have productions
@@ -67,7 +71,7 @@ fn called_off_stages(before: State, after: State) -> Map<Text, List<Text>> {
   found
 }
 
-fn happening_to(holder: Holder, change: DayChange, is_called_off: Bool) -> Happening? {
+fn happening_to(holder: Holder, change: DayChange, cause: Cause) -> Happening? {
   was = stretches.standing_of(change.before, holder) else return :held
   now = stretches.standing_of(change.after, holder) else return why_gone(holder, change)
   if was.footing == now.footing {
@@ -76,7 +80,7 @@ fn happening_to(holder: Holder, change: DayChange, is_called_off: Bool) -> Happe
 
   match (was.footing, now.footing) {
     (:challenging, :booked) => :won
-    (:challenging, _) => if is_called_off { :called_off } else { :lost }
+    (:challenging, _) => if cause is :called_off(_) { :called_off } else { :lost }
     (_, :booked) => :booked
     (_, :challenging) => :challenging
     (_, :challenged) => :challenged

@@ -12,9 +12,8 @@ import ./account { UserName }
 import ./account_mail
 import ./agreement
 import ./notice_mail
-import ./roles
-import ./schedule
 import ./roles { Role }
+import ./schedule
 import ./stakes
 import ./state { database, State }
 
