@@ -40,7 +40,7 @@ fn happenings(before: State, after: State, tx: Tx) -> Map<Topic, List<(Text, Dat
     cause = cause_of(change, called_off)
     for holder in Set.of(change.before.line + change.after.line) {
       if happening_to(holder, change, cause) is some(what) {
-        found.get_or_insert(Topic { holder, what, cause }, []).push(key)
+        found.get_or_insert(Topic { holder, what, cause: copy cause }, []).push(key)
       }
     }
 
