@@ -41,7 +41,8 @@ export mutation make(user: User, edit db: State, edit tx: Tx, shoot: Shoot) -> T
 
   holder = access.own_holder(db, tx.user_id, shoot.production_id)
   check_no_stage_twice(db, shoot)
-  hold = holds.checked_hold(db, holder, shoot.stages, tx.now)
+  hold = holds.chosen_hold(holder, shoot.stages)
+  holds.check_on_calendar(db, hold, tx.now, (key, rule) => explain_rule(db, hold, key, rule))
   deadline = tx.now + db.settings.answer_time()
   check_ends_in_time(db, hold, deadline)
   id = tx.new_id()
@@ -76,10 +77,15 @@ fn check_ends_in_time(db: State, hold: Hold, deadline: Moment) {
   if too_soon.max_by(key => key.1) is some(last) {
     hours = db.settings.answer_hours.with_noun("hour", "hours")
     cutoff = last_day_begun_before(studio_zone, deadline)
-    fail calls.invalid(
-      "{stages.blame(db, hold, last)}Those ahead get {hours} to answer, so you can only challenge for days after {wording.full_date(cutoff)}."
-    )
+    rule: Text = "Those ahead get {hours} to answer, so you can only challenge for days after {wording.full_date(cutoff)}."
+    fail calls.invalid(explain_rule(db, hold, last, rule))
   }
+}
+
+// A general rule wouldn't say which of several stages broke it, so then this names the day first.
+fn explain_rule(db: State, wanted: Hold, key: (Text, Date), rule: Str) -> Text {
+  if not wanted.has_several_stages() { return rule }
+  "You can't challenge for {stages.name_day(db, wanted, key)}. {rule}"
 }
 
 fn last_day_begun_before(studio_zone: Zone, moment: Moment) -> Date {

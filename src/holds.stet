@@ -134,31 +134,37 @@ fn all_held(db: State, production_id: Str, now: Moment) -> Hold {
 
 pub fn any_hold(db: State, tx: Tx, choice: Choice) -> Hold {
   holder = db.holder(choice.production_id) else fail access.no_such_production()
-  checked_hold(db, holder, [choice.stage()], tx.now)
+  checked_hold(db, holder, choice, tx.now)
 }
 
 pub fn own_hold(db: State, tx: Tx, choice: Choice) -> Hold {
   claim if succeeds { result.holder.producer_id == tx.user_id }
   claim if succeeds { db.holder(result.holder.production_id) == result.holder }
 
-  checked_hold(
-    db,
-    access.own_holder(db, tx.user_id, choice.production_id),
-    [choice.stage()],
-    tx.now,
-  )
+  checked_hold(db, access.own_holder(db, tx.user_id, choice.production_id), choice, tx.now)
 }
 
-// Puts the stages and dates in order, with each date only once, and refuses any that can't be
-// changed.
-pub fn checked_hold(db: State, holder: Holder, chosen: [StageChoice], now: Moment) -> Hold {
+// Gives the days that were chosen on one stage, and refuses any that are off the calendar.
+pub fn checked_hold(db: State, holder: Holder, choice: Choice, now: Moment) -> Hold {
   claim if succeeds {
     result.holder == holder and every key: (Text, Date) {
-      result.has(key) == chosen.any(it => it.stage_id == key.0 and it.dates.has(key.1))
+      result.has(key) == (choice.stage_id == key.0 and choice.dates.has(key.1))
     }
   }
 
-  hold = Hold { holder, stages: chosen.sorted_by(it => it.stage_id[..]).map(in_order) }
+  hold = chosen_hold(holder, [choice.stage()])
+  check_on_calendar(db, hold, now, (_, rule) => rule)
+  hold
+}
+
+// Refuses a day that has passed or is too far ahead. The rule for the second names no day, so
+// `explain` is given the day and the rule, and returns the refusal in the caller's own words.
+pub fn check_on_calendar(
+  db: State,
+  hold: Hold,
+  now: Moment,
+  explain: fn((Text, Date), Str) -> Text fails calls.CallError,
+) {
   today = studio.today(db, now)
   for key in hold.keys() {
     if key.1 < today {
@@ -166,13 +172,18 @@ pub fn checked_hold(db: State, holder: Holder, chosen: [StageChoice], now: Momen
     }
 
     if time.days_between(today, key.1) > max_days_ahead {
-      fail calls.invalid(
-        "{stages.blame(db, hold, key)}The calendar is only open three years ahead."
-      )
+      fail calls.invalid(explain(key, "The calendar is only open three years ahead."))
     }
   }
+}
 
-  hold
+// Puts the stages and dates in order, with each date only once.
+pub fn chosen_hold(holder: Holder, chosen: [StageChoice]) -> Hold {
+  claim result.holder == holder and every key: (Text, Date) {
+    result.has(key) == chosen.any(it => it.stage_id == key.0 and it.dates.has(key.1))
+  }
+
+  Hold { holder, stages: chosen.sorted_by(it => it.stage_id[..]).map(in_order) }
 }
 
 fn in_order(chosen: StageChoice) -> StageDays {

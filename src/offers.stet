@@ -12,7 +12,7 @@ pub data DayOffer { key date: Date, offer: Offer }
 export query for_days(user: User, db: State, now: Now, choice: Choice) -> List<DayOffer> {
   holder = access.own_holder(db, user.id, choice.production_id)
   access.check_may_hold(user.role)
-  holds.checked_hold(db, holder, [choice.stage()], now).keys().map(((stage_id, date)) => {
+  holds.checked_hold(db, holder, choice, now).keys().map(((stage_id, date)) => {
     DayOffer { date, offer: offer_for(db.day(stage_id, date), holder, now) }
   })
 }

@@ -38,11 +38,6 @@ pub fn name_day(db: State, hold: Hold, key: (Text, Date)) -> Text {
   if hold.has_several_stages() { "{date} on {find(db, key.0).name}" } else { date }
 }
 
-// Begins a refusal that gives a general rule, and so wouldn't say which of several stages broke it.
-pub fn blame(db: State, hold: Hold, key: (Text, Date)) -> Text {
-  if hold.has_several_stages() { "You can't challenge for {name_day(db, hold, key)}. " } else { "" }
-}
-
 export query list(_: Staff, db: State) -> List<ListedStage> { all(db) }
 
 export mutation add(_: Staff, edit db: State, edit tx: Tx, details: StageDetails) -> Text {

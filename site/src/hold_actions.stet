@@ -4,9 +4,9 @@ import widgets/dialog
 import widgets/toasts
 import ../../share/named_days
 import ../../share/wording
-import ../../src/challenges { Shoot }
 import ../../src/holdings { HeldDay }
 import ../../src/holds { Choice, Dates, StageChoice }
+import ./challenging { ask_and_challenge }
 
 // `children` are any other ways to commit.
 pub view ProducerActions(
@@ -34,7 +34,7 @@ pub view ProducerActions(
         "Ready to commit? Challenge them, and they'll have {@hours} to confirm or release."
       }
     </p>
-    <button class="primary" disabled={@is_contested} on.click={await challenge(choice)}>
+    <button class="primary" disabled={@is_contested} on.click={await challenge_on_this_stage(choice)}>
       <Icon name={icons.zap}/>"Challenge for {@days}"
     </button>
   }
@@ -51,14 +51,11 @@ fn book(choice: Choice) {
   }
 }
 
-fn challenge(choice: Choice) {
+fn challenge_on_this_stage(choice: Choice) {
   question: Text = "Challenge for {wording.date_list(choice.dates)}?"
   detail = "You can't take this back. If everyone ahead releases or misses the deadline, you're firmly booked for all of these days. If anyone confirms, you're booked for none."
-  if await dialog.confirm(question, detail: detail, accept: "Commit and challenge") {
-    stage = StageChoice { stage_id: choice.stage_id, dates: choice.dates }
-    _ = await Server.challenges.make(Shoot { production_id: choice.production_id, stages: [stage] })
-    toasts.show("Your challenge is on the clock.", kind: :success)
-  }
+  stage = StageChoice { stage_id: choice.stage_id, dates: choice.dates }
+  _ = await ask_and_challenge(choice.production_id, [stage], question, detail)
 }
 
 fn release(choice: Choice) {

@@ -2,13 +2,13 @@
 import icons { Icon }
 import time { Date }
 import widgets/dialog
-import widgets/toasts
 import ../../share/limits { max_stages }
 import ../../share/named_days { NamedDays }
 import ../../share/wording
-import ../../src/challenges { Shoot, StageChoices }
+import ../../src/challenges { StageChoices }
 import ../../src/holdings { HeldDay, Holding }
 import ../../src/holds { Dates, StageChoice }
+import ./challenging { ask_and_challenge }
 import ./day_picker { DayPicker, is_pickable }
 
 // It begins with the days that were `chosen` on the stage of `from`.
@@ -92,7 +92,7 @@ view ShootForm(from: Holding, chosen: List<Date>, held: List<Holding>, on.close)
       <button
         class="primary"
         disabled={@problem is not none}
-        on.click={if await challenge(from.production_id, @stages) { await on.close() }}
+        on.click={if await challenge_on_stages(from.production_id, @stages) { await on.close() }}
       >
         <Icon name={icons.zap}/>
         "Challenge on {@stages.size.with_noun("stage", "stages")}"
@@ -137,25 +137,17 @@ fn problem_with(stages: [NamedDays], is_behind: Bool) -> Text? {
 }
 
 // Returns false if the producer thinks again.
-fn challenge(production_id: Text, stages: List<NamedDays>) -> Bool {
+fn challenge_on_stages(production_id: Text, stages: List<NamedDays>) -> Bool {
   choices = stages.map(it => StageChoice {
     stage_id: it.stage_id,
     dates: Dates.of(it.dates) else panic("a stage with no days disables the button"),
   })
 
-  shoot = Shoot {
-    production_id,
-    stages: StageChoices.of(choices) else panic("too many stages disable the button"),
-  }
-
   lines = named_days.lines(stages).join("\n")
-  is_sure = await dialog.confirm(
+  await ask_and_challenge(
+    production_id,
+    StageChoices.of(choices) else panic("too many stages disable the button"),
     "Challenge for {wording.day_count(stages.sum(it => it.dates.size))}?",
-    detail: "{lines}\n\nIt's all or none, and you can't take it back. If everyone ahead releases or misses the deadline, you're firmly booked for all of these days on every stage. If anyone confirms, you're booked for none.",
-    accept: "Commit and challenge",
+    "{lines}\n\nIt's all or none, and you can't take it back. If everyone ahead releases or misses the deadline, you're firmly booked for all of these days on every stage. If anyone confirms, you're booked for none.",
   )
-  if not is_sure { return false }
-  _ = await Server.challenges.make(shoot)
-  toasts.show("Your challenge is on the clock.", kind: :success)
-  true
 }
