@@ -2,13 +2,13 @@ import calls { Edit }
 import server/access_test { Customer }
 import server/scenarios { anonymous, checkpoint }
 import server/two_worlds
-import ./account { joined, mailed_code, signed_in }
+import ./account { mailed_code, signed_in }
 import ./challenges
 import ./holdings
 import ./holds
 import ./main { play }
 import ./offers
-import ./people { invited }
+import ./people { id_of, invited }
 import ./productions { Title }
 import ./reset
 import ./scenes { Cast, Producer, add_stage, cast, producing }
@@ -33,7 +33,7 @@ test "each route keeps users apart" with scenarios {
 test "only a manager can tell what a producer's email address is" with scenarios {
   set_time_limit(5m)
   two_worlds.run(play, worlds => {
-    (manager, (bo, _)) = (signed_in("manager"), invited("bo"))
+    (manager, bo) = (signed_in("manager"), invited("bo"))
     _ = worlds.secretly_either(
       owner: manager,
       outsiders: [bo, anonymous()],
@@ -64,7 +64,7 @@ test "a rival can't tell what a production is called" with scenarios {
 test "a rival can't tell who is producing it" with scenarios {
   set_time_limit(5m)
   two_worlds.run(play, worlds => {
-    (manager, bo, since) = (signed_in("manager"), joined("bo"), checkpoint())
+    (manager, bo, since) = (signed_in("manager"), invited("bo"), checkpoint())
     _ = worlds.secretly_either(
       owner: manager,
       outsiders: [bo],
@@ -103,10 +103,12 @@ fn compete(ann: Producer, bo: Producer) {
 
 // This is called for each of two producers, on one server.
 fn set_up_users(name: Str) -> Customer {
-  (producer, signed_out, manager) = (joined(name), joined("old-{name}"), signed_in("manager"))
+  (producer, signed_out, manager) = (invited(name), invited("old-{name}"), signed_in("manager"))
   expect signed_out.post("/_calls/sign_out", "").status() == 204
-  (leaver, leaver_id) = invited("left-{name}", :manager)
-  manager.send(Server.people.set_role(invited("new-{name}").1, :manager))
+  leaver = invited("left-{name}", :manager)
+  leaver_id = id_of(manager, "left-{name}")
+  _ = invited("new-{name}")
+  manager.send(Server.people.set_role(id_of(manager, "new-{name}"), :manager))
   film = producing(producer, "Untitled {name}", [add_stage(manager, "Stage {name.size}")])
   renaming = Edit<Title>.of("Untitled {name}", "The {name}")
   _ = producer.send(Server.productions.rename(film.production_id, renaming))
@@ -117,7 +119,7 @@ fn set_up_users(name: Str) -> Customer {
   manager.send(Server.holds.cancel_booking(film.days(10, 10)))
   manager.send(Server.holds.remove(film.days(11, 11)))
 
-  rival = producing(joined("rival-{name}"), "Against {name}", film.stage_ids)
+  rival = producing(invited("rival-{name}"), "Against {name}", film.stage_ids)
   film.hold(20, 21)
   rival.hold(20, 23)
   film.hold(22, 23)

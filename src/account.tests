@@ -1,24 +1,11 @@
-// Scenes get their users from `joined` and `signed_in`, and from people.tests.
+// Scenes get their users from `signed_in`, and from `invited` in people.tests.
 import test_tabs { BrowserTab, open_tab }
 import server/scenarios {
-  Checkpoint, Reply, TestClient, anonymous, as_user, becomes_true, checkpoint,
+  Checkpoint, TestClient, anonymous, as_user, becomes_true, checkpoint, wait,
 }
-import ./inbox { links_to }
+import ./inbox { links_to, mail_to }
 import ./main { play }
 import ./people { invited }
-
-// `Server.FILE.NAME(…)` makes the call that the page would. A client's `send` sends it and returns
-// the result, or fails as it would on the page. `post_call` returns the whole reply.
-pub fn joined(name: Str) -> TestClient {
-  if not anyone_may_join { return invited(name).0 }
-  since = checkpoint()
-  _ = post_join(name, none)
-  as_user(name).with_login(post_join(name, mailed_code(name, since)))
-}
-
-fn post_join(name: Str, code: Text?) -> Reply {
-  anonymous().post_call(Server.account.join(name, "{name}@example.com", "a-password", code))
-}
 
 // Returns the code that ends the newest link that was mailed to them.
 pub fn mailed_code(name: Str, since: Checkpoint) -> Text {
@@ -47,7 +34,7 @@ pub fn set_password_by_form(tab: BrowserTab, code: Str, password: Str) {
 
 test "signing in takes the right password, which its owner can change" with scenarios, test_tabs {
   play(() => {
-    (_, tab) = (joined("ann"), open_tab("/"))
+    (_, tab) = (invited("ann"), open_tab("/"))
     sign_in_by_form(tab, "ann", "a-wrong-one")
     expect tab.is_visible("Those details don't match an account.")
     sign_in_by_form(tab, "ann", "a-password")
@@ -59,21 +46,19 @@ test "signing in takes the right password, which its owner can change" with scen
   })
 }
 
-test "nobody joins without the code that was mailed to their address" with scenarios {
-  play(() => {
-    since = checkpoint()
-    _ = post_join("ann", none)
-    code = if anyone_may_join { mailed_code("ann", since) } else { "" }
-    refusal = if anyone_may_join { "That code is wrong" } else { "You need an invitation" }
-    expect post_join("bo", code).contains(refusal)
-    expect anonymous().send(Server.account.sign_in("bo@example.com", "a-password")) fails _
-  })
-}
-
-// The test above follows share/joining.stet, so it would pass if that were changed.
 test "nobody gets an account without an invitation" with scenarios {
   play(() => {
+    since = checkpoint()
     joining = Server.account.join("Ann", "ann@example.com", "a-password", none)
     expect anonymous().send(joining) fails e and e.message == "You need an invitation to join."
+
+    // This is written out, so that it would notice if a field's name changed.
+    body = `{"name": "Ann", "email": "ann@example.com", "password": "a-password", "code": ""}`
+    reply = anonymous().post("/_calls/account/join", body)
+    expect reply.status() == 403 and reply.contains("You need an invitation to join.")
+
+    wait(1m)
+    expect mail_to("ann", since).is_empty()
+    expect anonymous().send(Server.account.sign_in("ann@example.com", "a-password")) fails _
   })
 }

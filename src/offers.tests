@@ -1,7 +1,7 @@
 import test_tabs { css }
 import server/scenarios { wait }
-import ./account { joined }
 import ./main { play }
+import ./people { invited }
 import ./scenes { Cast, cast }
 
 with scenarios
@@ -33,7 +33,7 @@ test "a producer sees the rank that each day would get, and holds those that are
 test "a newcomer drags across days, names their production, and holds them" with test_tabs {
   play(() => {
     _ = cast()
-    tab = joined("di").open_tab("/")
+    tab = invited("di").open_tab("/")
     tab.drag(css(".slot:nth-child(12)"), css(".slot:nth-child(9)"))
     tab.type("Title", "Low Tide")
     tab.click("Add production")

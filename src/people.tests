@@ -6,12 +6,15 @@ import ./people
 import ./reset
 import ./roles { Role }
 
-// Returns someone whom the manager has invited, and their account's id.
-pub fn invited(name: Str, role: Role = :producer) -> (TestClient, Text) {
+// Has the manager invite someone, who chooses a password and signs in.
+//
+// `Server.FILE.NAME(…)` makes the call that the page would. A client's `send` sends it and returns
+// the result, or fails as it would on the page. `post_call` returns the whole reply.
+pub fn invited(name: Str, role: Role = :producer) -> TestClient {
   (manager, since) = (signed_in("manager"), checkpoint())
   manager.send(Server.people.invite(name, "{name}@example.com", role))
   anonymous().send(Server.reset.set_password(mailed_code(name, since), "a-password"))
-  (signed_in(name), id_of(manager, name))
+  signed_in(name)
 }
 
 pub fn id_of(staff: TestClient, name: Str) -> Text {
@@ -69,7 +72,8 @@ test "a visitor needs an invitation, and one that's deleted can be sent afresh"
 
 test "a producer can't invite anyone, promote themselves or disable a rival" with scenarios {
   play(() => {
-    ((ann, ann_id), (_, bo_id)) = (invited("ann"), invited("bo"))
+    (ann, _, manager) = (invited("ann"), invited("bo"), signed_in("manager"))
+    (ann_id, bo_id) = (id_of(manager, "ann"), id_of(manager, "bo"))
     inviting = Server.people.invite("cy", "cy@example.com", :producer)
     expect ann.send(inviting) fails e and e.kind is :forbidden
     expect ann.send(Server.people.set_role(ann_id, :manager)) fails e and e.kind is :forbidden
@@ -79,7 +83,8 @@ test "a producer can't invite anyone, promote themselves or disable a rival" wit
 
 test "a manager can disable another, even the first, but not themselves" with scenarios {
   play(() => {
-    ((ann, ann_id), first) = (invited("ann", :manager), signed_in("manager"))
+    (ann, first) = (invited("ann", :manager), signed_in("manager"))
+    ann_id = id_of(first, "ann")
     ann.send(Server.people.set_disabled(id_of(ann, "manager"), true))
     expect first.send(Server.people.list()) fails e and e.kind is :signed_out
     expect ann.send(Server.people.set_disabled(ann_id, true)) fails e and e.kind is :forbidden

@@ -1,11 +1,12 @@
 import test_tabs { css, role }
 import server/scenarios
-import ./account { joined, signed_in }
+import ./account { signed_in }
 import ./main { play }
+import ./people { invited }
 
 test "a producer adds a production and renames it" with scenarios, test_tabs {
   play(() => {
-    tab = joined("ann").open_tab("/holds")
+    tab = invited("ann").open_tab("/holds")
     expect tab.is_visible("No productions yet")
     tab.click(role(:button, name: "New production"))
     tab.type("Title", "Untitled Thriller")
@@ -19,7 +20,7 @@ test "a producer adds a production and renames it" with scenarios, test_tabs {
 
 test "a title only has to differ from its producer's other titles" with scenarios {
   play(() => {
-    (ann, bo, adding) = (joined("ann"), joined("bo"), Server.productions.add("Night Train"))
+    (ann, bo, adding) = (invited("ann"), invited("bo"), Server.productions.add("Night Train"))
     _ = (ann.send(adding), bo.send(adding))
     expect ann.send(adding) fails e and e.message.contains("You already have a production")
     expect bo.send(Server.productions.mine()).size == 1
@@ -29,9 +30,9 @@ test "a title only has to differ from its producer's other titles" with scenario
 
 test "neither a rival nor a manager can rename a production" with scenarios {
   play(() => {
-    id = joined("ann").send(Server.productions.add("Night Train"))
+    id = invited("ann").send(Server.productions.add("Night Train"))
     renaming = Server.productions.rename(id, Edit.of("Night Train", "Flop"))
-    expect joined("bo").send(renaming) fails e and e.kind is :not_found
+    expect invited("bo").send(renaming) fails e and e.kind is :not_found
     expect signed_in("manager").send(renaming) fails e and e.kind is :not_found
   })
 }

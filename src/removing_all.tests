@@ -11,7 +11,7 @@ import ./holds { Choice }
 import ./inbox { mail_to, told_by_stage }
 import ./ledger
 import ./main { play }
-import ./people { invited }
+import ./people { id_of, invited }
 import ./scenes {
   Cast, Producer, add_stage, ann_with_holds_and_a_booking, cast, march, set_disabled,
   ten_days_in_words,
@@ -141,7 +141,8 @@ test "its producer, a rival and a visitor are refused" {
 test "a request that's on its way when its sender stops being a manager is refused" {
   play(() => {
     everyone = ann_with_holds_and_a_booking()
-    (deputy, deputy_id) = invited("di", :manager)
+    deputy = invited("di", :manager)
+    deputy_id = id_of(everyone.manager, "di")
     slow = deputy.with_slow_body(4s)
     replies = tasks.map_index(2, i => {
       if i == 0 {

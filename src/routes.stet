@@ -49,7 +49,6 @@ pub fn add(edit router: backend.Router) {
   )
   router.background(() => notice_mail.send_notices())
   router.background(() => notice_mail.send_catch_ups())
-  router.background(() => account_mail.send_codes(database))
   router.background(() => account_mail.send_links(database))
 }
 

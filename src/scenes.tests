@@ -2,11 +2,11 @@
 import test_tabs { BrowserTab }
 import time { Date }
 import server/scenarios { TestClient }
-import ./account { joined, signed_in }
+import ./account { signed_in }
 import ./challenges { Shoot }
 import ./holdings
 import ./holds { Choice }
-import ./people { id_of }
+import ./people { id_of, invited }
 import ./productions { Title }
 import ./stages { StageDetails }
 import ./state { StageName }
@@ -28,9 +28,9 @@ pub fn cast(stages: Int = 1) -> Cast {
   stage_ids = List.filled_by(stages, i => add_stage(manager, "Stage {i + 1}"))
   Cast {
     manager,
-    ann: producing(joined("ann"), "Night Train", stage_ids),
-    bo: producing(joined("bo"), "Red Harvest", stage_ids),
-    cy: producing(joined("cy"), "Moonfall", stage_ids),
+    ann: producing(invited("ann"), "Night Train", stage_ids),
+    bo: producing(invited("bo"), "Red Harvest", stage_ids),
+    cy: producing(invited("cy"), "Moonfall", stage_ids),
   }
 }
 

@@ -1,7 +1,6 @@
 // One challenge for several stages. shoot_screens.tests has what the page shows of it.
 import time
 import server/scenarios { checkpoint, kill, start, wait }
-import ./account { joined }
 import ./calendar
 import ./challenge_cards
 import ./challenges
@@ -9,6 +8,7 @@ import ./holds { Choice }
 import ./inbox { challenge_mail, let_off_mail, links_to, mail_to, still_owing_mail, told_by_stage }
 import ./ledger
 import ./main { play }
+import ./people { invited }
 import ./scenes {
   Cast, Producer, add_stage, ann_behind_on_two_stages, cast, challenge_waiting_on_cy, march,
   producing, set_disabled, ten_days_in_words,
@@ -176,7 +176,7 @@ test "one bad day refuses the whole request, which names its stage, and nobody i
     for it in [bo, ann] { it.hold(9, 9) }
     ann.on(2).hold(3, 4)
     for it in [ann.on(2).also_producing("Day Shift"), ann.on(2)] { it.hold(10, 10) }
-    for it in [producing(joined("di"), "Low Tide", cy.stage_ids).on(2), cy.on(2), ann.on(2)] {
+    for it in [producing(invited("di"), "Low Tide", cy.stage_ids).on(2), cy.on(2), ann.on(2)] {
       it.hold(11, 11)
     }
 

@@ -1,7 +1,8 @@
 import test_tabs { css }
 import server/scenarios
-import ./account { joined, signed_in }
+import ./account { signed_in }
 import ./main { play }
+import ./people { invited }
 import ./scenes { Cast, cast }
 
 test "a manager lists a stage, corrects it and closes it" with scenarios, test_tabs {
@@ -28,7 +29,7 @@ test "two stages can't share a name, and a producer can't add one" with scenario
     _ = manager.send(Server.stages.add(StageDetails { name: "Stage 1", area: 900, features: "" }))
     again = Server.stages.add(StageDetails { name: " stage 1", area: 500, features: "" })
     expect manager.send(again) fails e and e.message == "Another stage already has that name."
-    expect joined("ann").send(again) fails e and e.kind is :forbidden
+    expect invited("ann").send(again) fails e and e.kind is :forbidden
   })
 }
 

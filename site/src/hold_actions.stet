@@ -34,7 +34,11 @@ pub view ProducerActions(
         "Ready to commit? Challenge them, and they'll have {@hours} to confirm or release."
       }
     </p>
-    <button class="primary" disabled={@is_contested} on.click={await challenge_on_this_stage(choice)}>
+    <button
+      class="primary"
+      disabled={@is_contested}
+      on.click={await challenge_on_this_stage(choice)}
+    >
       <Icon name={icons.zap}/>"Challenge for {@days}"
     </button>
   }
