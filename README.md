@@ -1,19 +1,43 @@
 # Soundstage
 
-A film studio's stage calendar. Producers pencil in dates, and their holds line up first, second and third on each day. One who is ready to commit challenges those ahead, who have to confirm or release before a deadline. One challenge can cover up to ten stages, and gets all of its days or none. Producers see their own ranks and the time left to answer, and get their news by mail too. The manager lists the stages, sees every hold and booking, and can remove all the holds of a production that has fallen through. NOTES.md has the rules.
+Soundstage is a web app for a film studio's stage calendar. Productions need dates long before they have funding, so their producers pencil in holds, which line up first, second and third on each day. A producer who is ready to commit challenges those ahead, who have to confirm or release before a deadline. One challenge can cover up to ten stages, and gets all of its days or none.
 
-## Starting it
+Producers see their own ranks and the time left to answer, and get their news by mail too. The manager lists the stages, sees every hold and booking, and can remove all the holds of a production that has fallen through. NOTES.md has the rules.
 
-    ADMIN_EMAIL=you@example.com ADMIN_PASSWORD=… stet run --watch
+## Trying it
+This example goes from an empty studio to a firm booking. You need Stet, and Node 22.15 or later. Start the server in this folder:
 
-Open http://127.0.0.1:8081 and sign in with those, as the manager. Under Studio, add the stages and set the time zone. Under People, invite the producers. `stet run` prints each mail instead of sending it, so their links are in its output. That command and the tests need Node 22.15 or later, and some tests need Chromium or Python.
+    ADMIN_EMAIL=manager@example.com ADMIN_PASSWORD=a-sample-password stet run
+
+It saves in the folder data/, and prints each mail instead of sending it. Leave it running, and open http://127.0.0.1:8080.
+
+1. Sign in as manager@example.com, with the password a-sample-password.
+2. Under Studio, press "Add a stage". Call it Stage 1, give it a floor area of 18000, and press "Add". A real studio would set its time zone on this screen too.
+3. Under People, invite Ann at ann@example.com and then Bo at bo@example.com, both as producers. The server prints a mail to each, with a link.
+4. Open Ann's link, enter a-sample-password, and press "Set password". Press "Sign in with it", and sign in as ann@example.com.
+5. Press "Place a hold", enter the title Night Train, and press "Add production". Set the first day to a week from today, and the last day to the day after that. Both days show "1st". Press "Hold 2 days".
+6. Repeat steps 4 and 5 for Bo, with the title Red Harvest and the same two days. They show "2nd", and he never sees Ann's title.
+7. Still as Bo, go to My holds and press "Manage". Press "Challenge for 2 days", and then "Commit and challenge". Ann now has 48 hours to answer, and the server prints the mail that tells her so.
+8. Sign out, and sign in as Ann. Under Challenges, press "Release", and then "Give way". If she pressed "Confirm" instead, the days would be booked for her.
+9. Sign out, and sign in as Bo. My holds now shows both days as "Booked".
+
+## Checking it
+Some of the tests need Chromium or Python.
 
     stet prove --thorough
     stet test --thorough --scripts
     slow/ten_stages.sh    # the widest challenge and removal, and the most challenges at once
     stet accept    # after a change to the saved types
 
+While you work on the code, `stet run --watch` rebuilds the app as you save, and serves it at http://127.0.0.1:8081.
+
 ## What's proved, and what's only tested
+A proof covers every input, and a test covers only those that it tries. SPEC.md makes four promises.
+
+1. **Each day's ranks run from one, with no gaps or ties.** This is proved for the saved lines, and for the rank that the server works out from one. Drawing it on the page is only tested.
+2. **A challenger gets all the requested days only if everyone ahead releases or misses the deadline.** This is proved for every change, and so is that it gets all of them or none. That those ahead are told is only tested.
+3. **A late answer changes nothing.** It's proved that from the deadline on, a challenged day can only go to the challenger. That the job which then books it runs on time is only tested.
+4. **Producers never see a rival production's name.** It's proved that there's just one way to look up a title, and that it never gives a producer a rival's. That no whole reply, screen or mail lets one out is only tested.
 
 ### For every change
 These are proved for every request and background job, including any that's added later. The server also checks them on every change. A challenge's days are all that it has, on every stage.
@@ -56,18 +80,27 @@ The proofs take Stet's store and sign-in on trust. Where they say that something
 
 These are only tested: working out today's date at the studio, the limits on dates, closed stages, invitations, the screens, the countdown, the totals, the wording of refusals, notices and mail, and that someone who is challenged is shown only their own days.
 
-The tests compare the app with a plain model, on one stage and on two, to the millisecond, in three time zones and across restarts. They try races, lost replies and crashes, compare taps with clicks in Chromium, and open data folders that earlier releases wrote. On the built server, they time the largest challenge and remove three years of holds on twelve stages.
+The tests compare the app with a plain model, on one stage and on two, to the millisecond, in three time zones and across restarts. They try races, lost replies and crashes, compare taps with clicks in Chromium, and open data folders that earlier releases wrote, one of them with mail still to send. They also follow the steps of the example above. On the built server, they time the largest challenge and remove three years of holds on twelve stages.
 
 ## Limits
 - The time to answer runs on while the server is down. So an outage that lasts past a deadline costs those ahead their days, even if they were never mailed and had no way to answer.
+- A mail that the relay refuses outright is dropped, and a full disk refuses an answer. Either way, the deadline runs on.
+- After a takeover, someone behind it is told that the challenge is over and that they keep their place, though they can still lose the day.
+- Booking ends the producer's own holds behind it, with no warning.
+- An invitation outlasts the manager who sent it, so its link still works once they've been demoted or disabled.
 - The app can't stop two producers who act together. One can challenge for a rival's days and for a spare day on which the other is ahead. Once the rival has released, the other books that day, which defeats the challenge, and the challenger is first in line with no commitment.
 - A change of time zone can give a manager a day back. Someone can be made a manager just after their last day has ended. If the studio then moves to a zone where that day isn't over, they're a manager who has a day, until it ends there too.
 - Removing all holds has to fit in one request's memory. Three years on 100 stages, with every line full, takes about 2 seconds. On 200 it's refused whole, and the manager has to remove some stages' holds by themselves first.
+- Canceling a booking on a closed stage says that the days are open to new holds, though they aren't.
+- The search in All holds finds no dates, and "Stage 2" can match other stages.
+- The manager's top bar runs off a screen that's from 769 to 880 pixels wide.
 
 ## Where things are
 - src/day.stet is one day's line, and is the place to start reading. schedule.stet builds holds and challenges on it.
 - src/state.stet has the saved data and its rules, with day_rules.stet, challenge_rules.stet, agreement.stet and stakes.stet. The longer proofs are in schedule_proofs.stet.
 - src/access.stet says who may see and do what, and secrets.stet keeps titles and names behind it.
+- src/notices.stet works out each producer's news. notice_mail.stet queues and sends their mail, letters.stet words it, and owing.stet says what they still have to answer.
+- src/scenes.tests has the studios that tests begin with, and inbox.tests reads their notices and mail. older_data.tests opens what earlier releases saved.
 - src/model.tests is the plain model, which schedule.tests and served_model.tests play against the app.
 - The other files in src/ are mostly what the screens in site/src/ call. Both sides use share/.
 

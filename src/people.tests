@@ -23,7 +23,7 @@ pub fn id_of(staff: TestClient, name: Str) -> Text {
 }
 
 // Returns the code that they're mailed.
-fn invite_by_form(office: BrowserTab, name: Str, role: Role) -> Text {
+pub fn invite_by_form(office: BrowserTab, name: Str, role: Role) -> Text {
   since = checkpoint()
   office.type("Their name", name)
   office.type("Their email", "{name}@example.com")
